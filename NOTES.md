@@ -1,0 +1,43 @@
+# Notes
+
+## Open questions
+- **Does a song have one release, or one for each singer?** Here it has one on the stands at a time, which names its singer, so that nobody can pick up the wrong key. To change singer, the director releases again.
+- **What are changes marked against?** Here it's the last release that the musician said they had read. If they've confirmed none, it's the one before this, and for their first part it's the song as written. They can choose another.
+- **What if an instrument loses a note that a released part needs?** Here the change is refused, unless the director agrees to withdraw those releases with it.
+- **May a phrase move by two octaves?** The brief says "an octave", so here it may not.
+- **Do phrases have rhythm?** The brief has only note names, so here they have none.
+
+## Rules that must always hold
+Who may see and do what:
+- A **director** keeps the instruments, singers and songs, ranks shifts, releases and withdraws, reads every part, and invites people. Nobody else can do any of that.
+- A **musician** reads the released parts of the instruments that a director has given them, and no others. A singer who has an account reads the sung line of what's released for them.
+- Nobody but a director sees a draft.
+- Nobody can say that someone else has read a part.
+- Someone who has joined and has no instrument sees nothing of the book. Nor does a visitor.
+
+The music:
+- Shifting keeps every interval within a phrase exactly, quarter tones included.
+- The sung line moves by the shift and nothing else, and every note of it is in the singer's range.
+- An instrument's phrase moves by an octave only as a whole, and only if it can't be played where the shift puts it.
+- No part on the stands asks for a note that its instrument can't play, even after the instrument is edited.
+- A release has every phrase that the song gives to each instrument, in order.
+- Every shift that fits the singer is ranked, and no other is.
+
+Releases:
+- All the musicians get their parts for a song from the same release.
+- Drafting changes nobody's part, and a release is never edited.
+- What's released is what the director was looking at.
+- A phrase that has changed is never shown as unchanged.
+
+## Other rules that a user would notice
+- Notes run from C0 to B½♯8, at the pitch that sounds. C4 is middle C.
+- A note typed without an octave is the nearest one, by letter, to the note before it.
+- A song has up to 40 phrases, and a phrase up to 64 notes. Each phrase is sung or played by someone.
+- A song needs a sung phrase before it can be shifted.
+- Shifts that everyone can play come first. Then come those with the fewest sung notes outside the singer's comfortable range, the fewest octave moves, whole semitones before quarter tones, the nearest to the written key, and the lower.
+- If a phrase could move by an octave either way, it moves back toward where it was written, or else down.
+- Shifted notes are spelled from the new tonic, so Rast on D has F½♯ and not G with three quarter tones off.
+- An instrument can't be removed while a song or a release on the stands uses it, nor a singer while a release for them is on the stands.
+- Editing a singer's range leaves their releases on the stands. The director is told that they're out of date.
+- Removing a song removes its releases too.
+- The sample ensemble can only be loaded into an empty book.
