@@ -3,7 +3,30 @@
 /* The blue of Cairo's tentmakers, on warm paper. */
 @palette { color: #1d4e89; gray: warm }
 
-:root { --font-heading: "Iowan Old Style", Palatino, Georgia, "DejaVu Serif", serif }
+:root {
+  --font-heading: "Iowan Old Style", Palatino, Georgia, "DejaVu Serif", serif;
+  --quarter-tone: light-dark(#b7791f, #e8b04b);
+}
+
+/* A list of instruments or singers, whose drawings line up. */
+.roster { list-style: none; padding: 0 }
+.roster > li {
+  display: grid; grid-template-columns: 13rem 1fr auto; align-items: center; gap: .5rem 1.5rem;
+  padding-block: 1rem; border-top: 1px solid var(--border);
+}
+.roster h2 { overflow-wrap: anywhere }
+.roster small { color: var(--muted-foreground) }
+.roster .summary { margin-bottom: .375rem; font-size: .875rem }
+.roster .row { --gap: 0 }
+@media (width < 48rem) {
+  .roster > li { grid-template-columns: 1fr auto }
+  .roster > li > :nth-child(2) { grid-row: 2; grid-column: 1 / -1 }
+}
+
+dialog.editor { width: 44rem }
+.fields { display: grid; grid-template-columns: repeat(auto-fit, minmax(min(16rem, 100%), 1fr)); gap: 1rem; align-items: start }
+.notes { font-family: var(--font-mono, ui-monospace, monospace) }
+.hint { font-size: .8125rem; line-height: 1.9; color: var(--muted-foreground) }
 
 .me { display: flex; align-items: center; gap: .5rem; color: inherit; text-decoration: none }
 

@@ -2,6 +2,7 @@ import server/access_test { Customer }
 import server/scenarios { anonymous }
 import server/two_worlds
 import ./account { joined, signed_in }
+import ./instruments { Details, oud }
 import ./main { play }
 import ./people { invited }
 
@@ -32,6 +33,7 @@ fn set_up_users(name: Str) -> Customer {
   (musician, signed_out, director) = (joined(name), joined("old-{name}"), signed_in("director"))
   expect signed_out.post("/_calls/sign_out", "").status() == 204
   (leaver, leaver_id) = invited("left-{name}", :director)
+  _ = director.send(Server.instruments.add(Details { ..oud(), name: "Oud of {name}" }))
   Customer {
     people: [musician],
     staff: [copy director],

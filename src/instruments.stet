@@ -1,15 +1,110 @@
 // The ensemble's instruments, which only directors keep.
+import calls { Edit, Seen }
+import unicode
 import server/backend { Staff, Tx }
-import ./state { Instrument, State }
+import ../share/compass { Clef, Compass, every_tone }
+import ../share/note { Tone }
+import ../share/typing
+import ./account
+import ./note_fields { NotesText }
+import ./state { Instrument, Name, State }
 
-pub type Name = state.Name
-
-pub data ListedInstrument { key id: Text, name: Name }
-
-export query list(_: Staff, db: State) -> List<ListedInstrument> {
-  db.instruments.all().map(row => ListedInstrument { id: row.key(), name: row.value().name })
+// An instrument as its form has it.
+pub data Details {
+  name: Name,
+  clef: Clef = :treble,
+  lowest: NotesText,
+  highest: NotesText,
+  tones: List<Tone>,
+  gaps: NotesText = "",
+  player_ids: List<Text> = [],
 }
 
-export mutation add(_: Staff, edit db: State, edit tx: Tx, name: Name) {
-  db.instruments.insert(tx.new_id(), Instrument { name })
+pub data Listed { key id: Text, details: Details, compass: Compass, players: List<Text> }
+
+export query list(_: Staff, db: State) -> List<Listed> {
+  db.instruments.all().map(row => listed(db, row.key(), row.value()))
+}
+
+export mutation add(_: Staff, edit db: State, edit tx: Tx, details: Details) -> Text {
+  id = tx.new_id()
+  db.instruments.insert(id, read(db, id, details))
+  id
+}
+
+export mutation update(_: Staff, edit db: State, id: Text, details: Edit<Details>) -> Details {
+  saved = db.instruments.get(id) else fail calls.not_found("That instrument has been removed.")
+  edited = read(db, id, details.over(details_of(db, saved)))
+  db.instruments.put(id, edited)
+  details_of(db, edited)
+}
+
+export mutation remove(_: Staff, edit db: State, seen: Seen<Listed>) {
+  id = seen.value.id
+  saved = db.instruments.get(id) else return
+  seen.check_unchanged(listed(db, id, saved))
+  db.instruments.remove(id)
+}
+
+fn listed(db: State, id: Str, saved: Instrument) -> Listed {
+  details = details_of(db, saved)
+  players = details.player_ids.map(player_id => account.name_of(db, player_id))
+  Listed { id, details, compass: saved.compass, players }
+}
+
+fn details_of(db: State, saved: Instrument) -> Details {
+  Details {
+    name: saved.name,
+    clef: saved.clef,
+    lowest: saved.compass.range.low.typed(),
+    highest: saved.compass.range.high.typed(),
+    tones: saved.compass.tones,
+    gaps: typing.write_notes(saved.compass.gaps),
+    player_ids: known_people(db, saved.player_ids),
+  }
+}
+
+// Leaves out repeats, and anyone whose invitation has been withdrawn.
+fn known_people(db: State, ids: [Text]) -> List<Text> {
+  var known = List<Text>()
+  for id in ids {
+    if db.names.has(id) and not known.has(id) { known.push(id) }
+  }
+
+  known
+}
+
+fn read(db: State, id: Str, details: Details) -> Instrument {
+  check_name_is_free(db, id, details.name)
+  Instrument {
+    name: details.name,
+    clef: details.clef,
+    compass: read_compass(details),
+    player_ids: known_people(db, details.player_ids),
+  }
+}
+
+// Phrases and parts go by an instrument's name, so two of a kind need names that tell them apart.
+fn check_name_is_free(db: State, id: Str, name: Str) {
+  for row in db.instruments.all() {
+    if row.key() != id and unicode.name_key(row.value().name) == unicode.name_key(name) {
+      fail calls.invalid("Another instrument has that name.", field: "name")
+    }
+  }
+}
+
+fn read_compass(details: Details) -> Compass {
+  range = note_fields.range(details.lowest, details.highest, "lowest", "highest")
+  tones = every_tone.filter(tone => details.tones.has(tone))
+  if tones.is_empty() {
+    fail calls.invalid("Choose the notes that it can play.", field: "tones")
+  }
+
+  gaps = note_fields.notes(details.gaps, "gaps")
+  if gaps.size > 48 { fail calls.invalid("List up to 48 notes.", field: "gaps") }
+  if gaps.first_where(gap => not range.has(gap.pitch)) is some(stray) {
+    fail calls.invalid("{stray.name()} is outside its range already.", field: "gaps")
+  }
+
+  Compass { range, tones, gaps }
 }

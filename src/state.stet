@@ -3,6 +3,7 @@
 import server/members
 import server/saved_state
 import server/store
+import ../share/compass { Clef, Compass }
 import ./roles { Role }
 
 // A form shows the message that follows each `where`.
@@ -12,7 +13,7 @@ pub type UserName = Text
 pub type Name = Text
   where not it.is_blank() and it.char_count() <= 80, "Enter a name of up to 80 characters."
 
-pub data Instrument { name: Name }
+pub data Instrument { name: Name, clef: Clef, compass: Compass, player_ids: List<Text> = [] }
 
 pub type State {
   // By user id. Show these to others, and not email addresses.

@@ -1,5 +1,6 @@
 // These tests break each rule in state.stet on purpose. The mutations never do, so nothing else
 // would notice if a rule were weakened or removed.
+import ../share/compass { range_of }
 
 // Returns the rule that this edit breaks, or "" if it's allowed.
 fn broken_rule(user_id: Str, role: Role, make_edit: fn(edit State)) -> Text {
@@ -18,7 +19,12 @@ test "only a director can set someone else's name" {
 }
 
 test "only a director can change the book" {
-  oud = Instrument { name: "Oud" }
+  oud = Instrument {
+    name: "Oud",
+    clef: :tenor,
+    compass: Compass { range: range_of("C2", "C5"), tones: [0] },
+  }
+
   expect broken_rule("bo", :director, db => db.instruments.put("oud", oud)) == ""
   expect broken_rule("bo", :musician, db => db.instruments.put("oud", oud)).contains("the book")
 }

@@ -1,24 +1,101 @@
-// The director's list of instruments.
-import ../../src/instruments
-import ./layout { Field, Shell }
+// The director's list of instruments, each with a drawing of the notes that it can play.
+import calls
+import icons { Icon }
+import widgets/dialog
+import ../../share/compass { Compass }
+import ../../src/instruments { Listed }
+import ./instrument_form { InstrumentEditor, NewInstrumentForm }
+import ./layout { Shell }
+import ./ruler { Bar, Ruler, Scale }
+import ../../src/people
 
 view InstrumentsScreen() at "/instruments" in Shell {
   live all = await Server.instruments.list()
+  live people = await Server.people.list()
+  live scale = ruler.scale_for(@all.map(it => it.compass.range))
+  var is_adding = false
+  var editing_id: Text? = none
 
   <title>"Instruments"</title>
   <main class="flow">
-    <h1>"Instruments"</h1>
-    <ul class="list">
-      for instrument in @all { <li>{instrument.name}</li> }
-    </ul>
-    <form
-      on.submit={
-        await Server.instruments.add(form)
-        form.reset()
+    <header>
+      <hgroup>
+        <h1>"Instruments"</h1>
+        <p>"No part is released with a note that isn't drawn here. Quarter tones are in gold."</p>
+      </hgroup>
+      <button class="primary" on.click={@is_adding = true}>
+        <Icon name={icons.plus}/>"Add instrument"
+      </button>
+    </header>
+    if @all.is_empty() {
+      <p class="empty">"Add each instrument, with the notes that it can play."</p>
+    }
+    <ul class="roster">
+      for instrument in @all {
+        <InstrumentRow
+          instrument={instrument}
+          scale={@scale}
+          on.change={@editing_id = instrument.id}
+        />
       }
-    >
-      <Field label="Name" name="name" required/>
-      <button class="primary">"Add"</button>
-    </form>
+    </ul>
   </main>
+  if @is_adding {
+    <NewInstrumentForm people={@people} on.close={@is_adding = false}/>
+  }
+  if @all.first_where(it => it.id == @editing_id) is some(instrument) {
+    <InstrumentEditor instrument={instrument} people={@people} on.close={@editing_id = none}/>
+  }
+}
+
+view InstrumentRow(instrument: Listed, scale: Scale, on.change) {
+  live decision = calls.deciding_on(instrument)
+  live name = instrument.details.name
+
+  fn remove() {
+    if await dialog.confirm("Remove {@name}?", accept: "Remove", is_destructive: true) {
+      await Server.instruments.remove(@decision.seen)
+    }
+  }
+
+  <li>
+    <div>
+      <h2><bdi>{@name}</bdi></h2>
+      <small class="players">
+        if instrument.players.is_empty() {
+          "No player yet"
+        } else {
+          {instrument.players.join(", ")}
+        }
+      </small>
+    </div>
+    <Playable compass={instrument.compass} scale={scale}/>
+    <div class="row">
+      <button class="ghost icon" aria-label="Edit {@name}" on.click={on.change()}>
+        <Icon name={icons.pencil}/>
+      </button>
+      <button class="ghost icon" aria-label="Remove {@name}" on.click={await remove()}>
+        <Icon name={icons.trash_2}/>
+      </button>
+    </div>
+  </li>
+}
+
+view Playable(compass: Compass, scale: Scale) {
+  <div>
+    <p class="summary">
+      "{compass.range.name()} · {compass.describe_tones()}"
+      if not compass.gaps.is_empty() { " · No {compass.gaps.map(it => it.name()).join(" ")}" }
+    </p>
+    <Ruler scale={scale} label="The notes that it can play">
+      for pitch in scale.low..=scale.high if compass.can_play(pitch) {
+        <Bar
+          scale={scale}
+          low={pitch}
+          high={pitch}
+          kind={if pitch % 2 == 0 { "key" } else { "quarter" }}
+        />
+      }
+    </Ruler>
+  </div>
 }

@@ -1,0 +1,52 @@
+// The fields and buttons that several forms have.
+import editing { Draft }
+import ../../share/compass { Clef }
+
+// A phone's keyboard mustn't correct "Ed4".
+pub view NoteField(label: Str, ...input) {
+  <div>
+    <label>
+      {label}
+      <input
+        class="notes"
+        dir="ltr"
+        autocomplete="off"
+        autocapitalize="off"
+        spellcheck="false"
+        ...
+      />
+    </label>
+  </div>
+}
+
+pub view TypingHint() {
+  <p class="hint">
+    "Type "
+    <kbd>"C4"</kbd>
+    " or "
+    <kbd>"do4"</kbd>
+    " for middle C, "
+    <kbd>"Bb3"</kbd>
+    " for a flat, "
+    <kbd>"F#4"</kbd> " for a sharp, " <kbd>"Ed4"</kbd> " for a half-flat and " <kbd>"F+4"</kbd>
+    " for a half-sharp."
+  </p>
+}
+
+pub view ClefField(edit clef: Draft<Clef>) {
+  <label>
+    "Clef"
+    <select value={edit @clef}>
+      <option value={Clef.treble}>"Treble"</option>
+      <option value={Clef.tenor}>"Treble, sounding an octave lower"</option>
+      <option value={Clef.bass}>"Bass"</option>
+    </select>
+  </label>
+}
+
+pub view FormButtons(on.close) {
+  <footer>
+    <button type="button" on.click={on.close()}>"Cancel"</button>
+    <button class="primary">"Save"</button>
+  </footer>
+}
