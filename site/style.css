@@ -17,12 +17,12 @@
 .roster h2 { overflow-wrap: anywhere }
 .roster small { color: var(--muted-foreground) }
 .roster .summary { margin-bottom: .375rem; font-size: .875rem }
-.roster .row { --gap: 0 }
 @media (width < 48rem) {
   .roster > li { grid-template-columns: 1fr auto }
   .roster > li > :nth-child(2) { grid-row: 2; grid-column: 1 / -1 }
 }
 
+.row-buttons { --gap: 0; flex-wrap: nowrap }
 dialog.editor { width: 44rem }
 .fields { display: grid; grid-template-columns: repeat(auto-fit, minmax(min(16rem, 100%), 1fr)); gap: 1rem; align-items: start }
 .notes { font-family: var(--font-mono, ui-monospace, monospace) }

@@ -5,6 +5,7 @@ import ./account { joined, signed_in }
 import ./instruments { Details, oud }
 import ./main { play }
 import ./people { invited }
+import ./singers { dalia }
 
 // This fails if a musician can see or change what's another's, or use what's only for directors.
 // It finds each export by itself.
@@ -34,10 +35,11 @@ fn set_up_users(name: Str) -> Customer {
   expect signed_out.post("/_calls/sign_out", "").status() == 204
   (leaver, leaver_id) = invited("left-{name}", :director)
   _ = director.send(Server.instruments.add(Details { ..oud(), name: "Oud of {name}" }))
+  _ = director.send(Server.singers.add(dalia()))
   Customer {
     people: [musician],
     staff: [copy director],
-    staff_only: ["/_calls/people/*", "/_calls/instruments/*"],
+    staff_only: ["/_calls/people/*", "/_calls/instruments/*", "/_calls/singers/*"],
     refused: [(signed_out, "/_calls/account/me")],
     leavers: [(leaver, director.new_call(Server.people.set_disabled(leaver_id, true)))],
   }

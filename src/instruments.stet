@@ -6,8 +6,9 @@ import ../share/compass { Clef, Compass, every_tone }
 import ../share/note { Tone }
 import ../share/typing
 import ./account
+import ./music/ensemble { Instrument, Name }
 import ./note_fields { NotesText }
-import ./state { Instrument, Name, State }
+import ./state { State }
 
 // An instrument as its form has it.
 pub data Details {

@@ -14,7 +14,10 @@ pub fn one_note(text: Str, field: Str) -> Note {
 }
 
 pub fn range(low: Str, high: Str, low_field: Str, high_field: Str) -> Range {
-  (lowest, highest) = (one_note(low, low_field), one_note(high, high_field))
+  range_between(one_note(low, low_field), one_note(high, high_field), high_field)
+}
+
+pub fn range_between(lowest: Note, highest: Note, high_field: Str) -> Range {
   if highest.pitch < lowest.pitch {
     fail calls.invalid("This can't be below {lowest.name()}, the lowest note.", field: high_field)
   }

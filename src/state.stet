@@ -3,22 +3,18 @@
 import server/members
 import server/saved_state
 import server/store
-import ../share/compass { Clef, Compass }
+import ./music/ensemble { Instrument, Singer }
 import ./roles { Role }
 
 // A form shows the message that follows each `where`.
 pub type UserName = Text
   where not it.is_blank() and it.char_count() <= 100, "Enter a name of up to 100 characters."
 
-pub type Name = Text
-  where not it.is_blank() and it.char_count() <= 80, "Enter a name of up to 80 characters."
-
-pub data Instrument { name: Name, clef: Clef, compass: Compass, player_ids: List<Text> = [] }
-
 pub type State {
   // By user id. Show these to others, and not email addresses.
   pub names: store.Table<Text, UserName> = store.Table(),
   pub instruments: store.Table<Text, Instrument> = store.Table(),  // by id
+  pub singers: store.Table<Text, Singer> = store.Table(),          // by id
 }
 
 pub State is store.Tables
@@ -42,15 +38,23 @@ pub State is saved_state.Stored {
   // This runs after every change, whichever mutation, job or sign-up made it. If a rule is broken,
   // nothing is saved.
   fn rules(before: State, after: State, edit tx: saved_state.Tx) {
-    State { names, instruments } = after
+    State { names, instruments, singers } = after
     is_director = tx.role >= Role.director.rank()
 
     only_own_name = names.all_changes(before.names, (member_id, _, _) => member_id == tx.user_id)
     tx.guard_rule("only a director can set someone else's name", only_own_name or is_director)
 
-    is_book_unchanged = instruments.all_changes(before.instruments, (_, _, _) => false)
+    is_book_unchanged =
+      is_unchanged(instruments, before.instruments) and is_unchanged(singers, before.singers)
     kept_book =
       tx.keeps_rule("only a director can change the book", is_director or is_book_unchanged)
     proved require kept_book
   }
+}
+
+fn is_unchanged<K: store.SavedKey, V: Copy + Owned + Equal>(
+  table: store.Table<K, V>,
+  before: store.Table<K, V>,
+) -> Bool {
+  table.all_changes(before, (_, _, _) => false)
 }

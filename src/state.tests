@@ -1,6 +1,6 @@
 // These tests break each rule in state.stet on purpose. The mutations never do, so nothing else
 // would notice if a rule were weakened or removed.
-import ../share/compass { range_of }
+import ../share/compass { Compass, range_of }
 
 // Returns the rule that this edit breaks, or "" if it's allowed.
 fn broken_rule(user_id: Str, role: Role, make_edit: fn(edit State)) -> Text {
@@ -27,4 +27,8 @@ test "only a director can change the book" {
 
   expect broken_rule("bo", :director, db => db.instruments.put("oud", oud)) == ""
   expect broken_rule("bo", :musician, db => db.instruments.put("oud", oud)).contains("the book")
+
+  range = range_of("G3", "C5")
+  dalia = Singer { name: "Dalia", clef: :treble, range, comfortable: range }
+  expect broken_rule("bo", :musician, db => db.singers.put("dalia", dalia)).contains("the book")
 }

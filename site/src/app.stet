@@ -8,6 +8,7 @@ import ./home_screen
 import ./instruments_screen
 import ./people_screen
 import ./reset_screens
+import ./singers_screen
 import ./sign_in { Welcome }
 
 // The page's settings, which an ordinary app leaves as they are.

@@ -1,5 +1,6 @@
 // The fields and buttons that several forms have.
 import editing { Draft }
+import icons { Icon }
 import ../../share/compass { Clef }
 
 // A phone's keyboard mustn't correct "Ed4".
@@ -49,4 +50,20 @@ pub view FormButtons(on.close) {
     <button type="button" on.click={on.close()}>"Cancel"</button>
     <button class="primary">"Save"</button>
   </footer>
+}
+
+pub view RowButtons(name: Str, on.change, on.remove) {
+  <div class="row row-buttons">
+    <button class="ghost icon" aria-label="Edit {name}" title="Edit" on.click={on.change()}>
+      <Icon name={icons.pencil}/>
+    </button>
+    <button
+      class="ghost icon"
+      aria-label="Remove {name}"
+      title="Remove"
+      on.click={await on.remove()}
+    >
+      <Icon name={icons.trash_2}/>
+    </button>
+  </div>
 }

@@ -4,6 +4,7 @@ import icons { Icon }
 import widgets/dialog
 import ../../share/compass { Compass }
 import ../../src/instruments { Listed }
+import ./form_parts { RowButtons }
 import ./instrument_form { InstrumentEditor, NewInstrumentForm }
 import ./layout { Shell }
 import ./ruler { Bar, Ruler, Scale }
@@ -70,14 +71,7 @@ view InstrumentRow(instrument: Listed, scale: Scale, on.change) {
       </small>
     </div>
     <Playable compass={instrument.compass} scale={scale}/>
-    <div class="row">
-      <button class="ghost icon" aria-label="Edit {@name}" on.click={on.change()}>
-        <Icon name={icons.pencil}/>
-      </button>
-      <button class="ghost icon" aria-label="Remove {@name}" on.click={await remove()}>
-        <Icon name={icons.trash_2}/>
-      </button>
-    </div>
+    <RowButtons name={@name} on.change={on.change()} on.remove={await remove()}/>
   </li>
 }
 

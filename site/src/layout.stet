@@ -34,6 +34,9 @@ pub view Shell(children: view()) in Layout {
       <a class="brand" href="/"><Icon name={icons.music_4}/>"Ensemble Parts"</a>
       if @me.is_director {
         <nav aria-label="Main">
+          <a href="/singers" aria-current={current_if("singers")}>
+            <Icon name={icons.mic_vocal}/>"Singers"
+          </a>
           <a href="/instruments" aria-current={current_if("instruments")}>
             <Icon name={icons.guitar}/>"Instruments"
           </a>

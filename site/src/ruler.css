@@ -13,3 +13,5 @@
 .key, .quarter { clip-path: inset(0 12%) }
 .key { background: var(--primary) }
 .quarter { background: var(--quarter-tone) }
+.reach { border-radius: 3px; background: color-mix(in oklab, var(--primary) 18%, var(--background)) }
+.comfortable { background: color-mix(in oklab, var(--primary) 42%, var(--background)) }

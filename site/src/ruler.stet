@@ -35,3 +35,8 @@ pub view Bar(scale: Scale, low: Int, high: Int, kind: Literal) {
     style.width="{scale.percent(high - low + 1)}%"
   ></span>
 }
+
+pub view VoiceBars(scale: Scale, range: Range, comfortable: Range) {
+  <Bar scale={scale} low={range.low.pitch} high={range.high.pitch} kind="reach"/>
+  <Bar scale={scale} low={comfortable.low.pitch} high={comfortable.high.pitch} kind="comfortable"/>
+}

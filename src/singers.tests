@@ -1,0 +1,71 @@
+import test_tabs { css }
+import server/scenarios
+import ./account { joined, signed_in }
+import ./main { play }
+
+with scenarios
+
+pub fn dalia() -> Details { Details { name: "Dalia", lowest: "G3", highest: "C5" } }
+
+test "a singer's comfortable notes have to be in order, and within their range" {
+  play(() => {
+    director = signed_in("director")
+    for (low, high, field, message) in [
+      ("Gd3", "", "lowest_comfortable", "within their range, G3 to C5"),
+      ("", "C+5", "highest_comfortable", "within their range, G3 to C5"),
+      ("A4", "G4", "highest_comfortable", "can't be below A4"),
+    ] {
+      typed = Details { ..dalia(), lowest_comfortable: low, highest_comfortable: high }
+      expect director.send(Server.singers.add(typed)) fails e
+        and e.field == field
+        and e.message.contains(message)
+    }
+  })
+}
+
+test "a screen that's out of date can't overwrite or remove a singer" {
+  play(() => {
+    director = signed_in("director")
+    id = director.send(Server.singers.add(dalia()))
+    seen = copy director.send(Server.singers.list())[0]
+    _ = director.send(Server.singers.update(id, Edit.of(dalia(), Details {
+      ..dalia(),
+      highest: "D5",
+    })))
+
+    stale = Edit.of(dalia(), Details { ..dalia(), highest: "A4" })
+    expect director.send(Server.singers.update(id, stale)) fails _
+    expect director.send(Server.singers.remove(Seen.of(seen))) fails e
+      and e.code == "changed_elsewhere"
+    expect director.send(Server.singers.list())[0].details.highest == "D5"
+  })
+}
+
+test "a musician can't see or add singers" {
+  play(() => {
+    ann = joined("ann")
+    expect ann.send(Server.singers.list()) fails e and e.kind is :forbidden
+    expect ann.send(Server.singers.add(dalia())) fails e and e.kind is :forbidden
+  })
+}
+
+test "a director adds a singer, edits them and removes them" with test_tabs {
+  play(() => {
+    tab = signed_in("director").open_tab("/singers")
+    tab.click("Add singer")
+    tab.type("Name", "Dalia")
+    tab.type("Lowest note", "sol3")
+    tab.type("Highest note", "do5")
+    tab.click("Save")
+    expect tab.texts(css(".summary")) == ["G3 to C5"]
+
+    tab.click("Edit Dalia")
+    tab.type("Lowest comfortable note", "Bd3")
+    tab.click("Save")
+    expect tab.texts(css(".summary")) == ["G3 to C5 · Comfortable from B½♭3 to C5"]
+
+    tab.click("Remove Dalia")
+    tab.click("Remove")
+    expect tab.is_visible("Add each singer, with the notes that they can reach.")
+  })
+}
