@@ -5,7 +5,10 @@ import ./account { joined, signed_in }
 import ./instruments { Details, oud }
 import ./main { play }
 import ./people { invited }
+import ./music/song { Heading }
+import ./phrases { sung }
 import ./singers { dalia }
+import ./songs
 
 // This fails if a musician can see or change what's another's, or use what's only for directors.
 // It finds each export by itself.
@@ -36,10 +39,15 @@ fn set_up_users(name: Str) -> Customer {
   (leaver, leaver_id) = invited("left-{name}", :director)
   _ = director.send(Server.instruments.add(Details { ..oud(), name: "Oud of {name}" }))
   _ = director.send(Server.singers.add(dalia()))
+  song_id = director.send(Server.songs.add(Heading { title: "Song of {name}" }))
+  _ = director.send(Server.phrases.add(song_id, sung("Verse of {name}", "C4")))
   Customer {
     people: [musician],
     staff: [copy director],
-    staff_only: ["/_calls/people/*", "/_calls/instruments/*", "/_calls/singers/*"],
+    staff_only: [
+      "/_calls/people/*", "/_calls/instruments/*", "/_calls/singers/*", "/_calls/songs/*",
+      "/_calls/phrases/*",
+    ],
     refused: [(signed_out, "/_calls/account/me")],
     leavers: [(leaver, director.new_call(Server.people.set_disabled(leaver_id, true)))],
   }

@@ -40,10 +40,19 @@ export mutation update(_: Staff, edit db: State, id: Text, details: Edit<Details
   details_of(db, edited)
 }
 
-export mutation remove(_: Staff, edit db: State, seen: Seen<Listed>) {
+export mutation remove(director: Staff, edit db: State, seen: Seen<Listed>) {
   id = seen.value.id
   saved = db.instruments.get(id) else return
   seen.check_unchanged(listed(db, id, saved))
+  for (_, draft) in db.drafts(director) {
+    if draft.uses(id) {
+      title = draft.heading.title
+      fail calls.invalid(
+        "{saved.name} plays in “{title}”. Take it out of that song's phrases first."
+      )
+    }
+  }
+
   db.instruments.remove(id)
 }
 

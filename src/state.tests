@@ -1,6 +1,7 @@
 // These tests break each rule in state.stet on purpose. The mutations never do, so nothing else
 // would notice if a rule were weakened or removed.
 import ../share/compass { Compass, range_of }
+import ./music/song { Heading }
 
 // Returns the rule that this edit breaks, or "" if it's allowed.
 fn broken_rule(user_id: Str, role: Role, make_edit: fn(edit State)) -> Text {
@@ -31,4 +32,7 @@ test "only a director can change the book" {
   range = range_of("G3", "C5")
   dalia = Singer { name: "Dalia", clef: :treble, range, comfortable: range }
   expect broken_rule("bo", :musician, db => db.singers.put("dalia", dalia)).contains("the book")
+
+  layali = Song { heading: Heading { title: "Layali" } }
+  expect broken_rule("bo", :musician, db => db.save_draft("layali", layali)).contains("the book")
 }

@@ -1,0 +1,28 @@
+// A song as the director has written it, before any shift.
+import /share/note { Note, Tone }
+import ./ensemble { Name }
+
+pub const most_phrases = 40
+pub const most_notes = 64
+
+pub type Melody = List<Note> where 1 <= it.size <= most_notes
+pub type Maqam = Text where it.char_count() <= 40, "Keep this to 40 characters."
+pub type Remark = Text where it.char_count() <= 300, "Keep this to 300 characters."
+
+// `words` are what's sung, or a cue for the players.
+pub data Phrase {
+  key id: Text,
+  label: Name,
+  words: Remark = "",
+  notes: Melody,
+  is_sung: Bool,
+  instrument_ids: List<Text>,
+}
+
+pub data Heading { title: Name, maqam: Maqam = "", tonic: Tone = 0 }
+
+pub data Song { heading: Heading, phrases: List<Phrase> = [] } where phrases.size <= most_phrases
+
+pub fn Song.uses(self, instrument_id: Str) -> Bool {
+  @phrases.any(phrase => phrase.instrument_ids.has(instrument_id))
+}

@@ -1,0 +1,117 @@
+import tasks
+import server/scenarios { TestClient }
+import ./account { joined, signed_in }
+import ./instruments { instrument, oud }
+import ./main { play }
+import ./music/song { Heading }
+import ./songs
+
+with scenarios
+
+pub fn sung(label: Name, notes: NotesText) -> Details { Details { label, notes, is_sung: true } }
+
+fn new_song(director: TestClient) -> Text {
+  director.send(Server.songs.add(Heading { title: "Layali" }))
+}
+
+fn labels(director: TestClient, song_id: Str) -> Text {
+  director.send(Server.phrases.list(song_id)).map(it => it.details.label).join(" ")
+}
+
+test "phrases are added at the end, and can be moved anywhere" {
+  play(() => {
+    director = signed_in("director")
+    song_id = new_song(director)
+    ids = ["a", "b", "c"].map(it => director.send(Server.phrases.add(song_id, sung(it, "C4"))))
+    for (moved, before, order) in [
+      (0, some(2), "b a c"), (2, some(1), "c b a"), (1, none, "c a b"), (0, some(0), "c a b"),
+    ] {
+      director.send(Server.phrases.move(song_id, ids[moved], before.map(at => copy ids[at])))
+      expect labels(director, song_id) == order
+    }
+  })
+}
+
+test "each mistake in a phrase is explained" {
+  play(() => {
+    director = signed_in("director")
+    song_id = new_song(director)
+    for (details, message) in [
+      (sung("a", "C4 Q"), "“Q” isn't a note"),
+      (sung("a", " "), "1 to 64 notes"),
+      (sung("a", "C4 ".repeat(65)), "1 to 64 notes"),
+      (Details { label: "a", notes: "C4" }, "Choose who sings or plays"),
+      (Details { label: "a", notes: "C4", instrument_ids: ["gone"] }, "has been removed"),
+    ] {
+      expect director.send(Server.phrases.add(song_id, details)) fails e
+        and e.message.contains(message)
+    }
+
+    for _ in 0..40 {
+      _ = director.send(Server.phrases.add(song_id, sung("a", "C4 ".repeat(64))))
+    }
+
+    expect director.send(Server.phrases.add(song_id, sung("a", "C4"))) fails e
+      and e.message == "A song can have up to 40 phrases."
+  })
+}
+
+test "phrases that are added at the same moment are all kept" {
+  play(() => {
+    director = signed_in("director")
+    song_id = new_song(director)
+    simulate(only: [], () => {
+      _ = tasks.map_index(
+        4,
+        i => director.post_call(Server.phrases.add(song_id, sung("{i}", "C4"))),
+      )
+    })
+
+    expect labels(director, song_id).words().list().sorted() == ["0", "1", "2", "3"]
+  })
+}
+
+test "a screen that's out of date can't overwrite or remove a phrase, or remove its song" {
+  play(() => {
+    director = signed_in("director")
+    song_id = new_song(director)
+    seen_song = director.send(Server.songs.one(song_id))
+    id = director.send(Server.phrases.add(song_id, sung("a", "C4")))
+    seen = copy director.send(Server.phrases.list(song_id))[0]
+    _ = director.send(Server.phrases.update(song_id, id, Edit.of(seen.details, sung("a", "D4"))))
+    expect director.send(
+      Server.phrases.update(song_id, id, Edit.of(seen.details, sung("a", "E4")))
+    ) fails _
+    expect director.send(Server.phrases.remove(song_id, Seen.of(seen))) fails e
+      and e.code == "changed_elsewhere"
+    expect director.send(Server.songs.remove(Seen.of(seen_song))) fails e
+      and e.code == "changed_elsewhere"
+  })
+}
+
+test "an instrument can't be removed while a song uses it" {
+  play(() => {
+    director = signed_in("director")
+    (song_id, oud_id) = (new_song(director), director.send(Server.instruments.add(oud())))
+    _ = director.send(Server.phrases.add(song_id, Details {
+      label: "a",
+      notes: "C4",
+      instrument_ids: [oud_id],
+    }))
+
+    removal = Server.instruments.remove(Seen.of(instrument(director, oud_id)))
+    expect director.send(removal) fails e
+      and e.message == "Oud plays in “Layali”. Take it out of that song's phrases first."
+    director.send(Server.songs.remove(Seen.of(director.send(Server.songs.one(song_id)))))
+    director.send(removal)
+  })
+}
+
+test "a musician can't see or change a draft" {
+  play(() => {
+    (song_id, ann) = (new_song(signed_in("director")), joined("ann"))
+    expect ann.send(Server.songs.list()) fails e and e.kind is :forbidden
+    expect ann.send(Server.phrases.list(song_id)) fails e and e.kind is :forbidden
+    expect ann.send(Server.phrases.add(song_id, sung("a", "C4"))) fails e and e.kind is :forbidden
+  })
+}
