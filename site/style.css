@@ -22,6 +22,11 @@
   .roster > li > :nth-child(2) { grid-row: 2; grid-column: 1 / -1 }
 }
 
+.tiles { display: grid; grid-template-columns: repeat(auto-fill, minmax(min(19rem, 100%), 1fr)); gap: 1rem; padding: 0; list-style: none }
+.tiles .card { display: flex; flex-direction: column; gap: .375rem; height: 100%; color: inherit; text-decoration: none }
+.tiles .card:hover { border-color: var(--primary) }
+.tiles h2 { font-family: var(--font-heading); font-size: 1.25rem; overflow-wrap: anywhere }
+
 .row-buttons { --gap: 0; flex-wrap: nowrap }
 dialog.editor { width: 44rem }
 .fields { display: grid; grid-template-columns: repeat(auto-fit, minmax(min(16rem, 100%), 1fr)); gap: 1rem; align-items: start }

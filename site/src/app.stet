@@ -7,8 +7,10 @@ import ./account_screen
 import ./home_screen
 import ./instruments_screen
 import ./people_screen
+import ./phrases_screen
 import ./reset_screens
 import ./singers_screen
+import ./songs_screen
 import ./sign_in { Welcome }
 
 // The page's settings, which an ordinary app leaves as they are.

@@ -1,0 +1,43 @@
+// The director's list of songs.
+import icons { Icon }
+import text_search
+import ../../src/songs { Listed }
+import ./layout { Shell }
+import ./song_header { NewSongForm, describe_key }
+
+view SongsScreen(edit search: Text = "") at "/songs" in Shell {
+  live all = await Server.songs.list()
+  live shown = @all.filter(it => text_search.contains("{it.heading.title} {it.heading.maqam}", @search))
+  var is_adding = false
+
+  <title>"Songs"</title>
+  <main class="flow">
+    <header>
+      <h1>"Songs"</h1>
+      <button class="primary" on.click={@is_adding = true}><Icon name={icons.plus}/>"Add song"</button>
+    </header>
+    if @all.is_empty() {
+      <p class="empty">"Add your singers and instruments, and then your first song."</p>
+    } else {
+      <input type="search" aria-label="Search" placeholder="Search by title or maqam" value={edit @search}/>
+      if @shown.is_empty() { <p class="empty">"No song matches that."</p> }
+    }
+    <ul class="tiles">
+      for song in @shown { <SongTile song={song}/> }
+    </ul>
+  </main>
+  if @is_adding { <NewSongForm on.close={@is_adding = false}/> }
+}
+
+view SongTile(song: Listed) {
+  live heading = song.heading
+
+  <li>
+    <a class="card" href="/songs/{song.id}" aria-label={@heading.title}>
+      <h2><bdi>{@heading.title}</bdi></h2>
+      <p class="muted">
+        "{describe_key(@heading.maqam, @heading.tonic)} · {song.phrase_count.with_noun("phrase", "phrases")}"
+      </p>
+    </a>
+  </li>
+}
