@@ -6,6 +6,7 @@
 :root {
   --font-heading: "Iowan Old Style", Palatino, Georgia, "DejaVu Serif", serif;
   --quarter-tone: light-dark(#b7791f, #e8b04b);
+  --quarter-tone-text: light-dark(#8a5a0c, #e8b04b);
 }
 
 /* A list of instruments or singers, whose drawings line up. */
@@ -26,6 +27,12 @@
 .tiles .card { display: flex; flex-direction: column; gap: .375rem; height: 100%; color: inherit; text-decoration: none }
 .tiles .card:hover { border-color: var(--primary) }
 .tiles h2 { font-family: var(--font-heading); font-size: 1.25rem; overflow-wrap: anywhere }
+
+.phrase { flex: 1; min-width: 0; break-inside: avoid }
+.phrase > header { display: flex; flex-wrap: wrap; align-items: center; gap: .25rem .75rem }
+.phrase > header > :last-child:not(:first-child) { margin-inline-start: auto }
+.phrase .performers { --gap: .25rem }
+.phrase .words { font-size: 1.0625rem; color: var(--muted-foreground); overflow-wrap: anywhere }
 
 .row-buttons { --gap: 0; flex-wrap: nowrap }
 dialog.editor { width: 44rem }

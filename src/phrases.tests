@@ -1,5 +1,6 @@
 import tasks
-import server/scenarios { TestClient }
+import test_tabs { css }
+import server/scenarios { TestClient, wait }
 import ./account { joined, signed_in }
 import ./instruments { instrument, oud }
 import ./main { play }
@@ -113,5 +114,60 @@ test "a musician can't see or change a draft" {
     expect ann.send(Server.songs.list()) fails e and e.kind is :forbidden
     expect ann.send(Server.phrases.list(song_id)) fails e and e.kind is :forbidden
     expect ann.send(Server.phrases.add(song_id, sung("a", "C4"))) fails e and e.kind is :forbidden
+  })
+}
+
+// ## Through the page
+
+test "a director sees a phrase as they type it, and then saves, edits and removes it"
+    with test_tabs {
+  play(() => {
+    director = signed_in("director")
+    _ = director.send(Server.instruments.add(oud()))
+    tab = director.open_tab("/songs/{new_song(director)}")
+    tab.click("Add phrase")
+    tab.type("Name", "Verse")
+    tab.type("Notes", "re4 mid x")
+    expect tab.has_text(css(".preview"), "“x” isn't a note.")
+    tab.type("Notes", "re4 mid fa+")
+    expect tab.texts(css(".preview .note-name")) == ["D4", "E½♭4", "F½♯4"]
+    expect tab.attribute(css("li:nth-child(1) .head"), "transform") == "translate(0 5)"
+    expect tab.attribute(css("li:nth-child(3) .head"), "transform") == "translate(0 -5)"
+    expect tab.count(css("li:nth-child(2) .half_flat, li:nth-child(3) .half_sharp")) == 2
+    tab.click("The singer")
+    tab.click("Save")
+    expect tab.texts(css(".performers .badge")) == ["Sung", "Oud"]
+
+    tab.click("Edit Verse")
+    expect tab.value("Notes") == "D4 Ed4 F+4"
+    tab.type("Notes", "G4 A")
+    tab.click("Oud")
+    tab.click("Save")
+    expect tab.texts(css(".note-name")) == ["G4", "A4"]
+    expect tab.texts(css(".performers .badge")) == ["Sung"]
+
+    tab.click("Remove Verse")
+    tab.click("Remove")
+    expect tab.is_visible("Type the song a phrase at a time.")
+  })
+}
+
+test "a phrase is moved with the keys, and shows in its new place before it's saved"
+    with test_tabs {
+  play(() => {
+    director = signed_in("director")
+    song_id = new_song(director)
+    for label in ["a", "b", "c"] {
+      _ = director.send(Server.phrases.add(song_id, sung(label, "C4")))
+    }
+
+    tab = director.open_tab("/songs/{song_id}")
+    tab.set_network(:late_request(5s))
+    tab.press_in("Move a", "space")
+    tab.press("down")
+    tab.press("space")
+    expect tab.texts(css(".phrase h2")) == ["b", "a", "c"] and labels(director, song_id) == "a b c"
+    wait(6s)
+    expect tab.texts(css(".phrase h2")) == ["b", "a", "c"] and labels(director, song_id) == "b a c"
   })
 }

@@ -1,0 +1,15 @@
+.stave { position: relative; direction: ltr }
+
+.backdrop { position: absolute; inset: 0; overflow: hidden }
+.backdrop svg { display: block; width: 100%; fill: currentColor }
+.backdrop line { stroke: color-mix(in oklab, currentColor 45%, transparent); shape-rendering: crispEdges }
+.backdrop text { font: italic 700 11px var(--font-heading) }
+.clef { fill: none; stroke: currentColor; stroke-width: 2; stroke-linecap: round }
+
+ol { position: relative; display: flex; flex-wrap: wrap; margin: 0; padding: 0 0 0 38px; list-style: none }
+li { width: 48px; height: var(--row-height); margin: 0; break-inside: avoid }
+li svg { display: block; fill: currentColor }
+
+.ledger, .sign { fill: none; stroke: currentColor; stroke-width: 1.3; stroke-linejoin: round }
+.note-name { display: block; padding-left: 8px; font-size: 12px; line-height: 16px; text-align: center; white-space: nowrap }
+.quarter .sign, .quarter .note-name { color: var(--quarter-tone-text) }
