@@ -28,8 +28,10 @@
 .tiles .card:hover { border-color: var(--primary) }
 .tiles h2 { font-family: var(--font-heading); font-size: 1.25rem; overflow-wrap: anywhere }
 
+.phrases { margin-block: 1rem }
 .phrase { flex: 1; min-width: 0; break-inside: avoid }
 .phrase > header { display: flex; flex-wrap: wrap; align-items: center; gap: .25rem .75rem }
+.phrase h2, .roster h2 { margin: 0 }
 .phrase > header > :last-child:not(:first-child) { margin-inline-start: auto }
 .phrase .performers { --gap: .25rem }
 .phrase .words { font-size: 1.0625rem; color: var(--muted-foreground); overflow-wrap: anywhere }

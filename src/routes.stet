@@ -7,6 +7,7 @@ import ./instruments
 import ./people
 import ./phrases
 import ./reset
+import ./sample
 import ./singers
 import ./songs
 import ./state { database }
@@ -25,6 +26,7 @@ pub fn add(edit router: backend.Router) {
   people.add_routes(edit router)
   phrases.add_routes(edit router)
   reset.add_routes(edit router)
+  sample.add_routes(edit router)
   singers.add_routes(edit router)
   songs.add_routes(edit router)
   backend.add_sign_out(edit router, database)

@@ -34,7 +34,9 @@ pub view Shell(children: view()) in Layout {
       <a class="brand" href="/"><Icon name={icons.music_4}/>"Ensemble Parts"</a>
       if @me.is_director {
         <nav aria-label="Main">
-          <a href="/songs" aria-current={current_if("songs")}><Icon name={icons.list_music}/>"Songs"</a>
+          <a href="/songs" aria-current={current_if("songs")}>
+            <Icon name={icons.list_music}/>"Songs"
+          </a>
           <a href="/singers" aria-current={current_if("singers")}>
             <Icon name={icons.mic_vocal}/>"Singers"
           </a>

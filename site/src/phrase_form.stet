@@ -11,7 +11,8 @@ import ./layout { Field }
 import ./stave { Stave }
 
 pub view NewPhraseForm(song_id: Text, band: List<instruments.Listed>, on.close) {
-  var draft = Draft<Details>.blank().preset((edit new) => new.instrument_ids.set(band.map(it => it.id)))
+  var draft =
+    Draft<Details>.blank().preset((edit new) => new.instrument_ids.set(band.map(it => it.id)))
 
   <dialog.Dialog class="editor" aria-label="New phrase" on.close={on.close()}>
     <form
@@ -51,7 +52,14 @@ pub view PhraseEditor(song_id: Text, phrase: Listed, band: List<instruments.List
 
 view PhraseFields(edit details: Draft<Details>, band: List<instruments.Listed>) {
   <div class="fields">
-    <Field label="Name" value={edit @details.label} placeholder="Verse 1" required dir="auto" autofocus/>
+    <Field
+      label="Name"
+      value={edit @details.label}
+      placeholder="Verse 1"
+      required
+      dir="auto"
+      autofocus
+    />
     <Field label="Words or cue" value={edit @details.words} placeholder="Optional" dir="auto"/>
   </div>
   <div>
@@ -94,7 +102,9 @@ view Preview(typed: Text) {
   <div class="preview">
     match read(typed) {
       :notes(notes) if notes.is_empty() => {
-        <p class="muted">"After the first note you can leave out the octave, and get the nearest."</p>
+        <p class="muted">
+          "After the first note you can leave out the octave, and get the nearest."
+        </p>
       }
       :notes(notes) => <Stave notes={notes} clef={engraving.clef_for(notes)}/>
       :mistake(message) => <p class="muted">{message}</p>

@@ -44,9 +44,15 @@ view PhrasesScreen(id: Text) at "/songs/{id}" in Shell {
         <PhraseRow song_id={id} phrase={phrase} band={@band} on.change={@editing_id = phrase.id}/>
       }
     </Sortable>
-    <p><button class="primary" on.click={@is_adding = true}><Icon name={icons.plus}/>"Add phrase"</button></p>
+    <p>
+      <button class="primary" on.click={@is_adding = true}>
+        <Icon name={icons.plus}/>"Add phrase"
+      </button>
+    </p>
   </main>
-  if @is_adding { <NewPhraseForm song_id={id} band={@band} on.close={@is_adding = false}/> }
+  if @is_adding {
+    <NewPhraseForm song_id={id} band={@band} on.close={@is_adding = false}/>
+  }
   if @saved.first_where(it => it.id == @editing_id) is some(phrase) {
     <PhraseEditor song_id={id} phrase={phrase} band={@band} on.close={@editing_id = none}/>
   }

@@ -80,19 +80,28 @@ view SongEditor(song: Listed, on.close) {
   </dialog.Dialog>
 }
 
-const common_maqamat: List<Text> =
-  ["Rast", "Bayati", "Hijaz", "Saba", "Sikah", "Huzam", "Nahawand", "Kurd", "Ajam", "Nikriz"]
+const common_maqamat: List<Text> = [
+  "Rast", "Bayati", "Hijaz", "Saba", "Sikah", "Huzam", "Nahawand", "Kurd", "Ajam", "Nikriz",
+]
 
 view HeadingFields(edit heading: Draft<Heading>) {
   <Field label="Title" value={edit @heading.title} required dir="auto" autofocus/>
-  <Field label="Maqam" value={edit @heading.maqam} list="maqamat" dir="auto" placeholder="Optional"/>
+  <Field
+    label="Maqam"
+    value={edit @heading.maqam}
+    list="maqamat"
+    dir="auto"
+    placeholder="Optional"
+  />
   <datalist id="maqamat">
     for maqam in common_maqamat { <option value={maqam}></option> }
   </datalist>
   <label>
     "Tonic, as written"
     <select value={edit @heading.tonic}>
-      for tone in every_tone { <option value={tone}>{note.plain(tone).tone_name()}</option> }
+      for tone in every_tone {
+        <option value={tone}>{note.plain(tone).tone_name()}</option>
+      }
     </select>
   </label>
 }

@@ -1,25 +1,40 @@
 // The director's list of songs.
 import icons { Icon }
 import text_search
+import ../../src/sample
 import ../../src/songs { Listed }
 import ./layout { Shell }
 import ./song_header { NewSongForm, describe_key }
 
 view SongsScreen(edit search: Text = "") at "/songs" in Shell {
   live all = await Server.songs.list()
-  live shown = @all.filter(it => text_search.contains("{it.heading.title} {it.heading.maqam}", @search))
+  live may_load_sample = await Server.sample.may_load()
+  live shown =
+    @all.filter(it => text_search.contains("{it.heading.title} {it.heading.maqam}", @search))
   var is_adding = false
 
   <title>"Songs"</title>
   <main class="flow">
     <header>
       <h1>"Songs"</h1>
-      <button class="primary" on.click={@is_adding = true}><Icon name={icons.plus}/>"Add song"</button>
+      <button class="primary" on.click={@is_adding = true}>
+        <Icon name={icons.plus}/>"Add song"
+      </button>
     </header>
     if @all.is_empty() {
-      <p class="empty">"Add your singers and instruments, and then your first song."</p>
+      <div class="empty">
+        <p>"Add your singers and instruments, and then your first song."</p>
+        if @may_load_sample {
+          <button on.click={await Server.sample.load()}>"Load a sample ensemble"</button>
+        }
+      </div>
     } else {
-      <input type="search" aria-label="Search" placeholder="Search by title or maqam" value={edit @search}/>
+      <input
+        type="search"
+        aria-label="Search"
+        placeholder="Search by title or maqam"
+        value={edit @search}
+      />
       if @shown.is_empty() { <p class="empty">"No song matches that."</p> }
     }
     <ul class="tiles">

@@ -28,7 +28,12 @@ pub view Stave(notes: List<Note>, clef: Clef) {
     <ol>
       for at, note in notes key at {
         <li class.quarter={note.pitch % 2 == 1}>
-          <svg viewBox="-28 {@frame.top} 48 {@frame.height}" width="48" height={@frame.height} aria-hidden="true">
+          <svg
+            viewBox="-28 {@frame.top} 48 {@frame.height}"
+            width="48"
+            height={@frame.height}
+            aria-hidden="true"
+          >
             <NoteHead
               position={engraving.position(note, clef)}
               sign={if engraving.needs_sign(notes, at) { note.accidental } else { none }}
