@@ -45,7 +45,7 @@ export mutation remove(director: Staff, edit db: State, seen: Seen<Listed>) {
   saved = db.instruments.get(id) else return
   seen.check_unchanged(listed(db, id, saved))
   for (_, draft) in db.drafts(director) {
-    if draft.uses(id) {
+    if not draft.phrases_for(id).is_empty() {
       title = draft.heading.title
       fail calls.invalid(
         "{saved.name} plays in “{title}”. Take it out of that song's phrases first."

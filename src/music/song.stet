@@ -23,6 +23,8 @@ pub data Heading { title: Name, maqam: Maqam = "", tonic: Tone = 0 }
 
 pub data Song { heading: Heading, phrases: List<Phrase> = [] } where phrases.size <= most_phrases
 
-pub fn Song.uses(self, instrument_id: Str) -> Bool {
-  @phrases.any(phrase => phrase.instrument_ids.has(instrument_id))
+pub fn Song.sung_phrases(self) -> List<Phrase> { @phrases.filter(phrase => phrase.is_sung) }
+
+pub fn Song.phrases_for(self, instrument_id: Str) -> List<Phrase> {
+  @phrases.filter(phrase => phrase.instrument_ids.has(instrument_id))
 }

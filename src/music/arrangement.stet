@@ -1,0 +1,134 @@
+// Writes out everyone's part for one shift of a song.
+import /share/compass { Clef, Compass, Range }
+import /share/note { Note }
+import ./ensemble { Instrument, Name, Singer }
+import ./shifting { Octaves, Shift }
+import ./song { Heading, Phrase, Song }
+
+// A phrase as it was written, and the notes that one performer has for it.
+pub data Line { phrase: Phrase, octaves: Octaves, notes: List<Note> }
+
+// `id` is the singer's or the instrument's.
+pub data Part { key id: Text, name: Name, clef: Clef, lines: List<Line> }
+
+// An instrument that has no phrase in the song has no part.
+pub data Arrangement { heading: Heading, shift: Shift, voice: Part, parts: List<Part> }
+
+// ## What an arrangement has to be
+// The store's rules test these too, on whatever is released.
+
+// Whether every note is the written one, moved by the shift and by the line's octaves.
+pub fn Line.keeps_intervals(self, shift: Shift) -> Bool {
+  written = @phrase.notes
+  @notes.size == written.size
+    and every i in 0..written.size { @notes[i].pitch == written[i].pitch + shift + 24 * @octaves }
+}
+
+pub fn Arrangement.keeps_intervals(self) -> Bool {
+  (@voice.lines.all(line => line.octaves == 0 and line.keeps_intervals(@shift)))
+    and @parts.all(part => part.lines.all(line => line.keeps_intervals(@shift)))
+}
+
+pub fn Part.is_within(self, range: Range) -> Bool {
+  @lines.all(line => line.notes.all(it => range.low.pitch <= it.pitch <= range.high.pitch))
+}
+
+pub fn Part.is_playable(self, compass: Compass) -> Bool {
+  @lines.all(line => line.notes.all(it => compass.can_play(it.pitch)))
+}
+
+// ## Making one
+
+pub fn fits_voice(song: Song, range: Range, shift: Shift) -> Bool {
+  claim result == every phrase in song.phrases {
+    if phrase.is_sung {
+      every it in phrase.notes { range.low.pitch <= it.pitch + shift <= range.high.pitch }
+    }
+  }
+
+  song.phrases.all(
+    phrase => not phrase.is_sung or phrase.notes.all(it => range.has(it.pitch + shift))
+  )
+}
+
+// Whether each of the instrument's phrases can be played in some octave.
+pub fn fits_instrument(song: Song, id: Str, compass: Compass, shift: Shift) -> Bool {
+  song.phrases_for(id).all(phrase => shifting.find_octave(compass, phrase.notes, shift) is not none)
+}
+
+// Returns none if the singer or any instrument can't manage this shift.
+pub fn arrange(
+  song: Song,
+  singer_id: Str,
+  singer: Singer,
+  band: Map<Text, Instrument>,
+  shift: Shift,
+) -> Arrangement? {
+  claim (result is not none)
+    == (fits_voice(song, singer.range, shift)
+      and every id, instrument in band { fits_instrument(song, id, instrument.compass, shift) })
+
+  claim if result is some(made) { made.shift == shift and made.keeps_intervals() }
+  claim if result is some(made) {
+    made.voice.id == singer_id
+      and made.voice.is_within(singer.range)
+      and made.voice.lines.map(line => line.phrase) == song.sung_phrases()
+  }
+
+  claim if result is some(made) {
+    every part in made.parts {
+      band.get(part.id) is some(instrument) and is_part_for(part, instrument.compass, song, shift)
+    }
+  }
+
+  // Nobody who plays in the song is left without a part.
+  claim if result is some(made) {
+    every id, _ in band {
+      song.phrases_for(id).is_empty() or any part in made.parts { part.id == id }
+    }
+  }
+
+  if not fits_voice(song, singer.range, shift) { return none }
+  var parts = List<Part>()
+  for id, instrument in band {
+    if song.phrases_for(id).is_empty() { continue }
+    parts.push(try instrument_part(song, id, instrument, shift))
+  }
+
+  lines = song.sung_phrases().map(phrase => line_for(phrase, song, shift, 0))
+  voice = Part { id: singer_id, name: singer.name, clef: singer.clef, lines }
+  Arrangement { heading: song.heading, shift, voice, parts }
+}
+
+// It has all of the instrument's phrases in order, each playable, and moved only if it had to be.
+spec fn is_part_for(part: Part, compass: Compass, song: Song, shift: Shift) -> Bool {
+  part.lines.map(line => line.phrase) == song.phrases_for(part.id)
+    and part.is_playable(compass)
+    and every line in part.lines {
+      line.keeps_intervals(shift)
+        and (line.octaves == 0 or not shifting.can_play(compass, line.phrase.notes, shift, 0))
+    }
+}
+
+fn instrument_part(song: Song, id: Str, instrument: Instrument, shift: Shift) -> Part? {
+  claim (result is not none) == fits_instrument(song, id, instrument.compass, shift)
+  claim if result is some(part) {
+    part.id == id and is_part_for(part, instrument.compass, song, shift)
+  }
+
+  var lines = List<Line>()
+  for phrase in song.phrases_for(id) {
+    octaves = try shifting.find_octave(instrument.compass, phrase.notes, shift)
+    lines.push(line_for(phrase, song, shift, octaves))
+  }
+
+  Part { id, name: instrument.name, clef: instrument.clef, lines }
+}
+
+fn line_for(phrase: Phrase, song: Song, shift: Shift, octaves: Octaves) -> Line {
+  Line {
+    phrase,
+    octaves,
+    notes: shifting.shifted(phrase.notes, song.heading.tonic, shift, octaves),
+  }
+}

@@ -1,0 +1,70 @@
+import /share/compass { every_tone, piano_tones, range_of }
+import /share/note { Tone }
+import /share/typing { read_notes, write_notes }
+import ./song { Melody }
+
+pub fn phrase(label: Name, typed: Str, performers: Str) -> Phrase {
+  ids = performers.words().list().map(it => Text(it))
+  Phrase {
+    id: label,
+    label,
+    notes: Melody(read_notes(typed)),
+    is_sung: ids.has("voice"),
+    instrument_ids: ids.filter(it => it != "voice"),
+  }
+}
+
+pub fn song_of(phrases: List<Phrase>) -> Song {
+  Song { heading: Heading { title: "Layali", tonic: 4 }, phrases }
+}
+
+pub fn voice(low: Str, high: Str) -> Singer {
+  Singer {
+    name: "Dalia",
+    clef: :treble,
+    range: range_of(low, high),
+    comfortable: range_of(low, high),
+  }
+}
+
+pub fn instrument(name: Name, low: Str, high: Str, tones: List<Tone> = every_tone) -> Instrument {
+  Instrument { name, clef: :treble, compass: Compass { range: range_of(low, high), tones } }
+}
+
+pub fn band_of(instruments: [Instrument]) -> Map<Text, Instrument> {
+  Map.of(instruments, it => (Text(it.name), copy it))
+}
+
+fn written_out(part: Part) -> Text {
+  "{part.name}: {part.lines.map(line => write_notes(line.notes)).join(" | ")}"
+}
+
+const layali = song_of([
+  phrase("Intro", "A4 G F Ed", "oud violin"),
+  phrase("Verse", "D4 Ed F G", "voice violin"),
+])
+
+test "each phrase moves by itself, and an instrument that has none gets no part" {
+  band = band_of([
+    instrument("oud", "C2", "C4"), instrument("riq", "C4", "C4"), instrument("violin", "G3", "D6"),
+  ])
+  made = arrange(layali, "dalia", voice("F3", "C5"), band, -18) else panic("it fits")
+  expect written_out(made.voice) == "Dalia: F3 Gd3 Ab3 Bb3"
+  expect made.parts.map(written_out)
+    == ["oud: C4 Bb3 Ab3 Gd3", "violin: C5 Bb4 Ab4 Gd4 | F4 Gd4 Ab4 Bb4"]
+
+  higher = arrange(layali, "dalia", voice("F3", "C5"), band, -14) else panic("it fits")
+  expect higher.parts.map(written_out)
+    == ["oud: D3 C3 Bb2 Ad2", "violin: D4 C4 Bb3 Ad3 | G3 Ad3 Bb3 C4"]
+}
+
+test "the sung line is never moved by an octave to fit" {
+  expect arrange(layali, "dalia", voice("C3", "C4"), Map(), 0) is none
+  expect arrange(layali, "dalia", voice("D4", "G4"), Map(), each(-1, 1)) is none
+  expect arrange(layali, "dalia", voice("D4", "G4"), Map(), 0) is not none
+}
+
+test "a quarter tone is never rounded for an instrument that lacks it" {
+  band = band_of([instrument("oud", "C2", "C6", tones: piano_tones)])
+  expect arrange(layali, "dalia", voice("C3", "C6"), band, each(0, 1, 2)) is none
+}
