@@ -120,9 +120,9 @@ pub fn describe_move(quarter_tones: Int) -> Text {
   "{if quarter_tones > 0 { "up" } else { "down" }} {describe_distance(quarter_tones.abs())}"
 }
 
-fn describe_distance(quarter_tones: Size) -> Text {
+pub fn describe_distance(quarter_tones: Size) -> Text {
   if quarter_tones == octave_size { return "an octave" }
   (tones, fraction) = (quarter_tones / 4, ["", "¼", "½", "¾"][quarter_tones % 4])
-  if tones == 0 { return "{fraction} tone" }
+  if tones == 0 and quarter_tones > 0 { return "{fraction} tone" }
   "{tones}{fraction} {if quarter_tones == 4 { "tone" } else { "tones" }}"
 }

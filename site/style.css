@@ -28,10 +28,11 @@
 .tiles .card:hover { border-color: var(--primary) }
 .tiles h2 { font-family: var(--font-heading); font-size: 1.25rem; overflow-wrap: anywhere }
 
+.phrase + .phrase { margin-top: 1.25rem }
 .phrases { margin-block: 1rem }
 .phrase { flex: 1; min-width: 0; break-inside: avoid }
 .phrase > header { display: flex; flex-wrap: wrap; align-items: center; gap: .25rem .75rem }
-.phrase h2, .roster h2 { margin: 0 }
+.phrase :is(h2, h3), .roster h2 { margin: 0 }
 .phrase > header > :last-child:not(:first-child) { margin-inline-start: auto }
 .phrase .performers { --gap: .25rem }
 .phrase .words { font-size: 1.0625rem; color: var(--muted-foreground); overflow-wrap: anywhere }

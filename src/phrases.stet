@@ -2,9 +2,10 @@
 import calls { Edit, Seen }
 import server/backend { Staff, Tx }
 import ../share/note { Note }
+import ../share/song_limits { most_notes, most_phrases }
 import ../share/typing
 import ./music/ensemble { Name }
-import ./music/song { Melody, Phrase, Remark, Song, most_notes, most_phrases }
+import ./music/song { Melody, Phrase, Remark, Song }
 import ./note_fields { NotesText }
 import ./state { State }
 

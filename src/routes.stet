@@ -8,6 +8,7 @@ import ./people
 import ./phrases
 import ./reset
 import ./sample
+import ./shifts
 import ./singers
 import ./songs
 import ./state { database }
@@ -27,6 +28,7 @@ pub fn add(edit router: backend.Router) {
   phrases.add_routes(edit router)
   reset.add_routes(edit router)
   sample.add_routes(edit router)
+  shifts.add_routes(edit router)
   singers.add_routes(edit router)
   songs.add_routes(edit router)
   backend.add_sign_out(edit router, database)

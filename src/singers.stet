@@ -44,7 +44,7 @@ export mutation remove(_: Staff, edit db: State, seen: Seen<Listed>) {
   db.singers.remove(id)
 }
 
-fn listed(db: State, id: Str, saved: Singer) -> Listed {
+pub fn listed(db: State, id: Str, saved: Singer) -> Listed {
   Listed { id, details: details_of(db, saved), range: saved.range, comfortable: saved.comfortable }
 }
 

@@ -9,6 +9,7 @@ import ./instruments_screen
 import ./people_screen
 import ./phrases_screen
 import ./reset_screens
+import ./shifts_screen
 import ./singers_screen
 import ./songs_screen
 import ./sign_in { Welcome }

@@ -1,4 +1,4 @@
-.ruler { position: relative; height: 2.25rem; min-width: 12rem; direction: ltr }
+.ruler { position: relative; overflow: hidden; height: 2.25rem; min-width: 12rem; direction: ltr }
 .ruler::before {
   content: ""; position: absolute; inset: 0 0 1.125rem; border-radius: 3px; background: var(--muted);
 }
@@ -15,3 +15,4 @@
 .quarter { background: var(--quarter-tone) }
 .reach { border-radius: 3px; background: color-mix(in oklab, var(--primary) 18%, var(--background)) }
 .comfortable { background: color-mix(in oklab, var(--primary) 42%, var(--background)) }
+.sung { top: .375rem; height: .375rem; border-radius: 3px; background: var(--foreground) }

@@ -1,6 +1,6 @@
 // Draws pitches along a line, so that ranges can be compared at a glance.
 import ../../share/compass { Range }
-import ../../share/note { octave_size }
+import ../../share/note { Pitch, octave_size }
 
 // The pitches at the two ends of a drawing.
 pub data Scale { low: Int, high: Int }
@@ -12,6 +12,11 @@ pub fn scale_for(ranges: [Range]) -> Scale {
   Scale { low: low / octave_size * octave_size, high: (high / octave_size + 1) * octave_size }
 }
 
+// A scale that ends just beyond this range.
+pub fn scale_around(range: Range) -> Scale {
+  Scale { low: range.low.pitch - 2, high: range.high.pitch + 2 }
+}
+
 fn Scale.percent(self, quarter_tones: Int) -> F64 {
   100.0 * F64(quarter_tones) / F64(@high - @low + 1)
 }
@@ -19,7 +24,7 @@ fn Scale.percent(self, quarter_tones: Int) -> F64 {
 // Marks each C, and has the bars as its children.
 pub view Ruler(scale: Scale, label: Str, children: view()) {
   <div class="ruler" role="img" aria-label={label}>
-    for pitch in scale.low..scale.high if pitch % octave_size == 0 {
+    for pitch in scale.low..scale.high if Pitch.of(pitch) is not none and pitch % octave_size == 0 {
       <span class="octave" style.left="{scale.percent(pitch - scale.low)}%">
         {note.plain(pitch).name()}
       </span>

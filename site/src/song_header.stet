@@ -31,14 +31,22 @@ pub view SongHeader(song: Listed) {
   }
 
   <title>{@title}</title>
-  <header class="song-header">
+  <header>
     <hgroup>
       <h1><bdi>{@title}</bdi></h1>
       <p>{describe_key(song.heading.maqam, song.heading.tonic)} ", as written"</p>
     </hgroup>
     <RowButtons name="this song" on.change={@is_editing = true} on.remove={await remove()}/>
   </header>
+  <nav class="steps" aria-label="Song">
+    <a href="/songs/{song.id}" aria-current={current_if("")}>"Phrases"</a>
+    <a href="/songs/{song.id}/shifts" aria-current={current_if("shifts")}>"Shifts"</a>
+  </nav>
   if @is_editing { <SongEditor song={song} on.close={@is_editing = false}/> }
+}
+
+fn current_if(screen: Str) -> Str? {
+  if (router.segments().get(2) else "") == screen { "page" } else { none }
 }
 
 pub view NewSongForm(on.close) {

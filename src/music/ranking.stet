@@ -1,6 +1,6 @@
 // Ranks the shifts of a song that fit a singer.
 import /share/compass { Compass, Range }
-import /share/note { Note, Tone, octave_size }
+import /share/note { Note, Pitch, Tone, octave_size }
 import ./arrangement { fits_instrument, fits_voice }
 import ./ensemble { Instrument, Name, Singer }
 import ./shifting { Octaves, Shift }
@@ -101,20 +101,21 @@ fn find_obstacles(song: Song, band: Map<Text, Instrument>, shift: Shift) -> List
     phrase = phrases.first_where(
       it => shifting.find_octave(instrument.compass, it.notes, shift) is none
     ) else continue
-    lacks = lacking_note(instrument.compass, phrase, song.heading.tonic, shift)
+    lacks = lacking_note(instrument.compass, phrase, shift)
     obstacles.push(Obstacle { instrument: instrument.name, phrase: phrase.label, lacks })
   }
 
   obstacles
 }
 
-// Looks in the first octave where the phrase is within the instrument's range.
-fn lacking_note(compass: Compass, phrase: Phrase, tonic: Tone, shift: Shift) -> Note? {
+// Looks in the first octave where the phrase is within the instrument's range. The note is spelled
+// as it is in the instrument's form.
+fn lacking_note(compass: Compass, phrase: Phrase, shift: Shift) -> Note? {
   tries: [Octaves] = [0, -1, 1]
   octaves = try tries.first_where(octaves => {
     phrase.notes.all(it => compass.range.has(it.pitch + shift + octave_size * octaves))
   })
 
-  notes = shifting.shifted(phrase.notes, tonic, shift, octaves)
-  notes.first_where(it => not compass.can_play(it.pitch))
+  pitches = phrase.notes.map(it => it.pitch + shift + octave_size * octaves)
+  note.plain(try Pitch.of(try pitches.first_where(pitch => not compass.can_play(pitch))))
 }

@@ -1,9 +1,7 @@
 // A song as the director has written it, before any shift.
 import /share/note { Note, Tone }
+import /share/song_limits { most_notes, most_phrases }
 import ./ensemble { Name }
-
-pub const most_phrases = 40
-pub const most_notes = 64
 
 pub type Melody = List<Note> where 1 <= it.size <= most_notes
 pub type Maqam = Text where it.char_count() <= 40, "Keep this to 40 characters."

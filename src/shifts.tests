@@ -1,0 +1,59 @@
+import test_tabs { BrowserTab, css }
+import server/scenarios
+import ./account { joined }
+import ./main { play }
+import ./music/song { Heading }
+import ./phrases { sung }
+import ./test_band { set_up }
+import ./songs
+
+with scenarios, test_tabs
+
+pub fn notes_shown(tab: BrowserTab) -> Text { tab.texts(css(".note-name")).join(" ") }
+
+test "a director compares the shifts that fit a singer, and reads the parts for each" {
+  play(() => {
+    band = set_up()
+    tab = band.director.open_tab("/songs/{band.song}")
+    tab.click("Shifts")
+    expect tab.texts(css(".ranked .title"))
+      == ["Bayati on A down 2½ tones", "Bayati on D as written", "Bayati on G down 3½ tones"]
+    expect tab.texts(css(".facts")) == [
+      "A3 to D4 · All comfortable · 1 octave move",
+      "D4 to G4 · 1 note a stretch · No octave moves",
+      "G3 to C4 · 2 notes a stretch · 1 octave move",
+    ]
+    expect notes_shown(tab) == "A3 B½♭3 C4 D4"
+    tab.click("Nay")
+    expect notes_shown(tab) == "E4 D4 C4 A4 B½♭4 C5 D5"
+      and tab.texts(css(".preview .badge")) == ["Octave up"]
+
+    tab.click("Shift as written")
+    expect notes_shown(tab) == "A4 G4 F4 D4 E½♭4 F4 G4" and tab.count(css(".preview .badge")) == 0
+    tab.click("12 shifts fit the voice, but not the instruments")
+    expect tab.texts(css(".blocked li:first-child small")) == ["Nay has no D½♭4, for Verse."]
+  })
+}
+
+test "the screen says why there's nothing to choose" {
+  play(() => {
+    band = set_up()
+    director = band.director
+    song_id = director.send(Server.songs.add(Heading { title: "Wide" }))
+    tab = director.open_tab("/songs/{song_id}/shifts")
+    expect tab.is_visible("Mark a phrase as sung, to see which shifts fit.")
+    _ = director.send(Server.phrases.add(song_id, sung("Leap", "C4 C+5")))
+    tab.reload()
+    expect tab.is_visible(
+      "The sung line spans 6¼ tones, and Dalia's range only an octave. No shift can fit."
+    )
+  })
+}
+
+test "a musician can't rank a draft" {
+  play(() => {
+    band = set_up()
+    expect joined("mal").send(Server.shifts.options(band.song, none, none)) fails e
+      and e.kind is :forbidden
+  })
+}

@@ -1,0 +1,65 @@
+// A small ensemble for the scenes, whose parts are easy to work out by hand.
+import server/scenarios { TestClient }
+import ../share/compass { piano_tones }
+import ./account { signed_in }
+import ./instruments
+import ./music/song { Heading }
+import ./people { invited }
+import ./phrases
+import ./singers
+import ./songs
+
+// Omar plays the oud, Nadia plays the nay, and Dalia sings. The rest are ids.
+pub data Band {
+  director: TestClient,
+  omar: TestClient,
+  nadia: TestClient,
+  dalia: TestClient,
+  oud: Text,
+  nay: Text,
+  singer: Text,
+  song: Text,
+}
+
+// The nay has three quarter tones, so the song can only be on D, A or G: shifts 0, -10 and -14.
+pub fn set_up() -> Band {
+  director = signed_in("director")
+  ((omar, omar_id), (nadia, nadia_id), (dalia, dalia_id)) =
+    (invited("omar"), invited("nadia"), invited("dalia"))
+  oud = director.send(Server.instruments.add(instruments.Details {
+    ..instruments.oud(),
+    player_ids: [omar_id],
+  }))
+
+  nay = director.send(Server.instruments.add(instruments.Details {
+    name: "Nay",
+    lowest: "Bb3",
+    highest: "G5",
+    tones: piano_tones + [7, 17, 21],
+    player_ids: [nadia_id],
+  }))
+
+  singer = director.send(Server.singers.add(singers.Details {
+    name: "Dalia",
+    lowest: "G3",
+    highest: "G4",
+    lowest_comfortable: "A3",
+    highest_comfortable: "F4",
+    account_id: dalia_id,
+  }))
+
+  song = director.send(Server.songs.add(Heading { title: "Layali", maqam: "Bayati", tonic: 4 }))
+  for details in [
+    phrases.Details { label: "Intro", notes: "A4 G F", instrument_ids: [oud, nay] },
+    phrases.Details {
+      label: "Verse",
+      notes: "D4 Ed F G",
+      is_sung: true,
+      instrument_ids: [oud, nay],
+    },
+  ] {
+    _ = director.send(Server.phrases.add(song, details))
+  }
+
+  Band { director, omar, nadia, dalia, oud, nay, singer, song }
+}
