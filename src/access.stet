@@ -23,3 +23,15 @@ pub fn State.drafts(self, director: Staff) -> List<(Text, Song)> {
 pub fn State.save_draft(edit self, id: Str, take song: Song) {
   @songs.put(id, Private(directors, song))
 }
+
+// ## Releases
+// State's `releases` is private, so this is how other modules read one.
+
+pub fn State.release(self, _director: Staff, song_id: Str, number: Int) -> Release? {
+  @releases.get((song_id, number))
+}
+
+// The arrangement that the musicians have for a song, if any.
+pub fn State.released(self, director: Staff, song_id: Str) -> Arrangement? {
+  (try @release(director, song_id, try @on_stands.get(song_id))).arrangement
+}

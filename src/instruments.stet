@@ -33,10 +33,16 @@ export mutation add(_: Staff, edit db: State, edit tx: Tx, details: Details) -> 
   id
 }
 
-export mutation update(_: Staff, edit db: State, id: Text, details: Edit<Details>) -> Details {
+export mutation update(
+  director: Staff,
+  edit db: State,
+  id: Text,
+  details: Edit<Details>,
+) -> Details {
   saved = db.instruments.get(id) else fail calls.not_found("That instrument has been removed.")
   edited = read(db, id, details.over(details_of(db, saved)))
   db.instruments.put(id, edited)
+  check_stands(db, director, saved.name)
   details_of(db, edited)
 }
 
@@ -54,6 +60,16 @@ export mutation remove(director: Staff, edit db: State, seen: Seen<Listed>) {
   }
 
   db.instruments.remove(id)
+  check_stands(db, director, saved.name)
+}
+
+// Call this after the change. If it fails, the change isn't saved.
+fn check_stands(db: State, director: Staff, name: Str) {
+  song_id = db.unplayable_songs().first() else return
+  title = db.draft(director, song_id).heading.title
+  fail calls.invalid(
+    "{name} would be unable to play its released part for “{title}”. Withdraw or replace that release first."
+  )
 }
 
 fn listed(db: State, id: Str, saved: Instrument) -> Listed {

@@ -50,8 +50,8 @@ test "each mistake in an instrument is explained at its field" {
   })
 }
 
-test "whatever is sent is either read or refused as invalid" (details: Details) {
-  _ = read(State {}, "", details) catch refusal {
+test "whatever notes are sent are either read or refused as invalid" (details: Details) {
+  _ = read_compass(details) catch refusal {
     expect refusal.kind is :invalid
     return
   }

@@ -6,6 +6,7 @@ import ./account_mail
 import ./instruments
 import ./people
 import ./phrases
+import ./releases
 import ./reset
 import ./sample
 import ./shifts
@@ -26,6 +27,7 @@ pub fn add(edit router: backend.Router) {
   instruments.add_routes(edit router)
   people.add_routes(edit router)
   phrases.add_routes(edit router)
+  releases.add_routes(edit router)
   reset.add_routes(edit router)
   sample.add_routes(edit router)
   shifts.add_routes(edit router)

@@ -3,19 +3,18 @@ import server/backend { Staff }
 import ../share/compass { Range }
 import ./music/arrangement { Arrangement }
 import ./music/ranking { Ranked }
+import ./releases { Choice }
 import ./singers
 import ./state { State }
 
-// `written` is the range of the sung line, if there is one. `chosen` is none if no shift works.
-pub data Options {
-  singer: singers.Listed,
-  written: Range?,
-  ranked: List<Ranked>,
-  chosen: Arrangement?,
-}
+// `choice` is what to pass back to release these parts.
+pub data Chosen { arrangement: Arrangement, choice: Choice, is_on_stands: Bool }
 
-// Ranks for the given singer, or else the first. Chooses the given shift if that works, or else the
-// best. Returns none if there are no singers.
+// `written` is the range of the sung line, if there is one. `chosen` is none if no shift works.
+pub data Options { singer: singers.Listed, written: Range?, ranked: List<Ranked>, chosen: Chosen? }
+
+// Ranks for the given singer, or else the one on the stands, or else the first. Chooses the given
+// shift if that works, or else the best. Returns none if there are no singers.
 export query options(
   director: Staff,
   db: State,
@@ -24,18 +23,18 @@ export query options(
   wanted_shift: Int?,
 ) -> Options? {
   song = db.draft(director, song_id)
-  singer_ids = db.singers.all().keys()
-  singer_id = try (singer_ids.first_where(id => id == wanted_singer) else singer_ids.first())
+  released = db.released(director, song_id)
+  singer_id = try pick_singer(db, wanted_singer else released?.voice.id)
   singer = try db.singers.get(singer_id)
   band = db.instruments.all().to_map()
   ranked = ranking.rank(song, singer, band)
   playable = ranked.filter(it => it.obstacles.is_empty())
-  choice = playable.first_where(it => it.shift == wanted_shift) else playable.first()
-  chosen = if choice is some(it) {
-    arrangement.arrange(song, singer_id, singer, band, it.shift)
-  } else {
-    none
-  }
+  picked = playable.first_where(it => it.shift == wanted_shift) else playable.first()
+  chosen = picked.map(it => {
+    made =
+      arrangement.arrange(song, singer_id, singer, band, it.shift) else panic("it has no obstacle")
+    Chosen { arrangement: made, choice: Choice(db, song_id, made), is_on_stands: released == made }
+  })
 
   Options {
     singer: singers.listed(db, singer_id, singer),
@@ -43,4 +42,9 @@ export query options(
     ranked,
     chosen,
   }
+}
+
+fn pick_singer(db: State, wanted: Text?) -> Text? {
+  ids = db.singers.all().keys()
+  ids.first_where(id => id == wanted) else ids.first()
 }

@@ -39,7 +39,7 @@ export mutation remove(director: Staff, edit db: State, seen: Seen<Listed>) {
   id = seen.value.id
   if not db.songs.has(id) { return }
   seen.check_unchanged(listed(id, db.draft(director, id)))
-  db.songs.remove(id)
+  db.remove_song(id)
 }
 
 fn listed(id: Str, draft: Song) -> Listed {

@@ -1,6 +1,7 @@
 // What the server saves, and the rules that it follows. Rows are held in memory, and each change is
 // synced to a log on disk before the reply is sent.
 part access
+part stands
 
 import calls
 import server/backend { Staff }
@@ -8,13 +9,22 @@ import server/members
 import server/private_rows { Private }
 import server/saved_state
 import server/store
+import ./music/arrangement { Arrangement }
 import ./music/ensemble { Instrument, Singer }
-import ./music/song { Song }
+import ./music/song { Remark, Song }
 import ./roles { Role }
 
 // A form shows the message that follows each `where`.
 pub type UserName = Text
   where not it.is_blank() and it.char_count() <= 100, "Enter a name of up to 100 characters."
+
+// A release has its own copy of everything that it shows, so drafting can't change it.
+pub data Release {
+  arrangement: Arrangement,
+  message: Remark,
+  released_by: Text,
+  released_at: Moment,
+}
 
 pub type State {
   // By user id. Show these to others, and not email addresses.
@@ -22,6 +32,8 @@ pub type State {
   pub instruments: store.Table<Text, Instrument> = store.Table(),  // by id
   pub singers: store.Table<Text, Singer> = store.Table(),          // by id
   pub songs: store.Table<Text, Private<Song>> = store.Table(),     // the drafts, by id
+  releases: store.Table<(Text, Int), Release> = store.Table(),     // by song id and number
+  pub on_stands: store.Table<Text, Int> = store.Table(),           // a release's number, by song id
 }
 
 pub State is store.Tables
@@ -45,7 +57,7 @@ pub State is saved_state.Stored {
   // This runs after every change, whichever mutation, job or sign-up made it. If a rule is broken,
   // nothing is saved.
   fn rules(before: State, after: State, edit tx: saved_state.Tx) {
-    State { names, instruments, singers, songs } = after
+    State { names, instruments, singers, songs, releases, on_stands } = after
     is_director = tx.role >= Role.director.rank()
 
     only_own_name = names.all_changes(before.names, (member_id, _, _) => member_id == tx.user_id)
@@ -54,9 +66,63 @@ pub State is saved_state.Stored {
     is_book_unchanged = is_unchanged(instruments, before.instruments)
       and is_unchanged(singers, before.singers)
       and is_unchanged(songs, before.songs)
+      and is_unchanged(releases, before.releases)
+      and is_unchanged(on_stands, before.on_stands)
     kept_book =
       tx.keeps_rule("only a director can change the book", is_director or is_book_unchanged)
     proved require kept_book
+
+    is_fixed = releases.all_changes(before.releases, ((song_id, _), old_release, new_release) => {
+      old_release is none or (new_release is none and not songs.has(song_id))
+    })
+
+    kept_fixed = tx.keeps_rule("a release is never edited, and only goes with its song", is_fixed)
+    proved require kept_fixed
+
+    is_for_everyone = releases.all_changes(before.releases, ((song_id, number), _, release) => {
+      release is none or on_stands.get(song_id) == number
+    })
+
+    kept_together = tx.keeps_rule("a new release replaces the one on the stands", is_for_everyone)
+    proved require kept_together
+
+    // This is only for new releases, since a singer's range can be edited later.
+    fits_singer = releases.all_new_values(
+      before.releases,
+      release => release.arrangement.voice,
+      voice => singers.get(voice.id) is some(singer) and voice.is_within(singer.range),
+    )
+    kept_range = tx.keeps_rule("a release is within its singer's range", fits_singer)
+    proved require kept_range
+  }
+
+  // These are rules too, and a new version of the server also tests them on the rows it starts
+  // with.
+  fn invariants(before: State, after: State, edit checks: saved_state.Checks) {
+    State { instruments, releases, on_stands, .. } = after
+
+    is_exact = releases.all_new_values(
+      before.releases,
+      release => release.arrangement,
+      made => made.keeps_intervals(),
+    )
+    kept_intervals = checks.keeps_rule("a release keeps every interval", is_exact)
+    proved require kept_intervals
+
+    // A part could become unplayable from either side: by a release, or by an instrument's edit.
+    is_playable = on_stands.all_changes(before.on_stands, (song_id, _, new_number) => {
+      number = new_number else return true
+      after.can_play(song_id, number)
+    })
+
+    kept_playable = checks.keeps_rule("only parts that can be played go on the stands", is_playable)
+    proved require kept_playable
+
+    stays_playable =
+      instruments.all_old_rows(before.instruments, _ => after.unplayable_songs().is_empty())
+    kept_notes =
+      checks.keeps_rule("an instrument keeps the notes that the stands need", stays_playable)
+    proved require kept_notes
   }
 }
 

@@ -1,38 +1,95 @@
 // These tests break each rule in state.stet on purpose. The mutations never do, so nothing else
 // would notice if a rule were weakened or removed.
-import ../share/compass { Compass, range_of }
-import ./music/song { Heading }
+import ../share/typing { read_note }
+import ./music/arrangement { arrange, band_of, instrument, phrase, song_of, voice }
+import ./music/shifting { Shift }
 
-// Returns the rule that this edit breaks, or "" if it's allowed.
-fn broken_rule(user_id: Str, role: Role, make_edit: fn(edit State)) -> Text {
-  before = State {}
-  var after = copy before, tx = saved_state.fake_tx(user_id, Moment.epoch(), role.rank())
+const layali = song_of([phrase("Verse", "D4 Ed F", "voice oud")])
+const dalia = voice("C4", "G4")
+const oud = instrument("oud", "C3", "F#4")
+
+// Arranges for a singer and an oud that can manage anything, so it may not suit the saved ones.
+fn release_of(shift: Shift) -> Release {
+  made =
+    arrange(layali, "dalia", voice("C0", "C8"), band_of([instrument("oud", "C0", "C8")]), shift)
+  Release {
+    arrangement: made else never,
+    message: "",
+    released_by: "bo",
+    released_at: Moment.epoch(),
+  }
+}
+
+// Returns the rule that this edit breaks, or "" if it's allowed. It starts from a book in which
+// Layali is on the stands as written.
+fn broken_rule(role: Role, make_edit: fn(edit State)) -> Text {
+  var before = State {}
+  before.instruments.put("oud", oud)
+  before.singers.put("dalia", dalia)
+  before.save_draft("layali", layali)
+  _ = before.put_on_stands("layali", release_of(0))
+
+  var after = copy before, tx = saved_state.fake_tx("bo", Moment.epoch(), role.rank())
   make_edit(edit after)
   saved_state.run_rules(before, after, edit tx)
   if tx.broken_rule is some(rule) { "{rule.text()}" } else { "" }
 }
 
+fn rule_against(release: Release) -> Text {
+  broken_rule(:director, db => { _ = db.put_on_stands("layali", release) })
+}
+
 test "only a director can set someone else's name" {
-  expect broken_rule("ann", :musician, db => db.names.put("ann", "Ann")) == ""
-  expect broken_rule("bo", :director, db => db.names.put("ann", "Ann")) == ""
-  expect broken_rule("bo", :musician, db => db.names.put("ann", "Ann"))
-    .contains("someone else's name")
+  expect broken_rule(:musician, db => db.names.put("bo", "Bo")) == ""
+  expect broken_rule(:director, db => db.names.put("ann", "Ann")) == ""
+  expect broken_rule(:musician, db => db.names.put("ann", "Ann")).contains("someone else's name")
 }
 
 test "only a director can change the book" {
-  oud = Instrument {
-    name: "Oud",
-    clef: :tenor,
-    compass: Compass { range: range_of("C2", "C5"), tones: [0] },
-  }
+  expect broken_rule(:director, db => db.instruments.put("nay", oud)) == ""
+  expect broken_rule(:musician, db => db.instruments.put("nay", oud)).contains("the book")
+  expect broken_rule(:musician, db => db.singers.put("nour", dalia)).contains("the book")
+  expect broken_rule(:musician, db => db.save_draft("another", layali)).contains("the book")
+  expect broken_rule(:musician, db => db.on_stands.remove("layali")).contains("the book")
+}
 
-  expect broken_rule("bo", :director, db => db.instruments.put("oud", oud)) == ""
-  expect broken_rule("bo", :musician, db => db.instruments.put("oud", oud)).contains("the book")
+test "a release is never edited, and only goes with its song" {
+  expect broken_rule(:director, db => db.remove_song("layali")) == ""
+  expect broken_rule(:director, db => db.releases.put(("layali", 1), release_of(2)))
+    .contains("never edited")
+  expect broken_rule(:director, db => db.releases.remove(("layali", 1))).contains("never edited")
+}
 
-  range = range_of("G3", "C5")
-  dalia = Singer { name: "Dalia", clef: :treble, range, comfortable: range }
-  expect broken_rule("bo", :musician, db => db.singers.put("dalia", dalia)).contains("the book")
+test "a new release replaces the one on the stands" {
+  expect rule_against(release_of(2)) == ""
+  expect broken_rule(:director, db => db.releases.put(("layali", 2), release_of(2)))
+    .contains("replaces")
+}
 
-  layali = Song { heading: Heading { title: "Layali" } }
-  expect broken_rule("bo", :musician, db => db.save_draft("layali", layali)).contains("the book")
+test "a release is within its singer's range" {
+  expect rule_against(release_of(-4)) == ""
+    and rule_against(release_of(-5)).contains("singer's range")
+}
+
+test "a release keeps every interval" {
+  var rounded = release_of(0)
+  rounded.arrangement.parts[0].lines[0].notes[1] = read_note(each("E4", "Eb4", "Ed3"))
+  expect rule_against(rounded).contains("every interval")
+
+  var cut_short = release_of(0)
+  _ = cut_short.arrangement.voice.lines[0].notes.pop()
+  expect rule_against(cut_short).contains("every interval")
+}
+
+test "only parts that can be played go on the stands" {
+  expect rule_against(release_of(3)).contains("can be played")
+  expect broken_rule(:director, db => db.on_stands.put("layali", 2)).contains("can be played")
+}
+
+test "an instrument keeps the notes that the stands need" {
+  expect broken_rule(:director, db => db.instruments.put("oud", instrument("oud", "D4", "F4")))
+    == ""
+  expect broken_rule(:director, db => db.instruments.put("oud", instrument("oud", "D+4", "F4")))
+    .contains("keeps the notes")
+  expect broken_rule(:director, db => db.instruments.remove("oud")).contains("keeps the notes")
 }

@@ -1,11 +1,15 @@
 // A small ensemble for the scenes, whose parts are easy to work out by hand.
+import calls { Edit, Seen }
 import server/scenarios { TestClient }
 import ../share/compass { piano_tones }
 import ./account { signed_in }
 import ./instruments
-import ./music/song { Heading }
+import ./music/song { Heading, Remark }
+import ./note_fields { NotesText }
 import ./people { invited }
 import ./phrases
+import ./releases { Choice }
+import ./shifts
 import ./singers
 import ./songs
 
@@ -62,4 +66,33 @@ pub fn set_up() -> Band {
   }
 
   Band { director, omar, nadia, dalia, oud, nay, singer, song }
+}
+
+// What the director sees when they look at this shift.
+pub fn Band.choose(self, shift: Int) -> Seen<Choice> {
+  options = @director.send(Server.shifts.options(@song, @singer, shift))
+  choice = options?.chosen?.choice else panic("no shift works")
+  expect choice.shift == shift
+  Seen.of(choice)
+}
+
+pub fn Band.release(self, shift: Int, message: Remark = "") -> Int {
+  @director.send(Server.releases.release(@choose(shift), message))
+}
+
+pub fn Band.phrase(self, label: Str) -> phrases.Listed {
+  copy (@director.send(Server.phrases.list(@song)).first_where(it => it.details.label == label)
+    else never)
+}
+
+pub fn Band.rewrite(self, label: Str, notes: NotesText) {
+  saved = @phrase(label)
+  change = Edit.of(saved.details, phrases.Details { ..saved.details, notes })
+  _ = @director.send(Server.phrases.update(@song, saved.id, change))
+}
+
+// The edit that gives the nay these gaps.
+pub fn Band.nay_without(self, gaps: NotesText) -> Edit<instruments.Details> {
+  saved = instruments.instrument(@director, @nay).details
+  Edit.of(saved, instruments.Details { ..saved, gaps })
 }

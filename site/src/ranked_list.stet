@@ -18,7 +18,7 @@ pub view RankedList(song: songs.Listed, options: Options) {
             class="card"
             href="/songs/{song.id}/shifts?singer={options.singer.id}&shift={it.shift}"
             aria-label="Shift {note.describe_move(it.shift)}"
-            aria-current={if it.shift == options.chosen?.shift { "true" }}
+            aria-current={if it.shift == options.chosen?.choice.shift { "true" }}
           >
             <Playable place={place + 1} ranked={it} maqam={song.heading.maqam} options={options}/>
           </a>

@@ -39,7 +39,7 @@ view ShiftsScreen(
         <div class="choosing">
           <RankedList song={@song} options={options}/>
           if options.chosen is some(chosen) {
-            <Preview chosen={chosen}/>
+            <Preview chosen={chosen.arrangement}/>
           } else {
             <p class="empty">
               "Every shift that fits this voice has a phrase that someone can't play."

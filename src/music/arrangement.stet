@@ -1,4 +1,5 @@
 // Writes out everyone's part for one shift of a song.
+import json { Json }
 import /share/compass { Clef, Compass, Range }
 import /share/note { Note }
 import ./ensemble { Instrument, Name, Singer }
@@ -13,6 +14,8 @@ pub data Part { key id: Text, name: Name, clef: Clef, lines: List<Line> }
 
 // An instrument that has no phrase in the song has no part.
 pub data Arrangement { heading: Heading, shift: Shift, voice: Part, parts: List<Part> }
+
+pub Arrangement is Json
 
 // ## What an arrangement has to be
 // The store's rules test these too, on whatever is released.

@@ -1,0 +1,67 @@
+// Releasing a shift to the musicians, and withdrawing it.
+import calls { Seen }
+import codec
+import json
+import sha256
+import server/backend { Staff, Tx }
+import ./music/arrangement { Arrangement }
+import ./music/shifting { Shift }
+import ./music/song { Remark }
+import ./state { Release, State }
+
+// What a director saw when they chose to release. The fingerprint covers every note of every part,
+// and `follows` is the latest release, so nobody replaces one that they haven't seen.
+pub data Choice { song_id: Text, singer_id: Text, shift: Shift, follows: Int, fingerprint: Text }
+
+pub fn Choice.new(db: State, song_id: Str, made: Arrangement) -> Choice {
+  Choice {
+    song_id,
+    singer_id: made.voice.id,
+    shift: made.shift,
+    follows: db.latest_number(song_id),
+    fingerprint: codec.hex(sha256.sha256(json.encode(made))),
+  }
+}
+
+// The parts are worked out here, so a caller can't supply any notes. Returns the release's number.
+export mutation release(
+  director: Staff,
+  edit db: State,
+  edit tx: Tx,
+  seen: Seen<Choice>,
+  message: Remark,
+) -> Int {
+  Choice { song_id, singer_id, shift, .. } = seen.value
+  song = db.draft(director, song_id)
+  singer = db.singers.get(singer_id) else fail calls.invalid("That singer has been removed.")
+  if song.sung_phrases().is_empty() { fail calls.invalid("Mark a phrase as sung first.") }
+  made = arrangement.arrange(song, singer_id, singer, db.instruments.all().to_map(), shift)
+    else fail calls.invalid(
+      "That shift no longer suits the singer and every instrument. Choose another."
+    )
+
+  seen.check_unchanged(
+    Choice(db, song_id, made),
+    message: "These parts have changed since you saw them, or there's a newer release. Check them and try again.",
+  )
+  if db.released(director, song_id) == made {
+    fail calls.invalid("Those parts are on the stands already.")
+  }
+
+  db.put_on_stands(song_id, Release {
+    arrangement: made,
+    message,
+    released_by: director.id,
+    released_at: tx.now,
+  })
+}
+
+// Takes the release's number, so that a late call can't withdraw a newer one.
+export mutation withdraw(_: Staff, edit db: State, song_id: Text, number: Int) {
+  current = db.on_stands.get(song_id) else return
+  if current != number {
+    fail calls.invalid("Release {current} has replaced that one.")
+  }
+
+  db.on_stands.remove(song_id)
+}

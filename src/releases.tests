@@ -1,0 +1,142 @@
+import calls { Edit }
+import tasks
+import server/scenarios { anonymous }
+import ./instruments { instrument }
+import ./main { play }
+import ./phrases
+import ./shifts
+import ./singers
+import ./test_band { Band, set_up }
+
+with scenarios
+
+fn is_on_stands(band: Band, shift: Int) -> Bool {
+  band.director.send(Server.shifts.options(band.song, none, shift))?.chosen?.is_on_stands == true
+}
+
+test "each release replaces the last, and the same parts aren't released twice" {
+  play(() => {
+    band = set_up()
+    expect band.release(0) == 1 and band.release(-10) == 2
+    expect is_on_stands(band, -10) and not is_on_stands(band, 0)
+    expect band.release(-10) fails e and e.message == "Those parts are on the stands already."
+  })
+}
+
+test "a shift that can't be sung or played is refused, whatever the caller says they saw" {
+  play(() => {
+    band = set_up()
+    forged = Choice { ..band.choose(0).value, shift: each(-4, 1, -24, 215) }
+    expect band.director.send(Server.releases.release(Seen.of(forged), "")) fails e
+      and e.message.contains("no longer suits")
+  })
+}
+
+test "parts that have changed since the director saw them aren't released" {
+  play(() => {
+    band = set_up()
+    seen = band.choose(0)
+    match each("phrase", "instrument", "release") {
+      "phrase" => band.rewrite("Intro", "A4 G G")
+      "instrument" =>
+        _ = band.director.send(Server.instruments.update(band.nay, band.nay_without("Ed4")))
+      else => _ = band.release(-10)
+    }
+
+    expect band.director.send(Server.releases.release(seen, "")) fails e
+      and e.code == "changed_elsewhere"
+  })
+}
+
+test "of three releases at the same moment, exactly one is made" {
+  play(() => {
+    band = set_up()
+    choices = [0, -10, -14].map(shift => band.choose(shift))
+    simulate(only: [], () => {
+      replies =
+        tasks.map_index(3, i => band.director.post_call(Server.releases.release(choices[i], "")))
+      expect replies.count(reply => reply.status() == 200) == 1
+    })
+  })
+}
+
+test "a release and an edit that takes away one of its notes can't both succeed" {
+  play(() => {
+    band = set_up()
+    (seen, narrowing) = (band.choose(0), band.nay_without("Ed4 Ed5"))
+    simulate(only: [], () => {
+      replies = tasks.map_index(2, i => {
+        if i == 0 {
+          band.director.post_call(Server.releases.release(seen, ""))
+        } else {
+          band.director.post_call(Server.instruments.update(band.nay, narrowing))
+        }
+      })
+
+      expect replies.count(reply => reply.status() == 200) == 1
+    })
+  })
+}
+
+test "a release is made once, even if the server crashes or its disk fails" {
+  play(() => {
+    band = set_up()
+    call = Server.releases.release(band.choose(0), "")
+    same_call = band.director.with_header("idempotency-key", "first-release")
+    _ = simulate(() => same_call.post_call(call))
+    expect same_call.send(call) == 1 and band.release(-10) == 2
+  })
+}
+
+test "a late withdrawal doesn't take away a newer release" {
+  play(() => {
+    band = set_up()
+    _ = (band.release(0), band.release(-10))
+    expect band.director.send(Server.releases.withdraw(band.song, 1)) fails e
+      and e.message == "Release 2 has replaced that one."
+    band.director.send(Server.releases.withdraw(band.song, 2))
+    expect not is_on_stands(band, -10) and band.release(-10) == 3
+  })
+}
+
+test "an instrument can lose a note that the stands don't need, but not one that they do" {
+  play(() => {
+    band = set_up()
+    _ = band.release(0)
+    _ = band.director.send(Server.instruments.update(band.nay, band.nay_without("Ed5")))
+    expect band.director.send(Server.instruments.update(band.nay, band.nay_without("Ed4"))) fails e
+      and e.message.contains("Nay would be unable to play its released part for “Layali”.")
+    expect instrument(band.director, band.nay).details.gaps == "Ed5"
+  })
+}
+
+test "an instrument or a singer can't be removed until their release is withdrawn" {
+  play(() => {
+    band = set_up()
+    director = band.director
+    _ = band.release(0)
+    for label in ["Intro", "Verse"] {
+      director.send(Server.phrases.remove(band.song, Seen.of(band.phrase(label))))
+    }
+
+    no_nay = Server.instruments.remove(Seen.of(instrument(director, band.nay)))
+    no_singer = Server.singers.remove(Seen.of(director.send(Server.singers.list())[0]))
+    expect director.send(no_nay) fails e and e.message.contains("Withdraw or replace")
+    expect director.send(no_singer) fails e
+      and e.message.contains("“Layali” is released for Dalia.")
+    director.send(Server.releases.withdraw(band.song, 1))
+    director.send(no_nay)
+    director.send(no_singer)
+  })
+}
+
+test "only a director can release or withdraw" {
+  play(() => {
+    band = set_up()
+    _ = band.release(0)
+    call = Server.releases.release(band.choose(-10), "")
+    expect band.omar.send(call) fails e and e.kind is :forbidden
+    expect anonymous().send(call) fails e and e.kind is :signed_out
+    expect band.omar.send(Server.releases.withdraw(band.song, 1)) fails e and e.kind is :forbidden
+  })
+}

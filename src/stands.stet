@@ -1,0 +1,37 @@
+// Releases, and which one of each song's is on the stands. A musician's part is only ever read from
+// that one, so they can't be on different releases.
+part of state
+
+// A song's releases are numbered from 1. Returns 0 if it has none.
+pub fn State.latest_number(self, song_id: Str) -> Int { @releases.count_under(song_id) }
+
+// Replaces whatever was on the stands, for everyone in one change.
+pub fn State.put_on_stands(edit self, song_id: Str, take release: Release) -> Int {
+  number = @latest_number(song_id) + 1
+  @releases.insert((song_id, number), release)
+  @on_stands.put(song_id, number)
+  number
+}
+
+pub fn State.remove_song(edit self, song_id: Str) {
+  @songs.remove(song_id)
+  @on_stands.remove(song_id)
+  _ = @releases.remove_range(:under(song_id))
+}
+
+// Whether the instruments, as they're recorded now, can play every note of a release.
+fn State.can_play(self, song_id: Str, number: Int) -> Bool {
+  release = @releases.get((song_id, number)) else return false
+  release.arrangement.parts.all(part => {
+    @instruments.get(part.id) is some(instrument) and part.is_playable(instrument.compass)
+  })
+}
+
+// The ids of the songs whose release on the stands can't be played. A change that would leave any
+// has to be refused, or to withdraw them.
+pub fn State.unplayable_songs(self) -> List<Text> {
+  @on_stands.all()
+    .to_list()
+    .filter(((song_id, number)) => not @can_play(song_id, number))
+    .map(it => it.0)
+}
