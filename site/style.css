@@ -26,7 +26,9 @@
 .tiles { display: grid; grid-template-columns: repeat(auto-fill, minmax(min(19rem, 100%), 1fr)); gap: 1rem; padding: 0; list-style: none }
 .tiles .card { display: flex; flex-direction: column; gap: .375rem; height: 100%; color: inherit; text-decoration: none }
 .tiles .card:hover { border-color: var(--primary) }
-.tiles h2 { font-family: var(--font-heading); font-size: 1.25rem; overflow-wrap: anywhere }
+.tiles p { margin: 0 }
+.tiles .tile-status { --gap: .375rem; margin-top: auto; padding-top: .5rem }
+.tiles h2 { margin: 0; font-family: var(--font-heading); font-size: 1.25rem; overflow-wrap: anywhere }
 
 .phrase + .phrase { margin-top: 1.25rem }
 .phrases { margin-block: 1rem }

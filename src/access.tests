@@ -46,7 +46,8 @@ fn set_up_users(name: Str) -> Customer {
     staff: [copy director],
     staff_only: [
       "/_calls/people/*", "/_calls/instruments/*", "/_calls/singers/*", "/_calls/songs/*",
-      "/_calls/releases/*", "/_calls/shifts/*", "/_calls/sample/*", "/_calls/phrases/*",
+      "/_calls/history/*", "/_calls/releases/*", "/_calls/shifts/*", "/_calls/sample/*",
+      "/_calls/phrases/*",
     ],
     refused: [(signed_out, "/_calls/account/me")],
     leavers: [(leaver, director.new_call(Server.people.set_disabled(leaver_id, true)))],

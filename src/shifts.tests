@@ -26,10 +26,10 @@ test "a director compares the shifts that fit a singer, and reads the parts for 
     expect notes_shown(tab) == "A3 B½♭3 C4 D4"
     tab.click("Nay")
     expect notes_shown(tab) == "E4 D4 C4 A4 B½♭4 C5 D5"
-      and tab.texts(css(".preview .badge")) == ["Octave up"]
+      and tab.texts(css(".phrase .badge")) == ["Octave up"]
 
     tab.click("Shift as written")
-    expect notes_shown(tab) == "A4 G4 F4 D4 E½♭4 F4 G4" and tab.count(css(".preview .badge")) == 0
+    expect notes_shown(tab) == "A4 G4 F4 D4 E½♭4 F4 G4" and tab.count(css(".phrase .badge")) == 0
     tab.click("12 shifts fit the voice, but not the instruments")
     expect tab.texts(css(".blocked li:first-child small")) == ["Nay has no D½♭4, for Verse."]
   })

@@ -2,19 +2,20 @@
 import calls { Edit, Seen }
 import unicode
 import server/backend { Staff, Tx }
+import ./history { OnStands }
 import ./music/song { Heading, Song }
 import ./state { State }
 
-pub data Listed { key id: Text, heading: Heading, phrase_count: Int }
+pub data Listed { key id: Text, heading: Heading, phrase_count: Int, on_stands: OnStands? }
 
 export query list(director: Staff, db: State) -> List<Listed> {
   db.drafts(director)
-    .map(((id, draft)) => listed(id, draft))
+    .map(((id, draft)) => listed(director, db, id, draft))
     .sorted_by(it => unicode.lower(it.heading.title))
 }
 
 export query one(director: Staff, db: State, id: Text) -> Listed {
-  listed(id, db.draft(director, id))
+  listed(director, db, id, db.draft(director, id))
 }
 
 export mutation add(_: Staff, edit db: State, edit tx: Tx, heading: Heading) -> Text {
@@ -38,10 +39,15 @@ export mutation update(
 export mutation remove(director: Staff, edit db: State, seen: Seen<Listed>) {
   id = seen.value.id
   if not db.songs.has(id) { return }
-  seen.check_unchanged(listed(id, db.draft(director, id)))
+  seen.check_unchanged(listed(director, db, id, db.draft(director, id)))
   db.remove_song(id)
 }
 
-fn listed(id: Str, draft: Song) -> Listed {
-  Listed { id, heading: draft.heading, phrase_count: draft.phrases.size }
+fn listed(director: Staff, db: State, id: Str, draft: Song) -> Listed {
+  Listed {
+    id,
+    heading: draft.heading,
+    phrase_count: draft.phrases.size,
+    on_stands: history.on_stands(director, db, id),
+  }
 }

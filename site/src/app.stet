@@ -8,6 +8,7 @@ import ./home_screen
 import ./instruments_screen
 import ./people_screen
 import ./phrases_screen
+import ./releases_screen
 import ./reset_screens
 import ./shifts_screen
 import ./singers_screen

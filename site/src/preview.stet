@@ -5,13 +5,16 @@ import ../../src/music/arrangement { Arrangement, Part }
 import ./song_header { describe_key }
 import ./stave { Stave }
 
-pub view Preview(chosen: Arrangement) {
+pub view Preview(chosen: Arrangement, children: view()) {
   var wanted_id = ""
   live parts = [chosen.voice] + chosen.parts
   live part = @parts.first_where(it => it.id == @wanted_id) else chosen.voice
 
   <section class="card stack preview" aria-label="Parts">
-    <h2>"Parts for {chosen.voice.name}, {note.describe_move(chosen.shift)}"</h2>
+    <header class="row">
+      <h2>"Parts for {chosen.voice.name}, {note.describe_move(chosen.shift)}"</h2>
+      <div class="end">children()</div>
+    </header>
     <tabs.Tabs
       id="parts"
       aria-label="Part"

@@ -7,6 +7,7 @@ import ../../src/songs
 import ./layout { Shell }
 import ./preview { Preview }
 import ./ranked_list { RankedList }
+import ./release_button { ReleaseButton }
 import ./song_header { SongHeader }
 
 view ShiftsScreen(
@@ -39,7 +40,11 @@ view ShiftsScreen(
         <div class="choosing">
           <RankedList song={@song} options={options}/>
           if options.chosen is some(chosen) {
-            <Preview chosen={chosen.arrangement}/>
+            // Choosing another shift starts a new decision, and isn't taken for someone else's
+            // change.
+            <Preview chosen={chosen.arrangement}>
+              <ReleaseButton chosen={chosen} key={(singer, shift)}/>
+            </Preview>
           } else {
             <p class="empty">
               "Every shift that fits this voice has a phrase that someone can't play."

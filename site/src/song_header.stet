@@ -41,6 +41,7 @@ pub view SongHeader(song: Listed) {
   <nav class="steps" aria-label="Song">
     <a href="/songs/{song.id}" aria-current={current_if("")}>"Phrases"</a>
     <a href="/songs/{song.id}/shifts" aria-current={current_if("shifts")}>"Shifts"</a>
+    <a href="/songs/{song.id}/releases" aria-current={current_if("releases")}>"Releases"</a>
   </nav>
   if @is_editing { <SongEditor song={song} on.close={@is_editing = false}/> }
 }

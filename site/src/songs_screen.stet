@@ -53,6 +53,16 @@ view SongTile(song: Listed) {
       <p class="muted">
         "{describe_key(@heading.maqam, @heading.tonic)} · {song.phrase_count.with_noun("phrase", "phrases")}"
       </p>
+      <p class="row tile-status">
+        if song.on_stands is some(current) {
+          <span class="badge success">
+            "Release {current.summary.number} for {current.summary.singer}"
+          </span>
+          if current.is_out_of_date { <span class="badge warning">"Edited since"</span> }
+        } else {
+          <span class="badge">"Draft"</span>
+        }
+      </p>
     </a>
   </li>
 }

@@ -1,0 +1,48 @@
+// Releases the shift that's being previewed, with a message for the musicians.
+import calls
+import icons { Icon }
+import router
+import widgets/dialog
+import widgets/toasts
+import ../../share/note
+import ../../src/releases
+import ../../src/shifts { Chosen }
+
+pub view ReleaseButton(chosen: Chosen) {
+  live choice = chosen.choice
+  live decision = calls.deciding_on(@choice)
+  var is_asking = false
+
+  if chosen.is_on_stands {
+    <span class="badge success">"On the stands"</span>
+  } else {
+    <button class="primary" on.click={@is_asking = true}><Icon name={icons.send}/>"Release"</button>
+  }
+  if @is_asking {
+    <dialog.Dialog aria-label="Release these parts" on.close={@is_asking = false}>
+      <form
+        on.submit={
+          number = await Server.releases.release(@decision.seen, form)
+          form.reset()
+          toasts.show("Release {number} is on the stands.", kind: :success)
+          router.push("/songs/{@choice.song_id}/releases")
+        }
+      >
+        <h2>"Release for {chosen.arrangement.voice.name}, {note.describe_move(@choice.shift)}?"</h2>
+        <p>
+          "Every musician gets their part at once, in place of any that they have for this song."
+        </p>
+        <div>
+          <label>
+            "Message for the musicians"
+            <textarea name="message" dir="auto" placeholder="Optional"></textarea>
+          </label>
+        </div>
+        <footer>
+          <button type="button" on.click={@is_asking = false}>"Cancel"</button>
+          <button class="primary">"Release to everyone"</button>
+        </footer>
+      </form>
+    </dialog.Dialog>
+  }
+}

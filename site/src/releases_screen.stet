@@ -1,0 +1,121 @@
+// The release of a song that's on the stands, and those before it.
+import fields
+import locale
+import extra/data_table
+import widgets/dialog
+import ../../share/note
+import ../../src/history { OnStands, Summary }
+import ../../src/releases
+import ../../src/songs
+import ./layout { Shell }
+import ./song_header { SongHeader, describe_key }
+
+view ReleasesScreen(id: Text) at "/songs/{id}/releases" in Shell {
+  live song = await Server.songs.one(id)
+  live all = await Server.history.list(id)
+
+  <main class="flow">
+    <SongHeader song={@song}/>
+    if @song.on_stands is some(current) {
+      <CurrentRelease song_id={id} current={current}/>
+    } else {
+      <div class="empty">
+        <p>"The musicians have no parts for this song."</p>
+        <a href="/songs/{id}/shifts">"Choose a shift to release"</a>
+      </div>
+    }
+    if not @all.is_empty() {
+      <h2>"Every release"</h2>
+      <HistoryTable song_id={id} all={@all}/>
+    }
+  </main>
+}
+
+fn shift_link(song_id: Str, summary: Summary) -> Href {
+  "/songs/{song_id}/shifts?singer={summary.singer_id}&shift={summary.shift}"
+}
+
+view CurrentRelease(song_id: Text, current: OnStands) {
+  live summary = current.summary
+
+  fn withdraw(number: Int) {
+    detail = "The musicians will have no parts for this song until you release again."
+    if await dialog.confirm(
+      "Withdraw release {number}?",
+      detail: detail,
+      accept: "Withdraw it",
+      is_destructive: true,
+    ) {
+      await Server.releases.withdraw(song_id, number)
+    }
+  }
+
+  <section class="card stack" aria-label="On the stands">
+    <header class="row">
+      <hgroup>
+        <h2>"Release {@summary.number} is on the stands"</h2>
+        <p>
+          "{describe_key(@summary.maqam, @summary.tonic)} for {@summary.singer}, {note.describe_move(@summary.shift)}"
+        </p>
+      </hgroup>
+      <button class="end" on.click={await withdraw(@summary.number)}>"Withdraw"</button>
+    </header>
+    if current.is_out_of_date {
+      <p class="alert warning">
+        <span>
+          "The song, its singer or an instrument has been edited since. The musicians keep this release until you "
+          <a href={shift_link(song_id, @summary)}>"release another"</a> "."
+        </span>
+      </p>
+    }
+  </section>
+}
+
+data Row {
+  number: Int,
+  singer: Text,
+  key_name: Text,
+  move: Text,
+  at: Moment,
+  by: Text,
+  message: Text,
+}
+
+Row is fields.Fields
+
+fn row_for(summary: Summary) -> Row {
+  Row {
+    number: summary.number,
+    singer: summary.singer,
+    key_name: describe_key(summary.maqam, summary.tonic),
+    move: note.describe_move(summary.shift),
+    at: summary.released_at,
+    by: summary.released_by,
+    message: summary.message,
+  }
+}
+
+view HistoryTable(song_id: Text, all: List<Summary>) {
+  live columns = [
+    data_table.column("number", "Release"),
+    data_table.column("singer", "Singer"),
+    data_table.column("key_name", "Key"),
+    data_table.column("move", "Shift", sortable: false),
+    data_table.column("at", "When"),
+    data_table.column("by", "By"),
+    data_table.column("message", "Message", sortable: false),
+  ]
+  live table = data_table.table(all.map(row_for), row => "{row.number}", @columns, is_paged: false)
+
+  <data_table.Table table={@table} label="Every release">
+    view cell(row, field) {
+      if field == "move" and all.first_where(it => it.number == row.number) is some(summary) {
+        <a href={shift_link(song_id, summary)}>{row.move}</a>
+      } else if field == "at" {
+        {locale.date_time(row.at)}
+      } else {
+        <bdi>{@table.cell_text(row, field)}</bdi>
+      }
+    }
+  </data_table.Table>
+}

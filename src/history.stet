@@ -1,0 +1,67 @@
+// What a director sees of a song's releases.
+import server/backend { Staff }
+import ../share/note { Tone }
+import ./account
+import ./music/arrangement { Arrangement }
+import ./music/shifting { Shift }
+import ./state { Release, State }
+
+// A release without its parts. `tonic` is the shifted one.
+pub data Summary {
+  key number: Int,
+  title: Text,
+  singer_id: Text,
+  singer: Text,
+  maqam: Text,
+  tonic: Tone,
+  shift: Shift,
+  message: Text,
+  released_by: Text,
+  released_at: Moment,
+}
+
+pub fn Summary.new(db: State, number: Int, release: Release) -> Summary {
+  Arrangement { heading, shift, voice, .. } = release.arrangement
+  Summary {
+    number,
+    title: heading.title,
+    singer_id: voice.id,
+    singer: voice.name,
+    maqam: heading.maqam,
+    tonic: shifting.shifted_tonic(heading.tonic, shift),
+    shift,
+    message: release.message,
+    released_by: account.name_of(db, release.released_by),
+    released_at: release.released_at,
+  }
+}
+
+// `is_out_of_date` says that releasing the same shift again would give different parts, or none.
+pub data OnStands { summary: Summary, is_out_of_date: Bool }
+
+pub fn on_stands(director: Staff, db: State, song_id: Str) -> OnStands? {
+  number = try db.on_stands.get(song_id)
+  release = try db.release(director, song_id, number)
+  released = release.arrangement
+  singer = try db.singers.get(released.voice.id)
+  band = db.instruments.all().to_map()
+  now = arrangement.arrange(
+    db.draft(director, song_id),
+    released.voice.id,
+    singer,
+    band,
+    released.shift,
+  )
+  OnStands { summary: Summary(db, number, release), is_out_of_date: now != released }
+}
+
+// The newest comes first.
+export query list(director: Staff, db: State, song_id: Text) -> List<Summary> {
+  var summaries = List<Summary>()
+  for number in reverse 1..=db.latest_number(song_id) {
+    release = db.release(director, song_id, number) else panic("releases are numbered from 1")
+    summaries.push(Summary(db, number, release))
+  }
+
+  summaries
+}
