@@ -35,3 +35,86 @@ pub fn State.release(self, _director: Staff, song_id: Str, number: Int) -> Relea
 pub fn State.released(self, director: Staff, song_id: Str) -> Arrangement? {
   (try @release(director, song_id, try @on_stands.get(song_id))).arrangement
 }
+
+// ## Parts
+
+// Permission to read one singer's or instrument's parts. Only this module can make one.
+pub check PartReader { pub readonly part_id: Text }
+
+// All that a musician may see of a release: what it is, and their own part.
+pub data Issue {
+  number: Int,
+  heading: Heading,
+  shift: Shift,
+  singer: Text,
+  message: Text,
+  released_at: Moment,
+  part: Part,
+}
+
+// Whether this user plays that instrument, or is that singer.
+pub fn State.performs(self, user_id: Str, part_id: Str) -> Bool {
+  (@instruments.get(part_id) is some(instrument) and instrument.player_ids.has(user_id))
+    or (@singers.get(part_id) is some(singer) and singer.account_id == user_id)
+}
+
+// The ids of the instruments that they play, and of the singers that they are.
+pub fn State.part_ids(self, user: User) -> List<Text> {
+  (@instruments.all().keys() + @singers.all().keys()).filter(id => @performs(user.id, id))
+}
+
+pub fn State.reader(self, user: User, part_id: Str) -> PartReader {
+  claim succeeds
+    == (user.role >= 5
+      or (@instruments.row(part_id) is some(instrument) and instrument.player_ids.has(user.id))
+      or (@singers.row(part_id) is some(singer) and singer.account_id == user.id))
+  claim if succeeds { result.part_id == part_id }
+
+  if user.role < Role.director.rank() and not @performs(user.id, part_id) { fail no_such_part() }
+  PartReader { part_id }
+}
+
+// This is the same for someone else's part as for one that doesn't exist.
+pub fn no_such_part() -> calls.CallError {
+  calls.not_found("There's no such part for you to read.")
+}
+
+// The song id and number of each release that has this part, in order.
+pub fn State.issued_to(self, reader: PartReader) -> List<(Text, Int)> {
+  @releases.all_with_key(it => it.part, reader.part_id).keys()
+}
+
+pub fn State.issue(self, reader: PartReader, song_id: Str, number: Int) -> Issue? {
+  claim if result is some(found) {
+    found.number == number
+      and found.part.id == reader.part_id
+      and @releases.row((song_id, number)) is some(release)
+      and (found.part == release.arrangement.voice or release.arrangement.parts.has(found.part))
+  }
+
+  release = try @releases.get((song_id, number))
+  Arrangement { heading, shift, voice, parts } = release.arrangement
+  part = if voice.id == reader.part_id {
+    voice
+  } else {
+    try parts.first_where(it => it.id == reader.part_id)
+  }
+
+  Issue {
+    number,
+    heading,
+    shift,
+    singer: voice.name,
+    message: release.message,
+    released_at: release.released_at,
+    part,
+  }
+}
+
+// The part to play from. Returns none if nothing is on the stands, or that has no such part.
+pub fn State.current_issue(self, reader: PartReader, song_id: Str) -> Issue? {
+  // Which release it's from doesn't depend on who's reading.
+  claim if result is some(found) { @on_stands.row(song_id) == found.number }
+
+  @issue(reader, song_id, try @on_stands.get(song_id))
+}

@@ -1,5 +1,6 @@
+import calls { Seen }
 import server/access_test { Customer }
-import server/scenarios { anonymous }
+import server/scenarios { TestClient, anonymous }
 import server/two_worlds
 import ./account { joined, signed_in }
 import ./instruments { Details, oud }
@@ -8,7 +9,11 @@ import ./people { invited }
 import ./music/song { Heading }
 import ./phrases { sung }
 import ./singers { dalia }
+import ./releases
+import ./shifts
 import ./songs
+import ./test_band { Band, set_up }
+import ./parts
 
 // This fails if a musician can see or change what's another's, or use what's only for directors.
 // It finds each export by itself.
@@ -32,24 +37,88 @@ test "only a director can tell what a musician's email address is" with scenario
   })
 }
 
-// This is called for each of two musicians, on one server.
+test "a musician can't tell what's being drafted" with scenarios {
+  set_time_limit(5m)
+  two_worlds.run(play, worlds => {
+    band = set_up()
+    _ = band.release(0)
+    coda = phrases.Details { ..sung("Coda", "G4"), instrument_ids: [band.oud] }
+    _ = worlds.secretly(
+      owner: band.director,
+      outsiders: [band.omar, band.dalia, anonymous()],
+      () => band.director.post_call(Server.phrases.add(band.song, coda)),
+    )
+    read_every_part(band)
+  })
+}
+
+test "a musician can't tell what's in another instrument's part" with scenarios {
+  set_time_limit(5m)
+  two_worlds.run(play, worlds => {
+    band = set_up()
+    solo = phrases.Details { label: "Solo", notes: "G4", instrument_ids: [band.nay] }
+    _ = worlds.secretly_either(
+      owner: band.director,
+      outsiders: [band.omar, band.dalia],
+      () => band.director.post_call(Server.phrases.add(band.song, solo)),
+      () => band.director.post_call(Server.phrases.add(band.song, phrases.Details {
+        ..solo,
+        notes: "A4",
+      })),
+    )
+    _ = band.release(0)
+    read_every_part(band)
+  })
+}
+
+// Most of these are refused. Either way, the replies have to be the same in both worlds.
+fn read_every_part(band: Band) {
+  for outsider in [copy band.omar, copy band.dalia] {
+    for part_id in [copy band.oud, copy band.nay, copy band.singer] {
+      _ = outsider.post_call(Server.parts.sheet(band.song, part_id))
+    }
+
+    _ = outsider.post_call(Server.shifts.options(band.song, band.singer, 0))
+  }
+}
+
+// Each musician has an instrument and a released song of their own, on one server.
 fn set_up_users(name: Str) -> Customer {
-  (musician, signed_out, director) = (joined(name), joined("old-{name}"), signed_in("director"))
+  ((musician, musician_id), director) = (invited(name), signed_in("director"))
+  signed_out = joined("old-{name}")
   expect signed_out.post("/_calls/sign_out", "").status() == 204
   (leaver, leaver_id) = invited("left-{name}", :director)
-  _ = director.send(Server.instruments.add(Details { ..oud(), name: "Oud of {name}" }))
-  _ = director.send(Server.singers.add(dalia()))
-  song_id = director.send(Server.songs.add(Heading { title: "Song of {name}" }))
-  _ = director.send(Server.phrases.add(song_id, sung("Verse of {name}", "C4")))
+  release_song_for(director, name, players: [musician_id, leaver_id])
   Customer {
-    people: [musician],
+    people: [copy musician],
     staff: [copy director],
     staff_only: [
       "/_calls/people/*", "/_calls/instruments/*", "/_calls/singers/*", "/_calls/songs/*",
-      "/_calls/history/*", "/_calls/releases/*", "/_calls/shifts/*", "/_calls/sample/*",
-      "/_calls/phrases/*",
+      "/_calls/phrases/*", "/_calls/shifts/*", "/_calls/releases/*", "/_calls/history/*",
+      "/_calls/sample/*",
     ],
-    refused: [(signed_out, "/_calls/account/me")],
+    refused: [(signed_out, "/_calls/account/me /_calls/parts/*"), (musician, not_for_musicians)],
     leavers: [(leaver, director.new_call(Server.people.set_disabled(leaver_id, true)))],
   }
+}
+
+// This lists what they may use, so that a route that's added later is refused too.
+const not_for_musicians = """
+  /_calls/* except /_calls/parts/* /_calls/account/* /_calls/reset/* /_calls/session
+  /_calls/sign_out
+  """
+
+fn release_song_for(director: TestClient, name: Str, players: List<Text>) {
+  details = Details { ..oud(), name: "Oud of {name}", player_ids: players }
+  oud_id = director.send(Server.instruments.add(details))
+  singer_id =
+    director.send(Server.singers.add(singers.Details { ..dalia(), name: "Singer of {name}" }))
+  song_id = director.send(Server.songs.add(Heading { title: "Song of {name}" }))
+  verse = phrases.Details { ..sung("Verse of {name}", "C4"), instrument_ids: [oud_id] }
+  for it in [phrases.Details { ..verse, is_sung: false }, verse] {
+    _ = director.send(Server.phrases.add(song_id, it))
+  }
+
+  choice = director.send(Server.shifts.options(song_id, singer_id, none))?.chosen?.choice else never
+  _ = director.send(Server.releases.release(Seen.of(choice), "Message for {name}"))
 }

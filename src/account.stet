@@ -14,10 +14,14 @@ fn saved_name(db: State, user: User) -> UserName {
   db.names.get(user.id) else panic("joining saves a name")
 }
 
-pub data Me { name: UserName, is_director: Bool }
+pub data Me { name: UserName, is_director: Bool, is_performer: Bool }
 
 export query me(user: User, db: State) -> Me {
-  Me { name: saved_name(db, user), is_director: roles.with_rank(user.role) is :director }
+  Me {
+    name: saved_name(db, user),
+    is_director: roles.with_rank(user.role) is :director,
+    is_performer: not db.part_ids(user).is_empty(),
+  }
 }
 
 export mutation rename(user: User, edit db: State, name: Edit<UserName>) -> UserName {

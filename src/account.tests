@@ -82,7 +82,8 @@ test "someone joins, changes their name, and signs out of every tab" with scenar
     join_by_form(tab, "ann")
     tab.type("Your name", "Anwar")
     tab.click("Change name")
-    expect signed_in("ann").send(Server.account.me()) == Me { name: "Anwar", is_director: false }
+    expect signed_in("ann").send(Server.account.me())
+      == Me { name: "Anwar", is_director: false, is_performer: false }
     open_tab("/").click("Sign out")
     expect tab.is_visible("Sign in") and not tab.is_visible("Anwar")
   })

@@ -9,7 +9,6 @@ import ./state { Release, State }
 // A release without its parts. `tonic` is the shifted one.
 pub data Summary {
   key number: Int,
-  title: Text,
   singer_id: Text,
   singer: Text,
   maqam: Text,
@@ -24,7 +23,6 @@ pub fn Summary.new(db: State, number: Int, release: Release) -> Summary {
   Arrangement { heading, shift, voice, .. } = release.arrangement
   Summary {
     number,
-    title: heading.title,
     singer_id: voice.id,
     singer: voice.name,
     maqam: heading.maqam,

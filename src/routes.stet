@@ -5,6 +5,7 @@ import ./account
 import ./account_mail
 import ./history
 import ./instruments
+import ./parts
 import ./people
 import ./phrases
 import ./releases
@@ -27,6 +28,7 @@ pub fn add(edit router: backend.Router) {
   account.add_routes(edit router)
   history.add_routes(edit router)
   instruments.add_routes(edit router)
+  parts.add_routes(edit router)
   people.add_routes(edit router)
   phrases.add_routes(edit router)
   releases.add_routes(edit router)

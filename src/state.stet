@@ -4,14 +4,15 @@ part access
 part stands
 
 import calls
-import server/backend { Staff }
+import server/backend { Staff, User }
 import server/members
 import server/private_rows { Private }
 import server/saved_state
 import server/store
-import ./music/arrangement { Arrangement }
+import ./music/arrangement { Arrangement, Part }
 import ./music/ensemble { Instrument, Singer }
-import ./music/song { Remark, Song }
+import ./music/shifting { Shift }
+import ./music/song { Heading, Remark, Song }
 import ./roles { Role }
 
 // A form shows the message that follows each `where`.
@@ -26,14 +27,25 @@ pub data Release {
   released_at: Moment,
 }
 
+pub data ReleaseIndexes { part: store.Index<Text> }
+
+pub ReleaseIndexes is store.Indexes<(Text, Int), Release> {
+  fn add_keys(edit self, _key: (Text, Int), release: Release) {
+    @part.add(release.arrangement.voice.id)
+    for it in release.arrangement.parts { @part.add(it.id) }
+  }
+}
+
 pub type State {
   // By user id. Show these to others, and not email addresses.
   pub names: store.Table<Text, UserName> = store.Table(),
   pub instruments: store.Table<Text, Instrument> = store.Table(),  // by id
   pub singers: store.Table<Text, Singer> = store.Table(),          // by id
   pub songs: store.Table<Text, Private<Song>> = store.Table(),     // the drafts, by id
-  releases: store.Table<(Text, Int), Release> = store.Table(),     // by song id and number
-  pub on_stands: store.Table<Text, Int> = store.Table(),           // a release's number, by song id
+
+  // By song id and number.
+  releases: store.Table<(Text, Int), Release, store.InMemory, ReleaseIndexes> = store.Table(),
+  pub on_stands: store.Table<Text, Int> = store.Table(),  // a release's number, by song id
 }
 
 pub State is store.Tables
@@ -126,9 +138,9 @@ pub State is saved_state.Stored {
   }
 }
 
-fn is_unchanged<K: store.SavedKey, V: Copy + Owned + Equal>(
-  table: store.Table<K, V>,
-  before: store.Table<K, V>,
+fn is_unchanged<K: store.SavedKey, V: Copy + Owned + Equal, By: store.Indexes<K, V>>(
+  table: store.Table<K, V, store.InMemory, By>,
+  before: store.Table<K, V, store.InMemory, By>,
 ) -> Bool {
   table.all_changes(before, (_, _, _) => false)
 }

@@ -6,6 +6,7 @@ import ./layout { Layout }
 import ./account_screen
 import ./home_screen
 import ./instruments_screen
+import ./part_screen
 import ./people_screen
 import ./phrases_screen
 import ./releases_screen

@@ -1,9 +1,55 @@
-// The first screen.
+// The first screen has a musician's parts. A director who has none goes on to the songs.
+import router
+import ../../src/account
+import ../../src/parts { Entry }
 import ./layout { Shell }
+import ./song_header { describe_key }
 
 view HomeScreen() at "/" in Shell {
+  live me = await Server.account.me()
+  live entries = await Server.parts.mine()
+
+  task go_to_songs {
+    run while @me.is_director and not @me.is_performer
+
+    router.replace("/songs")
+  }
+
+  <title>"My parts"</title>
   <main class="flow">
     <h1>"My parts"</h1>
-    <p class="empty">"Nothing has been released for you yet."</p>
+    if not @me.is_performer {
+      <p class="empty">
+        "Ask the director to put you down for your instrument, and your parts will appear here."
+      </p>
+    } else if @entries.is_empty() {
+      <p class="empty">"Nothing has been released for you yet."</p>
+    }
+    <ul class="tiles">
+      for entry in @entries key (entry.song_id, entry.part_id) { <PartTile entry={entry}/> }
+    </ul>
   </main>
+}
+
+view PartTile(entry: Entry) {
+  <li>
+    <a
+      class="card"
+      href="/parts/{entry.song_id}/{entry.part_id}"
+      aria-label="{entry.title}, {entry.part_name}"
+    >
+      <h2><bdi>{entry.title}</bdi></h2>
+      if entry.standing is :current(cover) {
+        <p class="muted">"{describe_key(cover.maqam, cover.tonic)} for {cover.singer}"</p>
+      }
+      <p class="row tile-status">
+        <span class="badge">{entry.part_name}</span>
+        match entry.standing {
+          :current(cover) => <span class="badge success">"Release {cover.number}"</span>
+          :left_out(number) => <span class="badge warning">"Not in release {number}"</span>
+          :withdrawn => <span class="badge warning">"Withdrawn"</span>
+        }
+      </p>
+    </a>
+  </li>
 }

@@ -32,22 +32,7 @@ pub view Shell(children: view()) in Layout {
   <div class="shell">
     <header>
       <a class="brand" href="/"><Icon name={icons.music_4}/>"Ensemble Parts"</a>
-      if @me.is_director {
-        <nav aria-label="Main">
-          <a href="/songs" aria-current={current_if("songs")}>
-            <Icon name={icons.list_music}/>"Songs"
-          </a>
-          <a href="/singers" aria-current={current_if("singers")}>
-            <Icon name={icons.mic_vocal}/>"Singers"
-          </a>
-          <a href="/instruments" aria-current={current_if("instruments")}>
-            <Icon name={icons.guitar}/>"Instruments"
-          </a>
-          <a href="/people" aria-current={current_if("people")}>
-            <Icon name={icons.users}/>"People"
-          </a>
-        </nav>
-      }
+      <Sections me={@me}/>
       <div class="row">
         <a class="me" href="/account" aria-label="Your account">
           <Avatar name={@me.name}/>
@@ -69,8 +54,30 @@ pub view Shell(children: view()) in Layout {
   <toasts.ToastList/>
 }
 
-fn current_if(section: Str) -> Str? {
-  if router.segments().first() == section { "page" } else { none }
+view Sections(me: account.Me) {
+  <nav aria-label="Main">
+    if me.is_performer or not me.is_director {
+      <a href="/" aria-current={current_if(["", "parts"])}>
+        <Icon name={icons.book_open}/>"My parts"
+      </a>
+    }
+    if me.is_director {
+      <a href="/songs" aria-current={current_if(["songs"])}>
+        <Icon name={icons.list_music}/>"Songs"
+      </a>
+      <a href="/singers" aria-current={current_if(["singers"])}>
+        <Icon name={icons.mic_vocal}/>"Singers"
+      </a>
+      <a href="/instruments" aria-current={current_if(["instruments"])}>
+        <Icon name={icons.guitar}/>"Instruments"
+      </a>
+      <a href="/people" aria-current={current_if(["people"])}><Icon name={icons.users}/>"People"</a>
+    }
+  </nav>
+}
+
+fn current_if(sections: [Str]) -> Str? {
+  if sections.has(router.segments().first() else "") { "page" } else { none }
 }
 
 // An input and its label. If what's typed is refused, Stet puts the reason after the label, inside

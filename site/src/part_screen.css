@@ -1,0 +1,7 @@
+h1 .muted { font-weight: 400 }
+.key { font-size: 1.0625rem }
+
+.stamp { display: grid; margin: 0; padding: .375rem .75rem; border: 2px solid; border-radius: var(--radius); color: var(--primary-text); text-align: center }
+.stamp strong { font: 700 1.125rem var(--font-heading) }
+
+blockquote { white-space: pre-line; overflow-wrap: anywhere }

@@ -1,0 +1,103 @@
+// What a musician reads: their own part of each release that's on the stands.
+import unicode
+import server/backend { User }
+import ../share/compass { Clef }
+import ../share/note { Note, Tone }
+import ./music/shifting { Octaves, Shift }
+import ./state { Issue, PartReader, State }
+
+// Which release a part is from. `tonic` is the shifted one.
+pub data Cover {
+  number: Int,
+  singer: Text,
+  maqam: Text,
+  tonic: Tone,
+  shift: Shift,
+  message: Text,
+  released_at: Moment,
+}
+
+// A song stays on a musician's list once they've had a part in it, so that they're told if that's
+// been withdrawn, or if they've been left out of a later release.
+pub type Standing = current(Cover) | left_out(number: Int) | withdrawn
+
+pub data Entry { song_id: Text, part_id: Text, title: Text, part_name: Text, standing: Standing }
+
+pub data SheetLine {
+  key phrase_id: Text,
+  label: Text,
+  words: Text,
+  octaves: Octaves,
+  notes: List<Note>,
+}
+
+// `lines` is empty unless the part is current.
+pub data Sheet { entry: Entry, clef: Clef, lines: List<SheetLine> }
+
+export query mine(user: User, db: State) -> List<Entry> {
+  var entries = List<Entry>()
+  for part_id in db.part_ids(user) {
+    reader = db.reader(user, part_id)
+    for song_id in Set.of(db.issued_to(reader).map(it => copy it.0)) {
+      entries.push(entry(db, song_id, latest_issue(db, reader, song_id)))
+    }
+  }
+
+  entries.sorted_by(it => (it.standing is not :current(_), unicode.lower(it.title)))
+}
+
+export query sheet(user: User, db: State, song_id: Text, part_id: Text) -> Sheet {
+  reader = db.reader(user, part_id)
+  issue = db.current_issue(reader, song_id) else {
+    latest = latest_issue(db, reader, song_id)
+    return Sheet { entry: entry(db, song_id, latest), clef: latest.part.clef, lines: [] }
+  }
+
+  lines = issue.part.lines.map(line => SheetLine {
+    phrase_id: line.phrase.id,
+    label: line.phrase.label,
+    words: line.phrase.words,
+    octaves: line.octaves,
+    notes: line.notes,
+  })
+
+  Sheet { entry: entry(db, song_id, issue), clef: issue.part.clef, lines }
+}
+
+// The numbers of this song's releases that have the reader's part, in order.
+fn issue_numbers(db: State, reader: PartReader, song_id: Str) -> List<Int> {
+  db.issued_to(reader).filter(it => it.0 == song_id).map(it => it.1)
+}
+
+fn latest_issue(db: State, reader: PartReader, song_id: Str) -> Issue {
+  number = issue_numbers(db, reader, song_id).last() else fail state.no_such_part()
+  db.issue(reader, song_id, number) else panic("the index has just listed it")
+}
+
+fn entry(db: State, song_id: Str, issue: Issue) -> Entry {
+  standing: Standing = match db.on_stands.get(song_id) {
+    some(number) if number == issue.number => :current(cover(issue))
+    some(number) => :left_out(number)
+    none => :withdrawn
+  }
+
+  Entry {
+    song_id,
+    part_id: issue.part.id,
+    title: issue.heading.title,
+    part_name: issue.part.name,
+    standing,
+  }
+}
+
+fn cover(issue: Issue) -> Cover {
+  Cover {
+    number: issue.number,
+    singer: issue.singer,
+    maqam: issue.heading.maqam,
+    tonic: shifting.shifted_tonic(issue.heading.tonic, issue.shift),
+    shift: issue.shift,
+    message: issue.message,
+    released_at: issue.released_at,
+  }
+}

@@ -1,0 +1,161 @@
+import calls { Edit, Seen }
+import tasks
+import test_tabs { css }
+import server/scenarios { TestClient, anonymous, becomes_true, kill, start }
+import ../share/typing { write_notes }
+import ./account { joined }
+import ./instruments { instrument }
+import ./main { play }
+import ./music/song { Heading }
+import ./phrases
+import ./shifts { notes_shown }
+import ./songs
+import ./test_band { Band, set_up }
+import ./releases
+
+with scenarios
+
+// Such as "2: A4 G4 | D4", which is the release's number and then each phrase.
+fn read(reader: TestClient, band: Band, part_id: Str) -> Text {
+  found = reader.send(Server.parts.sheet(band.song, part_id))
+  :current(it) = found.entry.standing else return "none"
+  "{it.number}: {found.lines.map(line => write_notes(line.notes)).join(" | ")}"
+}
+
+test "everyone reads their own part of the same release, which outlasts a restart" {
+  play(() => {
+    band = set_up()
+    _ = (band.release(0), band.release(-10))
+    kill()
+    start([])
+    expect read(band.omar, band, band.oud) == "2: E4 D4 C4 | A3 Bd3 C4 D4"
+    expect read(band.nadia, band, band.nay) == "2: E4 D4 C4 | A4 Bd4 C5 D5"
+    expect read(band.dalia, band, band.singer) == "2: A3 Bd3 C4 D4"
+    expect read(band.director, band, band.nay) == read(band.nadia, band, band.nay)
+  })
+}
+
+test "drafting changes nothing that a musician reads" {
+  play(() => {
+    band = set_up()
+    _ = band.release(0)
+    before = band.omar.send(Server.parts.sheet(band.song, band.oud))
+    band.rewrite("Verse", "D4 Eb F# G")
+    band.director.send(Server.phrases.remove(band.song, Seen.of(band.phrase("Intro"))))
+    heading = band.director.send(Server.songs.one(band.song)).heading
+    _ = band.director.send(Server.songs.update(band.song, Edit.of(heading, Heading {
+      title: "Secret",
+    })))
+
+    _ = band.choose(-10)
+    expect band.omar.send(Server.parts.sheet(band.song, band.oud)) == before
+    expect band.omar.send(Server.parts.mine()) == [before.entry]
+  })
+}
+
+test "a musician who reads during a release gets the whole of one or the other" {
+  play(() => {
+    band = set_up()
+    _ = band.release(0)
+    releasing = Server.releases.release(band.choose(-10), "")
+    simulate(only: [], () => {
+      _ = tasks.map_index(4, i => {
+        if i == 0 { return band.director.send(releasing) }
+        expect read(band.nadia, band, band.nay) is "1: A4 G4 F4 | D4 Ed4 F4 G4"
+          | "2: E4 D4 C4 | A4 Bd4 C5 D5"
+        0
+      })
+    })
+  })
+}
+
+test "nobody reads a part that isn't theirs, or that's no longer theirs" {
+  play(() => {
+    band = set_up()
+    _ = band.release(0)
+    stranger = joined("mal")
+    expect stranger.send(Server.parts.mine()).is_empty()
+    for (reader, part_id) in [
+      (stranger, band.oud),
+      (band.omar, band.nay),
+      (band.omar, band.singer),
+      (band.dalia, band.oud),
+    ] {
+      expect read(reader, band, part_id) fails e and e.kind is :not_found
+    }
+
+    expect read(anonymous(), band, band.oud) fails e and e.kind is :signed_out
+    saved = instrument(band.director, band.oud).details
+    _ = band.director.send(Server.instruments.update(band.oud, Edit.of(saved, instruments.Details {
+      ..saved,
+      player_ids: [],
+    })))
+
+    expect read(band.omar, band, band.oud) fails e and e.kind is :not_found
+  })
+}
+
+test "a song's parts go when it's removed" {
+  play(() => {
+    band = set_up()
+    _ = band.release(0)
+    band.director.send(
+      Server.songs.remove(Seen.of(band.director.send(Server.songs.one(band.song))))
+    )
+    expect band.omar.send(Server.parts.mine()).is_empty()
+    expect read(band.omar, band, band.oud) fails e and e.kind is :not_found
+  })
+}
+
+// ## Through the page
+
+test "an open part follows a new release, and says when it's withdrawn" with test_tabs {
+  play(() => {
+    band = set_up()
+    tab = band.nadia.open_tab("/")
+    expect tab.is_visible("Nothing has been released for you yet.")
+    _ = band.release(0)
+    expect becomes_true(15s, () => tab.is_visible("Bayati on D for Dalia"))
+    tab.click("Layali, Nay")
+    expect notes_shown(tab) == "A4 G4 F4 D4 E½♭4 F4 G4"
+
+    _ = band.release(-10, message: "Slower, please")
+    expect becomes_true(15s, () => tab.texts(css(".stamp strong")) == ["Release 2"])
+    expect notes_shown(tab) == "E4 D4 C4 A4 B½♭4 C5 D5"
+    expect tab.is_visible("Bayati on A for Dalia, down 2½ tones")
+      and tab.is_visible("Slower, please")
+    expect tab.count(css(".phrase:last-child .badge", text: "Octave up")) == 1
+
+    band.director.send(Server.releases.withdraw(band.song, 2))
+    expect becomes_true(15s, () => notes_shown(tab) == "")
+    expect tab.has_text(css("main"), "The director has withdrawn this song.")
+  })
+}
+
+test "a musician who's left out of a release is told, and isn't shown their old part"
+    with test_tabs {
+  play(() => {
+    band = set_up()
+    _ = band.release(0)
+    for label in ["Intro", "Verse"] {
+      saved = band.phrase(label)
+      change =
+        Edit.of(saved.details, phrases.Details { ..saved.details, instrument_ids: [band.oud] })
+      _ = band.director.send(Server.phrases.update(band.song, saved.id, change))
+    }
+
+    _ = band.release(-4)
+    tab = band.nadia.open_tab("/")
+    expect tab.texts(css(".tiles .badge")) == ["Nay", "Not in release 2"]
+    tab.click("Layali, Nay")
+    expect notes_shown(tab) == "" and tab.has_text(css("main"), "Release 2 has no part for you")
+  })
+}
+
+test "a newcomer is told what to do, and a director starts at the songs" with test_tabs {
+  play(() => {
+    band = set_up()
+    expect joined("mal").open_tab("/").has_text(css("main"), "Ask the director")
+    expect band.director.open_tab("/").address() == "/songs"
+  })
+}
