@@ -1,0 +1,69 @@
+import /share/typing { read_notes }
+import ./arrangement { phrase }
+import ./shifting { Shift }
+import ./song { Phrase }
+
+fn line(label: Str, typed: Str, shift: Shift = 0, octaves: Octaves = 0) -> Line {
+  written = phrase(label, typed, "oud")
+  Line { phrase: written, octaves, notes: shifting.shifted(written.notes, 0, shift, octaves) }
+}
+
+fn change(earlier: Line, later: Line) -> Change { copy mark([earlier], [later]).lines[0].change }
+
+test "a phrase is unchanged if its pitches are, however it got there" {
+  expect change(line("a", "D4 Ed F"), line("a", "D4 Ed F", shift: -24, octaves: 1)) is :unchanged
+  expect change(line("a", "D4 Eb"), line("a", "D4 D#")) is :unchanged
+}
+
+test "a phrase that has moved as a whole says how far, with any octave included" {
+  expect change(line("a", "D4 Ed F"), line("a", "D4 Ed F", shift: -10, octaves: 1)) == :moved(14)
+  expect change(line("a", "D4 Ed F"), line("a", "C4 Dd Eb")) == :moved(-4)
+}
+
+test "only the retyped notes are marked, even a quarter tone under a new shift" {
+  expect change(line("a", "D4 Ed F"), line("a", "D4 Eb F")) == :rewritten(0, [1], [1])
+  expect change(line("a", "D4 Ed F"), line("a", "D4 Eb F", shift: -10)) == :rewritten(-10, [1], [1])
+  expect change(line("a", "D4 Ed F"), line("a", "C4 D Ed F")) == :rewritten(0, [0], [])
+  expect change(line("a", "D4 Ed F"), line("a", "D4 Ed")) == :rewritten(0, [], [2])
+}
+
+test "phrases that are added, removed, reordered or reworded are each marked" {
+  before = ["a", "b", "c", "d"].map(label => line(label, "C4"))
+  reworded = Line { ..before[1], phrase: Phrase { ..before[1].phrase, words: "Softly" } }
+  marked = mark(before, [line("d", "C4"), line("a", "C4"), line("e", "C4"), reworded])
+  expect marked.removed == ["c"]
+  expect marked.lines.map(it => it.change is :added) == [false, false, true, false]
+  expect marked.lines.map(it => it.is_reordered) == [true, false, false, false]
+  expect marked.lines.map(it => it.is_reworded) == [false, false, false, true]
+}
+
+test "a first part is compared with the song as written" {
+  lines = [line("a", "D4 Ed", shift: 4)]
+  marked = mark(as_written(lines), lines)
+  expect marked.lines[0].change == :moved(4) and marked.lines[0].was == read_notes("D4 Ed")
+}
+
+type Degree = Int where 0 <= it <= 3
+
+test "the unmarked notes of a rewritten phrase are the earlier ones, moved" (
+  first: List<Degree>,
+  second: List<Degree>,
+) {
+  (earlier, later) = (line("a", tune(first)), line("a", tune(second), shift: 6))
+  :rewritten(by, at, dropped_at) = change(earlier, later) else return
+  expect by == 6
+    and unmarked(later.notes, at) == unmarked(earlier.notes, dropped_at).map(it => it + 6)
+}
+
+fn tune(degrees: [Degree]) -> Text {
+  "D4 {degrees[..min(degrees.size, 63)].map(it => ["D4", "Ed4", "F4", "G4"][it]).join(" ")}"
+}
+
+fn unmarked(notes: [Note], at: [Int]) -> List<Int> {
+  var pitches = List<Int>()
+  for i, it in notes {
+    if not at.has(i) { pitches.push(it.pitch) }
+  }
+
+  pitches
+}
