@@ -6,6 +6,7 @@
 :root {
   --font-heading: "Iowan Old Style", Palatino, Georgia, "DejaVu Serif", serif;
   --quarter-tone: light-dark(#b7791f, #e8b04b);
+  --changed: light-dark(#b0243c, #ff93a3);
   --quarter-tone-text: light-dark(#8a5a0c, #e8b04b);
 }
 

@@ -75,7 +75,7 @@ test "a musician can't tell what's in another instrument's part" with scenarios 
 fn read_every_part(band: Band) {
   for outsider in [copy band.omar, copy band.dalia] {
     for part_id in [copy band.oud, copy band.nay, copy band.singer] {
-      _ = outsider.post_call(Server.parts.sheet(band.song, part_id))
+      _ = outsider.post_call(Server.parts.sheet(band.song, part_id, none))
     }
 
     _ = outsider.post_call(Server.shifts.options(band.song, band.singer, 0))

@@ -2,8 +2,9 @@
 import unicode
 import server/backend { User }
 import ../share/compass { Clef }
-import ../share/note { Note, Tone }
-import ./music/shifting { Octaves, Shift }
+import ../share/note { Tone }
+import ./music/changes { Marked }
+import ./music/shifting { Shift }
 import ./state { Issue, PartReader, State }
 
 // Which release a part is from. `tonic` is the shifted one.
@@ -23,16 +24,15 @@ pub type Standing = current(Cover) | left_out(number: Int) | withdrawn
 
 pub data Entry { song_id: Text, part_id: Text, title: Text, part_name: Text, standing: Standing }
 
-pub data SheetLine {
-  key phrase_id: Text,
-  label: Text,
-  words: Text,
-  octaves: Octaves,
-  notes: List<Note>,
+// `marked` is empty unless the part is current. Its changes are since the release that's numbered
+// `since`, which is one of `earlier`, or is 0 for the song as written.
+pub data Sheet {
+  entry: Entry,
+  clef: Clef,
+  marked: Marked = Marked {},
+  since: Int = 0,
+  earlier: List<Int> = [],
 }
-
-// `lines` is empty unless the part is current.
-pub data Sheet { entry: Entry, clef: Clef, lines: List<SheetLine> }
 
 export query mine(user: User, db: State) -> List<Entry> {
   var entries = List<Entry>()
@@ -46,22 +46,35 @@ export query mine(user: User, db: State) -> List<Entry> {
   entries.sorted_by(it => (it.standing is not :current(_), unicode.lower(it.title)))
 }
 
-export query sheet(user: User, db: State, song_id: Text, part_id: Text) -> Sheet {
+export query sheet(
+  user: User,
+  db: State,
+  song_id: Text,
+  part_id: Text,
+  wanted_since: Int?,
+) -> Sheet {
   reader = db.reader(user, part_id)
   issue = db.current_issue(reader, song_id) else {
     latest = latest_issue(db, reader, song_id)
-    return Sheet { entry: entry(db, song_id, latest), clef: latest.part.clef, lines: [] }
+    return Sheet { entry: entry(db, song_id, latest), clef: latest.part.clef }
   }
 
-  lines = issue.part.lines.map(line => SheetLine {
-    phrase_id: line.phrase.id,
-    label: line.phrase.label,
-    words: line.phrase.words,
-    octaves: line.octaves,
-    notes: line.notes,
-  })
+  earlier = issue_numbers(db, reader, song_id).filter(number => number < issue.number)
+  since = if wanted_since is some(wanted) and (wanted == 0 or earlier.has(wanted)) {
+    wanted
+  } else {
+    earlier.last() else 0
+  }
 
-  Sheet { entry: entry(db, song_id, issue), clef: issue.part.clef, lines }
+  lines = issue.part.lines
+  before = db.issue(reader, song_id, since)?.part.lines else changes.as_written(lines)
+  Sheet {
+    entry: entry(db, song_id, issue),
+    clef: issue.part.clef,
+    marked: changes.mark(before, lines),
+    since,
+    earlier,
+  }
 }
 
 // The numbers of this song's releases that have the reader's part, in order.

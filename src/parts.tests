@@ -17,9 +17,9 @@ with scenarios
 
 // Such as "2: A4 G4 | D4", which is the release's number and then each phrase.
 fn read(reader: TestClient, band: Band, part_id: Str) -> Text {
-  found = reader.send(Server.parts.sheet(band.song, part_id))
+  found = reader.send(Server.parts.sheet(band.song, part_id, none))
   :current(it) = found.entry.standing else return "none"
-  "{it.number}: {found.lines.map(line => write_notes(line.notes)).join(" | ")}"
+  "{it.number}: {found.marked.lines.map(line => write_notes(line.notes)).join(" | ")}"
 }
 
 test "everyone reads their own part of the same release, which outlasts a restart" {
@@ -39,7 +39,7 @@ test "drafting changes nothing that a musician reads" {
   play(() => {
     band = set_up()
     _ = band.release(0)
-    before = band.omar.send(Server.parts.sheet(band.song, band.oud))
+    before = band.omar.send(Server.parts.sheet(band.song, band.oud, none))
     band.rewrite("Verse", "D4 Eb F# G")
     band.director.send(Server.phrases.remove(band.song, Seen.of(band.phrase("Intro"))))
     heading = band.director.send(Server.songs.one(band.song)).heading
@@ -48,7 +48,7 @@ test "drafting changes nothing that a musician reads" {
     })))
 
     _ = band.choose(-10)
-    expect band.omar.send(Server.parts.sheet(band.song, band.oud)) == before
+    expect band.omar.send(Server.parts.sheet(band.song, band.oud, none)) == before
     expect band.omar.send(Server.parts.mine()) == [before.entry]
   })
 }
@@ -124,11 +124,54 @@ test "an open part follows a new release, and says when it's withdrawn" with tes
     expect notes_shown(tab) == "E4 D4 C4 A4 B½♭4 C5 D5"
     expect tab.is_visible("Bayati on A for Dalia, down 2½ tones")
       and tab.is_visible("Slower, please")
-    expect tab.count(css(".phrase:last-child .badge", text: "Octave up")) == 1
+    expect tab.count(css(".phrase:last-child .badge", text: "An octave above the shift")) == 1
 
     band.director.send(Server.releases.withdraw(band.song, 2))
     expect becomes_true(15s, () => notes_shown(tab) == "")
     expect tab.has_text(css("main"), "The director has withdrawn this song.")
+  })
+}
+
+test "a musician sees each change marked, against the release that they choose" with test_tabs {
+  play(() => {
+    band = set_up()
+    _ = band.release(0)
+    tab = band.omar.open_tab("/parts/{band.song}/{band.oud}")
+    expect tab.is_visible("Nothing has changed since") and tab.count(css(".changed")) == 0
+
+    _ = band.release(-10)
+    band.rewrite("Verse", "D4 Eb F G")
+    _ = band.release(-10)
+    tab.reload()
+    expect tab.is_visible("1 of 2 phrases has changed since") and tab.value("Compare with") == "2"
+    expect tab.texts(css(".changed h2")) == ["Verse"]
+      and tab.texts(css(".change")) == ["Notes changed"]
+    expect tab.texts(css(".marked .note-name")) == ["B♭3"]
+    expect tab.texts(css(".was")) == ["Was A3 B½♭3 C4 D4"]
+      and tab.texts(css(".was del")) == ["B½♭3"]
+
+    tab.type("Compare with", "release 1")
+    expect tab.texts(css(".change"))
+      == ["Moved down 2½ tones", "Moved down 2½ tones", "Notes changed"]
+    expect tab.texts(css(".was")) == ["Was A4 G4 F4", "Was D4 E½♭4 F4 G4"]
+    tab.type("Compare with", "the song as written")
+    expect tab.texts(css(".was")) == ["Was A4 G4 F4", "Was D4 E♭4 F4 G4"]
+    expect notes_shown(tab) == "E4 D4 C4 A3 B♭3 C4 D4"
+  })
+}
+
+test "a musician is told of a phrase that's new, and of one that has gone" with test_tabs {
+  play(() => {
+    band = set_up()
+    _ = band.release(0)
+    band.director.send(Server.phrases.remove(band.song, Seen.of(band.phrase("Intro"))))
+    coda = phrases.Details { label: "Coda", notes: "D4", instrument_ids: [band.oud] }
+    _ = band.director.send(Server.phrases.add(band.song, coda))
+    _ = band.release(0)
+    tab = band.omar.open_tab("/parts/{band.song}/{band.oud}?since=7")
+    expect tab.is_visible("2 of 3 phrases have changed since") and tab.value("Compare with") == "1"
+    expect tab.texts(css(".change")) == ["New phrase"]
+      and tab.is_visible("No longer in this part: Intro")
   })
 }
 

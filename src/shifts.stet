@@ -1,14 +1,18 @@
 // The shifts that a director chooses among, worked out afresh from the draft.
 import server/backend { Staff }
-import ../share/compass { Range }
-import ./music/arrangement { Arrangement }
+import ../share/compass { Clef, Range }
+import ./music/arrangement { Arrangement, Line }
+import ./music/changes { Marked }
 import ./music/ranking { Ranked }
 import ./releases { Choice }
 import ./singers
 import ./state { State }
 
-// `choice` is what to pass back to release these parts.
-pub data Chosen { arrangement: Arrangement, choice: Choice, is_on_stands: Bool }
+pub data PreviewedPart { key id: Text, name: Text, clef: Clef, marked: Marked }
+
+// The singer's part comes first. Changes are marked since the release on the stands, whose number
+// is `since`, or else since the song as written. `choice` is what to pass back to release them.
+pub data Chosen { parts: List<PreviewedPart>, since: Int?, choice: Choice, is_on_stands: Bool }
 
 // `written` is the range of the sung line, if there is one. `chosen` is none if no shift works.
 pub data Options { singer: singers.Listed, written: Range?, ranked: List<Ranked>, chosen: Chosen? }
@@ -33,7 +37,12 @@ export query options(
   chosen = picked.map(it => {
     made =
       arrangement.arrange(song, singer_id, singer, band, it.shift) else panic("it has no obstacle")
-    Chosen { arrangement: made, choice: Choice(db, song_id, made), is_on_stands: released == made }
+    Chosen {
+      parts: preview(made, released),
+      since: db.on_stands.get(song_id),
+      choice: Choice(db, song_id, made),
+      is_on_stands: released == made,
+    }
   })
 
   Options {
@@ -47,4 +56,21 @@ export query options(
 fn pick_singer(db: State, wanted: Text?) -> Text? {
   ids = db.singers.all().keys()
   ids.first_where(id => id == wanted) else ids.first()
+}
+
+fn preview(made: Arrangement, released: Arrangement?) -> List<PreviewedPart> {
+  ([made.voice] + made.parts).map(part => {
+    before: List<Line> = match released {
+      none => changes.as_written(part.lines)
+      some(earlier) if part.id == made.voice.id => earlier.voice.lines
+      some(earlier) => earlier.parts.first_where(it => it.id == part.id)?.lines else []
+    }
+
+    PreviewedPart {
+      id: part.id,
+      name: part.name,
+      clef: part.clef,
+      marked: changes.mark(before, part.lines),
+    }
+  })
 }

@@ -26,12 +26,26 @@ test "a director compares the shifts that fit a singer, and reads the parts for 
     expect notes_shown(tab) == "A3 B½♭3 C4 D4"
     tab.click("Nay")
     expect notes_shown(tab) == "E4 D4 C4 A4 B½♭4 C5 D5"
-      and tab.texts(css(".phrase .badge")) == ["Octave up"]
+      and tab.texts(css(".phrase .badge"))
+        == ["Moved down 2½ tones", "Moved up 3½ tones", "An octave above the shift"]
 
     tab.click("Shift as written")
     expect notes_shown(tab) == "A4 G4 F4 D4 E½♭4 F4 G4" and tab.count(css(".phrase .badge")) == 0
     tab.click("12 shifts fit the voice, but not the instruments")
     expect tab.texts(css(".blocked li:first-child small")) == ["Nay has no D½♭4, for Verse."]
+  })
+}
+
+test "a director sees what a shift would change for each musician" {
+  play(() => {
+    band = set_up()
+    _ = band.release(-10)
+    band.rewrite("Intro", "A4 G G")
+    tab = band.director.open_tab("/songs/{band.song}/shifts?shift=-10")
+    expect tab.is_visible("Nothing has changed since release 1.")
+    tab.click("Oud")
+    expect tab.is_visible("1 of 2 phrases has changed since release 1.")
+    expect tab.texts(css(".marked .note-name")) == ["D4"]
   })
 }
 

@@ -5,3 +5,6 @@ h1 .muted { font-weight: 400 }
 .stamp strong { font: 700 1.125rem var(--font-heading) }
 
 blockquote { white-space: pre-line; overflow-wrap: anywhere }
+
+.since { display: flex; flex-wrap: wrap; align-items: center; gap: .5rem }
+.since select { width: auto }

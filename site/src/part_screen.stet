@@ -1,14 +1,18 @@
 // One musician's part of a song, from the release that's on the stands.
 import locale
-import ../../share/compass { Clef }
+import router
 import ../../share/note
-import ../../src/parts { Cover, SheetLine }
+import ../../src/parts { Cover, Sheet }
 import ./layout { Shell }
+import ./marked_part { MarkedPart }
 import ./song_header { describe_key }
-import ./stave { Stave }
 
-view PartScreen(song_id: Text, part_id: Text) at "/parts/{song_id}/{part_id}" in Shell {
-  live sheet = await Server.parts.sheet(song_id, part_id)
+view PartScreen(
+  song_id: Text,
+  part_id: Text,
+  since: Int? = none,
+) at "/parts/{song_id}/{part_id}" in Shell {
+  live sheet = await Server.parts.sheet(song_id, part_id, since)
   live entry = @sheet.entry
 
   <title>"{@entry.title}, {@entry.part_name}"</title>
@@ -29,8 +33,9 @@ view PartScreen(song_id: Text, part_id: Text) at "/parts/{song_id}/{part_id}" in
     match @entry.standing {
       :current(cover) => {
         if not cover.message.is_blank() { <blockquote dir="auto">{cover.message}</blockquote> }
-        <div class="card">
-          for line in @sheet.lines { <Line line={line} clef={@sheet.clef}/> }
+        <div class="card stack">
+          <SincePicker sheet={@sheet}/>
+          <MarkedPart marked={@sheet.marked} clef={@sheet.clef}/>
         </div>
       }
       :left_out(number) => <p class="empty">
@@ -50,17 +55,18 @@ view ReleaseStamp(cover: Cover) {
   </p>
 }
 
-view Line(line: SheetLine, clef: Clef) {
-  <div class="phrase">
-    <header>
-      <h2><bdi>{line.label}</bdi></h2>
-      if line.octaves != 0 {
-        <span class="badge hue-4">
-          if line.octaves > 0 { "Octave up" } else { "Octave down" }
-        </span>
-      }
-    </header>
-    if not line.words.is_blank() { <p class="words"><bdi>{line.words}</bdi></p> }
-    <Stave notes={line.notes} clef={clef}/>
-  </div>
+view SincePicker(sheet: Sheet) {
+  live entry = sheet.entry
+
+  <label class="since">
+    <span>"{marked_part.summarize(sheet.marked)} since"</span>
+    <select
+      aria-label="Compare with"
+      value={sheet.since}
+      on.change={router.replace("/parts/{@entry.song_id}/{@entry.part_id}?since={value}")}
+    >
+      for number in sheet.earlier.reversed() { <option value={number}>"release {number}"</option> }
+      <option value={0}>"the song as written"</option>
+    </select>
+  </label>
 }

@@ -1,45 +1,37 @@
 // Everyone's part for the shift that the director has chosen.
 import widgets/tabs
 import ../../share/note
-import ../../src/music/arrangement { Arrangement, Part }
-import ./song_header { describe_key }
-import ./stave { Stave }
+import ../../src/shifts { Chosen }
+import ./marked_part { MarkedPart }
 
-pub view Preview(chosen: Arrangement, children: view()) {
+pub view Preview(chosen: Chosen, children: view()) {
   var wanted_id = ""
-  live parts = [chosen.voice] + chosen.parts
-  live part = @parts.first_where(it => it.id == @wanted_id) else chosen.voice
+  live baseline = if chosen.since is some(number) {
+    "release {number}"
+  } else {
+    "the song as written"
+  }
+
+  voice = chosen.parts.first() else return
+  part = chosen.parts.first_where(it => it.id == @wanted_id) else voice
 
   <section class="card stack preview" aria-label="Parts">
     <header class="row">
-      <h2>"Parts for {chosen.voice.name}, {note.describe_move(chosen.shift)}"</h2>
+      <h2>"Parts for {voice.name}, {note.describe_move(chosen.choice.shift)}"</h2>
       <div class="end">children()</div>
     </header>
     <tabs.Tabs
       id="parts"
       aria-label="Part"
-      items={@parts}
-      selected={@part}
+      items={chosen.parts}
+      selected={part}
       on.select={@wanted_id = value.id}
     >
       view label(it) { {it.name} }
     </tabs.Tabs>
-    <tabs.Panel id="parts"><Lines part={@part}/></tabs.Panel>
+    <tabs.Panel id="parts" class="stack">
+      <p class="muted">"{marked_part.summarize(part.marked)} since {@baseline}."</p>
+      <MarkedPart marked={part.marked} clef={part.clef}/>
+    </tabs.Panel>
   </section>
-}
-
-view Lines(part: Part) {
-  for line in part.lines key line.phrase.id {
-    <div class="phrase">
-      <header>
-        <h3><bdi>{line.phrase.label}</bdi></h3>
-        if line.octaves != 0 {
-          <span class="badge hue-4">
-            if line.octaves > 0 { "Octave up" } else { "Octave down" }
-          </span>
-        }
-      </header>
-      <Stave notes={line.notes} clef={part.clef}/>
-    </div>
-  }
 }

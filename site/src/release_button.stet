@@ -8,7 +8,7 @@ import ../../share/note
 import ../../src/releases
 import ../../src/shifts { Chosen }
 
-pub view ReleaseButton(chosen: Chosen) {
+pub view ReleaseButton(chosen: Chosen, singer: Text) {
   live choice = chosen.choice
   live decision = calls.deciding_on(@choice)
   var is_asking = false
@@ -28,7 +28,7 @@ pub view ReleaseButton(chosen: Chosen) {
           router.push("/songs/{@choice.song_id}/releases")
         }
       >
-        <h2>"Release for {chosen.arrangement.voice.name}, {note.describe_move(@choice.shift)}?"</h2>
+        <h2>"Release for {singer}, {note.describe_move(@choice.shift)}?"</h2>
         <p>
           "Every musician gets their part at once, in place of any that they have for this song."
         </p>

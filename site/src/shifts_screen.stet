@@ -42,8 +42,12 @@ view ShiftsScreen(
           if options.chosen is some(chosen) {
             // Choosing another shift starts a new decision, and isn't taken for someone else's
             // change.
-            <Preview chosen={chosen.arrangement}>
-              <ReleaseButton chosen={chosen} key={(singer, shift)}/>
+            <Preview chosen={chosen}>
+              <ReleaseButton
+                chosen={chosen}
+                singer={options.singer.details.name}
+                key={(singer, shift)}
+              />
             </Preview>
           } else {
             <p class="empty">

@@ -13,3 +13,7 @@ li svg { display: block; fill: currentColor }
 .ledger, .sign { fill: none; stroke: currentColor; stroke-width: 1.3; stroke-linejoin: round }
 .note-name { display: block; padding-left: 8px; font-size: 12px; line-height: 16px; text-align: center; white-space: nowrap }
 .quarter .sign, .quarter .note-name { color: var(--quarter-tone-text) }
+
+.marked { border-radius: var(--radius); background: color-mix(in oklab, var(--changed) 12%, transparent) }
+.marked, .marked .sign, .marked .note-name { color: var(--changed) }
+.marked .note-name { font-weight: 700; text-decoration: underline }

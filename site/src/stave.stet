@@ -18,7 +18,8 @@ fn frame_for(notes: [Note], clef: Clef) -> Frame {
   Frame { top: -highest * step_height, height: (highest - lowest) * step_height }
 }
 
-pub view Stave(notes: List<Note>, clef: Clef) {
+// `marked_at` has the positions of the notes that have changed.
+pub view Stave(notes: List<Note>, clef: Clef, marked_at: List<Int> = []) {
   live frame = frame_for(notes, clef)
 
   <div class="stave" style.--row-height="{@frame.height + caption_height}px">
@@ -27,7 +28,7 @@ pub view Stave(notes: List<Note>, clef: Clef) {
     </div>
     <ol>
       for at, note in notes key at {
-        <li class.quarter={note.pitch % 2 == 1}>
+        <li class.quarter={note.pitch % 2 == 1} class.marked={marked_at.has(at)}>
           <svg
             viewBox="-28 {@frame.top} 48 {@frame.height}"
             width="48"
