@@ -39,7 +39,7 @@ pub fn State.released(self, director: Staff, song_id: Str) -> Arrangement? {
 // ## Parts
 
 // Permission to read one singer's or instrument's parts. Only this module can make one.
-pub check PartReader { pub readonly part_id: Text }
+pub check PartReader { pub readonly user_id: Text, pub readonly part_id: Text }
 
 // All that a musician may see of a release: what it is, and their own part.
 pub data Issue {
@@ -52,10 +52,15 @@ pub data Issue {
   part: Part,
 }
 
-// Whether this user plays that instrument, or is that singer.
+// The ids of the people who play that instrument, or of the account that's that singer's.
+pub fn State.performer_ids(self, part_id: Str) -> List<Text> {
+  var ids: List<Text> = @instruments.get(part_id)?.player_ids else []
+  if @singers.get(part_id)?.account_id is some(id) { ids.push(id) }
+  ids
+}
+
 pub fn State.performs(self, user_id: Str, part_id: Str) -> Bool {
-  (@instruments.get(part_id) is some(instrument) and instrument.player_ids.has(user_id))
-    or (@singers.get(part_id) is some(singer) and singer.account_id == user_id)
+  @performer_ids(part_id).has(user_id)
 }
 
 // The ids of the instruments that they play, and of the singers that they are.
@@ -71,7 +76,7 @@ pub fn State.reader(self, user: User, part_id: Str) -> PartReader {
   claim if succeeds { result.part_id == part_id }
 
   if user.role < Role.director.rank() and not @performs(user.id, part_id) { fail no_such_part() }
-  PartReader { part_id }
+  PartReader { user_id: user.id, part_id }
 }
 
 // This is the same for someone else's part as for one that doesn't exist.
@@ -117,4 +122,8 @@ pub fn State.current_issue(self, reader: PartReader, song_id: Str) -> Issue? {
   claim if result is some(found) { @on_stands.row(song_id) == found.number }
 
   @issue(reader, song_id, try @on_stands.get(song_id))
+}
+
+pub fn State.has_read(self, reader: PartReader, song_id: Str, number: Int) -> Bool {
+  @receipts.has((song_id, reader.part_id, reader.user_id, number))
 }

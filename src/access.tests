@@ -89,6 +89,8 @@ fn set_up_users(name: Str) -> Customer {
   expect signed_out.post("/_calls/sign_out", "").status() == 204
   (leaver, leaver_id) = invited("left-{name}", :director)
   release_song_for(director, name, players: [musician_id, leaver_id])
+  entry = copy musician.send(Server.parts.mine())[0]
+  musician.send(Server.parts.confirm(entry.song_id, entry.part_id, 1))
   Customer {
     people: [copy musician],
     staff: [copy director],

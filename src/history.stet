@@ -63,3 +63,21 @@ export query list(director: Staff, db: State, song_id: Text) -> List<Summary> {
 
   summaries
 }
+
+pub data Reader { key id: Text, name: Text, has_read: Bool }
+pub data Desk { key part_id: Text, part_name: Text, readers: List<Reader> }
+
+// Each part that's on the stands, and which of its players have said that they've read it.
+export query desks(director: Staff, db: State, song_id: Text) -> List<Desk> {
+  number = db.on_stands.get(song_id) else return []
+  released = db.released(director, song_id) else return []
+  ([released.voice] + released.parts).map(part => Desk {
+    part_id: part.id,
+    part_name: part.name,
+    readers: db.performer_ids(part.id).filter_map(id => Reader {
+      id,
+      name: try db.names.get(id),
+      has_read: db.receipts.has((song_id, part.id, id, number)),
+    }),
+  })
+}

@@ -1,6 +1,7 @@
 // What a musician reads: their own part of each release that's on the stands.
+import calls
 import unicode
-import server/backend { User }
+import server/backend { Tx, User }
 import ../share/compass { Clef }
 import ../share/note { Tone }
 import ./music/changes { Marked }
@@ -22,7 +23,17 @@ pub data Cover {
 // been withdrawn, or if they've been left out of a later release.
 pub type Standing = current(Cover) | left_out(number: Int) | withdrawn
 
-pub data Entry { song_id: Text, part_id: Text, title: Text, part_name: Text, standing: Standing }
+// A director may look at any part, but only its own players are asked to say that they've read it.
+pub type Receipt = not_asked | unread | read
+
+pub data Entry {
+  song_id: Text,
+  part_id: Text,
+  title: Text,
+  part_name: Text,
+  standing: Standing,
+  receipt: Receipt,
+}
 
 // `marked` is empty unless the part is current. Its changes are since the release that's numbered
 // `since`, which is one of `earlier`, or is 0 for the song as written.
@@ -39,7 +50,7 @@ export query mine(user: User, db: State) -> List<Entry> {
   for part_id in db.part_ids(user) {
     reader = db.reader(user, part_id)
     for song_id in Set.of(db.issued_to(reader).map(it => copy it.0)) {
-      entries.push(entry(db, song_id, latest_issue(db, reader, song_id)))
+      entries.push(entry(db, reader, song_id, latest_issue(db, reader, song_id)))
     }
   }
 
@@ -56,24 +67,51 @@ export query sheet(
   reader = db.reader(user, part_id)
   issue = db.current_issue(reader, song_id) else {
     latest = latest_issue(db, reader, song_id)
-    return Sheet { entry: entry(db, song_id, latest), clef: latest.part.clef }
+    return Sheet { entry: entry(db, reader, song_id, latest), clef: latest.part.clef }
   }
 
   earlier = issue_numbers(db, reader, song_id).filter(number => number < issue.number)
-  since = if wanted_since is some(wanted) and (wanted == 0 or earlier.has(wanted)) {
-    wanted
-  } else {
-    earlier.last() else 0
+  since = match wanted_since {
+    some(wanted) if wanted == 0 or earlier.has(wanted) => wanted
+
+    // A musician who has missed a release still needs to see what that one changed.
+    else =>
+      earlier.last_where(number => db.has_read(reader, song_id, number)) else earlier.last() else 0
   }
 
   lines = issue.part.lines
   before = db.issue(reader, song_id, since)?.part.lines else changes.as_written(lines)
   Sheet {
-    entry: entry(db, song_id, issue),
+    entry: entry(db, reader, song_id, issue),
     clef: issue.part.clef,
     marked: changes.mark(before, lines),
     since,
     earlier,
+  }
+}
+
+// Takes the number of the release that they read, since a newer one may have come meanwhile.
+export mutation confirm(
+  user: User,
+  edit db: State,
+  edit tx: Tx,
+  song_id: Text,
+  part_id: Text,
+  number: Int,
+) {
+  reader = db.reader(user, part_id)
+  if not db.performs(user.id, part_id) {
+    fail calls.forbidden("Only someone who has this part can say that they've read it.")
+  }
+
+  if db.current_issue(reader, song_id)?.number != number {
+    fail calls.invalid(
+      "Release {number} is no longer on the stands. Have another look at your part."
+    )
+  }
+
+  if not db.has_read(reader, song_id, number) {
+    db.receipts.insert((song_id, part_id, tx.user_id, number), tx.now)
   }
 }
 
@@ -87,11 +125,20 @@ fn latest_issue(db: State, reader: PartReader, song_id: Str) -> Issue {
   db.issue(reader, song_id, number) else panic("the index has just listed it")
 }
 
-fn entry(db: State, song_id: Str, issue: Issue) -> Entry {
+fn entry(db: State, reader: PartReader, song_id: Str, issue: Issue) -> Entry {
   standing: Standing = match db.on_stands.get(song_id) {
     some(number) if number == issue.number => :current(cover(issue))
     some(number) => :left_out(number)
     none => :withdrawn
+  }
+
+  receipt: Receipt = if standing is not :current(_)
+      or not db.performs(reader.user_id, reader.part_id) {
+    :not_asked
+  } else if db.has_read(reader, song_id, issue.number) {
+    :read
+  } else {
+    :unread
   }
 
   Entry {
@@ -100,6 +147,7 @@ fn entry(db: State, song_id: Str, issue: Issue) -> Entry {
     title: issue.heading.title,
     part_name: issue.part.name,
     standing,
+    receipt,
   }
 }
 

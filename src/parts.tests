@@ -98,7 +98,7 @@ test "nobody reads a part that isn't theirs, or that's no longer theirs" {
 test "a song's parts go when it's removed" {
   play(() => {
     band = set_up()
-    _ = band.release(0)
+    band.omar.send(Server.parts.confirm(band.song, band.oud, band.release(0)))
     band.director.send(
       Server.songs.remove(Seen.of(band.director.send(Server.songs.one(band.song))))
     )
@@ -107,7 +107,59 @@ test "a song's parts go when it's removed" {
   })
 }
 
+test "only a part's own player can say that they've read it, and only while it's on the stands" {
+  play(() => {
+    band = set_up()
+    _ = (band.release(0), band.release(-10))
+    expect band.nadia.send(Server.parts.confirm(band.song, band.oud, 2)) fails e
+      and e.kind is :not_found
+    expect band.director.send(Server.parts.confirm(band.song, band.oud, 2)) fails e
+      and e.kind is :forbidden
+    expect band.omar.send(Server.parts.confirm(band.song, band.oud, each(1, 3))) fails e
+      and e.message.contains("no longer on the stands")
+    for _ in 0..2 { band.omar.send(Server.parts.confirm(band.song, band.oud, 2)) }
+    expect band.omar.send(Server.parts.mine())[0].receipt is :read
+    expect band.nadia.send(Server.parts.mine())[0].receipt is :unread
+  })
+}
+
+test "changes are marked since the last release that each musician read" {
+  play(() => {
+    band = set_up()
+    _ = band.release(0)
+    band.omar.send(Server.parts.confirm(band.song, band.oud, 1))
+    _ = (band.release(-10), band.release(-14))
+    expect band.nadia.send(Server.parts.sheet(band.song, band.nay, none)).since == 2
+
+    // The marks stay once he has read the new one, since he still has to learn it.
+    band.omar.send(Server.parts.confirm(band.song, band.oud, 3))
+    expect band.omar.send(Server.parts.sheet(band.song, band.oud, none)).since == 1
+  })
+}
+
 // ## Through the page
+
+test "the director sees who has read the release on the stands" with test_tabs {
+  play(() => {
+    band = set_up()
+    _ = band.release(0)
+    (office, tab) = (band.director.open_tab("/songs/{band.song}/releases"), band.omar.open_tab("/"))
+    expect tab.texts(css(".tiles .badge")) == ["Oud", "Release 1", "New"]
+    tab.click("Layali, Oud")
+    tab.click("I've read release 1")
+    tab.click("My parts")
+    expect tab.texts(css(".tiles .badge")) == ["Oud", "Release 1"]
+    expect becomes_true(15s, () => office.is_visible("omar has read it"))
+    expect office.texts(css(".desks small"))
+      == ["Waiting for dalia", "omar has read it", "Waiting for nadia"]
+
+    _ = band.release(-10)
+    expect becomes_true(15s, () => office.is_visible("Waiting for omar"))
+    office.click("Nay")
+    expect notes_shown(office) == "E4 D4 C4 A4 B½♭4 C5 D5"
+      and office.count(css(".receipt button")) == 0
+  })
+}
 
 test "an open part follows a new release, and says when it's withdrawn" with test_tabs {
   play(() => {

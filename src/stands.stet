@@ -17,6 +17,7 @@ pub fn State.remove_song(edit self, song_id: Str) {
   @songs.remove(song_id)
   @on_stands.remove(song_id)
   _ = @releases.remove_range(:under(song_id))
+  _ = @receipts.remove_range(:under(song_id))
 }
 
 // Whether the instruments, as they're recorded now, can play every note of a release.

@@ -46,6 +46,9 @@ pub type State {
   // By song id and number.
   releases: store.Table<(Text, Int), Release, store.InMemory, ReleaseIndexes> = store.Table(),
   pub on_stands: store.Table<Text, Int> = store.Table(),  // a release's number, by song id
+
+  // When someone said that they'd read a part. By song id, part id, user id and release number.
+  pub receipts: store.Table<(Text, Text, Text, Int), Moment> = store.Table(),
 }
 
 pub State is store.Tables
@@ -69,7 +72,7 @@ pub State is saved_state.Stored {
   // This runs after every change, whichever mutation, job or sign-up made it. If a rule is broken,
   // nothing is saved.
   fn rules(before: State, after: State, edit tx: saved_state.Tx) {
-    State { names, instruments, singers, songs, releases, on_stands } = after
+    State { names, instruments, singers, songs, releases, on_stands, receipts } = after
     is_director = tx.role >= Role.director.rank()
 
     only_own_name = names.all_changes(before.names, (member_id, _, _) => member_id == tx.user_id)
@@ -106,6 +109,17 @@ pub State is saved_state.Stored {
     )
     kept_range = tx.keeps_rule("a release is within its singer's range", fits_singer)
     proved require kept_range
+
+    only_own_receipts = receipts.all_changes(
+      before.receipts,
+      ((song_id, _, user_id, _), _, read_at) => {
+        user_id == tx.user_id or (read_at is none and not songs.has(song_id))
+      },
+    )
+
+    kept_receipts =
+      tx.keeps_rule("nobody can say that someone else has read a part", only_own_receipts)
+    proved require kept_receipts
   }
 
   // These are rules too, and a new version of the server also tests them on the rows it starts

@@ -81,6 +81,15 @@ test "a release keeps every interval" {
   expect rule_against(cut_short).contains("every interval")
 }
 
+test "nobody can say that someone else has read a part" {
+  read_at = Moment.epoch()
+  expect broken_rule(:musician, db => db.receipts.put(("layali", "oud", "bo", 1), read_at)) == ""
+  expect broken_rule(
+    each(:musician, :director),
+    db => db.receipts.put(("layali", "oud", "ann", 1), read_at),
+  ).contains("someone else has read")
+}
+
 test "only parts that can be played go on the stands" {
   expect rule_against(release_of(3)).contains("can be played")
   expect broken_rule(:director, db => db.on_stands.put("layali", 2)).contains("can be played")

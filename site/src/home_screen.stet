@@ -49,6 +49,7 @@ view PartTile(entry: Entry) {
           :left_out(number) => <span class="badge warning">"Not in release {number}"</span>
           :withdrawn => <span class="badge warning">"Withdrawn"</span>
         }
+        if entry.receipt is :unread { <span class="badge danger">"New"</span> }
       </p>
     </a>
   </li>

@@ -2,7 +2,7 @@
 import locale
 import router
 import ../../share/note
-import ../../src/parts { Cover, Sheet }
+import ../../src/parts { Cover, Entry, Sheet }
 import ./layout { Shell }
 import ./marked_part { MarkedPart }
 import ./song_header { describe_key }
@@ -37,6 +37,7 @@ view PartScreen(
           <SincePicker sheet={@sheet}/>
           <MarkedPart marked={@sheet.marked} clef={@sheet.clef}/>
         </div>
+        <Receipt entry={@entry} number={cover.number}/>
       }
       :left_out(number) => <p class="empty">
         "Release {number} has no part for you, so put away any that you have."
@@ -69,4 +70,23 @@ view SincePicker(sheet: Sheet) {
       <option value={0}>"the song as written"</option>
     </select>
   </label>
+}
+
+view Receipt(entry: Entry, number: Int) {
+  <p class="receipt">
+    match entry.receipt {
+      :unread => {
+        <button
+          class="primary"
+          on.click={await Server.parts.confirm(entry.song_id, entry.part_id, number)}
+        >
+          "I've read release {number}"
+        </button>
+      }
+      :read => <span class="status success">
+        "The director can see that you've read release {number}."
+      </span>
+      :not_asked => {}
+    }
+  </p>
 }

@@ -1,10 +1,11 @@
 // The release of a song that's on the stands, and those before it.
 import fields
+import icons { Icon }
 import locale
 import extra/data_table
 import widgets/dialog
 import ../../share/note
-import ../../src/history { OnStands, Summary }
+import ../../src/history { Desk, OnStands, Summary }
 import ../../src/releases
 import ../../src/songs
 import ./layout { Shell }
@@ -13,11 +14,12 @@ import ./song_header { SongHeader, describe_key }
 view ReleasesScreen(id: Text) at "/songs/{id}/releases" in Shell {
   live song = await Server.songs.one(id)
   live all = await Server.history.list(id)
+  live desks = await Server.history.desks(id)
 
   <main class="flow">
     <SongHeader song={@song}/>
     if @song.on_stands is some(current) {
-      <CurrentRelease song_id={id} current={current}/>
+      <CurrentRelease song_id={id} current={current} desks={@desks}/>
     } else {
       <div class="empty">
         <p>"The musicians have no parts for this song."</p>
@@ -35,7 +37,7 @@ fn shift_link(song_id: Str, summary: Summary) -> Href {
   "/songs/{song_id}/shifts?singer={summary.singer_id}&shift={summary.shift}"
 }
 
-view CurrentRelease(song_id: Text, current: OnStands) {
+view CurrentRelease(song_id: Text, current: OnStands, desks: List<Desk>) {
   live summary = current.summary
 
   fn withdraw(number: Int) {
@@ -68,7 +70,24 @@ view CurrentRelease(song_id: Text, current: OnStands) {
         </span>
       </p>
     }
+    <ul class="desks">
+      for desk in desks { <DeskRow song_id={song_id} desk={desk}/> }
+    </ul>
   </section>
+}
+
+view DeskRow(song_id: Text, desk: Desk) {
+  <li>
+    <a href="/parts/{song_id}/{desk.part_id}"><bdi>{desk.part_name}</bdi></a>
+    if desk.readers.is_empty() { <small class="muted">"Nobody signs in for this part"</small> }
+    for reader in desk.readers {
+      if reader.has_read {
+        <small class="success"><Icon name={icons.check}/>"{reader.name} has read it"</small>
+      } else {
+        <small class="warning"><Icon name={icons.clock}/>"Waiting for {reader.name}"</small>
+      }
+    }
+  </li>
 }
 
 data Row {
