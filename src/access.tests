@@ -1,4 +1,4 @@
-import calls { Seen }
+import calls { Edit, Seen }
 import server/access_test { Customer }
 import server/scenarios { TestClient, anonymous }
 import server/two_worlds
@@ -117,10 +117,9 @@ fn release_song_for(director: TestClient, name: Str, players: List<Text>) {
     director.send(Server.singers.add(singers.Details { ..dalia(), name: "Singer of {name}" }))
   song_id = director.send(Server.songs.add(Heading { title: "Song of {name}" }))
   verse = phrases.Details { ..sung("Verse of {name}", "C4"), instrument_ids: [oud_id] }
-  for it in [phrases.Details { ..verse, is_sung: false }, verse] {
-    _ = director.send(Server.phrases.add(song_id, it))
-  }
-
+  played = phrases.Details { ..verse, notes: "D4", is_sung: false }
+  phrase_id = director.send(Server.phrases.add(song_id, played))
+  _ = director.send(Server.phrases.update(song_id, phrase_id, Edit.of(played, verse)))
   choice = director.send(Server.shifts.options(song_id, singer_id, none))?.chosen?.choice else never
   _ = director.send(Server.releases.release(Seen.of(choice), "Message for {name}"))
 }

@@ -33,15 +33,38 @@ export mutation add(_: Staff, edit db: State, edit tx: Tx, details: Details) -> 
   id
 }
 
+// A release on the stands that has a note which an edit would take away.
+pub data Clash { song_id: Text, number: Int, title: Text }
+
+// The page asks this before it saves, so that the director can agree to withdraw these.
+export query clashes(director: Staff, db: State, id: Text, details: Details) -> List<Clash> {
+  edited = read_compass(details)
+  db.on_stands.all().to_list().filter_map(((song_id, number)) => {
+    released = try db.released(director, song_id)
+    part = try released.parts.first_where(it => it.id == id)
+    if part.is_playable(edited) { return none }
+    Clash { song_id, number, title: released.heading.title }
+  })
+}
+
+// The edit is refused if it clashes with any release but those in `to_withdraw`.
 export mutation update(
   director: Staff,
   edit db: State,
   id: Text,
+  to_withdraw: List<Clash>,
   details: Edit<Details>,
 ) -> Details {
   saved = db.instruments.get(id) else fail calls.not_found("That instrument has been removed.")
   edited = read(db, id, details.over(details_of(db, saved)))
   db.instruments.put(id, edited)
+  for song_id in db.unplayable_songs() {
+    number = db.on_stands.get(song_id)
+    if to_withdraw.any(it => it.song_id == song_id and it.number == number) {
+      db.on_stands.remove(song_id)
+    }
+  }
+
   check_stands(db, director, saved.name)
   details_of(db, edited)
 }

@@ -61,13 +61,13 @@ test "a screen that's out of date can't overwrite or remove an instrument" {
   play(() => {
     director = signed_in("director")
     seen = instrument(director, director.send(Server.instruments.add(oud())))
-    _ = director.send(Server.instruments.update(seen.id, Edit.of(oud(), Details {
+    _ = director.send(Server.instruments.update(seen.id, [], Edit.of(oud(), Details {
       ..oud(),
       highest: "F5",
     })))
 
     stale = Edit.of(oud(), Details { ..oud(), highest: "A4" })
-    expect director.send(Server.instruments.update(seen.id, stale)) fails _
+    expect director.send(Server.instruments.update(seen.id, [], stale)) fails _
     expect director.send(Server.instruments.remove(Seen.of(seen))) fails e
       and e.code == "changed_elsewhere"
     expect instrument(director, seen.id).details.highest == "F5"

@@ -86,10 +86,12 @@ test "nobody reads a part that isn't theirs, or that's no longer theirs" {
 
     expect read(anonymous(), band, band.oud) fails e and e.kind is :signed_out
     saved = instrument(band.director, band.oud).details
-    _ = band.director.send(Server.instruments.update(band.oud, Edit.of(saved, instruments.Details {
-      ..saved,
-      player_ids: [],
-    })))
+    _ = band.director.send(
+      Server.instruments.update(band.oud, [], Edit.of(saved, instruments.Details {
+        ..saved,
+        player_ids: [],
+      }))
+    )
 
     expect read(band.omar, band, band.oud) fails e and e.kind is :not_found
   })

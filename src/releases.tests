@@ -1,5 +1,6 @@
 import calls { Edit }
 import tasks
+import test_tabs { css }
 import server/scenarios { anonymous }
 import ./instruments { instrument }
 import ./main { play }
@@ -7,6 +8,7 @@ import ./phrases
 import ./shifts
 import ./singers
 import ./test_band { Band, set_up }
+import ./parts
 
 with scenarios
 
@@ -39,7 +41,7 @@ test "parts that have changed since the director saw them aren't released" {
     match each("phrase", "instrument", "release") {
       "phrase" => band.rewrite("Intro", "A4 G G")
       "instrument" =>
-        _ = band.director.send(Server.instruments.update(band.nay, band.nay_without("Ed4")))
+        _ = band.director.send(Server.instruments.update(band.nay, [], band.nay_without("Ed4")))
       else => _ = band.release(-10)
     }
 
@@ -69,7 +71,7 @@ test "a release and an edit that takes away one of its notes can't both succeed"
         if i == 0 {
           band.director.post_call(Server.releases.release(seen, ""))
         } else {
-          band.director.post_call(Server.instruments.update(band.nay, narrowing))
+          band.director.post_call(Server.instruments.update(band.nay, [], narrowing))
         }
       })
 
@@ -103,10 +105,48 @@ test "an instrument can lose a note that the stands don't need, but not one that
   play(() => {
     band = set_up()
     _ = band.release(0)
-    _ = band.director.send(Server.instruments.update(band.nay, band.nay_without("Ed5")))
-    expect band.director.send(Server.instruments.update(band.nay, band.nay_without("Ed4"))) fails e
-      and e.message.contains("Nay would be unable to play its released part for “Layali”.")
+    _ = band.director.send(Server.instruments.update(band.nay, [], band.nay_without("Ed5")))
+    expect band.director.send(
+      Server.instruments.update(band.nay, [], band.nay_without("Ed4"))
+    ) fails e and e.message.contains("Nay would be unable to play its released part for “Layali”.")
     expect instrument(band.director, band.nay).details.gaps == "Ed5"
+  })
+}
+
+test "agreeing to withdraw one release doesn't withdraw a newer one" {
+  play(() => {
+    band = set_up()
+    _ = band.release(0)
+    narrowed = instruments.Details { ..instrument(band.director, band.nay).details, gaps: "D4" }
+    clashes = band.director.send(Server.instruments.clashes(band.nay, narrowed))
+    expect clashes == [instruments.Clash { song_id: band.song, number: 1, title: "Layali" }]
+    _ = band.release(-10)
+    expect band.director.send(
+      Server.instruments.update(band.nay, clashes, band.nay_without("D4"))
+    ) fails e and e.message.contains("would be unable to play")
+    expect is_on_stands(band, -10)
+  })
+}
+
+test "an instrument loses a needed note only if the director agrees to withdraw the release"
+    with test_tabs {
+  play(() => {
+    band = set_up()
+    _ = band.release(0)
+    tab = band.director.open_tab("/instruments")
+    tab.click("Edit Nay")
+    tab.type("Single notes it can't play", "Ed4")
+    tab.click("Save")
+    expect tab.has_text(css("dialog.confirm"), "This takes away a note that's needed in “Layali”.")
+    tab.click(css("dialog.confirm button", text: "Cancel"))
+    expect is_on_stands(band, 0) and instrument(band.director, band.nay).details.gaps == ""
+
+    tab.click("Save")
+    tab.click("Withdraw and save")
+    expect instrument(band.director, band.nay).details.gaps == "Ed4"
+    for musician in [copy band.omar, copy band.nadia] {
+      expect musician.send(Server.parts.mine())[0].standing is :withdrawn
+    }
   })
 }
 

@@ -5,7 +5,7 @@ import widgets/combobox
 import widgets/dialog
 import ../../share/compass { Clef, every_tone, piano_tones }
 import ../../share/note { Tone }
-import ../../src/instruments { Details, Listed }
+import ../../src/instruments { Clash, Details, Listed }
 import ../../src/people { Person }
 import ./form_parts { ClefField, FormButtons, NoteField, TypingHint }
 import ./layout { Field }
@@ -38,7 +38,9 @@ pub view InstrumentEditor(instrument: Listed, people: List<Person>, on.close) {
       edits={edit @draft}
       key={instrument.id}
       on.submit={
-        await Server.instruments.update(instrument.id, form)
+        clashes = await Server.instruments.clashes(instrument.id, form)
+        if not clashes.is_empty() and not await agrees_to_withdraw(clashes) { return }
+        await Server.instruments.update(instrument.id, clashes, form)
         on.close()
       }
     >
@@ -47,6 +49,16 @@ pub view InstrumentEditor(instrument: Listed, people: List<Person>, on.close) {
       <FormButtons on.close={on.close()}/>
     </form>
   </dialog.Dialog>
+}
+
+fn agrees_to_withdraw(clashes: [Clash]) -> Bool {
+  titles = clashes.map(it => "“{it.title}”").join(", ")
+  await dialog.confirm(
+    "Withdraw {clashes.size.with_noun("release", "releases")}?",
+    detail: "This takes away a note that's needed in {titles}. Nobody will have a part there until you release again.",
+    accept: "Withdraw and save",
+    is_destructive: true,
+  )
 }
 
 view InstrumentFields(edit details: Draft<Details>, people: List<Person>) {
