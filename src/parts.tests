@@ -1,7 +1,7 @@
 import calls { Edit, Seen }
 import tasks
 import test_tabs { css }
-import server/scenarios { TestClient, anonymous, becomes_true, kill, start }
+import server/scenarios { TestClient, anonymous, becomes_true, kill, start, wait }
 import ../share/typing { write_notes }
 import ./account { joined }
 import ./instruments { instrument }
@@ -254,5 +254,21 @@ test "a newcomer is told what to do, and a director starts at the songs" with te
     band = set_up()
     expect joined("mal").open_tab("/").has_text(css("main"), "Ask the director")
     expect band.director.open_tab("/").address() == "/songs"
+  })
+}
+
+test "a phrase is played a note at a time, and can be stopped" with test_tabs {
+  play(() => {
+    band = set_up()
+    _ = band.release(0)
+    tab = band.omar.open_tab("/parts/{band.song}/{band.oud}")
+    tab.click("Play Verse")
+    wait(600ms)
+    expect tab.texts(css(".sounding .note-name")) == ["E½♭4"]
+    wait(2s)
+    expect tab.count(css(".sounding")) == 0
+    tab.click("Play Verse")
+    tab.click("Stop Verse")
+    expect tab.count(css(".sounding")) == 0
   })
 }

@@ -44,7 +44,7 @@ view Line(line: MarkedLine, clef: Clef) {
       </div>
     </header>
     if not line.words.is_blank() { <p class="words"><bdi>{line.words}</bdi></p> }
-    <Stave notes={line.notes} clef={clef} marked_at={@marked_at}/>
+    <Stave label={line.label} notes={line.notes} clef={clef} marked_at={@marked_at}/>
     if line.change is :moved(_) | :rewritten(_, _, _) { <EarlierNotes line={line}/> }
   </div>
 }

@@ -106,7 +106,7 @@ view Preview(typed: Text) {
           "After the first note you can leave out the octave, and get the nearest."
         </p>
       }
-      :notes(notes) => <Stave notes={notes} clef={engraving.clef_for(notes)}/>
+      :notes(notes) => <Stave label="these notes" notes={notes} clef={engraving.clef_for(notes)}/>
       :mistake(message) => <p class="muted">{message}</p>
     }
   </div>

@@ -85,6 +85,6 @@ view PhraseRow(song_id: Text, phrase: Listed, band: List<instruments.Listed>, on
       <RowButtons name={@details.label} on.change={on.change()} on.remove={await remove()}/>
     </header>
     if not @details.words.is_blank() { <p class="words"><bdi>{@details.words}</bdi></p> }
-    <Stave notes={phrase.notes} clef={engraving.clef_for(phrase.notes)}/>
+    <Stave label={@details.label} notes={phrase.notes} clef={engraving.clef_for(phrase.notes)}/>
   </div>
 }

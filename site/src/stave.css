@@ -1,4 +1,8 @@
-.stave { position: relative; direction: ltr }
+.playable { display: flex; align-items: start; gap: .25rem; direction: ltr }
+.playable > button { margin-top: 1.375rem }
+@media print { .playable > button { display: none } }
+
+.stave { position: relative; flex: 1; min-width: 0 }
 
 .backdrop { position: absolute; inset: 0; overflow: hidden }
 .backdrop svg { display: block; width: 100%; fill: currentColor }
@@ -17,3 +21,4 @@ li svg { display: block; fill: currentColor }
 .marked { border-radius: var(--radius); background: color-mix(in oklab, var(--changed) 12%, transparent) }
 .marked, .marked .sign, .marked .note-name { color: var(--changed) }
 .marked .note-name { font-weight: 700; text-decoration: underline }
+.sounding { border-radius: var(--radius); background: color-mix(in oklab, var(--primary) 22%, transparent) }

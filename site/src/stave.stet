@@ -1,8 +1,10 @@
 // Draws a phrase on a stave, with each note's name under it. The notes wrap as words do, over a
 // backdrop of empty staves that's cut off where they end.
+import icons { Icon }
 import ../../share/compass { Clef }
 import ../../share/note { Accidental, Note }
 import ./engraving
+import ./playback
 
 // In pixels. A line is at y = 0, -10 and so on up to -40.
 const step_height = 5
@@ -18,8 +20,38 @@ fn frame_for(notes: [Note], clef: Clef) -> Frame {
   Frame { top: -highest * step_height, height: (highest - lowest) * step_height }
 }
 
-// `marked_at` has the positions of the notes that have changed.
-pub view Stave(notes: List<Note>, clef: Clef, marked_at: List<Int> = []) {
+// A stave with a button that plays it. `marked_at` has the positions of the notes that have
+// changed.
+pub view Stave(label: Text, notes: List<Note>, clef: Clef, marked_at: List<Int> = []) {
+  var sounding: Int? = none
+
+  task play {
+    run while @sounding is not none
+    restart on notes
+
+    for at, it in notes {
+      @sounding = at
+      playback.pluck(it.pitch)
+      await sleep(playback.note_length)
+    }
+
+    @sounding = none
+  }
+
+  <div class="playable">
+    <button
+      type="button"
+      class="ghost icon"
+      aria-label="{if @sounding is none { "Play" } else { "Stop" }} {label}"
+      on.click={@sounding = if @sounding is none { 0 } else { none }}
+    >
+      <Icon name={if @sounding is none { icons.play } else { icons.square }}/>
+    </button>
+    <Notes notes={notes} clef={clef} marked_at={marked_at} sounding={@sounding}/>
+  </div>
+}
+
+view Notes(notes: List<Note>, clef: Clef, marked_at: List<Int>, sounding: Int?) {
   live frame = frame_for(notes, clef)
 
   <div class="stave" style.--row-height="{@frame.height + caption_height}px">
@@ -28,7 +60,11 @@ pub view Stave(notes: List<Note>, clef: Clef, marked_at: List<Int> = []) {
     </div>
     <ol>
       for at, note in notes key at {
-        <li class.quarter={note.pitch % 2 == 1} class.marked={marked_at.has(at)}>
+        <li
+          class.quarter={note.pitch % 2 == 1}
+          class.marked={marked_at.has(at)}
+          class.sounding={at == sounding}
+        >
           <svg
             viewBox="-28 {@frame.top} 48 {@frame.height}"
             width="48"
