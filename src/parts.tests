@@ -159,7 +159,7 @@ test "the director sees who has read the release on the stands" with test_tabs {
     expect becomes_true(15s, () => office.is_visible("Waiting for omar"))
     office.click("Nay")
     expect notes_shown(office) == "E4 D4 C4 A4 B½♭4 C5 D5"
-      and office.count(css(".receipt button")) == 0
+      and office.count(css(".receipt .primary")) == 0
   })
 }
 
@@ -270,5 +270,17 @@ test "a phrase is played a note at a time, and can be stopped" with test_tabs {
     tab.click("Play Verse")
     tab.click("Stop Verse")
     expect tab.count(css(".sounding")) == 0
+  })
+}
+
+test "a musician can read in solfège, which their device remembers" with test_tabs {
+  play(() => {
+    band = set_up()
+    _ = band.release(-10)
+    tab = band.dalia.open_tab("/parts/{band.song}/{band.singer}")
+    tab.click("Do Re Mi")
+    expect notes_shown(tab) == "La3 Si½♭3 Do4 Re4" and tab.has_text(css(".key"), "Bayati on La")
+    tab.reload()
+    expect tab.texts(css(".was")) == ["Was Re4 Mi½♭4 Fa4 Sol4"]
   })
 }

@@ -2,6 +2,7 @@
 import editing { Draft }
 import ../../src/account
 import ./layout { Field, Shell }
+import ./naming { NamingSwitch }
 
 view AccountScreen() at "/account" in Shell {
   live me = await Server.account.me()
@@ -9,6 +10,7 @@ view AccountScreen() at "/account" in Shell {
   <title>"Your account"</title>
   <main class="flow narrow">
     <h1>"Your account"</h1>
+    <div class="card row">"Note names on this device" <div class="end"><NamingSwitch/></div></div>
     <NameForm name={@me.name}/>
     <PasswordForm/>
   </main>

@@ -9,6 +9,7 @@ import ../../src/instruments { Clash, Details, Listed }
 import ../../src/people { Person }
 import ./form_parts { ClefField, FormButtons, NoteField, TypingHint }
 import ./layout { Field }
+import ./naming
 
 pub view NewInstrumentForm(people: List<Person>, on.close) {
   var draft = Draft<Details>.blank().preset((edit new) => new.tones.set(every_tone))
@@ -84,7 +85,7 @@ view TonePicker(edit details: Draft<Details>) {
       for tone in every_tone {
         <label class.quarter={tone % 2 == 1}>
           <input type="checkbox" value={tone} checked={edit @details.tones}/>
-          {note.plain(tone).tone_name()}
+          {note.plain(tone).tone_name(naming.chosen)}
         </label>
       }
     </div>

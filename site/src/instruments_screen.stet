@@ -7,6 +7,7 @@ import ../../src/instruments { Listed }
 import ./form_parts { RowButtons }
 import ./instrument_form { InstrumentEditor, NewInstrumentForm }
 import ./layout { Shell }
+import ./naming
 import ./ruler { Bar, Ruler, Scale }
 import ../../src/people
 
@@ -78,8 +79,10 @@ view InstrumentRow(instrument: Listed, scale: Scale, on.change) {
 view Playable(compass: Compass, scale: Scale) {
   <div>
     <p class="summary">
-      "{compass.range.name()} · {compass.describe_tones()}"
-      if not compass.gaps.is_empty() { " · No {compass.gaps.map(it => it.name()).join(" ")}" }
+      "{compass.range.name(naming.chosen)} · {compass.describe_tones(naming.chosen)}"
+      if not compass.gaps.is_empty() {
+        " · No {compass.gaps.map(it => it.name(naming.chosen)).join(" ")}"
+      }
     </p>
     <Ruler scale={scale} label="The notes that it can play">
       for pitch in scale.low..=scale.high if compass.can_play(pitch) {

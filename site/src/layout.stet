@@ -5,6 +5,7 @@ import router
 import widgets/dialog
 import widgets/toasts
 import ../../src/account
+import ./naming { NamingSwitch }
 import ./sign_in { SignInAgain }
 
 // Goes around every screen, including the sign-in form.
@@ -34,6 +35,7 @@ pub view Shell(children: view()) in Layout {
       <a class="brand" href="/"><Icon name={icons.music_4}/>"Ensemble Parts"</a>
       <Sections me={@me}/>
       <div class="row">
+        <div class="wide-only"><NamingSwitch/></div>
         <a class="me" href="/account" aria-label="Your account">
           <Avatar name={@me.name}/>
           <span class="wide-only">{@me.name}</span>

@@ -2,6 +2,7 @@
 import ../../share/compass { Clef }
 import ../../share/note
 import ../../src/music/changes { Marked, MarkedLine }
+import ./naming
 import ./stave { Stave }
 
 pub view MarkedPart(marked: Marked, clef: Clef) {
@@ -69,9 +70,9 @@ view EarlierNotes(line: MarkedLine) {
     for at, earlier in line.was key at {
       " "
       if line.change is :rewritten(_, _, dropped_at) and dropped_at.has(at) {
-        <del>{earlier.name()}</del>
+        <del>{earlier.name(naming.chosen)}</del>
       } else {
-        <span>{earlier.name()}</span>
+        <span>{earlier.name(naming.chosen)}</span>
       }
     }
   </p>

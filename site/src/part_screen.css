@@ -8,3 +8,8 @@ blockquote { white-space: pre-line; overflow-wrap: anywhere }
 
 .since { display: flex; flex-wrap: wrap; align-items: center; gap: .5rem }
 .since select { width: auto }
+
+@media print {
+  .receipt { display: none }
+  .card { padding: 0; border: 0; box-shadow: none }
+}

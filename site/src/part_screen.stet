@@ -1,4 +1,6 @@
 // One musician's part of a song, from the release that's on the stands.
+import browser
+import icons { Icon }
 import locale
 import router
 import ../../share/note
@@ -37,7 +39,7 @@ view PartScreen(
           <SincePicker sheet={@sheet}/>
           <MarkedPart marked={@sheet.marked} clef={@sheet.clef}/>
         </div>
-        <Receipt entry={@entry} number={cover.number}/>
+        <PartButtons entry={@entry} number={cover.number}/>
       }
       :left_out(number) => <p class="empty">
         "Release {number} has no part for you, so put away any that you have."
@@ -72,8 +74,8 @@ view SincePicker(sheet: Sheet) {
   </label>
 }
 
-view Receipt(entry: Entry, number: Int) {
-  <p class="receipt">
+view PartButtons(entry: Entry, number: Int) {
+  <p class="row receipt">
     match entry.receipt {
       :unread => {
         <button
@@ -88,5 +90,6 @@ view Receipt(entry: Entry, number: Int) {
       </span>
       :not_asked => {}
     }
+    <button class="end" on.click={window.print()}><Icon name={icons.printer}/>"Print"</button>
   </p>
 }

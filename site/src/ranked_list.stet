@@ -3,6 +3,7 @@ import ../../share/note
 import ../../src/music/ranking { Obstacle, Ranked }
 import ../../src/shifts { Options }
 import ../../src/songs
+import ./naming
 import ./ruler { Bar, Ruler, VoiceBars }
 import ./song_header { describe_key }
 
@@ -56,12 +57,12 @@ view Playable(place: Int, ranked: Ranked, maqam: Text, options: Options) {
 
   <span class="place">{place}</span>
   <Title ranked={ranked} maqam={maqam}/>
-  <Ruler scale={@scale} label="Sung from {ranked.sung.name()}">
+  <Ruler scale={@scale} label="Sung from {ranked.sung.name(naming.chosen)}">
     <VoiceBars scale={@scale} range={@singer.range} comfortable={@singer.comfortable}/>
     <Bar scale={@scale} low={ranked.sung.low.pitch} high={ranked.sung.high.pitch} kind="sung"/>
   </Ruler>
   <p class="facts">
-    "{ranked.sung.name()} · "
+    "{ranked.sung.name(naming.chosen)} · "
     if ranked.strained == 0 {
       <span class="success">"All comfortable"</span>
     } else {
@@ -78,7 +79,8 @@ view Playable(place: Int, ranked: Ranked, maqam: Text, options: Options) {
 
 fn explain(obstacle: Obstacle) -> Text {
   match obstacle.lacks {
-    some(lacking) => "{obstacle.instrument} has no {lacking.name()}, for {obstacle.phrase}."
+    some(lacking) =>
+      "{obstacle.instrument} has no {lacking.name(naming.chosen)}, for {obstacle.phrase}."
     none => "{obstacle.instrument} can't reach {obstacle.phrase}, even an octave away."
   }
 }

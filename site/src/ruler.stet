@@ -1,6 +1,7 @@
 // Draws pitches along a line, so that ranges can be compared at a glance.
 import ../../share/compass { Range }
 import ../../share/note { Pitch, octave_size }
+import ./naming
 
 // The pitches at the two ends of a drawing.
 pub data Scale { low: Int, high: Int }
@@ -26,7 +27,7 @@ pub view Ruler(scale: Scale, label: Str, children: view()) {
   <div class="ruler" role="img" aria-label={label}>
     for pitch in scale.low..scale.high if Pitch.of(pitch) is not none and pitch % octave_size == 0 {
       <span class="octave" style.left="{scale.percent(pitch - scale.low)}%">
-        {note.plain(pitch).name()}
+        {note.plain(pitch).name(naming.chosen)}
       </span>
     }
     children()

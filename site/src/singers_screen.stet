@@ -5,6 +5,7 @@ import widgets/dialog
 import ../../src/singers { Listed }
 import ./form_parts { RowButtons }
 import ./layout { Shell }
+import ./naming
 import ./ruler { Ruler, Scale, VoiceBars }
 import ./singer_form { NewSingerForm, SingerEditor }
 import ../../src/people
@@ -63,8 +64,10 @@ view SingerRow(singer: Listed, scale: Scale, on.change) {
     </div>
     <div>
       <p class="summary">
-        {singer.range.name()}
-        if singer.comfortable != singer.range { " · Comfortable from {singer.comfortable.name()}" }
+        {singer.range.name(naming.chosen)}
+        if singer.comfortable != singer.range {
+          " · Comfortable from {singer.comfortable.name(naming.chosen)}"
+        }
       </p>
       <Ruler scale={scale} label="Their range">
         <VoiceBars scale={scale} range={singer.range} comfortable={singer.comfortable}/>

@@ -9,10 +9,11 @@ import ../../src/music/song { Heading }
 import ../../src/songs { Listed }
 import ./form_parts { FormButtons, RowButtons }
 import ./layout { Field }
+import ./naming
 
 // Says what a song is in, as in "Bayati on D".
 pub fn describe_key(maqam: Str, tonic: Tone) -> Text {
-  name = note.plain(tonic).tone_name()
+  name = note.plain(tonic).tone_name(naming.chosen)
   if maqam.is_blank() { "On {name}" } else { "{maqam.trim()} on {name}" }
 }
 
@@ -109,7 +110,7 @@ view HeadingFields(edit heading: Draft<Heading>) {
     "Tonic, as written"
     <select value={edit @heading.tonic}>
       for tone in every_tone {
-        <option value={tone}>{note.plain(tone).tone_name()}</option>
+        <option value={tone}>{note.plain(tone).tone_name(naming.chosen)}</option>
       }
     </select>
   </label>

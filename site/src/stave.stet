@@ -4,6 +4,7 @@ import icons { Icon }
 import ../../share/compass { Clef }
 import ../../share/note { Accidental, Note }
 import ./engraving
+import ./naming
 import ./playback
 
 // In pixels. A line is at y = 0, -10 and so on up to -40.
@@ -76,7 +77,7 @@ view Notes(notes: List<Note>, clef: Clef, marked_at: List<Int>, sounding: Int?) 
               sign={if engraving.needs_sign(notes, at) { note.accidental } else { none }}
             />
           </svg>
-          <span class="note-name">{note.name()}</span>
+          <span class="note-name">{note.name(naming.chosen)}</span>
         </li>
       }
     </ol>
