@@ -36,19 +36,25 @@
 .phrase { flex: 1; min-width: 0; break-inside: avoid }
 .phrase > header { display: flex; flex-wrap: wrap; align-items: center; gap: .25rem .75rem }
 .phrase :is(h2, h3), .roster h2 { margin: 0 }
-.phrase > header > :last-child:not(:first-child) { margin-inline-start: auto }
+.phrase .row-buttons { margin-inline-start: auto }
 .phrase .performers { --gap: .25rem }
+@media (width < 40rem) { .phrase .performers { order: 1; flex-basis: 100% } }
+@media print, (width < 40rem) { .card.sheet { padding: 0; border: 0; background: none; box-shadow: none } }
 .phrase .words { font-size: 1.0625rem; color: var(--muted-foreground); overflow-wrap: anywhere }
 
+td.wrapping { white-space: normal }
 .row-buttons { --gap: 0; flex-wrap: nowrap }
 dialog.editor { width: 44rem }
 .fields { display: grid; grid-template-columns: repeat(auto-fit, minmax(min(16rem, 100%), 1fr)); gap: 1rem; align-items: start }
 .notes { font-family: var(--font-mono, ui-monospace, monospace) }
 .hint { font-size: .8125rem; line-height: 1.9; color: var(--muted-foreground) }
 
+@media print { .shell > header { display: none } }
+
 .me { display: flex; align-items: center; gap: .5rem; color: inherit; text-decoration: none }
 
 .welcome { display: grid; gap: 2rem; place-content: center; min-height: 100dvh; padding: 1rem }
+.welcome .scale { width: min(29.5rem, 100vw - 2rem); margin-inline: auto }
 .welcome hgroup { text-align: center }
 .welcome h1 { font-size: 2.25rem; color: var(--primary-text) }
 

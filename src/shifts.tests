@@ -20,8 +20,8 @@ test "a director compares the shifts that fit a singer, and reads the parts for 
       == ["Bayati on A down 2½ tones", "Bayati on D as written", "Bayati on G down 3½ tones"]
     expect tab.texts(css(".facts")) == [
       "A3 to D4 · All comfortable · 1 octave move",
-      "D4 to G4 · 1 note a stretch · No octave moves",
-      "G3 to C4 · 2 notes a stretch · 1 octave move",
+      "D4 to G4 · 1 strained note · No octave moves",
+      "G3 to C4 · 2 strained notes · 1 octave move",
     ]
     expect notes_shown(tab) == "A3 B½♭3 C4 D4"
     tab.click("Nay")

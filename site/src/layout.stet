@@ -3,7 +3,6 @@ import avatar { Avatar }
 import icons { Icon }
 import router
 import widgets/dialog
-import widgets/toasts
 import ../../src/account
 import ./naming { NamingSwitch }
 import ./sign_in { SignInAgain }
@@ -53,7 +52,6 @@ pub view Shell(children: view()) in Layout {
     children()
   </div>
   <dialog.ConfirmDialog/>
-  <toasts.ToastList/>
 }
 
 view Sections(me: account.Me) {

@@ -4,12 +4,9 @@ h1 .muted { font-weight: 400 }
 .stamp { display: grid; margin: 0; padding: .375rem .75rem; border: 2px solid; border-radius: var(--radius); color: var(--primary-text); text-align: center }
 .stamp strong { font: 700 1.125rem var(--font-heading) }
 
-blockquote { white-space: pre-line; overflow-wrap: anywhere }
+.message { white-space: pre-line; overflow-wrap: anywhere }
 
 .since { display: flex; flex-wrap: wrap; align-items: center; gap: .5rem }
 .since select { width: auto }
 
-@media print {
-  .receipt { display: none }
-  .card { padding: 0; border: 0; box-shadow: none }
-}
+@media print { .receipt { display: none } }

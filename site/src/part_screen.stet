@@ -34,8 +34,12 @@ view PartScreen(
     </header>
     match @entry.standing {
       :current(cover) => {
-        if not cover.message.is_blank() { <blockquote dir="auto">{cover.message}</blockquote> }
-        <div class="card stack">
+        if not cover.message.is_blank() {
+          <p class="alert primary message">
+            <Icon name={icons.message_square}/><bdi>{cover.message}</bdi>
+          </p>
+        }
+        <div class="card stack sheet">
           <SincePicker sheet={@sheet}/>
           <MarkedPart marked={@sheet.marked} clef={@sheet.clef}/>
         </div>
@@ -75,7 +79,7 @@ view SincePicker(sheet: Sheet) {
 }
 
 view PartButtons(entry: Entry, number: Int) {
-  <p class="row receipt">
+  <div class="row receipt">
     match entry.receipt {
       :unread => {
         <button
@@ -91,5 +95,5 @@ view PartButtons(entry: Entry, number: Int) {
       :not_asked => {}
     }
     <button class="end" on.click={window.print()}><Icon name={icons.printer}/>"Print"</button>
-  </p>
+  </div>
 }

@@ -15,7 +15,7 @@ pub view Preview(chosen: Chosen, children: view()) {
   voice = chosen.parts.first() else return
   part = chosen.parts.first_where(it => it.id == @wanted_id) else voice
 
-  <section class="card stack preview" aria-label="Parts">
+  <section class="card stack sheet" aria-label="Parts">
     <header class="row">
       <h2>"Parts for {voice.name}, {note.describe_move(chosen.choice.shift)}"</h2>
       <div class="end">children()</div>

@@ -7,7 +7,7 @@ ol, ul { margin: 0; padding: 0; list-style: none }
 
 .place { position: absolute; inset: .75rem .75rem auto auto; font-family: var(--font-heading); color: var(--muted-foreground) }
 .title { margin: 0 }
-.facts { margin: 0; font-size: .8125rem; color: var(--muted-foreground) }
+.facts, .legend { margin: 0; font-size: .8125rem; color: var(--muted-foreground) }
 
 .blocked li { padding-block: .5rem; border-top: 1px solid var(--border) }
 .blocked small { display: block; color: var(--muted-foreground) }

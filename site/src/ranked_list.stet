@@ -12,6 +12,9 @@ pub view RankedList(song: songs.Listed, options: Options) {
   live blocked = options.ranked.filter(it => not it.obstacles.is_empty())
 
   <section class="stack" aria-label="Shifts">
+    if not @playable.is_empty() {
+      <p class="legend">"Best first. The thin line is what's sung, over the singer's range."</p>
+    }
     <ol class="stack ranked">
       for place, it in @playable {
         <li>
@@ -66,7 +69,7 @@ view Playable(place: Int, ranked: Ranked, maqam: Text, options: Options) {
     if ranked.strained == 0 {
       <span class="success">"All comfortable"</span>
     } else {
-      <span class="warning">"{ranked.strained.with_noun("note", "notes")} a stretch"</span>
+      <span class="warning">{ranked.strained.with_noun("strained note", "strained notes")}</span>
     }
     " · "
     if ranked.octave_moves == 0 {

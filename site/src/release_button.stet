@@ -3,7 +3,6 @@ import calls
 import icons { Icon }
 import router
 import widgets/dialog
-import widgets/toasts
 import ../../share/note
 import ../../src/releases
 import ../../src/shifts { Chosen }
@@ -22,9 +21,8 @@ pub view ReleaseButton(chosen: Chosen, singer: Text) {
     <dialog.Dialog aria-label="Release these parts" on.close={@is_asking = false}>
       <form
         on.submit={
-          number = await Server.releases.release(@decision.seen, form)
+          _ = await Server.releases.release(@decision.seen, form)
           form.reset()
-          toasts.show("Release {number} is on the stands.", kind: :success)
           router.push("/songs/{@choice.song_id}/releases")
         }
       >

@@ -116,15 +116,15 @@ fn row_for(summary: Summary) -> Row {
 
 view HistoryTable(song_id: Text, all: List<Summary>) {
   live columns = [
-    data_table.column("number", "Release"),
+    data_table.column("number", "Release", width: 96),
     data_table.column("singer", "Singer"),
     data_table.column("key_name", "Key"),
     data_table.column("move", "Shift", sortable: false),
     data_table.column("at", "When"),
     data_table.column("by", "By"),
-    data_table.column("message", "Message", sortable: false),
+    data_table.column("message", "Message", sortable: false, cell_class: "wrapping"),
   ]
-  live table = data_table.table(all.map(row_for), row => "{row.number}", @columns, is_paged: false)
+  live table = data_table.table(all.map(row_for), row => "{row.number}", @columns)
 
   <data_table.Table table={@table} label="Every release">
     view cell(row, field) {
@@ -137,4 +137,5 @@ view HistoryTable(song_id: Text, all: List<Summary>) {
       }
     }
   </data_table.Table>
+  if all.size > 10 { <data_table.Footer table={@table}/> }
 }

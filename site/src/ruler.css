@@ -12,7 +12,7 @@
 .bar { position: absolute; top: 0; height: 1.125rem }
 .key, .quarter { clip-path: inset(0 12%) }
 .key { background: var(--primary) }
-.quarter { background: var(--quarter-tone) }
+.quarter { top: .25rem; height: .625rem; background: var(--quarter-tone) }
 .reach { border-radius: 3px; background: color-mix(in oklab, var(--primary) 18%, var(--background)) }
 .comfortable { background: color-mix(in oklab, var(--primary) 42%, var(--background)) }
 .sung { top: .375rem; height: .375rem; border-radius: 3px; background: var(--foreground) }

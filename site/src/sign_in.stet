@@ -1,8 +1,13 @@
 // Signing in and joining. Either one loads the page afresh, at the same address.
 import calls
 import ../../share/joining { anyone_may_join }
+import ../../share/note { Note, Pitch }
 import ../../src/account
 import ./layout { Field }
+import ./stave { Stave }
+
+const rast: List<Note> =
+  [96, 100, 103, 106, 110, 114, 117, 120].map(pitch => note.plain(Pitch(pitch)))
 
 pub view Welcome() {
   <main class="welcome">
@@ -10,6 +15,7 @@ pub view Welcome() {
       <h1>"Ensemble Parts"</h1>
       <p>"Every song in the singer's key, with every quarter tone in its place."</p>
     </hgroup>
+    <div class="scale"><Stave label="the scale of Rast" notes={rast} clef={:treble}/></div>
     <SignInForm/>
   </main>
 }

@@ -5,3 +5,6 @@
 }
 .steps a:hover, .steps a[aria-current] { color: var(--foreground) }
 .steps a[aria-current] { border-color: var(--primary) }
+
+header { flex-wrap: nowrap }
+hgroup { min-width: 0; overflow-wrap: anywhere }

@@ -22,3 +22,8 @@ li svg { display: block; fill: currentColor }
 .marked, .marked .sign, .marked .note-name { color: var(--changed) }
 .marked .note-name { font-weight: 700; text-decoration: underline }
 .sounding { border-radius: var(--radius); background: color-mix(in oklab, var(--primary) 22%, transparent) }
+
+@media (width < 40rem) {
+  .stave { zoom: .82 }
+  .note-name { padding-left: 4px; font-size: 13px }
+}

@@ -57,7 +57,7 @@ view Notes(notes: List<Note>, clef: Clef, marked_at: List<Int>, sounding: Int?) 
 
   <div class="stave" style.--row-height="{@frame.height + caption_height}px">
     <div class="backdrop" aria-hidden="true">
-      for _row in 0..notes.size.ceil_div(4) { <EmptyStave clef={clef} frame={@frame}/> }
+      for _row in 0..notes.size.ceil_div(2) { <EmptyStave clef={clef} frame={@frame}/> }
     </div>
     <ol>
       for at, note in notes key at {
