@@ -97,10 +97,7 @@ fn read(db: State, id: Str, details: Details) -> Phrase {
   notes = Melody.of(note_fields.notes(details.notes, "notes"))
     else fail calls.invalid("A phrase has 1 to {most_notes} notes.", field: "notes")
 
-  if not details.instrument_ids.all(it => db.instruments.has(it)) {
-    fail calls.invalid("One of those instruments has been removed. Choose again.")
-  }
-
+  // This leaves out an instrument that was removed while the form was open, which has no box there.
   instrument_ids = db.instruments.all().keys().filter(it => details.instrument_ids.has(it))
   if instrument_ids.is_empty() and not details.is_sung {
     fail calls.invalid("Choose who sings or plays this phrase.", field: "instrument_ids")

@@ -42,7 +42,7 @@ test "each mistake in a phrase is explained" {
       (sung("a", " "), "1 to 64 notes"),
       (sung("a", "C4 ".repeat(65)), "1 to 64 notes"),
       (Details { label: "a", notes: "C4" }, "Choose who sings or plays"),
-      (Details { label: "a", notes: "C4", instrument_ids: ["gone"] }, "has been removed"),
+      (Details { label: "a", notes: "C4", instrument_ids: ["gone"] }, "Choose who sings or plays"),
     ] {
       expect director.send(Server.phrases.add(song_id, details)) fails e
         and e.message.contains(message)
@@ -169,5 +169,22 @@ test "a phrase is moved with the keys, and shows in its new place before it's sa
     expect tab.texts(css(".phrase h2")) == ["b", "a", "c"] and labels(director, song_id) == "a b c"
     wait(6s)
     expect tab.texts(css(".phrase h2")) == ["b", "a", "c"] and labels(director, song_id) == "b a c"
+  })
+}
+
+test "a phrase can still be saved if an instrument is removed while it's being typed"
+    with test_tabs {
+  play(() => {
+    director = signed_in("director")
+    oud_id = director.send(Server.instruments.add(oud()))
+    tab = director.open_tab("/songs/{new_song(director)}")
+    tab.click("Add phrase")
+    tab.type("Name", "Verse")
+    tab.type("Notes", "D4")
+    tab.click("The singer")
+    director.send(Server.instruments.remove(Seen.of(instrument(director, oud_id))))
+    wait(15s)
+    tab.click("Save")
+    expect tab.texts(css(".performers .badge")) == ["Sung"]
   })
 }
