@@ -36,6 +36,28 @@ test "a director compares the shifts that fit a singer, and reads the parts for 
   })
 }
 
+// Returns the first and last pitch that a bar covers in the chosen shift. Its ruler has the 29
+// quarter tones from 84 up.
+fn bar_ends(tab: BrowserTab, bar: Str) -> List<Int> {
+  (ruler, box) =
+    (tab.bounding_box(css("[aria-current] .ruler")), tab.bounding_box(css("[aria-current] {bar}")))
+  [box.x, box.x + box.width - ruler.width / 29.0].map(x => {
+    84 + (((x - ruler.x) / ruler.width * 29.0).round().to_int() else never)
+  })
+}
+
+test "the sung line is drawn where it lies in the singer's range" {
+  play(() => {
+    band = set_up()
+    tab = band.director.open_tab("/songs/{band.song}/shifts?shift=0")
+
+    // G3 is 86, A3 is 90, D4 is 100, F4 is 106 and G4 is 110.
+    expect bar_ends(tab, ".reach") == [86, 110]
+    expect bar_ends(tab, ".comfortable") == [90, 106]
+    expect bar_ends(tab, ".sung") == [100, 110]
+  })
+}
+
 test "a director sees what a shift would change for each musician" {
   play(() => {
     band = set_up()
