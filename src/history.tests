@@ -2,6 +2,7 @@ import test_tabs { css }
 import server/scenarios { wait }
 import ./main { play }
 import ./test_band { set_up }
+import ./parts
 
 with scenarios, test_tabs
 
@@ -61,5 +62,16 @@ test "a release is made once, whatever the network does" {
     wait(45s)
     expect band.director.send(Server.history.list(band.song)).size == 1
     expect tab.is_visible("Release 1 is on the stands")
+  })
+}
+
+test "a release that a singer can no longer reach stays on the stands, and is flagged" {
+  play(() => {
+    band = set_up()
+    _ = band.release(0)
+    band.set_highest_sung("Gd4")
+    expect band.director.open_tab("/songs").texts(css(".tiles .badge"))
+      == ["Release 1 for Dalia", "Edited since"]
+    expect band.dalia.send(Server.parts.mine())[0].standing is :current(_)
   })
 }

@@ -229,6 +229,26 @@ test "a musician is told of a phrase that's new, and of one that has gone" with 
   })
 }
 
+test "a part is drawn in its own clef, with its words, its order and its octaves marked"
+    with test_tabs {
+  play(() => {
+    band = set_up()
+    director = band.director
+    high = phrases.Details { label: "Cry", words: "آه", notes: "D5", instrument_ids: [band.oud] }
+    cry = director.send(Server.phrases.add(band.song, high))
+    _ = band.release(0)
+    director.send(Server.phrases.move(band.song, cry, band.phrase("Intro").id))
+    _ = band.release(0)
+    tab = band.omar.open_tab("/parts/{band.song}/{band.oud}")
+    expect tab.texts(css(".phrase h2")) == ["Cry", "Intro", "Verse"] and tab.is_visible("آه")
+    expect tab.texts(css(".changed .badge"))
+      == ["New place in the order", "An octave below the shift"]
+
+    // In the oud's clef, D4 is on the fourth line.
+    expect tab.attribute(css(".changed .head"), "transform") == "translate(0 -30)"
+  })
+}
+
 test "a musician who's left out of a release is told, and isn't shown their old part"
     with test_tabs {
   play(() => {

@@ -5,6 +5,8 @@ import ./main { play }
 import ./music/song { Heading }
 import ./phrases { sung }
 import ./test_band { set_up }
+import ./parts
+import ./singers
 import ./songs
 
 with scenarios, test_tabs
@@ -68,6 +70,26 @@ test "a director sees what a shift would change for each musician" {
     tab.click("Oud")
     expect tab.is_visible("1 of 2 phrases has changed since release 1.")
     expect tab.texts(css(".marked .note-name")) == ["D4"]
+  })
+}
+
+test "the shifts open at the singer who's on the stands, and follow the one that's picked" {
+  play(() => {
+    band = set_up()
+    _ = band.director.send(Server.singers.add(singers.Details {
+      name: "Karim",
+      lowest: "D3",
+      highest: "G3",
+    }))
+
+    tab = band.director.open_tab("/songs/{band.song}/shifts")
+    tab.click("Karim")
+    expect tab.texts(css(".ranked .title")) == ["Bayati on D down an octave"]
+    tab.click("Release")
+    tab.click("Release to everyone")
+    tab.click("Shifts")
+    expect tab.is_visible("Parts for Karim, down an octave") and tab.is_visible("On the stands")
+    expect band.dalia.send(Server.parts.mine()).is_empty()
   })
 }
 

@@ -91,6 +91,12 @@ pub fn Band.rewrite(self, label: Str, notes: NotesText) {
   _ = @director.send(Server.phrases.update(@song, saved.id, change))
 }
 
+pub fn Band.set_highest_sung(self, highest: NotesText) {
+  saved = copy @director.send(Server.singers.list())[0].details
+  change = Edit.of(saved, singers.Details { ..saved, highest })
+  _ = @director.send(Server.singers.update(@singer, change))
+}
+
 // The edit that gives the nay these gaps.
 pub fn Band.nay_without(self, gaps: NotesText) -> Edit<instruments.Details> {
   saved = instruments.instrument(@director, @nay).details
