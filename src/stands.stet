@@ -22,6 +22,14 @@ pub fn State.remove_song(edit self, song_id: Str) {
 
 // Whether the instruments, as they're recorded now, can play every note of a release.
 fn State.can_play(self, song_id: Str, number: Int) -> Bool {
+  claim if result {
+    @releases.row((song_id, number)) is some(saved) and every part in saved.arrangement.parts {
+      @instruments.row(part.id) is some(instrument) and every line in part.lines {
+        every it in line.notes { instrument.compass.can_play(it.pitch) }
+      }
+    }
+  }
+
   release = @releases.get((song_id, number)) else return false
   release.arrangement.parts.all(part => {
     @instruments.get(part.id) is some(instrument) and part.is_playable(instrument.compass)
@@ -31,6 +39,11 @@ fn State.can_play(self, song_id: Str, number: Int) -> Bool {
 // The ids of the songs whose release on the stands can't be played. A change that would leave any
 // has to be refused, or to withdraw them.
 pub fn State.unplayable_songs(self) -> List<Text> {
+  // The store's rule and the mutations both call this, so only this claim would notice a slip here.
+  claim every song_id: Text {
+    if @on_stands.row(song_id) is some(number) { result.has(song_id) or @can_play(song_id, number) }
+  }
+
   @on_stands.all()
     .to_list()
     .filter(((song_id, number)) => not @can_play(song_id, number))

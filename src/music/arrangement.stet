@@ -56,6 +56,12 @@ pub fn fits_voice(song: Song, range: Range, shift: Shift) -> Bool {
 
 // Whether each of the instrument's phrases can be played in some octave.
 pub fn fits_instrument(song: Song, id: Str, compass: Compass, shift: Shift) -> Bool {
+  claim result == every phrase in song.phrases {
+    if phrase.instrument_ids.has(id) {
+      any octaves: Octaves { shifting.can_play(compass, phrase.notes, shift, octaves) }
+    }
+  }
+
   song.phrases_for(id).all(phrase => shifting.find_octave(compass, phrase.notes, shift) is not none)
 }
 
