@@ -39,6 +39,7 @@ pub view InstrumentEditor(instrument: Listed, people: List<Person>, on.close) {
       edits={edit @draft}
       key={instrument.id}
       on.submit={
+        // allow(unchecked-edit): this is a query, which saves nothing.
         clashes = await Server.instruments.clashes(instrument.id, form)
         if not clashes.is_empty() and not await agrees_to_withdraw(clashes) { return }
         await Server.instruments.update(instrument.id, clashes, form)

@@ -24,31 +24,37 @@ fn frame_for(notes: [Note], clef: Clef) -> Frame {
 // A stave with a button that plays it. `marked_at` has the positions of the notes that have
 // changed.
 pub view Stave(label: Text, notes: List<Note>, clef: Clef, marked_at: List<Int> = []) {
-  var sounding: Int? = none
+  var is_playing = false
+  var position = 0
 
   task play {
-    run while @sounding is not none
+    run while @is_playing
     restart on notes
 
     for at, it in notes {
-      @sounding = at
+      @position = at
       playback.pluck(it.pitch)
       await sleep(playback.note_length)
     }
 
-    @sounding = none
+    @is_playing = false
   }
 
   <div class="playable">
     <button
       type="button"
       class="ghost icon"
-      aria-label="{if @sounding is none { "Play" } else { "Stop" }} {label}"
-      on.click={@sounding = if @sounding is none { 0 } else { none }}
+      aria-label="{if @is_playing { "Stop" } else { "Play" }} {label}"
+      on.click={@is_playing = not @is_playing}
     >
-      <Icon name={if @sounding is none { icons.play } else { icons.square }}/>
+      <Icon name={if @is_playing { icons.square } else { icons.play }}/>
     </button>
-    <Notes notes={notes} clef={clef} marked_at={marked_at} sounding={@sounding}/>
+    <Notes
+      notes={notes}
+      clef={clef}
+      marked_at={marked_at}
+      sounding={if @is_playing { @position } else { none }}
+    />
   </div>
 }
 
