@@ -81,7 +81,7 @@ pub fn arrange(
   claim if result is some(made) {
     made.voice.id == singer_id
       and made.voice.is_within(singer.range)
-      and made.voice.lines.map(line => line.phrase) == song.sung_phrases()
+      and made.voice.lines.map(line => line.phrase) == song.phrases.filter(it => it.is_sung)
   }
 
   claim if result is some(made) {
@@ -93,7 +93,8 @@ pub fn arrange(
   // Nobody who plays in the song is left without a part.
   claim if result is some(made) {
     every id, _ in band {
-      song.phrases_for(id).is_empty() or any part in made.parts { part.id == id }
+      song.phrases.all(it => not it.instrument_ids.has(id))
+        or any part in made.parts { part.id == id }
     }
   }
 
@@ -111,7 +112,7 @@ pub fn arrange(
 
 // It has all of the instrument's phrases in order, each playable, and moved only if it had to be.
 spec fn is_part_for(part: Part, compass: Compass, song: Song, shift: Shift) -> Bool {
-  part.lines.map(line => line.phrase) == song.phrases_for(part.id)
+  part.lines.map(line => line.phrase) == song.phrases.filter(it => it.instrument_ids.has(part.id))
     and part.is_playable(compass)
     and every line in part.lines {
       line.keeps_intervals(shift)
