@@ -36,8 +36,10 @@ Releases:
 - A song needs a sung phrase before it can be shifted.
 - Shifts that everyone can play come first. Then come those with the fewest sung notes outside the singer's comfortable range, the fewest octave moves, whole semitones before quarter tones, the nearest to the written key, and the lower.
 - If a phrase could move by an octave either way, it moves back toward where it was written, or else down.
-- Shifted notes are spelled from the new tonic, so Rast on D has F½♯ and not G with three quarter tones off.
+- Shifted notes are spelled from the new tonic, so Hijaz on E has G♯ and not A♭. There are no key signatures, so every altered note has its sign.
 - An instrument can't be removed while a song or a release on the stands uses it, nor a singer while a release for them is on the stands.
 - Editing a singer's range leaves their releases on the stands. The director is told that they're out of date.
+- No two instruments have the same name.
+- The parts that are on the stands can't be released a second time, even with a new message.
 - Removing a song removes its releases too.
 - The sample ensemble can only be loaded into an empty book.
