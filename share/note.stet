@@ -69,7 +69,7 @@ pub fn Note.octave(self) -> Int {
   (@pitch - @accidental.offset) / octave_size
 }
 
-// Counts the lines and spaces of a staff up from C0.
+// Counts the lines and spaces of a stave up from C0.
 pub fn Note.step(self) -> Int { @octave() * 7 + Int(@letter()) }
 
 // A name without the octave, such as "E½♭".
