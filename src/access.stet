@@ -6,7 +6,7 @@ part of state
 
 const directors = "directors"
 
-// This is the only way to look inside a draft, as a claim in main.stet shows.
+// This is an export's only way to look inside a draft, as a claim in main.stet shows.
 pub fn open_draft(_director: Staff, stored: Private<Song>) -> Song {
   copy (stored.read(private_rows.read_as(stored.owner)) else never)
 }

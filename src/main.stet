@@ -16,8 +16,8 @@ import ./people
 import ./routes
 import ./state { database }
 
-// Only a function that takes a director can look inside a draft.
-claim never uses private_rows.read_as except [state.open_draft]
+// Only a function that takes a director can look inside a draft, apart from the store's rules.
+claim never uses private_rows.read_as except [state.open_draft, state.State.rules]
 
 fn main() {
   system.private_file_modes()  // so that this machine's other users can't read what it saves

@@ -110,6 +110,34 @@ pub State is saved_state.Stored {
     kept_range = tx.keeps_rule("a release is within its singer's range", fits_singer)
     proved require kept_range
 
+    // "A release keeps every interval" compares the notes with the release's own copy of each
+    // phrase. This compares that copy with what the director typed.
+    matches_draft = releases.all_changes(before.releases, ((song_id, _), _, new_release) => {
+      made = new_release?.arrangement else return true
+      stored = before.songs.get(song_id) else return false
+      draft = stored.read(private_rows.read_as(stored.owner)) else return false
+      made.is_copied_from(draft) and draft.phrases.all(phrase => {
+        phrase.instrument_ids.all(id => made.has_part(id) or not instruments.has(id))
+      })
+    })
+
+    kept_draft = tx.keeps_rule("a release has all of the draft, and nothing else", matches_draft)
+    proved require kept_draft
+
+    // This is only for new releases too, since an instrument can gain notes later.
+    has_no_needless_move = releases.all_new_values(
+      before.releases,
+      release => release.arrangement,
+      made => made.parts.all(part => {
+        instrument = instruments.get(part.id) else return true  // Another rule refuses this.
+        part.moves_only_as_needed(instrument.compass, made.shift)
+      }),
+    )
+
+    kept_octaves =
+      tx.keeps_rule("a phrase only moves by an octave if it has to", has_no_needless_move)
+    proved require kept_octaves
+
     only_own_receipts = receipts.all_changes(
       before.receipts,
       ((song_id, _, user_id, _), _, read_at) => {

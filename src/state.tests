@@ -3,15 +3,15 @@
 import ../share/typing { read_note }
 import ./music/arrangement { arrange, band_of, instrument, phrase, song_of, voice }
 import ./music/shifting { Shift }
+import ./music/song { Phrase }
 
-const layali = song_of([phrase("Verse", "D4 Ed F", "voice oud")])
+const layali = song_of([phrase("Verse", "D4 Ed F", "voice oud"), phrase("Lazma", "D4", "oud")])
 const dalia = voice("C4", "G4")
 const oud = instrument("oud", "C3", "F#4")
 
 // Arranges for a singer and an oud that can manage anything, so it may not suit the saved ones.
-fn release_of(shift: Shift) -> Release {
-  made =
-    arrange(layali, "dalia", voice("C0", "C8"), band_of([instrument("oud", "C0", "C8")]), shift)
+fn release_of(shift: Shift, song: Song = layali) -> Release {
+  made = arrange(song, "dalia", voice("C0", "C8"), band_of([instrument("oud", "C0", "C8")]), shift)
   Release {
     arrangement: made else never,
     message: "",
@@ -79,6 +79,46 @@ test "a release keeps every interval" {
   var cut_short = release_of(0)
   _ = cut_short.arrangement.voice.lines[0].notes.pop()
   expect rule_against(cut_short).contains("every interval")
+}
+
+test "a release has all of the draft, and nothing else" {
+  (verse, lazma) = (layali.phrases[0], layali.phrases[1])
+  other_song = each(
+    song_of([phrase("Verse", "D4 Eb F", "voice oud"), lazma]),
+    song_of([verse, phrase("Lazma", "D+4", "oud")]),
+    song_of([Phrase { ..verse, words: "Ya leil" }, lazma]),
+    song_of([verse, lazma, phrase("Coda", "D4", "oud")]),
+    Song { ..layali, heading: Heading { ..layali.heading, title: "Another" } },
+  )
+
+  expect rule_against(release_of(2, song: other_song)).contains("all of the draft")
+}
+
+test "a release can't lack a phrase or a part, or change their order" {
+  var release = release_of(2)
+  edit made = release.arrangement
+  match each("sung phrase", "played phrase", "part", "order") {
+    "sung phrase" => made.voice.lines.clear()
+    "played phrase" => _ = made.parts[0].lines.pop()
+    "part" => made.parts.clear()
+    else => made.parts[0].lines.reverse()
+  }
+
+  expect rule_against(release).contains("all of the draft")
+}
+
+test "a phrase only moves by an octave if it has to" {
+  expect rule_against(lowered_for_oud(3)) == ""
+  expect rule_against(lowered_for_oud(2)).contains("only moves by an octave")
+}
+
+// The verse rises to F4, so the oud can play it shifted by up to two quarter tones.
+fn lowered_for_oud(shift: Shift) -> Release {
+  var release = release_of(shift)
+  edit line = release.arrangement.parts[0].lines[0]
+  line.octaves = -1
+  line.notes = shifting.shifted(line.phrase.notes, 4, shift, -1)
+  release
 }
 
 test "nobody can say that someone else has read a part" {

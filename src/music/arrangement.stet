@@ -40,6 +40,26 @@ pub fn Part.is_playable(self, compass: Compass) -> Bool {
   @lines.all(line => line.notes.all(it => compass.can_play(it.pitch)))
 }
 
+// Whether it has the song's heading, and each part has just the phrases that the song gives it, in
+// order. This doesn't use `phrases_for` or `sung_phrases`, since `arrange` does.
+pub fn Arrangement.is_copied_from(self, song: Song) -> Bool {
+  @heading == song.heading
+    and @voice.lines.map(line => copy line.phrase) == song.phrases.filter(it => it.is_sung)
+    and @parts.all(part => {
+      part.lines.map(line => copy line.phrase)
+        == song.phrases.filter(it => it.instrument_ids.has(part.id))
+    })
+}
+
+pub fn Arrangement.has_part(self, id: Str) -> Bool { @parts.any(part => part.id == id) }
+
+// Whether each phrase that has moved by an octave has a note that couldn't be played without that.
+pub fn Part.moves_only_as_needed(self, compass: Compass, shift: Shift) -> Bool {
+  @lines.all(line => {
+    line.octaves == 0 or line.phrase.notes.any(it => not compass.can_play(it.pitch + shift))
+  })
+}
+
 // ## Making one
 
 pub fn fits_voice(song: Song, range: Range, shift: Shift) -> Bool {
@@ -78,6 +98,7 @@ pub fn arrange(
       and every id, instrument in band { fits_instrument(song, id, instrument.compass, shift) })
 
   claim if result is some(made) { made.shift == shift and made.keeps_intervals() }
+  claim if result is some(made) { made.is_copied_from(song) }
   claim if result is some(made) {
     made.voice.id == singer_id
       and made.voice.is_within(singer.range)
