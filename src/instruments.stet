@@ -55,13 +55,20 @@ export mutation update(
   to_withdraw: List<Clash>,
   details: Edit<Details>,
 ) -> Details {
+  // A release is only withdrawn if the director agreed to that very one.
+  claim every song_id: Text {
+    spec number = (old db).on_stands.row(song_id)
+    db.on_stands.row(song_id) == number
+      or any it in to_withdraw { it.song_id == song_id and it.number == number }
+  }
+
   saved = db.instruments.get(id) else fail calls.not_found("That instrument has been removed.")
   edited = read(db, id, details.over(details_of(db, saved)))
   db.instruments.put(id, edited)
   for song_id in db.unplayable_songs() {
     number = db.on_stands.get(song_id)
     if to_withdraw.any(it => it.song_id == song_id and it.number == number) {
-      db.on_stands.remove(song_id)
+      db.take_off_stands(song_id)
     }
   }
 

@@ -12,12 +12,20 @@ import server/earlier_pages
 import server/http
 import server/private_rows
 import server/saved_state
+import ./instruments
 import ./people
+import ./releases
 import ./routes
+import ./songs
 import ./state { database }
 
 // Only a function that takes a director can look inside a draft, apart from the store's rules.
 claim never uses private_rows.read_as except [state.open_draft, state.State.rules]
+
+// Only these change what's on the stands. Each has claims about when it does.
+claim never uses state.State.put_on_stands except [releases.release]
+claim never uses state.State.take_off_stands except [releases.withdraw, instruments.update]
+claim never uses state.State.remove_song except [songs.remove]
 
 fn main() {
   system.private_file_modes()  // so that this machine's other users can't read what it saves

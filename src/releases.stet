@@ -19,9 +19,11 @@ pub fn Choice.new(db: State, song_id: Str, made: Arrangement) -> Choice {
     singer_id: made.voice.id,
     shift: made.shift,
     follows: db.latest_number(song_id),
-    fingerprint: codec.hex(sha256.sha256(json.encode(made))),
+    fingerprint: fingerprint_of(made),
   }
 }
+
+fn fingerprint_of(made: Arrangement) -> Text { codec.hex(sha256.sha256(json.encode(made))) }
 
 // The parts are worked out here, so a caller can't supply any notes. Returns the release's number.
 export mutation release(
@@ -31,6 +33,19 @@ export mutation release(
   seen: Seen<Choice>,
   message: Remark,
 ) -> Int {
+  // What goes on the stands has the fingerprint of the parts that the director saw, and replaces
+  // only the release that they knew of.
+  spec chosen = seen.value
+  claim db.on_stands.differs_only_at((old db).on_stands, chosen.song_id)
+  claim if succeeds {
+    result == chosen.follows + 1
+      and db.on_stands.row(chosen.song_id) == result
+      and db.released(director, chosen.song_id) is some(saved)
+      and saved.voice.id == chosen.singer_id
+      and saved.shift == chosen.shift
+      and fingerprint_of(saved) == chosen.fingerprint
+  }
+
   Choice { song_id, singer_id, shift, .. } = seen.value
   song = db.draft(director, song_id)
   singer = db.singers.get(singer_id) else fail calls.invalid("That singer has been removed.")
@@ -58,10 +73,17 @@ export mutation release(
 
 // Takes the release's number, so that a late call can't withdraw a newer one.
 export mutation withdraw(_: Staff, edit db: State, song_id: Text, number: Int) {
+  // It takes off the release that the director named, and no other.
+  claim if succeeds { db.on_stands.row(song_id) is none }
+  claim every id: Text {
+    db.on_stands.row(id) == (old db).on_stands.row(id)
+      or (id == song_id and (old db).on_stands.row(id) == number)
+  }
+
   current = db.on_stands.get(song_id) else return
   if current != number {
     fail calls.invalid("Release {current} has replaced that one.")
   }
 
-  db.on_stands.remove(song_id)
+  db.take_off_stands(song_id)
 }

@@ -37,6 +37,9 @@ export mutation update(
 }
 
 export mutation remove(director: Staff, edit db: State, seen: Seen<Listed>) {
+  claim db.songs.differs_only_at((old db).songs, seen.value.id)
+  claim db.on_stands.differs_only_at((old db).on_stands, seen.value.id)
+
   id = seen.value.id
   if not db.songs.has(id) { return }
   seen.check_unchanged(listed(director, db, id, db.draft(director, id)))

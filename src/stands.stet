@@ -13,6 +13,9 @@ pub fn State.put_on_stands(edit self, song_id: Str, take release: Release) -> In
   number
 }
 
+// A claim in main.stet lists who calls this.
+pub fn State.take_off_stands(edit self, song_id: Str) { @on_stands.remove(song_id) }
+
 pub fn State.remove_song(edit self, song_id: Str) {
   @songs.remove(song_id)
   @on_stands.remove(song_id)
@@ -22,13 +25,12 @@ pub fn State.remove_song(edit self, song_id: Str) {
 
 // Whether the instruments, as they're recorded now, can play every note of a release.
 fn State.can_play(self, song_id: Str, number: Int) -> Bool {
-  claim if result {
-    @releases.row((song_id, number)) is some(saved) and every part in saved.arrangement.parts {
+  claim result
+    == (@releases.row((song_id, number)) is some(saved) and every part in saved.arrangement.parts {
       @instruments.row(part.id) is some(instrument) and every line in part.lines {
         every it in line.notes { instrument.compass.can_play(it.pitch) }
       }
-    }
-  }
+    })
 
   release = @releases.get((song_id, number)) else return false
   release.arrangement.parts.all(part => {
@@ -39,7 +41,11 @@ fn State.can_play(self, song_id: Str, number: Int) -> Bool {
 // The ids of the songs whose release on the stands can't be played. A change that would leave any
 // has to be refused, or to withdraw them.
 pub fn State.unplayable_songs(self) -> List<Text> {
-  // The store's rule and the mutations both call this, so only this claim would notice a slip here.
+  // The store's rule and the mutations both call this, so only these claims would notice a slip.
+  claim every song_id in result {
+    @on_stands.row(song_id) is some(number) and not @can_play(song_id, number)
+  }
+
   claim every song_id: Text {
     if @on_stands.row(song_id) is some(number) { result.has(song_id) or @can_play(song_id, number) }
   }

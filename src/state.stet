@@ -45,7 +45,9 @@ pub type State {
 
   // By song id and number.
   releases: store.Table<(Text, Int), Release, store.InMemory, ReleaseIndexes> = store.Table(),
-  pub on_stands: store.Table<Text, Int> = store.Table(),  // a release's number, by song id
+
+  // A release's number, by song id. Only the functions in stands.stet change this.
+  pub readonly on_stands: store.Table<Text, Int> = store.Table(),
 
   // When someone said that they'd read a part. By song id, part id, user id and release number.
   pub receipts: store.Table<(Text, Text, Text, Int), Moment> = store.Table(),
@@ -100,6 +102,54 @@ pub State is saved_state.Stored {
 
     kept_together = tx.keeps_rule("a new release replaces the one on the stands", is_for_everyone)
     proved require kept_together
+
+    // Numbers aren't used again, so a musician's "I've read release 2" can't come to mean another.
+    is_next = on_stands.all_changes(before.on_stands, (song_id, _, new_number) => {
+      number = new_number else return true
+      number == before.releases.count_under(song_id) + 1
+        and not before.releases.has((song_id, number))
+    })
+
+    kept_next = tx.keeps_rule("only a song's next release goes on the stands", is_next)
+    proved require kept_next
+
+    // A withdrawal is a change of its own, so one can't be the side effect of another edit.
+    is_only_withdrawal = is_unchanged(names, before.names)
+      and is_unchanged(instruments, before.instruments)
+      and is_unchanged(singers, before.singers)
+      and is_unchanged(songs, before.songs)
+      and is_unchanged(releases, before.releases)
+      and is_unchanged(receipts, before.receipts)
+    has_reason = on_stands.all_changes(before.on_stands, (song_id, old_number, new_number) => {
+      (some(number), none) = (old_number, new_number) else return true
+      is_only_withdrawal or not songs.has(song_id) or not after.can_play(song_id, number)
+    })
+
+    kept_reason = tx.keeps_rule(
+      "a release stays on the stands until it's withdrawn, replaced or can't be played",
+      has_reason,
+    )
+    proved require kept_reason
+
+    are_parts_unchanged = is_unchanged(releases, before.releases)
+      and is_unchanged(on_stands, before.on_stands)
+      and is_unchanged(receipts, before.receipts)
+      and instruments.all_old_rows(before.instruments, _ => false)
+      and singers.all_old_rows(before.singers, _ => false)
+    is_only_drafting =
+      songs.all_changes(before.songs, (_, _, draft) => draft is none or are_parts_unchanged)
+    kept_drafting = tx.keeps_rule("drafting changes nobody's part", is_only_drafting)
+    proved require kept_drafting
+
+    leaves_nothing = songs.all_changes(before.songs, (song_id, _, draft) => {
+      draft is not none
+        or (releases.count_under(song_id) == 0
+          and receipts.count_under(song_id) == 0
+          and not on_stands.has(song_id))
+    })
+
+    kept_removal = tx.keeps_rule("a song's releases are removed with it", leaves_nothing)
+    proved require kept_removal
 
     // This is only for new releases, since a singer's range can be edited later.
     fits_singer = releases.all_new_values(

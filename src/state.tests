@@ -20,15 +20,22 @@ fn release_of(shift: Shift, song: Song = layali) -> Release {
   }
 }
 
-// Returns the rule that this edit breaks, or "" if it's allowed. It starts from a book in which
 // Layali is on the stands as written.
-fn broken_rule(role: Role, make_edit: fn(edit State)) -> Text {
-  var before = State {}
-  before.instruments.put("oud", oud)
-  before.singers.put("dalia", dalia)
-  before.save_draft("layali", layali)
-  _ = before.put_on_stands("layali", release_of(0))
+fn book() -> State {
+  var db = State {}
+  db.instruments.put("oud", oud)
+  db.singers.put("dalia", dalia)
+  db.save_draft("layali", layali)
+  _ = db.put_on_stands("layali", release_of(0))
+  db
+}
 
+// Returns the first rule that this edit breaks, or "" if it's allowed.
+fn broken_rule(role: Role, make_edit: fn(edit State)) -> Text {
+  broken_rule_from(book(), role, make_edit)
+}
+
+fn broken_rule_from(before: State, role: Role, make_edit: fn(edit State)) -> Text {
   var after = copy before, tx = saved_state.fake_tx("bo", Moment.epoch(), role.rank())
   make_edit(edit after)
   saved_state.run_rules(before, after, edit tx)
@@ -64,6 +71,70 @@ test "a new release replaces the one on the stands" {
   expect rule_against(release_of(2)) == ""
   expect broken_rule(:director, db => db.releases.put(("layali", 2), release_of(2)))
     .contains("replaces")
+}
+
+test "only a song's next release goes on the stands" {
+  expect broken_rule(:director, db => {
+    db.releases.put(("layali", 3), release_of(2))
+    db.on_stands.put("layali", 3)
+  }).contains("next release")
+}
+
+test "a release that was replaced or withdrawn is never put back" {
+  var before = book()
+  match each("replaced", "withdrawn") {
+    "replaced" => _ = before.put_on_stands("layali", release_of(2))
+    else => before.take_off_stands("layali")
+  }
+
+  expect broken_rule_from(before, :director, db => db.on_stands.put("layali", 1))
+    .contains("next release")
+}
+
+test "a release stays on the stands until it's withdrawn, replaced or can't be played" {
+  expect withdrawal_with(_ => {}) == ""
+  expect withdrawal_with(db => db.instruments.put("oud", instrument("oud", "D+4", "F4"))) == ""
+  expect withdrawal_with(db => match each("draft", "instrument", "singer", "name", "receipt") {
+    "draft" => db.save_draft("layali", song_of([]))
+    "instrument" => db.instruments.put("oud", instrument("oud", "D4", "F4"))
+    "singer" => db.singers.put("dalia", voice("C2", "C3"))
+    "name" => db.names.put("bo", "Bo")
+    else => db.receipts.put(("layali", "oud", "bo", 1), Moment.epoch())
+  }).contains("stays on the stands")
+}
+
+fn withdrawal_with(other_edit: fn(edit State)) -> Text {
+  broken_rule(:director, db => {
+    other_edit(edit db)
+    db.take_off_stands("layali")
+  })
+}
+
+test "drafting changes nobody's part" {
+  expect broken_rule(:director, db => db.save_draft("layali", song_of([]))) == ""
+  expect broken_rule(:director, db => {
+    db.save_draft(each("layali", "another"), song_of([]))
+    match each("release", "player", "singer", "receipt") {
+      "release" => _ = db.put_on_stands("layali", release_of(2))
+      "player" => db.instruments.put("oud", Instrument { ..oud, player_ids: ["ann"] })
+      "singer" => db.singers.put("dalia", Singer { ..dalia, account_id: "ann" })
+      else => db.receipts.put(("layali", "oud", "bo", 1), Moment.epoch())
+    }
+  }).contains("drafting changes nobody's part")
+}
+
+test "a song's releases are removed with it" {
+  var before = book()
+  before.receipts.put(("layali", "oud", "ann", 1), Moment.epoch())
+  expect broken_rule_from(before, :director, db => db.remove_song("layali")) == ""
+  expect broken_rule_from(before, :director, db => {
+    db.remove_song("layali")
+    match each("release", "number", "receipt") {
+      "release" => db.releases.put(("layali", 1), release_of(0))
+      "number" => db.on_stands.put("layali", 1)
+      else => db.receipts.put(("layali", "oud", "ann", 1), Moment.epoch())
+    }
+  }).contains("removed with it")
 }
 
 test "a release is within its singer's range" {
