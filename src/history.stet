@@ -38,6 +38,14 @@ pub fn Summary.new(db: State, number: Int, release: Release) -> Summary {
 pub data OnStands { summary: Summary, is_out_of_date: Bool }
 
 pub fn on_stands(director: Staff, db: State, song_id: Str) -> OnStands? {
+  // The director is shown the release that the musicians have. The store's rules keep its singer.
+  claim if succeeds and result is some(shown) { db.on_stands.row(song_id) == shown.summary.number }
+  claim if succeeds
+      and db.released(director, song_id) is some(made)
+      and db.singers.has(made.voice.id) {
+    result?.summary.singer_id == made.voice.id and result?.summary.shift == made.shift
+  }
+
   number = try db.on_stands.get(song_id)
   release = try db.release(director, song_id, number)
   released = release.arrangement

@@ -41,12 +41,11 @@ export mutation remove(director: Staff, edit db: State, seen: Seen<Listed>) {
   id = seen.value.id
   saved = db.singers.get(id) else return
   seen.check_unchanged(listed(db, id, saved))
-  for song_id in db.on_stands.all().keys() {
-    if db.released(director, song_id) is some(made) and made.voice.id == id {
-      fail calls.invalid(
-        "“{made.heading.title}” is released for {saved.name}. Withdraw or replace that release first."
-      )
-    }
+  if db.songs_released_for(id).first() is some(song_id) {
+    released = db.released(director, song_id) else never
+    fail calls.invalid(
+      "“{released.heading.title}” is released for {saved.name}. Withdraw or replace that release first."
+    )
   }
 
   db.singers.remove(id)

@@ -55,3 +55,20 @@ pub fn State.unplayable_songs(self) -> List<Text> {
     .filter(((song_id, number)) => not @can_play(song_id, number))
     .map(it => it.0)
 }
+
+// The ids of the songs whose release on the stands is for this singer.
+pub fn State.songs_released_for(self, singer_id: Str) -> List<Text> {
+  // The store's rule and the mutation both call this, so only this claim would notice a slip here.
+  claim every song_id: Text {
+    result.has(song_id)
+      == (@on_stands.row(song_id) is some(number)
+        and @releases.row((song_id, number))?.arrangement.voice.id == singer_id)
+  }
+
+  @on_stands.all()
+    .to_list()
+    .filter(
+      ((song_id, number)) => @releases.get((song_id, number))?.arrangement.voice.id == singer_id
+    )
+    .map(it => it.0)
+}

@@ -203,7 +203,7 @@ pub State is saved_state.Stored {
   // These are rules too, and a new version of the server also tests them on the rows it starts
   // with.
   fn invariants(before: State, after: State, edit checks: saved_state.Checks) {
-    State { instruments, releases, on_stands, .. } = after
+    State { instruments, singers, releases, on_stands, .. } = after
 
     is_exact = releases.all_new_values(
       before.releases,
@@ -227,6 +227,16 @@ pub State is saved_state.Stored {
     kept_notes =
       checks.keeps_rule("an instrument keeps the notes that the stands need", stays_playable)
     proved require kept_notes
+
+    // Without its singer, a release would be on the musicians' stands but not in the director's
+    // list. The rule on a singer's range sees that they're there when it's released.
+    is_unneeded = singers.all_changes(before.singers, (id, _, singer) => {
+      singer is not none or after.songs_released_for(id).is_empty()
+    })
+
+    kept_singers =
+      checks.keeps_rule("a singer stays while a release for them is on the stands", is_unneeded)
+    proved require kept_singers
   }
 }
 

@@ -213,3 +213,19 @@ test "an instrument keeps the notes that the stands need" {
     .contains("keeps the notes")
   expect broken_rule(:director, db => db.instruments.remove("oud")).contains("keeps the notes")
 }
+
+test "a release only goes on the stands with its singer" {
+  var release = release_of(2)
+  release.arrangement.voice.id = "nobody"
+  expect rule_against(release).contains("singer's range")
+}
+
+test "a singer stays while a release for them is on the stands" {
+  expect broken_rule(:director, db => db.singers.remove("dalia")).contains("a singer stays")
+
+  var before = book()
+  before.singers.put("nour", dalia)
+  expect broken_rule_from(before, :director, db => db.singers.remove("nour")) == ""
+  before.take_off_stands("layali")
+  expect broken_rule_from(before, :director, db => db.singers.remove("dalia")) == ""
+}
