@@ -7,8 +7,12 @@ part of state
 const directors = "directors"
 
 // This is an export's only way to look inside a draft, as a claim in main.stet shows.
-pub fn open_draft(_director: Staff, stored: Private<Song>) -> Song {
-  copy (stored.read(private_rows.read_as(stored.owner)) else never)
+pub fn open_draft(_director: Staff, stored: Private<Song>) -> Song { copy look_inside(stored) }
+
+fn look_inside(stored: Private<Song>) -> read Song {
+  from stored
+
+  stored.read(private_rows.read_as(stored.owner)) else never
 }
 
 pub fn State.draft(self, director: Staff, id: Str) -> Song {
@@ -20,7 +24,21 @@ pub fn State.drafts(self, director: Staff) -> List<(Text, Song)> {
   @songs.all().map(row => (row.key(), open_draft(director, row.value())))
 }
 
+// The first draft that has a phrase for this instrument.
+pub fn State.draft_using(self, director: Staff, instrument_id: Str) -> Song? {
+  claim (result is none) == every id: Text {
+    if @songs.row(id) is some(stored) { not look_inside(stored).has_phrase_for(instrument_id) }
+  }
+
+  @songs.all()
+    .values()
+    .first_where(stored => open_draft(director, stored).has_phrase_for(instrument_id))
+    .map(stored => open_draft(director, stored))
+}
+
 pub fn State.save_draft(edit self, id: Str, take song: Song) {
+  claim @songs.row(id) is some(stored) and identical(look_inside(stored), song)
+
   @songs.put(id, Private(directors, song))
 }
 

@@ -80,13 +80,8 @@ export mutation remove(director: Staff, edit db: State, seen: Seen<Listed>) {
   id = seen.value.id
   saved = db.instruments.get(id) else return
   seen.check_unchanged(listed(db, id, saved))
-  for (_, draft) in db.drafts(director) {
-    if not draft.phrases_for(id).is_empty() {
-      title = draft.heading.title
-      fail calls.invalid(
-        "{saved.name} plays in “{title}”. Take it out of that song's phrases first."
-      )
-    }
+  if db.draft_using(director, id)?.heading.title is some(title) {
+    fail calls.invalid("{saved.name} plays in “{title}”. Take it out of that song's phrases first.")
   }
 
   db.instruments.remove(id)

@@ -10,20 +10,32 @@ import ./state { State }
 
 export query may_load(_: Staff, db: State) -> Bool { is_empty(db) }
 
-export mutation load(_: Staff, edit db: State, edit tx: Tx) {
+export mutation load(_director: Staff, edit db: State, edit tx: Tx) {
   if not is_empty(db) {
     fail calls.invalid("The sample can only be loaded into an empty book.")
   }
 
   var ids = Map<Text, Text>()
   for sample in instruments {
+    invariant every _, known in ids { db.instruments.has(known) }
+
     id = tx.new_id()
     ids[sample.name] = id
     db.instruments.insert(id, sample)
   }
 
   for sample in singers { db.singers.insert(tx.new_id(), sample) }
-  for sample in songs { db.save_draft(tx.new_id(), with_ids(sample, ids, edit tx)) }
+  for sample in songs {
+    invariant every id: Text {
+      if db.songs.row(id) is some(stored) {
+        every phrase in state.open_draft(_director, stored).phrases {
+          every used in phrase.instrument_ids { db.instruments.has(used) }
+        }
+      }
+    }
+
+    db.save_draft(tx.new_id(), with_ids(sample, ids, edit tx))
+  }
 }
 
 fn is_empty(db: State) -> Bool {
@@ -32,6 +44,12 @@ fn is_empty(db: State) -> Bool {
 
 // The sample's phrases name their instruments, whose ids aren't known until they're saved.
 fn with_ids(take sample: Song, ids: Map<Text, Text>, edit tx: Tx) -> Song {
+  claim every phrase in result.phrases {
+    every id in phrase.instrument_ids {
+      any _, known in ids { known == id }
+    }
+  }
+
   var phrases = List<Phrase>()
   for it in sample.phrases {
     instrument_ids = it.instrument_ids.map(name => ids.get(name) else panic("not in the sample"))

@@ -165,14 +165,34 @@ pub State is saved_state.Stored {
     matches_draft = releases.all_changes(before.releases, ((song_id, _), _, new_release) => {
       made = new_release?.arrangement else return true
       stored = before.songs.get(song_id) else return false
-      draft = stored.read(private_rows.read_as(stored.owner)) else return false
-      made.is_copied_from(draft) and draft.phrases.all(phrase => {
-        phrase.instrument_ids.all(id => made.has_part(id) or not instruments.has(id))
-      })
+      draft = look_inside(stored)
+      made.is_copied_from(draft)
+        and instruments.all().keys().all(id => made.has_part(id) or not draft.has_phrase_for(id))
     })
 
     kept_draft = tx.keeps_rule("a release has all of the draft, and nothing else", matches_draft)
     proved require kept_draft
+
+    // A release would have no part for an instrument that had gone, and nobody would be told.
+    names_instruments = songs.all_changes(before.songs, (_, old_song, new_song) => {
+      stored = new_song else return true
+      look_inside(stored).phrases.all(phrase => phrase.instrument_ids.all(id => {
+        instruments.has(id)
+          or (old_song is some(earlier) and look_inside(earlier).has_phrase_for(id))
+      }))
+    })
+
+    kept_names =
+      tx.keeps_rule("a phrase is only given to an instrument that exists", names_instruments)
+    proved require kept_names
+
+    is_unused = instruments.all_changes(before.instruments, (id, _, instrument) => {
+      instrument is not none
+        or songs.all().values().all(it => not look_inside(it).has_phrase_for(id))
+    })
+
+    kept_used = tx.keeps_rule("an instrument stays while a song uses it", is_unused)
+    proved require kept_used
 
     // This is only for new releases too, since an instrument can gain notes later.
     has_no_needless_move = releases.all_new_values(

@@ -211,7 +211,27 @@ test "an instrument keeps the notes that the stands need" {
     == ""
   expect broken_rule(:director, db => db.instruments.put("oud", instrument("oud", "D+4", "F4")))
     .contains("keeps the notes")
-  expect broken_rule(:director, db => db.instruments.remove("oud")).contains("keeps the notes")
+
+  // Only the release needs the oud here, since the rule about drafts would refuse this first.
+  var before = book()
+  before.save_draft("layali", song_of([]))
+  expect broken_rule_from(before, :director, db => db.instruments.remove("oud"))
+    .contains("keeps the notes")
+}
+
+test "a phrase is only given to an instrument that exists" {
+  coda = song_of([phrase("Coda", "D4", "oud nay")])
+  expect broken_rule(:director, db => db.save_draft(each("layali", "another"), coda))
+    .contains("an instrument that exists")
+}
+
+test "an instrument stays while a song uses it" {
+  var before = book()
+  before.take_off_stands("layali")
+  expect broken_rule_from(before, :director, db => db.instruments.remove("oud"))
+    .contains("while a song uses it")
+  before.save_draft("layali", song_of([phrase("Verse", "D4", "voice")]))
+  expect broken_rule_from(before, :director, db => db.instruments.remove("oud")) == ""
 }
 
 test "a release only goes on the stands with its singer" {

@@ -26,3 +26,9 @@ pub fn Song.sung_phrases(self) -> List<Phrase> { @phrases.filter(phrase => phras
 pub fn Song.phrases_for(self, instrument_id: Str) -> List<Phrase> {
   @phrases.filter(phrase => phrase.instrument_ids.has(instrument_id))
 }
+
+pub fn Song.has_phrase_for(self, instrument_id: Str) -> Bool {
+  claim result == any phrase in @phrases { phrase.instrument_ids.has(instrument_id) }
+
+  @phrases.any(phrase => phrase.instrument_ids.has(instrument_id))
+}
