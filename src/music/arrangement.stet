@@ -138,6 +138,7 @@ spec fn is_part_for(part: Part, compass: Compass, song: Song, shift: Shift) -> B
     and every line in part.lines {
       line.keeps_intervals(shift)
         and (line.octaves == 0 or not shifting.can_play(compass, line.phrase.notes, shift, 0))
+        and shifting.is_nearest_octave(compass, line.phrase.notes, shift, line.octaves)
     }
 }
 

@@ -40,11 +40,18 @@ pub fn rank(song: Song, singer: Singer, band: Map<Text, Instrument>) -> List<Ran
       == every id, instrument in band { fits_instrument(song, id, instrument.compass, it.shift) }
   }
 
-  claim every i in 1..result.size { result[i - 1].cost() <= result[i].cost() }
+  claim every it in result { has_true_figures(it, song, singer, band) }
+
+  // This is strict, so no shift is listed twice.
+  claim every i in 0..result.size {
+    every j in 0..i { is_better(result[j], result[i]) }
+  }
 
   var ranked = List<Ranked>()
   if not song.phrases.any(phrase => phrase.is_sung) { return ranked }
   for shift in -215..=215 {
+    invariant every it in ranked { it.shift < shift }
+    invariant ranked.all_distinct(it => it.shift)
     invariant every lower: Shift {
       if lower < shift and fits_voice(song, singer.range, lower) {
         any it in ranked { it.shift == lower }
@@ -58,6 +65,57 @@ pub fn rank(song: Song, singer: Singer, band: Map<Text, Instrument>) -> List<Ran
   ranked
 }
 
+// The order that NOTES.md gives. This doesn't use `cost`, so that a slip there is noticed.
+spec fn is_better(a: Ranked, b: Ranked) -> Bool {
+  if a.obstacles.is_empty() != b.obstacles.is_empty() { return a.obstacles.is_empty() }
+  if a.strained != b.strained { return a.strained < b.strained }
+  if a.octave_moves != b.octave_moves { return a.octave_moves < b.octave_moves }
+  if (a.shift % 2 == 0) != (b.shift % 2 == 0) { return a.shift % 2 == 0 }
+  if a.shift.abs() != b.shift.abs() { return a.shift.abs() < b.shift.abs() }
+  a.shift < b.shift
+}
+
+spec fn has_true_figures(
+  it: Ranked,
+  song: Song,
+  singer: Singer,
+  band: Map<Text, Instrument>,
+) -> Bool {
+  it.strained == strained_notes(song, singer.comfortable, it.shift)
+    and it.octave_moves == moved_phrases(song, band, it.shift)
+    and (song.heading.tonic + it.shift - it.tonic) % 24 == 0
+    and is_span(it.sung, all_sung(song), it.shift)
+}
+
+spec fn all_sung(song: Song) -> List<Note> {
+  song.phrases.filter(phrase => phrase.is_sung).flat_map(phrase => phrase.notes)
+}
+
+// Whether a range runs from the lowest of these notes to the highest, once they're shifted.
+spec fn is_span(range: Range, notes: [Note], shift: Shift) -> Bool {
+  (every it in notes { range.low.pitch <= it.pitch + shift <= range.high.pitch })
+    and (any it in notes { it.pitch + shift == range.low.pitch })
+    and any it in notes { it.pitch + shift == range.high.pitch }
+}
+
+spec fn strained_notes(song: Song, comfortable: Range, shift: Shift) -> Int {
+  all_sung(song).count(it => {
+    it.pitch + shift < comfortable.low.pitch or it.pitch + shift > comfortable.high.pitch
+  })
+}
+
+spec fn moved_phrases(song: Song, band: Map<Text, Instrument>, shift: Shift) -> Int {
+  band.entries().rows().sum(row => song.phrases.count(phrase => {
+    phrase.instrument_ids.has(row.key) and needs_octave(row.value.compass, phrase.notes, shift)
+  }))
+}
+
+spec fn needs_octave(compass: Compass, notes: [Note], shift: Shift) -> Bool {
+  not shifting.can_play(compass, notes, shift, 0)
+    and (shifting.can_play(compass, notes, shift, 1)
+      or shifting.can_play(compass, notes, shift, -1))
+}
+
 // Returns the lowest and the highest sung note, or none if nothing is sung.
 pub fn sung_range(song: Song) -> Range? { extremes(sung_notes(song)) }
 
@@ -68,6 +126,10 @@ fn extremes(notes: [Note]) -> Range? {
 }
 
 fn assess(song: Song, singer: Singer, band: Map<Text, Instrument>, shift: Shift) -> Ranked {
+  claim result.obstacles.is_empty()
+    == every id, instrument in band { fits_instrument(song, id, instrument.compass, shift) }
+  claim result.shift == shift and has_true_figures(result, song, singer, band)
+
   sung = shifting.shifted(sung_notes(song), song.heading.tonic, shift, 0)
   Ranked {
     shift,
@@ -80,6 +142,8 @@ fn assess(song: Song, singer: Singer, band: Map<Text, Instrument>, shift: Shift)
 }
 
 fn count_octave_moves(song: Song, band: Map<Text, Instrument>, shift: Shift) -> Int {
+  claim result == moved_phrases(song, band, shift)
+
   var moves = 0
   for id, instrument in band {
     moves += song.phrases_for(id).count(phrase => {

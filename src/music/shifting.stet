@@ -42,6 +42,7 @@ pub fn can_play(compass: Compass, notes: [Note], shift: Shift, octaves: Octaves)
 pub fn find_octave(compass: Compass, notes: [Note], shift: Shift) -> Octaves? {
   claim if result is some(octaves) { can_play(compass, notes, shift, octaves) }
   claim if can_play(compass, notes, shift, 0) { result == 0 }
+  claim if result is some(octaves) { is_nearest_octave(compass, notes, shift, octaves) }
   claim if result is none {
     every octaves: Octaves { not can_play(compass, notes, shift, octaves) }
   }
@@ -51,4 +52,16 @@ pub fn find_octave(compass: Compass, notes: [Note], shift: Shift) -> Octaves? {
   if can_play(compass, notes, shift, toward_written) { return toward_written }
   if can_play(compass, notes, shift, -toward_written) { return -toward_written }
   none
+}
+
+// A phrase that could move either way ends up nearer to where it was written, or else lower.
+pub spec fn is_nearest_octave(
+  compass: Compass,
+  notes: [Note],
+  shift: Shift,
+  octaves: Octaves,
+) -> Bool {
+  if octaves == 0 or not can_play(compass, notes, shift, -octaves) { return true }
+  (taken, other) = ((shift + 24 * octaves).abs(), (shift - 24 * octaves).abs())
+  taken < other or (taken == other and octaves == -1)
 }
