@@ -229,6 +229,26 @@ test "a musician is told of a phrase that's new, and of one that has gone" with 
   })
 }
 
+test "a phrase whose name or words alone have changed is marked" with test_tabs {
+  play(() => {
+    band = set_up()
+    _ = band.release(0)
+    saved = band.phrase("Verse")
+    edited = each(
+      phrases.Details { ..saved.details, label: "Refrain" },
+      phrases.Details { ..saved.details, words: "يا ليل" },
+    )
+
+    _ = band.director.send(
+      Server.phrases.update(band.song, saved.id, Edit.of(saved.details, edited))
+    )
+    _ = band.release(0)
+    tab = band.dalia.open_tab("/parts/{band.song}/{band.singer}")
+    expect tab.is_visible("1 of 1 phrase has changed since")
+    expect tab.texts(css(".changed .badge")) == ["New name or words"]
+  })
+}
+
 test "a part is drawn in its own clef, with its words, its order and its octaves marked"
     with test_tabs {
   play(() => {

@@ -16,6 +16,9 @@ pub view MarkedPart(marked: Marked, clef: Clef) {
 
 // Says how much is marked, as in "2 of 5 phrases have changed".
 pub fn summarize(marked: Marked) -> Text {
+  claim (result == "Nothing has changed")
+    == (marked.removed.is_empty() and every line in marked.lines { is_unmarked(line) })
+
   changed = marked.lines.count(has_changed) + marked.removed.size
   total = marked.lines.size + marked.removed.size
   if changed == 0 { return "Nothing has changed" }
@@ -23,7 +26,13 @@ pub fn summarize(marked: Marked) -> Text {
 }
 
 fn has_changed(line: MarkedLine) -> Bool {
+  claim result == not is_unmarked(line)
+
   line.change is not :unchanged or line.is_reworded or line.is_reordered
+}
+
+spec fn is_unmarked(line: MarkedLine) -> Bool {
+  line.change is :unchanged and not line.is_reworded and not line.is_reordered
 }
 
 view Line(line: MarkedLine, clef: Clef) {
@@ -51,6 +60,8 @@ view Line(line: MarkedLine, clef: Clef) {
 }
 
 fn marks_for(line: MarkedLine) -> List<Text> {
+  claim result.is_empty() == is_unmarked(line)
+
   var marks: List<Text> = match line.change {
     :unchanged => []
     :added => ["New phrase"]

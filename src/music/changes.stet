@@ -34,28 +34,76 @@ pub fn as_written(lines: [Line]) -> List<Line> {
 }
 
 pub fn mark(before: [Line], after: [Line]) -> Marked {
-  // Marking leaves the notes as they were released.
-  claim result.lines.size == after.size
-  claim every i in 0..after.size { result.lines[i].notes == after[i].notes }
+  claim result.shows(after)
+  claim result.marks_changes(before, after)
 
-  // A phrase is only shown as unchanged if the musician had it before, at the same pitches.
-  claim every i in 0..after.size {
-    if result.lines[i].change is :unchanged {
-      any earlier in before {
-        earlier.phrase.id == after[i].phrase.id and is_moved_by(earlier.notes, after[i].notes, 0)
-      }
-    }
-  }
-
-  reordered = reordered_ids(before, after)
+  is_reordered = find_reordered(before, after)
   removed = before.filter(earlier => not after.any(line => line.phrase.id == earlier.phrase.id))
   Marked {
-    lines: after.map(line => mark_line(before, line, reordered.has(line.phrase.id))),
+    lines: List.filled_by(after.size, i => mark_line(before, after[i], is_reordered[i])),
     removed: removed.map(line => Text(line.phrase.label)),
   }
 }
 
+// ## What the marks have to be
+
+// Whether these are the lines that it shows, with their names, words and notes, in order.
+pub spec fn Marked.shows(self, lines: [Line]) -> Bool {
+  @lines.size == lines.size and every i in 0..lines.size { @lines[i].shows(lines[i]) }
+}
+
+spec fn MarkedLine.shows(self, line: Line) -> Bool {
+  @phrase_id == line.phrase.id
+    and @label == line.phrase.label
+    and @words == line.phrase.words
+    and @octaves == line.octaves
+    and @notes == line.notes
+}
+
+// Whether every change of pitch, name, words or order is marked, and every phrase that has come or
+// gone.
+pub spec fn Marked.marks_changes(self, before: [Line], after: [Line]) -> Bool {
+  (every i in 0..after.size { @lines[i].marks_changes(before, after[i]) })
+    and keeps_order(before, after, @lines.map(line => line.is_reordered))
+    and @removed == before
+      .filter(earlier => position(after, earlier) is none)
+      .map(earlier => Text(earlier.phrase.label))
+}
+
+spec fn MarkedLine.marks_changes(self, before: [Line], line: Line) -> Bool {
+  at = position(before, line) else return @change is :added
+  earlier = before[at]
+  @change is not :added
+    and (@change is :unchanged) == is_moved_by(earlier.notes, line.notes, 0)
+    and (if @change is :moved(by) { is_moved_by(earlier.notes, line.notes, by) })
+    and @was == earlier.notes
+    and @is_reworded
+      == not (earlier.phrase.label == line.phrase.label
+        and earlier.phrase.words == line.phrase.words)
+}
+
+// If two phrases have changed places, at least one of them is marked.
+spec fn keeps_order(before: [Line], after: [Line], is_reordered: [Bool]) -> Bool {
+  every later in 0..is_reordered.size {
+    every sooner in 0..later {
+      if position(before, after[sooner]) is some(first)
+          and position(before, after[later]) is some(second) {
+        first < second or is_reordered[sooner] or is_reordered[later]
+      }
+    }
+  }
+}
+
+spec fn position(lines: [Line], line: Line) -> Int? {
+  lines.find_where(it => it.phrase.id == line.phrase.id)
+}
+
+// ## Finding them
+
 fn mark_line(before: [Line], line: Line, is_reordered: Bool) -> MarkedLine {
+  claim result.shows(line) and result.marks_changes(before, line)
+  claim result.is_reordered == is_reordered
+
   phrase = line.phrase
   found = before.first_where(it => it.phrase.id == phrase.id)
   MarkedLine {
@@ -75,6 +123,7 @@ fn mark_line(before: [Line], line: Line, is_reordered: Bool) -> MarkedLine {
 fn change_between(earlier: Line, line: Line) -> Change {
   claim (result is :unchanged) == is_moved_by(earlier.notes, line.notes, 0)
   claim if result is :moved(by) { is_moved_by(earlier.notes, line.notes, by) }
+  claim result is not :added
 
   by = first_pitch(line.notes) - first_pitch(earlier.notes)
   if not is_moved_by(earlier.notes, line.notes, by) { return rewriting(earlier, line) }
@@ -119,6 +168,32 @@ fn distance_from_written(line: Line) -> Int {
 }
 
 fn first_pitch(notes: [Note]) -> Int { notes.first()?.pitch else 0 }
+
+// Says of each line whether it has a new place. `diff.items` is only tested, so this also marks any
+// phrase that it has left out of order.
+fn find_reordered(before: [Line], after: [Line]) -> List<Bool> {
+  claim result.size == after.size and keeps_order(before, after, result)
+
+  proposed = reordered_ids(before, after)
+  var flags = List<Bool>(), last_kept = -1
+  for done, line in after {
+    invariant flags.size == done and keeps_order(before, after, flags)
+    invariant every i in 0..done {
+      if position(before, after[i]) is some(at) { flags[i] or at <= last_kept }
+    }
+
+    at = before.find_where(it => it.phrase.id == line.phrase.id) else {
+      flags.push(false)
+      continue
+    }
+
+    is_moved = proposed.has(line.phrase.id) or at <= last_kept
+    if not is_moved { last_kept = at }
+    flags.push(is_moved)
+  }
+
+  flags
+}
 
 // The fewest phrases that would have to be moved to give the new order.
 fn reordered_ids(before: [Line], after: [Line]) -> List<Text> {

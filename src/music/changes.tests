@@ -37,6 +37,22 @@ test "phrases that are added, removed, reordered or reworded are each marked" {
   expect marked.lines.map(it => it.is_reworded) == [false, false, false, true]
 }
 
+// The claims allow marking too many, which would hide the one that has really moved.
+test "as few phrases as possible are marked as reordered" (places: [u8; 6]) {
+  order = [0, 1, 2, 3, 4, 5].sorted_by(i => places[i])
+  before = List.filled_by(6, i => line("{i}", "C4"))
+  marked = mark(before, order.map(i => copy before[i]))
+
+  // The longest run of phrases that are still in order, for each phrase that it could end at.
+  var longest = List<Int>()
+  for i, it in order {
+    kept_before = List.filled_by(i, j => if order[j] < it { longest[j] } else { 0 }).max() else 0
+    longest.push(kept_before + 1)
+  }
+
+  expect marked.lines.count(it => not it.is_reordered) == longest.max()
+}
+
 test "a first part is compared with the song as written" {
   lines = [line("a", "D4 Ed", shift: 4)]
   marked = mark(as_written(lines), lines)
