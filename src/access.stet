@@ -54,6 +54,16 @@ pub fn State.released(self, director: Staff, song_id: Str) -> Arrangement? {
   (try @release(director, song_id, try @on_stands.get(song_id))).arrangement
 }
 
+// These two are for claims, which never run, so they need no permission.
+pub spec fn State.saved_release(self, song_id: Str, number: Int) -> Release? {
+  @releases.row((song_id, number))
+}
+
+pub spec fn State.saved_part(self, song_id: Str, number: Int, part_id: Str) -> Part? {
+  made = (try @saved_release(song_id, number)).arrangement
+  if made.voice.id == part_id { made.voice } else { made.parts.first_where(it => it.id == part_id) }
+}
+
 // ## Parts
 
 // Permission to read one singer's or instrument's parts. Only this module can make one.
@@ -77,21 +87,27 @@ pub fn State.performer_ids(self, part_id: Str) -> List<Text> {
   ids
 }
 
+pub spec fn State.is_given(self, user_id: Str, part_id: Str) -> Bool {
+  (@instruments.row(part_id) is some(instrument) and instrument.player_ids.has(user_id))
+    or (@singers.row(part_id) is some(singer) and singer.account_id == user_id)
+}
+
 pub fn State.performs(self, user_id: Str, part_id: Str) -> Bool {
+  claim result == @is_given(user_id, part_id)
+
   @performer_ids(part_id).has(user_id)
 }
 
 // The ids of the instruments that they play, and of the singers that they are.
 pub fn State.part_ids(self, user: User) -> List<Text> {
+  claim every id: Text { result.has(id) == @is_given(user.id, id) }
+
   (@instruments.all().keys() + @singers.all().keys()).filter(id => @performs(user.id, id))
 }
 
 pub fn State.reader(self, user: User, part_id: Str) -> PartReader {
-  claim succeeds
-    == (user.role >= 5
-      or (@instruments.row(part_id) is some(instrument) and instrument.player_ids.has(user.id))
-      or (@singers.row(part_id) is some(singer) and singer.account_id == user.id))
-  claim if succeeds { result.part_id == part_id }
+  claim succeeds == (user.role >= 5 or @is_given(user.id, part_id))
+  claim if succeeds { result.part_id == part_id and result.user_id == user.id }
 
   if user.role < Role.director.rank() and not @performs(user.id, part_id) { fail no_such_part() }
   PartReader { user_id: user.id, part_id }
@@ -104,15 +120,30 @@ pub fn no_such_part() -> calls.CallError {
 
 // The song id and number of each release that has this part, in order.
 pub fn State.issued_to(self, reader: PartReader) -> List<(Text, Int)> {
+  claim every song_id: Text {
+    every number: Int {
+      result.has((song_id, number)) == (@saved_part(song_id, number, reader.part_id) is not none)
+    }
+  }
+
+  claim every i in 0..result.size {
+    every j in 0..i { result[j] < result[i] }
+  }
+
   @releases.all_with_key(it => it.part, reader.part_id).keys()
 }
 
 pub fn State.issue(self, reader: PartReader, song_id: Str, number: Int) -> Issue? {
+  claim result?.part == @saved_part(song_id, number, reader.part_id)
   claim if result is some(found) {
     found.number == number
       and found.part.id == reader.part_id
-      and @releases.row((song_id, number)) is some(release)
+      and @saved_release(song_id, number) is some(release)
       and (found.part == release.arrangement.voice or release.arrangement.parts.has(found.part))
+      and found.heading == release.arrangement.heading
+      and found.shift == release.arrangement.shift
+      and found.singer == release.arrangement.voice.name
+      and found.message == release.message
   }
 
   release = try @releases.get((song_id, number))

@@ -4,6 +4,7 @@ import unicode
 import server/backend { Tx, User }
 import ../share/compass { Clef }
 import ../share/note { Tone }
+import ./music/arrangement { Part }
 import ./music/changes { Marked }
 import ./music/shifting { Shift }
 import ./state { Issue, PartReader, State }
@@ -46,15 +47,60 @@ pub data Sheet {
 }
 
 export query mine(user: User, db: State) -> List<Entry> {
-  var entries = List<Entry>()
-  for part_id in db.part_ids(user) {
-    reader = db.reader(user, part_id)
-    for song_id in Set.of(db.issued_to(reader).map(it => copy it.0)) {
-      entries.push(entry(db, reader, song_id, latest_issue(db, reader, song_id)))
+  claim succeeds and every it in result {
+    db.is_given(user.id, it.part_id) and is_true_entry(it, db, user.id)
+  }
+
+  // Nobody is left unaware of a part that's on the stands for them.
+  claim every song_id: Text {
+    every part_id: Text {
+      if succeeds
+          and db.is_given(user.id, part_id)
+          and part_on_stands(db, song_id, part_id) is not none {
+        any it in result { it.song_id == song_id and it.part_id == part_id }
+      }
     }
   }
 
+  var entries = List<Entry>()
+  part_ids = db.part_ids(user)
+  for done, part_id in part_ids {
+    invariant every it in entries {
+      db.is_given(user.id, it.part_id) and is_true_entry(it, db, user.id)
+    }
+
+    invariant every song_id: Text {
+      every id in part_ids[..done] {
+        if part_on_stands(db, song_id, id) is not none {
+          any it in entries { it.song_id == song_id and it.part_id == id }
+        }
+      }
+    }
+
+    entries.append(entries_for(db, db.reader(user, part_id)))
+  }
+
   entries.sorted_by(it => (it.standing is not :current(_), unicode.lower(it.title)))
+}
+
+fn entries_for(db: State, reader: PartReader) -> List<Entry> {
+  claim succeeds and every it in result {
+    it.part_id == reader.part_id and is_true_entry(it, db, reader.user_id)
+  }
+
+  claim every song_id: Text {
+    if succeeds and part_on_stands(db, song_id, reader.part_id) is not none {
+      any it in result { it.song_id == song_id }
+    }
+  }
+
+  var entries = List<Entry>()
+  for song_id in Set.of(db.issued_to(reader).map(it => copy it.0)) {
+    issue = db.current_issue(reader, song_id) else latest_issue(db, reader, song_id)
+    entries.push(entry(db, reader, song_id, issue))
+  }
+
+  entries
 }
 
 export query sheet(
@@ -64,6 +110,38 @@ export query sheet(
   part_id: Text,
   wanted_since: Int?,
 ) -> Sheet {
+  // Only a director or its own performers get a sheet, and they always do if it's on the stands.
+  spec may_read = user.role >= 5 or db.is_given(user.id, part_id)
+  claim if succeeds { may_read }
+  claim if may_read and part_on_stands(db, song_id, part_id) is not none { succeeds }
+
+  claim if succeeds { is_true_entry(result.entry, db, user.id) }
+  claim if succeeds {
+    result.entry.song_id == song_id and result.entry.part_id == part_id
+  }
+
+  // It has the notes that are on the stands, or else none, so an old part is never played from.
+  claim if succeeds {
+    if part_on_stands(db, song_id, part_id) is some(part) {
+      result.clef == part.clef and result.marked.shows(part.lines)
+    } else {
+      result.marked.lines.is_empty()
+    }
+  }
+
+  // Its marks are against the release that it says they are.
+  claim if succeeds and part_on_stands(db, song_id, part_id) is some(part) {
+    if db.saved_part(song_id, result.since, part_id) is some(earlier) {
+      result.marked.marks_changes(earlier.lines, part.lines)
+    } else {
+      result.since == 0 and result.marked.marks_changes(changes.as_written(part.lines), part.lines)
+    }
+  }
+
+  claim if succeeds and wanted_since is none and result.entry.standing is :current(_) {
+    is_usual_since(result.since, db, user.id, song_id, part_id)
+  }
+
   reader = db.reader(user, part_id)
   issue = db.current_issue(reader, song_id) else {
     latest = latest_issue(db, reader, song_id)
@@ -99,6 +177,15 @@ export mutation confirm(
   part_id: Text,
   number: Int,
 ) {
+  claim succeeds
+    == ((old db).is_given(user.id, part_id)
+      and (old db).on_stands.row(song_id) == number
+      and part_on_stands(old db, song_id, part_id) is not none)
+  claim db.receipts.differs_only_at((old db).receipts, (song_id, part_id, tx.user_id, number))
+  claim if succeeds and tx.user_id == user.id {
+    db.receipts.has((song_id, part_id, user.id, number))
+  }
+
   reader = db.reader(user, part_id)
   if not db.performs(user.id, part_id) {
     fail calls.forbidden("Only someone who has this part can say that they've read it.")
@@ -117,6 +204,14 @@ export mutation confirm(
 
 // The numbers of this song's releases that have the reader's part, in order.
 fn issue_numbers(db: State, reader: PartReader, song_id: Str) -> List<Int> {
+  claim every number: Int {
+    result.has(number) == (db.saved_part(song_id, number, reader.part_id) is not none)
+  }
+
+  claim every i in 0..result.size {
+    every j in 0..i { result[j] < result[i] }
+  }
+
   db.issued_to(reader).filter(it => it.0 == song_id).map(it => it.1)
 }
 
@@ -160,5 +255,48 @@ fn cover(issue: Issue) -> Cover {
     shift: issue.shift,
     message: issue.message,
     released_at: issue.released_at,
+  }
+}
+
+// ## What a musician has to be told
+
+spec fn part_on_stands(db: State, song_id: Str, part_id: Str) -> Part? {
+  db.saved_part(song_id, try db.on_stands.row(song_id), part_id)
+}
+
+// Whether an entry says what's on the stands, and whether this user has said that they've read it.
+spec fn is_true_entry(it: Entry, db: State, user_id: Str) -> Bool {
+  number =
+    db.on_stands.row(it.song_id) else return it.standing is :withdrawn and it.receipt is :not_asked
+  if part_on_stands(db, it.song_id, it.part_id) is none {
+    return it.standing == :left_out(number) and it.receipt is :not_asked
+  }
+
+  it.standing is :current(cover)
+    and cover.number == number
+    and db.saved_release(it.song_id, number) is some(release)
+    and it.title == release.arrangement.heading.title
+    and cover.shift == release.arrangement.shift
+    and (release.arrangement.heading.tonic + cover.shift - cover.tonic) % 24 == 0
+    and cover.singer == release.arrangement.voice.name
+    and cover.message == release.message
+    and (it.receipt is :not_asked) == not db.is_given(user_id, it.part_id)
+    and (it.receipt is :not_asked
+      or (it.receipt is :read) == db.receipts.has((it.song_id, it.part_id, user_id, number)))
+}
+
+// Of the earlier releases that have this part, it's the latest that they've read, or else the
+// latest.
+spec fn is_usual_since(since: Int, db: State, user_id: Str, song_id: Str, part_id: Str) -> Bool {
+  current = db.on_stands.row(song_id) else return false
+  is_read = db.receipts.has((song_id, part_id, user_id, since))
+  (since == 0 or since < current) and every number: Int {
+    if number < current and db.saved_part(song_id, number, part_id) is not none {
+      if db.receipts.has((song_id, part_id, user_id, number)) {
+        is_read and number <= since
+      } else {
+        is_read or number <= since
+      }
+    }
   }
 }

@@ -31,6 +31,13 @@ pub data ReleaseIndexes { part: store.Index<Text> }
 
 pub ReleaseIndexes is store.Indexes<(Text, Int), Release> {
   fn add_keys(edit self, _key: (Text, Int), release: Release) {
+    claim every id: Text {
+      @part.has(id)
+        == ((old self).part.has(id)
+          or release.arrangement.voice.id == id
+          or release.arrangement.has_part(id))
+    }
+
     @part.add(release.arrangement.voice.id)
     for it in release.arrangement.parts { @part.add(it.id) }
   }

@@ -30,6 +30,10 @@ pub data Marked { lines: List<MarkedLine> = [], removed: List<Text> = [] }
 
 // The same phrases before any shift, for a part that has no earlier one to be compared with.
 pub fn as_written(lines: [Line]) -> List<Line> {
+  claim result.size == lines.size and every i in 0..lines.size {
+    result[i].phrase == lines[i].phrase and result[i].notes == lines[i].phrase.notes
+  }
+
   lines.map(line => Line { phrase: line.phrase, octaves: 0, notes: line.phrase.notes })
 }
 
