@@ -14,6 +14,7 @@ import server/private_rows
 import server/saved_state
 import ./instruments
 import ./people
+import ./privacy
 import ./releases
 import ./routes
 import ./songs

@@ -1,0 +1,40 @@
+// Proves that nothing a musician asks for depends on a draft. Nothing calls this code.
+import server/backend { User }
+import ./account { Me }
+import ./music/song { Song }
+import ./parts { Entry, Sheet }
+import ./state { State }
+
+// Every query that a musician may call. Add a case for each new one.
+pub type Question = me | my_parts | sheet(song_id: Text, part_id: Text, since: Int?)
+
+type Answer = me(Me) | my_parts(List<Entry>) | sheet(Sheet)
+type Outcome<E> = answered(Answer) | refused(E)
+
+fn answer(user: User, db: State, question: Question) -> Answer {
+  match question {
+    :me => :me(account.me(user, db))
+    :my_parts => :my_parts(parts.mine(user, db))
+    :sheet(song_id, part_id, since) => :sheet(parts.sheet(user, db, song_id, part_id, since))
+  }
+}
+
+fn outcome<E>(ask: fn() -> Answer fails E) -> Outcome<E> {
+  :answered(ask() catch refusal { return :refused(refusal) })
+}
+
+// Adding a song, or making any edit to one, changes no answer and no refusal.
+pub fn drafting_changes_no_answer(
+  edit db: State,
+  user: User,
+  question: Question,
+  song_id: Str,
+  draft: Song,
+) -> ProofOnly<Bool> fails nothing {
+  claim result
+
+  before = outcome(() => answer(user, db, question))
+  db.save_draft(song_id, draft)
+  after = outcome(() => answer(user, db, question))
+  proof_only(identical(before, after))
+}
