@@ -77,6 +77,14 @@ pub data Desk { key part_id: Text, part_name: Text, readers: List<Reader> }
 
 // Each part that's on the stands, and which of its players have said that they've read it.
 export query desks(director: Staff, db: State, song_id: Text) -> List<Desk> {
+  // Nobody is shown as having read a part unless they said so of the release that's on the stands.
+  claim succeeds and every desk in result {
+    every it in desk.readers {
+      db.on_stands.row(song_id) is some(current)
+        and it.has_read == db.receipts.has((song_id, desk.part_id, it.id, current))
+    }
+  }
+
   number = db.on_stands.get(song_id) else return []
   released = db.released(director, song_id) else return []
   ([released.voice] + released.parts).map(part => Desk {

@@ -2,8 +2,10 @@ import calls { Edit }
 import tasks
 import test_tabs { css }
 import server/scenarios { anonymous }
+import ../share/typing { read_note }
 import ./instruments { instrument }
 import ./main { play }
+import ./music/arrangement { arrange, band_of, phrase, song_of, voice }
 import ./phrases
 import ./shifts
 import ./singers
@@ -48,6 +50,32 @@ test "parts that have changed since the director saw them aren't released" {
     expect band.director.send(Server.releases.release(seen, "")) fails e
       and e.code == "changed_elsewhere"
   })
+}
+
+// The claims say that the fingerprints match, so it has to cover all that a musician would read.
+test "any difference in the parts changes their fingerprint" {
+  song = song_of([phrase("Verse", "D4 Eb F", "voice oud")])
+  made = arrange(
+    song,
+    "dalia",
+    voice("C4", "G4"),
+    band_of([arrangement.instrument("oud", "C3", "C5")]),
+    0,
+  ) else never
+  var edited = copy made
+  edit part = if each(true, false) { edited.voice } else { edited.parts[0] }
+  match each("pitch", "spelling", "label", "words", "clef", "name", "phrase", "title") {
+    "pitch" => part.lines[0].notes[2] = read_note("F+4")
+    "spelling" => part.lines[0].notes[1] = read_note("D#4")
+    "label" => part.lines[0].phrase.label = "Refrain"
+    "words" => part.lines[0].phrase.words = "Ya leil"
+    "clef" => part.clef = :bass
+    "name" => part.name = "Nour"
+    "phrase" => part.lines.clear()
+    else => edited.heading.title = "Sabah"
+  }
+
+  expect fingerprint_of(edited) != fingerprint_of(made)
 }
 
 test "of three releases at the same moment, exactly one is made" {

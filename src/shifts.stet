@@ -26,6 +26,27 @@ export query options(
   wanted_singer: Text?,
   wanted_shift: Int?,
 ) -> Options? {
+  // The ranking is for this draft and for the singer who's shown, with every instrument.
+  claim if succeeds and result is some(shown) {
+    db.singers.row(shown.singer.id) is some(saved)
+      and shown.ranked
+        == ranking.rank(db.draft(director, song_id), saved, db.instruments.all().to_map())
+  }
+
+  // The parts that the director sees are those that `choice` would release.
+  claim if succeeds and result is some(shown) and shown.chosen is some(offered) {
+    db.singers.row(shown.singer.id) is some(saved)
+      and arrangement.arrange(
+        db.draft(director, song_id),
+        shown.singer.id,
+        saved,
+        db.instruments.all().to_map(),
+        offered.choice.shift,
+      ) is some(made)
+      and offered.choice == Choice(db, song_id, made)
+      and is_preview_of(offered.parts, made)
+  }
+
   song = db.draft(director, song_id)
   released = db.released(director, song_id)
   singer_id = try pick_singer(db, wanted_singer else released?.voice.id)
@@ -59,6 +80,8 @@ fn pick_singer(db: State, wanted: Text?) -> Text? {
 }
 
 fn preview(made: Arrangement, released: Arrangement?) -> List<PreviewedPart> {
+  claim is_preview_of(result, made)
+
   ([made.voice] + made.parts).map(part => {
     before: List<Line> = match released {
       none => changes.as_written(part.lines)
@@ -73,4 +96,11 @@ fn preview(made: Arrangement, released: Arrangement?) -> List<PreviewedPart> {
       marked: changes.mark(before, part.lines),
     }
   })
+}
+
+spec fn is_preview_of(shown: [PreviewedPart], made: Arrangement) -> Bool {
+  parts = [made.voice] + made.parts
+  shown.size == parts.size and every i in 0..parts.size {
+    shown[i].id == parts[i].id and shown[i].marked.shows(parts[i].lines)
+  }
 }
