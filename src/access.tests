@@ -10,6 +10,7 @@ import ./music/song { Heading }
 import ./phrases { sung }
 import ./singers { dalia }
 import ./releases
+import ./sample
 import ./shifts
 import ./songs
 import ./test_band { Band, set_up }
@@ -27,13 +28,18 @@ test "each route keeps musicians apart" with scenarios {
 test "only a director can tell what a musician's email address is" with scenarios {
   set_time_limit(5m)
   two_worlds.run(play, worlds => {
-    (director, (bo, _)) = (signed_in("director"), invited("bo"))
+    (director, (bo, bo_id)) = (signed_in("director"), invited("bo"))
+    release_song_for(director, "bo", players: [bo_id])
     _ = worlds.secretly_either(
       owner: director,
       outsiders: [bo, anonymous()],
       () => director.post_call(Server.people.invite("Ann", "ann@example.com", :musician)),
       () => director.post_call(Server.people.invite("Ann", "amy@example.com", :musician)),
     )
+    entry = copy bo.send(Server.parts.mine())[0]
+    _ = bo.send(Server.parts.sheet(entry.song_id, entry.part_id, none))
+    _ = bo.post_call(Server.shifts.options(entry.song_id, none, none))
+    try_directors_writes(director, [bo, anonymous()])
   })
 }
 
@@ -49,6 +55,7 @@ test "a musician can't tell what's being drafted" with scenarios {
       () => band.director.post_call(Server.phrases.add(band.song, coda)),
     )
     read_every_part(band)
+    try_directors_writes(band.director, [band.omar, band.dalia, anonymous()])
   })
 }
 
@@ -68,6 +75,7 @@ test "a musician can't tell what's in another instrument's part" with scenarios 
     )
     _ = band.release(0)
     read_every_part(band)
+    try_directors_writes(band.director, [band.omar, band.dalia])
   })
 }
 
@@ -79,6 +87,26 @@ fn read_every_part(band: Band) {
     }
 
     _ = outsider.post_call(Server.shifts.options(band.song, band.singer, 0))
+  }
+}
+
+// two_worlds can't make up arguments for these, so they take the ones that a director would send.
+fn try_directors_writes(director: TestClient, outsiders: [TestClient]) {
+  instrument = copy director.send(Server.instruments.list())[0]
+  singer = copy director.send(Server.singers.list())[0]
+  song_id = copy director.send(Server.songs.list())[0].id
+  phrase = director.send(Server.phrases.list(song_id)).last() else never
+  for outsider in outsiders {
+    replies = [
+      outsider.post_call(Server.sample.load()),
+      outsider.post_call(Server.instruments.add(instrument.details)),
+      outsider.post_call(Server.instruments.remove(Seen.of(instrument))),
+      outsider.post_call(Server.singers.add(singer.details)),
+      outsider.post_call(Server.singers.remove(Seen.of(singer))),
+      outsider.post_call(Server.phrases.add(song_id, phrase.details)),
+      outsider.post_call(Server.phrases.remove(song_id, Seen.of(phrase))),
+    ]
+    expect replies.all(reply => reply.status() is 401 | 403)
   }
 }
 
