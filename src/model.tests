@@ -1,0 +1,319 @@
+// Compares the server with a plain model of the small band's book, which is written from NOTES.md
+// and uses none of the server's code. The proofs would let a mutation refuse too much, and begin
+// after the notes have been typed, so this goes from a director's call to what each musician reads.
+import calls { Edit, Seen }
+import server/scenarios { Call, TestClient, kill, start }
+import ./instruments
+import ./main { play }
+import ./parts
+import ./phrases
+import ./releases
+import ./shifts
+import ./singers
+import ./test_band { Band, set_up }
+
+with scenarios
+
+// The edits toggle, so that a second one undoes the first.
+type Step =
+  | release_as_written
+  | release_lower
+  | withdraw
+  | retype_verse
+  | rest_nay_in_intro
+  | rest_nay_in_verse
+  | swap_phrases
+  | narrow_nay
+  | narrow_nay_and_withdraw
+  | remove_singer
+  | confirm
+
+fn Step.shift(self) -> Int {
+  if self is :release_lower { -10 } else { 0 }
+}
+
+fn Step.label(self) -> Str {
+  if self is :rest_nay_in_intro { "Intro" } else { "Verse" }
+}
+
+// ## The model
+
+// The oud plays both phrases, and the verse is sung.
+data Tune { label: Text, pitches: List<Int>, has_nay: Bool = true }
+data Played { label: Text, pitches: List<Int> }
+
+data Parts {
+  shift: Int,
+  draft: List<Tune>,
+  voice: List<Played>,
+  oud: List<Played>,
+  nay: List<Played>,
+}
+
+data Model {
+  draft: List<Tune> = [
+    Tune { label: "Intro", pitches: [114, 110, 106] },
+    Tune { label: "Verse", pitches: [100, 103, 106, 110] },
+  ],
+  nay_has_d4: Bool = true,
+  has_singer: Bool = true,
+  releases: List<Parts> = [],
+  on_stands: Int? = none,
+  read_by_nadia: List<Int> = [],
+}
+
+fn Model.nay_can_play(self, pitch: Int) -> Bool {
+  92 <= pitch <= 134
+    and (pitch % 2 == 0 or pitch % 24 is 7 | 17 | 21)
+    and (@nay_has_d4 or pitch != 100)
+}
+
+fn moved(tune: Tune, by: Int) -> Played {
+  Played { label: tune.label, pitches: tune.pitches.map(it => it + by) }
+}
+
+// Everyone can manage both of the steps' shifts, though the nay may have to go up an octave.
+fn Model.parts(self, shift: Int) -> Parts {
+  Parts {
+    shift,
+    draft: @draft,
+    voice: @draft.filter(it => it.label == "Verse").map(it => moved(it, shift)),
+    oud: @draft.map(it => moved(it, shift)),
+    nay: @draft.filter(it => it.has_nay).map(tune => {
+      fits = tune.pitches.all(it => @nay_can_play(it + shift))
+      moved(tune, if fits { shift } else { shift + 24 })
+    }),
+  }
+}
+
+fn Model.released(self) -> Parts? { @releases[(try @on_stands) - 1] }
+
+fn Model.place(self, label: Str) -> Int { @draft.find_where(it => it.label == label) else never }
+
+fn Model.needs_d4(self) -> Bool {
+  @released() is some(parts) and parts.nay.any(it => it.pitches.has(100))
+}
+
+// Takes a step that was chosen on a screen which showed `seen`. Returns false if it's refused.
+fn Model.apply(edit self, step: Step, seen: Model) -> Bool {
+  match step {
+    :release_as_written | :release_lower => {
+      parts = @parts(step.shift())
+      is_as_seen = parts == seen.parts(step.shift()) and @releases.size == seen.releases.size
+      if not @has_singer or not is_as_seen or @released() == parts { return false }
+      @releases.push(parts)
+      @on_stands = @releases.size
+    }
+    :withdraw => {
+      if @on_stands is not none and @on_stands != seen.on_stands { return false }
+      @on_stands = none
+    }
+    :retype_verse | :rest_nay_in_intro | :rest_nay_in_verse => {
+      at = @place(step.label())
+      edit tune = @draft[at]
+      if tune != seen.draft[seen.place(step.label())] { return false }
+      if step is :retype_verse {
+        tune.pitches[1] = if tune.pitches[1] == 103 { 102 } else { 103 }
+      } else {
+        tune.has_nay = not tune.has_nay
+      }
+    }
+    :swap_phrases => if @draft[0].label == seen.draft[0].label { @draft.reverse() }
+    :narrow_nay | :narrow_nay_and_withdraw => {
+      if @nay_has_d4 != seen.nay_has_d4 { return false }
+      if @nay_has_d4 and @needs_d4() {
+        if step is :narrow_nay or @on_stands != seen.on_stands { return false }
+        @on_stands = none
+      }
+
+      @nay_has_d4 = not @nay_has_d4
+    }
+    :remove_singer => {
+      if @on_stands is not none { return false }
+      @has_singer = false
+    }
+    :confirm => {
+      number = @on_stands else return false
+      if number != seen.on_stands or @releases[number - 1].nay.is_empty() { return false }
+      @read_by_nadia.push(number)
+    }
+  }
+
+  true
+}
+
+// What one musician sees. `changed` has the labels of the phrases that are new or at other pitches.
+data Reading {
+  number: Int,
+  since: Int,
+  is_read: Bool,
+  lines: List<Played>,
+  changed: List<Text>,
+  removed: List<Text>,
+  is_reordered: Bool,
+}
+
+type Stand = no_part | withdrawn | left_out | current(Reading)
+
+// `history` has this musician's part in each release.
+fn Model.stand(self, history: [List<Played>], read: [Int]) -> Stand {
+  if history.all(it => it.is_empty()) { return :no_part }
+  number = @on_stands else return :withdrawn
+  lines = history[number - 1]
+  if lines.is_empty() { return :left_out }
+
+  earlier = List.filled_by(number - 1, i => i + 1).filter(it => not history[it - 1].is_empty())
+  since = earlier.filter(it => read.has(it)).max() else earlier.max() else 0
+  written = @releases[number - 1].draft.map(it => moved(it, 0))
+  before = if since > 0 {
+    copy history[since - 1]
+  } else {
+    written.filter(it => labels(lines).has(it.label))
+  }
+
+  :current(Reading {
+    number,
+    since,
+    is_read: read.has(number),
+    lines,
+    changed: labels(lines.filter(it => not before.has(it))),
+    removed: labels(before).filter(it => not labels(lines).has(it)),
+    is_reordered: lines.size == 2 and labels(before) == labels(lines).reversed(),
+  })
+}
+
+fn labels(lines: [Played]) -> List<Text> { lines.map(it => copy it.label) }
+
+// Omar's, Nadia's and Dalia's.
+fn Model.stands(self) -> List<Stand> {
+  [
+    @stand(@releases.map(it => copy it.oud), []),
+    @stand(@releases.map(it => copy it.nay), @read_by_nadia),
+    if @has_singer { @stand(@releases.map(it => copy it.voice), []) } else { :no_part },
+  ]
+}
+
+// ## The server
+
+// The call that the page would make now. Returns none if it would have no button for this step.
+fn prepare(band: Band, step: Step, seen: Model) -> Call? {
+  director = band.director
+  match step {
+    :release_as_written | :release_lower => {
+      if not seen.has_singer { return none }
+      director.new_call(Server.releases.release(band.choose(step.shift()), ""))
+    }
+    :withdraw => director.new_call(Server.releases.withdraw(band.song, try seen.on_stands))
+    :retype_verse | :rest_nay_in_intro | :rest_nay_in_verse => {
+      saved = band.phrase(step.label())
+      var edited = copy saved.details
+      if step is :retype_verse {
+        edited.notes = if edited.notes.contains("Ed") { "re4 mib fa sol" } else { "D4 Ed F G" }
+      } else {
+        edited.instrument_ids = if edited.instrument_ids.size == 2 {
+          [band.oud]
+        } else {
+          [band.oud, band.nay]
+        }
+      }
+
+      director.new_call(Server.phrases.update(band.song, saved.id, Edit.of(saved.details, edited)))
+    }
+    :swap_phrases =>
+      director.new_call(Server.phrases.move(band.song, band.phrase(seen.draft[0].label).id, none))
+    :narrow_nay | :narrow_nay_and_withdraw => {
+      saved = instruments.instrument(director, band.nay).details
+      edited = instruments.Details { ..saved, gaps: if seen.nay_has_d4 { "D4" } else { "" } }
+      agreed = if step is :narrow_nay {
+        []
+      } else {
+        director.send(Server.instruments.clashes(band.nay, edited))
+      }
+
+      director.new_call(Server.instruments.update(band.nay, agreed, Edit.of(saved, edited)))
+    }
+    :remove_singer => director.new_call(
+      Server.singers.remove(Seen.of(try director.send(Server.singers.list()).first()))
+    )
+    :confirm => band.nadia.new_call(Server.parts.confirm(band.song, band.nay, try seen.on_stands))
+  }
+}
+
+// A refusal has to be the mutation's own. One from the store's rules would be a 500.
+fn is_accepted(call: Call) -> Bool {
+  status = call.send().status()
+  expect status < 500
+  status < 300
+}
+
+fn stand_of(reader: TestClient, band: Band, part_id: Str) -> Stand {
+  sheet = reader.send(Server.parts.sheet(band.song, part_id, none)) catch refusal {
+    expect refusal.kind is :not_found
+    return :no_part
+  }
+
+  lines = sheet.marked.lines
+  match sheet.entry.standing {
+    :withdrawn => :withdrawn
+    :left_out(_) => :left_out
+    :current(cover) => :current(Reading {
+      number: cover.number,
+      since: sheet.since,
+      is_read: sheet.entry.receipt is :read,
+      lines: lines.map(line => Played {
+        label: line.label,
+        pitches: line.notes.map(it => Int(it.pitch)),
+      }),
+      changed: lines.filter(it => it.change is not :unchanged).map(it => copy it.label),
+      removed: sheet.marked.removed,
+      is_reordered: lines.any(it => it.is_reordered),
+    })
+  }
+}
+
+fn stands_of(band: Band) -> List<Stand> {
+  [
+    stand_of(band.omar, band, band.oud),
+    stand_of(band.nadia, band, band.nay),
+    stand_of(band.dalia, band, band.singer),
+  ]
+}
+
+// ## Comparing them
+
+data Pending { step: Step, seen: Model, call: Call }
+
+fn pending(band: Band, step: Step, model: Model) -> Pending? {
+  Pending { step, seen: model, call: try prepare(band, step, model) }
+}
+
+fn send_and_compare(band: Band, edit model: Model, sent: Pending) {
+  expect is_accepted(sent.call) == model.apply(sent.step, sent.seen)
+  expect stands_of(band) == model.stands()
+}
+
+fn take_steps(band: Band, edit model: Model, steps: [Step]) {
+  for step in steps {
+    if pending(band, step, model) is some(next) { send_and_compare(band, edit model, next) }
+  }
+}
+
+// The late step is chosen first and sent last, as from a screen that was left open.
+data Round { late: Step, meanwhile: [Step; 2] }
+
+test "every musician reads what the model says, whatever the directors do" (rounds: [Round; 6]) {
+  set_time_limit(2m)
+  play(() => {
+    band = set_up()
+    var model = Model {}
+    for round in rounds {
+      late = pending(band, round.late, model)
+      take_steps(band, edit model, round.meanwhile)
+      if late is some(next) { send_and_compare(band, edit model, next) }
+    }
+
+    kill()
+    start([])
+    expect stands_of(band) == model.stands()
+  })
+}
