@@ -2,6 +2,7 @@
 // and uses none of the server's code. The proofs would let a mutation refuse too much, and begin
 // after the notes have been typed, so this goes from a director's call to what each musician reads.
 import calls { Edit, Seen }
+import tasks
 import server/scenarios { Call, TestClient, kill, start }
 import ./instruments
 import ./main { play }
@@ -316,4 +317,63 @@ test "every musician reads what the model says, whatever the directors do" (roun
     start([])
     expect stands_of(band) == model.stands()
   })
+}
+
+// ## Races
+
+// The store makes one change at a time, so two calls that race take effect in one of these orders.
+test "any two calls from the same moment agree with the model, in either order" {
+  set_time_limit(2m)
+  (is_released, first, second) = (each(false, true), each(Step.all), each(Step.all))
+  play(() => {
+    band = set_up()
+    var model = Model {}
+    if is_released { take_steps(band, edit model, [:release_as_written]) }
+    for next in [first, second].filter_map(step => pending(band, step, model)) {
+      send_and_compare(band, edit model, next)
+    }
+  })
+}
+
+// Each run has other calls, and another order of the server's tasks.
+test "calls that arrive together take effect one at a time" (
+  lead_up: [Step; 2],
+  racing: [Step; 4],
+) {
+  set_time_limit(2m)
+  play(() => {
+    band = set_up()
+    var model = Model {}
+    take_steps(band, edit model, lead_up)
+    sent = racing.filter_map(step => pending(band, step, model))
+    (accepted, seen_meanwhile) = simulate(
+      only: [],
+      () => tasks.all(
+        () => tasks.map_index(sent.size, i => is_accepted(sent[i].call)),
+        () => stand_of(band.nadia, band, band.nay),
+      ),
+    )
+
+    outcomes =
+      List.filled_by(sent.size, i => Outcome { step: sent[i].step, is_accepted: accepted[i] })
+    expect has_order(model, model, outcomes, some(seen_meanwhile), stands_of(band))
+  })
+}
+
+data Outcome { step: Step, is_accepted: Bool }
+
+// Whether the model gives these outcomes in some order, passes through what Nadia saw during the
+// race, and ends with these stands.
+fn has_order(model: Model, seen: Model, left: [Outcome], nadia_saw: Stand?, end: [Stand]) -> Bool {
+  unexplained = if nadia_saw == model.stands()[1] { none } else { copy nadia_saw }
+  if left.is_empty() { return unexplained is none and model.stands() == end }
+  for i, outcome in left {
+    var next = copy model
+    if next.apply(outcome.step, seen) == outcome.is_accepted
+        and has_order(next, seen, left[..i] + left[i + 1..], unexplained, end) {
+      return true
+    }
+  }
+
+  false
 }
