@@ -9,7 +9,6 @@ import ./main { play }
 import ./parts
 import ./phrases
 import ./releases
-import ./shifts
 import ./singers
 import ./test_band { Band, set_up }
 

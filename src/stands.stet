@@ -72,3 +72,11 @@ pub fn State.songs_released_for(self, singer_id: Str) -> List<Text> {
     )
     .map(it => it.0)
 }
+
+spec fn State.stands_are_playable(self) -> Bool {
+  every song_id: Text {
+    if @on_stands.row(song_id) is some(number) { @can_play(song_id, number) }
+  }
+}
+
+pub proof fn empty_stands_are_playable() { claim State {}.stands_are_playable() }

@@ -84,8 +84,12 @@ pub State is saved_state.Stored {
     State { names, instruments, singers, songs, releases, on_stands, receipts } = after
     is_director = tx.role >= Role.director.rank()
 
+    // ## Who may change what
+
     only_own_name = names.all_changes(before.names, (member_id, _, _) => member_id == tx.user_id)
-    tx.guard_rule("only a director can set someone else's name", only_own_name or is_director)
+    kept_name =
+      tx.keeps_rule("only a director can set someone else's name", only_own_name or is_director)
+    proved require kept_name
 
     is_book_unchanged = is_unchanged(instruments, before.instruments)
       and is_unchanged(singers, before.singers)
@@ -95,6 +99,8 @@ pub State is saved_state.Stored {
     kept_book =
       tx.keeps_rule("only a director can change the book", is_director or is_book_unchanged)
     proved require kept_book
+
+    // ## The stands
 
     is_fixed = releases.all_changes(before.releases, ((song_id, _), old_release, new_release) => {
       old_release is none or (new_release is none and not songs.has(song_id))
@@ -158,6 +164,8 @@ pub State is saved_state.Stored {
     kept_removal = tx.keeps_rule("a song's releases are removed with it", leaves_nothing)
     proved require kept_removal
 
+    // ## What a new release has
+
     // This is only for new releases, since a singer's range can be edited later.
     fits_singer = releases.all_new_values(
       before.releases,
@@ -180,27 +188,6 @@ pub State is saved_state.Stored {
     kept_draft = tx.keeps_rule("a release has all of the draft, and nothing else", matches_draft)
     proved require kept_draft
 
-    // A release would have no part for an instrument that had gone, and nobody would be told.
-    names_instruments = songs.all_changes(before.songs, (_, old_song, new_song) => {
-      stored = new_song else return true
-      look_inside(stored).phrases.all(phrase => phrase.instrument_ids.all(id => {
-        instruments.has(id)
-          or (old_song is some(earlier) and look_inside(earlier).has_phrase_for(id))
-      }))
-    })
-
-    kept_names =
-      tx.keeps_rule("a phrase is only given to an instrument that exists", names_instruments)
-    proved require kept_names
-
-    is_unused = instruments.all_changes(before.instruments, (id, _, instrument) => {
-      instrument is not none
-        or songs.all().values().all(it => not look_inside(it).has_phrase_for(id))
-    })
-
-    kept_used = tx.keeps_rule("an instrument stays while a song uses it", is_unused)
-    proved require kept_used
-
     // This is only for new releases too, since an instrument can gain notes later.
     has_no_needless_move = releases.all_new_values(
       before.releases,
@@ -214,6 +201,31 @@ pub State is saved_state.Stored {
     kept_octaves =
       tx.keeps_rule("a phrase only moves by an octave if it has to", has_no_needless_move)
     proved require kept_octaves
+
+    // ## Drafts
+
+    // A release would have no part for an instrument that had gone, and nobody would be told.
+    names_instruments = songs.all_changes(before.songs, (_, old_song, new_song) => {
+      stored = new_song else return true
+      look_inside(stored).phrases.all(phrase => phrase.instrument_ids.all(id => {
+        instruments.has(id)
+          or (old_song is some(earlier) and look_inside(earlier).has_phrase_for(id))
+      }))
+    })
+
+    kept_existing =
+      tx.keeps_rule("a phrase is only given to an instrument that exists", names_instruments)
+    proved require kept_existing
+
+    is_unused = instruments.all_changes(before.instruments, (id, _, instrument) => {
+      instrument is not none
+        or songs.all().values().all(it => not look_inside(it).has_phrase_for(id))
+    })
+
+    kept_used = tx.keeps_rule("an instrument stays while a song uses it", is_unused)
+    proved require kept_used
+
+    // ## Receipts
 
     only_own_receipts = receipts.all_changes(
       before.receipts,
@@ -264,6 +276,11 @@ pub State is saved_state.Stored {
     kept_singers =
       checks.keeps_rule("a singer stays while a release for them is on the stands", is_unneeded)
     proved require kept_singers
+
+    // Each rule looks only at the rows that changed. This shows that together they miss none.
+    proved require if before.stands_are_playable() and checks.have_passed() {
+      after.stands_are_playable()
+    }
   }
 }
 
