@@ -16,6 +16,9 @@ fn look_inside(stored: Private<Song>) -> read Song {
 }
 
 pub fn State.draft(self, director: Staff, id: Str) -> Song {
+  claim succeeds == @songs.has(id)
+  claim if succeeds { @songs.row(id) is some(stored) and result == look_inside(stored) }
+
   open_draft(director, @songs.get(id) else fail calls.not_found("That song has been removed."))
 }
 
@@ -51,6 +54,12 @@ pub fn State.release(self, _director: Staff, song_id: Str, number: Int) -> Relea
 
 // The arrangement that the musicians have for a song, if any.
 pub fn State.released(self, director: Staff, song_id: Str) -> Arrangement? {
+  claim if @on_stands.row(song_id) is some(number) {
+    result == @saved_release(song_id, number)?.arrangement
+  } else {
+    result is none
+  }
+
   (try @release(director, song_id, try @on_stands.get(song_id))).arrangement
 }
 

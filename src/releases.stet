@@ -14,6 +14,8 @@ import ./state { Release, State }
 pub data Choice { song_id: Text, singer_id: Text, shift: Shift, follows: Int, fingerprint: Text }
 
 pub fn Choice.new(db: State, song_id: Str, made: Arrangement) -> Choice {
+  claim result.song_id == song_id and result.fingerprint == fingerprint_of(made)
+
   Choice {
     song_id,
     singer_id: made.voice.id,
