@@ -2,7 +2,7 @@
 
 ## Open questions
 - **Does a song have one release, or one for each singer?** Here it has one on the stands at a time, which names its singer, so that nobody can pick up the wrong key. To change singer, the director releases again.
-- **What are changes marked against?** Here it's the last release that the musician said they had read. If they've confirmed none, it's the one before this, and for their first part it's the song as written. They can choose another.
+- **What are changes marked against?** Here it's the last earlier release that the musician said they had read. If they've confirmed none, it's the last earlier one that had their part, and for their first part it's the song as written. They can choose another.
 - **What if an instrument loses a note that a released part needs?** Here the change is refused, unless the director agrees to withdraw those releases with it.
 - **May a phrase move by two octaves?** The brief says "an octave", so here it may not.
 - **Do phrases have rhythm?** The brief has only note names, so here they have none.
@@ -20,12 +20,13 @@ The music:
 - The sung line moves by the shift and nothing else, and every note of it is in the singer's range.
 - An instrument's phrase moves by an octave only as a whole, and only if it can't be played where the shift puts it.
 - No part on the stands asks for a note that its instrument can't play, even after the instrument is edited.
-- A release has every phrase that the song gives to each instrument, in order.
+- A release has every phrase that the draft gives to each performer, in order, and nothing else.
 - Every shift that fits the singer is ranked, and no other is.
 
 Releases:
 - All the musicians get their parts for a song from the same release.
 - Drafting changes nobody's part, and a release is never edited.
+- A release stays on the stands until a director replaces or withdraws it, or removes its song. It's never put back.
 - What's released is what the director was looking at.
 - A phrase that has changed is never shown as unchanged.
 
@@ -37,6 +38,7 @@ Releases:
 - Shifts that everyone can play come first. Then come those with the fewest sung notes outside the singer's comfortable range, the fewest octave moves, whole semitones before quarter tones, the nearest to the written key, and the lower.
 - If a phrase could move by an octave either way, it moves back toward where it was written, or else down.
 - Shifted notes are spelled from the new tonic, so Hijaz on E has G♯ and not A♭. There are no key signatures, so every altered note has its sign.
+- A note that's only respelled, as from E♭ to D♯, isn't marked as a change. If two phrases change places, just one of them is marked.
 - An instrument can't be removed while a song or a release on the stands uses it, nor a singer while a release for them is on the stands.
 - Editing a singer's range leaves their releases on the stands. The director is told that they're out of date.
 - No two instruments have the same name.

@@ -13,24 +13,37 @@ Open http://127.0.0.1:8081, sign in with those, and press **Load a sample ensemb
 Anyone can join, unless share/joining.stet says otherwise, but sees nothing until a director gives them a part. Directors can invite people, and can demote or disable each other.
 
 ## What's proved
-`stet prove` shows these for every input. Those about what can be saved hold for every mutation, and are also checked at each save.
+`stet prove` shows these for every input, trusting Stet's store and sign-in. They say nothing of a call that panics.
 
-- Shifting keeps every interval in a phrase exactly, and so does every release. A note's letter, accidental and octave add up to its pitch. Reading typed notes, and drawing and sounding them, are only tested.
-- No change can put a part on the stands that its instrument can't play, or take away from an instrument a note that a part there needs.
-- A release's sung line moves by the shift alone, and is within the singer's range when it's released.
-- A shift's parts have each performer's phrases, in order. A phrase moves by an octave only if it can't be played without that, and parts are made for any shift that everyone can manage. That a release has the parts which the director was looking at is only tested.
-- If a song has a sung phrase, the ranking has every shift that fits the singer and no other, and shows one as blocked just when an instrument can't play it. What puts one shift above another is only tested.
-- A release is never edited, and a new one replaces the one on the stands. A part that's looked up as current comes from that release, whoever is reading.
-- Permission to read a part goes only to a director or its own performers, and only code that's given a director can open a draft. That the queries give nothing else away is only tested.
-- Only a director can change instruments, singers, songs or releases, and nobody can say that someone else has read a part.
-- Marking changes leaves the notes alone, and only calls a phrase unchanged if the earlier part has it at the same pitches. Choosing that earlier part, and which notes to highlight, are only tested.
+**The music**
+- Shifting keeps every interval in a phrase exactly. A note's letter, accidental and octave add up to its pitch. Reading typed notes, choosing their spelling, and drawing and sounding them are only tested.
+- Parts are made for any shift that everyone can manage. A phrase moves by an octave only if it can't be played without that, and then back toward where it was written, or else down.
+- If a song has a sung phrase, the ranking has every shift that fits the singer, once, and no other, in the order that NOTES.md gives. Each has the right tonic, sung range and counts of strained notes and octave moves, and is blocked just when an instrument can't play it. Which instrument and note it blames is only tested.
 
-Nothing about the page is proved. `stet test` opens it as each kind of person and reads back the notes, figures and drawings. It also tries races, lost replies, crashes, stale screens and strangers, and compares the ranking with a plain search. `stet test --scripts` also runs the longest song through the built server.
+**What can be saved.** These hold for every mutation, and are also checked at each save.
+- A new release has the draft's heading, and each performer's phrases in order with every interval kept, and no others. Its sung line moves by the shift alone, and is within the singer's range.
+- Every part on the stands can be played by its instrument, even after that's edited. An instrument stays while a song or the stands use it, and a singer while a release for them is on the stands.
+- A release is never edited, a new one replaces the one on the stands, and an older one is never put back.
+- A change that adds or edits a draft leaves every release, and what's on the stands, as it was. A release only comes off by being replaced, by a withdrawal that changes nothing else in the book, with its song, or once an instrument can't play it.
+- Only a director can change instruments, singers, songs or releases. Nobody can say that someone else has read a part.
+
+When a new version starts on old rows, it checks just the intervals, and that what's on the stands can be played.
+
+**What people are sent**
+- A director's preview comes with the fingerprint of the parts that it shows, and what's released has the fingerprint that's sent back. That different parts have different fingerprints is only tested, and so is what the preview's marks are against. A withdrawal, or an instrument's edit, takes off only a release that the director named.
+- A part goes only to a director or its own performers, and they're never refused one that's on the stands. It has the notes, names and words that are there, or no notes if it has been withdrawn or left out. A musician's list has all of their parts that are on the stands, and nobody else's.
+- In a musician's part, a phrase is marked if it's new, or its pitches, name or words have changed. If two have changed places, at least one is marked, and one that has gone is named. That's since the release that the part says, which by default is the one that NOTES.md gives. Which notes are highlighted, and that as few phrases as possible are marked as moved in the order, are only tested.
+- Nobody is shown as having read a part unless they said so of the release on the stands.
+- Adding or editing a song makes no difference to a musician's list, part or account details, or to how one is refused. No export can open a draft without being given a director. That a reply gives away nothing of someone else's part or email address is only tested.
+
+That the directors' mutations accept every valid request is only tested, and so is all that's about accounts and invitations. On the page, it's only proved that a marked phrase is given a badge's text, and is never summed up as "Nothing has changed".
+
+`stet test` opens the page as each kind of person and reads back the notes, figures and drawings. It compares the ranking with a plain search, and the server with a plain model, over generated runs of edits, stale screens and calls that race. It also tries lost replies, crashes and strangers. `stet test --scripts` runs the longest song through the built server.
 
 ## Finding your way
 - NOTES.md has the open questions and the rules.
 - share/ has notes and ranges, which both sides use. src/music/ shifts, ranks and marks changes, with no server in it.
-- src/state.stet has what's saved and its rules, and src/access.stet says who may see what. The other files in src/ export what the screens in site/src/ call.
+- src/state.stet has what's saved and its rules, and src/access.stet says who may see what. src/privacy.stet is only a proof. The other files in src/ export what the screens in site/src/ call.
 
 The page uses Stet's dialogs, tabs, combobox, sortable list and data table. It leaves out diff_view, which compares text and can't mark notes on a stave, and range_slider, since a note's name is easier to type than to find among 216 steps. The ranked shifts are cards and not a data table, because their order is the answer and each has a drawing.
 
