@@ -17,7 +17,9 @@ fn look_inside(stored: Private<Song>) -> read Song {
 
 pub fn State.draft(self, director: Staff, id: Str) -> Song {
   claim succeeds == @songs.has(id)
-  claim if succeeds { @songs.row(id) is some(stored) and result == look_inside(stored) }
+  claim if succeeds {
+    @songs.row(id) is some(stored) and result == look_inside(stored)
+  }
 
   open_draft(director, @songs.get(id) else fail calls.not_found("That song has been removed."))
 }
