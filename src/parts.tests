@@ -214,6 +214,22 @@ test "a musician sees each change marked, against the release that they choose" 
   })
 }
 
+test "a comparison that was chosen for one release doesn't hide the next one's changes"
+    with test_tabs {
+  play(() => {
+    band = set_up()
+    _ = (band.release(-10), band.release(-14))
+    tab = band.omar.open_tab("/parts/{band.song}/{band.oud}")
+    tab.type("Compare with", "the song as written")
+
+    band.rewrite("Verse", "D4 Eb F G")
+    _ = band.release(0)
+    expect becomes_true(15s, () => tab.texts(css(".stamp strong")) == ["Release 3"])
+    expect tab.texts(css(".since span")) == ["2 of 2 phrases have changed since"]
+    expect tab.value("Compare with") == "2" and tab.texts(css(".marked .note-name")) == ["E♭4"]
+  })
+}
+
 test "a musician is told of a phrase that's new, and of one that has gone" with test_tabs {
   play(() => {
     band = set_up()
