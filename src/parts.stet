@@ -46,6 +46,9 @@ pub data Sheet {
   earlier: List<Int> = [],
 }
 
+// A musician's choice of what to mark the changes since, which they made while reading `release`.
+pub data Comparison { release: Int, since: Int }
+
 export query mine(user: User, db: State) -> List<Entry> {
   claim succeeds and every it in result {
     db.is_given(user.id, it.part_id) and is_true_entry(it, db, user.id)
@@ -108,7 +111,7 @@ export query sheet(
   db: State,
   song_id: Text,
   part_id: Text,
-  wanted_since: Int?,
+  wanted: Comparison?,
 ) -> Sheet {
   // Only a director or its own performers get a sheet, and they always do if it's on the stands.
   spec may_read = user.role >= 5 or db.is_given(user.id, part_id)
@@ -138,8 +141,16 @@ export query sheet(
     }
   }
 
-  claim if succeeds and wanted_since is none and result.entry.standing is :current(_) {
-    is_usual_since(result.since, db, user.id, song_id, part_id)
+  // That's the usual one, unless they chose another while reading this very release.
+  claim if succeeds and result.entry.standing is :current(cover) {
+    if wanted is some(chosen)
+        and chosen.release == cover.number
+        and chosen.since < cover.number
+        and (chosen.since == 0 or db.saved_part(song_id, chosen.since, part_id) is not none) {
+      result.since == chosen.since
+    } else {
+      is_usual_since(result.since, db, user.id, song_id, part_id)
+    }
   }
 
   reader = db.reader(user, part_id)
@@ -149,8 +160,8 @@ export query sheet(
   }
 
   earlier = issue_numbers(db, reader, song_id).filter(number => number < issue.number)
-  since = match wanted_since {
-    some(wanted) if wanted == 0 or earlier.has(wanted) => wanted
+  since = match wanted {
+    some(chosen) if chosen.since == 0 or earlier.has(chosen.since) => chosen.since
 
     // A musician who has missed a release still needs to see what that one changed.
     else =>

@@ -238,7 +238,7 @@ test "a musician is told of a phrase that's new, and of one that has gone" with 
     coda = phrases.Details { label: "Coda", notes: "D4", instrument_ids: [band.oud] }
     _ = band.director.send(Server.phrases.add(band.song, coda))
     _ = band.release(0)
-    tab = band.omar.open_tab("/parts/{band.song}/{band.oud}?since=7")
+    tab = band.omar.open_tab("/parts/{band.song}/{band.oud}?release=2&since=7")
     expect tab.is_visible("2 of 3 phrases have changed since") and tab.value("Compare with") == "1"
     expect tab.texts(css(".change")) == ["New phrase"]
       and tab.is_visible("No longer in this part: Intro")

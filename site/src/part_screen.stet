@@ -4,7 +4,7 @@ import icons { Icon }
 import locale
 import router
 import ../../share/note
-import ../../src/parts { Cover, Entry, Sheet }
+import ../../src/parts { Comparison, Cover, Entry, Sheet }
 import ./layout { Shell }
 import ./marked_part { MarkedPart }
 import ./song_header { describe_key }
@@ -12,9 +12,10 @@ import ./song_header { describe_key }
 view PartScreen(
   song_id: Text,
   part_id: Text,
+  release: Int? = none,
   since: Int? = none,
 ) at "/parts/{song_id}/{part_id}" in Shell {
-  live sheet = await Server.parts.sheet(song_id, part_id, since)
+  live sheet = await Server.parts.sheet(song_id, part_id, comparison(release, since))
   live entry = @sheet.entry
 
   <title>"{@entry.title}, {@entry.part_name}"</title>
@@ -40,7 +41,7 @@ view PartScreen(
           </p>
         }
         <div class="card stack sheet">
-          <SincePicker sheet={@sheet}/>
+          <SincePicker sheet={@sheet} release={cover.number}/>
           <MarkedPart marked={@sheet.marked} clef={@sheet.clef}/>
         </div>
         <PartButtons entry={@entry} number={cover.number}/>
@@ -55,6 +56,10 @@ view PartScreen(
   </main>
 }
 
+fn comparison(release: Int?, since: Int?) -> Comparison? {
+  Comparison { release: try release, since: try since }
+}
+
 // Musicians can check by this that they're all on the same release, even on paper.
 view ReleaseStamp(cover: Cover) {
   <p class="stamp">
@@ -62,7 +67,7 @@ view ReleaseStamp(cover: Cover) {
   </p>
 }
 
-view SincePicker(sheet: Sheet) {
+view SincePicker(sheet: Sheet, release: Int) {
   live entry = sheet.entry
 
   <label class="since">
@@ -70,7 +75,9 @@ view SincePicker(sheet: Sheet) {
     <select
       aria-label="Compare with"
       value={sheet.since}
-      on.change={router.replace("/parts/{@entry.song_id}/{@entry.part_id}?since={value}")}
+      on.change={router.replace(
+        "/parts/{@entry.song_id}/{@entry.part_id}?release={release}&since={value}"
+      )}
     >
       for number in sheet.earlier.reversed() { <option value={number}>"release {number}"</option> }
       <option value={0}>"the song as written"</option>
