@@ -2,7 +2,7 @@
 
 ## Open questions
 - **Does a song have one release, or one for each singer?** Here it has one on the stands at a time, which names its singer, so that nobody can pick up the wrong key. To change singer, the director releases again.
-- **What are changes marked against?** Here it's the last earlier release that the musician said they had read. If they've confirmed none, it's the last earlier one that had their part, and for their first part it's the song as written. They can choose another.
+- **What are changes marked against?** Here it's the last earlier release that the musician said they had read. If they've confirmed none, it's the last earlier one that had their part, and for their first part it's the song as written. They can choose another, which lasts until the next release.
 - **What if an instrument loses a note that a released part needs?** Here the change is refused, unless the director agrees to withdraw those releases with it.
 - **May a phrase move by two octaves?** The brief says "an octave", so here it may not.
 - **Do phrases have rhythm?** The brief has only note names, so here they have none.

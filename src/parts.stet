@@ -145,8 +145,9 @@ export query sheet(
   claim if succeeds and result.entry.standing is :current(cover) {
     if wanted is some(chosen)
         and chosen.release == cover.number
-        and chosen.since < cover.number
-        and (chosen.since == 0 or db.saved_part(song_id, chosen.since, part_id) is not none) {
+        and (chosen.since == 0
+          or (chosen.since < cover.number
+            and db.saved_part(song_id, chosen.since, part_id) is not none)) {
       result.since == chosen.since
     } else {
       is_usual_since(result.since, db, user.id, song_id, part_id)
@@ -160,12 +161,13 @@ export query sheet(
   }
 
   earlier = issue_numbers(db, reader, song_id).filter(number => number < issue.number)
-  since = match wanted {
-    some(chosen) if chosen.since == 0 or earlier.has(chosen.since) => chosen.since
-
+  since = if wanted is some(chosen)
+      and chosen.release == issue.number
+      and (chosen.since == 0 or earlier.has(chosen.since)) {
+    chosen.since
+  } else {
     // A musician who has missed a release still needs to see what that one changed.
-    else =>
-      earlier.last_where(number => db.has_read(reader, song_id, number)) else earlier.last() else 0
+    earlier.last_where(number => db.has_read(reader, song_id, number)) else earlier.last() else 0
   }
 
   lines = issue.part.lines
