@@ -163,6 +163,28 @@ test "the director sees who has read the release on the stands" with test_tabs {
   })
 }
 
+test "a musician is stopped once if a new release comes while they're reading" with test_tabs {
+  play(() => {
+    band = set_up()
+    _ = band.release(0)
+    tab = band.omar.open_tab("/parts/{band.song}/{band.oud}")
+    band.rewrite("Intro", "A4 G G")
+    _ = band.release(0)
+    expect becomes_true(15s, () => tab.texts(css(".stamp strong")) == ["Release 2"])
+    tab.click(css(".receipt .primary"))
+    expect band.omar.send(Server.parts.mine())[0].receipt is :unread
+    expect tab.screen().contains("changed since you saw it")
+    tab.click(css(".receipt .primary"))
+    expect band.omar.send(Server.parts.mine())[0].receipt is :read
+
+    // This one brings the button back, so he can't press it for the release before.
+    _ = band.release(-10)
+    expect becomes_true(15s, () => tab.texts(css(".stamp strong")) == ["Release 3"])
+    tab.click(css(".receipt .primary"))
+    expect band.omar.send(Server.parts.mine())[0].receipt is :read
+  })
+}
+
 test "an open part follows a new release, and says when it's withdrawn" with test_tabs {
   play(() => {
     band = set_up()
