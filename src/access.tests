@@ -118,7 +118,7 @@ fn set_up_users(name: Str) -> Customer {
   (leaver, leaver_id) = invited("left-{name}", :director)
   release_song_for(director, name, players: [musician_id, leaver_id])
   entry = copy musician.send(Server.parts.mine())[0]
-  musician.send(Server.parts.confirm(entry.song_id, entry.part_id, 1))
+  musician.send(Server.parts.confirm(entry.song_id, entry.part_id, Seen.of(1)))
   Customer {
     people: [copy musician],
     staff: [copy director],

@@ -1,5 +1,5 @@
 // What a musician reads: their own part of each release that's on the stands.
-import calls
+import calls { Seen }
 import unicode
 import server/backend { Tx, User }
 import ../share/compass { Clef }
@@ -188,8 +188,9 @@ export mutation confirm(
   edit tx: Tx,
   song_id: Text,
   part_id: Text,
-  number: Int,
+  seen: Seen<Int>,
 ) {
+  spec number = seen.value
   claim succeeds
     == ((old db).is_given(user.id, part_id)
       and (old db).on_stands.row(song_id) == number
@@ -204,14 +205,11 @@ export mutation confirm(
     fail calls.forbidden("Only someone who has this part can say that they've read it.")
   }
 
-  if db.current_issue(reader, song_id)?.number != number {
-    fail calls.invalid(
-      "Release {number} is no longer on the stands. Have another look at your part."
-    )
-  }
-
-  if not db.has_read(reader, song_id, number) {
-    db.receipts.insert((song_id, part_id, tx.user_id, number), tx.now)
+  message = "Release {seen.value} is no longer on the stands. Have another look at your part."
+  current = db.current_issue(reader, song_id)?.number else fail calls.invalid(message)
+  seen.check_unchanged(current, message: message)
+  if not db.has_read(reader, song_id, current) {
+    db.receipts.insert((song_id, part_id, tx.user_id, current), tx.now)
   }
 }
 

@@ -100,7 +100,7 @@ test "nobody reads a part that isn't theirs, or that's no longer theirs" {
 test "a song's parts go when it's removed" {
   play(() => {
     band = set_up()
-    band.omar.send(Server.parts.confirm(band.song, band.oud, band.release(0)))
+    band.omar.send(Server.parts.confirm(band.song, band.oud, Seen.of(band.release(0))))
     band.director.send(
       Server.songs.remove(Seen.of(band.director.send(Server.songs.one(band.song))))
     )
@@ -113,13 +113,13 @@ test "only a part's own player can say that they've read it, and only while it's
   play(() => {
     band = set_up()
     _ = (band.release(0), band.release(-10))
-    expect band.nadia.send(Server.parts.confirm(band.song, band.oud, 2)) fails e
+    expect band.nadia.send(Server.parts.confirm(band.song, band.oud, Seen.of(2))) fails e
       and e.kind is :not_found
-    expect band.director.send(Server.parts.confirm(band.song, band.oud, 2)) fails e
+    expect band.director.send(Server.parts.confirm(band.song, band.oud, Seen.of(2))) fails e
       and e.kind is :forbidden
-    expect band.omar.send(Server.parts.confirm(band.song, band.oud, each(1, 3))) fails e
+    expect band.omar.send(Server.parts.confirm(band.song, band.oud, Seen.of(each(1, 3)))) fails e
       and e.message.contains("no longer on the stands")
-    for _ in 0..2 { band.omar.send(Server.parts.confirm(band.song, band.oud, 2)) }
+    for _ in 0..2 { band.omar.send(Server.parts.confirm(band.song, band.oud, Seen.of(2))) }
     expect band.omar.send(Server.parts.mine())[0].receipt is :read
     expect band.nadia.send(Server.parts.mine())[0].receipt is :unread
   })
@@ -129,12 +129,12 @@ test "changes are marked since the last release that each musician read" {
   play(() => {
     band = set_up()
     _ = band.release(0)
-    band.omar.send(Server.parts.confirm(band.song, band.oud, 1))
+    band.omar.send(Server.parts.confirm(band.song, band.oud, Seen.of(1)))
     _ = (band.release(-10), band.release(-14))
     expect band.nadia.send(Server.parts.sheet(band.song, band.nay, none)).since == 2
 
     // The marks stay once he has read the new one, since he still has to learn it.
-    band.omar.send(Server.parts.confirm(band.song, band.oud, 3))
+    band.omar.send(Server.parts.confirm(band.song, band.oud, Seen.of(3)))
     expect band.omar.send(Server.parts.sheet(band.song, band.oud, none)).since == 1
   })
 }
