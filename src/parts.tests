@@ -119,7 +119,10 @@ test "only a part's own player can say that they've read it, and only while it's
       and e.kind is :forbidden
     expect band.omar.send(Server.parts.confirm(band.song, band.oud, Seen.of(each(1, 3)))) fails e
       and e.message.contains("no longer on the stands")
-    for _ in 0..2 { band.omar.send(Server.parts.confirm(band.song, band.oud, Seen.of(2))) }
+    for _ in 0..2 {
+      band.omar.send(Server.parts.confirm(band.song, band.oud, Seen.of(2)))
+    }
+
     expect band.omar.send(Server.parts.mine())[0].receipt is :read
     expect band.nadia.send(Server.parts.mine())[0].receipt is :unread
   })
@@ -173,7 +176,7 @@ test "a musician is stopped once if a new release comes while they're reading" w
     expect becomes_true(15s, () => tab.texts(css(".stamp strong")) == ["Release 2"])
     tab.click(css(".receipt .primary"))
     expect band.omar.send(Server.parts.mine())[0].receipt is :unread
-    expect tab.screen().contains("changed since you saw it")
+    expect tab.screen().contains("this has changed since you opened it")
     tab.click(css(".receipt .primary"))
     expect band.omar.send(Server.parts.mine())[0].receipt is :read
 

@@ -1,5 +1,6 @@
 // One musician's part of a song, from the release that's on the stands.
 import browser
+import calls
 import icons { Icon }
 import locale
 import router
@@ -88,14 +89,7 @@ view SincePicker(sheet: Sheet, release: Int) {
 view PartButtons(entry: Entry, number: Int) {
   <div class="row receipt">
     match entry.receipt {
-      :unread => {
-        <button
-          class="primary"
-          on.click={await Server.parts.confirm(entry.song_id, entry.part_id, number)}
-        >
-          "I've read release {number}"
-        </button>
-      }
+      :unread => <ConfirmButton entry={entry} number={number}/>
       :read => <span class="status success">
         "The director can see that you've read release {number}."
       </span>
@@ -103,4 +97,15 @@ view PartButtons(entry: Entry, number: Int) {
     }
     <button class="end" on.click={window.print()}><Icon name={icons.printer}/>"Print"</button>
   </div>
+}
+
+view ConfirmButton(entry: Entry, number: Int) {
+  live decision = calls.deciding_on(number)
+
+  <button
+    class="primary"
+    on.click={await Server.parts.confirm(entry.song_id, entry.part_id, @decision.seen)}
+  >
+    "I've read release {number}"
+  </button>
 }
