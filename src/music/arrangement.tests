@@ -68,3 +68,14 @@ test "a quarter tone is never rounded for an instrument that lacks it" {
   band = band_of([instrument("oud", "C2", "C6", tones: piano_tones)])
   expect arrange(layali, "dalia", voice("C3", "C6"), band, each(0, 1, 2)) is none
 }
+
+// The song's form has only A♭ for this tonic.
+test "Hijaz that's typed on G♯ is spelled from the new tonic" {
+  song = Song {
+    heading: Heading { title: "Bab", tonic: 16 },
+    phrases: [phrase("Verse", "G#4 A B# C# D# E", "voice")],
+  }
+
+  made = arrange(song, "dalia", voice("C3", "C6"), Map(), -8) else panic("it fits")
+  expect written_out(made.voice) == "Dalia: E4 F4 G#4 A4 B4 C5"
+}
