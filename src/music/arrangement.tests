@@ -1,5 +1,5 @@
 import /share/compass { every_tone, piano_tones, range_of }
-import /share/note { Tone }
+import /share/note { Accidental, Letter, Pitch, Tone }
 import /share/typing { read_notes, write_notes }
 import ./song { Melody }
 
@@ -78,4 +78,54 @@ test "Hijaz that's typed on G♯ is spelled from the new tonic" {
 
   made = arrange(song, "dalia", voice("C3", "C6"), Map(), -8) else panic("it fits")
   expect written_out(made.voice) == "Dalia: E4 F4 G#4 A4 B4 C5"
+}
+
+// How many quarter tones each degree is above the tonic, in Rast, Bayati, Hijaz and Ajam.
+const maqamat: [[Int; 7]; 4] = [
+  [0, 4, 7, 10, 14, 18, 21],
+  [0, 3, 6, 10, 14, 16, 20],
+  [0, 2, 8, 10, 14, 16, 20],
+  [0, 4, 8, 10, 14, 18, 22],
+]
+
+// Gives each degree the next letter. It's none where that would take a double sharp or flat.
+fn scale_on(tonic: Note, maqam: [Int]) -> List<Note?> {
+  List.filled_by(7, degree => {
+    step = tonic.step() + degree
+    Accidental.all
+      .filter_map(accidental => note.named(Letter.all[step % 7], accidental, step / 7))
+      .first_where(it => it.pitch == tonic.pitch + maqam[degree])
+  })
+}
+
+test "a scale on any tonic, however that's typed, is a scale on the new one" {
+  tonic = note.named(each(Letter.all), each(Accidental.all), 4) else never
+  for maqam in maqamat {
+    typed = scale_on(tonic, maqam).filter_map(it => it)
+    if typed.size < 7 { continue }
+
+    // The second phrase has no tonic of its own to go by.
+    song = Song {
+      heading: Heading { title: "Scale", tonic: tonic.pitch % 24 },
+      phrases: [typed[..3], typed[3..]].map(it => phrase("Verse", write_notes(it), "voice oud")),
+    }
+
+    (singer, band) = (voice("C1", "C8"), band_of([instrument("oud", "C1", "C8")]))
+    for shift in -24..=24 {
+      made = arrange(song, "dalia", singer, band, shift) else panic("it fits")
+      pitch = Pitch(tonic.pitch + shift)
+      new_tonic = if shift % 24 == 0 {
+        note.spelled(pitch, tonic.letter())
+      } else {
+        note.plain(pitch)
+      }
+
+      for part in [made.voice] + made.parts {
+        notes = part.lines.flat_map(line => copy line.notes)
+        for degree, expected in scale_on(new_tonic, maqam) {
+          if expected is not none { expect notes[degree] == expected }
+        }
+      }
+    }
+  }
 }
