@@ -1,5 +1,6 @@
 // These tests break each rule in state.stet on purpose. The mutations never do, so nothing else
 // would notice if a rule were weakened or removed.
+import ../share/note
 import ../share/typing { read_note }
 import ./music/arrangement { arrange, band_of, instrument, phrase, song_of, voice }
 import ./music/shifting { Shift }
@@ -188,7 +189,7 @@ fn lowered_for_oud(shift: Shift) -> Release {
   var release = release_of(shift)
   edit line = release.arrangement.parts[0].lines[0]
   line.octaves = -1
-  line.notes = shifting.shifted(line.phrase.notes, 4, shift, -1)
+  line.notes = shifting.shifted(line.phrase.notes, note.plain(4), shift, -1)
   release
 }
 

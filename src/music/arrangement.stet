@@ -120,13 +120,14 @@ pub fn arrange(
   }
 
   if not fits_voice(song, singer.range, shift) { return none }
+  tonic = song.typed_tonic()
   var parts = List<Part>()
   for id, instrument in band {
     if song.phrases_for(id).is_empty() { continue }
-    parts.push(try instrument_part(song, id, instrument, shift))
+    parts.push(try instrument_part(song, tonic, id, instrument, shift))
   }
 
-  lines = song.sung_phrases().map(phrase => line_for(phrase, song, shift, 0))
+  lines = song.sung_phrases().map(phrase => line_for(phrase, tonic, shift, 0))
   voice = Part { id: singer_id, name: singer.name, clef: singer.clef, lines }
   Arrangement { heading: song.heading, shift, voice, parts }
 }
@@ -142,7 +143,13 @@ spec fn is_part_for(part: Part, compass: Compass, song: Song, shift: Shift) -> B
     }
 }
 
-fn instrument_part(song: Song, id: Str, instrument: Instrument, shift: Shift) -> Part? {
+fn instrument_part(
+  song: Song,
+  tonic: Note,
+  id: Str,
+  instrument: Instrument,
+  shift: Shift,
+) -> Part? {
   claim (result is not none) == fits_instrument(song, id, instrument.compass, shift)
   claim if result is some(part) {
     part.id == id and is_part_for(part, instrument.compass, song, shift)
@@ -151,16 +158,12 @@ fn instrument_part(song: Song, id: Str, instrument: Instrument, shift: Shift) ->
   var lines = List<Line>()
   for phrase in song.phrases_for(id) {
     octaves = try shifting.find_octave(instrument.compass, phrase.notes, shift)
-    lines.push(line_for(phrase, song, shift, octaves))
+    lines.push(line_for(phrase, tonic, shift, octaves))
   }
 
   Part { id, name: instrument.name, clef: instrument.clef, lines }
 }
 
-fn line_for(phrase: Phrase, song: Song, shift: Shift, octaves: Octaves) -> Line {
-  Line {
-    phrase,
-    octaves,
-    notes: shifting.shifted(phrase.notes, song.heading.tonic, shift, octaves),
-  }
+fn line_for(phrase: Phrase, tonic: Note, shift: Shift, octaves: Octaves) -> Line {
+  Line { phrase, octaves, notes: shifting.shifted(phrase.notes, tonic, shift, octaves) }
 }

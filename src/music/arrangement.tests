@@ -80,6 +80,16 @@ test "Hijaz that's typed on G♯ is spelled from the new tonic" {
   expect written_out(made.voice) == "Dalia: E4 F4 G#4 A4 B4 C5"
 }
 
+test "one note that's spelled another way doesn't change how the rest are shifted" {
+  song = Song {
+    heading: Heading { title: "Bab", tonic: 6 },
+    phrases: [phrase("Verse", "D#4 Eb F G Eb", "voice")],
+  }
+
+  made = arrange(song, "dalia", voice("C3", "C6"), Map(), 4) else panic("it fits")
+  expect written_out(made.voice) == "Dalia: E#4 F4 G4 A4 F4"
+}
+
 // How many quarter tones each degree is above the tonic, in Rast, Bayati, Hijaz and Ajam.
 const maqamat: [[Int; 7]; 4] = [
   [0, 4, 7, 10, 14, 18, 21],

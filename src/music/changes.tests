@@ -5,7 +5,11 @@ import ./song { Phrase }
 
 fn line(label: Str, typed: Str, shift: Shift = 0, octaves: Octaves = 0) -> Line {
   written = phrase(label, typed, "oud")
-  Line { phrase: written, octaves, notes: shifting.shifted(written.notes, 0, shift, octaves) }
+  Line {
+    phrase: written,
+    octaves,
+    notes: shifting.shifted(written.notes, note.plain(0), shift, octaves),
+  }
 }
 
 fn change(earlier: Line, later: Line) -> Change { copy mark([earlier], [later]).lines[0].change }

@@ -130,7 +130,7 @@ fn assess(song: Song, singer: Singer, band: Map<Text, Instrument>, shift: Shift)
     == every id, instrument in band { fits_instrument(song, id, instrument.compass, shift) }
   claim result.shift == shift and has_true_figures(result, song, singer, band)
 
-  sung = shifting.shifted(sung_notes(song), song.heading.tonic, shift, 0)
+  sung = shifting.shifted(sung_notes(song), song.typed_tonic(), shift, 0)
   Ranked {
     shift,
     tonic: shifting.shifted_tonic(song.heading.tonic, shift),

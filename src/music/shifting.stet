@@ -12,7 +12,7 @@ pub fn shifted_tonic(tonic: Tone, shift: Shift) -> Tone { (tonic + shift).floor_
 
 // Moves every note by the shift and the octaves. Each letter moves as far as the tonic's does, so
 // the maqam still reads as a scale.
-pub fn shifted(notes: [Note], tonic: Tone, shift: Shift, octaves: Octaves) -> List<Note> {
+pub fn shifted(notes: [Note], tonic: Note, shift: Shift, octaves: Octaves) -> List<Note> {
   require every it in notes { 0 <= it.pitch + shift + 24 * octaves < 216 }
 
   claim result.size == notes.size
@@ -25,11 +25,17 @@ pub fn shifted(notes: [Note], tonic: Tone, shift: Shift, octaves: Octaves) -> Li
     }
   }
 
-  letters = Int(note.plain(shifted_tonic(tonic, shift)).letter()) - Int(note.plain(tonic).letter())
+  letters = letters_moved(tonic, shift)
   notes.map(it => {
     letter = Letter.all[(Int(it.letter()) + letters).floor_mod(7)]
     note.spelled(Pitch(it.pitch + shift + octave_size * octaves), letter)
   })
+}
+
+// A song that stays on its tonic keeps the director's spelling.
+fn letters_moved(tonic: Note, shift: Shift) -> Int {
+  if shift % octave_size == 0 { return 0 }
+  Int(note.plain(shifted_tonic(tonic.pitch % octave_size, shift)).letter()) - Int(tonic.letter())
 }
 
 pub fn can_play(compass: Compass, notes: [Note], shift: Shift, octaves: Octaves) -> Bool {

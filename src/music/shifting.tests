@@ -2,7 +2,7 @@ import /share/compass { every_tone, range_of }
 import /share/typing { read_notes, write_notes }
 
 fn moved(typed: Str, tonic: Letter, shift: Shift, octaves: Octaves = 0) -> Text {
-  write_notes(shifted(read_notes(typed), tonic.tone, shift, octaves))
+  write_notes(shifted(read_notes(typed), note.plain(tonic.tone), shift, octaves))
 }
 
 test "a shifted maqam is spelled as its players would write it" {

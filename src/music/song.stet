@@ -1,5 +1,5 @@
 // A song as the director has written it, before any shift.
-import /share/note { Note, Tone }
+import /share/note { Accidental, Note, Tone, octave_size }
 import /share/song_limits { most_notes, most_phrases }
 import ./ensemble { Name }
 
@@ -20,6 +20,14 @@ pub data Phrase {
 pub data Heading { title: Name, maqam: Maqam = "", tonic: Tone = 0 }
 
 pub data Song { heading: Heading, phrases: List<Phrase> = [] } where phrases.size <= most_phrases
+
+// The tonic as the phrases most often spell it, since the heading can't tell G♯ from A♭.
+pub fn Song.typed_tonic(self) -> Note {
+  typed =
+    @phrases.flat_map(phrase => phrase.notes.filter(it => it.pitch % octave_size == @heading.tonic))
+  usual = Accidental.all.max_by(accidental => typed.count(it => it.accidental == accidental))
+  typed.first_where(it => it.accidental == usual) else note.plain(@heading.tonic)
+}
 
 pub fn Song.sung_phrases(self) -> List<Phrase> { @phrases.filter(phrase => phrase.is_sung) }
 
