@@ -31,6 +31,10 @@ test "only the retyped notes are marked, even a quarter tone under a new shift" 
   expect change(line("a", "D4 Ed F"), line("a", "D4 Ed")) == :rewritten(0, [], [2])
 }
 
+test "a phrase that's retyped in the octave where it was played isn't said to have moved" {
+  expect change(line("a", "A3 G F D", octaves: 1), line("a", "A4 G F E")) == :rewritten(0, [3], [3])
+}
+
 test "phrases that are added, removed, reordered or reworded are each marked" {
   before = ["a", "b", "c", "d"].map(label => line(label, "C4"))
   reworded = Line { ..before[1], phrase: Phrase { ..before[1].phrase, words: "Softly" } }
