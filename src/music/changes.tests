@@ -1,4 +1,5 @@
-import /share/typing { read_notes }
+import /share/note { Pitch }
+import /share/typing { read_notes, write_notes }
 import ./arrangement { phrase }
 import ./shifting { Shift }
 import ./song { Phrase }
@@ -77,6 +78,44 @@ test "the unmarked notes of a rewritten phrase are the earlier ones, moved" (
   :rewritten(by, at, dropped_at) = change(earlier, later) else return
   expect by == 6
     and unmarked(later.notes, at) == unmarked(earlier.notes, dropped_at).map(it => it + 6)
+}
+
+type Nearby = Int where -24 <= it <= 24
+
+// A line that's played as `played`, though it was typed elsewhere and then shifted there.
+fn shifted_to(played: Str, shift: Nearby) -> Line {
+  line(
+    "a",
+    write_notes(read_notes(played).map(it => note.plain(Pitch(it.pitch - shift)))),
+    shift: shift,
+  )
+}
+
+// A musician never sees how a phrase was typed, so the marks have to fit the notes that they play.
+test "one new note is all that's marked, however the phrase was typed and shifted" (
+  degrees: [Degree; 6],
+  earlier_shift: Nearby,
+  later_shift: Nearby,
+) {
+  at = each(0..7)
+  var notes = read_notes(tune(degrees))
+  earlier = shifted_to(write_notes(notes), earlier_shift)
+  notes[at] = typing.read_note("A4")
+  expect change(earlier, shifted_to(write_notes(notes), later_shift)) is :rewritten(0, marked, _)
+    and marked == [at]
+}
+
+test "a phrase is only said to have moved if at least half of it has" (
+  first: [Degree; 5],
+  second: [Degree; 5],
+  earlier_shift: Nearby,
+  later_shift: Nearby,
+) {
+  (earlier, later) = (shifted_to(tune(first), earlier_shift), shifted_to(tune(second), later_shift))
+  :rewritten(by, at, dropped_at) = change(earlier, later) else return
+  kept = unmarked(later.notes, at)
+  expect kept == unmarked(earlier.notes, dropped_at).map(it => it + by)
+  expect by == 0 or kept.size >= 3
 }
 
 fn tune(degrees: [Degree]) -> Text {
