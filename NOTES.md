@@ -39,6 +39,7 @@ Releases:
 - If a phrase could move by an octave either way, it moves back toward where it was written, or else down.
 - Shifted notes are spelled from the new tonic, so Hijaz on E has G♯ and not A♭. The old tonic is taken as the phrases most often spell it, and a song that stays on it keeps the director's spelling. There are no key signatures, so every altered note has its sign.
 - A note that's only respelled, as from E♭ to D♯, isn't marked as a change. If two phrases change places, just one of them is marked.
+- A phrase with new notes is also marked as moved only if at least half of it has moved with the shift, and more of it than has stayed put.
 - If a new release comes while a musician is reading one that they haven't confirmed, their next "I've read" is stopped once.
 - An instrument can't be removed while a song or a release on the stands uses it, nor a singer while a release for them is on the stands.
 - Editing a singer's range leaves their releases on the stands. The director is told that they're out of date.

@@ -147,24 +147,33 @@ fn is_moved_by(before: [Note], after: [Note], by: Int) -> Bool {
   true
 }
 
-// A new shift changes every note, so this looks past it to the notes that the director retyped.
+// A new shift changes every note, so this looks past it to the notes that the director retyped. But
+// they may have retyped it in another key or octave, so the notes have to bear out the move.
 fn rewriting(earlier: Line, line: Line) -> Change {
   claim result is :rewritten(_, _, _)
 
-  by = distance_from_written(line) - distance_from_written(earlier)
-  var at = List<Int>(), dropped_at = List<Int>()
-  for step in diff.items(
-    earlier.notes.map(it => it.pitch + by),
-    line.notes.map(it => Int(it.pitch)),
-  ) {
+  moved =
+    compare(earlier.notes, line.notes, distance_from_written(line) - distance_from_written(earlier))
+  in_place = compare(earlier.notes, line.notes, 0)
+  has_moved =
+    moved.kept > in_place.kept and 2 * moved.kept >= min(earlier.notes.size, line.notes.size)
+  best = if has_moved { moved } else { in_place }
+  :rewritten(best.by, best.at, best.dropped_at)
+}
+
+data Difference { by: Int, kept: Int = 0, at: List<Int> = [], dropped_at: List<Int> = [] }
+
+fn compare(before: [Note], after: [Note], by: Int) -> Difference {
+  var found = Difference { by }
+  for step in diff.items(before.map(it => it.pitch + by), after.map(it => Int(it.pitch))) {
     match step {
-      :added(position) => at.push(position)
-      :removed(position) => dropped_at.push(position)
-      :same(_, _) => {}
+      :added(position) => found.at.push(position)
+      :removed(position) => found.dropped_at.push(position)
+      :same(_, _) => found.kept += 1
     }
   }
 
-  :rewritten(by, at, dropped_at)
+  found
 }
 
 fn distance_from_written(line: Line) -> Int {

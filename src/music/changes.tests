@@ -76,8 +76,25 @@ test "the unmarked notes of a rewritten phrase are the earlier ones, moved" (
 ) {
   (earlier, later) = (line("a", tune(first)), line("a", tune(second), shift: 6))
   :rewritten(by, at, dropped_at) = change(earlier, later) else return
-  expect by == 6
-    and unmarked(later.notes, at) == unmarked(earlier.notes, dropped_at).map(it => it + 6)
+  (moved, in_place) = (most_kept(earlier, later, 6), most_kept(earlier, later, 0))
+  has_moved = moved > in_place and 2 * moved >= min(earlier.notes.size, later.notes.size)
+  expect by == (if has_moved { 6 } else { 0 })
+  expect unmarked(later.notes, at) == unmarked(earlier.notes, dropped_at).map(it => it + by)
+}
+
+// The most notes that the two have in common and in order, once the earlier ones are moved.
+fn most_kept(earlier: Line, later: Line, by: Int) -> Int {
+  var row = List.filled(later.notes.size + 1, 0)
+  for was in earlier.notes {
+    var next: List<Int> = [0]
+    for i, it in later.notes {
+      next.push(if it.pitch == was.pitch + by { row[i] + 1 } else { max(row[i + 1], next[i]) })
+    }
+
+    row = next
+  }
+
+  row[later.notes.size]
 }
 
 type Nearby = Int where -24 <= it <= 24
