@@ -1,7 +1,8 @@
 import test_tabs { css }
-import server/scenarios
+import server/scenarios { wait }
 import ./account { signed_in }
 import ./main { play }
+import ./test_band { set_up }
 
 with scenarios, test_tabs
 
@@ -23,6 +24,26 @@ test "a director adds a song, renames it and removes it" {
     tab.click("Remove this song")
     tab.click("Remove")
     expect tab.address() == "/songs" and tab.count(css(".tiles li")) == 0
+  })
+}
+
+test "a director is stopped once if a song is rewritten while they're removing it" {
+  play(() => {
+    band = set_up()
+    tab = band.director.open_tab("/songs/{band.song}")
+    tab.click("Remove this song")
+    band.rewrite("Verse", "D4 Eb F# G")
+    wait(15s)
+    tab.click("Remove")
+    expect band.director.send(Server.songs.list()).size == 1
+
+    // Their own edits stop nothing.
+    tab.click("Edit Intro")
+    tab.type("Notes", "A4 G G")
+    tab.click("Save")
+    tab.click("Remove this song")
+    tab.click("Remove")
+    expect band.director.send(Server.songs.list()).is_empty()
   })
 }
 
