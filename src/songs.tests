@@ -1,7 +1,10 @@
+import calls { Edit }
 import test_tabs { css }
 import server/scenarios { wait }
 import ./account { signed_in }
 import ./main { play }
+import ./phrases
+import ./releases
 import ./test_band { set_up }
 
 with scenarios, test_tabs
@@ -44,6 +47,56 @@ test "a director is stopped once if a song is rewritten while they're removing i
     tab.click("Remove this song")
     tab.click("Remove")
     expect band.director.send(Server.songs.list()).is_empty()
+  })
+}
+
+type Meanwhile =
+  | heading
+  | notes
+  | label
+  | words
+  | performers
+  | order
+  | new_phrase
+  | lost_phrase
+  | release
+  | release_and_withdrawal
+
+test "a song isn't removed if anything that would go with it has changed" {
+  (is_out_of_date, meanwhile) = (each(false, true), each(Meanwhile.all))
+  play(() => {
+    band = set_up()
+    director = band.director
+    if is_out_of_date {
+      _ = band.release(0)
+      band.rewrite("Intro", "A4 G G")
+    }
+
+    (seen, verse) = (director.send(Server.songs.one(band.song)), band.phrase("Verse"))
+    var edited = copy verse.details
+    match meanwhile {
+      :heading => _ = director.send(Server.songs.update(band.song, Edit.of(seen.heading, Heading {
+        title: "Sabah",
+      })))
+      :notes => edited.notes = "D4 Eb F G"
+      :label => edited.label = "Refrain"
+      :words => edited.words = "يا ليل"
+      :performers => edited.instrument_ids = [band.oud]
+      :order => director.send(Server.phrases.move(band.song, band.phrase("Intro").id, none))
+      :new_phrase => _ = director.send(Server.phrases.add(band.song, edited))
+      :lost_phrase => director.send(Server.phrases.remove(band.song, Seen.of(verse)))
+      :release => _ = band.release(-10)
+      :release_and_withdrawal =>
+        director.send(Server.releases.withdraw(band.song, band.release(-10)))
+    }
+
+    if edited != verse.details {
+      _ = director.send(Server.phrases.update(band.song, verse.id, Edit.of(verse.details, edited)))
+    }
+
+    expect director.send(Server.songs.remove(Seen.of(seen))) fails e
+      and e.code == "changed_elsewhere"
+    director.send(Server.songs.remove(Seen.of(director.send(Server.songs.one(band.song)))))
   })
 }
 
