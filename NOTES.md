@@ -45,5 +45,5 @@ Releases:
 - Editing a singer's range leaves their releases on the stands. The director is told that they're out of date.
 - No two instruments have the same name.
 - The parts that are on the stands can't be released a second time, even with a new message.
-- Removing a song removes its releases too.
+- Removing a song removes its releases too. It's stopped once if someone else has just edited or released the song.
 - The sample ensemble can only be loaded into an empty book.

@@ -1,9 +1,7 @@
 // Releasing a shift to the musicians, and withdrawing it.
 import calls { Seen }
-import codec
-import json
-import sha256
 import server/backend { Staff, Tx }
+import ./fingerprint
 import ./music/arrangement { Arrangement }
 import ./music/shifting { Shift }
 import ./music/song { Remark }
@@ -14,18 +12,16 @@ import ./state { Release, State }
 pub data Choice { song_id: Text, singer_id: Text, shift: Shift, follows: Int, fingerprint: Text }
 
 pub fn Choice.new(db: State, song_id: Str, made: Arrangement) -> Choice {
-  claim result.song_id == song_id and result.fingerprint == fingerprint_of(made)
+  claim result.song_id == song_id and result.fingerprint == fingerprint.of(made)
 
   Choice {
     song_id,
     singer_id: made.voice.id,
     shift: made.shift,
     follows: db.latest_number(song_id),
-    fingerprint: fingerprint_of(made),
+    fingerprint: fingerprint.of(made),
   }
 }
-
-fn fingerprint_of(made: Arrangement) -> Text { codec.hex(sha256.sha256(json.encode(made))) }
 
 // The parts are worked out here, so a caller can't supply any notes. Returns the release's number.
 export mutation release(
@@ -45,7 +41,7 @@ export mutation release(
       and db.released(director, chosen.song_id) is some(saved)
       and saved.voice.id == chosen.singer_id
       and saved.shift == chosen.shift
-      and fingerprint_of(saved) == chosen.fingerprint
+      and fingerprint.of(saved) == chosen.fingerprint
   }
 
   Choice { song_id, singer_id, shift, .. } = seen.value

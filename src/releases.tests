@@ -75,7 +75,7 @@ test "any difference in the parts changes their fingerprint" {
     else => edited.heading.title = "Sabah"
   }
 
-  expect fingerprint_of(edited) != fingerprint_of(made)
+  expect fingerprint.of(edited) != fingerprint.of(made)
 }
 
 test "of three releases at the same moment, exactly one is made" {

@@ -1,4 +1,5 @@
 // A song as the director has written it, before any shift.
+import json { Json }
 import /share/note { Accidental, Note, Tone, octave_size }
 import /share/song_limits { most_notes, most_phrases }
 import ./ensemble { Name }
@@ -20,6 +21,8 @@ pub data Phrase {
 pub data Heading { title: Name, maqam: Maqam = "", tonic: Tone = 0 }
 
 pub data Song { heading: Heading, phrases: List<Phrase> = [] } where phrases.size <= most_phrases
+
+pub Song is Json
 
 // The tonic as the phrases most often spell it, since the heading can't tell G♯ from A♭.
 pub fn Song.typed_tonic(self) -> Note {
