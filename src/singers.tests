@@ -69,3 +69,19 @@ test "a director adds a singer, edits them and removes them" with test_tabs {
     expect tab.is_visible("Add each singer, with the notes that they can reach.")
   })
 }
+
+test "a comfortable note is kept when the range is narrowed to it and widened again"
+    with test_tabs {
+  play(() => {
+    director = signed_in("director")
+    _ = director.send(Server.singers.add(Details { ..dalia(), highest_comfortable: "A4" }))
+    tab = director.open_tab("/singers")
+    for highest in ["A4", "C5"] {
+      tab.click("Edit Dalia")
+      tab.type("Highest note", highest)
+      tab.click("Save")
+    }
+
+    expect tab.texts(css(".summary")) == ["G3 to C5 · Comfortable from G3 to A4"]
+  })
+}
