@@ -23,6 +23,22 @@ test "a singer's comfortable notes have to be in order, and within their range" 
   })
 }
 
+// Whatever the form isn't given back is lost at its next save.
+test "a singer's form comes back as it was saved" {
+  typed = Details {
+    ..dalia(),
+    clef: each(Clef.all),
+    lowest_comfortable: each("", "G3", "G+3"),
+    highest_comfortable: each("", "C5", "B#4", "Cd5"),
+  }
+
+  play(() => {
+    director = signed_in("director")
+    _ = director.send(Server.singers.add(typed))
+    expect director.send(Server.singers.list())[0].details == typed
+  })
+}
+
 test "a screen that's out of date can't overwrite or remove a singer" {
   play(() => {
     director = signed_in("director")
