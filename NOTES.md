@@ -43,6 +43,7 @@ Releases:
 - If a new release comes while a musician is reading one that they haven't confirmed, their next "I've read" is stopped once.
 - An instrument can't be removed while a song or a release on the stands uses it, nor a singer while a release for them is on the stands.
 - Editing a singer's range leaves their releases on the stands. The director is told that they're out of date.
+- A comfortable note that's left blank follows the end of the singer's range. One that's typed stays where it is.
 - No two instruments have the same name.
 - The parts that are on the stands can't be released a second time, even with a new message.
 - Removing a song removes its releases too. It's stopped once if someone else has just edited or released the song.

@@ -62,10 +62,18 @@ fn details_of(db: State, saved: Singer) -> Details {
     clef: saved.clef,
     lowest: range.low.typed(),
     highest: range.high.typed(),
-    lowest_comfortable: if comfortable.low == range.low { "" } else { comfortable.low.typed() },
-    highest_comfortable: if comfortable.high == range.high { "" } else { comfortable.high.typed() },
+    lowest_comfortable: comfortable_field(
+      comfortable.low, range.low, saved.is_comfortable_low_typed,
+    ),
+    highest_comfortable: comfortable_field(
+      comfortable.high, range.high, saved.is_comfortable_high_typed,
+    ),
     account_id: known_person(db, saved.account_id),
   }
+}
+
+fn comfortable_field(saved: Note, end_of_range: Note, is_typed: Bool) -> Text {
+  if is_typed or saved != end_of_range { saved.typed() } else { "" }
 }
 
 // Returns none for someone whose invitation has been withdrawn.
@@ -76,14 +84,20 @@ fn known_person(db: State, account_id: Text?) -> Text? {
 
 fn read(db: State, details: Details) -> Singer {
   range = note_fields.range(details.lowest, details.highest, "lowest", "highest")
-  low = note_within(range, details.lowest_comfortable, "lowest_comfortable") else range.low
-  high = note_within(range, details.highest_comfortable, "highest_comfortable") else range.high
+  low = note_within(range, details.lowest_comfortable, "lowest_comfortable")
+  high = note_within(range, details.highest_comfortable, "highest_comfortable")
   Singer {
     name: details.name,
     clef: details.clef,
     range,
-    comfortable: note_fields.range_between(low, high, "highest_comfortable"),
+    comfortable: note_fields.range_between(
+      low else range.low,
+      high else range.high,
+      "highest_comfortable",
+    ),
     account_id: known_person(db, details.account_id),
+    is_comfortable_low_typed: low is not none,
+    is_comfortable_high_typed: high is not none,
   }
 }
 

@@ -14,4 +14,8 @@ pub data Singer {
   range: Range,
   comfortable: Range,
   account_id: Text? = none,
+
+  // Whether the director typed each end of `comfortable`, which then stays when `range` is widened.
+  is_comfortable_low_typed: Bool = false,
+  is_comfortable_high_typed: Bool = false,
 } where range.low.pitch <= comfortable.low.pitch and comfortable.high.pitch <= range.high.pitch
