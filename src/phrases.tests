@@ -6,6 +6,7 @@ import ./instruments { instrument, oud }
 import ./main { play }
 import ./music/song { Heading }
 import ./songs
+import ./test_band
 
 with scenarios
 
@@ -186,5 +187,31 @@ test "a phrase can still be saved if an instrument is removed while it's being t
     wait(15s)
     tab.click("Save")
     expect tab.texts(css(".performers .badge")) == ["Sung"]
+  })
+}
+
+test "a click beside a form's dialog doesn't throw away what's been typed" with test_tabs {
+  (screen, button, field) = each(
+    ("/songs", "Add song", "Title"),
+    ("/songs/ID", "Edit this song", "Title"),
+    ("/songs/ID", "Add phrase", "Notes"),
+    ("/songs/ID", "Edit Verse", "Notes"),
+    ("/songs/ID/shifts", "Release", "Message for the musicians"),
+    ("/singers", "Add singer", "Name"),
+    ("/singers", "Edit Dalia", "Name"),
+    ("/instruments", "Add instrument", "Name"),
+    ("/instruments", "Edit Nay", "Name"),
+  )
+  play(() => {
+    band = test_band.set_up()
+    tab = band.director.open_tab(screen.replace("ID", band.song))
+    tab.click(button)
+    tab.type(field, "D4 Ed F")
+    tab.point_at(css("dialog"), -20.0, 20.0)
+    tab.pointer_down()
+    tab.pointer_up()
+    expect tab.count(css("dialog")) == 1 and tab.value(field) == "D4 Ed F"
+    tab.press_in(field, "escape")
+    expect tab.count(css("dialog")) == 0
   })
 }
