@@ -47,4 +47,5 @@ Releases:
 - No two instruments have the same name.
 - The parts that are on the stands can't be released a second time, even with a new message.
 - Removing a song removes its releases too. It's stopped once if someone else has just edited or released the song.
+- Cancel or Escape closes a form and drops what was typed. A click outside it does nothing.
 - The sample ensemble can only be loaded into an empty book.

@@ -235,7 +235,8 @@ fn prepare(band: Band, step: Step, seen: Model) -> Call? {
     :remove_singer => director.new_call(
       Server.singers.remove(Seen.of(try director.send(Server.singers.list()).first()))
     )
-    :confirm => band.nadia.new_call(Server.parts.confirm(band.song, band.nay, Seen.of(try seen.on_stands)))
+    :confirm =>
+      band.nadia.new_call(Server.parts.confirm(band.song, band.nay, Seen.of(try seen.on_stands)))
   }
 }
 

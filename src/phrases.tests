@@ -191,27 +191,30 @@ test "a phrase can still be saved if an instrument is removed while it's being t
 }
 
 test "a click beside a form's dialog doesn't throw away what's been typed" with test_tabs {
-  (screen, button, field) = each(
-    ("/songs", "Add song", "Title"),
-    ("/songs/ID", "Edit this song", "Title"),
-    ("/songs/ID", "Add phrase", "Notes"),
-    ("/songs/ID", "Edit Verse", "Notes"),
-    ("/songs/ID/shifts", "Release", "Message for the musicians"),
-    ("/singers", "Add singer", "Name"),
-    ("/singers", "Edit Dalia", "Name"),
-    ("/instruments", "Add instrument", "Name"),
-    ("/instruments", "Edit Nay", "Name"),
-  )
+  set_time_limit(2m)
   play(() => {
     band = test_band.set_up()
-    tab = band.director.open_tab(screen.replace("ID", band.song))
-    tab.click(button)
-    tab.type(field, "D4 Ed F")
-    tab.point_at(css("dialog"), -20.0, 20.0)
-    tab.pointer_down()
-    tab.pointer_up()
-    expect tab.count(css("dialog")) == 1 and tab.value(field) == "D4 Ed F"
-    tab.press_in(field, "escape")
-    expect tab.count(css("dialog")) == 0
+    tab = band.director.open_tab("/songs")
+    for (screen, button, field) in [
+      ("/songs", "Add song", "Title"),
+      ("/songs/ID", "Edit this song", "Title"),
+      ("/songs/ID", "Add phrase", "Notes"),
+      ("/songs/ID", "Edit Verse", "Notes"),
+      ("/songs/ID/shifts", "Release", "Message for the musicians"),
+      ("/singers", "Add singer", "Name"),
+      ("/singers", "Edit Dalia", "Name"),
+      ("/instruments", "Add instrument", "Name"),
+      ("/instruments", "Edit Nay", "Name"),
+    ] {
+      tab.visit(screen.replace("ID", band.song))
+      tab.click(button)
+      tab.type(field, "D4 Ed F")
+      tab.point_at(css("dialog"), -20.0, 20.0)
+      tab.pointer_down()
+      tab.pointer_up()
+      expect tab.count(css("dialog")) == 1 and tab.value(field) == "D4 Ed F"
+      tab.press_in(field, "escape")
+      expect tab.count(css("dialog")) == 0
+    }
   })
 }

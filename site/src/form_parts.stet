@@ -1,7 +1,13 @@
-// The fields and buttons that several forms have.
+// The dialog, fields and buttons that several forms have.
 import editing { Draft }
 import icons { Icon }
+import widgets/dialog { AlertDialog }
 import ../../share/compass { Clef }
+
+// A plain Dialog closes at a stray click outside it, which would lose what's been typed.
+pub view FormDialog(on.close, children: view(), ...dialog) {
+  <AlertDialog role="dialog" on.close={on.close()} ...>children()</AlertDialog>
+}
 
 // A phone's keyboard mustn't correct "Ed4".
 pub view NoteField(label: Str, ...input) {

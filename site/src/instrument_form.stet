@@ -7,14 +7,14 @@ import ../../share/compass { Clef, every_tone, piano_tones }
 import ../../share/note { Tone }
 import ../../src/instruments { Clash, Details, Listed }
 import ../../src/people { Person }
-import ./form_parts { ClefField, FormButtons, NoteField, TypingHint }
+import ./form_parts { ClefField, FormButtons, FormDialog, NoteField, TypingHint }
 import ./layout { Field }
 import ./naming
 
 pub view NewInstrumentForm(people: List<Person>, on.close) {
   var draft = Draft<Details>.blank().preset((edit new) => new.tones.set(every_tone))
 
-  <dialog.Dialog class="editor" aria-label="New instrument" on.close={on.close()}>
+  <FormDialog class="editor" aria-label="New instrument" on.close={on.close()}>
     <form
       edits={edit @draft}
       key={1}
@@ -28,13 +28,13 @@ pub view NewInstrumentForm(people: List<Person>, on.close) {
       <InstrumentFields details={edit @draft} people={people}/>
       <FormButtons on.close={on.close()}/>
     </form>
-  </dialog.Dialog>
+  </FormDialog>
 }
 
 pub view InstrumentEditor(instrument: Listed, people: List<Person>, on.close) {
   var draft = Draft.of(instrument.details)
 
-  <dialog.Dialog class="editor" aria-label="Edit instrument" on.close={on.close()}>
+  <FormDialog class="editor" aria-label="Edit instrument" on.close={on.close()}>
     <form
       edits={edit @draft}
       key={instrument.id}
@@ -50,7 +50,7 @@ pub view InstrumentEditor(instrument: Listed, people: List<Person>, on.close) {
       <InstrumentFields details={edit @draft} people={people}/>
       <FormButtons on.close={on.close()}/>
     </form>
-  </dialog.Dialog>
+  </FormDialog>
 }
 
 fn agrees_to_withdraw(clashes: [Clash]) -> Bool {

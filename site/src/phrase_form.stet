@@ -1,12 +1,11 @@
 // The dialogs that add a phrase and edit one, which draw the notes as they're typed.
 import editing { Draft }
-import widgets/dialog
 import ../../share/note { Note }
 import ../../share/typing
 import ../../src/instruments
 import ../../src/phrases { Details, Listed }
 import ./engraving
-import ./form_parts { FormButtons, TypingHint }
+import ./form_parts { FormButtons, FormDialog, TypingHint }
 import ./layout { Field }
 import ./stave { Stave }
 
@@ -14,7 +13,7 @@ pub view NewPhraseForm(song_id: Text, band: List<instruments.Listed>, on.close) 
   var draft =
     Draft<Details>.blank().preset((edit new) => new.instrument_ids.set(band.map(it => it.id)))
 
-  <dialog.Dialog class="editor" aria-label="New phrase" on.close={on.close()}>
+  <FormDialog class="editor" aria-label="New phrase" on.close={on.close()}>
     <form
       edits={edit @draft}
       key={song_id}
@@ -28,13 +27,13 @@ pub view NewPhraseForm(song_id: Text, band: List<instruments.Listed>, on.close) 
       <PhraseFields details={edit @draft} band={band}/>
       <FormButtons on.close={on.close()}/>
     </form>
-  </dialog.Dialog>
+  </FormDialog>
 }
 
 pub view PhraseEditor(song_id: Text, phrase: Listed, band: List<instruments.Listed>, on.close) {
   var draft = Draft.of(phrase.details)
 
-  <dialog.Dialog class="editor" aria-label="Edit phrase" on.close={on.close()}>
+  <FormDialog class="editor" aria-label="Edit phrase" on.close={on.close()}>
     <form
       edits={edit @draft}
       key={phrase.id}
@@ -47,7 +46,7 @@ pub view PhraseEditor(song_id: Text, phrase: Listed, band: List<instruments.List
       <PhraseFields details={edit @draft} band={band}/>
       <FormButtons on.close={on.close()}/>
     </form>
-  </dialog.Dialog>
+  </FormDialog>
 }
 
 view PhraseFields(edit details: Draft<Details>, band: List<instruments.Listed>) {

@@ -2,10 +2,10 @@
 import calls
 import icons { Icon }
 import router
-import widgets/dialog
 import ../../share/note
 import ../../src/releases
 import ../../src/shifts { Chosen }
+import ./form_parts { FormDialog }
 
 pub view ReleaseButton(chosen: Chosen, singer: Text) {
   live choice = chosen.choice
@@ -18,7 +18,7 @@ pub view ReleaseButton(chosen: Chosen, singer: Text) {
     <button class="primary" on.click={@is_asking = true}><Icon name={icons.send}/>"Release"</button>
   }
   if @is_asking {
-    <dialog.Dialog aria-label="Release these parts" on.close={@is_asking = false}>
+    <FormDialog aria-label="Release these parts" on.close={@is_asking = false}>
       <form
         on.submit={
           _ = await Server.releases.release(@decision.seen, form)
@@ -41,6 +41,6 @@ pub view ReleaseButton(chosen: Chosen, singer: Text) {
           <button class="primary">"Release to everyone"</button>
         </footer>
       </form>
-    </dialog.Dialog>
+    </FormDialog>
   }
 }

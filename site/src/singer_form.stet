@@ -1,15 +1,14 @@
 // The dialogs that add a singer and edit one.
 import editing { Draft }
-import widgets/dialog
 import ../../src/people { Person }
 import ../../src/singers { Details, Listed }
-import ./form_parts { ClefField, FormButtons, NoteField, TypingHint }
+import ./form_parts { ClefField, FormButtons, FormDialog, NoteField, TypingHint }
 import ./layout { Field }
 
 pub view NewSingerForm(people: List<Person>, on.close) {
   var draft = Draft<Details>.blank()
 
-  <dialog.Dialog class="editor" aria-label="New singer" on.close={on.close()}>
+  <FormDialog class="editor" aria-label="New singer" on.close={on.close()}>
     <form
       edits={edit @draft}
       key={1}
@@ -23,13 +22,13 @@ pub view NewSingerForm(people: List<Person>, on.close) {
       <SingerFields details={edit @draft} people={people}/>
       <FormButtons on.close={on.close()}/>
     </form>
-  </dialog.Dialog>
+  </FormDialog>
 }
 
 pub view SingerEditor(singer: Listed, people: List<Person>, on.close) {
   var draft = Draft.of(singer.details)
 
-  <dialog.Dialog class="editor" aria-label="Edit singer" on.close={on.close()}>
+  <FormDialog class="editor" aria-label="Edit singer" on.close={on.close()}>
     <form
       edits={edit @draft}
       key={singer.id}
@@ -42,7 +41,7 @@ pub view SingerEditor(singer: Listed, people: List<Person>, on.close) {
       <SingerFields details={edit @draft} people={people}/>
       <FormButtons on.close={on.close()}/>
     </form>
-  </dialog.Dialog>
+  </FormDialog>
 }
 
 view SingerFields(edit details: Draft<Details>, people: List<Person>) {

@@ -7,7 +7,7 @@ import ../../share/compass { every_tone }
 import ../../share/note { Tone }
 import ../../src/music/song { Heading }
 import ../../src/songs { Listed }
-import ./form_parts { FormButtons, RowButtons }
+import ./form_parts { FormButtons, FormDialog, RowButtons }
 import ./layout { Field }
 import ./naming
 
@@ -54,7 +54,7 @@ fn current_if(screen: Str) -> Str? {
 pub view NewSongForm(on.close) {
   var draft = Draft<Heading>.blank()
 
-  <dialog.Dialog aria-label="New song" on.close={on.close()}>
+  <FormDialog aria-label="New song" on.close={on.close()}>
     <form
       edits={edit @draft}
       key={1}
@@ -68,13 +68,13 @@ pub view NewSongForm(on.close) {
       <HeadingFields heading={edit @draft}/>
       <FormButtons on.close={on.close()}/>
     </form>
-  </dialog.Dialog>
+  </FormDialog>
 }
 
 view SongEditor(song: Listed, on.close) {
   var draft = Draft.of(song.heading)
 
-  <dialog.Dialog aria-label="Edit song" on.close={on.close()}>
+  <FormDialog aria-label="Edit song" on.close={on.close()}>
     <form
       edits={edit @draft}
       key={song.id}
@@ -87,7 +87,7 @@ view SongEditor(song: Listed, on.close) {
       <HeadingFields heading={edit @draft}/>
       <FormButtons on.close={on.close()}/>
     </form>
-  </dialog.Dialog>
+  </FormDialog>
 }
 
 const common_maqamat: List<Text> = [
