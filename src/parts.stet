@@ -287,6 +287,8 @@ spec fn is_true_entry(it: Entry, db: State, user_id: Str) -> Bool {
     and cover.number == number
     and db.saved_release(it.song_id, number) is some(release)
     and it.title == release.arrangement.heading.title
+    and it.part_name == part_on_stands(db, it.song_id, it.part_id)?.name
+    and cover.maqam == release.arrangement.heading.maqam
     and cover.shift == release.arrangement.shift
     and (release.arrangement.heading.tonic + cover.shift - cover.tonic) % 24 == 0
     and cover.singer == release.arrangement.voice.name

@@ -47,6 +47,16 @@ export query options(
       and is_preview_of(offered.parts, made)
   }
 
+  // They get the singer and the shift that they picked, whenever that works.
+  claim if succeeds and wanted_singer is some(id) and db.singers.has(id) { result?.singer.id == id }
+  claim if succeeds and result is some(shown) {
+    every it in shown.ranked {
+      if it.obstacles.is_empty() and it.shift == wanted_shift {
+        shown.chosen?.choice.shift == it.shift
+      }
+    }
+  }
+
   song = db.draft(director, song_id)
   released = db.released(director, song_id)
   singer_id = try pick_singer(db, wanted_singer else released?.voice.id)
@@ -101,6 +111,9 @@ fn preview(made: Arrangement, released: Arrangement?) -> List<PreviewedPart> {
 spec fn is_preview_of(shown: [PreviewedPart], made: Arrangement) -> Bool {
   parts = [made.voice] + made.parts
   shown.size == parts.size and every i in 0..parts.size {
-    shown[i].id == parts[i].id and shown[i].marked.shows(parts[i].lines)
+    shown[i].id == parts[i].id
+      and shown[i].name == parts[i].name
+      and shown[i].clef == parts[i].clef
+      and shown[i].marked.shows(parts[i].lines)
   }
 }

@@ -111,6 +111,15 @@ pub fn arrange(
     }
   }
 
+  // A part that had another's name or clef would be played by the wrong person, or misread.
+  claim if result is some(made) {
+    made.voice.name == singer.name and made.voice.clef == singer.clef and every part in made.parts {
+      band.get(part.id) is some(instrument)
+        and part.name == instrument.name
+        and part.clef == instrument.clef
+    }
+  }
+
   // Nobody who plays in the song is left without a part.
   claim if result is some(made) {
     every id, _ in band {
@@ -153,6 +162,10 @@ fn instrument_part(
   claim (result is not none) == fits_instrument(song, id, instrument.compass, shift)
   claim if result is some(part) {
     part.id == id and is_part_for(part, instrument.compass, song, shift)
+  }
+
+  claim if result is some(part) {
+    part.name == instrument.name and part.clef == instrument.clef
   }
 
   var lines = List<Line>()
