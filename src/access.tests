@@ -84,6 +84,12 @@ fn read_every_part(band: Band) {
   for outsider in [copy band.omar, copy band.dalia] {
     for part_id in [copy band.oud, copy band.nay, copy band.singer] {
       _ = outsider.post_call(Server.parts.sheet(band.song, part_id, none))
+      for since in 0..=2 {
+        _ = outsider.post_call(Server.parts.sheet(band.song, part_id, parts.Comparison {
+          release: 1,
+          since,
+        }))
+      }
     }
 
     _ = outsider.post_call(Server.shifts.options(band.song, band.singer, 0))

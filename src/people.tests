@@ -1,3 +1,4 @@
+import tasks
 import test_tabs { open_tab }
 import server/scenarios { TestClient, anonymous, checkpoint }
 import ./account { mailed_code, signed_in }
@@ -54,5 +55,23 @@ test "a director can disable another, even the first, but not themselves" with s
     ann.send(Server.people.set_disabled(id_of(ann, "director"), true))
     expect first.send(Server.people.list()) fails e and e.kind is :signed_out
     expect ann.send(Server.people.set_disabled(ann_id, true)) fails e and e.kind is :forbidden
+  })
+}
+
+test "of two directors who remove each other at the same moment, one is left" with scenarios {
+  is_demoting = each(false, true)
+  play(() => {
+    ((ann, ann_id), first) = (invited("ann", :director), signed_in("director"))
+    calls = [(ann, id_of(ann, "director")), (first, ann_id)].map(((caller, id)) => {
+      if is_demoting {
+        caller.new_call(Server.people.set_role(id, :musician))
+      } else {
+        caller.new_call(Server.people.set_disabled(id, true))
+      }
+    })
+
+    simulate(only: [], () => {
+      expect tasks.map_index(2, i => calls[i].send().status()).count(it => it < 300) == 1
+    })
   })
 }
