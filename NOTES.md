@@ -2,7 +2,11 @@
 
 ## Open questions
 - **Does a song have one release, or one for each singer?** Here it has one on the stands at a time, which names its singer, so that nobody can pick up the wrong key. To change singer, the director releases again.
-- **What are changes marked against?** Here it's the last earlier release that the musician said they had read. If they've confirmed none, it's the last earlier one that had their part, and for their first part it's the song as written. They can choose another, which lasts until the next release.
+- **What are changes marked against?** Here it's the last earlier release that the musician said they had read. If they've confirmed none, it's the last earlier one that had their part, and for their first part it's the song as written. They can choose another, which lasts until the next release. That can hide a change from someone who doesn't confirm. If they played from release 1, confirmed none and missed 2, then 3 doesn't mark what 2 changed. If they confirmed 1 and played from 2, a 3 that goes back to 1 says that nothing has changed. The app could instead go by the last release that they opened, or mark whatever differs from any that they may have played.
+- **Is a new spelling or clef a change?** Here it isn't, since the sound is the same. So after E♭ becomes D♯, or the clef is changed, notes are on other lines under "Nothing has changed". Each could have a mark of its own.
+- **What if a singer's range is narrowed after a release?** Here the release stays, even with notes that they can't reach. The director sees that it's out of date, and the singer isn't told. It could be refused or withdrawn, as for an instrument.
+- **Should the preview name an instrument that loses its whole part?** Here it just has no tab, so the director may not notice. Its players are told once it's released.
+- **May anyone join?** Here they may, and they see nothing. But there's no limit on a member's calls, so a stranger can keep the server busy. share/joining.stet can make it invitations only.
 - **What if an instrument loses a note that a released part needs?** Here the change is refused, unless the director agrees to withdraw those releases with it.
 - **May a phrase move by two octaves?** The brief says "an octave", so here it may not.
 - **Do phrases have rhythm?** The brief has only note names, so here they have none.
@@ -38,12 +42,13 @@ Releases:
 - Shifts that everyone can play come first. Then come those with the fewest sung notes outside the singer's comfortable range, the fewest octave moves, whole semitones before quarter tones, the nearest to the written key, and the lower.
 - If a phrase could move by an octave either way, it moves back toward where it was written, or else down.
 - Shifted notes are spelled from the new tonic, so Hijaz on E has G♯ and not A♭. The old tonic is taken as the phrases most often spell it, and a song that stays on it keeps the director's spelling. There are no key signatures, so every altered note has its sign.
-- A note that's only respelled, as from E♭ to D♯, isn't marked as a change. If two phrases change places, just one of them is marked.
+- If two phrases change places, just one of them is marked.
 - A phrase with new notes is also marked as moved only if at least half of it has moved with the shift, and more of it than has stayed put.
 - If a new release comes while a musician is reading one that they haven't confirmed, their next "I've read" is stopped once.
 - An instrument can't be removed while a song or a release on the stands uses it, nor a singer while a release for them is on the stands.
-- Editing a singer's range leaves their releases on the stands. The director is told that they're out of date.
+- A release is shown to the director as out of date if the same shift would now give other parts, or none.
 - A comfortable note that's left blank follows the end of the singer's range. One that's typed stays where it is.
+- Someone whose account is disabled is still shown as not having read a part, until they're taken off its instrument or singer.
 - No two instruments have the same name.
 - The parts that are on the stands can't be released a second time, even with a new message.
 - Removing a song removes its releases too. It's stopped once if someone else has just edited or released the song.

@@ -17,7 +17,7 @@ Anyone can join, unless share/joining.stet says otherwise, but sees nothing unti
 
 **The music**
 - Shifting keeps every interval in a phrase exactly. A note's letter, accidental and octave add up to its pitch. Reading typed notes, choosing their spelling, and drawing and sounding them are only tested.
-- Parts are made for any shift that everyone can manage. A phrase moves by an octave only if it can't be played without that, and then back toward where it was written, or else down.
+- Parts are made for any shift that everyone can manage, each with its performer's name and clef. A phrase moves by an octave only if it can't be played without that, and then back toward where it was written, or else down.
 - If a song has a sung phrase, the ranking has every shift that fits the singer, once, and no other, in the order that NOTES.md gives. Each has the right tonic, sung range and counts of strained notes and octave moves, and is blocked just when an instrument can't play it. Which instrument and note it blames is only tested.
 
 **What can be saved.** These hold for every mutation, and are also checked at each save.
@@ -30,10 +30,11 @@ Anyone can join, unless share/joining.stet says otherwise, but sees nothing unti
 When a new version starts on old rows, it checks just the intervals, and that what's on the stands can be played.
 
 **What people are sent**
-- A director's preview comes with the fingerprint of the parts that it shows, and what's released has the fingerprint that's sent back. That different parts have different fingerprints is only tested, and so is what the preview's marks are against. A withdrawal, or an instrument's edit, takes off only a release that the director named.
+- A director's preview is for the singer and the shift that they picked, if that works. It comes with the fingerprint of the parts that it shows, and what's released has the fingerprint that's sent back. A song is only removed if its draft has the fingerprint that the director saw, and it has no newer release. That different parts or drafts have different fingerprints is only tested, and so is what the preview's marks are against.
+- A withdrawal, or an instrument's edit, takes off only a release that the director named.
 - A part goes only to a director or its own performers, and they're never refused one that's on the stands. It has the notes, names and words that are there, or no notes if it has been withdrawn or left out. A musician's list has all of their parts that are on the stands, and nobody else's.
-- In a musician's part, a phrase is marked if it's new, or its pitches, name or words have changed. If two have changed places, at least one is marked, and one that has gone is named. That's since the release that the part says, which by default is the one that NOTES.md gives. Which notes are highlighted, and that as few phrases as possible are marked as moved in the order, are only tested.
-- Nobody is shown as having read a part unless they said so of the release on the stands.
+- In a musician's part, a phrase is marked if it's new, or its pitches, name or words have changed. If two have changed places, at least one is marked, and one that has gone is named. That's since the release that the part says, which is the one that NOTES.md gives, unless they chose another while reading this release. Which notes are highlighted, how far a phrase with new notes is said to have moved, and that as few phrases as possible are marked as moved in the order, are only tested.
+- Nobody is shown as having read a part unless they said so of the release on the stands. That the page stops them if that has just changed, and that the director's list has every player, are only tested.
 - Adding or editing a song makes no difference to a musician's list, part or account details, or to how one is refused. No export can open a draft without being given a director. That a reply gives away nothing of someone else's part or email address is only tested.
 
 That the directors' mutations accept every valid request is only tested, and so is all that's about accounts and invitations. On the page, it's only proved that a marked phrase is given a badge's text, and is never summed up as "Nothing has changed".
