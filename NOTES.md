@@ -1,15 +1,7 @@
 # Notes
 
 ## Open questions
-- **Does a song have one release, or one for each singer?** Here it has one on the stands at a time, which names its singer, so that nobody can pick up the wrong key. To change singer, the director releases again.
 - **What are changes marked against?** Here it's the last earlier release that the musician said they had read. If they've confirmed none, it's the last earlier one that had their part, and for their first part it's the song as written. They can choose another, which lasts until the next release. That can hide a change from someone who doesn't confirm. If they played from release 1, confirmed none and missed 2, then 3 doesn't mark what 2 changed. If they confirmed 1 and played from 2, a 3 that goes back to 1 says that nothing has changed. The app could instead go by the last release that they opened, or mark whatever differs from any that they may have played.
-- **Is a new spelling or clef a change?** Here it isn't, since the sound is the same. So after E♭ becomes D♯, or the clef is changed, notes are on other lines under "Nothing has changed". Each could have a mark of its own.
-- **What if a singer's range is narrowed after a release?** Here the release stays, even with notes that they can't reach. The director sees that it's out of date, and the singer isn't told. It could be refused or withdrawn, as for an instrument.
-- **Should the preview name an instrument that loses its whole part?** Here it just has no tab, so the director may not notice. Its players are told once it's released.
-- **May anyone join?** Here they may, and they see nothing. But there's no limit on a member's calls, so a stranger can keep the server busy. share/joining.stet can make it invitations only.
-- **What if an instrument loses a note that a released part needs?** Here the change is refused, unless the director agrees to withdraw those releases with it.
-- **May a phrase move by two octaves?** The brief says "an octave", so here it may not.
-- **Do phrases have rhythm?** The brief has only note names, so here they have none.
 
 ## Rules that must always hold
 Who may see and do what:
@@ -17,18 +9,19 @@ Who may see and do what:
 - A **musician** reads the released parts of the instruments that a director has given them, and no others. A singer who has an account reads the sung line of what's released for them.
 - Nobody but a director sees a draft.
 - Nobody can say that someone else has read a part.
-- Someone who has joined and has no instrument sees nothing of the book. Nor does a visitor.
+- Joining is by a director's invitation only. Accounts that people once made for themselves still work.
+- Someone who has an account but no part sees nothing of the book. Nor does a visitor.
 
 The music:
 - Shifting keeps every interval within a phrase exactly, quarter tones included.
-- The sung line moves by the shift and nothing else, and every note of it is in the singer's range.
-- An instrument's phrase moves by an octave only as a whole, and only if it can't be played where the shift puts it.
+- The sung line moves by the shift and nothing else, and every note of it is in the singer's range at the time of release.
+- An instrument's phrase moves by an octave only as a whole, and only if it can't be played where the shift puts it. It never moves by two.
 - No part on the stands asks for a note that its instrument can't play, even after the instrument is edited.
 - A release has every phrase that the draft gives to each performer, in order, and nothing else.
 - Every shift that fits the singer is ranked, and no other is.
 
 Releases:
-- All the musicians get their parts for a song from the same release.
+- A song has one release on the stands at a time, which names its singer, and all the musicians get their parts from that.
 - Drafting changes nobody's part, and a release is never edited.
 - A release stays on the stands until a director replaces or withdraws it, or removes its song. It's never put back.
 - What's released is what the director was looking at.
@@ -37,15 +30,20 @@ Releases:
 ## Other rules that a user would notice
 - Notes run from C0 to B½♯8, at the pitch that sounds. C4 is middle C.
 - A note typed without an octave is the nearest one, by letter, to the note before it.
+- Phrases have no rhythm.
 - A song has up to 40 phrases, and a phrase up to 64 notes. Each phrase is sung or played by someone.
 - A song needs a sung phrase before it can be shifted.
 - Shifts that everyone can play come first. Then come those with the fewest sung notes outside the singer's comfortable range, the fewest octave moves, whole semitones before quarter tones, the nearest to the written key, and the lower.
 - If a phrase could move by an octave either way, it moves back toward where it was written, or else down.
 - Shifted notes are spelled from the new tonic, so Hijaz on E has G♯ and not A♭. The old tonic is taken as the phrases most often spell it, and a song that stays on it keeps the director's spelling. There are no key signatures, so every altered note has its sign.
+- A phrase with the same pitches and another spelling is marked as written differently, with those notes highlighted. A new clef is announced once, at the top of the part, with the clef that it was. Neither is called a change of pitch, and the director's preview shows both.
+- The preview, and the dialog that asks whether to release, name each instrument that has a part on the stands and would have none in the new release.
 - If two phrases change places, just one of them is marked.
 - A phrase with new notes is also marked as moved only if at least half of it has moved with the shift, and more of it than has stayed put.
 - If a new release comes while a musician is reading one that they haven't confirmed, their next "I've read" is stopped once.
 - An instrument can't be removed while a song or a release on the stands uses it, nor a singer while a release for them is on the stands.
+- An edit that leaves an instrument unable to play a part on the stands is refused, unless the director agrees to withdraw those releases with it.
+- Narrowing a singer's range leaves their release on the stands, and only the director is told.
 - A release is shown to the director as out of date if the same shift would now give other parts, or none.
 - A comfortable note that's left blank follows the end of the singer's range. One that's typed stays where it is.
 - Someone whose account is disabled is still shown as not having read a part, until they're taken off its instrument or singer.
