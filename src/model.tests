@@ -164,11 +164,12 @@ fn Model.stand(self, history: [List<Played>], read: [Int]) -> Stand {
 
   earlier = List.filled_by(number - 1, i => i + 1).filter(it => not history[it - 1].is_empty())
   since = earlier.filter(it => read.has(it)).max() else earlier.max() else 0
+  known = earlier.filter(it => not read.any(confirmed => it < confirmed < number))
   written = @releases[number - 1].draft.map(it => moved(it, 0))
-  before = if since > 0 {
-    copy history[since - 1]
+  befores: List<List<Played>> = if known.is_empty() {
+    [written.filter(it => labels(lines).has(it.label))]
   } else {
-    written.filter(it => labels(lines).has(it.label))
+    known.map(it => copy history[it - 1])
   }
 
   :current(Reading {
@@ -176,9 +177,12 @@ fn Model.stand(self, history: [List<Played>], read: [Int]) -> Stand {
     since,
     is_read: read.has(number),
     lines,
-    changed: labels(lines.filter(it => not before.has(it))),
-    removed: labels(before).filter(it => not labels(lines).has(it)),
-    is_reordered: lines.size == 2 and labels(before) == labels(lines).reversed(),
+    changed: labels(lines.filter(it => befores.any(before => not before.has(it)))),
+    removed: @draft.map(it => copy it.label).filter(label => {
+      not labels(lines).has(label) and befores.any(before => labels(before).has(label))
+    }),
+    is_reordered: lines.size == 2
+      and befores.any(before => labels(before) == labels(lines).reversed()),
   })
 }
 
@@ -316,6 +320,20 @@ test "every musician reads what the model says, whatever the directors do" (roun
     kill()
     start([])
     expect stands_of(band) == model.stands()
+  })
+}
+
+// Few generated runs have so many releases. Before each, the draft may change and Nadia may
+// confirm.
+test "over three releases, every musician's marks are what the model says" {
+  set_time_limit(2m)
+  edits = [Step.retype_verse, :rest_nay_in_intro, :swap_phrases, :confirm]
+  (first, middle, second) =
+    (each(edits), each(Step.release_as_written, :release_lower), each(edits))
+  play(() => {
+    band = set_up()
+    var model = Model {}
+    take_steps(band, edit model, [:release_as_written, first, middle, second, :release_as_written])
   })
 }
 

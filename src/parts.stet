@@ -154,6 +154,16 @@ export query sheet(
     }
   }
 
+  // Whichever release they've been playing from, the usual marks hide no change from them.
+  claim if succeeds and wanted is none and part_on_stands(db, song_id, part_id) is not none {
+    every number: Int {
+      if may_know(db, user.id, song_id, part_id, number)
+          and db.saved_part(song_id, number, part_id) is some(known) {
+        result.marked.hides_nothing_from(known)
+      }
+    }
+  }
+
   reader = db.reader(user, part_id)
   issue = db.current_issue(reader, song_id) else {
     latest = latest_issue(db, reader, song_id)
@@ -296,6 +306,17 @@ spec fn is_true_entry(it: Entry, db: State, user_id: Str) -> Bool {
     and (it.receipt is :not_asked) == not db.is_given(user_id, it.part_id)
     and (it.receipt is :not_asked
       or (it.receipt is :read) == db.receipts.has((it.song_id, it.part_id, user_id, number)))
+}
+
+// A musician may know any earlier release of their part, until they confirm a later one. Confirming
+// the one on the stands doesn't count, since they still have to learn it.
+spec fn may_know(db: State, user_id: Str, song_id: Str, part_id: Str, number: Int) -> Bool {
+  current = db.on_stands.row(song_id) else return false
+  number < current and db.saved_part(song_id, number, part_id) is not none and every later: Int {
+    if number < later < current and db.saved_part(song_id, later, part_id) is not none {
+      not db.receipts.has((song_id, part_id, user_id, later))
+    }
+  }
 }
 
 // Of the earlier releases that have this part, it's the latest that they've read, or else the

@@ -1,7 +1,7 @@
 // Marks what has changed in a part since an earlier one.
 import diff
 import /share/note { Note }
-import ./arrangement { Line }
+import ./arrangement { Line, Part }
 import ./shifting { Octaves }
 
 // A rewritten phrase may have moved as well. `at` has the positions of the notes that differ once
@@ -62,6 +62,19 @@ spec fn MarkedLine.shows(self, line: Line) -> Bool {
     and @words == line.phrase.words
     and @octaves == line.octaves
     and @notes == line.notes
+}
+
+// Whether someone who knows that part can play each phrase that has no mark just as they know it.
+pub spec fn Marked.hides_nothing_from(self, known: Part) -> Bool {
+  every line in @lines {
+    if line.change is :unchanged and not line.is_reworded and not line.is_reordered {
+      any it in known.lines {
+        it.phrase.label == line.label
+          and it.phrase.words == line.words
+          and is_moved_by(it.notes, line.notes, 0)
+      }
+    }
+  }
 }
 
 // Whether every change of pitch, name, words or order is marked, and every phrase that has come or
