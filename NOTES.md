@@ -1,7 +1,7 @@
 # Notes
 
 ## Open questions
-- **What are changes marked against?** Here it's the last earlier release that the musician said they had read. If they've confirmed none, it's the last earlier one that had their part, and for their first part it's the song as written. They can choose another, which lasts until the next release. That can hide a change from someone who doesn't confirm. If they played from release 1, confirmed none and missed 2, then 3 doesn't mark what 2 changed. If they confirmed 1 and played from 2, a 3 that goes back to 1 says that nothing has changed. The app could instead go by the last release that they opened, or mark whatever differs from any that they may have played.
+None.
 
 ## Rules that must always hold
 Who may see and do what:
@@ -25,7 +25,11 @@ Releases:
 - Drafting changes nobody's part, and a release is never edited.
 - A release stays on the stands until a director replaces or withdraws it, or removes its song. It's never put back.
 - What's released is what the director was looking at.
-- A phrase that has changed is never shown as unchanged.
+
+Marks:
+- A part's usual marks are against every release that its reader may know. Among the earlier releases that have the part, those are the last one that they confirmed and all after it, or all of them if they've confirmed none. A first part is marked against the song as written.
+- In the usual marks, a phrase that differs from any of those releases is never shown as unchanged.
+- Marks never show anyone a draft, or a part that isn't theirs.
 
 ## Other rules that a user would notice
 - Notes run from C0 to B½♯8, at the pitch that sounds. C4 is middle C.
@@ -36,6 +40,10 @@ Releases:
 - Shifts that everyone can play come first. Then come those with the fewest sung notes outside the singer's comfortable range, the fewest octave moves, whole semitones before quarter tones, the nearest to the written key, and the lower.
 - If a phrase could move by an octave either way, it moves back toward where it was written, or else down.
 - Shifted notes are spelled from the new tonic, so Hijaz on E has G♯ and not A♭. The old tonic is taken as the phrases most often spell it, and a song that stays on it keeps the director's spelling. There are no key signatures, so every altered note has its sign.
+- Each mark names the release that it's against, and a phrase's marks go newest first. Releases that would give the same mark and the same earlier notes share one, which names the newest. A note is highlighted if any of the marks highlights it.
+- A phrase that has gone is named once, as it was called in the last release that had it.
+- The line at the top of a part counts each changed phrase once, and says which releases it covers. Paper has the same marks.
+- A reader can compare with just one release, or with the song as written, until they go back to the usual marks or the next release comes. Confirming a release doesn't clear its marks.
 - A phrase with the same pitches and another spelling is marked as written differently, with those notes highlighted. A new clef is announced once, at the top of the part, with the clef that it was. Neither is called a change of pitch, and the director's preview shows both.
 - The preview, and the dialog that asks whether to release, name each instrument that has a part on the stands and would have none in the new release.
 - If two phrases change places, just one of them is marked.

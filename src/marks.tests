@@ -10,6 +10,7 @@ import ./music/song { Heading }
 import ./parts
 import ./people { invited }
 import ./phrases
+import ./shifts { notes_shown }
 import ./singers
 import ./songs
 import ./test_band { Band }
@@ -58,13 +59,38 @@ fn open_part(player: TestClient, band: Band) -> BrowserTab {
   player.open_tab("/parts/{band.song}/{band.oud}")
 }
 
+// Each phrase's marks, as in "A: Moved up 1 tone, since release 2".
+fn marks_shown(tab: BrowserTab) -> List<Text> {
+  var shown = List<Text>()
+  for i, label in tab.texts(css(".phrase h2")) {
+    for place in 1..=tab.count(css(".phrase:nth-of-type({i + 1}) .mark")) {
+      words = tab.texts(css(".phrase:nth-of-type({i + 1}) .mark:nth-child({place}) > *"))
+      shown.push("{label}: {words.join(", ")}")
+    }
+  }
+
+  shown
+}
+
+fn highlighted(tab: BrowserTab) -> List<Text> { tab.texts(css(".marked .note-name")) }
+
 test "going back to the key that a player confirmed is marked, since they may have played another" {
   play(() => {
     band = set_up()
     confirm(band.omar, band, 1)
     _ = (band.release(4), band.release(0))
     tab = open_part(band.omar, band)
-    expect tab.texts(css(".change")) == ["Moved down 1 tone", "Moved down 1 tone"]
+    usual: List<Text> = [
+      "A: Moved down 1 tone, since release 2",
+      "B: Moved down 1 tone, since release 2",
+    ]
+    expect tab.is_visible("2 of 2 phrases have changed since releases 1 and 2.")
+    expect marks_shown(tab) == usual and tab.texts(css(".was"))[0] == "Was E4 F½♯4 G4 A4"
+
+    tab.type("Compare with", "release 1")
+    expect tab.is_visible("Nothing has changed since release 1.") and marks_shown(tab).is_empty()
+    tab.type("Compare with", "all that you may know")
+    expect marks_shown(tab) == usual
   })
 }
 
@@ -75,7 +101,49 @@ test "a player who never confirms is shown what a release that they missed has c
     confirm(band.nadia, band, band.release(0))
     band.rewrite("B", "G4 A Bb G")
     _ = band.release(0)
-    expect open_part(band.nadia, band).texts(css(".changed h2")) == ["B"]
-    expect open_part(band.omar, band).texts(css(".changed h2")) == ["A", "B"]
+    (omar, nadia) = (open_part(band.omar, band), open_part(band.nadia, band))
+    expect marks_shown(omar)
+      == ["A: Notes changed, since release 1", "B: Notes changed, since release 2"]
+    expect omar.texts(css(".marked:last-child .note-name")) == ["A4", "G4"]
+      and highlighted(omar).size == 2
+    expect marks_shown(nadia) == ["B: Notes changed, since release 2"]
+    expect nadia.is_visible("1 of 2 phrases has changed since release 2.")
+  })
+}
+
+test "a phrase that differs from two releases in two ways shows both, on paper too" {
+  play(() => {
+    band = set_up()
+    confirm(band.omar, band, 1)
+    band.rewrite("A", "D4 Ed F A")
+    _ = (band.release(0), band.release(4))
+    tab = open_part(band.omar, band)
+    if each(false, true) { tab.set_printing(true) }
+    expect tab.is_visible("2 of 2 phrases have changed since releases 1 and 2.")
+    expect notes_shown(tab) == "E4 F½♯4 G4 B4 A4 B4 C5 B4"
+    expect tab.texts(css(".marked:last-child .note-name")) == ["B4"] and highlighted(tab).size == 1
+    expect marks_shown(tab) == [
+      "A: Moved up 1 tone, since release 2",
+      "A: Moved up 1 tone, Notes changed, since release 1",
+      "B: Moved up 1 tone, since release 2",
+    ]
+    expect tab.texts(css(".was"))
+      == ["Was D4 E½♭4 F4 A4 in release 2", "Was D4 E½♭4 F4 G4 in release 1", "Was G4 A4 B♭4 A4"]
+  })
+}
+
+test "a phrase that came and went since a player last confirmed is named" {
+  play(() => {
+    band = set_up()
+    confirm(band.omar, band, 1)
+    coda = phrases.Details { label: "C", notes: "D4 C D", instrument_ids: [band.oud] }
+    _ = band.director.send(Server.phrases.add(band.song, coda))
+    _ = band.release(0)
+    band.director.send(Server.phrases.remove(band.song, Seen.of(band.phrase("C"))))
+    _ = band.release(0)
+    tab = open_part(band.omar, band)
+    expect marks_shown(tab).is_empty()
+      and tab.is_visible("No longer in this part: C (was in release 2)")
+    expect tab.is_visible("1 of 3 phrases has changed since releases 1 and 2.")
   })
 }

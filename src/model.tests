@@ -145,7 +145,7 @@ fn Model.apply(edit self, step: Step, seen: Model) -> Bool {
 // What one musician sees. `changed` has the labels of the phrases that are new or at other pitches.
 data Reading {
   number: Int,
-  since: Int,
+  since: List<Int>,
   is_read: Bool,
   lines: List<Played>,
   changed: List<Text>,
@@ -163,7 +163,6 @@ fn Model.stand(self, history: [List<Played>], read: [Int]) -> Stand {
   if lines.is_empty() { return :left_out }
 
   earlier = List.filled_by(number - 1, i => i + 1).filter(it => not history[it - 1].is_empty())
-  since = earlier.filter(it => read.has(it)).max() else earlier.max() else 0
   known = earlier.filter(it => not read.any(confirmed => it < confirmed < number))
   written = @releases[number - 1].draft.map(it => moved(it, 0))
   befores: List<List<Played>> = if known.is_empty() {
@@ -174,7 +173,7 @@ fn Model.stand(self, history: [List<Played>], read: [Int]) -> Stand {
 
   :current(Reading {
     number,
-    since,
+    since: if known.is_empty() { [0] } else { known.reversed() },
     is_read: read.has(number),
     lines,
     changed: labels(lines.filter(it => befores.any(before => not before.has(it)))),
@@ -263,15 +262,17 @@ fn stand_of(reader: TestClient, band: Band, part_id: Str) -> Stand {
     :left_out(_) => :left_out
     :current(cover) => :current(Reading {
       number: cover.number,
-      since: sheet.since,
+      since: sheet.marked.since,
       is_read: sheet.entry.receipt is :read,
       lines: lines.map(line => Played {
         label: line.label,
         pitches: line.notes.map(it => Int(it.pitch)),
       }),
-      changed: lines.filter(it => it.change is not :unchanged).map(it => copy it.label),
-      removed: sheet.marked.removed,
-      is_reordered: lines.any(it => it.is_reordered),
+      changed: lines
+        .filter(line => line.marks.any(it => it.what.change is not :unchanged))
+        .map(it => copy it.label),
+      removed: sheet.marked.removed.map(it => copy it.what.label),
+      is_reordered: lines.any(line => line.marks.any(it => it.what.is_reordered)),
     })
   }
 }

@@ -5,7 +5,7 @@ import server/backend { Tx, User }
 import ../share/compass { Clef }
 import ../share/note { Tone }
 import ./music/arrangement { Part }
-import ./music/changes { Marked }
+import ./music/changes { Earlier, Marked }
 import ./music/shifting { Shift }
 import ./state { Issue, PartReader, State }
 
@@ -36,13 +36,13 @@ pub data Entry {
   receipt: Receipt,
 }
 
-// `marked` is empty unless the part is current. Its changes are since the release that's numbered
-// `since`, which is one of `earlier`, or is 0 for the song as written.
+// `marked` is empty unless the part is current. It has the usual marks, or else those since
+// `chosen`, which is one of `earlier`, or is 0 for the song as written.
 pub data Sheet {
   entry: Entry,
   clef: Clef,
   marked: Marked = Marked {},
-  since: Int = 0,
+  chosen: Int? = none,
   earlier: List<Int> = [],
 }
 
@@ -132,30 +132,32 @@ export query sheet(
     }
   }
 
-  // Its marks are against the release that it says they are.
+  // Its marks are against this same part, in the releases that it says they are.
   claim if succeeds and part_on_stands(db, song_id, part_id) is some(part) {
-    if db.saved_part(song_id, result.since, part_id) is some(earlier) {
-      result.marked.marks_changes(earlier.lines, part.lines)
-    } else {
-      result.since == 0 and result.marked.marks_changes(changes.as_written(part.lines), part.lines)
+    result.marked.is_tidy() and every since in result.marked.since {
+      if db.saved_part(song_id, since, part_id) is some(earlier) {
+        result.marked.marks_changes(since, earlier, part)
+      } else {
+        since == 0 and result.marked.marks_changes(0, changes.as_written(part), part)
+      }
     }
   }
 
-  // That's the usual one, unless they chose another while reading this very release.
+  // Those are the usual ones, unless they chose another while reading this very release.
   claim if succeeds and result.entry.standing is :current(cover) {
     if wanted is some(chosen)
         and chosen.release == cover.number
         and (chosen.since == 0
           or (chosen.since < cover.number
             and db.saved_part(song_id, chosen.since, part_id) is not none)) {
-      result.since == chosen.since
+      result.chosen == chosen.since and result.marked.since == [chosen.since]
     } else {
-      is_usual_since(result.since, db, user.id, song_id, part_id)
+      result.chosen is none and is_usual_since(result.marked.since, db, user.id, song_id, part_id)
     }
   }
 
   // Whichever release they've been playing from, the usual marks hide no change from them.
-  claim if succeeds and wanted is none and part_on_stands(db, song_id, part_id) is not none {
+  claim if succeeds and result.chosen is none and part_on_stands(db, song_id, part_id) is not none {
     every number: Int {
       if may_know(db, user.id, song_id, part_id, number)
           and db.saved_part(song_id, number, part_id) is some(known) {
@@ -171,22 +173,30 @@ export query sheet(
   }
 
   earlier = issue_numbers(db, reader, song_id).filter(number => number < issue.number)
-  since = if wanted is some(chosen)
-      and chosen.release == issue.number
-      and (chosen.since == 0 or earlier.has(chosen.since)) {
-    chosen.since
+  chosen: Int? = if wanted is some(it)
+      and it.release == issue.number
+      and (it.since == 0 or earlier.has(it.since)) {
+    it.since
   } else {
-    // A musician who has missed a release still needs to see what that one changed.
-    earlier.last_where(number => db.has_read(reader, song_id, number)) else earlier.last() else 0
+    none
   }
 
-  lines = issue.part.lines
-  before = db.issue(reader, song_id, since)?.part.lines else changes.as_written(lines)
+  since: List<Int> = if chosen is some(number) {
+    [number]
+  } else {
+    usual_since(db, reader, song_id, earlier)
+  }
+
+  before = since.map(number => Earlier {
+    number,
+    part: db.issue(reader, song_id, number)?.part else changes.as_written(issue.part),
+  })
+
   Sheet {
     entry: entry(db, reader, song_id, issue),
     clef: issue.part.clef,
-    marked: changes.mark(before, lines),
-    since,
+    marked: changes.mark(before, issue.part),
+    chosen,
     earlier,
   }
 }
@@ -234,6 +244,15 @@ fn issue_numbers(db: State, reader: PartReader, song_id: Str) -> List<Int> {
   }
 
   db.issued_to(reader).filter(it => it.0 == song_id).map(it => it.1)
+}
+
+// Someone may have played from a release without confirming it, or have missed it. So they may know
+// the last earlier one that they confirmed, or any after it. Returns those, newest first, or
+// else 0.
+fn usual_since(db: State, reader: PartReader, song_id: Str, earlier: [Int]) -> List<Int> {
+  if earlier.is_empty() { return [0] }
+  first_known = earlier.find_last_where(number => db.has_read(reader, song_id, number)) else 0
+  earlier[first_known..].reversed()
 }
 
 fn latest_issue(db: State, reader: PartReader, song_id: Str) -> Issue {
@@ -319,18 +338,13 @@ spec fn may_know(db: State, user_id: Str, song_id: Str, part_id: Str, number: In
   }
 }
 
-// Of the earlier releases that have this part, it's the latest that they've read, or else the
-// latest.
-spec fn is_usual_since(since: Int, db: State, user_id: Str, song_id: Str, part_id: Str) -> Bool {
-  current = db.on_stands.row(song_id) else return false
-  is_read = db.receipts.has((song_id, part_id, user_id, since))
-  (since == 0 or since < current) and every number: Int {
-    if number < current and db.saved_part(song_id, number, part_id) is not none {
-      if db.receipts.has((song_id, part_id, user_id, number)) {
-        is_read and number <= since
-      } else {
-        is_read or number <= since
-      }
+// They're just the releases that the musician may know, or the song as written if there are none.
+spec fn is_usual_since(since: [Int], db: State, user_id: Str, song_id: Str, part_id: Str) -> Bool {
+  if every number: Int { not may_know(db, user_id, song_id, part_id, number) } {
+    since == [0]
+  } else {
+    every number: Int {
+      since.has(number) == may_know(db, user_id, song_id, part_id, number)
     }
   }
 }

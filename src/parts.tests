@@ -128,17 +128,17 @@ test "only a part's own player can say that they've read it, and only while it's
   })
 }
 
-test "changes are marked since the last release that each musician read" {
+test "changes are marked since the last release that each musician read, and all after it" {
   play(() => {
     band = set_up()
     _ = band.release(0)
-    band.omar.send(Server.parts.confirm(band.song, band.oud, Seen.of(1)))
-    _ = (band.release(-10), band.release(-14))
-    expect band.nadia.send(Server.parts.sheet(band.song, band.nay, none)).since == 2
+    band.omar.send(Server.parts.confirm(band.song, band.oud, Seen.of(band.release(-10))))
+    _ = band.release(-14)
+    expect band.nadia.send(Server.parts.sheet(band.song, band.nay, none)).marked.since == [2, 1]
 
     // The marks stay once he has read the new one, since he still has to learn it.
     band.omar.send(Server.parts.confirm(band.song, band.oud, Seen.of(3)))
-    expect band.omar.send(Server.parts.sheet(band.song, band.oud, none)).since == 1
+    expect band.omar.send(Server.parts.sheet(band.song, band.oud, none)).marked.since == [2]
   })
 }
 
@@ -216,13 +216,16 @@ test "a musician sees each change marked, against the release that they choose" 
     band = set_up()
     _ = band.release(0)
     tab = band.omar.open_tab("/parts/{band.song}/{band.oud}")
-    expect tab.is_visible("Nothing has changed since") and tab.count(css(".changed")) == 0
+    expect tab.is_visible("Nothing has changed since the song as written.")
+      and tab.count(css(".changed")) == 0
 
     _ = band.release(-10)
     band.rewrite("Verse", "D4 Eb F G")
     _ = band.release(-10)
     tab.reload()
-    expect tab.is_visible("1 of 2 phrases has changed since") and tab.value("Compare with") == "2"
+    tab.type("Compare with", "release 2")
+    expect tab.is_visible("1 of 2 phrases has changed since release 2.")
+      and tab.value("Compare with") == "2"
     expect tab.texts(css(".changed h2")) == ["Verse"]
       and tab.texts(css(".change")) == ["Notes changed"]
     expect tab.texts(css(".marked .note-name")) == ["B♭3"]
@@ -250,8 +253,8 @@ test "a comparison that was chosen for one release doesn't hide the next one's c
     band.rewrite("Verse", "D4 Eb F G")
     _ = band.release(0)
     expect becomes_true(15s, () => tab.texts(css(".stamp strong")) == ["Release 3"])
-    expect tab.texts(css(".since span")) == ["2 of 2 phrases have changed since"]
-    expect tab.value("Compare with") == "2" and tab.texts(css(".marked .note-name")) == ["E♭4"]
+    expect tab.texts(css(".since p")) == ["2 of 2 phrases have changed since releases 1 and 2."]
+    expect tab.value("Compare with") == "usual" and tab.texts(css(".marked .note-name")) == ["E♭4"]
   })
 }
 
@@ -264,9 +267,10 @@ test "a musician is told of a phrase that's new, and of one that has gone" with 
     _ = band.director.send(Server.phrases.add(band.song, coda))
     _ = band.release(0)
     tab = band.omar.open_tab("/parts/{band.song}/{band.oud}?release=2&since=7")
-    expect tab.is_visible("2 of 3 phrases have changed since") and tab.value("Compare with") == "1"
+    expect tab.is_visible("2 of 3 phrases have changed since release 1.")
+      and tab.value("Compare with") == "usual"
     expect tab.texts(css(".change")) == ["New phrase"]
-      and tab.is_visible("No longer in this part: Intro")
+      and tab.is_visible("No longer in this part: Intro (was in release 1)")
   })
 }
 
@@ -285,7 +289,7 @@ test "a phrase whose name or words alone have changed is marked" with test_tabs 
     )
     _ = band.release(0)
     tab = band.dalia.open_tab("/parts/{band.song}/{band.singer}")
-    expect tab.is_visible("1 of 1 phrase has changed since")
+    expect tab.is_visible("1 of 1 phrase has changed since release 1.")
     expect tab.texts(css(".changed .badge")) == ["New name or words"]
   })
 }

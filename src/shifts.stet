@@ -1,8 +1,8 @@
 // The shifts that a director chooses among, worked out afresh from the draft.
 import server/backend { Staff }
 import ../share/compass { Clef, Range }
-import ./music/arrangement { Arrangement, Line }
-import ./music/changes { Marked }
+import ./music/arrangement { Arrangement, Part }
+import ./music/changes { Earlier, Marked }
 import ./music/ranking { Ranked }
 import ./releases { Choice }
 import ./singers
@@ -10,9 +10,9 @@ import ./state { State }
 
 pub data PreviewedPart { key id: Text, name: Text, clef: Clef, marked: Marked }
 
-// The singer's part comes first. Changes are marked since the release on the stands, whose number
-// is `since`, or else since the song as written. `choice` is what to pass back to release them.
-pub data Chosen { parts: List<PreviewedPart>, since: Int?, choice: Choice, is_on_stands: Bool }
+// The singer's part comes first. Changes are marked since the release on the stands, or else since
+// the song as written. `choice` is what to pass back to release them.
+pub data Chosen { parts: List<PreviewedPart>, choice: Choice, is_on_stands: Bool }
 
 // `written` is the range of the sung line, if there is one. `chosen` is none if no shift works.
 pub data Options { singer: singers.Listed, written: Range?, ranked: List<Ranked>, chosen: Chosen? }
@@ -69,8 +69,7 @@ export query options(
     made =
       arrangement.arrange(song, singer_id, singer, band, it.shift) else panic("it has no obstacle")
     Chosen {
-      parts: preview(made, released),
-      since: db.on_stands.get(song_id),
+      parts: preview(made, released, db.on_stands.get(song_id) else 0),
       choice: Choice(db, song_id, made),
       is_on_stands: released == made,
     }
@@ -89,21 +88,22 @@ fn pick_singer(db: State, wanted: Text?) -> Text? {
   ids.first_where(id => id == wanted) else ids.first()
 }
 
-fn preview(made: Arrangement, released: Arrangement?) -> List<PreviewedPart> {
+fn preview(made: Arrangement, released: Arrangement?, number: Int) -> List<PreviewedPart> {
   claim is_preview_of(result, made)
 
   ([made.voice] + made.parts).map(part => {
-    before: List<Line> = match released {
-      none => changes.as_written(part.lines)
-      some(earlier) if part.id == made.voice.id => earlier.voice.lines
-      some(earlier) => earlier.parts.first_where(it => it.id == part.id)?.lines else []
+    before: Part = match released {
+      none => changes.as_written(part)
+      some(earlier) if part.id == made.voice.id => earlier.voice
+      some(earlier) => earlier.parts.first_where(it => it.id == part.id)
+        else Part { ..part, lines: [] }
     }
 
     PreviewedPart {
       id: part.id,
       name: part.name,
       clef: part.clef,
-      marked: changes.mark(before, part.lines),
+      marked: changes.mark([Earlier { number, part: before }], part),
     }
   })
 }

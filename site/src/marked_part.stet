@@ -1,7 +1,7 @@
 // A part's phrases, with what has changed marked on each.
 import ../../share/compass { Clef }
 import ../../share/note
-import ../../src/music/changes { Marked, MarkedLine }
+import ../../src/music/changes { Difference, Mark, Marked, MarkedLine }
 import ./naming
 import ./stave { Stave }
 
@@ -9,43 +9,60 @@ pub view MarkedPart(marked: Marked, clef: Clef) {
   <div>
     for line in marked.lines { <Line line={line} clef={clef}/> }
     if not marked.removed.is_empty() {
-      <p class="alert warning removed">"No longer in this part: {marked.removed.join(", ")}"</p>
+      gone = marked.removed.map(it => "{it.what.label} (was in {name_releases([it.since])})")
+      <p class="alert warning removed">"No longer in this part: {gone.join(", ")}"</p>
     }
   </div>
 }
 
-// Says how much is marked, as in "2 of 5 phrases have changed".
-pub fn summarize(marked: Marked) -> Text {
-  claim (result == "Nothing has changed")
-    == (marked.removed.is_empty() and every line in marked.lines { is_unmarked(line) })
+// The line at the top of a part, as in "2 of 5 phrases have changed since releases 1 and 2."
+pub fn headline(marked: Marked) -> Text {
+  "{summarize(marked)} since {name_releases(marked.since)}."
+}
 
-  changed = marked.lines.count(has_changed) + marked.removed.size
+fn summarize(marked: Marked) -> Text {
+  claim (result == "Nothing has changed")
+    == (marked.removed.is_empty() and every line in marked.lines { line.marks.is_empty() })
+
+  changed = marked.lines.count(line => not line.marks.is_empty()) + marked.removed.size
   total = marked.lines.size + marked.removed.size
   if changed == 0 { return "Nothing has changed" }
   "{changed} of {total.with_noun("phrase", "phrases")} {if changed == 1 { "has" } else { "have" }} changed"
 }
 
-fn has_changed(line: MarkedLine) -> Bool {
-  claim result == not is_unmarked(line)
+// As in "release 2", or "releases 1 to 4, 6 and 7".
+pub fn name_releases(numbers: [Int]) -> Text {
+  if numbers == [0] { return "the song as written" }
+  var names = List<Text>(), run_start = 0
+  sorted = numbers.sorted()
+  for i, number in sorted {
+    if sorted.get(i + 1) == number + 1 { continue }
+    run = sorted[run_start..i + 1]
+    names.append(if run.size > 2 { ["{run[0]} to {number}"] } else { run.map(it => "{it}") })
+    run_start = i + 1
+  }
 
-  line.change is not :unchanged or line.is_reworded or line.is_reordered
+  "{if numbers.size == 1 { "release" } else { "releases" }} {in_a_list(names)}"
 }
 
-spec fn is_unmarked(line: MarkedLine) -> Bool {
-  line.change is :unchanged and not line.is_reworded and not line.is_reordered
+fn in_a_list(names: [Text]) -> Text {
+  if names.size <= 1 { return names.join("") }
+  "{names[..names.size - 1].join(", ")} and {names[names.size - 1]}"
 }
 
 view Line(line: MarkedLine, clef: Clef) {
-  live marked_at = match line.change {
-    :rewritten(_, at, _) => at
-    else => []
-  }
+  live marked_at = line.marks.flat_map(it => highlighted(it.what))
 
-  <div class="phrase" class.changed={has_changed(line)}>
+  <div class="phrase" class.changed={not line.marks.is_empty()}>
     <header>
       <h2><bdi>{line.label}</bdi></h2>
       <div class="row marks">
-        for mark in marks_for(line) { <span class="badge change">{mark}</span> }
+        for mark in line.marks key mark.since {
+          <span class="row mark">
+            for badge in badges_for(mark.what) { <span class="badge change">{badge}</span> }
+            <small>"since {name_releases([mark.since])}"</small>
+          </span>
+        }
         if line.octaves != 0 {
           <span class="badge octave">
             "An octave {if line.octaves > 0 { "above" } else { "below" }} the shift"
@@ -55,14 +72,28 @@ view Line(line: MarkedLine, clef: Clef) {
     </header>
     if not line.words.is_blank() { <p class="words"><bdi>{line.words}</bdi></p> }
     <Stave label={line.label} notes={line.notes} clef={clef} marked_at={@marked_at}/>
-    if line.change is :moved(_) | :rewritten(_, _, _) { <EarlierNotes line={line}/> }
+    for mark in line.marks key mark.since {
+      if mark.what.change is :moved(_) | :rewritten(_, _, _) {
+        <EarlierNotes mark={mark} is_one_of_several={line.marks.size > 1}/>
+      }
+    }
   </div>
 }
 
-fn marks_for(line: MarkedLine) -> List<Text> {
-  claim result.is_empty() == is_unmarked(line)
+fn highlighted(difference: Difference) -> List<Int> {
+  match difference.change {
+    :rewritten(_, at, _) => at
+    else => []
+  }
+}
 
-  var marks: List<Text> = match line.change {
+fn badges_for(difference: Difference) -> List<Text> {
+  claim result.is_empty()
+    == (difference.change is :unchanged
+      and not difference.is_reworded
+      and not difference.is_reordered)
+
+  var badges: List<Text> = match difference.change {
     :unchanged => []
     :added => ["New phrase"]
     :moved(by) => ["Moved {note.describe_move(by)}"]
@@ -70,21 +101,22 @@ fn marks_for(line: MarkedLine) -> List<Text> {
     :rewritten(by, _, _) => ["Moved {note.describe_move(by)}", "Notes changed"]
   }
 
-  if line.is_reworded { marks.push("New name or words") }
-  if line.is_reordered { marks.push("New place in the order") }
-  marks
+  if difference.is_reworded { badges.push("New name or words") }
+  if difference.is_reordered { badges.push("New place in the order") }
+  badges
 }
 
-view EarlierNotes(line: MarkedLine) {
+view EarlierNotes(mark: Mark<Difference>, is_one_of_several: Bool) {
   <p class="was">
     "Was"
-    for at, earlier in line.was key at {
+    for at, earlier in mark.what.was key at {
       " "
-      if line.change is :rewritten(_, _, dropped_at) and dropped_at.has(at) {
+      if mark.what.change is :rewritten(_, _, dropped_at) and dropped_at.has(at) {
         <del>{earlier.name(naming.chosen)}</del>
       } else {
         <span>{earlier.name(naming.chosen)}</span>
       }
     }
+    if is_one_of_several { " " <small>"in {name_releases([mark.since])}"</small> }
   </p>
 }

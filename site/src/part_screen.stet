@@ -69,21 +69,30 @@ view ReleaseStamp(cover: Cover) {
 }
 
 view SincePicker(sheet: Sheet, release: Int) {
-  live entry = sheet.entry
+  fn choose(option: Text) {
+    entry = sheet.entry
+    if option.to_int() is some(since) {
+      router.replace("/parts/{entry.song_id}/{entry.part_id}?release={release}&since={since}")
+    } else {
+      router.replace("/parts/{entry.song_id}/{entry.part_id}")
+    }
+  }
 
-  <label class="since">
-    <span>"{marked_part.summarize(sheet.marked)} since"</span>
-    <select
-      aria-label="Compare with"
-      value={sheet.since}
-      on.change={router.replace(
-        "/parts/{@entry.song_id}/{@entry.part_id}?release={release}&since={value}"
-      )}
-    >
-      for number in sheet.earlier.reversed() { <option value={number}>"release {number}"</option> }
-      <option value={0}>"the song as written"</option>
-    </select>
-  </label>
+  <div class="since">
+    <p>{marked_part.headline(sheet.marked)}</p>
+    <label>
+      "Compare with"
+      <select
+        value={if sheet.chosen is some(since) { "{since}" } else { "usual" }}
+        on.change={choose(value)}
+      >
+        <option value="usual">"all that you may know"</option>
+        for number in sheet.earlier.reversed() + [0] {
+          <option value="{number}">{marked_part.name_releases([number])}</option>
+        }
+      </select>
+    </label>
+  </div>
 }
 
 view PartButtons(entry: Entry, number: Int) {

@@ -6,11 +6,6 @@ import ./marked_part { MarkedPart }
 
 pub view Preview(chosen: Chosen, children: view()) {
   var wanted_id = ""
-  live baseline = if chosen.since is some(number) {
-    "release {number}"
-  } else {
-    "the song as written"
-  }
 
   voice = chosen.parts.first() else return
   part = chosen.parts.first_where(it => it.id == @wanted_id) else voice
@@ -30,7 +25,7 @@ pub view Preview(chosen: Chosen, children: view()) {
       view label(it) { {it.name} }
     </tabs.Tabs>
     <tabs.Panel id="parts" class="stack">
-      <p class="muted">"{marked_part.summarize(part.marked)} since {@baseline}."</p>
+      <p class="muted">{marked_part.headline(part.marked)}</p>
       <MarkedPart marked={part.marked} clef={part.clef}/>
     </tabs.Panel>
   </section>

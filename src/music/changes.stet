@@ -1,8 +1,11 @@
-// Marks what has changed in a part since an earlier one.
+// Marks what has changed in a part since any of several earlier ones.
 import diff
 import /share/note { Note }
 import ./arrangement { Line, Part }
 import ./shifting { Octaves }
+
+// A part to compare with. `number` is its release's, or 0 for the song as written.
+pub data Earlier { number: Int, part: Part }
 
 // A rewritten phrase may have moved as well. `at` has the positions of the notes that differ once
 // that's allowed for, and `dropped_at` those of the earlier notes that have gone.
@@ -12,44 +15,82 @@ pub type Change =
   | moved(by: Int)
   | rewritten(by: Int, at: List<Int>, dropped_at: List<Int>)
 
-// `was` has the earlier notes, if there were any.
+// How a phrase differs from one earlier part. `was` has the earlier notes, if there were any.
+pub data Difference { change: Change, was: List<Note>, is_reworded: Bool, is_reordered: Bool }
+
+fn Difference.is_blank(self) -> Bool {
+  @change is :unchanged and not @is_reworded and not @is_reordered
+}
+
+// A phrase that's no longer in the part.
+pub data Gone { phrase_id: Text, label: Text }
+
+// `since` is the number of the newest of the earlier parts that give this mark.
+pub data Mark<T> { since: Int, what: T }
+
 pub data MarkedLine {
   key phrase_id: Text,
   label: Text,
   words: Text,
   octaves: Octaves,
   notes: List<Note>,
-  was: List<Note>,
-  change: Change,
-  is_reworded: Bool,
-  is_reordered: Bool,
+  marks: List<Mark<Difference>>,
 }
 
-// `removed` has the labels of the phrases that are no longer in the part.
-pub data Marked { lines: List<MarkedLine> = [], removed: List<Text> = [] }
+// `since` has the numbers of all the earlier parts. Those, and the marks, go newest first.
+pub data Marked {
+  since: List<Int> = [],
+  lines: List<MarkedLine> = [],
+  removed: List<Mark<Gone>> = [],
+}
 
 // The same phrases before any shift, for a part that has no earlier one to be compared with.
-pub fn as_written(lines: [Line]) -> List<Line> {
-  claim result.size == lines.size and every i in 0..lines.size {
-    result[i].phrase == lines[i].phrase and result[i].notes == lines[i].phrase.notes
+pub fn as_written(part: Part) -> Part {
+  claim result.lines.size == part.lines.size and every i in 0..part.lines.size {
+    result.lines[i].phrase == part.lines[i].phrase
+      and result.lines[i].notes == part.lines[i].phrase.notes
   }
 
-  lines.map(line => Line { phrase: line.phrase, octaves: 0, notes: line.phrase.notes })
+  Part {
+    ..part,
+    lines: part.lines.map(line => Line {
+      phrase: line.phrase,
+      octaves: 0,
+      notes: line.phrase.notes,
+    }),
+  }
 }
 
-pub fn mark(before: [Line], after: [Line]) -> Marked {
-  claim result.shows(after)
-  claim result.marks_changes(before, after)
+pub fn mark(earlier: [Earlier], part: Part) -> Marked {
+  proved require is_newest_first(earlier.map(it => it.number))
+  claim result.shows(part.lines) and result.since == earlier.map(it => it.number)
+  claim result.is_tidy()
+  claim every it in earlier { result.marks_changes(it.number, it.part, part) }
+  claim every it in earlier { result.hides_nothing_from(it.part) }
 
-  is_reordered = find_reordered(before, after)
-  removed = before.filter(earlier => not after.any(line => line.phrase.id == earlier.phrase.id))
+  after = part.lines
+  compared = earlier.map(it => Mark { since: it.number, what: differences(it.part.lines, after) })
+  lines = List.filled_by(after.size, i => {
+    mark_line(after[i], compared.map(it => Mark { since: it.since, what: copy it.what[i] }))
+  })
+
   Marked {
-    lines: List.filled_by(after.size, i => mark_line(before, after[i], is_reordered[i])),
-    removed: removed.map(line => Text(line.phrase.label)),
+    since: earlier.map(it => it.number),
+    lines,
+    removed: newest_of_each(
+      earlier.flat_map(it => gone_since(it, after)),
+      (a, b) => a.phrase_id == b.phrase_id,
+    ),
   }
 }
 
 // ## What the marks have to be
+
+pub spec fn is_newest_first(numbers: [Int]) -> Bool {
+  every i in 0..numbers.size {
+    every j in 0..i { numbers[j] > numbers[i] }
+  }
+}
 
 // Whether these are the lines that it shows, with their names, words and notes, in order.
 pub spec fn Marked.shows(self, lines: [Line]) -> Bool {
@@ -67,7 +108,7 @@ spec fn MarkedLine.shows(self, line: Line) -> Bool {
 // Whether someone who knows that part can play each phrase that has no mark just as they know it.
 pub spec fn Marked.hides_nothing_from(self, known: Part) -> Bool {
   every line in @lines {
-    if line.change is :unchanged and not line.is_reworded and not line.is_reordered {
+    if line.marks.is_empty() {
       any it in known.lines {
         it.phrase.label == line.label
           and it.phrase.words == line.words
@@ -77,18 +118,57 @@ pub spec fn Marked.hides_nothing_from(self, known: Part) -> Bool {
   }
 }
 
-// Whether every change of pitch, name, words or order is marked, and every phrase that has come or
-// gone.
-pub spec fn Marked.marks_changes(self, before: [Line], after: [Line]) -> Bool {
-  (every i in 0..after.size { @lines[i].marks_changes(before, after[i]) })
-    and keeps_order(before, after, @lines.map(line => line.is_reordered))
-    and @removed == before
-      .filter(earlier => position(after, earlier) is none)
-      .map(earlier => Text(earlier.phrase.label))
+// Whether each mark says something new, and names one of the earlier parts, newest first.
+pub spec fn Marked.is_tidy(self) -> Bool {
+  (every line in @lines {
+    every i, it in line.marks {
+      @since.has(it.since)
+        and not it.what.is_blank()
+        and every newer in line.marks[..i] { newer.since > it.since and newer.what != it.what }
+    }
+  })
+    and every i, it in @removed {
+      @since.has(it.since)
+        and every newer in @removed[..i] { newer.what.phrase_id != it.what.phrase_id }
+    }
 }
 
-spec fn MarkedLine.marks_changes(self, before: [Line], line: Line) -> Bool {
-  at = position(before, line) else return @change is :added
+// Whether every change of pitch, name, words or order since one earlier part is marked, and every
+// phrase that has come or gone. The marks that name that part have to be true of it.
+pub spec fn Marked.marks_changes(self, since: Int, before: Part, after: Part) -> Bool {
+  (every i, line in after.lines { @lines[i].marks_changes(since, before.lines, line) })
+    and keeps_order(
+      before.lines,
+      after.lines,
+      @lines.map(line => line.marks.any(it => it.what.is_reordered)),
+    )
+    and (every line in before.lines {
+      position(after.lines, line) is not none
+        or any it in @removed { it.since >= since and it.what.phrase_id == line.phrase.id }
+    })
+    and every it in @removed {
+      if it.since == since { it.what.has_gone(before.lines, after.lines) }
+    }
+}
+
+spec fn MarkedLine.marks_changes(self, since: Int, before: [Line], line: Line) -> Bool {
+  (is_as_it_was(before, line)
+      or any it in @marks { it.since >= since and it.what.is_true_of(before, line) })
+    and every it in @marks {
+      if it.since == since { it.what.is_true_of(before, line) }
+    }
+}
+
+spec fn is_as_it_was(before: [Line], line: Line) -> Bool {
+  at = position(before, line) else return false
+  earlier = before[at]
+  earlier.phrase.label == line.phrase.label
+    and earlier.phrase.words == line.phrase.words
+    and is_moved_by(earlier.notes, line.notes, 0)
+}
+
+spec fn Difference.is_true_of(self, before: [Line], line: Line) -> Bool {
+  at = position(before, line) else return @change is :added and @was.is_empty()
   earlier = before[at]
   @change is not :added
     and (@change is :unchanged) == is_moved_by(earlier.notes, line.notes, 0)
@@ -97,6 +177,11 @@ spec fn MarkedLine.marks_changes(self, before: [Line], line: Line) -> Bool {
     and @is_reworded
       == not (earlier.phrase.label == line.phrase.label
         and earlier.phrase.words == line.phrase.words)
+}
+
+spec fn Gone.has_gone(self, before: [Line], after: [Line]) -> Bool {
+  (any line in before { line.phrase.id == @phrase_id and line.phrase.label == @label })
+    and every line in after { line.phrase.id != @phrase_id }
 }
 
 // If two phrases have changed places, at least one of them is marked.
@@ -115,22 +200,53 @@ spec fn position(lines: [Line], line: Line) -> Int? {
   lines.find_where(it => it.phrase.id == line.phrase.id)
 }
 
-// ## Finding them
+// ## Putting the marks from several parts together
 
-fn mark_line(before: [Line], line: Line, is_reordered: Bool) -> MarkedLine {
-  claim result.shows(line) and result.marks_changes(before, line)
-  claim result.is_reordered == is_reordered
+fn mark_line(line: Line, found: [Mark<Difference>]) -> MarkedLine {
+  MarkedLine {
+    phrase_id: line.phrase.id,
+    label: line.phrase.label,
+    words: line.phrase.words,
+    octaves: line.octaves,
+    notes: line.notes,
+    marks: newest_of_each(found.filter(it => not it.what.is_blank()), (a, b) => a == b),
+  }
+}
+
+// Takes the marks newest first, and keeps the first of those that are alike.
+fn newest_of_each<T: Copy>(marks: [Mark<T>], are_alike: pure fn(T, T) -> Bool) -> List<Mark<T>> {
+  var kept = List<Mark<T>>()
+  for it in marks {
+    if not kept.any(newer => are_alike(newer.what, it.what)) { kept.push(it) }
+  }
+
+  kept
+}
+
+// ## Comparing with one part
+
+fn gone_since(earlier: Earlier, after: [Line]) -> List<Mark<Gone>> {
+  earlier.part.lines.filter(it => not after.any(line => line.phrase.id == it.phrase.id)).map(it => {
+    Mark { since: earlier.number, what: Gone { phrase_id: it.phrase.id, label: it.phrase.label } }
+  })
+}
+
+fn differences(before: [Line], after: [Line]) -> List<Difference> {
+  claim result.size == after.size and every i, it in result { it.is_true_of(before, after[i]) }
+  claim keeps_order(before, after, result.map(it => it.is_reordered))
+
+  is_reordered = find_reordered(before, after)
+  List.filled_by(after.size, i => difference(before, after[i], is_reordered[i]))
+}
+
+fn difference(before: [Line], line: Line, is_reordered: Bool) -> Difference {
+  claim result.is_true_of(before, line) and result.is_reordered == is_reordered
 
   phrase = line.phrase
   found = before.first_where(it => it.phrase.id == phrase.id)
-  MarkedLine {
-    phrase_id: phrase.id,
-    label: phrase.label,
-    words: phrase.words,
-    octaves: line.octaves,
-    notes: line.notes,
-    was: found?.notes else [],
+  Difference {
     change: if found is some(earlier) { change_between(earlier, line) } else { :added },
+    was: found?.notes else [],
     is_reworded: found is some(earlier)
       and (earlier.phrase.label != phrase.label or earlier.phrase.words != phrase.words),
     is_reordered,
@@ -174,10 +290,10 @@ fn rewriting(earlier: Line, line: Line) -> Change {
   :rewritten(best.by, best.at, best.dropped_at)
 }
 
-data Difference { by: Int, kept: Int = 0, at: List<Int> = [], dropped_at: List<Int> = [] }
+data Alignment { by: Int, kept: Int = 0, at: List<Int> = [], dropped_at: List<Int> = [] }
 
-fn compare(before: [Note], after: [Note], by: Int) -> Difference {
-  var found = Difference { by }
+fn compare(before: [Note], after: [Note], by: Int) -> Alignment {
+  var found = Alignment { by }
   for step in diff.items(before.map(it => it.pitch + by), after.map(it => Int(it.pitch))) {
     match step {
       :added(position) => found.at.push(position)

@@ -13,7 +13,15 @@ fn line(label: Str, typed: Str, shift: Shift = 0, octaves: Octaves = 0) -> Line 
   }
 }
 
-fn change(earlier: Line, later: Line) -> Change { copy mark([earlier], [later]).lines[0].change }
+fn part_of(lines: [Line]) -> Part { Part { id: "oud", name: "Oud", clef: :treble, lines } }
+
+fn mark_since(before: [Line], after: [Line]) -> Marked {
+  mark([Earlier { number: 1, part: part_of(before) }], part_of(after))
+}
+
+fn change(earlier: Line, later: Line) -> Change {
+  mark_since([earlier], [later]).lines[0].marks.first()?.what.change else :unchanged
+}
 
 test "a phrase is unchanged if its pitches are, however it got there" {
   expect change(line("a", "D4 Ed F"), line("a", "D4 Ed F", shift: -24, octaves: 1)) is :unchanged
@@ -39,18 +47,19 @@ test "a phrase that's retyped in the octave where it was played isn't said to ha
 test "phrases that are added, removed, reordered or reworded are each marked" {
   before = ["a", "b", "c", "d"].map(label => line(label, "C4"))
   reworded = Line { ..before[1], phrase: Phrase { ..before[1].phrase, words: "Softly" } }
-  marked = mark(before, [line("d", "C4"), line("a", "C4"), line("e", "C4"), reworded])
-  expect marked.removed == ["c"]
-  expect marked.lines.map(it => it.change is :added) == [false, false, true, false]
-  expect marked.lines.map(it => it.is_reordered) == [true, false, false, false]
-  expect marked.lines.map(it => it.is_reworded) == [false, false, false, true]
+  marked = mark_since(before, [line("d", "C4"), line("a", "C4"), line("e", "C4"), reworded])
+  expect marked.removed.map(it => copy it.what.label) == ["c"]
+  found = marked.lines.map(it => it.marks.first()?.what)
+  expect found.map(it => it?.change == :added) == [false, false, true, false]
+  expect found.map(it => it?.is_reordered == true) == [true, false, false, false]
+  expect found.map(it => it?.is_reworded == true) == [false, false, false, true]
 }
 
 // The claims allow marking too many, which would hide the one that has really moved.
 test "as few phrases as possible are marked as reordered" (places: [u8; 6]) {
   order = [0, 1, 2, 3, 4, 5].sorted_by(i => places[i])
   before = List.filled_by(6, i => line("{i}", "C4"))
-  marked = mark(before, order.map(i => copy before[i]))
+  marked = mark_since(before, order.map(i => copy before[i]))
 
   // The longest run of phrases that are still in order, for each phrase that it could end at.
   var longest = List<Int>()
@@ -59,13 +68,43 @@ test "as few phrases as possible are marked as reordered" (places: [u8; 6]) {
     longest.push(kept_before + 1)
   }
 
-  expect marked.lines.count(it => not it.is_reordered) == longest.max()
+  expect marked.lines.count(it => it.marks.is_empty()) == longest.max()
 }
 
 test "a first part is compared with the song as written" {
   lines = [line("a", "D4 Ed", shift: 4)]
-  marked = mark(as_written(lines), lines)
-  expect marked.lines[0].change == :moved(4) and marked.lines[0].was == read_notes("D4 Ed")
+  [only] = mark_since(as_written(part_of(lines)).lines, lines).lines[0].marks else panic("not one")
+  expect only.what.change == :moved(4) and only.what.was == read_notes("D4 Ed")
+}
+
+// The last of `history` is the part, and the others are releases 1 and up.
+fn mark_last(history: [List<Line>]) -> Marked {
+  last = history.size - 1
+  earlier =
+    List.filled_by(last, i => Earlier { number: last - i, part: part_of(history[last - i - 1]) })
+  mark(earlier, part_of(history[last]))
+}
+
+test "releases share a mark only if it and their notes are the same, and it names the newest" {
+  history: List<List<Line>> = ["G4", "F4", "G4", "A4", "E4", "E4"].map(it => [line("a", "D4 {it}")])
+  marks = mark_last(history).lines[0].marks
+  expect marks.map(it => "{it.since}: {write_notes(it.what.was)}")
+    == ["4: D4 A4", "3: D4 G4", "2: D4 F4"]
+}
+
+test "a phrase is new, or has a new place, if it is against any one release" {
+  (a, b, c) = (line("a", "C4"), line("b", "D4"), line("c", "E4"))
+  marked = mark_last([[a, b], [b, c, a], [a, b, c], [a, b, c]])
+  expect marked.lines.map(it => it.marks.map(found => found.since)) == [[2], [], [1]]
+  expect marked.lines[0].marks[0].what.is_reordered
+    and marked.lines[2].marks[0].what.change is :added
+}
+
+test "a phrase that has gone is named once, as it was last called" {
+  (a, b) = (line("a", "C4"), line("b", "D4"))
+  renamed = Line { ..b, phrase: Phrase { ..b.phrase, label: "Coda" } }
+  expect mark_last([[a, b], [a, renamed], [a], [a]]).removed
+    == [Mark { since: 2, what: Gone { phrase_id: "b", label: "Coda" } }]
 }
 
 type Degree = Int where 0 <= it <= 3
