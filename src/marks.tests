@@ -59,6 +59,12 @@ fn open_part(player: TestClient, band: Band) -> BrowserTab {
   player.open_tab("/parts/{band.song}/{band.oud}")
 }
 
+fn open_preview(band: Band, part_name: Str) -> BrowserTab {
+  tab = band.director.open_tab("/songs/{band.song}/shifts?shift=0")
+  tab.click(part_name)
+  tab
+}
+
 // Each phrase's marks, as in "A: Moved up 1 tone, since release 2".
 fn marks_shown(tab: BrowserTab) -> List<Text> {
   var shown = List<Text>()
@@ -145,5 +151,23 @@ test "a phrase that came and went since a player last confirmed is named" {
     expect marks_shown(tab).is_empty()
       and tab.is_visible("No longer in this part: C (was in release 2)")
     expect tab.is_visible("1 of 3 phrases has changed since releases 1 and 2.")
+  })
+}
+
+test "a phrase that's spelled another way is marked, in the preview and on the stand" {
+  play(() => {
+    band = set_up()
+    confirm(band.omar, band, 1)
+    band.rewrite("B", "G4 A A# A")
+    tab = if each(false, true) {
+      open_preview(band, "Oud")
+    } else {
+      _ = band.release(0)
+      open_part(band.omar, band)
+    }
+
+    expect tab.is_visible("1 of 2 phrases has changed since release 1.")
+    expect marks_shown(tab) == ["B: Written differently, since release 1"]
+    expect highlighted(tab) == ["A♯4"] and tab.texts(css(".was del")) == ["B♭4"]
   })
 }

@@ -20,6 +20,7 @@ type Step =
   | release_lower
   | withdraw
   | retype_verse
+  | respell_intro
   | rest_nay_in_intro
   | rest_nay_in_verse
   | swap_phrases
@@ -33,14 +34,14 @@ fn Step.shift(self) -> Int {
 }
 
 fn Step.label(self) -> Str {
-  if self is :rest_nay_in_intro { "Intro" } else { "Verse" }
+  if self is :respell_intro | :rest_nay_in_intro { "Intro" } else { "Verse" }
 }
 
 // ## The model
 
 // The oud plays both phrases, and the verse is sung.
-data Tune { label: Text, pitches: List<Int>, has_nay: Bool = true }
-data Played { label: Text, pitches: List<Int> }
+data Tune { label: Text, pitches: List<Int>, is_respelled: Bool = false, has_nay: Bool = true }
+data Played { label: Text, pitches: List<Int>, is_respelled: Bool }
 
 data Parts {
   shift: Int,
@@ -69,7 +70,11 @@ fn Model.nay_can_play(self, pitch: Int) -> Bool {
 }
 
 fn moved(tune: Tune, by: Int) -> Played {
-  Played { label: tune.label, pitches: tune.pitches.map(it => it + by) }
+  Played {
+    label: tune.label,
+    pitches: tune.pitches.map(it => it + by),
+    is_respelled: tune.is_respelled,
+  }
 }
 
 // Everyone can manage both of the steps' shifts, though the nay may have to go up an octave.
@@ -108,12 +113,14 @@ fn Model.apply(edit self, step: Step, seen: Model) -> Bool {
       if @on_stands is not none and @on_stands != seen.on_stands { return false }
       @on_stands = none
     }
-    :retype_verse | :rest_nay_in_intro | :rest_nay_in_verse => {
+    :retype_verse | :respell_intro | :rest_nay_in_intro | :rest_nay_in_verse => {
       at = @place(step.label())
       edit tune = @draft[at]
       if tune != seen.draft[seen.place(step.label())] { return false }
       if step is :retype_verse {
         tune.pitches[1] = if tune.pitches[1] == 103 { 102 } else { 103 }
+      } else if step is :respell_intro {
+        tune.is_respelled = not tune.is_respelled
       } else {
         tune.has_nay = not tune.has_nay
       }
@@ -142,7 +149,7 @@ fn Model.apply(edit self, step: Step, seen: Model) -> Bool {
   true
 }
 
-// What one musician sees. `changed` has the labels of the phrases that are new or at other pitches.
+// What one musician sees. `changed` has the labels of the phrases that are new or have other notes.
 data Reading {
   number: Int,
   since: List<Int>,
@@ -207,11 +214,13 @@ fn prepare(band: Band, step: Step, seen: Model) -> Call? {
       director.new_call(Server.releases.release(band.choose(step.shift()), ""))
     }
     :withdraw => director.new_call(Server.releases.withdraw(band.song, try seen.on_stands))
-    :retype_verse | :rest_nay_in_intro | :rest_nay_in_verse => {
+    :retype_verse | :respell_intro | :rest_nay_in_intro | :rest_nay_in_verse => {
       saved = band.phrase(step.label())
       var edited = copy saved.details
       if step is :retype_verse {
         edited.notes = if edited.notes.contains("Ed") { "re4 mib fa sol" } else { "D4 Ed F G" }
+      } else if step is :respell_intro {
+        edited.notes = if edited.notes.contains("#") { "A4 G F" } else { "A4 G E#" }
       } else {
         edited.instrument_ids = if edited.instrument_ids.size == 2 {
           [band.oud]
@@ -267,6 +276,7 @@ fn stand_of(reader: TestClient, band: Band, part_id: Str) -> Stand {
       lines: lines.map(line => Played {
         label: line.label,
         pitches: line.notes.map(it => Int(it.pitch)),
+        is_respelled: line.notes.any(it => it.accidental is :sharp),
       }),
       changed: lines
         .filter(line => line.marks.any(it => it.what.change is not :unchanged))
@@ -328,7 +338,7 @@ test "every musician reads what the model says, whatever the directors do" (roun
 // confirm.
 test "over three releases, every musician's marks are what the model says" {
   set_time_limit(2m)
-  edits = [Step.retype_verse, :rest_nay_in_intro, :swap_phrases, :confirm]
+  edits = [Step.retype_verse, :respell_intro, :rest_nay_in_intro, :swap_phrases, :confirm]
   (first, middle, second) =
     (each(edits), each(Step.release_as_written, :release_lower), each(edits))
   play(() => {

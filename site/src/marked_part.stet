@@ -73,7 +73,7 @@ view Line(line: MarkedLine, clef: Clef) {
     if not line.words.is_blank() { <p class="words"><bdi>{line.words}</bdi></p> }
     <Stave label={line.label} notes={line.notes} clef={clef} marked_at={@marked_at}/>
     for mark in line.marks key mark.since {
-      if mark.what.change is :moved(_) | :rewritten(_, _, _) {
+      if mark.what.change is :respelled(_) | :moved(_) | :rewritten(_, _, _) {
         <EarlierNotes mark={mark} is_one_of_several={line.marks.size > 1}/>
       }
     }
@@ -82,7 +82,7 @@ view Line(line: MarkedLine, clef: Clef) {
 
 fn highlighted(difference: Difference) -> List<Int> {
   match difference.change {
-    :rewritten(_, at, _) => at
+    :respelled(at) | :rewritten(_, at, _) => at
     else => []
   }
 }
@@ -96,6 +96,7 @@ fn badges_for(difference: Difference) -> List<Text> {
   var badges: List<Text> = match difference.change {
     :unchanged => []
     :added => ["New phrase"]
+    :respelled(_) => ["Written differently"]
     :moved(by) => ["Moved {note.describe_move(by)}"]
     :rewritten(0, _, _) => ["Notes changed"]
     :rewritten(by, _, _) => ["Moved {note.describe_move(by)}", "Notes changed"]
@@ -111,7 +112,7 @@ view EarlierNotes(mark: Mark<Difference>, is_one_of_several: Bool) {
     "Was"
     for at, earlier in mark.what.was key at {
       " "
-      if mark.what.change is :rewritten(_, _, dropped_at) and dropped_at.has(at) {
+      if mark.what.change is :respelled(dropped_at) | :rewritten(_, _, dropped_at) and dropped_at.has(at) {
         <del>{earlier.name(naming.chosen)}</del>
       } else {
         <span>{earlier.name(naming.chosen)}</span>

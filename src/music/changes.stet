@@ -7,11 +7,13 @@ import ./shifting { Octaves }
 // A part to compare with. `number` is its release's, or 0 for the song as written.
 pub data Earlier { number: Int, part: Part }
 
-// A rewritten phrase may have moved as well. `at` has the positions of the notes that differ once
-// that's allowed for, and `dropped_at` those of the earlier notes that have gone.
+// A respelled phrase has the same pitches. A rewritten one may have moved as well. `at` has the
+// positions of the notes that differ once that's allowed for, and `dropped_at` those of the earlier
+// notes that have gone.
 pub type Change =
   | unchanged
   | added
+  | respelled(at: List<Int>)
   | moved(by: Int)
   | rewritten(by: Int, at: List<Int>, dropped_at: List<Int>)
 
@@ -110,9 +112,7 @@ pub spec fn Marked.hides_nothing_from(self, known: Part) -> Bool {
   every line in @lines {
     if line.marks.is_empty() {
       any it in known.lines {
-        it.phrase.label == line.label
-          and it.phrase.words == line.words
-          and is_moved_by(it.notes, line.notes, 0)
+        it.phrase.label == line.label and it.phrase.words == line.words and it.notes == line.notes
       }
     }
   }
@@ -133,8 +133,8 @@ pub spec fn Marked.is_tidy(self) -> Bool {
     }
 }
 
-// Whether every change of pitch, name, words or order since one earlier part is marked, and every
-// phrase that has come or gone. The marks that name that part have to be true of it.
+// Whether every change of pitch, spelling, name, words or order since one earlier part is marked,
+// and every phrase that has come or gone. The marks that name that part have to be true of it.
 pub spec fn Marked.marks_changes(self, since: Int, before: Part, after: Part) -> Bool {
   (every i, line in after.lines { @lines[i].marks_changes(since, before.lines, line) })
     and keeps_order(
@@ -164,19 +164,31 @@ spec fn is_as_it_was(before: [Line], line: Line) -> Bool {
   earlier = before[at]
   earlier.phrase.label == line.phrase.label
     and earlier.phrase.words == line.phrase.words
-    and is_moved_by(earlier.notes, line.notes, 0)
+    and earlier.notes == line.notes
 }
 
 spec fn Difference.is_true_of(self, before: [Line], line: Line) -> Bool {
   at = position(before, line) else return @change is :added and @was.is_empty()
   earlier = before[at]
-  @change is not :added
-    and (@change is :unchanged) == is_moved_by(earlier.notes, line.notes, 0)
-    and (if @change is :moved(by) { is_moved_by(earlier.notes, line.notes, by) })
+  @change.is_true_of(earlier.notes, line.notes)
     and @was == earlier.notes
     and @is_reworded
       == not (earlier.phrase.label == line.phrase.label
         and earlier.phrase.words == line.phrase.words)
+}
+
+// A new spelling is never called a change of pitch, nor the other way round.
+spec fn Change.is_true_of(self, before: [Note], after: [Note]) -> Bool {
+  has_same_pitches = is_moved_by(before, after, 0)
+  match self {
+    :unchanged => before == after
+    :added => false
+    :respelled(at) => has_same_pitches
+      and before != after
+      and every i: Int { at.has(i) == (0 <= i < after.size and before[i] != after[i]) }
+    :moved(by) => not has_same_pitches and is_moved_by(before, after, by)
+    :rewritten(_, _, _) => not has_same_pitches
+  }
 }
 
 spec fn Gone.has_gone(self, before: [Line], after: [Line]) -> Bool {
@@ -254,13 +266,13 @@ fn difference(before: [Line], line: Line, is_reordered: Bool) -> Difference {
 }
 
 fn change_between(earlier: Line, line: Line) -> Change {
-  claim (result is :unchanged) == is_moved_by(earlier.notes, line.notes, 0)
-  claim if result is :moved(by) { is_moved_by(earlier.notes, line.notes, by) }
-  claim result is not :added
+  claim result.is_true_of(earlier.notes, line.notes)
 
   by = first_pitch(line.notes) - first_pitch(earlier.notes)
   if not is_moved_by(earlier.notes, line.notes, by) { return rewriting(earlier, line) }
-  if by == 0 { :unchanged } else { :moved(by) }
+  if by != 0 { return :moved(by) }
+  at = List.filled_by(line.notes.size, i => Int(i)).filter(i => earlier.notes[i] != line.notes[i])
+  if at.is_empty() { :unchanged } else { :respelled(at) }
 }
 
 fn is_moved_by(before: [Note], after: [Note], by: Int) -> Bool {

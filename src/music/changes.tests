@@ -23,9 +23,14 @@ fn change(earlier: Line, later: Line) -> Change {
   mark_since([earlier], [later]).lines[0].marks.first()?.what.change else :unchanged
 }
 
-test "a phrase is unchanged if its pitches are, however it got there" {
+test "a phrase is unchanged if its notes are, however it got there" {
   expect change(line("a", "D4 Ed F"), line("a", "D4 Ed F", shift: -24, octaves: 1)) is :unchanged
-  expect change(line("a", "D4 Eb"), line("a", "D4 D#")) is :unchanged
+}
+
+test "the same pitches in another spelling are marked as that, and not as a change of pitch" {
+  expect change(line("a", "D4 Eb"), line("a", "D4 D#")) == :respelled([1])
+  expect change(line("a", "C4 Ed F"), line("a", "B#3 Ed4 E#")) == :respelled([0, 2])
+  expect change(line("a", "D4 Eb"), line("a", "D4 D#", shift: 4)) == :moved(4)
 }
 
 test "a phrase that has moved as a whole says how far, with any octave included" {
