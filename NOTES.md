@@ -45,6 +45,7 @@ Marks:
 - The line at the top of a part counts each changed phrase once, and says which releases it covers. Paper has the same marks.
 - A reader can compare with just one release, or with the song as written, until they go back to the usual marks or the next release comes. Confirming a release doesn't clear its marks.
 - A phrase with the same pitches and another spelling is marked as written differently, with those notes highlighted. A new clef is announced once, at the top of the part, with the clef that it was. Neither is called a change of pitch, and the director's preview shows both.
+- If the releases had several other clefs, that one announcement names each.
 - A phrase whose pitches have changed is marked for that alone, even if its other notes are spelled another way too.
 - The preview, and the dialog that asks whether to release, name each instrument that has a part on the stands and would have none in the new release.
 - If two phrases change places, just one of them is marked.

@@ -2,7 +2,7 @@
 import calls { Seen }
 import test_tabs { BrowserTab, css }
 import server/scenarios { TestClient }
-import ../share/compass { every_tone }
+import ../share/compass { Clef, every_tone }
 import ./account { signed_in }
 import ./instruments
 import ./main { play }
@@ -53,6 +53,10 @@ fn set_up() -> Band {
 
 fn confirm(player: TestClient, band: Band, number: Int) {
   player.send(Server.parts.confirm(band.song, band.oud, Seen.of(number)))
+}
+
+fn set_clef(band: Band, clef: Clef) {
+  _ = band.director.send(Server.instruments.update(band.oud, [], band.oud_in(clef)))
 }
 
 fn open_part(player: TestClient, band: Band) -> BrowserTab {
@@ -169,5 +173,42 @@ test "a phrase that's spelled another way is marked, in the preview and on the s
     expect tab.is_visible("1 of 2 phrases has changed since release 1.")
     expect marks_shown(tab) == ["B: Written differently, since release 1"]
     expect highlighted(tab) == ["A♯4"] and tab.texts(css(".was del")) == ["B♭4"]
+  })
+}
+
+test "a new clef is announced once, in the preview and on the stand, and marks no notes" {
+  play(() => {
+    band = set_up()
+    confirm(band.omar, band, 1)
+    band.rewrite("B", "G4 A A# A")
+    confirm(band.omar, band, band.release(0))
+    set_clef(band, :bass)
+    tab = if each(false, true) {
+      open_preview(band, "Oud")
+    } else {
+      _ = band.release(0)
+      open_part(band.omar, band)
+    }
+
+    expect tab.is_visible("Only the clef has changed since release 2.")
+    expect tab.texts(css(".new-clef")) == ["The clef is now bass. It was treble in release 2."]
+    expect marks_shown(tab).is_empty() and highlighted(tab).is_empty()
+  })
+}
+
+test "each other clef that a player may know is named, with the last release that had it" {
+  play(() => {
+    band = set_up()
+    for clef in [Clef.tenor, :treble, :bass] {
+      set_clef(band, clef)
+      _ = band.release(0)
+    }
+
+    _ = band.release(4)
+    tab = open_part(band.omar, band)
+    expect tab.is_visible("2 of 2 phrases have changed since releases 1 to 4.")
+    expect tab.texts(css(".new-clef")) == [
+      "The clef is now bass. It was treble in release 3 and treble (sounding an octave lower) in release 2.",
+    ]
   })
 }

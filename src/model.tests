@@ -24,6 +24,7 @@ type Step =
   | rest_nay_in_intro
   | rest_nay_in_verse
   | swap_phrases
+  | change_oud_clef
   | narrow_nay
   | narrow_nay_and_withdraw
   | remove_singer
@@ -48,6 +49,7 @@ data Parts {
   draft: List<Tune>,
   voice: List<Played>,
   oud: List<Played>,
+  is_oud_in_bass: Bool,
   nay: List<Played>,
 }
 
@@ -56,6 +58,7 @@ data Model {
     Tune { label: "Intro", pitches: [114, 110, 106] },
     Tune { label: "Verse", pitches: [100, 103, 106, 110] },
   ],
+  is_oud_in_bass: Bool = false,
   nay_has_d4: Bool = true,
   has_singer: Bool = true,
   releases: List<Parts> = [],
@@ -84,6 +87,7 @@ fn Model.parts(self, shift: Int) -> Parts {
     draft: @draft,
     voice: @draft.filter(it => it.label == "Verse").map(it => moved(it, shift)),
     oud: @draft.map(it => moved(it, shift)),
+    is_oud_in_bass: @is_oud_in_bass,
     nay: @draft.filter(it => it.has_nay).map(tune => {
       fits = tune.pitches.all(it => @nay_can_play(it + shift))
       moved(tune, if fits { shift } else { shift + 24 })
@@ -126,6 +130,10 @@ fn Model.apply(edit self, step: Step, seen: Model) -> Bool {
       }
     }
     :swap_phrases => if @draft[0].label == seen.draft[0].label { @draft.reverse() }
+    :change_oud_clef => {
+      if @is_oud_in_bass != seen.is_oud_in_bass { return false }
+      @is_oud_in_bass = not @is_oud_in_bass
+    }
     :narrow_nay | :narrow_nay_and_withdraw => {
       if @nay_has_d4 != seen.nay_has_d4 { return false }
       if @nay_has_d4 and @needs_d4() {
@@ -158,12 +166,13 @@ data Reading {
   changed: List<Text>,
   removed: List<Text>,
   is_reordered: Bool,
+  has_new_clef: Bool,
 }
 
 type Stand = no_part | withdrawn | left_out | current(Reading)
 
 // `history` has this musician's part in each release.
-fn Model.stand(self, history: [List<Played>], read: [Int]) -> Stand {
+fn Model.stand(self, history: [List<Played>], read: [Int], is_oud: Bool = false) -> Stand {
   if history.all(it => it.is_empty()) { return :no_part }
   number = @on_stands else return :withdrawn
   lines = history[number - 1]
@@ -189,6 +198,8 @@ fn Model.stand(self, history: [List<Played>], read: [Int]) -> Stand {
     }),
     is_reordered: lines.size == 2
       and befores.any(before => labels(before) == labels(lines).reversed()),
+    has_new_clef: is_oud
+      and known.any(it => @releases[it - 1].is_oud_in_bass != @releases[number - 1].is_oud_in_bass),
   })
 }
 
@@ -197,7 +208,7 @@ fn labels(lines: [Played]) -> List<Text> { lines.map(it => copy it.label) }
 // Omar's, Nadia's and Dalia's.
 fn Model.stands(self) -> List<Stand> {
   [
-    @stand(@releases.map(it => copy it.oud), []),
+    @stand(@releases.map(it => copy it.oud), [], is_oud: true),
     @stand(@releases.map(it => copy it.nay), @read_by_nadia),
     if @has_singer { @stand(@releases.map(it => copy it.voice), []) } else { :no_part },
   ]
@@ -233,6 +244,10 @@ fn prepare(band: Band, step: Step, seen: Model) -> Call? {
     }
     :swap_phrases =>
       director.new_call(Server.phrases.move(band.song, band.phrase(seen.draft[0].label).id, none))
+    :change_oud_clef => {
+      change = band.oud_in(if seen.is_oud_in_bass { :tenor } else { :bass })
+      director.new_call(Server.instruments.update(band.oud, [], change))
+    }
     :narrow_nay | :narrow_nay_and_withdraw => {
       saved = instruments.instrument(director, band.nay).details
       edited = instruments.Details { ..saved, gaps: if seen.nay_has_d4 { "D4" } else { "" } }
@@ -283,6 +298,7 @@ fn stand_of(reader: TestClient, band: Band, part_id: Str) -> Stand {
         .map(it => copy it.label),
       removed: sheet.marked.removed.map(it => copy it.what.label),
       is_reordered: lines.any(line => line.marks.any(it => it.what.is_reordered)),
+      has_new_clef: not sheet.marked.old_clefs.is_empty(),
     })
   }
 }
@@ -334,11 +350,17 @@ test "every musician reads what the model says, whatever the directors do" (roun
   })
 }
 
-// Few generated runs have so many releases. Before each, the draft may change and Nadia may
-// confirm.
+// Few generated runs have so many releases. Between them, something is edited or Nadia confirms.
 test "over three releases, every musician's marks are what the model says" {
   set_time_limit(2m)
-  edits = [Step.retype_verse, :respell_intro, :rest_nay_in_intro, :swap_phrases, :confirm]
+  edits = [
+    Step.retype_verse,
+    :respell_intro,
+    :rest_nay_in_intro,
+    :swap_phrases,
+    :change_oud_clef,
+    :confirm,
+  ]
   (first, middle, second) =
     (each(edits), each(Step.release_as_written, :release_lower), each(edits))
   play(() => {

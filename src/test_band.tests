@@ -1,7 +1,7 @@
 // A small ensemble for the scenes, whose parts are easy to work out by hand.
 import calls { Edit, Seen }
 import server/scenarios { TestClient }
-import ../share/compass { piano_tones }
+import ../share/compass { Clef, piano_tones }
 import ./account { signed_in }
 import ./instruments
 import ./music/song { Heading, Remark }
@@ -95,6 +95,12 @@ pub fn Band.set_highest_sung(self, highest: NotesText) {
   saved = copy @director.send(Server.singers.list())[0].details
   change = Edit.of(saved, singers.Details { ..saved, highest })
   _ = @director.send(Server.singers.update(@singer, change))
+}
+
+// The edit that gives the oud this clef.
+pub fn Band.oud_in(self, clef: Clef) -> Edit<instruments.Details> {
+  saved = instruments.instrument(@director, @oud).details
+  Edit.of(saved, instruments.Details { ..saved, clef })
 }
 
 // The edit that gives the nay these gaps.

@@ -11,4 +11,5 @@
 .was span { white-space: nowrap }
 .was small { font-size: inherit; word-spacing: normal; white-space: nowrap }
 .was del { color: var(--changed) }
+.new-clef { margin-bottom: 1.25rem }
 .removed { margin-top: 1.25rem }

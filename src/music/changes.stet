@@ -1,5 +1,6 @@
 // Marks what has changed in a part since any of several earlier ones.
 import diff
+import /share/compass { Clef }
 import /share/note { Note }
 import ./arrangement { Line, Part }
 import ./shifting { Octaves }
@@ -39,15 +40,18 @@ pub data MarkedLine {
   marks: List<Mark<Difference>>,
 }
 
-// `since` has the numbers of all the earlier parts. Those, and the marks, go newest first.
+// `since` has the numbers of all the earlier parts, and `old_clefs` their clefs that aren't this
+// one's. Those, and the marks, go newest first.
 pub data Marked {
   since: List<Int> = [],
+  old_clefs: List<Mark<Clef>> = [],
   lines: List<MarkedLine> = [],
   removed: List<Mark<Gone>> = [],
 }
 
 // The same phrases before any shift, for a part that has no earlier one to be compared with.
 pub fn as_written(part: Part) -> Part {
+  claim result.clef == part.clef
   claim result.lines.size == part.lines.size and every i in 0..part.lines.size {
     result.lines[i].phrase == part.lines[i].phrase
       and result.lines[i].notes == part.lines[i].phrase.notes
@@ -71,6 +75,7 @@ pub fn mark(earlier: [Earlier], part: Part) -> Marked {
   claim every it in earlier { result.hides_nothing_from(it.part) }
 
   after = part.lines
+  clefs = earlier.map(it => Mark { since: it.number, what: it.part.clef })
   compared = earlier.map(it => Mark { since: it.number, what: differences(it.part.lines, after) })
   lines = List.filled_by(after.size, i => {
     mark_line(after[i], compared.map(it => Mark { since: it.since, what: copy it.what[i] }))
@@ -78,6 +83,7 @@ pub fn mark(earlier: [Earlier], part: Part) -> Marked {
 
   Marked {
     since: earlier.map(it => it.number),
+    old_clefs: newest_of_each(clefs.filter(it => it.what != part.clef), (a, b) => a == b),
     lines,
     removed: newest_of_each(
       earlier.flat_map(it => gone_since(it, after)),
@@ -127,16 +133,24 @@ pub spec fn Marked.is_tidy(self) -> Bool {
         and every newer in line.marks[..i] { newer.since > it.since and newer.what != it.what }
     }
   })
+    and (every i, it in @old_clefs {
+      @since.has(it.since) and every newer in @old_clefs[..i] { newer.what != it.what }
+    })
     and every i, it in @removed {
       @since.has(it.since)
         and every newer in @removed[..i] { newer.what.phrase_id != it.what.phrase_id }
     }
 }
 
-// Whether every change of pitch, spelling, name, words or order since one earlier part is marked,
+// Whether every change of clef, pitch, spelling, name, words or order since one earlier part is marked,
 // and every phrase that has come or gone. The marks that name that part have to be true of it.
 pub spec fn Marked.marks_changes(self, since: Int, before: Part, after: Part) -> Bool {
   (every i, line in after.lines { @lines[i].marks_changes(since, before.lines, line) })
+    and (before.clef == after.clef
+      or any it in @old_clefs { it.since >= since and it.what == before.clef })
+    and (every it in @old_clefs {
+      it.what != after.clef and if it.since == since { it.what == before.clef }
+    })
     and keeps_order(
       before.lines,
       after.lines,
