@@ -29,6 +29,7 @@ Releases:
 Marks:
 - A part's usual marks are against every release that its reader may know. Among the earlier releases that have the part, those are the last one that they confirmed and all after it, or all of them if they've confirmed none. A first part is marked against the song as written.
 - In the usual marks, a phrase that differs from any of those releases is never shown as unchanged.
+- The usual marks say "Nothing has changed" just when the clef, and the phrases' order, names, words, pitches and spelling, are as in each of those releases.
 - Marks never show anyone a draft, or a part that isn't theirs.
 
 ## Other rules that a user would notice
@@ -42,6 +43,7 @@ Marks:
 - Shifted notes are spelled from the new tonic, so Hijaz on E has G♯ and not A♭. The old tonic is taken as the phrases most often spell it, and a song that stays on it keeps the director's spelling. There are no key signatures, so every altered note has its sign.
 - Each mark names the release that it's against, and a phrase's marks go newest first. Releases that would give the same mark and the same earlier notes share one, which names the newest. A note is highlighted if any of the marks highlights it.
 - A phrase that has gone is named once, as it was called in the last release that had it.
+- A phrase that's removed and typed again counts as one that has gone and a new one, unless all of the part's phrases then read just as they did.
 - The line at the top of a part counts each changed phrase once, and says which releases it covers. Paper has the same marks.
 - A reader can compare with just one release, or with the song as written, until they go back to the usual marks or the next release comes. Confirming a release doesn't clear its marks.
 - A phrase with the same pitches and another spelling is marked as written differently, with those notes highlighted. A new clef is announced once, at the top of the part, with the clef that it was. Neither is called a change of pitch, and the director's preview shows both.

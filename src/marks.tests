@@ -212,3 +212,16 @@ test "each other clef that a player may know is named, with the last release tha
     ]
   })
 }
+
+test "nothing has changed for a player if a phrase is removed and typed again just as it was" {
+  play(() => {
+    band = set_up()
+    saved = band.phrase("B")
+    band.director.send(Server.phrases.remove(band.song, Seen.of(saved)))
+    _ = band.director.send(Server.phrases.add(band.song, saved.details))
+    _ = band.release(0)
+    tab = open_part(band.omar, band)
+    expect tab.is_visible("Nothing has changed since release 1.")
+    expect marks_shown(tab).is_empty() and tab.count(css(".removed")) == 0
+  })
+}

@@ -135,11 +135,8 @@ export query sheet(
   // Its marks are against this same part, in the releases that it says they are.
   claim if succeeds and part_on_stands(db, song_id, part_id) is some(part) {
     result.marked.is_tidy() and every since in result.marked.since {
-      if db.saved_part(song_id, since, part_id) is some(earlier) {
-        result.marked.marks_changes(since, earlier, part)
-      } else {
-        since == 0 and result.marked.marks_changes(0, changes.as_written(part), part)
-      }
+      (since == 0 or db.saved_part(song_id, since, part_id) is not none)
+        and result.marked.marks_changes(since, part_since(db, song_id, part_id, since, part), part)
     }
   }
 
@@ -162,6 +159,20 @@ export query sheet(
       if may_know(db, user.id, song_id, part_id, number)
           and db.saved_part(song_id, number, part_id) is some(known) {
         result.marked.hides_nothing_from(known)
+      }
+    }
+  }
+
+  // There are no marks just when it's the same as in each release that they're against.
+  claim if succeeds and part_on_stands(db, song_id, part_id) is some(part) {
+    if result.marked.is_blank() {
+      every since in result.marked.since {
+        before = part_since(db, song_id, part_id, since, part)
+        if changes.has_distinct_ids(before.lines) { changes.is_the_same(before, part) }
+      }
+    } else {
+      any since in result.marked.since {
+        not changes.is_the_same(part_since(db, song_id, part_id, since, part), part)
       }
     }
   }
@@ -302,6 +313,10 @@ fn cover(issue: Issue) -> Cover {
 
 spec fn part_on_stands(db: State, song_id: Str, part_id: Str) -> Part? {
   db.saved_part(song_id, try db.on_stands.row(song_id), part_id)
+}
+
+spec fn part_since(db: State, song_id: Str, part_id: Str, since: Int, current: Part) -> Part {
+  db.saved_part(song_id, since, part_id) else changes.as_written(current)
 }
 
 // Whether an entry says what's on the stands, and whether this user has said that they've read it.

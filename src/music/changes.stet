@@ -73,10 +73,17 @@ pub fn mark(earlier: [Earlier], part: Part) -> Marked {
   claim result.is_tidy()
   claim every it in earlier { result.marks_changes(it.number, it.part, part) }
   claim every it in earlier { result.hides_nothing_from(it.part) }
+  claim if every it in earlier { is_the_same(it.part, part) } { result.is_blank() }
+  claim every it in earlier {
+    if result.is_blank() and has_distinct_ids(it.part.lines) { is_the_same(it.part, part) }
+  }
 
   after = part.lines
   clefs = earlier.map(it => Mark { since: it.number, what: it.part.clef })
-  compared = earlier.map(it => Mark { since: it.number, what: differences(it.part.lines, after) })
+
+  // A phrase that's removed and typed again has a new id, which no musician can see.
+  differing = earlier.filter(it => not read_alike(it.part.lines, after))
+  compared = differing.map(it => Mark { since: it.number, what: differences(it.part.lines, after) })
   lines = List.filled_by(after.size, i => {
     mark_line(after[i], compared.map(it => Mark { since: it.since, what: copy it.what[i] }))
   })
@@ -86,7 +93,7 @@ pub fn mark(earlier: [Earlier], part: Part) -> Marked {
     old_clefs: newest_of_each(clefs.filter(it => it.what != part.clef), (a, b) => a == b),
     lines,
     removed: newest_of_each(
-      earlier.flat_map(it => gone_since(it, after)),
+      differing.flat_map(it => gone_since(it, after)),
       (a, b) => a.phrase_id == b.phrase_id,
     ),
   }
@@ -124,6 +131,33 @@ pub spec fn Marked.hides_nothing_from(self, known: Part) -> Bool {
   }
 }
 
+// Whether the page says "Nothing has changed".
+pub spec fn Marked.is_blank(self) -> Bool {
+  @old_clefs.is_empty() and @removed.is_empty() and every line in @lines { line.marks.is_empty() }
+}
+
+// Whether they have the same clef, and the same names, words, pitches and spelling in each place.
+pub spec fn is_the_same(before: Part, after: Part) -> Bool {
+  before.clef == after.clef and have_same_phrases(before.lines, after.lines)
+}
+
+spec fn have_same_phrases(before: [Line], after: [Line]) -> Bool {
+  before.size == after.size and every i in 0..after.size { is_same_phrase(before[i], after[i]) }
+}
+
+spec fn is_same_phrase(earlier: Line, line: Line) -> Bool {
+  earlier.phrase.label == line.phrase.label
+    and earlier.phrase.words == line.phrase.words
+    and earlier.notes == line.notes
+}
+
+// The store gives each phrase a new id, but no claim says so.
+pub spec fn has_distinct_ids(lines: [Line]) -> Bool {
+  every i in 0..lines.size {
+    every j in 0..i { lines[j].phrase.id != lines[i].phrase.id }
+  }
+}
+
 // Whether each mark says something new, and names one of the earlier parts, newest first.
 pub spec fn Marked.is_tidy(self) -> Bool {
   (every line in @lines {
@@ -142,43 +176,45 @@ pub spec fn Marked.is_tidy(self) -> Bool {
     }
 }
 
-// Whether every change of clef, pitch, spelling, name, words or order since one earlier part is marked,
-// and every phrase that has come or gone. The marks that name that part have to be true of it.
+// Whether every change of clef, pitch, spelling, name, words or order since one earlier part is
+// marked, and every phrase that has come or gone. The marks that name that part have to be true of
+// it.
 pub spec fn Marked.marks_changes(self, since: Int, before: Part, after: Part) -> Bool {
-  (every i, line in after.lines { @lines[i].marks_changes(since, before.lines, line) })
-    and (before.clef == after.clef
+  (before.clef == after.clef
       or any it in @old_clefs { it.since >= since and it.what == before.clef })
-    and (every it in @old_clefs {
-      it.what != after.clef and if it.since == since { it.what == before.clef }
-    })
-    and keeps_order(
-      before.lines,
-      after.lines,
-      @lines.map(line => line.marks.any(it => it.what.is_reordered)),
-    )
-    and (every line in before.lines {
-      position(after.lines, line) is not none
+    and (have_same_phrases(before.lines, after.lines)
+      or @marks_phrases(since, before.lines, after.lines))
+    and @is_true_of(since, before, after)
+}
+
+spec fn Marked.marks_phrases(self, since: Int, before: [Line], after: [Line]) -> Bool {
+  (every i, line in after {
+    is_as_it_was(before, line)
+      or any it in @lines[i].marks { it.since >= since and it.what.is_true_of(before, line) }
+  })
+    and keeps_order(before, after, @lines.map(line => line.marks.any(it => it.what.is_reordered)))
+    and every line in before {
+      position(after, line) is not none
         or any it in @removed { it.since >= since and it.what.phrase_id == line.phrase.id }
+    }
+}
+
+spec fn Marked.is_true_of(self, since: Int, before: Part, after: Part) -> Bool {
+  (every it in @old_clefs {
+    it.what != after.clef and if it.since == since { it.what == before.clef }
+  })
+    and (every i, line in after.lines {
+      every it in @lines[i].marks {
+        if it.since == since { it.what.is_true_of(before.lines, line) }
+      }
     })
     and every it in @removed {
       if it.since == since { it.what.has_gone(before.lines, after.lines) }
     }
 }
 
-spec fn MarkedLine.marks_changes(self, since: Int, before: [Line], line: Line) -> Bool {
-  (is_as_it_was(before, line)
-      or any it in @marks { it.since >= since and it.what.is_true_of(before, line) })
-    and every it in @marks {
-      if it.since == since { it.what.is_true_of(before, line) }
-    }
-}
-
 spec fn is_as_it_was(before: [Line], line: Line) -> Bool {
-  at = position(before, line) else return false
-  earlier = before[at]
-  earlier.phrase.label == line.phrase.label
-    and earlier.phrase.words == line.phrase.words
-    and earlier.notes == line.notes
+  position(before, line) is some(at) and is_same_phrase(before[at], line)
 }
 
 spec fn Difference.is_true_of(self, before: [Line], line: Line) -> Bool {
@@ -250,6 +286,20 @@ fn newest_of_each<T: Copy>(marks: [Mark<T>], are_alike: pure fn(T, T) -> Bool) -
 }
 
 // ## Comparing with one part
+
+fn read_alike(before: [Line], after: [Line]) -> Bool {
+  claim result == have_same_phrases(before, after)
+
+  if before.size != after.size { return false }
+  for i, line in after {
+    (was, now) = (before[i].phrase, line.phrase)
+    if was.label != now.label or was.words != now.words or before[i].notes != line.notes {
+      return false
+    }
+  }
+
+  true
+}
 
 fn gone_since(earlier: Earlier, after: [Line]) -> List<Mark<Gone>> {
   earlier.part.lines.filter(it => not after.any(line => line.phrase.id == it.phrase.id)).map(it => {

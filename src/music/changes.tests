@@ -112,6 +112,46 @@ test "a phrase that has gone is named once, as it was last called" {
     == [Mark { since: 2, what: Gone { phrase_id: "b", label: "Coda" } }]
 }
 
+// A director's edits between releases. Each toggles, so that later parts often match earlier ones.
+type Revision = clef | swap | drop | words | pitch | spelling | key | retype
+
+fn revised(revisions: [Revision]) -> Part {
+  toggled = Revision.all.filter(kind => revisions.count(it => it == kind) % 2 == 1)
+  shift: Shift = if toggled.has(:key) { 4 } else { 0 }
+  typed = "D4 {if toggled.has(:spelling) { "D#" } else { "Eb" }} {if toggled.has(:pitch) { "G" } else { "F" }}"
+  var lines: List<Line> = [line("a", typed, shift: shift), line("b", "G4", shift: shift)]
+  if toggled.has(:words) { lines[0].phrase.words = "Softly" }
+  if toggled.has(:retype) { lines[1].phrase.id = "b again" }
+  if toggled.has(:swap) { lines.reverse() }
+  if not toggled.has(:drop) { lines.push(line("c", "A4", shift: shift)) }
+  Part { ..part_of(lines), clef: if toggled.has(:clef) { :bass } else { :treble } }
+}
+
+fn as_read(part: Part) -> Text {
+  phrases = part.lines.map(it => "{it.phrase.label} {it.phrase.words} {write_notes(it.notes)}")
+  "{part.clef.name}: {phrases.join(" | ")}"
+}
+
+test "the marks since several releases are those since each, and none just if all read the same" {
+  revisions = [each(Revision.all), each(Revision.all), each(Revision.all)]
+  oldest = each(1..=3)
+  part = revised(revisions)
+  earlier = [3, 2, 1]
+    .filter(it => it >= oldest)
+    .map(number => Earlier { number, part: revised(revisions[..number - 1]) })
+  marked = mark(earlier, part)
+  is_unmarked = marked.old_clefs.is_empty()
+    and marked.removed.is_empty()
+    and marked.lines.all(it => it.marks.is_empty())
+  expect is_unmarked == earlier.all(it => as_read(it.part) == as_read(part))
+  for i, shown in marked.lines {
+    singly = earlier.flat_map(it => copy mark([it], part).lines[i].marks)
+    expect shown.marks == singly.filter(
+      it => not singly.any(other => other.what == it.what and other.since > it.since)
+    )
+  }
+}
+
 type Degree = Int where 0 <= it <= 3
 
 test "the unmarked notes of a rewritten phrase are the earlier ones, moved" (
