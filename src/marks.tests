@@ -225,3 +225,17 @@ test "nothing has changed for a player if a phrase is removed and typed again ju
     expect marks_shown(tab).is_empty() and tab.count(css(".removed")) == 0
   })
 }
+
+test "the preview and the release dialog name an instrument that would lose its whole part" {
+  play(() => {
+    band = set_up()
+    band.set_players("B", [band.oud])
+    tab = open_preview(band, "Oud")
+    expect tab.texts(css(".left-out")) == ["Qanun would lose its whole part."]
+    tab.click("Release")
+    expect tab.texts(css("dialog .left-out")) == ["Qanun would lose its whole part."]
+    tab.click("Release to everyone")
+    tab.visit("/songs/{band.song}/shifts?shift=4")
+    expect tab.is_visible("Parts for Dalia, up 1 tone") and tab.count(css(".left-out")) == 0
+  })
+}

@@ -319,13 +319,7 @@ test "a musician who's left out of a release is told, and isn't shown their old 
   play(() => {
     band = set_up()
     _ = band.release(0)
-    for label in ["Intro", "Verse"] {
-      saved = band.phrase(label)
-      change =
-        Edit.of(saved.details, phrases.Details { ..saved.details, instrument_ids: [band.oud] })
-      _ = band.director.send(Server.phrases.update(band.song, saved.id, change))
-    }
-
+    for label in ["Intro", "Verse"] { band.set_players(label, [band.oud]) }
     _ = band.release(-4)
     tab = band.nadia.open_tab("/")
     expect tab.texts(css(".tiles .badge")) == ["Nay", "Not in release 2"]

@@ -3,6 +3,7 @@ import server/backend { Staff }
 import ../share/compass { Clef, Range }
 import ./music/arrangement { Arrangement, Part }
 import ./music/changes { Earlier, Marked }
+import ./music/ensemble { Instrument }
 import ./music/ranking { Ranked }
 import ./releases { Choice }
 import ./singers
@@ -11,8 +12,14 @@ import ./state { State }
 pub data PreviewedPart { key id: Text, name: Text, clef: Clef, marked: Marked }
 
 // The singer's part comes first. Changes are marked since the release on the stands, or else since
-// the song as written. `choice` is what to pass back to release them.
-pub data Chosen { parts: List<PreviewedPart>, choice: Choice, is_on_stands: Bool }
+// the song as written. `left_out` names the instruments that would lose their whole part. `choice`
+// is what to pass back to release them.
+pub data Chosen {
+  parts: List<PreviewedPart>,
+  left_out: List<Text>,
+  choice: Choice,
+  is_on_stands: Bool,
+}
 
 // `written` is the range of the sung line, if there is one. `chosen` is none if no shift works.
 pub data Options { singer: singers.Listed, written: Range?, ranked: List<Ranked>, chosen: Chosen? }
@@ -33,7 +40,8 @@ export query options(
         == ranking.rank(db.draft(director, song_id), saved, db.instruments.all().to_map())
   }
 
-  // The parts that the director sees are those that `choice` would release.
+  // The parts that the director sees, and those that they're told would go, are what `choice` would
+  // release.
   claim if succeeds and result is some(shown) and shown.chosen is some(offered) {
     db.singers.row(shown.singer.id) is some(saved)
       and arrangement.arrange(
@@ -45,6 +53,12 @@ export query options(
       ) is some(made)
       and offered.choice == Choice(db, song_id, made)
       and is_preview_of(offered.parts, made)
+      and names_left_out(
+        offered.left_out,
+        made,
+        db.released(director, song_id),
+        db.instruments.all().to_map(),
+      )
   }
 
   // They get the singer and the shift that they picked, whenever that works.
@@ -70,6 +84,7 @@ export query options(
       arrangement.arrange(song, singer_id, singer, band, it.shift) else panic("it has no obstacle")
     Chosen {
       parts: preview(made, released, db.on_stands.get(song_id) else 0),
+      left_out: left_out(made, released, band),
       choice: Choice(db, song_id, made),
       is_on_stands: released == made,
     }
@@ -106,6 +121,34 @@ fn preview(made: Arrangement, released: Arrangement?, number: Int) -> List<Previ
       marked: changes.mark([Earlier { number, part: before }], part),
     }
   })
+}
+
+// An instrument may have been renamed since the release, so this gives its name as it is now.
+fn left_out(made: Arrangement, released: Arrangement?, band: Map<Text, Instrument>) -> List<Text> {
+  claim names_left_out(result, made, released, band)
+
+  earlier = released else return []
+  earlier.parts.filter(part => not made.has_part(part.id)).map(part => {
+    Text(band.get(part.id)?.name else panic("an instrument stays while the stands use it"))
+  })
+}
+
+// Whether they're just the instruments that have a part on the stands, and none in the new release.
+spec fn names_left_out(
+  names: [Text],
+  made: Arrangement,
+  released: Arrangement?,
+  band: Map<Text, Instrument>,
+) -> Bool {
+  earlier = released else return names.is_empty()
+  (every part in earlier.parts {
+    made.has_part(part.id) or any name in names { band.get(part.id)?.name == name }
+  })
+    and every name in names {
+      any part in earlier.parts {
+        not made.has_part(part.id) and band.get(part.id)?.name == name
+      }
+    }
 }
 
 spec fn is_preview_of(shown: [PreviewedPart], made: Arrangement) -> Bool {

@@ -1,6 +1,8 @@
+import calls { Edit, Seen }
 import test_tabs { BrowserTab, css }
 import server/scenarios
 import ./account { joined }
+import ./instruments
 import ./main { play }
 import ./music/song { Heading }
 import ./phrases { sung }
@@ -70,6 +72,28 @@ test "a director sees what a shift would change for each musician" {
     tab.click("Oud")
     expect tab.is_visible("1 of 2 phrases has changed since release 1.")
     expect tab.texts(css(".marked .note-name")) == ["D4"]
+  })
+}
+
+test "an instrument is named, as it's now called, only if it would lose all of a part on the stands" {
+  play(() => {
+    band = set_up()
+    _ = band.release(0)
+    band.set_players("Intro", [band.oud])
+    tab = band.director.open_tab("/songs/{band.song}/shifts")
+    expect tab.count(css(".left-out")) == 0
+
+    band.director.send(Server.phrases.remove(band.song, Seen.of(band.phrase("Intro"))))
+    band.set_players("Verse", [])
+    saved = instruments.instrument(band.director, band.nay).details
+    renaming = Edit.of(saved, instruments.Details { ..saved, name: "Kawala" })
+    _ = band.director.send(Server.instruments.update(band.nay, [], renaming))
+    tab.reload()
+    expect tab.texts(css(".left-out")) == ["Oud and Kawala would lose their whole parts."]
+
+    band.director.send(Server.releases.withdraw(band.song, 1))
+    tab.reload()
+    expect tab.is_visible("Release") and tab.count(css(".left-out")) == 0
   })
 }
 

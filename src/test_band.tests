@@ -91,6 +91,12 @@ pub fn Band.rewrite(self, label: Str, notes: NotesText) {
   _ = @director.send(Server.phrases.update(@song, saved.id, change))
 }
 
+pub fn Band.set_players(self, label: Str, instrument_ids: List<Text>) {
+  saved = @phrase(label)
+  change = Edit.of(saved.details, phrases.Details { ..saved.details, instrument_ids })
+  _ = @director.send(Server.phrases.update(@song, saved.id, change))
+}
+
 pub fn Band.set_highest_sung(self, highest: NotesText) {
   saved = copy @director.send(Server.singers.list())[0].details
   change = Edit.of(saved, singers.Details { ..saved, highest })

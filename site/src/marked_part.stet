@@ -58,7 +58,7 @@ pub fn name_releases(numbers: [Int]) -> Text {
   "{if numbers.size == 1 { "release" } else { "releases" }} {in_a_list(names)}"
 }
 
-fn in_a_list(names: [Text]) -> Text {
+pub fn in_a_list(names: [Text]) -> Text {
   if names.size <= 1 { return names.join("") }
   "{names[..names.size - 1].join(", ")} and {names[names.size - 1]}"
 }

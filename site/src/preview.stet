@@ -15,6 +15,7 @@ pub view Preview(chosen: Chosen, children: view()) {
       <h2>"Parts for {voice.name}, {note.describe_move(chosen.choice.shift)}"</h2>
       <div class="end">children()</div>
     </header>
+    <LeftOut names={chosen.left_out}/>
     <tabs.Tabs
       id="parts"
       aria-label="Part"
@@ -29,4 +30,12 @@ pub view Preview(chosen: Chosen, children: view()) {
       <MarkedPart marked={part.marked} clef={part.clef}/>
     </tabs.Panel>
   </section>
+}
+
+// An instrument that has no part has no tab either, which is easy to miss.
+pub view LeftOut(names: List<Text>) {
+  if names.is_empty() { return }
+  parts = if names.size == 1 { "its whole part" } else { "their whole parts" }
+
+  <p class="alert warning left-out">"{marked_part.in_a_list(names)} would lose {parts}."</p>
 }

@@ -6,6 +6,7 @@ import ../../share/note
 import ../../src/releases
 import ../../src/shifts { Chosen }
 import ./form_parts { FormDialog }
+import ./preview { LeftOut }
 
 pub view ReleaseButton(chosen: Chosen, singer: Text) {
   live choice = chosen.choice
@@ -30,6 +31,7 @@ pub view ReleaseButton(chosen: Chosen, singer: Text) {
         <p>
           "Every musician gets their part at once, in place of any that they have for this song."
         </p>
+        <LeftOut names={chosen.left_out}/>
         <div>
           <label>
             "Message for the musicians"
