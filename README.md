@@ -6,11 +6,14 @@ The director records what each instrument can play and each singer can reach, an
 
 ## Starting it
 
-    ADMIN_EMAIL=you@example.com ADMIN_PASSWORD=a-long-password stet run --watch
+    ADMIN_EMAIL=you@example.com ADMIN_PASSWORD=a-long-password \
+      SMTP=log SITE_URL=http://127.0.0.1:8081 stet run --watch
 
-Open http://127.0.0.1:8081, sign in with those, and press **Load a sample ensemble**. To see a musician's side, create a second account, whose code `stet run` prints, and add it to an instrument under **Played by**. It needs Node 22.15 or later.
+Open http://127.0.0.1:8081, sign in with those, and press **Load a sample ensemble**. It needs Node 22.15 or later.
 
-Anyone can join, unless share/joining.stet says otherwise, but sees nothing until a director gives them a part. Directors can invite people, and can demote or disable each other.
+To see a musician's side, invite a second account under **People**. `stet run` prints its link, which you open in a private window, to choose a password and sign in. Then, as the director, add it to an instrument under **Played by**, and release a song from its **Shifts**.
+
+Joining is by invitation only, and a musician sees nothing until a director gives them a part. Directors invite people, and can demote or disable each other.
 
 ## What's proved
 `stet prove` shows these for every input, trusting Stet's store and sign-in. They say nothing of a call that panics.
@@ -56,4 +59,4 @@ For a hosting service, run `stet release --verify --target x86_64-linux-gnu` and
 - STET_BEHIND_PROXY=https says that a proxy in front of it handles TLS. With no proxy, as on a local network, set it to `none`. Passwords and cookies then travel unencrypted.
 - DATA is the folder that it saves in, which has to be on a disk that lasts. After the first start, set DATA_THERE=1, so that it won't start empty if that disk is missing. Back it up with `out/backup --from FOLDER --to NEW_FOLDER`, and never with cp.
 - ADMIN_EMAIL and ADMIN_PASSWORD add a director. Use an address that's yours, since its mail can reset the password. If no director can sign in, a new address adds another.
-- SMTP is the mail relay's HOST:PORT, and SMTP_LOGIN is user:password@HOST if it needs a login. MAIL_FROM is the sender's address, and SITE_URL is where a mail's links lead.
+- SMTP is the mail relay's HOST:PORT, and SMTP_LOGIN is user:password@HOST if it needs a login. MAIL_FROM is the sender's address, and SITE_URL is where a mail's links lead. Without mail, nobody can be invited.

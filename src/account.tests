@@ -1,5 +1,5 @@
 // Scenes get their users from `joined` and `signed_in`, and from people.tests.
-import test_tabs { BrowserTab, open_tab }
+import test_tabs { BrowserTab, css, open_tab }
 import server/scenarios {
   Checkpoint, Reply, TestClient, anonymous, as_user, becomes_true, checkpoint, last_as_reply,
 }
@@ -34,17 +34,6 @@ pub fn signed_in(name: Str) -> TestClient {
   as_user(name).with_login(anonymous().post_call(signing_in))
 }
 
-fn join_by_form(tab: BrowserTab, name: Str) {
-  tab.click("Create an account")
-  tab.type("Email", "{name}@example.com")
-  tab.type("Name", name)
-  tab.type("Password", "a-password")
-  since = checkpoint()
-  tab.click("Join")
-  tab.type("Code", mailed_code(name, since))
-  tab.click("Join")
-}
-
 pub fn sign_in_by_form(tab: BrowserTab, name: Str, password: Str) {
   tab.type("Email", "{name}@example.com")
   tab.type("Password", password)
@@ -65,21 +54,34 @@ test "signing in takes the right password, which its owner can change" with scen
   })
 }
 
-test "nobody joins without the code that was mailed to their address" with scenarios {
+test "a visitor is offered no way to join, and a call that tries is refused"
+    with scenarios, test_tabs {
+  (name, code) = (each("ann", "bo"), each(none, some("123456")))
   play(() => {
-    since = checkpoint()
-    _ = post_join("ann", none)
-    code = if anyone_may_join { mailed_code("ann", since) } else { "" }
-    refusal = if anyone_may_join { "That code is wrong" } else { "You need an invitation" }
-    expect post_join("bo", code).contains(refusal)
-    expect anonymous().send(Server.account.sign_in("bo@example.com", "a-password")) fails _
+    expect open_tab("/").texts(css(".sign-in :is(button, a)"))
+      == ["Sign in", "Forgot your password?"]
+
+    // Nor can a stranger take the place of someone who has been invited.
+    director = signed_in("director")
+    director.send(Server.people.invite("ann", "ann@example.com", :musician))
+    refusal = post_join(name, code.map(it => Text(it)))
+    expect refusal.status() == 403 and refusal.contains("You need an invitation")
+    expect anonymous().send(Server.account.sign_in("{name}@example.com", "a-password")) fails _
+    expect director.send(Server.people.list()).size == 2
   })
 }
 
-test "someone joins, changes their name, and signs out of every tab" with scenarios, test_tabs {
+test "someone who's invited sets a password, changes their name, and signs out of every tab"
+    with scenarios, test_tabs {
   play(() => {
-    tab = open_tab("/account")
-    join_by_form(tab, "ann")
+    since = checkpoint()
+    signed_in("director").send(Server.people.invite("ann", "ann@example.com", :musician))
+    tab = open_tab("/reset#{mailed_code("ann", since)}")
+    tab.type("Password", "a-password")
+    tab.click("Set password")
+    tab.click("Sign in with it")
+    sign_in_by_form(tab, "ann", "a-password")
+    tab.visit("/account")
     tab.type("Your name", "Anwar")
     tab.click("Change name")
     expect signed_in("ann").send(Server.account.me())

@@ -108,7 +108,7 @@ view PlayerPicker(edit details: Draft<Details>, people: List<Person>) {
   var search = ""
   live chosen_ids = @details.player_ids.value() else []
 
-  // The address is shown because anyone can join under any name.
+  // The address is shown because anyone can change their name to another's.
   live options = people.map(it => combobox.Option { value: it.id, label: "{it.name} ({it.email})" })
 
   <div class="stack players">
