@@ -47,7 +47,7 @@ test "a musician can't tell what's being drafted" with scenarios {
   set_time_limit(5m)
   two_worlds.run(play, worlds => {
     band = set_up()
-    _ = band.release(0)
+    _ = (band.release(0), band.release(-10))
     coda = phrases.Details { ..sung("Coda", "G4"), instrument_ids: [band.oud] }
     _ = worlds.secretly(
       owner: band.director,
@@ -73,7 +73,9 @@ test "a musician can't tell what's in another instrument's part" with scenarios 
         notes: "A4",
       })),
     )
-    _ = band.release(0)
+
+    // The second release has marks since the first.
+    _ = (band.release(0), band.release(-10))
     read_every_part(band)
     try_directors_writes(band.director, [band.omar, band.dalia])
   })
@@ -86,7 +88,7 @@ fn read_every_part(band: Band) {
       _ = outsider.post_call(Server.parts.sheet(band.song, part_id, none))
       for since in 0..=2 {
         _ = outsider.post_call(Server.parts.sheet(band.song, part_id, parts.Comparison {
-          release: 1,
+          release: 2,
           since,
         }))
       }

@@ -9,7 +9,7 @@ import urllib.request
 
 URL = os.environ["URL"]
 EMAIL, PASSWORD = "director@example.com", "a-long-test-password"
-INSTRUMENTS, PHRASES, NOTES = 30, 40, 64
+INSTRUMENTS, PHRASES, NOTES, RELEASES = 30, 40, 64, 12
 SCALE = ["D4", "Ed4", "F4", "G4", "A4", "Bb4", "C5", "D5"]
 PITCHES = [100, 103, 106, 110, 114, 116, 120, 124]
 
@@ -61,16 +61,20 @@ def release_largest_song():
         phrase = {"label": f"Phrase {i}", "words": "ل" * 300, "notes": notes, "is_sung": True}
         call("phrases/add", song_id=song, details={**phrase, "instrument_ids": band})
 
-    options = timed("shifts/options", song_id=song, wanted_singer=singer, wanted_shift=-7)
-    assert len(options["ranked"]) == 216 - 24
-    assert timed("releases/release", seen=options["chosen"]["choice"], message="") == 1
+    # Each release is a quarter tone below the last, so each gives every phrase another mark.
+    for number in range(1, RELEASES + 1):
+        options = timed("shifts/options", song_id=song, wanted_singer=singer, wanted_shift=-number)
+        assert len(options["ranked"]) == 216 - 24
+        assert timed("releases/release", seen=options["chosen"]["choice"], message="") == number
     return song, band[-1]
 
 
 def check_part(song, instrument):
     lines = timed("parts/sheet", song_id=song, part_id=instrument)["marked"]["lines"]
-    expected = [pitch - 7 for pitch in PITCHES] * (NOTES // len(SCALE))
+    expected = [pitch - RELEASES for pitch in PITCHES] * (NOTES // len(SCALE))
     assert [[note["pitch"] for note in line["notes"]] for line in lines] == [expected] * PHRASES
+    earlier = list(range(RELEASES - 1, 0, -1))
+    assert [[mark["since"] for mark in line["marks"]] for line in lines] == [earlier] * PHRASES
 
 
 server = start()
