@@ -198,15 +198,10 @@ export query sheet(
     usual_since(db, reader, song_id, earlier)
   }
 
-  before = since.map(number => Earlier {
-    number,
-    part: db.issue(reader, song_id, number)?.part else changes.as_written(issue.part),
-  })
-
   Sheet {
     entry: entry(db, reader, song_id, issue),
     clef: issue.part.clef,
-    marked: changes.mark(before, issue.part),
+    marked: changes.mark(earlier_parts(db, reader, song_id, since, issue.part), issue.part),
     chosen,
     earlier,
   }
@@ -261,9 +256,41 @@ fn issue_numbers(db: State, reader: PartReader, song_id: Str) -> List<Int> {
 // the last earlier one that they confirmed, or any after it. Returns those, newest first, or
 // else 0.
 fn usual_since(db: State, reader: PartReader, song_id: Str, earlier: [Int]) -> List<Int> {
+  proved require db.on_stands.row(song_id) is some(current) and every number: Int {
+    earlier.has(number)
+      == (number < current and db.saved_part(song_id, number, reader.part_id) is not none)
+  }
+
+  proved require every i in 0..earlier.size {
+    every j in 0..i { earlier[j] < earlier[i] }
+  }
+
+  claim is_usual_since(result, db, reader.user_id, song_id, reader.part_id)
+  claim every i in 0..result.size {
+    every j in 0..i { result[j] > result[i] }
+  }
+
   if earlier.is_empty() { return [0] }
   first_known = earlier.find_last_where(number => db.has_read(reader, song_id, number)) else 0
   earlier[first_known..].reversed()
+}
+
+fn earlier_parts(
+  db: State,
+  reader: PartReader,
+  song_id: Str,
+  since: [Int],
+  current: Part,
+) -> List<Earlier> {
+  claim result.size == since.size and every i, number in since {
+    result[i].number == number
+      and identical(result[i].part, part_since(db, song_id, reader.part_id, number, current))
+  }
+
+  since.map(number => Earlier {
+    number,
+    part: db.issue(reader, song_id, number)?.part else changes.as_written(current),
+  })
 }
 
 fn latest_issue(db: State, reader: PartReader, song_id: Str) -> Issue {

@@ -9,7 +9,9 @@ pub view MarkedPart(marked: Marked, clef: Clef) {
   <div>
     if not marked.old_clefs.is_empty() {
       was = marked.old_clefs.map(it => "{name_clef(it.what)} in {name_releases([it.since])}")
-      <p class="alert warning new-clef">"The clef is now {name_clef(clef)}. It was {in_a_list(was)}."</p>
+      <p class="alert warning new-clef">
+        "The clef is now {name_clef(clef)}. It was {in_a_list(was)}."
+      </p>
     }
     for line in marked.lines { <Line line={line} clef={clef}/> }
     if not marked.removed.is_empty() {
@@ -21,8 +23,8 @@ pub view MarkedPart(marked: Marked, clef: Clef) {
 
 table name_clef(clef: Clef) -> Str {
   :treble => "treble"
-  :tenor => "treble (sounding an octave lower)"
-  :bass => "bass"
+  :tenor  => "treble (sounding an octave lower)"
+  :bass   => "bass"
 }
 
 // The line at the top of a part, as in "2 of 5 phrases have changed since releases 1 and 2."
@@ -32,12 +34,18 @@ pub fn headline(marked: Marked) -> Text {
 
 fn summarize(marked: Marked) -> Text {
   claim (result == "Nothing has changed")
-    == (marked.old_clefs.is_empty() and marked.removed.is_empty() and every line in marked.lines { line.marks.is_empty() })
+    == (marked.old_clefs.is_empty()
+      and marked.removed.is_empty()
+      and every line in marked.lines { line.marks.is_empty() })
 
   changed = marked.lines.count(line => not line.marks.is_empty()) + marked.removed.size
   total = marked.lines.size + marked.removed.size
   if changed == 0 {
-    return if marked.old_clefs.is_empty() { "Nothing has changed" } else { "Only the clef has changed" }
+    return if marked.old_clefs.is_empty() {
+      "Nothing has changed"
+    } else {
+      "Only the clef has changed"
+    }
   }
 
   "{changed} of {total.with_noun("phrase", "phrases")} {if changed == 1 { "has" } else { "have" }} changed"
@@ -125,7 +133,8 @@ view EarlierNotes(mark: Mark<Difference>, is_one_of_several: Bool) {
     "Was"
     for at, earlier in mark.what.was key at {
       " "
-      if mark.what.change is :respelled(dropped_at) | :rewritten(_, _, dropped_at) and dropped_at.has(at) {
+      if mark.what.change is :respelled(dropped_at) | :rewritten(_, _, dropped_at)
+          and dropped_at.has(at) {
         <del>{earlier.name(naming.chosen)}</del>
       } else {
         <span>{earlier.name(naming.chosen)}</span>

@@ -35,6 +35,7 @@ pub view Preview(chosen: Chosen, children: view()) {
 // An instrument that has no part has no tab either, which is easy to miss.
 pub view LeftOut(names: List<Text>) {
   if names.is_empty() { return }
+
   parts = if names.size == 1 { "its whole part" } else { "their whole parts" }
 
   <p class="alert warning left-out">"{marked_part.in_a_list(names)} would lose {parts}."</p>

@@ -68,7 +68,7 @@ pub fn as_written(part: Part) -> Part {
 }
 
 pub fn mark(earlier: [Earlier], part: Part) -> Marked {
-  proved require is_newest_first(earlier.map(it => it.number))
+  proved require is_newest_first(earlier)
   claim result.shows(part.lines) and result.since == earlier.map(it => it.number)
   claim result.is_tidy()
   claim every it in earlier { result.marks_changes(it.number, it.part, part) }
@@ -78,32 +78,31 @@ pub fn mark(earlier: [Earlier], part: Part) -> Marked {
     if result.is_blank() and has_distinct_ids(it.part.lines) { is_the_same(it.part, part) }
   }
 
-  after = part.lines
-  clefs = earlier.map(it => Mark { since: it.number, what: it.part.clef })
-
   // A phrase that's removed and typed again has a new id, which no musician can see.
-  differing = earlier.filter(it => not read_alike(it.part.lines, after))
-  compared = differing.map(it => Mark { since: it.number, what: differences(it.part.lines, after) })
-  lines = List.filled_by(after.size, i => {
-    mark_line(after[i], compared.map(it => Mark { since: it.since, what: copy it.what[i] }))
-  })
-
-  Marked {
+  differing = earlier.filter(it => not read_alike(it.part.lines, part.lines))
+  marked = Marked {
     since: earlier.map(it => it.number),
-    old_clefs: newest_of_each(clefs.filter(it => it.what != part.clef), (a, b) => a == b),
-    lines,
-    removed: newest_of_each(
-      differing.flat_map(it => gone_since(it, after)),
-      (a, b) => a.phrase_id == b.phrase_id,
-    ),
+    old_clefs: old_clefs(earlier, part.clef),
+    lines: mark_lines(differing, part.lines),
+    removed: removed(differing, part.lines),
   }
+
+  prove every it in earlier {
+    if marked.is_blank() and has_distinct_ids(it.part.lines) {
+      have_same_phrases(it.part.lines, part.lines)
+    }
+  } by {
+    no_marks_mean_no_change(marked, it.number, it.part, part)
+  }
+
+  marked
 }
 
 // ## What the marks have to be
 
-pub spec fn is_newest_first(numbers: [Int]) -> Bool {
-  every i in 0..numbers.size {
-    every j in 0..i { numbers[j] > numbers[i] }
+pub spec fn is_newest_first(earlier: [Earlier]) -> Bool {
+  every i in 0..earlier.size {
+    every j in 0..i { earlier[j].number > earlier[i].number }
   }
 }
 
@@ -161,42 +160,49 @@ pub spec fn has_distinct_ids(lines: [Line]) -> Bool {
 // Whether each mark says something new, and names one of the earlier parts, newest first.
 pub spec fn Marked.is_tidy(self) -> Bool {
   (every line in @lines {
-    every i, it in line.marks {
-      @since.has(it.since)
-        and not it.what.is_blank()
-        and every newer in line.marks[..i] { newer.since > it.since and newer.what != it.what }
-    }
+    line.is_tidy() and every it in line.marks { @since.has(it.since) }
   })
     and (every i, it in @old_clefs {
-      @since.has(it.since) and every newer in @old_clefs[..i] { newer.what != it.what }
+      @since.has(it.since) and every j in 0..i { @old_clefs[j].what != it.what }
     })
     and every i, it in @removed {
-      @since.has(it.since)
-        and every newer in @removed[..i] { newer.what.phrase_id != it.what.phrase_id }
+      @since.has(it.since) and every j in 0..i { @removed[j].what.phrase_id != it.what.phrase_id }
     }
+}
+
+spec fn MarkedLine.is_tidy(self) -> Bool {
+  every i, it in @marks {
+    not it.what.is_blank()
+      and every j in 0..i { @marks[j].since > it.since and @marks[j].what != it.what }
+  }
 }
 
 // Whether every change of clef, pitch, spelling, name, words or order since one earlier part is
 // marked, and every phrase that has come or gone. The marks that name that part have to be true of
 // it.
 pub spec fn Marked.marks_changes(self, since: Int, before: Part, after: Part) -> Bool {
+  opaque
+
   (before.clef == after.clef
       or any it in @old_clefs { it.since >= since and it.what == before.clef })
     and (have_same_phrases(before.lines, after.lines)
-      or @marks_phrases(since, before.lines, after.lines))
+      or (marks_lines(@lines, since, before.lines, after.lines)
+        and names_gone(@removed, since, before.lines, after.lines)))
     and @is_true_of(since, before, after)
 }
 
-spec fn Marked.marks_phrases(self, since: Int, before: [Line], after: [Line]) -> Bool {
+spec fn marks_lines(shown: [MarkedLine], since: Int, before: [Line], after: [Line]) -> Bool {
   (every i, line in after {
     is_as_it_was(before, line)
-      or any it in @lines[i].marks { it.since >= since and it.what.is_true_of(before, line) }
-  })
-    and keeps_order(before, after, @lines.map(line => line.marks.any(it => it.what.is_reordered)))
-    and every line in before {
-      position(after, line) is not none
-        or any it in @removed { it.since >= since and it.what.phrase_id == line.phrase.id }
-    }
+      or any it in shown[i].marks { it.since >= since and it.what.is_true_of(before, line) }
+  }) and keeps_order(before, after, shown.map(line => line.marks.any(it => it.what.is_reordered)))
+}
+
+spec fn names_gone(named: [Mark<Gone>], since: Int, before: [Line], after: [Line]) -> Bool {
+  every line in before {
+    position(after, line) is not none
+      or any it in named { it.since >= since and it.what.phrase_id == line.phrase.id }
+  }
 }
 
 spec fn Marked.is_true_of(self, since: Int, before: Part, after: Part) -> Bool {
@@ -262,9 +268,112 @@ spec fn position(lines: [Line], line: Line) -> Int? {
   lines.find_where(it => it.phrase.id == line.phrase.id)
 }
 
+// With no marks, every phrase was there before, none has gone, and they're in the same order. So
+// each is in the place that it had.
+proof fn no_marks_mean_no_change(marked: Marked, since: Int, before: Part, after: Part) {
+  require marked.shows(after.lines) and marked.marks_changes(since, before, after)
+  claim if marked.is_blank() and has_distinct_ids(before.lines) {
+    have_same_phrases(before.lines, after.lines)
+  }
+
+  if marked.is_blank()
+      and has_distinct_ids(before.lines)
+      and not have_same_phrases(before.lines, after.lines) {
+    places = after.lines.map(line => position(before.lines, line) else -1)
+    prove every at in 0..before.lines.size {
+      position(after.lines, before.lines[at]) is some(i) and places[i] == at
+    }
+
+    rising_places_stay(places, before.lines.size, places.size)
+  }
+}
+
+proof fn rising_places_stay(places: [Int], size: Int, done: Int) {
+  require 0 <= done <= places.size
+  require every i in 0..places.size {
+    0 <= places[i] < size and every j in 0..i { places[j] < places[i] }
+  }
+
+  require every at in 0..size { places.has(at) }
+  claim every i in 0..done { places[i] == i }
+
+  if done > 0 {
+    rising_places_stay(places, size, done - 1)
+    prove places.has(done - 1)
+  }
+}
+
 // ## Putting the marks from several parts together
 
+fn old_clefs(earlier: [Earlier], clef: Clef) -> List<Mark<Clef>> {
+  proved require is_newest_first(earlier)
+  claim every it in earlier {
+    it.part.clef == clef
+      or any found in result { found.since >= it.number and found.what == it.part.clef }
+  }
+
+  claim every found in result {
+    found.what != clef
+      and any it in earlier { found.since == it.number and found.what == it.part.clef }
+  }
+
+  claim every i in 0..result.size {
+    every j in 0..i { result[j].what != result[i].what }
+  }
+
+  clefs = earlier.map(it => Mark { since: it.number, what: it.part.clef })
+  newest_of_each(clefs.filter(it => it.what != clef), (a, b) => a == b)
+}
+
+fn removed(earlier: [Earlier], after: [Line]) -> List<Mark<Gone>> {
+  proved require is_newest_first(earlier)
+  claim every it in earlier { names_gone(result, it.number, it.part.lines, after) }
+  claim every found in result {
+    any it in earlier {
+      found.since == it.number and found.what.has_gone(it.part.lines, after)
+    }
+  }
+
+  claim every i in 0..result.size {
+    every j in 0..i { result[j].what.phrase_id != result[i].what.phrase_id }
+  }
+
+  var gone = List<Mark<Gone>>()
+  for it in earlier { gone.append(gone_since(it, after)) }
+  newest_of_each(gone, (a, b) => a.phrase_id == b.phrase_id)
+}
+
+fn mark_lines(earlier: [Earlier], after: [Line]) -> List<MarkedLine> {
+  proved require is_newest_first(earlier)
+  claim result.size == after.size
+    and every i, line in result { line.shows(after[i]) and line.is_tidy() }
+  claim every it in earlier { marks_lines(result, it.number, it.part.lines, after) }
+  claim every i, line in result {
+    every found in line.marks {
+      any it in earlier {
+        found.since == it.number and found.what.is_true_of(it.part.lines, after[i])
+      }
+    }
+  }
+
+  compared = earlier.map(it => Mark { since: it.number, what: differences(it.part.lines, after) })
+  List.filled_by(after.size, i => {
+    mark_line(after[i], compared.map(it => Mark { since: it.since, what: copy it.what[i] }))
+  })
+}
+
 fn mark_line(line: Line, found: [Mark<Difference>]) -> MarkedLine {
+  proved require every i in 0..found.size {
+    every j in 0..i { found[j].since > found[i].since }
+  }
+
+  claim result.shows(line) and result.is_tidy()
+  claim every it in result.marks { found.has(it) }
+  claim every it in found {
+    it.what.is_blank()
+      or any kept in result.marks { kept.since >= it.since and kept.what == it.what }
+  }
+
   MarkedLine {
     phrase_id: line.phrase.id,
     label: line.phrase.label,
@@ -275,8 +384,28 @@ fn mark_line(line: Line, found: [Mark<Difference>]) -> MarkedLine {
   }
 }
 
-// Takes the marks newest first, and keeps the first of those that are alike.
-fn newest_of_each<T: Copy>(marks: [Mark<T>], are_alike: pure fn(T, T) -> Bool) -> List<Mark<T>> {
+// Keeps the first of the marks that are alike.
+fn newest_of_each<T: Copy + Equal>(
+  marks: [Mark<T>],
+  are_alike: pure fn(T, T) -> Bool,
+) -> List<Mark<T>> {
+  proved require every i in 0..marks.size {
+    every j in 0..i { marks[j].since >= marks[i].since }
+  }
+
+  claim every it in result { marks.has(it) }
+  claim every it in marks {
+    any first in result {
+      first == it or (first.since >= it.since and are_alike(first.what, it.what))
+    }
+  }
+
+  claim every i in 0..result.size {
+    every j in 0..i {
+      result[j].since >= result[i].since and not are_alike(result[j].what, result[i].what)
+    }
+  }
+
   var kept = List<Mark<T>>()
   for it in marks {
     if not kept.any(newer => are_alike(newer.what, it.what)) { kept.push(it) }
