@@ -7,6 +7,7 @@ import ./account { signed_in }
 import ./instruments
 import ./main { play }
 import ./music/song { Heading }
+import ./note_fields { NotesText }
 import ./parts
 import ./people { invited }
 import ./phrases
@@ -139,6 +140,21 @@ test "a phrase that differs from two releases in two ways shows both, on paper t
     ]
     expect tab.texts(css(".was"))
       == ["Was D4 E½♭4 F4 A4 in release 2", "Was D4 E½♭4 F4 G4 in release 1", "Was G4 A4 B♭4 A4"]
+  })
+}
+
+test "a note is highlighted if any of its phrase's marks highlights it" {
+  play(() => {
+    band = set_up()
+    for notes in ["C4 Ed F A", "D4 Ed F A", "D4 Ed F G"].map(it => NotesText(it)) {
+      band.rewrite("A", notes)
+      _ = band.release(0)
+    }
+
+    tab = open_part(band.omar, band)
+    expect marks_shown(tab)
+      == ["A: Notes changed, since release 3", "A: Notes changed, since release 2"]
+    expect highlighted(tab) == ["D4", "G4"]
   })
 }
 
