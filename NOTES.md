@@ -28,7 +28,7 @@ Releases:
 
 Marks:
 - A part's usual marks are against every release that its reader may know. Among the earlier releases that have the part, those are the last one that they confirmed and all after it, or all of them if they've confirmed none. A first part is marked against the song as written.
-- In the usual marks, a phrase that differs from any of those releases is never shown as unchanged.
+- A phrase that has changed is never shown as unchanged. In the usual marks, that's a phrase that differs from any of those releases.
 - The usual marks say "Nothing has changed" just when the clef, and the phrases' order, names, words, pitches and spelling, are as in each of those releases.
 - Marks never show anyone a draft, or a part that isn't theirs.
 
@@ -49,6 +49,7 @@ Marks:
 - A phrase with the same pitches and another spelling is marked as written differently, with those notes highlighted. A new clef is announced once, at the top of the part, with the clef that it was. Neither is called a change of pitch, and the director's preview shows both.
 - If the releases had several other clefs, that one announcement names each.
 - A phrase whose pitches have changed is marked for that alone, even if its other notes are spelled another way too.
+- The preview's marks are against the release on the stands, or else the song as written. Its sung line is compared with the one there, even if that's another singer's.
 - The preview, and the dialog that asks whether to release, name each instrument that has a part on the stands and would have none in the new release.
 - If two phrases change places, just one of them is marked.
 - A phrase with new notes is also marked as moved only if at least half of it has moved with the shift, and more of it than has stayed put.

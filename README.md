@@ -34,15 +34,19 @@ When a new version starts on old rows, it checks just the intervals, and that wh
 
 **What people are sent**
 - A director's preview is for the singer and the shift that they picked, if that works. It comes with the fingerprint of the parts that it shows, and what's released has the fingerprint that's sent back. A song is only removed if its draft has the fingerprint that the director saw, and it has no newer release. That different parts or drafts have different fingerprints is only tested, and so is what the preview's marks are against.
+- The preview comes with the names of just those instruments that have a part on the stands, and would have none.
 - A withdrawal, or an instrument's edit, takes off only a release that the director named.
 - A part goes only to a director or its own performers, and they're never refused one that's on the stands. It has the notes, names and words that are there, or no notes if it has been withdrawn or left out. A musician's list has all of their parts that are on the stands, and nobody else's.
-- In a musician's part, a phrase is marked if it's new, or its pitches, name or words have changed. If two have changed places, at least one is marked, and one that has gone is named. That's since the release that the part says, which is the one that NOTES.md gives, unless they chose another while reading this release. Which notes are highlighted, how far a phrase with new notes is said to have moved, and that as few phrases as possible are marked as moved in the order, are only tested.
+- A musician's marks are against just the releases that they may know, as NOTES.md gives them, unless they chose one while reading this release. They come from their own part in those releases, and from nothing else.
+- A phrase is marked if it's new, or its pitches, spelling, name or words differ from any of those. If two have changed places, at least one is marked. Each phrase that has gone, and each other clef, is named once. The one exception is a release whose phrases all read the same, which gives no marks for them.
+- What a mark says of pitch, spelling, name, words and earlier notes is true of the release that it names. A phrase's marks go newest first, and releases that give the same one share it. In a phrase with new pitches, which notes are highlighted and how far it's said to have moved are only tested. So is that as few phrases as possible are marked as moved in the order.
+- A part has no marks just when its clef, and its phrases' order, names, words, pitches and spelling, are as in each of those releases. That takes it as given that no two phrases have the same id.
 - Nobody is shown as having read a part unless they said so of the release on the stands. That the page stops them if that has just changed, and that the director's list has every player, are only tested.
 - Adding or editing a song makes no difference to a musician's list, part or account details, or to how one is refused. No export can open a draft without being given a director. That a reply gives away nothing of someone else's part or email address is only tested.
 
-That the directors' mutations accept every valid request is only tested, and so is all that's about accounts and invitations. On the page, it's only proved that a marked phrase is given a badge's text, and is never summed up as "Nothing has changed".
+That the directors' mutations accept every valid request is only tested, and so is all that's about accounts and invitations. On the page, it's only proved that each of a phrase's marks is given a badge's text, and that a part is summed up as "Nothing has changed" just when it has no marks.
 
-`stet test` opens the page as each kind of person and reads back the notes, figures and drawings. It compares the ranking with a plain search, and the server with a plain model, over generated runs of edits, stale screens and calls that race. It also tries lost replies, crashes and strangers. `stet test --scripts` runs the longest song through the built server.
+`stet test` opens the page as each kind of person and reads back the notes, figures and drawings. It compares the ranking with a plain search, and the server with a plain model, over generated runs of edits, stale screens and calls that race. It also tries lost replies, crashes and strangers. `stet test --scripts` runs a dozen releases of the longest song through the built server.
 
 ## Finding your way
 - NOTES.md has the open questions and the rules.
