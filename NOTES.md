@@ -48,7 +48,7 @@ Marks:
 - A reader can compare with just one release, or with the song as written, until they go back to the usual marks or the next release comes. Confirming a release doesn't clear its marks.
 - A phrase with the same pitches and another spelling is marked as written differently, with those notes highlighted. A new clef is announced once, at the top of the part, with the clef that it was. Neither is called a change of pitch, and the director's preview shows both.
 - If the releases had several other clefs, that one announcement names each.
-- A phrase whose pitches have changed is marked for that alone, even if its other notes are spelled another way too.
+- A phrase whose pitches have changed isn't also marked as written differently, even if its other notes are respelled.
 - The preview's marks are against the release on the stands, or else the song as written. Its sung line is compared with the one there, even if that's another singer's.
 - The preview, and the dialog that asks whether to release, name each instrument that has a part on the stands and would have none in the new release.
 - If two phrases change places, just one of them is marked.
