@@ -5,9 +5,11 @@ None.
 
 ## Rules that must always hold
 Who may see and do what:
-- A **director** keeps the instruments, singers and songs, ranks shifts, releases and withdraws, reads every part, and invites people. Nobody else can do any of that.
+- A **director** keeps the instruments, singers, songs and concerts, ranks shifts, releases and withdraws, publishes, reads every part and booklet, and invites people. Nobody else can do any of that.
 - A **musician** reads the released parts of the instruments that a director has given them, and no others. A singer who has an account reads the sung line of what's released for them.
-- Nobody but a director sees a draft.
+- Nobody but a director sees a draft, of a song or of a concert.
+- A musician sees a published concert just when one of its items is on their list. No other musician learns that it exists.
+- A booklet never shows a musician a draft, or a part that isn't theirs.
 - Nobody can say that someone else has read a part.
 - Joining is by a director's invitation only. Accounts that people once made for themselves still work.
 - Someone who has an account but no part sees nothing of the book. Nor does a visitor.
@@ -21,13 +23,21 @@ The music:
 - Every shift that fits the singer is ranked, and no other is.
 
 Releases:
-- A song has one release on the stands at a time, which names its singer, and all the musicians get their parts from that.
+- A song has at most one release on the stands for each singer, and all the musicians get their parts for that singer from it. Numbers run through the whole song.
+- Releasing or withdrawing for one singer changes no part or confirmation of another singer's release.
 - Drafting changes nobody's part, and a release is never edited.
-- A release stays on the stands until a director replaces or withdraws it, or removes its song. It's never put back.
+- A release stays on the stands until a director replaces it with another for its singer, withdraws it, or removes its song. It's never put back.
 - What's released is what the director was looking at.
 
+Concerts:
+- Everyone who opens a published concert gets the same items in the same order. An item's notes come only from the release on the stands for its song and singer.
+- A concert is a draft until it's published, and so is each later edit. What's published is what the director was looking at.
+- A concert is only published if it has items, and each has a release on the stands.
+- A song or a singer stays while a concert lists it, as drafted or as published.
+- Editing, publishing or removing a concert changes no release.
+
 Marks:
-- A part's usual marks are against every release that its reader may know. Among the earlier releases that have the part, those are the last one that they confirmed and all after it, or all of them if they've confirmed none. A first part is marked against the song as written.
+- A part's usual marks are against every release that its reader may know. Among this singer's earlier releases that have the part, or all of the song's if this singer has none, those are the last one that they confirmed and all after it, or all of them if they've confirmed none. A first part is marked against the song as written.
 - A phrase that has changed is never shown as unchanged. In the usual marks, that's a phrase that differs from any of those releases.
 - The usual marks say "Nothing has changed" just when the clef, and the phrases' order, names, words, pitches and spelling, are as in each of those releases.
 - Marks never show anyone a draft, or a part that isn't theirs.
@@ -45,23 +55,37 @@ Marks:
 - A phrase that has gone is named once, as it was called in the last release that had it.
 - A phrase that's removed and typed again counts as one that has gone and a new one, unless all of the part's phrases then read just as they did.
 - The line at the top of a part counts each changed phrase once, and says which releases it covers. Paper has the same marks.
-- A reader can compare with just one release, or with the song as written, until they go back to the usual marks or the next release comes. Confirming a release doesn't clear its marks.
+- Another singer's release is named with its singer, as in "Dalia's release 1".
+- A reader can compare with any one earlier release of their part, or with the song as written, until they go back to the usual marks or this singer's next release comes. Confirming a release doesn't clear its marks.
 - A phrase with the same pitches and another spelling is marked as written differently, with those notes highlighted. A new clef is announced once, at the top of the part, with the clef that it was. Neither is called a change of pitch, and the director's preview shows both.
 - If the releases had several other clefs, that one announcement names each.
 - A phrase whose pitches have changed isn't also marked as written differently, even if its other notes are respelled.
-- The preview's marks are against the release on the stands, or else the song as written. Its sung line is compared with the one there, even if that's another singer's.
-- The preview, and the dialog that asks whether to release, name each instrument that has a part on the stands and would have none in the new release.
+- The preview's marks are against this singer's release on the stands, or else the song as written.
+- The shifts open at the singer of the newest release on the stands.
+- The preview, and the dialog that asks whether to release, name each instrument that has a part in this singer's release on the stands and would have none in the new release.
 - If two phrases change places, just one of them is marked.
 - A phrase with new notes is also marked as moved only if at least half of it has moved with the shift, and more of it than has stayed put.
-- If a new release comes while a musician is reading one that they haven't confirmed, their next "I've read" is stopped once.
+- A musician's list has an entry for each song, singer and part that a release has ever given them. Each is confirmed, withdrawn or left out by itself.
+- A part's address from before there was a release for each singer leads to the newest release of that part on the stands, or else to the last that there was.
+- If a release is replaced while a musician is reading it and hasn't confirmed it, their next "I've read" is stopped once.
+- A director who is about to release is stopped once by any newer release of the song, even for another singer.
 - An instrument can't be removed while a song or a release on the stands uses it, nor a singer while a release for them is on the stands.
-- An edit that leaves an instrument unable to play a part on the stands is refused, unless the director agrees to withdraw those releases with it.
+- An edit that leaves an instrument unable to play a part on the stands is refused, unless the director agrees to withdraw those releases with it. Each is named by its song and singer.
 - Narrowing a singer's range leaves their release on the stands, and only the director is told.
 - A release is shown to the director as out of date if the same shift would now give other parts, or none.
 - A comfortable note that's left blank follows the end of the singer's range. One that's typed stays where it is.
 - Someone whose account is disabled is still shown as not having read a part, until they're taken off its instrument or singer.
 - No two instruments have the same name.
-- The parts that are on the stands can't be released a second time, even with a new message.
+- The parts that are on the stands for a singer can't be released a second time, even with a new message.
 - Removing a song removes its releases too. It's stopped once if someone else has just edited or released the song.
+- A concert has a name, a date and up to 30 items. An item is a song and its singer, and may come twice. Confirming it in one place confirms it in both, and on the list.
+- A refusal to publish names each item that has no release on the stands.
+- Publishing or removing a concert is stopped once if someone else has just edited or published it. A new release doesn't stop either.
+- A published concert follows the stands. A withdrawn item keeps its place and says so in every booklet, even one that rested in it.
+- A booklet has each item's title and singer as they are in its release, or in its last one if it's withdrawn. The director's screen has them as they're called now.
+- An entry that's withdrawn or left out is still on a musician's list, so they still see its concerts. One who's left out of an item's release reads "You rest".
+- Concerts come above a musician's list, earliest date first and then by name. A past one stays until it's removed.
+- A director's booklets are of the concert as published, so a concert that has never been published has none. If the draft's items differ, the director sees both lists.
+- A refusal to remove a song or a singer names each concert that lists it.
 - Cancel or Escape closes a form and drops what was typed. A click outside it does nothing.
-- The sample ensemble can only be loaded into an empty book.
+- The sample ensemble can only be loaded into an empty book, which has no concerts either. Its concert is a draft, dated two weeks ahead.
