@@ -29,6 +29,7 @@
 .tiles .card:hover { border-color: var(--primary) }
 .tiles p { margin: 0 }
 .tiles .tile-status { --gap: .375rem; margin-top: auto; padding-top: .5rem }
+.tiles .tile-release { --gap: .375rem; flex-basis: 100% }
 .tiles h2 { margin: 0; font-family: var(--font-heading); font-size: 1.25rem; overflow-wrap: anywhere }
 
 .phrase + .phrase { margin-top: 1.25rem }

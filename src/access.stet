@@ -54,15 +54,15 @@ pub fn State.release(self, _director: Staff, song_id: Str, number: Int) -> Relea
   @releases.get((song_id, number))
 }
 
-// The arrangement that the musicians have for a song, if any.
-pub fn State.released(self, director: Staff, song_id: Str) -> Arrangement? {
-  claim if @on_stands.row(song_id) is some(number) {
+// The arrangement that the musicians have for a song and a singer, if any.
+pub fn State.released(self, director: Staff, song_id: Str, singer_id: Str) -> Arrangement? {
+  claim if @number_on_stands(song_id, singer_id) is some(number) {
     result == @saved_release(song_id, number)?.arrangement
   } else {
     result is none
   }
 
-  (try @release(director, song_id, try @on_stands.get(song_id))).arrangement
+  (try @release(director, song_id, try @number_on_stands(song_id, singer_id))).arrangement
 }
 
 // These two are for claims, which never run, so they need no permission.
@@ -85,6 +85,7 @@ pub data Issue {
   number: Int,
   heading: Heading,
   shift: Shift,
+  singer_id: Text,
   singer: Text,
   message: Text,
   released_at: Moment,
@@ -153,6 +154,7 @@ pub fn State.issue(self, reader: PartReader, song_id: Str, number: Int) -> Issue
       and (found.part == release.arrangement.voice or release.arrangement.parts.has(found.part))
       and found.heading == release.arrangement.heading
       and found.shift == release.arrangement.shift
+      and found.singer_id == release.arrangement.voice.id
       and found.singer == release.arrangement.voice.name
       and found.message == release.message
   }
@@ -169,6 +171,7 @@ pub fn State.issue(self, reader: PartReader, song_id: Str, number: Int) -> Issue
     number,
     heading,
     shift,
+    singer_id: voice.id,
     singer: voice.name,
     message: release.message,
     released_at: release.released_at,
@@ -177,11 +180,11 @@ pub fn State.issue(self, reader: PartReader, song_id: Str, number: Int) -> Issue
 }
 
 // The part to play from. Returns none if nothing is on the stands, or that has no such part.
-pub fn State.current_issue(self, reader: PartReader, song_id: Str) -> Issue? {
+pub fn State.current_issue(self, reader: PartReader, song_id: Str, singer_id: Str) -> Issue? {
   // Which release it's from doesn't depend on who's reading.
-  claim if result is some(found) { @on_stands.row(song_id) == found.number }
+  claim if result is some(found) { @number_on_stands(song_id, singer_id) == found.number }
 
-  @issue(reader, song_id, try @on_stands.get(song_id))
+  @issue(reader, song_id, try @number_on_stands(song_id, singer_id))
 }
 
 pub fn State.has_read(self, reader: PartReader, song_id: Str, number: Int) -> Bool {

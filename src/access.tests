@@ -37,7 +37,7 @@ test "only a director can tell what a musician's email address is" with scenario
       () => director.post_call(Server.people.invite("Ann", "amy@example.com", :musician)),
     )
     entry = copy bo.send(Server.parts.mine())[0]
-    _ = bo.send(Server.parts.sheet(entry.song_id, entry.part_id, none))
+    _ = bo.send(Server.parts.sheet(entry.song_id, entry.singer_id, entry.part_id, none))
     _ = bo.post_call(Server.shifts.options(entry.song_id, none, none))
     try_directors_writes(director, [bo, anonymous()])
   })
@@ -85,12 +85,14 @@ test "a musician can't tell what's in another instrument's part" with scenarios 
 fn read_every_part(band: Band) {
   for outsider in [copy band.omar, copy band.dalia] {
     for part_id in [copy band.oud, copy band.nay, copy band.singer] {
-      _ = outsider.post_call(Server.parts.sheet(band.song, part_id, none))
+      _ = outsider.post_call(Server.parts.sheet(band.song, band.singer, part_id, none))
       for since in 0..=2 {
-        _ = outsider.post_call(Server.parts.sheet(band.song, part_id, parts.Comparison {
-          release: 2,
-          since,
-        }))
+        _ = outsider.post_call(
+          Server.parts.sheet(band.song, band.singer, part_id, parts.Comparison {
+            release: 2,
+            since,
+          })
+        )
       }
     }
 

@@ -37,27 +37,31 @@ pub fn Summary.new(db: State, number: Int, release: Release) -> Summary {
 // `is_out_of_date` says that releasing the same shift again would give different parts, or none.
 pub data OnStands { summary: Summary, is_out_of_date: Bool }
 
-pub fn on_stands(director: Staff, db: State, song_id: Str) -> OnStands? {
+// One for each singer who has a release on the stands. The newest comes first.
+pub fn all_on_stands(director: Staff, db: State, song_id: Str) -> List<OnStands> {
+  db.numbers_on_stands(song_id)
+    .reversed()
+    .filter_map(number => on_stands(director, db, song_id, try db.singer_of(song_id, number)))
+}
+
+pub fn on_stands(director: Staff, db: State, song_id: Str, singer_id: Str) -> OnStands? {
   // The director is shown the release that the musicians have. The store's rules keep its singer.
-  claim if succeeds and result is some(shown) { db.on_stands.row(song_id) == shown.summary.number }
-  claim if succeeds
-      and db.released(director, song_id) is some(made)
-      and db.singers.has(made.voice.id) {
-    result?.summary.singer_id == made.voice.id and result?.summary.shift == made.shift
+  claim if succeeds and result is some(shown) {
+    db.number_on_stands(song_id, singer_id) == shown.summary.number
   }
 
-  number = try db.on_stands.get(song_id)
+  claim if succeeds
+      and db.released(director, song_id, singer_id) is some(made)
+      and db.singers.has(singer_id) {
+    result?.summary.singer_id == singer_id and result?.summary.shift == made.shift
+  }
+
+  number = try db.number_on_stands(song_id, singer_id)
   release = try db.release(director, song_id, number)
   released = release.arrangement
-  singer = try db.singers.get(released.voice.id)
+  singer = try db.singers.get(singer_id)
   band = db.instruments.all().to_map()
-  now = arrangement.arrange(
-    db.draft(director, song_id),
-    released.voice.id,
-    singer,
-    band,
-    released.shift,
-  )
+  now = arrangement.arrange(db.draft(director, song_id), singer_id, singer, band, released.shift)
   OnStands { summary: Summary(db, number, release), is_out_of_date: now != released }
 }
 
@@ -73,21 +77,30 @@ export query list(director: Staff, db: State, song_id: Text) -> List<Summary> {
 }
 
 pub data Reader { key id: Text, name: Text, has_read: Bool }
-pub data Desk { key part_id: Text, part_name: Text, readers: List<Reader> }
+pub data Desk { number: Int, key part_id: Text, part_name: Text, readers: List<Reader> }
 
 // Each part that's on the stands, and which of its players have said that they've read it.
 export query desks(director: Staff, db: State, song_id: Text) -> List<Desk> {
-  // Nobody is shown as having read a part unless they said so of the release that's on the stands.
+  // Nobody is shown as having read a part unless they said so of that release, on the stands.
   claim succeeds and every desk in result {
-    every it in desk.readers {
-      db.on_stands.row(song_id) is some(current)
-        and it.has_read == db.receipts.has((song_id, desk.part_id, it.id, current))
+    db.is_on_stands(song_id, desk.number) and every it in desk.readers {
+      it.has_read == db.receipts.has((song_id, desk.part_id, it.id, desk.number))
     }
   }
 
-  number = db.on_stands.get(song_id) else return []
-  released = db.released(director, song_id) else return []
+  db.numbers_on_stands(song_id).flat_map(number => desks_of(director, db, song_id, number))
+}
+
+fn desks_of(director: Staff, db: State, song_id: Str, number: Int) -> List<Desk> {
+  claim every desk in result {
+    desk.number == number and every it in desk.readers {
+      it.has_read == db.receipts.has((song_id, desk.part_id, it.id, number))
+    }
+  }
+
+  released = db.release(director, song_id, number)?.arrangement else return []
   ([released.voice] + released.parts).map(part => Desk {
+    number,
     part_id: part.id,
     part_name: part.name,
     readers: db.performer_ids(part.id).filter_map(id => Reader {

@@ -31,7 +31,7 @@ test "a director releases a shift, sees it go out of date, and withdraws it" {
     expect tab.texts(css(".tiles .badge")) == ["Release 2 for Dalia", "Edited since"]
 
     tab.back()
-    tab.click("Withdraw")
+    tab.click("Withdraw release 2")
     tab.click("Withdraw it")
     expect tab.is_visible("The musicians have no parts for this song.")
   })

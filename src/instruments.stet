@@ -34,16 +34,16 @@ export mutation add(_: Staff, edit db: State, edit tx: Tx, details: Details) -> 
 }
 
 // A release on the stands that has a note which an edit would take away.
-pub data Clash { song_id: Text, number: Int, title: Text }
+pub data Clash { song_id: Text, number: Int, title: Text, singer: Text }
 
 // The page asks this before it saves, so that the director can agree to withdraw these.
 export query clashes(director: Staff, db: State, id: Text, details: Details) -> List<Clash> {
   edited = read_compass(details)
-  db.on_stands.all().to_list().filter_map(((song_id, number)) => {
-    released = try db.released(director, song_id)
+  db.all_on_stands().filter_map(((song_id, number)) => {
+    released = (try db.release(director, song_id, number)).arrangement
     part = try released.parts.first_where(it => it.id == id)
     if part.is_playable(edited) { return none }
-    Clash { song_id, number, title: released.heading.title }
+    Clash { song_id, number, title: released.heading.title, singer: released.voice.name }
   })
 }
 
@@ -57,18 +57,18 @@ export mutation update(
 ) -> Details {
   // A release is only withdrawn if the director agreed to that very one.
   claim every song_id: Text {
-    spec number = (old db).on_stands.row(song_id)
-    db.on_stands.row(song_id) == number
-      or any it in to_withdraw { it.song_id == song_id and it.number == number }
+    every number: Int {
+      db.is_on_stands(song_id, number) == (old db).is_on_stands(song_id, number)
+        or any it in to_withdraw { it.song_id == song_id and it.number == number }
+    }
   }
 
   saved = db.instruments.get(id) else fail calls.not_found("That instrument has been removed.")
   edited = read(db, id, details.over(details_of(db, saved)))
   db.instruments.put(id, edited)
-  for song_id in db.unplayable_songs() {
-    number = db.on_stands.get(song_id)
+  for (song_id, number) in db.unplayable_releases() {
     if to_withdraw.any(it => it.song_id == song_id and it.number == number) {
-      db.take_off_stands(song_id)
+      db.take_off_stands(song_id, number)
     }
   }
 
@@ -90,10 +90,11 @@ export mutation remove(director: Staff, edit db: State, seen: Seen<Listed>) {
 
 // Call this after the change. If it fails, the change isn't saved.
 fn check_stands(db: State, director: Staff, name: Str) {
-  song_id = db.unplayable_songs().first() else return
+  (song_id, number) = db.unplayable_releases().first() else return
   title = db.draft(director, song_id).heading.title
+  release = db.release(director, song_id, number) else panic("it's on the stands")
   fail calls.invalid(
-    "{name} would be unable to play its released part for “{title}”. Withdraw or replace that release first."
+    "{name} would be unable to play its released part in “{title}” for {release.arrangement.voice.name}. Withdraw or replace that release first."
   )
 }
 

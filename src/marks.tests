@@ -61,7 +61,7 @@ fn set_clef(band: Band, clef: Clef) {
 }
 
 fn open_part(player: TestClient, band: Band) -> BrowserTab {
-  player.open_tab("/parts/{band.song}/{band.oud}")
+  player.open_tab("/parts/{band.song}/{band.singer}/{band.oud}")
 }
 
 fn open_preview(band: Band, part_name: Str) -> BrowserTab {

@@ -275,7 +275,7 @@ fn is_accepted(call: Call) -> Bool {
 }
 
 fn stand_of(reader: TestClient, band: Band, part_id: Str) -> Stand {
-  sheet = reader.send(Server.parts.sheet(band.song, part_id, none)) catch refusal {
+  sheet = reader.send(Server.parts.sheet(band.song, band.singer, part_id, none)) catch refusal {
     expect refusal.kind is :not_found
     return :no_part
   }

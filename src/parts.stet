@@ -12,7 +12,6 @@ import ./state { Issue, PartReader, State }
 // Which release a part is from. `tonic` is the shifted one.
 pub data Cover {
   number: Int,
-  singer: Text,
   maqam: Text,
   tonic: Tone,
   shift: Shift,
@@ -20,8 +19,8 @@ pub data Cover {
   released_at: Moment,
 }
 
-// A song stays on a musician's list once they've had a part in it, so that they're told if that's
-// been withdrawn, or if they've been left out of a later release.
+// A song stays on a musician's list for each singer with whom they've had a part in it, so that
+// they're told if that's been withdrawn, or if they've been left out of a later release.
 pub type Standing = current(Cover) | left_out(number: Int) | withdrawn
 
 // A director may look at any part, but only its own players are asked to say that they've read it.
@@ -29,8 +28,10 @@ pub type Receipt = not_asked | unread | read
 
 pub data Entry {
   song_id: Text,
+  singer_id: Text,
   part_id: Text,
   title: Text,
+  singer: Text,
   part_name: Text,
   standing: Standing,
   receipt: Receipt,
@@ -56,11 +57,13 @@ export query mine(user: User, db: State) -> List<Entry> {
 
   // Nobody is left unaware of a part that's on the stands for them.
   claim every song_id: Text {
-    every part_id: Text {
-      if succeeds
-          and db.is_given(user.id, part_id)
-          and part_on_stands(db, song_id, part_id) is not none {
-        any it in result { it.song_id == song_id and it.part_id == part_id }
+    every singer_id: Text {
+      every part_id: Text {
+        if succeeds
+            and db.is_given(user.id, part_id)
+            and part_on_stands(db, song_id, singer_id, part_id) is not none {
+          any it in result { it.is_for(song_id, singer_id, part_id) }
+        }
       }
     }
   }
@@ -73,9 +76,11 @@ export query mine(user: User, db: State) -> List<Entry> {
     }
 
     invariant every song_id: Text {
-      every id in part_ids[..done] {
-        if part_on_stands(db, song_id, id) is not none {
-          any it in entries { it.song_id == song_id and it.part_id == id }
+      every singer_id: Text {
+        every id in part_ids[..done] {
+          if part_on_stands(db, song_id, singer_id, id) is not none {
+            any it in entries { it.is_for(song_id, singer_id, id) }
+          }
         }
       }
     }
@@ -83,7 +88,9 @@ export query mine(user: User, db: State) -> List<Entry> {
     entries.append(entries_for(db, db.reader(user, part_id)))
   }
 
-  entries.sorted_by(it => (it.standing is not :current(_), unicode.lower(it.title)))
+  entries.sorted_by(
+    it => (it.standing is not :current(_), unicode.lower(it.title), unicode.lower(it.singer))
+  )
 }
 
 fn entries_for(db: State, reader: PartReader) -> List<Entry> {
@@ -92,14 +99,19 @@ fn entries_for(db: State, reader: PartReader) -> List<Entry> {
   }
 
   claim every song_id: Text {
-    if succeeds and part_on_stands(db, song_id, reader.part_id) is not none {
-      any it in result { it.song_id == song_id }
+    every singer_id: Text {
+      if succeeds and part_on_stands(db, song_id, singer_id, reader.part_id) is not none {
+        any it in result { it.is_for(song_id, singer_id, reader.part_id) }
+      }
     }
   }
 
   var entries = List<Entry>()
-  for song_id in Set.of(db.issued_to(reader).map(it => copy it.0)) {
-    issue = db.current_issue(reader, song_id) else latest_issue(db, reader, song_id)
+  sung = db.issued_to(reader)
+    .map(((song_id, number)) => (copy song_id, db.singer_of(song_id, number) else never))
+  for (song_id, singer_id) in Set.of(sung) {
+    issue =
+      db.current_issue(reader, song_id, singer_id) else latest_issue(db, reader, song_id, singer_id)
     entries.push(entry(db, reader, song_id, issue))
   }
 
@@ -110,22 +122,21 @@ export query sheet(
   user: User,
   db: State,
   song_id: Text,
+  singer_id: Text,
   part_id: Text,
   wanted: Comparison?,
 ) -> Sheet {
   // Only a director or its own performers get a sheet, and they always do if it's on the stands.
   spec may_read = user.role >= 5 or db.is_given(user.id, part_id)
   claim if succeeds { may_read }
-  claim if may_read and part_on_stands(db, song_id, part_id) is not none { succeeds }
+  claim if may_read and part_on_stands(db, song_id, singer_id, part_id) is not none { succeeds }
 
   claim if succeeds { is_true_entry(result.entry, db, user.id) }
-  claim if succeeds {
-    result.entry.song_id == song_id and result.entry.part_id == part_id
-  }
+  claim if succeeds { result.entry.is_for(song_id, singer_id, part_id) }
 
   // It has the notes that are on the stands, or else none, so an old part is never played from.
   claim if succeeds {
-    if part_on_stands(db, song_id, part_id) is some(part) {
+    if part_on_stands(db, song_id, singer_id, part_id) is some(part) {
       result.clef == part.clef and result.marked.shows(part.lines)
     } else {
       result.marked.lines.is_empty()
@@ -133,7 +144,7 @@ export query sheet(
   }
 
   // Its marks are against this same part, in the releases that it says they are.
-  claim if succeeds and part_on_stands(db, song_id, part_id) is some(part) {
+  claim if succeeds and part_on_stands(db, song_id, singer_id, part_id) is some(part) {
     result.marked.is_tidy() and every since in result.marked.since {
       (since == 0 or db.saved_part(song_id, since, part_id) is not none)
         and result.marked.marks_changes(since, part_since(db, song_id, part_id, since, part), part)
@@ -149,14 +160,15 @@ export query sheet(
             and db.saved_part(song_id, chosen.since, part_id) is not none)) {
       result.chosen == chosen.since and result.marked.since == [chosen.since]
     } else {
-      result.chosen is none and is_usual_since(result.marked.since, db, user.id, song_id, part_id)
+      result.chosen is none
+        and is_usual_since(result.marked.since, db, user.id, song_id, part_id, cover.number)
     }
   }
 
   // Whichever release they've been playing from, the usual marks hide no change from them.
-  claim if succeeds and result.chosen is none and part_on_stands(db, song_id, part_id) is not none {
+  claim if succeeds and result.chosen is none and result.entry.standing is :current(cover) {
     every number: Int {
-      if may_know(db, user.id, song_id, part_id, number)
+      if may_know(db, user.id, song_id, part_id, cover.number, number)
           and db.saved_part(song_id, number, part_id) is some(known) {
         result.marked.hides_nothing_from(known)
       }
@@ -164,7 +176,7 @@ export query sheet(
   }
 
   // There are no marks just when it's the same as in each release that they're against.
-  claim if succeeds and part_on_stands(db, song_id, part_id) is some(part) {
+  claim if succeeds and part_on_stands(db, song_id, singer_id, part_id) is some(part) {
     if result.marked.is_blank() {
       every since in result.marked.since {
         before = part_since(db, song_id, part_id, since, part)
@@ -178,8 +190,8 @@ export query sheet(
   }
 
   reader = db.reader(user, part_id)
-  issue = db.current_issue(reader, song_id) else {
-    latest = latest_issue(db, reader, song_id)
+  issue = db.current_issue(reader, song_id, singer_id) else {
+    latest = latest_issue(db, reader, song_id, singer_id)
     return Sheet { entry: entry(db, reader, song_id, latest), clef: latest.part.clef }
   }
 
@@ -195,7 +207,7 @@ export query sheet(
   since: List<Int> = if chosen is some(number) {
     [number]
   } else {
-    usual_since(db, reader, song_id, earlier)
+    usual_since(db, reader, song_id, issue.number, earlier)
   }
 
   Sheet {
@@ -219,8 +231,9 @@ export mutation confirm(
   spec number = seen.value
   claim succeeds
     == ((old db).is_given(user.id, part_id)
-      and (old db).on_stands.row(song_id) == number
-      and part_on_stands(old db, song_id, part_id) is not none)
+      and (old db).singer_of(song_id, number) is some(singer_id)
+      and (old db).number_on_stands(song_id, singer_id) == number
+      and (old db).saved_part(song_id, number, part_id) is not none)
   claim db.receipts.differs_only_at((old db).receipts, (song_id, part_id, tx.user_id, number))
   claim if succeeds and tx.user_id == user.id {
     db.receipts.has((song_id, part_id, user.id, number))
@@ -232,7 +245,8 @@ export mutation confirm(
   }
 
   message = "Release {seen.value} is no longer on the stands. Have another look at your part."
-  current = db.current_issue(reader, song_id)?.number else fail calls.invalid(message)
+  singer_id = db.issue(reader, song_id, seen.value)?.singer_id else fail calls.invalid(message)
+  current = db.current_issue(reader, song_id, singer_id)?.number else fail calls.invalid(message)
   seen.check_unchanged(current, message: message)
   if not db.has_read(reader, song_id, current) {
     db.receipts.insert((song_id, part_id, tx.user_id, current), tx.now)
@@ -255,17 +269,23 @@ fn issue_numbers(db: State, reader: PartReader, song_id: Str) -> List<Int> {
 // Someone may have played from a release without confirming it, or have missed it. So they may know
 // the last earlier one that they confirmed, or any after it. Returns those, newest first, or
 // else 0.
-fn usual_since(db: State, reader: PartReader, song_id: Str, earlier: [Int]) -> List<Int> {
-  proved require db.on_stands.row(song_id) is some(current) and every number: Int {
+fn usual_since(
+  db: State,
+  reader: PartReader,
+  song_id: Str,
+  _current: Int,
+  earlier: [Int],
+) -> List<Int> {
+  proved require every number: Int {
     earlier.has(number)
-      == (number < current and db.saved_part(song_id, number, reader.part_id) is not none)
+      == (number < _current and db.saved_part(song_id, number, reader.part_id) is not none)
   }
 
   proved require every i in 0..earlier.size {
     every j in 0..i { earlier[j] < earlier[i] }
   }
 
-  claim is_usual_since(result, db, reader.user_id, song_id, reader.part_id)
+  claim is_usual_since(result, db, reader.user_id, song_id, reader.part_id, _current)
   claim every i in 0..result.size {
     every j in 0..i { result[j] > result[i] }
   }
@@ -293,13 +313,15 @@ fn earlier_parts(
   })
 }
 
-fn latest_issue(db: State, reader: PartReader, song_id: Str) -> Issue {
-  number = issue_numbers(db, reader, song_id).last() else fail state.no_such_part()
+fn latest_issue(db: State, reader: PartReader, song_id: Str, singer_id: Str) -> Issue {
+  number = issue_numbers(db, reader, song_id)
+      .last_where(it => db.singer_of(song_id, it) == singer_id)
+    else fail state.no_such_part()
   db.issue(reader, song_id, number) else panic("the index has just listed it")
 }
 
 fn entry(db: State, reader: PartReader, song_id: Str, issue: Issue) -> Entry {
-  standing: Standing = match db.on_stands.get(song_id) {
+  standing: Standing = match db.number_on_stands(song_id, issue.singer_id) {
     some(number) if number == issue.number => :current(cover(issue))
     some(number) => :left_out(number)
     none => :withdrawn
@@ -316,8 +338,10 @@ fn entry(db: State, reader: PartReader, song_id: Str, issue: Issue) -> Entry {
 
   Entry {
     song_id,
+    singer_id: issue.singer_id,
     part_id: issue.part.id,
     title: issue.heading.title,
+    singer: issue.singer,
     part_name: issue.part.name,
     standing,
     receipt,
@@ -327,7 +351,6 @@ fn entry(db: State, reader: PartReader, song_id: Str, issue: Issue) -> Entry {
 fn cover(issue: Issue) -> Cover {
   Cover {
     number: issue.number,
-    singer: issue.singer,
     maqam: issue.heading.maqam,
     tonic: shifting.shifted_tonic(issue.heading.tonic, issue.shift),
     shift: issue.shift,
@@ -338,8 +361,12 @@ fn cover(issue: Issue) -> Cover {
 
 // ## What a musician has to be told
 
-spec fn part_on_stands(db: State, song_id: Str, part_id: Str) -> Part? {
-  db.saved_part(song_id, try db.on_stands.row(song_id), part_id)
+spec fn part_on_stands(db: State, song_id: Str, singer_id: Str, part_id: Str) -> Part? {
+  db.saved_part(song_id, try db.number_on_stands(song_id, singer_id), part_id)
+}
+
+spec fn Entry.is_for(self, song_id: Str, singer_id: Str, part_id: Str) -> Bool {
+  @song_id == song_id and @singer_id == singer_id and @part_id == part_id
 }
 
 spec fn part_since(db: State, song_id: Str, part_id: Str, since: Int, current: Part) -> Part {
@@ -348,9 +375,9 @@ spec fn part_since(db: State, song_id: Str, part_id: Str, since: Int, current: P
 
 // Whether an entry says what's on the stands, and whether this user has said that they've read it.
 spec fn is_true_entry(it: Entry, db: State, user_id: Str) -> Bool {
-  number =
-    db.on_stands.row(it.song_id) else return it.standing is :withdrawn and it.receipt is :not_asked
-  if part_on_stands(db, it.song_id, it.part_id) is none {
+  number = db.number_on_stands(it.song_id, it.singer_id)
+    else return it.standing is :withdrawn and it.receipt is :not_asked
+  if db.saved_part(it.song_id, number, it.part_id) is none {
     return it.standing == :left_out(number) and it.receipt is :not_asked
   }
 
@@ -358,11 +385,11 @@ spec fn is_true_entry(it: Entry, db: State, user_id: Str) -> Bool {
     and cover.number == number
     and db.saved_release(it.song_id, number) is some(release)
     and it.title == release.arrangement.heading.title
-    and it.part_name == part_on_stands(db, it.song_id, it.part_id)?.name
+    and it.part_name == db.saved_part(it.song_id, number, it.part_id)?.name
     and cover.maqam == release.arrangement.heading.maqam
     and cover.shift == release.arrangement.shift
     and (release.arrangement.heading.tonic + cover.shift - cover.tonic) % 24 == 0
-    and cover.singer == release.arrangement.voice.name
+    and it.singer == release.arrangement.voice.name
     and cover.message == release.message
     and (it.receipt is :not_asked) == not db.is_given(user_id, it.part_id)
     and (it.receipt is :not_asked
@@ -371,8 +398,14 @@ spec fn is_true_entry(it: Entry, db: State, user_id: Str) -> Bool {
 
 // A musician may know any earlier release of their part, until they confirm a later one. Confirming
 // the one on the stands doesn't count, since they still have to learn it.
-spec fn may_know(db: State, user_id: Str, song_id: Str, part_id: Str, number: Int) -> Bool {
-  current = db.on_stands.row(song_id) else return false
+spec fn may_know(
+  db: State,
+  user_id: Str,
+  song_id: Str,
+  part_id: Str,
+  current: Int,
+  number: Int,
+) -> Bool {
   number < current and db.saved_part(song_id, number, part_id) is not none and every later: Int {
     if number < later < current and db.saved_part(song_id, later, part_id) is not none {
       not db.receipts.has((song_id, part_id, user_id, later))
@@ -381,12 +414,19 @@ spec fn may_know(db: State, user_id: Str, song_id: Str, part_id: Str, number: In
 }
 
 // They're just the releases that the musician may know, or the song as written if there are none.
-spec fn is_usual_since(since: [Int], db: State, user_id: Str, song_id: Str, part_id: Str) -> Bool {
-  if every number: Int { not may_know(db, user_id, song_id, part_id, number) } {
+spec fn is_usual_since(
+  since: [Int],
+  db: State,
+  user_id: Str,
+  song_id: Str,
+  part_id: Str,
+  current: Int,
+) -> Bool {
+  if every number: Int { not may_know(db, user_id, song_id, part_id, current, number) } {
     since == [0]
   } else {
     every number: Int {
-      since.has(number) == may_know(db, user_id, song_id, part_id, number)
+      since.has(number) == may_know(db, user_id, song_id, part_id, current, number)
     }
   }
 }

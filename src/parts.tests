@@ -17,7 +17,7 @@ with scenarios
 
 // Such as "2: A4 G4 | D4", which is the release's number and then each phrase.
 fn read(reader: TestClient, band: Band, part_id: Str) -> Text {
-  found = reader.send(Server.parts.sheet(band.song, part_id, none))
+  found = reader.send(Server.parts.sheet(band.song, band.singer, part_id, none))
   :current(it) = found.entry.standing else return "none"
   "{it.number}: {found.marked.lines.map(line => write_notes(line.notes)).join(" | ")}"
 }
@@ -39,7 +39,7 @@ test "drafting changes nothing that a musician reads" {
   play(() => {
     band = set_up()
     _ = band.release(0)
-    before = band.omar.send(Server.parts.sheet(band.song, band.oud, none))
+    before = band.omar.send(Server.parts.sheet(band.song, band.singer, band.oud, none))
     band.rewrite("Verse", "D4 Eb F# G")
     band.director.send(Server.phrases.remove(band.song, Seen.of(band.phrase("Intro"))))
     heading = band.director.send(Server.songs.one(band.song)).heading
@@ -48,7 +48,7 @@ test "drafting changes nothing that a musician reads" {
     })))
 
     _ = band.choose(-10)
-    expect band.omar.send(Server.parts.sheet(band.song, band.oud, none)) == before
+    expect band.omar.send(Server.parts.sheet(band.song, band.singer, band.oud, none)) == before
     expect band.omar.send(Server.parts.mine()) == [before.entry]
   })
 }
@@ -134,11 +134,13 @@ test "changes are marked since the last release that each musician read, and all
     _ = band.release(0)
     band.omar.send(Server.parts.confirm(band.song, band.oud, Seen.of(band.release(-10))))
     _ = band.release(-14)
-    expect band.nadia.send(Server.parts.sheet(band.song, band.nay, none)).marked.since == [2, 1]
+    expect band.nadia.send(Server.parts.sheet(band.song, band.singer, band.nay, none)).marked.since
+      == [2, 1]
 
     // The marks stay once he has read the new one, since he still has to learn it.
     band.omar.send(Server.parts.confirm(band.song, band.oud, Seen.of(3)))
-    expect band.omar.send(Server.parts.sheet(band.song, band.oud, none)).marked.since == [2]
+    expect band.omar.send(Server.parts.sheet(band.song, band.singer, band.oud, none)).marked.since
+      == [2]
   })
 }
 
@@ -150,7 +152,7 @@ test "the director sees who has read the release on the stands" with test_tabs {
     _ = band.release(0)
     (office, tab) = (band.director.open_tab("/songs/{band.song}/releases"), band.omar.open_tab("/"))
     expect tab.texts(css(".tiles .badge")) == ["Oud", "Release 1", "New"]
-    tab.click("Layali, Oud")
+    tab.click("Layali for Dalia, Oud")
     tab.click("I've read release 1")
     tab.click("My parts")
     expect tab.texts(css(".tiles .badge")) == ["Oud", "Release 1"]
@@ -170,7 +172,7 @@ test "a musician is stopped once if a new release comes while they're reading" w
   play(() => {
     band = set_up()
     _ = band.release(0)
-    tab = band.omar.open_tab("/parts/{band.song}/{band.oud}")
+    tab = band.omar.open_tab("/parts/{band.song}/{band.singer}/{band.oud}")
     band.rewrite("Intro", "A4 G G")
     _ = band.release(0)
     expect becomes_true(15s, () => tab.texts(css(".stamp strong")) == ["Release 2"])
@@ -195,7 +197,7 @@ test "an open part follows a new release, and says when it's withdrawn" with tes
     expect tab.is_visible("Nothing has been released for you yet.")
     _ = band.release(0)
     expect becomes_true(15s, () => tab.is_visible("Bayati on D for Dalia"))
-    tab.click("Layali, Nay")
+    tab.click("Layali for Dalia, Nay")
     expect notes_shown(tab) == "A4 G4 F4 D4 E½♭4 F4 G4"
 
     _ = band.release(-10, message: "Slower, please")
@@ -207,7 +209,7 @@ test "an open part follows a new release, and says when it's withdrawn" with tes
 
     band.director.send(Server.releases.withdraw(band.song, 2))
     expect becomes_true(15s, () => notes_shown(tab) == "")
-    expect tab.has_text(css("main"), "The director has withdrawn this song.")
+    expect tab.has_text(css("main"), "The director has withdrawn this song for Dalia.")
   })
 }
 
@@ -215,7 +217,7 @@ test "a musician sees each change marked, against the release that they choose" 
   play(() => {
     band = set_up()
     _ = band.release(0)
-    tab = band.omar.open_tab("/parts/{band.song}/{band.oud}")
+    tab = band.omar.open_tab("/parts/{band.song}/{band.singer}/{band.oud}")
     expect tab.is_visible("Nothing has changed since the song as written.")
       and tab.count(css(".changed")) == 0
 
@@ -247,7 +249,7 @@ test "a comparison that was chosen for one release doesn't hide the next one's c
   play(() => {
     band = set_up()
     _ = (band.release(-10), band.release(-14))
-    tab = band.omar.open_tab("/parts/{band.song}/{band.oud}")
+    tab = band.omar.open_tab("/parts/{band.song}/{band.singer}/{band.oud}")
     tab.type("Compare with", "the song as written")
 
     band.rewrite("Verse", "D4 Eb F G")
@@ -266,7 +268,7 @@ test "a musician is told of a phrase that's new, and of one that has gone" with 
     coda = phrases.Details { label: "Coda", notes: "D4", instrument_ids: [band.oud] }
     _ = band.director.send(Server.phrases.add(band.song, coda))
     _ = band.release(0)
-    tab = band.omar.open_tab("/parts/{band.song}/{band.oud}?release=2&since=7")
+    tab = band.omar.open_tab("/parts/{band.song}/{band.singer}/{band.oud}?release=2&since=7")
     expect tab.is_visible("2 of 3 phrases have changed since release 1.")
       and tab.value("Compare with") == "usual"
     expect tab.texts(css(".change")) == ["New phrase"]
@@ -288,7 +290,7 @@ test "a phrase whose name or words alone have changed is marked" with test_tabs 
       Server.phrases.update(band.song, saved.id, Edit.of(saved.details, edited))
     )
     _ = band.release(0)
-    tab = band.dalia.open_tab("/parts/{band.song}/{band.singer}")
+    tab = band.dalia.open_tab("/parts/{band.song}/{band.singer}/{band.singer}")
     expect tab.is_visible("1 of 1 phrase has changed since release 1.")
     expect tab.texts(css(".changed .badge")) == ["New name or words"]
   })
@@ -304,7 +306,7 @@ test "a part is drawn in its own clef, with its words, its order and its octaves
     _ = band.release(0)
     director.send(Server.phrases.move(band.song, cry, band.phrase("Intro").id))
     _ = band.release(0)
-    tab = band.omar.open_tab("/parts/{band.song}/{band.oud}")
+    tab = band.omar.open_tab("/parts/{band.song}/{band.singer}/{band.oud}")
     expect tab.texts(css(".phrase h2")) == ["Cry", "Intro", "Verse"] and tab.is_visible("آه")
     expect tab.texts(css(".changed .badge"))
       == ["New place in the order", "An octave below the shift"]
@@ -323,7 +325,7 @@ test "a musician who's left out of a release is told, and isn't shown their old 
     _ = band.release(-4)
     tab = band.nadia.open_tab("/")
     expect tab.texts(css(".tiles .badge")) == ["Nay", "Not in release 2"]
-    tab.click("Layali, Nay")
+    tab.click("Layali for Dalia, Nay")
     expect notes_shown(tab) == "" and tab.has_text(css("main"), "Release 2 has no part for you")
   })
 }
@@ -340,7 +342,7 @@ test "a phrase is played a note at a time, and can be stopped" with test_tabs {
   play(() => {
     band = set_up()
     _ = band.release(0)
-    tab = band.omar.open_tab("/parts/{band.song}/{band.oud}")
+    tab = band.omar.open_tab("/parts/{band.song}/{band.singer}/{band.oud}")
     tab.click("Play Verse")
     wait(600ms)
     expect tab.texts(css(".sounding .note-name")) == ["E½♭4"]
@@ -356,7 +358,7 @@ test "a musician can read in solfège, which their device remembers" with test_t
   play(() => {
     band = set_up()
     _ = band.release(-10)
-    tab = band.dalia.open_tab("/parts/{band.song}/{band.singer}")
+    tab = band.dalia.open_tab("/parts/{band.song}/{band.singer}/{band.singer}")
     tab.click("Do Re Mi")
     expect notes_shown(tab) == "La3 Si½♭3 Do4 Re4" and tab.has_text(css(".key"), "Bayati on La")
     tab.reload()

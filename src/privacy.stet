@@ -6,7 +6,10 @@ import ./parts { Comparison, Entry, Sheet }
 import ./state { State }
 
 // Every query that a musician may call. Add a case for each new one.
-pub type Question = me | my_parts | sheet(song_id: Text, part_id: Text, wanted: Comparison?)
+pub type Question =
+  | me
+  | my_parts
+  | sheet(song_id: Text, singer_id: Text, part_id: Text, wanted: Comparison?)
 
 type Answer = me(Me) | my_parts(List<Entry>) | sheet(Sheet)
 type Outcome<E> = answered(Answer) | refused(E)
@@ -15,7 +18,8 @@ fn answer(user: User, db: State, question: Question) -> Answer {
   match question {
     :me => :me(account.me(user, db))
     :my_parts => :my_parts(parts.mine(user, db))
-    :sheet(song_id, part_id, wanted) => :sheet(parts.sheet(user, db, song_id, part_id, wanted))
+    :sheet(song_id, singer_id, part_id, wanted) =>
+      :sheet(parts.sheet(user, db, song_id, singer_id, part_id, wanted))
   }
 }
 

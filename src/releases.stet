@@ -34,11 +34,11 @@ export mutation release(
   // What goes on the stands has the fingerprint of the parts that the director saw, and replaces
   // only the release that they knew of.
   spec chosen = seen.value
-  claim db.on_stands.differs_only_at((old db).on_stands, chosen.song_id)
+  claim db.keeps_other_singers(old db, chosen.song_id, chosen.singer_id)
   claim if succeeds {
     result == chosen.follows + 1
-      and db.on_stands.row(chosen.song_id) == result
-      and db.released(director, chosen.song_id) is some(saved)
+      and db.number_on_stands(chosen.song_id, chosen.singer_id) == result
+      and db.released(director, chosen.song_id, chosen.singer_id) is some(saved)
       and saved.voice.id == chosen.singer_id
       and saved.shift == chosen.shift
       and fingerprint.of(saved) == chosen.fingerprint
@@ -57,7 +57,7 @@ export mutation release(
     Choice(db, song_id, made),
     message: "These parts have changed since you saw them, or there's a newer release. Check them and try again.",
   )
-  if db.released(director, song_id) == made {
+  if db.released(director, song_id, singer_id) == made {
     fail calls.invalid("Those parts are on the stands already.")
   }
 
@@ -72,16 +72,20 @@ export mutation release(
 // Takes the release's number, so that a late call can't withdraw a newer one.
 export mutation withdraw(_: Staff, edit db: State, song_id: Text, number: Int) {
   // It takes off the release that the director named, and no other.
-  claim if succeeds { db.on_stands.row(song_id) is none }
+  claim if succeeds { not db.is_on_stands(song_id, number) }
   claim every id: Text {
-    db.on_stands.row(id) == (old db).on_stands.row(id)
-      or (id == song_id and (old db).on_stands.row(id) == number)
+    every other: Int {
+      db.is_on_stands(id, other) == (old db).is_on_stands(id, other)
+        or (id == song_id and other == number and not db.is_on_stands(id, other))
+    }
   }
 
-  current = db.on_stands.get(song_id) else return
-  if current != number {
+  claim db.keeps_other_singers(old db, song_id, (old db).singer_of(song_id, number))
+
+  if db.is_on_stands(song_id, number) {
+    db.take_off_stands(song_id, number)
+  } else if db.singer_of(song_id, number) is some(singer_id)
+      and db.number_on_stands(song_id, singer_id) is some(current) {
     fail calls.invalid("Release {current} has replaced that one.")
   }
-
-  db.take_off_stands(song_id)
 }

@@ -136,7 +136,8 @@ test "an instrument can lose a note that the stands don't need, but not one that
     _ = band.director.send(Server.instruments.update(band.nay, [], band.nay_without("Ed5")))
     expect band.director.send(
       Server.instruments.update(band.nay, [], band.nay_without("Ed4"))
-    ) fails e and e.message.contains("Nay would be unable to play its released part for “Layali”.")
+    ) fails e
+      and e.message.contains("Nay would be unable to play its released part in “Layali” for Dalia.")
     expect instrument(band.director, band.nay).details.gaps == "Ed5"
   })
 }
@@ -147,7 +148,8 @@ test "agreeing to withdraw one release doesn't withdraw a newer one" {
     _ = band.release(0)
     narrowed = instruments.Details { ..instrument(band.director, band.nay).details, gaps: "D4" }
     clashes = band.director.send(Server.instruments.clashes(band.nay, narrowed))
-    expect clashes == [instruments.Clash { song_id: band.song, number: 1, title: "Layali" }]
+    expect clashes
+      == [instruments.Clash { song_id: band.song, number: 1, title: "Layali", singer: "Dalia" }]
     _ = band.release(-10)
     expect band.director.send(
       Server.instruments.update(band.nay, clashes, band.nay_without("D4"))
@@ -165,7 +167,10 @@ test "an instrument loses a needed note only if the director agrees to withdraw 
     tab.click("Edit Nay")
     tab.type("Single notes it can't play", "Ed4")
     tab.click("Save")
-    expect tab.has_text(css("dialog.confirm"), "This takes away a note that's needed in “Layali”.")
+    expect tab.has_text(
+      css("dialog.confirm"),
+      "This takes away a note that's needed in “Layali” for Dalia.",
+    )
     tab.click(css("dialog.confirm button", text: "Cancel"))
     expect is_on_stands(band, 0) and instrument(band.director, band.nay).details.gaps == ""
 

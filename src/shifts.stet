@@ -11,9 +11,9 @@ import ./state { State }
 
 pub data PreviewedPart { key id: Text, name: Text, clef: Clef, marked: Marked }
 
-// The singer's part comes first. Changes are marked since the release on the stands, or else since
-// the song as written. `left_out` names the instruments that would lose their whole part. `choice`
-// is what to pass back to release them.
+// The singer's part comes first. Changes are marked since their release on the stands, or else
+// since the song as written. `left_out` names the instruments that would lose their whole part.
+// `choice` is what to pass back to release them.
 pub data Chosen {
   parts: List<PreviewedPart>,
   left_out: List<Text>,
@@ -24,8 +24,8 @@ pub data Chosen {
 // `written` is the range of the sung line, if there is one. `chosen` is none if no shift works.
 pub data Options { singer: singers.Listed, written: Range?, ranked: List<Ranked>, chosen: Chosen? }
 
-// Ranks for the given singer, or else the one on the stands, or else the first. Chooses the given
-// shift if that works, or else the best. Returns none if there are no singers.
+// Ranks for the given singer, or else the newest on the stands, or else the first. Chooses the
+// given shift if that works, or else the best. Returns none if there are no singers.
 export query options(
   director: Staff,
   db: State,
@@ -56,7 +56,7 @@ export query options(
       and names_left_out(
         offered.left_out,
         made,
-        db.released(director, song_id),
+        db.released(director, song_id, shown.singer.id),
         db.instruments.all().to_map(),
       )
   }
@@ -72,9 +72,9 @@ export query options(
   }
 
   song = db.draft(director, song_id)
-  released = db.released(director, song_id)
-  singer_id = try pick_singer(db, wanted_singer else released?.voice.id)
+  singer_id = try pick_singer(db, wanted_singer else newest_singer(db, song_id))
   singer = try db.singers.get(singer_id)
+  released = db.released(director, song_id, singer_id)
   band = db.instruments.all().to_map()
   ranked = ranking.rank(song, singer, band)
   playable = ranked.filter(it => it.obstacles.is_empty())
@@ -83,7 +83,7 @@ export query options(
     made =
       arrangement.arrange(song, singer_id, singer, band, it.shift) else panic("it has no obstacle")
     Chosen {
-      parts: preview(made, released, db.on_stands.get(song_id) else 0),
+      parts: preview(made, released, db.number_on_stands(song_id, singer_id) else 0),
       left_out: left_out(made, released, band),
       choice: Choice(db, song_id, made),
       is_on_stands: released == made,
@@ -96,6 +96,10 @@ export query options(
     ranked,
     chosen,
   }
+}
+
+fn newest_singer(db: State, song_id: Str) -> Text? {
+  db.singer_of(song_id, try db.numbers_on_stands(song_id).max())
 }
 
 fn pick_singer(db: State, wanted: Text?) -> Text? {

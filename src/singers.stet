@@ -42,7 +42,7 @@ export mutation remove(director: Staff, edit db: State, seen: Seen<Listed>) {
   saved = db.singers.get(id) else return
   seen.check_unchanged(listed(db, id, saved))
   if db.songs_released_for(id).first() is some(song_id) {
-    released = db.released(director, song_id) else never
+    released = db.released(director, song_id, id) else never
     fail calls.invalid(
       "“{released.heading.title}” is released for {saved.name}. Withdraw or replace that release first."
     )

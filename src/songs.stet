@@ -15,7 +15,7 @@ pub data Listed {
   phrase_count: Int,
   draft_fingerprint: Text,
   release_count: Int,
-  on_stands: OnStands?,
+  on_stands: List<OnStands>,
 }
 
 export query list(director: Staff, db: State) -> List<Listed> {
@@ -69,6 +69,6 @@ fn listed(director: Staff, db: State, id: Str, draft: Song) -> Listed {
     phrase_count: draft.phrases.size,
     draft_fingerprint: fingerprint.of(draft),
     release_count: db.latest_number(id),
-    on_stands: history.on_stands(director, db, id),
+    on_stands: history.all_on_stands(director, db, id),
   }
 }

@@ -1,20 +1,81 @@
-// Releases, and which one of each song's is on the stands. A musician's part is only ever read from
-// that one, so they can't be on different releases.
+// Releases, and which of a song's is on the stands for each singer. A musician's part is only ever
+// read from that one, so they can't be on different releases.
 part of state
+
+// The numbers of a song's releases that are on the stands, oldest first. Each names its own singer.
+pub data Stands { numbers: List<Int> }
+
+pub Stands is store.Row {
+  version = 2
+
+  // A song used to have just one release on the stands.
+  fn upgrade(take number: Int) -> Stands { Stands { numbers: [number] } }
+}
 
 // A song's releases are numbered from 1. Returns 0 if it has none.
 pub fn State.latest_number(self, song_id: Str) -> Int { @releases.count_under(song_id) }
 
-// Replaces whatever was on the stands, for everyone in one change.
+// The id of the singer whom a release is for.
+pub fn State.singer_of(self, song_id: Str, number: Int) -> Text? {
+  claim result == @saved_release(song_id, number)?.arrangement.voice.id
+
+  @releases.read((song_id, number), release => copy release.arrangement.voice.id)
+}
+
+pub fn State.numbers_on_stands(self, song_id: Str) -> List<Int> {
+  @on_stands.get(song_id)?.numbers else []
+}
+
+pub fn State.is_on_stands(self, song_id: Str, number: Int) -> Bool {
+  claim result == (@on_stands.row(song_id) is some(stands) and stands.numbers.has(number))
+
+  @numbers_on_stands(song_id).has(number)
+}
+
+// The release that the musicians have for this song and singer.
+pub fn State.number_on_stands(self, song_id: Str, singer_id: Str) -> Int? {
+  claim if result is some(number) {
+    @is_on_stands(song_id, number) and @singer_of(song_id, number) == singer_id
+  }
+
+  claim every number: Int {
+    if @is_on_stands(song_id, number) and @singer_of(song_id, number) == singer_id {
+      result is some(newest) and number <= newest
+    }
+  }
+
+  @numbers_on_stands(song_id).filter(number => @singer_of(song_id, number) == singer_id).max()
+}
+
+// The song id and number of every release on the stands.
+pub fn State.all_on_stands(self) -> List<(Text, Int)> {
+  claim every song_id: Text {
+    every number: Int {
+      result.has((song_id, number)) == @is_on_stands(song_id, number)
+    }
+  }
+
+  @on_stands.all()
+    .to_list()
+    .flat_map(((song_id, stands)) => stands.numbers.map(number => (copy song_id, number)))
+}
+
+// Replaces whatever was on the stands for its singer, for everyone in one change.
 pub fn State.put_on_stands(edit self, song_id: Str, take release: Release) -> Int {
   number = @latest_number(song_id) + 1
+  others = @numbers_on_stands(song_id)
+    .filter(it => @singer_of(song_id, it) != release.arrangement.voice.id)
   @releases.insert((song_id, number), release)
-  @on_stands.put(song_id, number)
+  @on_stands.put(song_id, Stands { numbers: others + [number] })
   number
 }
 
 // A claim in main.stet lists who calls this.
-pub fn State.take_off_stands(edit self, song_id: Str) { @on_stands.remove(song_id) }
+pub fn State.take_off_stands(edit self, song_id: Str, number: Int) {
+  @on_stands.put(song_id, Stands {
+    numbers: @numbers_on_stands(song_id).filter(it => it != number),
+  })
+}
 
 pub fn State.remove_song(edit self, song_id: Str) {
   @songs.remove(song_id)
@@ -38,44 +99,50 @@ fn State.can_play(self, song_id: Str, number: Int) -> Bool {
   })
 }
 
-// The ids of the songs whose release on the stands can't be played. A change that would leave any
-// has to be refused, or to withdraw them.
-pub fn State.unplayable_songs(self) -> List<Text> {
-  // The store's rule and the mutations both call this, so only these claims would notice a slip.
-  claim every song_id in result {
-    @on_stands.row(song_id) is some(number) and not @can_play(song_id, number)
-  }
-
+// The song id and number of each release on the stands that can't be played. A change that would
+// leave any has to be refused, or to withdraw them.
+pub fn State.unplayable_releases(self) -> List<(Text, Int)> {
+  // The store's rule and the mutations both call this, so only this claim would notice a slip.
   claim every song_id: Text {
-    if @on_stands.row(song_id) is some(number) { result.has(song_id) or @can_play(song_id, number) }
+    every number: Int {
+      result.has((song_id, number))
+        == (@is_on_stands(song_id, number) and not @can_play(song_id, number))
+    }
   }
 
-  @on_stands.all()
-    .to_list()
-    .filter(((song_id, number)) => not @can_play(song_id, number))
-    .map(it => it.0)
+  @all_on_stands().filter(((song_id, number)) => not @can_play(song_id, number))
 }
 
-// The ids of the songs whose release on the stands is for this singer.
+// The ids of the songs that have a release on the stands for this singer.
 pub fn State.songs_released_for(self, singer_id: Str) -> List<Text> {
   // The store's rule and the mutation both call this, so only this claim would notice a slip here.
   claim every song_id: Text {
-    result.has(song_id)
-      == (@on_stands.row(song_id) is some(number)
-        and @releases.row((song_id, number))?.arrangement.voice.id == singer_id)
+    result.has(song_id) == (@number_on_stands(song_id, singer_id) is not none)
   }
 
-  @on_stands.all()
-    .to_list()
-    .filter(
-      ((song_id, number)) => @releases.get((song_id, number))?.arrangement.voice.id == singer_id
-    )
-    .map(it => it.0)
+  @on_stands.all().keys().filter(song_id => @number_on_stands(song_id, singer_id) is not none)
+}
+
+// Whether every release and confirmation that there was is the same, and so is what's on the stands
+// for every song and singer but these.
+pub spec fn State.keeps_other_singers(self, before: State, song_id: Str, singer_id: Text?) -> Bool {
+  @receipts.contents() == before.receipts.contents() and every id: Text {
+    (every number: Int {
+      before.saved_release(id, number) is none
+        or @saved_release(id, number) == before.saved_release(id, number)
+    })
+      and every other: Text {
+        (id == song_id and other == singer_id)
+          or @number_on_stands(id, other) == before.number_on_stands(id, other)
+      }
+  }
 }
 
 spec fn State.stands_are_playable(self) -> Bool {
   every song_id: Text {
-    if @on_stands.row(song_id) is some(number) { @can_play(song_id, number) }
+    every number: Int {
+      if @is_on_stands(song_id, number) { @can_play(song_id, number) }
+    }
   }
 }
 

@@ -53,8 +53,8 @@ pub type State {
   // By song id and number.
   releases: store.Table<(Text, Int), Release, store.InMemory, ReleaseIndexes> = store.Table(),
 
-  // A release's number, by song id. Only the functions in stands.stet change this.
-  pub readonly on_stands: store.Table<Text, Int> = store.Table(),
+  // By song id. Only the functions in stands.stet change this.
+  pub readonly on_stands: store.Table<Text, Stands> = store.Table(),
 
   // When someone said that they'd read a part. By song id, part id, user id and release number.
   pub receipts: store.Table<(Text, Text, Text, Int), Moment> = store.Table(),
@@ -110,17 +110,23 @@ pub State is saved_state.Stored {
     proved require kept_fixed
 
     is_for_everyone = releases.all_changes(before.releases, ((song_id, number), _, release) => {
-      release is none or on_stands.get(song_id) == number
+      singer_id = release?.arrangement.voice.id else return true
+      after.is_on_stands(song_id, number)
+        and after.numbers_on_stands(song_id)
+          .all(it => it == number or after.singer_of(song_id, it) != singer_id)
     })
 
-    kept_together = tx.keeps_rule("a new release replaces the one on the stands", is_for_everyone)
+    kept_together =
+      tx.keeps_rule("a new release replaces its singer's on the stands", is_for_everyone)
     proved require kept_together
 
     // Numbers aren't used again, so a musician's "I've read release 2" can't come to mean another.
-    is_next = on_stands.all_changes(before.on_stands, (song_id, _, new_number) => {
-      number = new_number else return true
-      number == before.releases.count_under(song_id) + 1
-        and not before.releases.has((song_id, number))
+    is_next = on_stands.all_changes(before.on_stands, (song_id, _, _) => {
+      after.numbers_on_stands(song_id).all(number => {
+        before.is_on_stands(song_id, number)
+          or (number == before.releases.count_under(song_id) + 1
+            and not before.releases.has((song_id, number)))
+      })
     })
 
     kept_next = tx.keeps_rule("only a song's next release goes on the stands", is_next)
@@ -133,9 +139,14 @@ pub State is saved_state.Stored {
       and is_unchanged(songs, before.songs)
       and is_unchanged(releases, before.releases)
       and is_unchanged(receipts, before.receipts)
-    has_reason = on_stands.all_changes(before.on_stands, (song_id, old_number, new_number) => {
-      (some(number), none) = (old_number, new_number) else return true
-      is_only_withdrawal or not songs.has(song_id) or not after.can_play(song_id, number)
+    has_reason = on_stands.all_changes(before.on_stands, (song_id, _, _) => {
+      if is_only_withdrawal or not songs.has(song_id) { return true }
+      next = before.latest_number(song_id) + 1
+      before.numbers_on_stands(song_id).all(number => {
+        after.is_on_stands(song_id, number)
+          or after.singer_of(song_id, next) == before.singer_of(song_id, number)
+          or not after.can_play(song_id, number)
+      })
     })
 
     kept_reason = tx.keeps_rule(
@@ -253,16 +264,16 @@ pub State is saved_state.Stored {
     proved require kept_intervals
 
     // A part could become unplayable from either side: by a release, or by an instrument's edit.
-    is_playable = on_stands.all_changes(before.on_stands, (song_id, _, new_number) => {
-      number = new_number else return true
-      after.can_play(song_id, number)
+    is_playable = on_stands.all_changes(before.on_stands, (song_id, _, _) => {
+      after.numbers_on_stands(song_id)
+        .all(number => before.is_on_stands(song_id, number) or after.can_play(song_id, number))
     })
 
     kept_playable = checks.keeps_rule("only parts that can be played go on the stands", is_playable)
     proved require kept_playable
 
     stays_playable =
-      instruments.all_old_rows(before.instruments, _ => after.unplayable_songs().is_empty())
+      instruments.all_old_rows(before.instruments, _ => after.unplayable_releases().is_empty())
     kept_notes =
       checks.keeps_rule("an instrument keeps the notes that the stands need", stays_playable)
     proved require kept_notes

@@ -68,16 +68,32 @@ test "a release is never edited, and only goes with its song" {
   expect broken_rule(:director, db => db.releases.remove(("layali", 1))).contains("never edited")
 }
 
-test "a new release replaces the one on the stands" {
+test "a new release replaces its singer's on the stands" {
   expect rule_against(release_of(2)) == ""
   expect broken_rule(:director, db => db.releases.put(("layali", 2), release_of(2)))
     .contains("replaces")
+  expect broken_rule(:director, db => {
+    db.releases.put(("layali", 2), release_of(2))
+    db.on_stands.put("layali", Stands { numbers: [1, 2] })
+  }).contains("replaces")
+}
+
+test "a release for one singer leaves another's on the stands" {
+  var before = book(), for_nour = release_of(2)
+  before.singers.put("nour", dalia)
+  for_nour.arrangement.voice.id = "nour"
+  expect broken_rule_from(before, :director, db => { _ = db.put_on_stands("layali", for_nour) })
+    == ""
+  expect broken_rule_from(before, :director, db => {
+    _ = db.put_on_stands("layali", for_nour)
+    db.take_off_stands("layali", 1)
+  }).contains("stays on the stands")
 }
 
 test "only a song's next release goes on the stands" {
   expect broken_rule(:director, db => {
     db.releases.put(("layali", 3), release_of(2))
-    db.on_stands.put("layali", 3)
+    db.on_stands.put("layali", Stands { numbers: [3] })
   }).contains("next release")
 }
 
@@ -85,11 +101,12 @@ test "a release that was replaced or withdrawn is never put back" {
   var before = book()
   match each("replaced", "withdrawn") {
     "replaced" => _ = before.put_on_stands("layali", release_of(2))
-    else => before.take_off_stands("layali")
+    else => before.take_off_stands("layali", 1)
   }
 
-  expect broken_rule_from(before, :director, db => db.on_stands.put("layali", 1))
-    .contains("next release")
+  expect broken_rule_from(before, :director, db => db.on_stands.put("layali", Stands {
+    numbers: [1],
+  })).contains("next release")
 }
 
 test "a release stays on the stands until it's withdrawn, replaced or can't be played" {
@@ -107,7 +124,7 @@ test "a release stays on the stands until it's withdrawn, replaced or can't be p
 fn withdrawal_with(other_edit: fn(edit State)) -> Text {
   broken_rule(:director, db => {
     other_edit(edit db)
-    db.take_off_stands("layali")
+    db.take_off_stands("layali", 1)
   })
 }
 
@@ -132,7 +149,7 @@ test "a song's releases are removed with it" {
     db.remove_song("layali")
     match each("release", "number", "receipt") {
       "release" => db.releases.put(("layali", 1), release_of(0))
-      "number" => db.on_stands.put("layali", 1)
+      "number" => db.on_stands.put("layali", Stands { numbers: [1] })
       else => db.receipts.put(("layali", "oud", "ann", 1), Moment.epoch())
     }
   }).contains("removed with it")
@@ -204,7 +221,8 @@ test "nobody can say that someone else has read a part" {
 
 test "only parts that can be played go on the stands" {
   expect rule_against(release_of(3)).contains("can be played")
-  expect broken_rule(:director, db => db.on_stands.put("layali", 2)).contains("can be played")
+  expect broken_rule(:director, db => db.on_stands.put("layali", Stands { numbers: [2] }))
+    .contains("can be played")
 }
 
 test "an instrument keeps the notes that the stands need" {
@@ -228,7 +246,7 @@ test "a phrase is only given to an instrument that exists" {
 
 test "an instrument stays while a song uses it" {
   var before = book()
-  before.take_off_stands("layali")
+  before.take_off_stands("layali", 1)
   expect broken_rule_from(before, :director, db => db.instruments.remove("oud"))
     .contains("while a song uses it")
   before.save_draft("layali", song_of([phrase("Verse", "D4", "voice")]))
@@ -247,6 +265,6 @@ test "a singer stays while a release for them is on the stands" {
   var before = book()
   before.singers.put("nour", dalia)
   expect broken_rule_from(before, :director, db => db.singers.remove("nour")) == ""
-  before.take_off_stands("layali")
+  before.take_off_stands("layali", 1)
   expect broken_rule_from(before, :director, db => db.singers.remove("dalia")) == ""
 }

@@ -66,11 +66,11 @@ def release_largest_song():
         options = timed("shifts/options", song_id=song, wanted_singer=singer, wanted_shift=-number)
         assert len(options["ranked"]) == 216 - 24
         assert timed("releases/release", seen=options["chosen"]["choice"], message="") == number
-    return song, band[-1]
+    return song, singer, band[-1]
 
 
-def check_part(song, instrument):
-    lines = timed("parts/sheet", song_id=song, part_id=instrument)["marked"]["lines"]
+def check_part(song, singer, instrument):
+    lines = timed("parts/sheet", song_id=song, singer_id=singer, part_id=instrument)["marked"]["lines"]
     expected = [pitch - RELEASES for pitch in PITCHES] * (NOTES // len(SCALE))
     assert [[note["pitch"] for note in line["notes"]] for line in lines] == [expected] * PHRASES
     earlier = list(range(RELEASES - 1, 0, -1))
@@ -79,10 +79,10 @@ def check_part(song, instrument):
 
 server = start()
 try:
-    song, instrument = release_largest_song()
+    song, singer, instrument = release_largest_song()
     server.kill()
     server.wait()
     server = start()
-    check_part(song, instrument)
+    check_part(song, singer, instrument)
 finally:
     server.kill()

@@ -26,7 +26,9 @@ view HomeScreen() at "/" in Shell {
       <p class="empty">"Nothing has been released for you yet."</p>
     }
     <ul class="tiles">
-      for entry in @entries key (entry.song_id, entry.part_id) { <PartTile entry={entry}/> }
+      for entry in @entries key (entry.song_id, entry.singer_id, entry.part_id) {
+        <PartTile entry={entry}/>
+      }
     </ul>
   </main>
 }
@@ -35,12 +37,14 @@ view PartTile(entry: Entry) {
   <li>
     <a
       class="card"
-      href="/parts/{entry.song_id}/{entry.part_id}"
-      aria-label="{entry.title}, {entry.part_name}"
+      href="/parts/{entry.song_id}/{entry.singer_id}/{entry.part_id}"
+      aria-label="{entry.title} for {entry.singer}, {entry.part_name}"
     >
       <h2><bdi>{entry.title}</bdi></h2>
       if entry.standing is :current(cover) {
-        <p class="muted">"{describe_key(cover.maqam, cover.tonic)} for {cover.singer}"</p>
+        <p class="muted">"{describe_key(cover.maqam, cover.tonic)} for {entry.singer}"</p>
+      } else {
+        <p class="muted">"For {entry.singer}"</p>
       }
       <p class="row tile-status">
         <span class="badge">{entry.part_name}</span>

@@ -54,7 +54,7 @@ pub view InstrumentEditor(instrument: Listed, people: List<Person>, on.close) {
 }
 
 fn agrees_to_withdraw(clashes: [Clash]) -> Bool {
-  titles = clashes.map(it => "“{it.title}”").join(", ")
+  titles = clashes.map(it => "“{it.title}” for {it.singer}").join(", ")
   await dialog.confirm(
     "Withdraw {clashes.size.with_noun("release", "releases")}?",
     detail: "This takes away a note that's needed in {titles}. Nobody will have a part there until you release again.",

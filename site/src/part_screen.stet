@@ -1,4 +1,4 @@
-// One musician's part of a song, from the release that's on the stands.
+// One musician's part of a song, from the release that's on the stands for one singer.
 import browser
 import calls
 import icons { Icon }
@@ -12,14 +12,15 @@ import ./song_header { describe_key }
 
 view PartScreen(
   song_id: Text,
+  singer_id: Text,
   part_id: Text,
   release: Int? = none,
   since: Int? = none,
-) at "/parts/{song_id}/{part_id}" in Shell {
-  live sheet = await Server.parts.sheet(song_id, part_id, comparison(release, since))
+) at "/parts/{song_id}/{singer_id}/{part_id}" in Shell {
+  live sheet = await Server.parts.sheet(song_id, singer_id, part_id, comparison(release, since))
   live entry = @sheet.entry
 
-  <title>"{@entry.title}, {@entry.part_name}"</title>
+  <title>"{@entry.title} for {@entry.singer}, {@entry.part_name}"</title>
   <main class="flow">
     <header>
       <hgroup>
@@ -28,8 +29,10 @@ view PartScreen(
         </h1>
         if @entry.standing is :current(cover) {
           <p class="key">
-            "{describe_key(cover.maqam, cover.tonic)} for {cover.singer}, {note.describe_move(cover.shift)}"
+            "{describe_key(cover.maqam, cover.tonic)} for {@entry.singer}, {note.describe_move(cover.shift)}"
           </p>
+        } else {
+          <p class="key">"For {@entry.singer}"</p>
         }
       </hgroup>
       if @entry.standing is :current(cover) { <ReleaseStamp cover={cover}/> }
@@ -51,7 +54,7 @@ view PartScreen(
         "Release {number} has no part for you, so put away any that you have."
       </p>
       :withdrawn => <p class="empty">
-        "The director has withdrawn this song. Your part will be here when it's released again."
+        "The director has withdrawn this song for {@entry.singer}. Your part will be here when it's released again."
       </p>
     }
   </main>
@@ -72,9 +75,11 @@ view SincePicker(sheet: Sheet, release: Int) {
   fn choose(option: Text) {
     entry = sheet.entry
     if option.to_int() is some(since) {
-      router.replace("/parts/{entry.song_id}/{entry.part_id}?release={release}&since={since}")
+      router.replace(
+        "/parts/{entry.song_id}/{entry.singer_id}/{entry.part_id}?release={release}&since={since}"
+      )
     } else {
-      router.replace("/parts/{entry.song_id}/{entry.part_id}")
+      router.replace("/parts/{entry.song_id}/{entry.singer_id}/{entry.part_id}")
     }
   }
 

@@ -29,7 +29,7 @@ pub view ReleaseButton(chosen: Chosen, singer: Text) {
       >
         <h2>"Release for {singer}, {note.describe_move(@choice.shift)}?"</h2>
         <p>
-          "Every musician gets their part at once, in place of any that they have for this song."
+          "Every musician gets their part at once, in place of any that they have for this song with {singer}."
         </p>
         <LeftOut names={chosen.left_out}/>
         <div>

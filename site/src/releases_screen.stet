@@ -1,4 +1,4 @@
-// The release of a song that's on the stands, and those before it.
+// The releases of a song that are on the stands, and those before them.
 import fields
 import icons { Icon }
 import locale
@@ -18,9 +18,14 @@ view ReleasesScreen(id: Text) at "/songs/{id}/releases" in Shell {
 
   <main class="flow">
     <SongHeader song={@song}/>
-    if @song.on_stands is some(current) {
-      <CurrentRelease song_id={id} current={current} desks={@desks}/>
-    } else {
+    for current in @song.on_stands key current.summary.number {
+      <CurrentRelease
+        song_id={id}
+        current={current}
+        desks={@desks.filter(it => it.number == current.summary.number)}
+      />
+    }
+    if @song.on_stands.is_empty() {
       <div class="empty">
         <p>"The musicians have no parts for this song."</p>
         <a href="/songs/{id}/shifts">"Choose a shift to release"</a>
@@ -41,7 +46,7 @@ view CurrentRelease(song_id: Text, current: OnStands, desks: List<Desk>) {
   live summary = current.summary
 
   fn withdraw(number: Int) {
-    detail = "The musicians will have no parts for this song until you release again."
+    detail = "The musicians will have no parts for this song with {@summary.singer} until you release it for them again."
     if await dialog.confirm(
       "Withdraw release {number}?",
       detail: detail,
@@ -52,7 +57,7 @@ view CurrentRelease(song_id: Text, current: OnStands, desks: List<Desk>) {
     }
   }
 
-  <section class="card stack" aria-label="On the stands">
+  <section class="card stack" aria-label="On the stands for {@summary.singer}">
     <header class="row">
       <hgroup>
         <h2>"Release {@summary.number} is on the stands"</h2>
@@ -60,7 +65,13 @@ view CurrentRelease(song_id: Text, current: OnStands, desks: List<Desk>) {
           "{describe_key(@summary.maqam, @summary.tonic)} for {@summary.singer}, {note.describe_move(@summary.shift)}"
         </p>
       </hgroup>
-      <button class="end" on.click={await withdraw(@summary.number)}>"Withdraw"</button>
+      <button
+        class="end"
+        aria-label="Withdraw release {@summary.number}"
+        on.click={await withdraw(@summary.number)}
+      >
+        "Withdraw"
+      </button>
     </header>
     if current.is_out_of_date {
       <p class="alert warning">
@@ -71,14 +82,16 @@ view CurrentRelease(song_id: Text, current: OnStands, desks: List<Desk>) {
       </p>
     }
     <ul class="desks">
-      for desk in desks { <DeskRow song_id={song_id} desk={desk}/> }
+      for desk in desks {
+        <DeskRow song_id={song_id} singer_id={@summary.singer_id} desk={desk}/>
+      }
     </ul>
   </section>
 }
 
-view DeskRow(song_id: Text, desk: Desk) {
+view DeskRow(song_id: Text, singer_id: Text, desk: Desk) {
   <li>
-    <a href="/parts/{song_id}/{desk.part_id}"><bdi>{desk.part_name}</bdi></a>
+    <a href="/parts/{song_id}/{singer_id}/{desk.part_id}"><bdi>{desk.part_name}</bdi></a>
     if desk.readers.is_empty() { <small class="muted">"Nobody signs in for this part"</small> }
     for reader in desk.readers {
       if reader.has_read {

@@ -54,12 +54,15 @@ view SongTile(song: Listed) {
         "{describe_key(@heading.maqam, @heading.tonic)} · {song.phrase_count.with_noun("phrase", "phrases")}"
       </p>
       <p class="row tile-status">
-        if song.on_stands is some(current) {
-          <span class="badge success">
-            "Release {current.summary.number} for {current.summary.singer}"
+        for current in song.on_stands key current.summary.number {
+          <span class="row tile-release">
+            <span class="badge success">
+              "Release {current.summary.number} for {current.summary.singer}"
+            </span>
+            if current.is_out_of_date { <span class="badge warning">"Edited since"</span> }
           </span>
-          if current.is_out_of_date { <span class="badge warning">"Edited since"</span> }
-        } else {
+        }
+        if song.on_stands.is_empty() {
           <span class="badge">"Draft"</span>
         }
       </p>

@@ -1,0 +1,222 @@
+// Two singers who each have a release of one song. The scenes for concerts start from this too.
+import calls { Edit, Seen }
+import test_tabs { css }
+import server/scenarios { TestClient }
+import ../share/compass { every_tone }
+import ./account { signed_in }
+import ./instruments
+import ./main { play }
+import ./music/ensemble { Name }
+import ./music/song { Heading, Remark }
+import ./parts
+import ./people { invited }
+import ./phrases
+import ./releases
+import ./shifts { notes_shown }
+import ./singers
+import ./songs
+
+with scenarios, test_tabs
+
+// Someone who signs in, and the id of their instrument, or their own as a singer.
+pub data Performer { client: TestClient, id: Text }
+
+pub data Company {
+  director: TestClient,
+  oud: Performer,
+  qanun: Performer,
+  dalia: Performer,
+  karim: Performer,
+  layali: Text,
+  sabah: Text,
+}
+
+// Layali's release 1 is for Dalia as written, and 2 for Karim down a tone. Sabah's 1 is for Karim.
+pub fn set_up() -> Company {
+  director = signed_in("director")
+  (oud, qanun) = (add_player(director, "omar", "Oud"), add_player(director, "nadia", "Qanun"))
+  (dalia, karim) = (add_singer(director, "dalia", "Dalia"), add_singer(director, "karim", "Karim"))
+  layali = director.send(Server.songs.add(Heading { title: "Layali", tonic: 4 }))
+  sabah = director.send(Server.songs.add(Heading { title: "Sabah" }))
+  sung = phrases.Details { label: "A", notes: "D4 Ed F G", is_sung: true, instrument_ids: [oud.id] }
+  played = phrases.Details { label: "B", notes: "G4 A Bb A", instrument_ids: [oud.id, qanun.id] }
+  _ = director.send(Server.phrases.add(layali, sung))
+  _ = director.send(Server.phrases.add(layali, played))
+  _ = director.send(Server.phrases.add(sabah, phrases.Details { ..sung, notes: "C4 D Ed" }))
+
+  company = Company { director, oud, qanun, dalia, karim, layali, sabah }
+  _ = company.release(layali, dalia, 0)
+  _ = company.release(layali, karim, -4)
+  _ = company.release(sabah, karim, 0)
+  company
+}
+
+fn add_player(director: TestClient, person: Str, name: Name) -> Performer {
+  (client, person_id) = invited(person)
+  details = instruments.Details {
+    name,
+    lowest: "C2",
+    highest: "C7",
+    tones: every_tone,
+    player_ids: [person_id],
+  }
+
+  Performer { client, id: director.send(Server.instruments.add(details)) }
+}
+
+fn add_singer(director: TestClient, person: Str, name: Name) -> Performer {
+  (client, account_id) = invited(person)
+  details = singers.Details { name, lowest: "G3", highest: "D5", account_id }
+  Performer { client, id: director.send(Server.singers.add(details)) }
+}
+
+pub fn Company.release(
+  self,
+  song_id: Text,
+  singer: Performer,
+  shift: Int,
+  message: Remark = "",
+) -> Int {
+  options = @director.send(Server.shifts.options(song_id, singer.id, shift))
+  choice = options?.chosen?.choice else panic("no shift works")
+  expect choice.shift == shift
+  @director.send(Server.releases.release(Seen.of(choice), message))
+}
+
+// Edits the phrase of Layali that's at this place.
+pub fn Company.edit_phrase(self, at: Int, change: fn(edit phrases.Details)) {
+  saved = copy @director.send(Server.phrases.list(@layali))[at]
+  var edited = copy saved.details
+  change(edit edited)
+  _ = @director.send(Server.phrases.update(@layali, saved.id, Edit.of(saved.details, edited)))
+}
+
+// Their list, with entries such as "Layali for Dalia: 1 unread".
+pub fn Performer.list(self) -> List<Text> {
+  @client.send(Server.parts.mine()).map(entry => {
+    standing = match entry.standing {
+      :current(cover) => "{cover.number} {entry.receipt.name}"
+      :left_out(number) => "not in {number}"
+      :withdrawn => "withdrawn"
+    }
+
+    "{entry.title} for {entry.singer}: {standing}"
+  })
+}
+
+pub fn Performer.confirm(self, song_id: Text, number: Int) {
+  @client.send(Server.parts.confirm(song_id, @id, Seen.of(number)))
+}
+
+fn Performer.sheet(self, song_id: Text, singer: Performer) -> parts.Sheet {
+  @client.send(Server.parts.sheet(song_id, singer.id, @id, none))
+}
+
+test "a musician has an entry for each singer, and confirms each by itself" {
+  play(() => {
+    company = set_up()
+    tab = company.oud.client.open_tab("/")
+    expect tab.texts(css(".tiles .muted")) == ["On D for Dalia", "On C for Karim", "On C for Karim"]
+    tab.click("Layali for Dalia, Oud")
+    expect notes_shown(tab) == "D4 E½♭4 F4 G4 G4 A4 B♭4 A4"
+    tab.back()
+    tab.click("Layali for Karim, Oud")
+    expect notes_shown(tab) == "C4 D½♭4 E♭4 F4 F4 G4 A♭4 G4"
+    tab.click("I've read release 2")
+    expect company.oud.list()
+      == ["Layali for Dalia: 1 unread", "Layali for Karim: 2 read", "Sabah for Karim: 1 unread"]
+
+    office = company.director.open_tab("/songs/{company.layali}/releases")
+    expect office.texts(css("[aria-label$=Karim] .desks small"))
+      == ["Waiting for karim", "omar has read it", "Waiting for nadia"]
+    expect office.texts(css("[aria-label$=Dalia] .desks small"))
+      == ["Waiting for dalia", "Waiting for omar", "Waiting for nadia"]
+  })
+}
+
+test "a singer reads only their own sung line" {
+  play(() => {
+    Company { dalia, karim, layali, .. } = set_up()
+    expect dalia.list() == ["Layali for Dalia: 1 unread"]
+    for part_id in [copy karim.id, copy dalia.id] {
+      expect dalia.client.send(Server.parts.sheet(layali, karim.id, part_id, none)) fails e
+        and e.kind is :not_found
+    }
+
+    expect dalia.confirm(layali, 2) fails _
+  })
+}
+
+test "releasing or withdrawing for one singer leaves the other's release as it was" {
+  play(() => {
+    company = set_up()
+    Company { director, oud, dalia, karim, layali, .. } = company
+    oud.confirm(layali, 2)
+    before = oud.sheet(layali, karim)
+    company.edit_phrase(0, phrase => { phrase.notes = "D4 Ed F A" })
+    expect company.release(layali, dalia, 0) == 3 and oud.sheet(layali, karim) == before
+    expect director.open_tab("/songs").texts(css(".tiles li:first-child .badge"))
+      == ["Release 3 for Dalia", "Release 2 for Karim", "Edited since"]
+    expect director.send(Server.releases.withdraw(layali, 1)) fails e
+      and e.message == "Release 3 has replaced that one."
+
+    tab = director.open_tab("/songs/{layali}/releases")
+    tab.click("Withdraw release 3")
+    tab.click("Withdraw it")
+    expect tab.texts(css("section h2")) == ["Release 2 is on the stands"]
+    expect oud.sheet(layali, karim) == before
+      and oud.list()
+        == ["Layali for Karim: 2 read", "Sabah for Karim: 1 unread", "Layali for Dalia: withdrawn"]
+  })
+}
+
+test "an instrument that's left out for one singer keeps its part for the other" {
+  play(() => {
+    company = set_up()
+    company.edit_phrase(1, phrase => { phrase.instrument_ids = [company.oud.id] })
+    _ = company.release(company.layali, company.karim, -4)
+    expect company.qanun.list() == ["Layali for Dalia: 1 unread", "Layali for Karim: not in 3"]
+  })
+}
+
+test "an instrument's edit withdraws only the singer's release that needs the note" {
+  play(() => {
+    Company { director, oud, qanun, .. } = set_up()
+    saved = instruments.instrument(director, qanun.id).details
+    narrowing = Edit.of(saved, instruments.Details { ..saved, gaps: "Ab4" })
+    expect director.send(Server.instruments.update(qanun.id, [], narrowing)) fails e
+      and e.message.contains("“Layali” for Karim.")
+      and not e.message.contains("Dalia")
+
+    tab = director.open_tab("/instruments")
+    tab.click("Edit Qanun")
+    tab.type("Single notes it can't play", "Ab4")
+    tab.click("Save")
+    expect tab.has_text(css("dialog.confirm"), "that's needed in “Layali” for Karim. Nobody")
+    tab.click("Withdraw and save")
+    expect oud.list()
+      == ["Layali for Dalia: 1 unread", "Sabah for Karim: 1 unread", "Layali for Karim: withdrawn"]
+  })
+}
+
+test "the preview, and the refusal of the same parts, go by this singer's release" {
+  play(() => {
+    company = set_up()
+    Company { director, oud, dalia, layali, sabah, .. } = company
+    expect company.release(layali, dalia, 0) fails e and e.message.contains("already")
+    tab = director.open_tab("/songs/{sabah}/shifts?singer={dalia.id}&shift=0")
+    expect tab.is_visible("Nothing has changed since the song as written.")
+
+    company.edit_phrase(1, phrase => { phrase.instrument_ids = [oud.id] })
+    _ = company.release(layali, company.karim, -4)
+    tab.visit("/songs/{layali}/shifts?singer={dalia.id}&shift=0")
+    tab.click("Oud")
+    expect tab.is_visible("Nothing has changed since release 1.")
+    expect tab.texts(css(".left-out")) == ["Qanun would lose its whole part."]
+
+    director.send(Server.releases.withdraw(layali, 1))
+    tab.reload()
+    expect tab.is_visible("Nothing has changed since the song as written.")
+      and tab.count(css(".left-out")) == 0
+  })
+}
