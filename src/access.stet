@@ -179,6 +179,15 @@ pub fn State.issue(self, reader: PartReader, song_id: Str, number: Int) -> Issue
   }
 }
 
+// The name that a release has for its singer. Returns none unless it has the reader's part.
+pub fn State.singer_name(self, reader: PartReader, song_id: Str, number: Int) -> Text? {
+  try @releases.read((song_id, number), release => {
+    made = release.arrangement
+    is_issued = made.voice.id == reader.part_id or made.has_part(reader.part_id)
+    if is_issued { some(Text(made.voice.name)) } else { none }
+  })
+}
+
 // The part to play from. Returns none if nothing is on the stands, or that has no such part.
 pub fn State.current_issue(self, reader: PartReader, song_id: Str, singer_id: Str) -> Issue? {
   // Which release it's from doesn't depend on who's reading.

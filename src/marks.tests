@@ -71,7 +71,7 @@ fn open_preview(band: Band, part_name: Str) -> BrowserTab {
 }
 
 // Each phrase's marks, as in "A: Moved up 1 tone, since release 2".
-fn marks_shown(tab: BrowserTab) -> List<Text> {
+pub fn marks_shown(tab: BrowserTab) -> List<Text> {
   var shown = List<Text>()
   for i, label in tab.texts(css(".phrase h2")) {
     for place in 1..=tab.count(css(".phrase:nth-of-type({i + 1}) .mark")) {
@@ -83,7 +83,7 @@ fn marks_shown(tab: BrowserTab) -> List<Text> {
   shown
 }
 
-fn highlighted(tab: BrowserTab) -> List<Text> { tab.texts(css(".marked .note-name")) }
+pub fn highlighted(tab: BrowserTab) -> List<Text> { tab.texts(css(".marked .note-name")) }
 
 test "going back to the key that a player confirmed is marked, since they may have played another" {
   play(() => {

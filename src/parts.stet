@@ -37,14 +37,18 @@ pub data Entry {
   receipt: Receipt,
 }
 
+pub data OtherSinger { number: Int, name: Text }
+
 // `marked` is empty unless the part is current. It has the usual marks, or else those since
-// `chosen`, which is one of `earlier`, or is 0 for the song as written.
+// `chosen`, which is one of `earlier`, or is 0 for the song as written. `other_singers` has the
+// singer's name for each of `earlier` that's another singer's.
 pub data Sheet {
   entry: Entry,
   clef: Clef,
   marked: Marked = Marked {},
   chosen: Int? = none,
   earlier: List<Int> = [],
+  other_singers: List<OtherSinger> = [],
 }
 
 // A musician's choice of what to mark the changes since, which they made while reading `release`.
@@ -196,6 +200,7 @@ export query sheet(
   }
 
   earlier = issue_numbers(db, reader, song_id).filter(number => number < issue.number)
+  own = earlier.filter(number => db.singer_of(song_id, number) == singer_id)
   chosen: Int? = if wanted is some(it)
       and it.release == issue.number
       and (it.since == 0 or earlier.has(it.since)) {
@@ -207,7 +212,7 @@ export query sheet(
   since: List<Int> = if chosen is some(number) {
     [number]
   } else {
-    usual_since(db, reader, song_id, issue.number, earlier)
+    usual_since(db, reader, song_id, issue.number, if own.is_empty() { earlier } else { own })
   }
 
   Sheet {
@@ -216,6 +221,12 @@ export query sheet(
     marked: changes.mark(earlier_parts(db, reader, song_id, since, issue.part), issue.part),
     chosen,
     earlier,
+    other_singers: earlier
+      .filter(number => db.singer_of(song_id, number) != singer_id)
+      .map(number => OtherSinger {
+        number,
+        name: db.singer_name(reader, song_id, number) else panic("it has their part"),
+      }),
   }
 }
 
@@ -277,8 +288,7 @@ fn usual_since(
   earlier: [Int],
 ) -> List<Int> {
   proved require every number: Int {
-    earlier.has(number)
-      == (number < _current and db.saved_part(song_id, number, reader.part_id) is not none)
+    earlier.has(number) == is_forerunner(db, song_id, reader.part_id, _current, number)
   }
 
   proved require every i in 0..earlier.size {
@@ -396,7 +406,20 @@ spec fn is_true_entry(it: Entry, db: State, user_id: Str) -> Bool {
       or (it.receipt is :read) == db.receipts.has((it.song_id, it.part_id, user_id, number)))
 }
 
-// A musician may know any earlier release of their part, until they confirm a later one. Confirming
+// Whether it's one of this singer's earlier releases that have the part, or if there are none, one
+// of the song's.
+spec fn is_forerunner(db: State, song_id: Str, part_id: Str, current: Int, number: Int) -> Bool {
+  singer_id = db.singer_of(song_id, current)
+  number < current
+    and db.saved_part(song_id, number, part_id) is not none
+    and (db.singer_of(song_id, number) == singer_id or every other: Int {
+      if other < current and db.saved_part(song_id, other, part_id) is not none {
+        db.singer_of(song_id, other) != singer_id
+      }
+    })
+}
+
+// A musician may know any of those releases, until they confirm a later one of them. Confirming
 // the one on the stands doesn't count, since they still have to learn it.
 spec fn may_know(
   db: State,
@@ -406,8 +429,8 @@ spec fn may_know(
   current: Int,
   number: Int,
 ) -> Bool {
-  number < current and db.saved_part(song_id, number, part_id) is not none and every later: Int {
-    if number < later < current and db.saved_part(song_id, later, part_id) is not none {
+  is_forerunner(db, song_id, part_id, current, number) and every later: Int {
+    if number < later and is_forerunner(db, song_id, part_id, current, later) {
       not db.receipts.has((song_id, part_id, user_id, later))
     }
   }

@@ -6,6 +6,7 @@ import ../share/compass { every_tone }
 import ./account { signed_in }
 import ./instruments
 import ./main { play }
+import ./marks { highlighted, marks_shown }
 import ./music/ensemble { Name }
 import ./music/song { Heading, Remark }
 import ./parts
@@ -218,5 +219,50 @@ test "the preview, and the refusal of the same parts, go by this singer's releas
     tab.reload()
     expect tab.is_visible("Nothing has changed since the song as written.")
       and tab.count(css(".left-out")) == 0
+  })
+}
+
+// ## Marks
+
+test "a singer's first release is marked against the others', which are named with their singer" {
+  play(() => {
+    Company { oud, karim, layali, .. } = set_up()
+    tab = oud.client.open_tab("/parts/{layali}/{karim.id}/{oud.id}")
+    expect tab.is_visible("2 of 2 phrases have changed since Dalia's release 1.")
+    expect marks_shown(tab) == [
+      "A: Moved down 1 tone, since Dalia's release 1",
+      "B: Moved down 1 tone, since Dalia's release 1",
+    ]
+  })
+}
+
+test "a later release is marked against its own singer's, and can be compared with any" {
+  play(() => {
+    company = set_up()
+    Company { oud, dalia, layali, .. } = company
+    if each(false, true) { oud.confirm(layali, 2) }
+    company.edit_phrase(0, phrase => { phrase.notes = "D4 Ed F A" })
+    _ = company.release(layali, dalia, 0)
+    tab = oud.client.open_tab("/parts/{layali}/{dalia.id}/{oud.id}")
+    expect tab.is_visible("1 of 2 phrases has changed since release 1.")
+    expect marks_shown(tab) == ["A: Notes changed, since release 1"] and highlighted(tab) == ["A4"]
+
+    tab.type("Compare with", "Karim's release 2")
+    expect marks_shown(tab) == [
+      "A: Moved up 1 tone, Notes changed, since Karim's release 2",
+      "B: Moved up 1 tone, since Karim's release 2",
+    ]
+  })
+}
+
+test "a part that this singer's earlier releases lacked is marked against the others'" {
+  play(() => {
+    company = set_up()
+    Company { oud, qanun, dalia, karim, sabah, .. } = company
+    coda = phrases.Details { label: "Coda", notes: "C4", instrument_ids: [qanun.id] }
+    _ = company.director.send(Server.phrases.add(sabah, coda))
+    _ = (company.release(sabah, dalia, 0), company.release(sabah, karim, 4))
+    expect qanun.sheet(sabah, karim).marked.since == [2]
+    expect oud.sheet(sabah, karim).marked.since == [1]
   })
 }

@@ -2,20 +2,25 @@
 import ../../share/compass { Clef }
 import ../../share/note
 import ../../src/music/changes { Difference, Mark, Marked, MarkedLine }
+import ../../src/parts { OtherSinger }
 import ./naming
 import ./stave { Stave }
 
-pub view MarkedPart(marked: Marked, clef: Clef) {
+// `others` names the singer of each earlier release that was for someone else.
+pub view MarkedPart(marked: Marked, clef: Clef, others: List<OtherSinger> = []) {
   <div>
     if not marked.old_clefs.is_empty() {
-      was = marked.old_clefs.map(it => "{name_clef(it.what)} in {name_releases([it.since])}")
+      was = marked.old_clefs.map(
+        it => "{name_clef(it.what)} in {name_releases([it.since], others)}"
+      )
       <p class="alert warning new-clef">
         "The clef is now {name_clef(clef)}. It was {in_a_list(was)}."
       </p>
     }
-    for line in marked.lines { <Line line={line} clef={clef}/> }
+    for line in marked.lines { <Line line={line} clef={clef} others={others}/> }
     if not marked.removed.is_empty() {
-      gone = marked.removed.map(it => "{it.what.label} (was in {name_releases([it.since])})")
+      gone =
+        marked.removed.map(it => "{it.what.label} (was in {name_releases([it.since], others)})")
       <p class="alert warning removed">"No longer in this part: {gone.join(", ")}"</p>
     }
   </div>
@@ -28,8 +33,8 @@ table name_clef(clef: Clef) -> Str {
 }
 
 // The line at the top of a part, as in "2 of 5 phrases have changed since releases 1 and 2."
-pub fn headline(marked: Marked) -> Text {
-  "{summarize(marked)} since {name_releases(marked.since)}."
+pub fn headline(marked: Marked, others: [OtherSinger]) -> Text {
+  "{summarize(marked)} since {name_releases(marked.since, others)}."
 }
 
 fn summarize(marked: Marked) -> Text {
@@ -51,11 +56,26 @@ fn summarize(marked: Marked) -> Text {
   "{changed} of {total.with_noun("phrase", "phrases")} {if changed == 1 { "has" } else { "have" }} changed"
 }
 
-// As in "release 2", or "releases 1 to 4, 6 and 7".
-pub fn name_releases(numbers: [Int]) -> Text {
+// As in "release 2", or "Dalia's releases 1 and 3 and Nour's release 2".
+pub fn name_releases(numbers: [Int], others: [OtherSinger]) -> Text {
   if numbers == [0] { return "the song as written" }
+  var by_owner = Map<Text, List<Int>>()
+  for number in numbers.sorted() {
+    owner = if others.first_where(it => it.number == number) is some(other) {
+      "{other.name}'s "
+    } else {
+      ""
+    }
+
+    by_owner.get_or_insert(owner, []).push(number)
+  }
+
+  in_a_list(by_owner.map((owner, owned) => "{owner}{name_numbers(owned)}"))
+}
+
+// As in "releases 1 to 4, 6 and 7".
+fn name_numbers(sorted: [Int]) -> Text {
   var names = List<Text>(), run_start = 0
-  sorted = numbers.sorted()
   for i, number in sorted {
     if sorted.get(i + 1) == number + 1 { continue }
     run = sorted[run_start..i + 1]
@@ -63,7 +83,7 @@ pub fn name_releases(numbers: [Int]) -> Text {
     run_start = i + 1
   }
 
-  "{if numbers.size == 1 { "release" } else { "releases" }} {in_a_list(names)}"
+  "{if sorted.size == 1 { "release" } else { "releases" }} {in_a_list(names)}"
 }
 
 pub fn in_a_list(names: [Text]) -> Text {
@@ -71,7 +91,7 @@ pub fn in_a_list(names: [Text]) -> Text {
   "{names[..names.size - 1].join(", ")} and {names[names.size - 1]}"
 }
 
-view Line(line: MarkedLine, clef: Clef) {
+view Line(line: MarkedLine, clef: Clef, others: List<OtherSinger>) {
   live marked_at = line.marks.flat_map(it => highlighted(it.what))
 
   <div class="phrase" class.changed={not line.marks.is_empty()}>
@@ -81,7 +101,7 @@ view Line(line: MarkedLine, clef: Clef) {
         for mark in line.marks key mark.since {
           <span class="row mark">
             for badge in badges_for(mark.what) { <span class="badge change">{badge}</span> }
-            <small>"since {name_releases([mark.since])}"</small>
+            <small>"since {name_releases([mark.since], others)}"</small>
           </span>
         }
         if line.octaves != 0 {
@@ -95,7 +115,7 @@ view Line(line: MarkedLine, clef: Clef) {
     <Stave label={line.label} notes={line.notes} clef={clef} marked_at={@marked_at}/>
     for mark in line.marks key mark.since {
       if mark.what.change is :respelled(_) | :moved(_) | :rewritten(_, _, _) {
-        <EarlierNotes mark={mark} is_one_of_several={line.marks.size > 1}/>
+        <EarlierNotes mark={mark} others={others} is_one_of_several={line.marks.size > 1}/>
       }
     }
   </div>
@@ -128,7 +148,7 @@ fn badges_for(difference: Difference) -> List<Text> {
   badges
 }
 
-view EarlierNotes(mark: Mark<Difference>, is_one_of_several: Bool) {
+view EarlierNotes(mark: Mark<Difference>, others: List<OtherSinger>, is_one_of_several: Bool) {
   <p class="was">
     "Was"
     for at, earlier in mark.what.was key at {
@@ -140,6 +160,8 @@ view EarlierNotes(mark: Mark<Difference>, is_one_of_several: Bool) {
         <span>{earlier.name(naming.chosen)}</span>
       }
     }
-    if is_one_of_several { " " <small>"in {name_releases([mark.since])}"</small> }
+    if is_one_of_several {
+      " " <small>"in {name_releases([mark.since], others)}"</small>
+    }
   </p>
 }

@@ -46,7 +46,7 @@ view PartScreen(
         }
         <div class="card stack sheet">
           <SincePicker sheet={@sheet} release={cover.number}/>
-          <MarkedPart marked={@sheet.marked} clef={@sheet.clef}/>
+          <MarkedPart marked={@sheet.marked} clef={@sheet.clef} others={@sheet.other_singers}/>
         </div>
         <PartButtons entry={@entry} number={cover.number}/>
       }
@@ -84,7 +84,7 @@ view SincePicker(sheet: Sheet, release: Int) {
   }
 
   <div class="since">
-    <p>{marked_part.headline(sheet.marked)}</p>
+    <p>{marked_part.headline(sheet.marked, sheet.other_singers)}</p>
     <label>
       "Compare with"
       <select
@@ -93,7 +93,9 @@ view SincePicker(sheet: Sheet, release: Int) {
       >
         <option value="usual">"all that you may know"</option>
         for number in sheet.earlier.reversed() + [0] {
-          <option value="{number}">{marked_part.name_releases([number])}</option>
+          <option value="{number}">
+            {marked_part.name_releases([number], sheet.other_singers)}
+          </option>
         }
       </select>
     </label>

@@ -26,7 +26,7 @@ pub view Preview(chosen: Chosen, children: view()) {
       view label(it) { {it.name} }
     </tabs.Tabs>
     <tabs.Panel id="parts" class="stack">
-      <p class="muted">{marked_part.headline(part.marked)}</p>
+      <p class="muted">{marked_part.headline(part.marked, [])}</p>
       <MarkedPart marked={part.marked} clef={part.clef}/>
     </tabs.Panel>
   </section>
