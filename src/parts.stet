@@ -230,6 +230,15 @@ export query sheet(
   }
 }
 
+// A part's address used to name no singer. This gives the singer of its newest release on the
+// stands, or else of its last.
+export query latest_singer(user: User, db: State, song_id: Text, part_id: Text) -> Text {
+  number = issue_numbers(db, db.reader(user, part_id), song_id)
+      .max_by(it => (db.is_on_stands(song_id, it), it))
+    else fail state.no_such_part()
+  db.singer_of(song_id, number) else panic("the index has just listed it")
+}
+
 // Takes the number of the release that they read, since a newer one may have come meanwhile.
 export mutation confirm(
   user: User,

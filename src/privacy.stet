@@ -10,8 +10,9 @@ pub type Question =
   | me
   | my_parts
   | sheet(song_id: Text, singer_id: Text, part_id: Text, wanted: Comparison?)
+  | latest_singer(song_id: Text, part_id: Text)
 
-type Answer = me(Me) | my_parts(List<Entry>) | sheet(Sheet)
+type Answer = me(Me) | my_parts(List<Entry>) | sheet(Sheet) | latest_singer(Text)
 type Outcome<E> = answered(Answer) | refused(E)
 
 fn answer(user: User, db: State, question: Question) -> Answer {
@@ -20,6 +21,8 @@ fn answer(user: User, db: State, question: Question) -> Answer {
     :my_parts => :my_parts(parts.mine(user, db))
     :sheet(song_id, singer_id, part_id, wanted) =>
       :sheet(parts.sheet(user, db, song_id, singer_id, part_id, wanted))
+    :latest_singer(song_id, part_id) =>
+      :latest_singer(parts.latest_singer(user, db, song_id, part_id))
   }
 }
 

@@ -222,6 +222,19 @@ test "the preview, and the refusal of the same parts, go by this singer's releas
   })
 }
 
+test "a part's old address leads to its newest release on the stands, or else its last" {
+  play(() => {
+    Company { director, oud, qanun, dalia, karim, layali, .. } = set_up()
+    old_address = "/parts/{layali}/{oud.id}"
+    expect oud.client.open_tab(old_address).address() == "/parts/{layali}/{karim.id}/{oud.id}"
+    director.send(Server.releases.withdraw(layali, 2))
+    expect oud.client.open_tab(old_address).address() == "/parts/{layali}/{dalia.id}/{oud.id}"
+    director.send(Server.releases.withdraw(layali, 1))
+    expect oud.client.open_tab(old_address).has_text(css("main"), "withdrawn this song for Karim")
+    expect qanun.client.open_tab(old_address).is_visible("There's no such part for you to read.")
+  })
+}
+
 // ## Marks
 
 test "a singer's first release is marked against the others', which are named with their singer" {

@@ -60,6 +60,15 @@ view PartScreen(
   </main>
 }
 
+// Musicians may have kept a part's address from before it named a singer.
+view OldAddress(song_id: Text, part_id: Text) at "/parts/{song_id}/{part_id}" in Shell {
+  live singer_id = await Server.parts.latest_singer(song_id, part_id)
+
+  task go_on { router.replace("/parts/{song_id}/{@singer_id}/{part_id}") }
+
+  <main></main>
+}
+
 fn comparison(release: Int?, since: Int?) -> Comparison? {
   Comparison { release: try release, since: try since }
 }
