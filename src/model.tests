@@ -10,15 +10,21 @@ import ./parts
 import ./phrases
 import ./releases
 import ./singers
-import ./test_band { Band, set_up }
+import ./test_band { Band }
 
 with scenarios
 
-// The edits toggle, so that a second one undoes the first.
+// Karim has Dalia's range, and no account.
+type Who = dalia | karim
+
+// The edits toggle, so that a second one undoes the first. A step is for Dalia unless it names
+// Karim.
 type Step =
   | release_as_written
   | release_lower
+  | release_for_karim
   | withdraw
+  | withdraw_karims
   | retype_verse
   | respell_intro
   | rest_nay_in_intro
@@ -29,9 +35,14 @@ type Step =
   | narrow_nay_and_withdraw
   | remove_singer
   | confirm
+  | confirm_karims
 
 fn Step.shift(self) -> Int {
-  if self is :release_lower { -10 } else { 0 }
+  if self is :release_lower | :release_for_karim { -10 } else { 0 }
+}
+
+fn Step.singer(self) -> Who {
+  if self is :release_for_karim | :withdraw_karims | :confirm_karims { :karim } else { :dalia }
 }
 
 fn Step.label(self) -> Str {
@@ -45,6 +56,7 @@ data Tune { label: Text, pitches: List<Int>, is_respelled: Bool = false, has_nay
 data Played { label: Text, pitches: List<Int>, is_respelled: Bool }
 
 data Parts {
+  singer: Who,
   shift: Int,
   draft: List<Tune>,
   voice: List<Played>,
@@ -60,9 +72,9 @@ data Model {
   ],
   is_oud_in_bass: Bool = false,
   nay_has_d4: Bool = true,
-  has_singer: Bool = true,
+  has_dalia: Bool = true,
   releases: List<Parts> = [],
-  on_stands: Int? = none,
+  on_stands: Map<Who, Int> = Map(),
   read_by_nadia: List<Int> = [],
 }
 
@@ -81,8 +93,9 @@ fn moved(tune: Tune, by: Int) -> Played {
 }
 
 // Everyone can manage both of the steps' shifts, though the nay may have to go up an octave.
-fn Model.parts(self, shift: Int) -> Parts {
+fn Model.parts(self, singer: Who, shift: Int) -> Parts {
   Parts {
+    singer,
     shift,
     draft: @draft,
     voice: @draft.filter(it => it.label == "Verse").map(it => moved(it, shift)),
@@ -95,27 +108,32 @@ fn Model.parts(self, shift: Int) -> Parts {
   }
 }
 
-fn Model.released(self) -> Parts? { @releases[(try @on_stands) - 1] }
+fn Model.released(self, singer: Who) -> Parts? { @releases[(try @on_stands.get(singer)) - 1] }
+
+fn Model.has(self, singer: Who) -> Bool { singer is :karim or @has_dalia }
 
 fn Model.place(self, label: Str) -> Int { @draft.find_where(it => it.label == label) else never }
 
-fn Model.needs_d4(self) -> Bool {
-  @released() is some(parts) and parts.nay.any(it => it.pitches.has(100))
+fn Model.needs_d4(self, singer: Who) -> Bool {
+  @released(singer) is some(parts) and parts.nay.any(it => it.pitches.has(100))
 }
 
 // Takes a step that was chosen on a screen which showed `seen`. Returns false if it's refused.
 fn Model.apply(edit self, step: Step, seen: Model) -> Bool {
+  singer = step.singer()
   match step {
-    :release_as_written | :release_lower => {
-      parts = @parts(step.shift())
-      is_as_seen = parts == seen.parts(step.shift()) and @releases.size == seen.releases.size
-      if not @has_singer or not is_as_seen or @released() == parts { return false }
+    :release_as_written | :release_lower | :release_for_karim => {
+      parts = @parts(singer, step.shift())
+      is_as_seen =
+        parts == seen.parts(singer, step.shift()) and @releases.size == seen.releases.size
+      if not @has(singer) or not is_as_seen or @released(singer) == parts { return false }
       @releases.push(parts)
-      @on_stands = @releases.size
+      @on_stands[singer] = @releases.size
     }
-    :withdraw => {
-      if @on_stands is not none and @on_stands != seen.on_stands { return false }
-      @on_stands = none
+    :withdraw | :withdraw_karims => {
+      number = @on_stands.get(singer) else return true
+      if number != seen.on_stands.get(singer) { return false }
+      _ = @on_stands.swap_remove(singer)
     }
     :retype_verse | :respell_intro | :rest_nay_in_intro | :rest_nay_in_verse => {
       at = @place(step.label())
@@ -136,20 +154,25 @@ fn Model.apply(edit self, step: Step, seen: Model) -> Bool {
     }
     :narrow_nay | :narrow_nay_and_withdraw => {
       if @nay_has_d4 != seen.nay_has_d4 { return false }
-      if @nay_has_d4 and @needs_d4() {
-        if step is :narrow_nay or @on_stands != seen.on_stands { return false }
-        @on_stands = none
+      clashing = Who.all.filter(it => @nay_has_d4 and @needs_d4(it))
+      if clashing.any(it => step is :narrow_nay or @on_stands.get(it) != seen.on_stands.get(it)) {
+        return false
       }
+
+      for it in clashing { _ = @on_stands.swap_remove(it) }
 
       @nay_has_d4 = not @nay_has_d4
     }
     :remove_singer => {
-      if @on_stands is not none { return false }
-      @has_singer = false
+      if @on_stands.has(:dalia) { return false }
+      @has_dalia = false
     }
-    :confirm => {
-      number = @on_stands else return false
-      if number != seen.on_stands or @releases[number - 1].nay.is_empty() { return false }
+    :confirm | :confirm_karims => {
+      number = @on_stands.get(singer) else return false
+      if number != seen.on_stands.get(singer) or @releases[number - 1].nay.is_empty() {
+        return false
+      }
+
       @read_by_nadia.push(number)
     }
   }
@@ -172,14 +195,23 @@ data Reading {
 type Stand = no_part | withdrawn | left_out | current(Reading)
 
 // `history` has this musician's part in each release.
-fn Model.stand(self, history: [List<Played>], read: [Int], is_oud: Bool = false) -> Stand {
-  if history.all(it => it.is_empty()) { return :no_part }
-  number = @on_stands else return :withdrawn
+fn Model.stand(
+  self,
+  singer: Who,
+  history: [List<Played>],
+  read: [Int],
+  is_oud: Bool = false,
+) -> Stand {
+  with_part = List.filled_by(history.size, i => i + 1).filter(it => not history[it - 1].is_empty())
+  with_singer = with_part.filter(it => @releases[it - 1].singer == singer)
+  if with_singer.is_empty() { return :no_part }
+  number = @on_stands.get(singer) else return :withdrawn
   lines = history[number - 1]
   if lines.is_empty() { return :left_out }
 
-  earlier = List.filled_by(number - 1, i => i + 1).filter(it => not history[it - 1].is_empty())
-  known = earlier.filter(it => not read.any(confirmed => it < confirmed < number))
+  earlier =
+    (if with_singer[0] < number { with_singer } else { with_part }).filter(it => it < number)
+  known = earlier.filter(it => not earlier.any(later => it < later and read.has(later)))
   written = @releases[number - 1].draft.map(it => moved(it, 0))
   befores: List<List<Played>> = if known.is_empty() {
     [written.filter(it => labels(lines).has(it.label))]
@@ -205,26 +237,39 @@ fn Model.stand(self, history: [List<Played>], read: [Int], is_oud: Bool = false)
 
 fn labels(lines: [Played]) -> List<Text> { lines.map(it => copy it.label) }
 
-// Omar's, Nadia's and Dalia's.
+// Omar's, Nadia's and Dalia's with Dalia singing, and then with Karim.
 fn Model.stands(self) -> List<Stand> {
-  [
-    @stand(@releases.map(it => copy it.oud), [], is_oud: true),
-    @stand(@releases.map(it => copy it.nay), @read_by_nadia),
-    if @has_singer { @stand(@releases.map(it => copy it.voice), []) } else { :no_part },
-  ]
+  sung_by_dalia =
+    @releases.map(it => if it.singer is :dalia { copy it.voice } else { List<Played>() })
+  Who.all.flat_map(singer => [
+    @stand(singer, @releases.map(it => copy it.oud), [], is_oud: true),
+    @stand(singer, @releases.map(it => copy it.nay), @read_by_nadia),
+    if @has_dalia { @stand(singer, sung_by_dalia, []) } else { :no_part },
+  ])
 }
 
 // ## The server
 
+// The same band with each singer, in Who's order.
+type Bands = [Band; 2]
+
+fn set_up() -> Bands {
+  band = test_band.set_up()
+  karim = singers.Details { name: "Karim", lowest: "G3", highest: "G4" }
+  [copy band, Band { ..band, singer: band.director.send(Server.singers.add(karim)) }]
+}
+
 // The call that the page would make now. Returns none if it would have no button for this step.
-fn prepare(band: Band, step: Step, seen: Model) -> Call? {
-  director = band.director
+fn prepare(bands: Bands, step: Step, seen: Model) -> Call? {
+  band = bands[Int(step.singer())]
+  (director, on_stands) = (band.director, seen.on_stands.get(step.singer()))
   match step {
-    :release_as_written | :release_lower => {
-      if not seen.has_singer { return none }
+    :release_as_written | :release_lower | :release_for_karim => {
+      if not seen.has(step.singer()) { return none }
       director.new_call(Server.releases.release(band.choose(step.shift()), ""))
     }
-    :withdraw => director.new_call(Server.releases.withdraw(band.song, try seen.on_stands))
+    :withdraw | :withdraw_karims =>
+      director.new_call(Server.releases.withdraw(band.song, try on_stands))
     :retype_verse | :respell_intro | :rest_nay_in_intro | :rest_nay_in_verse => {
       saved = band.phrase(step.label())
       var edited = copy saved.details
@@ -260,10 +305,12 @@ fn prepare(band: Band, step: Step, seen: Model) -> Call? {
       director.new_call(Server.instruments.update(band.nay, agreed, Edit.of(saved, edited)))
     }
     :remove_singer => director.new_call(
-      Server.singers.remove(Seen.of(try director.send(Server.singers.list()).first()))
+      Server.singers.remove(
+        Seen.of(try director.send(Server.singers.list()).first_where(it => it.id == band.singer))
+      )
     )
-    :confirm =>
-      band.nadia.new_call(Server.parts.confirm(band.song, band.nay, Seen.of(try seen.on_stands)))
+    :confirm | :confirm_karims =>
+      band.nadia.new_call(Server.parts.confirm(band.song, band.nay, Seen.of(try on_stands)))
   }
 }
 
@@ -303,30 +350,30 @@ fn stand_of(reader: TestClient, band: Band, part_id: Str) -> Stand {
   }
 }
 
-fn stands_of(band: Band) -> List<Stand> {
-  [
+fn stands_of(bands: Bands) -> List<Stand> {
+  bands.flat_map(band => [
     stand_of(band.omar, band, band.oud),
     stand_of(band.nadia, band, band.nay),
-    stand_of(band.dalia, band, band.singer),
-  ]
+    stand_of(band.dalia, band, bands[0].singer),
+  ])
 }
 
 // ## Comparing them
 
 data Pending { step: Step, seen: Model, call: Call }
 
-fn pending(band: Band, step: Step, model: Model) -> Pending? {
-  Pending { step, seen: model, call: try prepare(band, step, model) }
+fn pending(bands: Bands, step: Step, model: Model) -> Pending? {
+  Pending { step, seen: model, call: try prepare(bands, step, model) }
 }
 
-fn send_and_compare(band: Band, edit model: Model, sent: Pending) {
+fn send_and_compare(bands: Bands, edit model: Model, sent: Pending) {
   expect is_accepted(sent.call) == model.apply(sent.step, sent.seen)
-  expect stands_of(band) == model.stands()
+  expect stands_of(bands) == model.stands()
 }
 
-fn take_steps(band: Band, edit model: Model, steps: [Step]) {
+fn take_steps(bands: Bands, edit model: Model, steps: [Step]) {
   for step in steps {
-    if pending(band, step, model) is some(next) { send_and_compare(band, edit model, next) }
+    if pending(bands, step, model) is some(next) { send_and_compare(bands, edit model, next) }
   }
 }
 
@@ -336,17 +383,17 @@ data Round { late: Step, meanwhile: [Step; 2] }
 test "every musician reads what the model says, whatever the directors do" (rounds: [Round; 6]) {
   set_time_limit(2m)
   play(() => {
-    band = set_up()
+    bands = set_up()
     var model = Model {}
     for round in rounds {
-      late = pending(band, round.late, model)
-      take_steps(band, edit model, round.meanwhile)
-      if late is some(next) { send_and_compare(band, edit model, next) }
+      late = pending(bands, round.late, model)
+      take_steps(bands, edit model, round.meanwhile)
+      if late is some(next) { send_and_compare(bands, edit model, next) }
     }
 
     kill()
     start([])
-    expect stands_of(band) == model.stands()
+    expect stands_of(bands) == model.stands()
   })
 }
 
@@ -362,11 +409,24 @@ test "over three releases, every musician's marks are what the model says" {
     :confirm,
   ]
   (first, middle, second) =
-    (each(edits), each(Step.release_as_written, :release_lower), each(edits))
+    (each(edits), each(Step.release_as_written, :release_lower, :release_for_karim), each(edits))
   play(() => {
-    band = set_up()
+    bands = set_up()
     var model = Model {}
-    take_steps(band, edit model, [:release_as_written, first, middle, second, :release_as_written])
+    take_steps(bands, edit model, [:release_as_written, first, middle, second, :release_as_written])
+  })
+}
+
+test "when the singers take turns, every musician's marks are what the model says" {
+  set_time_limit(2m)
+  (first, second) = (each(Step.confirm, :rest_nay_in_verse), each(Step.confirm_karims, :withdraw))
+  play(() => {
+    bands = set_up()
+    var model = Model {}
+    take_steps(bands, edit model, [
+      :release_as_written, first, :release_lower, :confirm, :release_for_karim, second,
+      :retype_verse, :release_as_written, :release_for_karim, :narrow_nay_and_withdraw,
+    ])
   })
 }
 
@@ -377,11 +437,11 @@ test "any two calls from the same moment agree with the model, in either order" 
   set_time_limit(2m)
   (is_released, first, second) = (each(false, true), each(Step.all), each(Step.all))
   play(() => {
-    band = set_up()
+    bands = set_up()
     var model = Model {}
-    if is_released { take_steps(band, edit model, [:release_as_written]) }
-    for next in [first, second].filter_map(step => pending(band, step, model)) {
-      send_and_compare(band, edit model, next)
+    if is_released { take_steps(bands, edit model, [:release_as_written]) }
+    for next in [first, second].filter_map(step => pending(bands, step, model)) {
+      send_and_compare(bands, edit model, next)
     }
   })
 }
@@ -393,21 +453,21 @@ test "calls that arrive together take effect one at a time" (
 ) {
   set_time_limit(2m)
   play(() => {
-    band = set_up()
+    bands = set_up()
     var model = Model {}
-    take_steps(band, edit model, lead_up)
-    sent = racing.filter_map(step => pending(band, step, model))
+    take_steps(bands, edit model, lead_up)
+    sent = racing.filter_map(step => pending(bands, step, model))
     (accepted, seen_meanwhile) = simulate(
       only: [],
       () => tasks.all(
         () => tasks.map_index(sent.size, i => is_accepted(sent[i].call)),
-        () => stand_of(band.nadia, band, band.nay),
+        () => stand_of(bands[0].nadia, bands[0], bands[0].nay),
       ),
     )
 
     outcomes =
       List.filled_by(sent.size, i => Outcome { step: sent[i].step, is_accepted: accepted[i] })
-    expect has_order(model, model, outcomes, some(seen_meanwhile), stands_of(band))
+    expect has_order(model, model, outcomes, some(seen_meanwhile), stands_of(bands))
   })
 }
 
