@@ -7,9 +7,11 @@ part of state
 const directors = "directors"
 
 // This is an export's only way to look inside a draft, as a claim in main.stet shows.
-pub fn open_draft(_director: Staff, stored: Private<Song>) -> Song { copy look_inside(stored) }
+pub fn open_draft<T: Copy + Owned>(_director: Staff, stored: Private<T>) -> T {
+  copy look_inside(stored)
+}
 
-fn look_inside(stored: Private<Song>) -> read Song {
+fn look_inside<T>(stored: Private<T>) -> read T {
   from stored
 
   stored.read(private_rows.read_as(stored.owner)) else never
@@ -45,6 +47,31 @@ pub fn State.save_draft(edit self, id: Str, take song: Song) {
   claim @songs.row(id) is some(stored) and identical(look_inside(stored), song)
 
   @songs.put(id, Private(directors, song))
+}
+
+// ## Concerts
+
+pub fn State.concert_draft(self, director: Staff, id: Str) -> Concert {
+  claim succeeds == @concerts.has(id)
+  claim if succeeds {
+    @concerts.row(id) is some(stored) and result == look_inside(stored)
+  }
+
+  open_draft(
+    director,
+    @concerts.get(id) else fail calls.not_found("That concert has been removed."),
+  )
+}
+
+pub fn State.save_concert(edit self, id: Str, take concert: Concert) {
+  claim @concerts.row(id) is some(stored) and identical(look_inside(stored), concert)
+
+  @concerts.put(id, Private(directors, concert))
+}
+
+// Whether any concert lists the song or the singer that has this id.
+fn State.is_listed(self, id: Str) -> Bool {
+  @concerts.all().values().any(stored => look_inside(stored).lists(id))
 }
 
 // ## Releases

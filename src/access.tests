@@ -135,7 +135,7 @@ fn set_up_users(name: Str) -> Customer {
     staff_only: [
       "/_calls/people/*", "/_calls/instruments/*", "/_calls/singers/*", "/_calls/songs/*",
       "/_calls/phrases/*", "/_calls/shifts/*", "/_calls/releases/*", "/_calls/history/*",
-      "/_calls/sample/*",
+      "/_calls/sample/*", "/_calls/concerts/*",
     ],
     refused: [(signed_out, "/_calls/account/me /_calls/parts/*"), (musician, not_for_musicians)],
     leavers: [(leaver, director.new_call(Server.people.set_disabled(leaver_id, true)))],

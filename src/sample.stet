@@ -39,7 +39,10 @@ export mutation load(_director: Staff, edit db: State, edit tx: Tx) {
 }
 
 fn is_empty(db: State) -> Bool {
-  db.instruments.size() == 0 and db.singers.size() == 0 and db.songs.size() == 0
+  db.instruments.size() == 0
+    and db.singers.size() == 0
+    and db.songs.size() == 0
+    and db.concerts.size() == 0
 }
 
 // The sample's phrases name their instruments, whose ids aren't known until they're saved.

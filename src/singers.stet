@@ -3,6 +3,7 @@ import calls { Edit, Seen }
 import server/backend { Staff, Tx }
 import ../share/compass { Clef, Range }
 import ../share/note { Note }
+import ./concerts
 import ./music/ensemble { Name, Singer }
 import ./note_fields { NotesText }
 import ./state { State }
@@ -41,6 +42,7 @@ export mutation remove(director: Staff, edit db: State, seen: Seen<Listed>) {
   id = seen.value.id
   saved = db.singers.get(id) else return
   seen.check_unchanged(listed(db, id, saved))
+  concerts.check_unlisted(director, db, id, saved.name)
   if db.songs_released_for(id).first() is some(song_id) {
     released = db.released(director, song_id, id) else never
     fail calls.invalid(

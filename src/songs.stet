@@ -2,6 +2,7 @@
 import calls { Edit, Seen }
 import unicode
 import server/backend { Staff, Tx }
+import ./concerts
 import ./fingerprint
 import ./history { OnStands }
 import ./music/song { Heading, Song }
@@ -58,7 +59,9 @@ export mutation remove(director: Staff, edit db: State, seen: Seen<Listed>) {
 
   id = seen.value.id
   if not db.songs.has(id) { return }
-  seen.check_unchanged(listed(director, db, id, db.draft(director, id)))
+  draft = db.draft(director, id)
+  seen.check_unchanged(listed(director, db, id, draft))
+  concerts.check_unlisted(director, db, id, "“{draft.heading.title}”")
   db.remove_song(id)
 }
 

@@ -10,6 +10,7 @@ import server/private_rows { Private }
 import server/saved_state
 import server/store
 import ./music/arrangement { Arrangement, Part }
+import ./music/concert { Concert }
 import ./music/ensemble { Instrument, Singer }
 import ./music/shifting { Shift }
 import ./music/song { Heading, Remark, Song }
@@ -58,6 +59,8 @@ pub type State {
 
   // When someone said that they'd read a part. By song id, part id, user id and release number.
   pub receipts: store.Table<(Text, Text, Text, Int), Moment> = store.Table(),
+
+  pub concerts: store.Table<Text, Private<Concert>> = store.Table(),  // the drafts, by id
 }
 
 pub State is store.Tables
@@ -81,7 +84,7 @@ pub State is saved_state.Stored {
   // This runs after every change, whichever mutation, job or sign-up made it. If a rule is broken,
   // nothing is saved.
   fn rules(before: State, after: State, edit tx: saved_state.Tx) {
-    State { names, instruments, singers, songs, releases, on_stands, receipts } = after
+    State { names, instruments, singers, songs, releases, on_stands, receipts, concerts } = after
     is_director = tx.role >= Role.director.rank()
 
     // ## Who may change what
@@ -96,6 +99,7 @@ pub State is saved_state.Stored {
       and is_unchanged(songs, before.songs)
       and is_unchanged(releases, before.releases)
       and is_unchanged(on_stands, before.on_stands)
+      and is_unchanged(concerts, before.concerts)
     kept_book =
       tx.keeps_rule("only a director can change the book", is_director or is_book_unchanged)
     proved require kept_book
@@ -139,6 +143,7 @@ pub State is saved_state.Stored {
       and is_unchanged(songs, before.songs)
       and is_unchanged(releases, before.releases)
       and is_unchanged(receipts, before.receipts)
+      and is_unchanged(concerts, before.concerts)
     has_reason = on_stands.all_changes(before.on_stands, (song_id, _, _) => {
       if is_only_withdrawal or not songs.has(song_id) { return true }
       next = before.latest_number(song_id) + 1
@@ -235,6 +240,36 @@ pub State is saved_state.Stored {
 
     kept_used = tx.keeps_rule("an instrument stays while a song uses it", is_unused)
     proved require kept_used
+
+    // ## Concerts
+
+    kept_parts = tx.keeps_rule(
+      "a change to a concert changes nobody's part",
+      are_parts_unchanged or is_unchanged(concerts, before.concerts),
+    )
+    proved require kept_parts
+
+    names_songs = concerts.all_changes(before.concerts, (_, old_concert, new_concert) => {
+      stored = new_concert else return true
+      look_inside(stored).items.all(it => {
+        (songs.has(it.song_id) and singers.has(it.singer_id))
+          or (old_concert is some(earlier) and look_inside(earlier).items.has(it))
+      })
+    })
+
+    kept_items = tx.keeps_rule("a new item has a song and a singer that exist", names_songs)
+    proved require kept_items
+
+    are_unlisted = songs.all_changes(
+      before.songs,
+      (id, _, song) => song is not none or not after.is_listed(id),
+    )
+      and singers.all_changes(
+        before.singers,
+        (id, _, singer) => singer is not none or not after.is_listed(id),
+      )
+    kept_listed = tx.keeps_rule("a song or a singer stays while a concert lists it", are_unlisted)
+    proved require kept_listed
 
     // ## Receipts
 

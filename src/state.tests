@@ -1,8 +1,10 @@
 // These tests break each rule in state.stet on purpose. The mutations never do, so nothing else
 // would notice if a rule were weakened or removed.
+import time
 import ../share/note
 import ../share/typing { read_note }
 import ./music/arrangement { arrange, band_of, instrument, phrase, song_of, voice }
+import ./music/concert { Billing, Item }
 import ./music/shifting { Shift }
 import ./music/song { Phrase }
 
@@ -59,6 +61,7 @@ test "only a director can change the book" {
   expect broken_rule(:musician, db => db.singers.put("nour", dalia)).contains("the book")
   expect broken_rule(:musician, db => db.save_draft("another", layali)).contains("the book")
   expect broken_rule(:musician, db => db.on_stands.remove("layali")).contains("the book")
+  expect broken_rule(:musician, db => db.save_concert("thursday", thursday())).contains("the book")
 }
 
 test "a release is never edited, and only goes with its song" {
@@ -267,4 +270,37 @@ test "a singer stays while a release for them is on the stands" {
   expect broken_rule_from(before, :director, db => db.singers.remove("nour")) == ""
   before.take_off_stands("layali", 1)
   expect broken_rule_from(before, :director, db => db.singers.remove("dalia")) == ""
+}
+
+// ## Concerts
+
+fn thursday(song_id: Str = "layali", singer_id: Str = "dalia") -> Concert {
+  Concert {
+    billing: Billing { name: "Thursday", date: time.date(Moment.epoch()) },
+    items: [Item { id: "first", song_id, singer_id }],
+  }
+}
+
+test "a change to a concert changes nobody's part" {
+  expect broken_rule(:director, db => db.save_concert("thursday", thursday())) == ""
+  expect broken_rule(:director, db => {
+    db.save_concert("thursday", thursday())
+    _ = db.put_on_stands("layali", release_of(2))
+  }).contains("a change to a concert")
+
+  expect withdrawal_with(db => db.save_concert("thursday", thursday()))
+    .contains("stays on the stands")
+}
+
+test "a new item has a song and a singer that exist" {
+  draft = each(thursday(song_id: "sabah"), thursday(singer_id: "karim"))
+  expect broken_rule(:director, db => db.save_concert("thursday", draft)).contains("that exist")
+}
+
+test "a song or a singer stays while a concert lists it" {
+  var before = book()
+  before.take_off_stands("layali", 1)
+  before.save_concert("thursday", thursday())
+  expect broken_rule_from(before, :director, db => db.remove_song("layali")).contains("lists it")
+  expect broken_rule_from(before, :director, db => db.singers.remove("dalia")).contains("lists it")
 }

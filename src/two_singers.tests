@@ -1,117 +1,17 @@
-// Two singers who each have a release of one song. The scenes for concerts start from this too.
+// Two singers who each have a release of one song.
 import calls { Edit, Seen }
 import test_tabs { css }
 import server/scenarios { TestClient }
-import ../share/compass { every_tone }
-import ./account { signed_in }
 import ./instruments
 import ./main { play }
 import ./marks { highlighted, marks_shown }
-import ./music/ensemble { Name }
-import ./music/song { Heading, Remark }
 import ./parts
-import ./people { invited }
 import ./phrases
 import ./releases
 import ./shifts { notes_shown }
-import ./singers
-import ./songs
+import ./test_company { Company, set_up }
 
 with scenarios, test_tabs
-
-// Someone who signs in, and the id of their instrument, or their own as a singer.
-pub data Performer { client: TestClient, id: Text }
-
-pub data Company {
-  director: TestClient,
-  oud: Performer,
-  qanun: Performer,
-  dalia: Performer,
-  karim: Performer,
-  layali: Text,
-  sabah: Text,
-}
-
-// Layali's release 1 is for Dalia as written, and 2 for Karim down a tone. Sabah's 1 is for Karim.
-pub fn set_up() -> Company {
-  director = signed_in("director")
-  (oud, qanun) = (add_player(director, "omar", "Oud"), add_player(director, "nadia", "Qanun"))
-  (dalia, karim) = (add_singer(director, "dalia", "Dalia"), add_singer(director, "karim", "Karim"))
-  layali = director.send(Server.songs.add(Heading { title: "Layali", tonic: 4 }))
-  sabah = director.send(Server.songs.add(Heading { title: "Sabah" }))
-  sung = phrases.Details { label: "A", notes: "D4 Ed F G", is_sung: true, instrument_ids: [oud.id] }
-  played = phrases.Details { label: "B", notes: "G4 A Bb A", instrument_ids: [oud.id, qanun.id] }
-  _ = director.send(Server.phrases.add(layali, sung))
-  _ = director.send(Server.phrases.add(layali, played))
-  _ = director.send(Server.phrases.add(sabah, phrases.Details { ..sung, notes: "C4 D Ed" }))
-
-  company = Company { director, oud, qanun, dalia, karim, layali, sabah }
-  _ = company.release(layali, dalia, 0)
-  _ = company.release(layali, karim, -4)
-  _ = company.release(sabah, karim, 0)
-  company
-}
-
-fn add_player(director: TestClient, person: Str, name: Name) -> Performer {
-  (client, person_id) = invited(person)
-  details = instruments.Details {
-    name,
-    lowest: "C2",
-    highest: "C7",
-    tones: every_tone,
-    player_ids: [person_id],
-  }
-
-  Performer { client, id: director.send(Server.instruments.add(details)) }
-}
-
-fn add_singer(director: TestClient, person: Str, name: Name) -> Performer {
-  (client, account_id) = invited(person)
-  details = singers.Details { name, lowest: "G3", highest: "D5", account_id }
-  Performer { client, id: director.send(Server.singers.add(details)) }
-}
-
-pub fn Company.release(
-  self,
-  song_id: Text,
-  singer: Performer,
-  shift: Int,
-  message: Remark = "",
-) -> Int {
-  options = @director.send(Server.shifts.options(song_id, singer.id, shift))
-  choice = options?.chosen?.choice else panic("no shift works")
-  expect choice.shift == shift
-  @director.send(Server.releases.release(Seen.of(choice), message))
-}
-
-// Edits the phrase of Layali that's at this place.
-pub fn Company.edit_phrase(self, at: Int, change: fn(edit phrases.Details)) {
-  saved = copy @director.send(Server.phrases.list(@layali))[at]
-  var edited = copy saved.details
-  change(edit edited)
-  _ = @director.send(Server.phrases.update(@layali, saved.id, Edit.of(saved.details, edited)))
-}
-
-// Their list, with entries such as "Layali for Dalia: 1 unread".
-pub fn Performer.list(self) -> List<Text> {
-  @client.send(Server.parts.mine()).map(entry => {
-    standing = match entry.standing {
-      :current(cover) => "{cover.number} {entry.receipt.name}"
-      :left_out(number) => "not in {number}"
-      :withdrawn => "withdrawn"
-    }
-
-    "{entry.title} for {entry.singer}: {standing}"
-  })
-}
-
-pub fn Performer.confirm(self, song_id: Text, number: Int) {
-  @client.send(Server.parts.confirm(song_id, @id, Seen.of(number)))
-}
-
-fn Performer.sheet(self, song_id: Text, singer: Performer) -> parts.Sheet {
-  @client.send(Server.parts.sheet(song_id, singer.id, @id, none))
-}
 
 test "a musician has an entry for each singer, and confirms each by itself" {
   play(() => {

@@ -4,6 +4,8 @@ import calls { CallError }
 import site
 import ./layout { Layout }
 import ./account_screen
+import ./concert_screen
+import ./concerts_screen
 import ./home_screen
 import ./instruments_screen
 import ./part_screen

@@ -65,6 +65,9 @@ view Sections(me: account.Me) {
       <a href="/songs" aria-current={current_if(["songs"])}>
         <Icon name={icons.list_music}/>"Songs"
       </a>
+      <a href="/concerts" aria-current={current_if(["concerts"])}>
+        <Icon name={icons.calendar_days}/>"Concerts"
+      </a>
       <a href="/singers" aria-current={current_if(["singers"])}>
         <Icon name={icons.mic_vocal}/>"Singers"
       </a>

@@ -1,0 +1,2 @@
+// How long a concert may be.
+pub const most_items = 30

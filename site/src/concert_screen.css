@@ -1,0 +1,6 @@
+header { flex-wrap: nowrap }
+hgroup { min-width: 0; overflow-wrap: anywhere }
+
+.slot { flex: 1; min-width: 0; overflow-wrap: anywhere }
+.slot h3 { margin: 0 }
+.slot h3 .muted { font-weight: 400 }

@@ -1,0 +1,115 @@
+// Where a director puts a concert's items in order.
+import calls
+import icons { Icon }
+import locale
+import router
+import extra/sortable { Sortable }
+import widgets/dialog
+import ../../share/concert_limits { most_items }
+import ../../src/concerts { Listed, Slot }
+import ../../src/singers
+import ../../src/songs
+import ./concert_forms { ConcertEditor, NewItemForm }
+import ./form_parts { RowButtons }
+import ./layout { Shell }
+
+view ConcertScreen(id: Text) at "/concerts/{id}" in Shell {
+  live plan = await Server.concerts.plan(id)
+  live all_songs = await Server.songs.list()
+  live all_singers = await Server.singers.list()
+  var is_adding = false
+
+  // An item that has been dropped stays in its new place while the move is being saved.
+  live shown = {
+    var order = copy @plan.drafted
+    for call in Server.concerts.move_item.pending {
+      move(edit order, call.args.item_id, call.args.before)
+    }
+
+    order
+  }
+
+  <main class="flow">
+    <ConcertHeader concert={@plan.concert}/>
+    if @shown.is_empty() { <p class="empty">"Add each song, with its singer."</p> }
+    <Sortable
+      class="slots drafted"
+      label="Items"
+      items={@shown}
+      id={slot => slot.id}
+      name={slot => "{slot.title} for {slot.singer}"}
+      by_handle_only={true}
+      on.move={Server.concerts.move_item(id, value.id, value.before)}
+    >
+      view row(slot) {
+        number = (@shown.find_where(it => it.id == slot.id) else return) + 1
+        <SlotRow number={number} slot={slot}/>
+        <button
+          class="ghost icon"
+          aria-label="Take out item {number}"
+          title="Take out"
+          on.click={await Server.concerts.remove_item(id, slot.id)}
+        >
+          <Icon name={icons.x}/>
+        </button>
+      }
+    </Sortable>
+    <p class="row">
+      <button disabled={@shown.size >= most_items} on.click={@is_adding = true}>
+        <Icon name={icons.plus}/>"Add item"
+      </button>
+      if @shown.size >= most_items {
+        <small class="muted">"A concert can have up to {most_items} items."</small>
+      }
+    </p>
+  </main>
+  if @is_adding {
+    <NewItemForm
+      concert_id={id}
+      all_songs={@all_songs}
+      all_singers={@all_singers}
+      on.close={@is_adding = false}
+    />
+  }
+}
+
+fn move(edit order: List<Slot>, id: Str, before: Text?) {
+  moved = order.remove(order.find_where(it => it.id == id) else return)
+  order.insert(order.find_where(it => it.id == before) else order.size, moved)
+}
+
+view ConcertHeader(concert: Listed) {
+  live decision = calls.deciding_on(concert)
+  live billing = concert.billing
+  var is_editing = false
+
+  fn remove() {
+    question = "Remove “{@billing.name}”?"
+    detail = "Its booklets go too. Every release stays as it is."
+    if await dialog.confirm(question, detail: detail, accept: "Remove", is_destructive: true) {
+      await Server.concerts.remove(@decision.seen)
+      router.push("/concerts")
+    }
+  }
+
+  <title>{@billing.name}</title>
+  <header>
+    <hgroup>
+      <h1><bdi>{@billing.name}</bdi></h1>
+      <p>{locale.date(@billing.date, style: :full)}</p>
+    </hgroup>
+    <RowButtons name="this concert" on.change={@is_editing = true} on.remove={await remove()}/>
+  </header>
+  if @is_editing {
+    <ConcertEditor concert={concert} on.close={@is_editing = false}/>
+  }
+}
+
+view SlotRow(number: Int, slot: Slot) {
+  <div class="slot">
+    <h3>
+      "{number}. " <a href="/songs/{slot.song_id}/releases"><bdi>{slot.title}</bdi></a>
+      <span class="muted">" for " <bdi>{slot.singer}</bdi></span>
+    </h3>
+  </div>
+}
