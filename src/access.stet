@@ -63,15 +63,41 @@ pub fn State.concert_draft(self, director: Staff, id: Str) -> Concert {
   )
 }
 
+// The ids of the concerts that list the song or the singer that has this id.
+pub fn State.concerts_listing(self, director: Staff, id: Str) -> List<Text> {
+  claim result.is_empty() == not @is_listed(id)
+
+  drafted = @concerts.all().to_list().filter(it => open_draft(director, it.1).lists(id))
+  published = @published.all().to_list().filter(it => it.1.concert.lists(id))
+  drafted.map(it => copy it.0) + published.map(it => copy it.0)
+}
+
 pub fn State.save_concert(edit self, id: Str, take concert: Concert) {
   claim @concerts.row(id) is some(stored) and identical(look_inside(stored), concert)
 
   @concerts.put(id, Private(directors, concert))
 }
 
-// Whether any concert lists the song or the singer that has this id.
+// State's `published` is private, so this is how a director's call reads it.
+pub fn State.publication(self, _director: Staff, id: Str) -> Published? { @published.get(id) }
+
+// This is for claims, which never run, so it needs no permission.
+pub spec fn State.saved_publication(self, id: Str) -> Published? { @published.row(id) }
+
+// A claim in main.stet lists who calls this.
+pub fn State.publish(edit self, id: Str, take publication: Published) {
+  @published.put(id, publication)
+}
+
+pub fn State.remove_concert(edit self, id: Str) {
+  @concerts.remove(id)
+  @published.remove(id)
+}
+
+// Whether any concert, as drafted or as published, lists the song or the singer that has this id.
 fn State.is_listed(self, id: Str) -> Bool {
   @concerts.all().values().any(stored => look_inside(stored).lists(id))
+    or @published.all().values().any(it => it.concert.lists(id))
 }
 
 // ## Releases

@@ -1,19 +1,36 @@
-// The concerts that directors draft.
+// The concerts that directors draft and publish.
 import calls { Edit, Seen }
 import unicode
 import server/backend { Staff, Tx }
 import ../share/concert_limits { most_items }
+import ./history { OnStands }
 import ./music/concert { Billing, Concert, Item }
-import ./state { State }
+import ./state { Published, State }
 
-// A director who removes a concert sends this back.
-pub data Listed { key id: Text, billing: Billing, items: List<Item> }
+pub data Publication { billing: Billing, items: List<Item>, at: Moment }
 
-// An item, with its song and singer as they're called now.
-pub data Slot { key id: Text, song_id: Text, singer_id: Text, title: Text, singer: Text }
+// A director who publishes or removes a concert sends this back. It leaves out the releases, since
+// a concert follows the stands.
+pub data Listed { key id: Text, billing: Billing, items: List<Item>, published: Publication? }
+
+// Someone who has yet to say that they've read one of their parts.
+pub data Awaited { name: Text, part_name: Text }
+
+// An item, with its song and singer as they're called now. `on_stands` is none if its release is
+// missing.
+pub data Slot {
+  key id: Text,
+  song_id: Text,
+  singer_id: Text,
+  title: Text,
+  singer: Text,
+  on_stands: OnStands?,
+  awaited: List<Awaited>,
+}
 
 // These come in one reply, so that the items on the screen are those that are sent back.
-pub data Plan { concert: Listed, drafted: List<Slot> }
+// `published` is empty unless its items differ from the draft's.
+pub data Plan { concert: Listed, drafted: List<Slot>, published: List<Slot> }
 
 export query list(director: Staff, db: State) -> List<Listed> {
   db.concerts.all()
@@ -23,8 +40,27 @@ export query list(director: Staff, db: State) -> List<Listed> {
 }
 
 export query plan(director: Staff, db: State, id: Text) -> Plan {
+  // The director is shown the very items that they'd publish, in order.
+  claim if succeeds {
+    result.concert.id == id
+      and result.drafted.size == result.concert.items.size
+      and every i, it in result.concert.items {
+        result.drafted[i].song_id == it.song_id and result.drafted[i].singer_id == it.singer_id
+      }
+  }
+
   concert = listed(director, db, id)
-  Plan { concert, drafted: concert.items.map(it => slot(director, db, it)) }
+  published: List<Item> = if concert.published is some(it) and it.items != concert.items {
+    it.items
+  } else {
+    []
+  }
+
+  Plan {
+    concert,
+    drafted: concert.items.map(it => slot(director, db, it)),
+    published: published.map(it => slot(director, db, it)),
+  }
 }
 
 export mutation add(_: Staff, edit db: State, edit tx: Tx, billing: Billing) -> Text {
@@ -86,24 +122,72 @@ export mutation remove_item(director: Staff, edit db: State, id: Text, item_id: 
   db.save_concert(id, Concert { ..draft, items: draft.items.filter(it => it.id != item_id) })
 }
 
+export mutation publish(director: Staff, edit db: State, edit tx: Tx, seen: Seen<Listed>) {
+  // What's published is what the director was looking at, and no other concert changes.
+  claim if succeeds {
+    db.saved_publication(seen.value.id) is some(saved)
+      and saved.concert.billing == seen.value.billing
+      and saved.concert.items == seen.value.items
+      and saved.at == tx.now
+  }
+
+  claim every id: Text {
+    id == seen.value.id or db.saved_publication(id) == (old db).saved_publication(id)
+  }
+
+  id = seen.value.id
+  seen.check_unchanged(
+    listed(director, db, id),
+    message: "This concert has changed since you saw it. Check it and try again.",
+  )
+  draft = db.concert_draft(director, id)
+  if draft.items.is_empty() { fail calls.invalid("Add an item before you publish.") }
+  missing = draft.items.filter(it => db.number_on_stands(it.song_id, it.singer_id) is none)
+  if not missing.is_empty() {
+    names = missing.map(it => slot(director, db, it)).map(it => "“{it.title}” for {it.singer}")
+    fail calls.invalid(
+      "There's no release on the stands of {Set.of(names).into_list().join(", ")}."
+    )
+  }
+
+  db.publish(id, Published { concert: draft, at: tx.now })
+}
+
 export mutation remove(director: Staff, edit db: State, seen: Seen<Listed>) {
   id = seen.value.id
   if not db.concerts.has(id) { return }
   seen.check_unchanged(listed(director, db, id))
-  db.concerts.remove(id)
+  db.remove_concert(id)
 }
 
 // Refuses to remove the song or the singer that has this id, if any concert lists it.
 pub fn check_unlisted(director: Staff, db: State, id: Str, name: Str) {
-  listing = list(director, db).filter(it => db.concert_draft(director, it.id).lists(id))
+  listing = db.concerts_listing(director, id)
   if listing.is_empty() { return }
-  names = listing.map(it => "“{it.billing.name}”").join(", ")
-  fail calls.invalid("{name} is listed in {names}. Take those items out first.")
+  names = list(director, db).filter(it => listing.has(it.id)).map(name_concert).join(", ")
+  fail calls.invalid(
+    "{name} is listed in {names}. Take those items out first, and publish again if they were published."
+  )
+}
+
+fn name_concert(concert: Listed) -> Text {
+  name = concert.billing.name
+  if concert.published?.billing.name is some(earlier) and earlier != name {
+    "“{name}” (published as “{earlier}”)"
+  } else {
+    "“{name}”"
+  }
 }
 
 fn listed(director: Staff, db: State, id: Str) -> Listed {
   draft = db.concert_draft(director, id)
-  Listed { id, billing: draft.billing, items: draft.items }
+  Listed {
+    id,
+    billing: draft.billing,
+    items: draft.items,
+    published: db.publication(director, id)
+      .map(it => Publication { billing: it.concert.billing, items: it.concert.items, at: it.at }),
+  }
 }
 
 fn position(draft: Concert, item_id: Str) -> Size {
@@ -113,11 +197,19 @@ fn position(draft: Concert, item_id: Str) -> Size {
 
 fn slot(director: Staff, db: State, item: Item) -> Slot {
   Item { id, song_id, singer_id } = item
+  on_stands = history.on_stands(director, db, song_id, singer_id)
+  desks = on_stands.map(it => history.desks_of(director, db, song_id, it.summary.number)) else []
   Slot {
     id,
     song_id,
     singer_id,
     title: db.draft(director, song_id).heading.title,
     singer: db.singers.get(singer_id)?.name else panic("a singer stays while a concert lists them"),
+    on_stands,
+    awaited: desks.flat_map(desk => {
+      desk.readers
+        .filter(it => not it.has_read)
+        .map(it => Awaited { name: it.name, part_name: desk.part_name })
+    }),
   }
 }

@@ -91,7 +91,7 @@ export query desks(director: Staff, db: State, song_id: Text) -> List<Desk> {
   db.numbers_on_stands(song_id).flat_map(number => desks_of(director, db, song_id, number))
 }
 
-fn desks_of(director: Staff, db: State, song_id: Str, number: Int) -> List<Desk> {
+pub fn desks_of(director: Staff, db: State, song_id: Str, number: Int) -> List<Desk> {
   claim every desk in result {
     desk.number == number and every it in desk.readers {
       it.has_read == db.receipts.has((song_id, desk.part_id, it.id, number))

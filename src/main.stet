@@ -12,6 +12,7 @@ import server/earlier_pages
 import server/http
 import server/private_rows
 import server/saved_state
+import ./concerts
 import ./instruments
 import ./people
 import ./privacy
@@ -27,6 +28,10 @@ claim never uses private_rows.read_as except [state.open_draft, state.State.rule
 claim never uses state.State.put_on_stands except [releases.release]
 claim never uses state.State.take_off_stands except [releases.withdraw, instruments.update]
 claim never uses state.State.remove_song except [songs.remove]
+
+// Only these change what's published.
+claim never uses state.State.publish except [concerts.publish]
+claim never uses state.State.remove_concert except [concerts.remove]
 
 fn main() {
   system.private_file_modes()  // so that this machine's other users can't read what it saves

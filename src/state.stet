@@ -44,6 +44,9 @@ pub ReleaseIndexes is store.Indexes<(Text, Int), Release> {
   }
 }
 
+// A concert's draft as it was then, so later edits don't show in a booklet.
+pub data Published { concert: Concert, at: Moment }
+
 pub type State {
   // By user id. Show these to others, and not email addresses.
   pub names: store.Table<Text, UserName> = store.Table(),
@@ -61,6 +64,7 @@ pub type State {
   pub receipts: store.Table<(Text, Text, Text, Int), Moment> = store.Table(),
 
   pub concerts: store.Table<Text, Private<Concert>> = store.Table(),  // the drafts, by id
+  published: store.Table<Text, Published> = store.Table(),            // by concert id
 }
 
 pub State is store.Tables
@@ -84,7 +88,18 @@ pub State is saved_state.Stored {
   // This runs after every change, whichever mutation, job or sign-up made it. If a rule is broken,
   // nothing is saved.
   fn rules(before: State, after: State, edit tx: saved_state.Tx) {
-    State { names, instruments, singers, songs, releases, on_stands, receipts, concerts } = after
+    State {
+      names,
+      instruments,
+      singers,
+      songs,
+      releases,
+      on_stands,
+      receipts,
+      concerts,
+      published,
+    } = after
+
     is_director = tx.role >= Role.director.rank()
 
     // ## Who may change what
@@ -94,12 +109,14 @@ pub State is saved_state.Stored {
       tx.keeps_rule("only a director can set someone else's name", only_own_name or is_director)
     proved require kept_name
 
+    are_concerts_unchanged =
+      is_unchanged(concerts, before.concerts) and is_unchanged(published, before.published)
     is_book_unchanged = is_unchanged(instruments, before.instruments)
       and is_unchanged(singers, before.singers)
       and is_unchanged(songs, before.songs)
       and is_unchanged(releases, before.releases)
       and is_unchanged(on_stands, before.on_stands)
-      and is_unchanged(concerts, before.concerts)
+      and are_concerts_unchanged
     kept_book =
       tx.keeps_rule("only a director can change the book", is_director or is_book_unchanged)
     proved require kept_book
@@ -143,7 +160,7 @@ pub State is saved_state.Stored {
       and is_unchanged(songs, before.songs)
       and is_unchanged(releases, before.releases)
       and is_unchanged(receipts, before.receipts)
-      and is_unchanged(concerts, before.concerts)
+      and are_concerts_unchanged
     has_reason = on_stands.all_changes(before.on_stands, (song_id, _, _) => {
       if is_only_withdrawal or not songs.has(song_id) { return true }
       next = before.latest_number(song_id) + 1
@@ -245,7 +262,7 @@ pub State is saved_state.Stored {
 
     kept_parts = tx.keeps_rule(
       "a change to a concert changes nobody's part",
-      are_parts_unchanged or is_unchanged(concerts, before.concerts),
+      are_parts_unchanged or are_concerts_unchanged,
     )
     proved require kept_parts
 
@@ -270,6 +287,36 @@ pub State is saved_state.Stored {
       )
     kept_listed = tx.keeps_rule("a song or a singer stays while a concert lists it", are_unlisted)
     proved require kept_listed
+
+    // Nothing else is edited along with it, so drafting can't change a booklet.
+    is_draft = published.all_changes(before.published, (id, _, new_publication) => {
+      publication = new_publication else return not concerts.has(id)
+      stored = before.concerts.get(id) else return false
+      publication.concert == look_inside(stored)
+        and is_unchanged(concerts, before.concerts)
+        and is_unchanged(songs, before.songs)
+    })
+
+    kept_published =
+      tx.keeps_rule("a published concert only changes to its draft, or goes with it", is_draft)
+    proved require kept_published
+
+    leaves_no_booklet = concerts.all_changes(
+      before.concerts,
+      (id, _, draft) => draft is not none or not published.has(id),
+    )
+    kept_booklets = tx.keeps_rule("a concert's booklets are removed with it", leaves_no_booklet)
+    proved require kept_booklets
+
+    is_ready = published.all_changes(before.published, (_, _, publication) => {
+      items = publication?.concert.items else return true
+      not items.is_empty()
+        and items.all(it => before.number_on_stands(it.song_id, it.singer_id) is not none)
+    })
+
+    kept_ready =
+      tx.keeps_rule("a concert is only published with items that are all on the stands", is_ready)
+    proved require kept_ready
 
     // ## Receipts
 

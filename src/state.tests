@@ -304,3 +304,51 @@ test "a song or a singer stays while a concert lists it" {
   expect broken_rule_from(before, :director, db => db.remove_song("layali")).contains("lists it")
   expect broken_rule_from(before, :director, db => db.singers.remove("dalia")).contains("lists it")
 }
+
+fn publication_of(concert: Concert) -> Published { Published { concert, at: Moment.epoch() } }
+
+fn book_with(draft: Concert) -> State {
+  var db = book()
+  db.save_concert("thursday", draft)
+  db
+}
+
+test "a published concert only changes to its draft, or goes with it" {
+  var before = book_with(thursday())
+  (same, renamed) = (
+    publication_of(thursday()),
+    Concert { ..thursday(), billing: Billing { ..thursday().billing, name: "Friday" } },
+  )
+  expect broken_rule_from(before, :director, db => db.publish("thursday", same)) == ""
+  expect broken_rule_from(before, :musician, db => db.publish("thursday", same))
+    .contains("the book")
+  before.publish("thursday", same)
+  expect broken_rule_from(before, :director, db => db.remove_concert("thursday")) == ""
+  expect broken_rule_from(before, :director, db => db.concerts.remove("thursday"))
+    .contains("removed with it")
+  expect broken_rule_from(before, :director, db => match each("other", "unpublished", "edit") {
+    "other" => db.publish("thursday", publication_of(renamed))
+    "unpublished" => db.published.remove("thursday")
+    else => {
+      db.save_concert("thursday", renamed)
+      db.publish("thursday", publication_of(renamed))
+    }
+  }).contains("only changes to its draft")
+}
+
+test "a concert is only published with items that are all on the stands" {
+  draft = each(Concert { ..thursday(), items: [] }, thursday(singer_id: "nour"))
+  expect broken_rule_from(
+    book_with(draft),
+    :director,
+    db => db.publish("thursday", publication_of(draft)),
+  ).contains("all on the stands")
+}
+
+test "a song or a singer stays while only a published concert lists it" {
+  var before = book_with(Concert { ..thursday(), items: [] })
+  before.take_off_stands("layali", 1)
+  before.publish("thursday", publication_of(thursday()))
+  expect broken_rule_from(before, :director, db => db.remove_song("layali")).contains("lists it")
+  expect broken_rule_from(before, :director, db => db.singers.remove("dalia")).contains("lists it")
+}

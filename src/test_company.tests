@@ -136,6 +136,29 @@ pub fn Company.concert(self, id: Text) -> concerts.Listed {
   @director.send(Server.concerts.plan(id)).concert
 }
 
+pub fn Company.publish(self, id: Text) { @director.send(Server.concerts.publish(Seen.of(@concert(id)))) }
+
+pub fn Company.publish_thursday(self) -> Text {
+  id = @draft_thursday()
+  @publish(id)
+  id
+}
+
+pub fn Company.rename(self, id: Text, name: Name) {
+  saved = @concert(id).billing
+  _ = @director.send(Server.concerts.update(id, Edit.of(saved, Billing { ..saved, name })))
+}
+
+// These two take an item's place in the draft, from 0.
+pub fn Company.move_to_top(self, id: Text, at: Int) {
+  items = @concert(id).items
+  @director.send(Server.concerts.move_item(id, items[at].id, items[0].id))
+}
+
+pub fn Company.take_out(self, id: Text, at: Int) {
+  @director.send(Server.concerts.remove_item(id, @concert(id).items[at].id))
+}
+
 pub fn Company.remove_song(self, id: Text) {
   @director.send(Server.songs.remove(Seen.of(@director.send(Server.songs.one(id)))))
 }

@@ -1,4 +1,4 @@
-// Where a director puts a concert's items in order.
+// Where a director puts a concert's items in order, publishes it, and sees who's ready for it.
 import calls
 import icons { Icon }
 import locale
@@ -6,12 +6,16 @@ import router
 import extra/sortable { Sortable }
 import widgets/dialog
 import ../../share/concert_limits { most_items }
+import ../../share/note
 import ../../src/concerts { Listed, Slot }
 import ../../src/singers
 import ../../src/songs
+import ./concerts_screen { PublishedBadge, has_edits }
 import ./concert_forms { ConcertEditor, NewItemForm }
 import ./form_parts { RowButtons }
 import ./layout { Shell }
+import ./marked_part
+import ./song_header { describe_key }
 
 view ConcertScreen(id: Text) at "/concerts/{id}" in Shell {
   live plan = await Server.concerts.plan(id)
@@ -62,6 +66,14 @@ view ConcertScreen(id: Text) at "/concerts/{id}" in Shell {
         <small class="muted">"A concert can have up to {most_items} items."</small>
       }
     </p>
+    if not @plan.published.is_empty() {
+      <section aria-label="As published">
+        <h2>"As published"</h2>
+        <ol class="list published">
+          for at, slot in @plan.published { <li><SlotRow number={at + 1} slot={slot}/></li> }
+        </ol>
+      </section>
+    }
   </main>
   if @is_adding {
     <NewItemForm
@@ -100,6 +112,26 @@ view ConcertHeader(concert: Listed) {
     </hgroup>
     <RowButtons name="this concert" on.change={@is_editing = true} on.remove={await remove()}/>
   </header>
+  <div class="row publishing">
+    <PublishedBadge concert={concert}/>
+    <span class="muted">
+      if concert.published is some(published) {
+        "The musicians have “{published.billing.name}” as it was published on {locale.date_time(published.at)}."
+      } else {
+        "The musicians see nothing of it until you publish it."
+      }
+    </span>
+    if concert.published is none or has_edits(concert) {
+      // Until a move is saved, the order on the screen isn't the one that would be published.
+      <button
+        class="primary end"
+        disabled={not Server.concerts.move_item.pending.is_empty()}
+        on.click={await Server.concerts.publish(@decision.seen)}
+      >
+        <Icon name={icons.send}/>"Publish"
+      </button>
+    }
+  </div>
   if @is_editing {
     <ConcertEditor concert={concert} on.close={@is_editing = false}/>
   }
@@ -111,5 +143,25 @@ view SlotRow(number: Int, slot: Slot) {
       "{number}. " <a href="/songs/{slot.song_id}/releases"><bdi>{slot.title}</bdi></a>
       <span class="muted">" for " <bdi>{slot.singer}</bdi></span>
     </h3>
+    if slot.on_stands is some(current) {
+      summary = current.summary
+      <p class="row">
+        <span class="badge success">"Release {summary.number}"</span>
+        if current.is_out_of_date { <span class="badge warning">"Out of date"</span> }
+        <span class="key">"{describe_key(summary.maqam, summary.tonic)}, {note.describe_move(summary.shift)}"</span>
+      </p>
+      <p class="awaited muted">
+        if slot.awaited.is_empty() {
+          "Everyone who signs in for a part has read it."
+        } else {
+          "Waiting for {marked_part.in_a_list(slot.awaited.map(it => "{it.name} ({it.part_name})"))}"
+        }
+      </p>
+    } else {
+      <p class="row">
+        <span class="badge danger">"No release on the stands"</span>
+        <a href="/songs/{slot.song_id}/shifts?singer={slot.singer_id}">"Choose a shift"</a>
+      </p>
+    }
   </div>
 }

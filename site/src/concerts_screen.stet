@@ -36,6 +36,20 @@ view ConcertTile(concert: Listed) {
       <p class="muted">
         "{locale.date(@billing.date)} · {concert.items.size.with_noun("item", "items")}"
       </p>
+      <p class="row tile-status"><PublishedBadge concert={concert}/></p>
     </a>
   </li>
+}
+
+pub view PublishedBadge(concert: Listed) {
+  if concert.published is none {
+    <span class="badge">"Draft"</span>
+  } else {
+    <span class="badge success">"Published"</span>
+    if has_edits(concert) { <span class="badge warning">"Edited since"</span> }
+  }
+}
+
+pub fn has_edits(concert: Listed) -> Bool {
+  concert.published is some(it) and (it.billing != concert.billing or it.items != concert.items)
 }
