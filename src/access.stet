@@ -198,6 +198,24 @@ pub fn State.issued_to(self, reader: PartReader) -> List<(Text, Int)> {
   @releases.all_with_key(it => it.part, reader.part_id).keys()
 }
 
+// The song id and singer id of each of those releases.
+pub fn State.songs_issued_to(self, reader: PartReader) -> List<(Text, Text)> {
+  claim every song_id: Text {
+    every singer_id: Text {
+      result.has((song_id, singer_id)) == @has_had_part(song_id, singer_id, reader.part_id)
+    }
+  }
+
+  @issued_to(reader)
+    .map(((song_id, number)) => (copy song_id, @singer_of(song_id, number) else never))
+}
+
+pub spec fn State.has_had_part(self, song_id: Str, singer_id: Str, part_id: Str) -> Bool {
+  any number: Int {
+    @singer_of(song_id, number) == singer_id and @saved_part(song_id, number, part_id) is not none
+  }
+}
+
 pub fn State.issue(self, reader: PartReader, song_id: Str, number: Int) -> Issue? {
   claim result?.part == @saved_part(song_id, number, reader.part_id)
   claim if result is some(found) {
@@ -232,13 +250,18 @@ pub fn State.issue(self, reader: PartReader, song_id: Str, number: Int) -> Issue
   }
 }
 
+pub fn State.is_issued(self, reader: PartReader, song_id: Str, number: Int) -> Bool {
+  claim result == (@saved_part(song_id, number, reader.part_id) is not none)
+
+  @releases.read((song_id, number), release => {
+    release.arrangement.voice.id == reader.part_id or release.arrangement.has_part(reader.part_id)
+  }) else false
+}
+
 // The name that a release has for its singer. Returns none unless it has the reader's part.
 pub fn State.singer_name(self, reader: PartReader, song_id: Str, number: Int) -> Text? {
-  try @releases.read((song_id, number), release => {
-    made = release.arrangement
-    is_issued = made.voice.id == reader.part_id or made.has_part(reader.part_id)
-    if is_issued { some(Text(made.voice.name)) } else { none }
-  })
+  if not @is_issued(reader, song_id, number) { return none }
+  @releases.read((song_id, number), release => Text(release.arrangement.voice.name))
 }
 
 // The part to play from. Returns none if nothing is on the stands, or that has no such part.

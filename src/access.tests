@@ -137,7 +137,10 @@ fn set_up_users(name: Str) -> Customer {
       "/_calls/phrases/*", "/_calls/shifts/*", "/_calls/releases/*", "/_calls/history/*",
       "/_calls/sample/*", "/_calls/concerts/*",
     ],
-    refused: [(signed_out, "/_calls/account/me /_calls/parts/*"), (musician, not_for_musicians)],
+    refused: [
+      (signed_out, "/_calls/account/me /_calls/parts/* /_calls/booklets/*"),
+      (musician, not_for_musicians),
+    ],
     leavers: [(leaver, director.new_call(Server.people.set_disabled(leaver_id, true)))],
   }
 }
@@ -145,7 +148,7 @@ fn set_up_users(name: Str) -> Customer {
 // This lists what they may use, so that a route that's added later is refused too.
 const not_for_musicians = """
   /_calls/* except /_calls/parts/* /_calls/account/* /_calls/reset/* /_calls/session
-  /_calls/sign_out
+  /_calls/sign_out /_calls/booklets/*
   """
 
 fn release_song_for(director: TestClient, name: Str, players: List<Text>) {

@@ -111,9 +111,7 @@ fn entries_for(db: State, reader: PartReader) -> List<Entry> {
   }
 
   var entries = List<Entry>()
-  sung = db.issued_to(reader)
-    .map(((song_id, number)) => (copy song_id, db.singer_of(song_id, number) else never))
-  for (song_id, singer_id) in Set.of(sung) {
+  for (song_id, singer_id) in Set.of(db.songs_issued_to(reader)) {
     issue =
       db.current_issue(reader, song_id, singer_id) else latest_issue(db, reader, song_id, singer_id)
     entries.push(entry(db, reader, song_id, issue))
@@ -380,7 +378,7 @@ fn cover(issue: Issue) -> Cover {
 
 // ## What a musician has to be told
 
-spec fn part_on_stands(db: State, song_id: Str, singer_id: Str, part_id: Str) -> Part? {
+pub spec fn part_on_stands(db: State, song_id: Str, singer_id: Str, part_id: Str) -> Part? {
   db.saved_part(song_id, try db.number_on_stands(song_id, singer_id), part_id)
 }
 
@@ -393,7 +391,7 @@ spec fn part_since(db: State, song_id: Str, part_id: Str, since: Int, current: P
 }
 
 // Whether an entry says what's on the stands, and whether this user has said that they've read it.
-spec fn is_true_entry(it: Entry, db: State, user_id: Str) -> Bool {
+pub spec fn is_true_entry(it: Entry, db: State, user_id: Str) -> Bool {
   number = db.number_on_stands(it.song_id, it.singer_id)
     else return it.standing is :withdrawn and it.receipt is :not_asked
   if db.saved_part(it.song_id, number, it.part_id) is none {
@@ -446,7 +444,7 @@ spec fn may_know(
 }
 
 // They're just the releases that the musician may know, or the song as written if there are none.
-spec fn is_usual_since(
+pub spec fn is_usual_since(
   since: [Int],
   db: State,
   user_id: Str,

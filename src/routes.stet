@@ -3,6 +3,7 @@ import server/backend
 import server/http
 import ./account
 import ./account_mail
+import ./booklets
 import ./concerts
 import ./history
 import ./instruments
@@ -27,6 +28,7 @@ pub fn config() -> http.Config {
 // A file's add_routes serves its queries and mutations.
 pub fn add(edit router: backend.Router) {
   account.add_routes(edit router)
+  booklets.add_routes(edit router)
   concerts.add_routes(edit router)
   history.add_routes(edit router)
   instruments.add_routes(edit router)

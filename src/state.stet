@@ -1,6 +1,7 @@
 // What the server saves, and the rules that it follows. Rows are held in memory, and each change is
 // synced to a log on disk before the reply is sent.
 part access
+part programmes
 part stands
 
 import calls
@@ -10,7 +11,7 @@ import server/private_rows { Private }
 import server/saved_state
 import server/store
 import ./music/arrangement { Arrangement, Part }
-import ./music/concert { Concert }
+import ./music/concert { Billing, Concert, Item }
 import ./music/ensemble { Instrument, Singer }
 import ./music/shifting { Shift }
 import ./music/song { Heading, Remark, Song }

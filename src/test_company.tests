@@ -136,7 +136,9 @@ pub fn Company.concert(self, id: Text) -> concerts.Listed {
   @director.send(Server.concerts.plan(id)).concert
 }
 
-pub fn Company.publish(self, id: Text) { @director.send(Server.concerts.publish(Seen.of(@concert(id)))) }
+pub fn Company.publish(self, id: Text) {
+  @director.send(Server.concerts.publish(Seen.of(@concert(id))))
+}
 
 pub fn Company.publish_thursday(self) -> Text {
   id = @draft_thursday()

@@ -4,6 +4,7 @@ import calls { CallError }
 import site
 import ./layout { Layout }
 import ./account_screen
+import ./booklet_screen
 import ./concert_screen
 import ./concerts_screen
 import ./home_screen

@@ -8,6 +8,7 @@ import widgets/dialog
 import ../../share/concert_limits { most_items }
 import ../../share/note
 import ../../src/concerts { Listed, Slot }
+import ../../src/instruments
 import ../../src/singers
 import ../../src/songs
 import ./concerts_screen { PublishedBadge, has_edits }
@@ -21,6 +22,7 @@ view ConcertScreen(id: Text) at "/concerts/{id}" in Shell {
   live plan = await Server.concerts.plan(id)
   live all_songs = await Server.songs.list()
   live all_singers = await Server.singers.list()
+  live band = await Server.instruments.list()
   var is_adding = false
 
   // An item that has been dropped stays in its new place while the move is being saved.
@@ -72,6 +74,19 @@ view ConcertScreen(id: Text) at "/concerts/{id}" in Shell {
         <ol class="list published">
           for at, slot in @plan.published { <li><SlotRow number={at + 1} slot={slot}/></li> }
         </ol>
+      </section>
+    }
+    if @plan.concert.published is not none {
+      <section aria-label="Booklets">
+        <h2>"Booklets, as published"</h2>
+        <p class="row">
+          for it in @band {
+            <BookletLink concert_id={id} part_id={it.id} name={it.details.name}/>
+          }
+          for it in @all_singers {
+            <BookletLink concert_id={id} part_id={it.id} name={it.details.name}/>
+          }
+        </p>
       </section>
     }
   </main>
@@ -137,6 +152,12 @@ view ConcertHeader(concert: Listed) {
   }
 }
 
+view BookletLink(concert_id: Text, part_id: Text, name: Text) {
+  <a class="button" href="/booklets/{concert_id}?part={part_id}" aria-label="Booklet for {name}">
+    <Icon name={icons.book_open}/><bdi>{name}</bdi>
+  </a>
+}
+
 view SlotRow(number: Int, slot: Slot) {
   <div class="slot">
     <h3>
@@ -148,7 +169,9 @@ view SlotRow(number: Int, slot: Slot) {
       <p class="row">
         <span class="badge success">"Release {summary.number}"</span>
         if current.is_out_of_date { <span class="badge warning">"Out of date"</span> }
-        <span class="key">"{describe_key(summary.maqam, summary.tonic)}, {note.describe_move(summary.shift)}"</span>
+        <span class="key">
+          "{describe_key(summary.maqam, summary.tonic)}, {note.describe_move(summary.shift)}"
+        </span>
       </p>
       <p class="awaited muted">
         if slot.awaited.is_empty() {

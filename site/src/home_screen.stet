@@ -1,6 +1,9 @@
-// The first screen has a musician's parts. A director who has none goes on to the songs.
+// The first screen has a musician's concerts and parts. A director who has none goes on to the
+// songs.
+import locale
 import router
 import ../../src/account
+import ../../src/booklets { Notice }
 import ../../src/parts { Entry }
 import ./layout { Shell }
 import ./song_header { describe_key }
@@ -8,6 +11,7 @@ import ./song_header { describe_key }
 view HomeScreen() at "/" in Shell {
   live me = await Server.account.me()
   live entries = await Server.parts.mine()
+  live concerts = await Server.booklets.mine()
 
   task go_to_songs {
     run while @me.is_director and not @me.is_performer
@@ -18,6 +22,13 @@ view HomeScreen() at "/" in Shell {
   <title>"My parts"</title>
   <main class="flow">
     <h1>"My parts"</h1>
+    if not @concerts.is_empty() {
+      <h2>"Concerts"</h2>
+      <ul class="tiles concerts">
+        for concert in @concerts { <ConcertTile concert={concert}/> }
+      </ul>
+      <h2>"Songs"</h2>
+    }
     if not @me.is_performer {
       <p class="empty">
         "Ask the director to put you down for your instrument, and your parts will appear here."
@@ -31,6 +42,15 @@ view HomeScreen() at "/" in Shell {
       }
     </ul>
   </main>
+}
+
+view ConcertTile(concert: Notice) {
+  <li>
+    <a class="card" href="/booklets/{concert.id}" aria-label={concert.billing.name}>
+      <h2><bdi>{concert.billing.name}</bdi></h2>
+      <p class="muted">{locale.date(concert.billing.date, style: :full)}</p>
+    </a>
+  </li>
 }
 
 view PartTile(entry: Entry) {

@@ -57,7 +57,7 @@ pub view Shell(children: view()) in Layout {
 view Sections(me: account.Me) {
   <nav aria-label="Main">
     if me.is_performer or not me.is_director {
-      <a href="/" aria-current={current_if(["", "parts"])}>
+      <a href="/" aria-current={current_if(["", "parts", "booklets"])}>
         <Icon name={icons.book_open}/>"My parts"
       </a>
     }

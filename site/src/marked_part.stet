@@ -7,7 +7,12 @@ import ./naming
 import ./stave { Stave }
 
 // `others` names the singer of each earlier release that was for someone else.
-pub view MarkedPart(marked: Marked, clef: Clef, others: List<OtherSinger> = []) {
+pub view MarkedPart(
+  marked: Marked,
+  clef: Clef,
+  others: List<OtherSinger> = [],
+  heading_level: Int = 2,
+) {
   <div>
     if not marked.old_clefs.is_empty() {
       was = marked.old_clefs.map(
@@ -17,7 +22,9 @@ pub view MarkedPart(marked: Marked, clef: Clef, others: List<OtherSinger> = []) 
         "The clef is now {name_clef(clef)}. It was {in_a_list(was)}."
       </p>
     }
-    for line in marked.lines { <Line line={line} clef={clef} others={others}/> }
+    for line in marked.lines {
+      <Line line={line} clef={clef} others={others} heading_level={heading_level}/>
+    }
     if not marked.removed.is_empty() {
       gone =
         marked.removed.map(it => "{it.what.label} (was in {name_releases([it.since], others)})")
@@ -91,12 +98,12 @@ pub fn in_a_list(names: [Text]) -> Text {
   "{names[..names.size - 1].join(", ")} and {names[names.size - 1]}"
 }
 
-view Line(line: MarkedLine, clef: Clef, others: List<OtherSinger>) {
+view Line(line: MarkedLine, clef: Clef, others: List<OtherSinger>, heading_level: Int) {
   live marked_at = line.marks.flat_map(it => highlighted(it.what))
 
   <div class="phrase" class.changed={not line.marks.is_empty()}>
     <header>
-      <h2><bdi>{line.label}</bdi></h2>
+      <h2 aria-level={heading_level}><bdi>{line.label}</bdi></h2>
       <div class="row marks">
         for mark in line.marks key mark.since {
           <span class="row mark">

@@ -11,4 +11,4 @@ h1 .muted { font-weight: 400 }
 .since label { display: flex; align-items: center; gap: .5rem; font-weight: 400; color: var(--muted-foreground) }
 .since select { width: auto }
 
-@media print { .receipt, .since label { display: none } }
+@media print { .receipt, .print, .since label { display: none } }

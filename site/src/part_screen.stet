@@ -39,16 +39,12 @@ view PartScreen(
     </header>
     match @entry.standing {
       :current(cover) => {
-        if not cover.message.is_blank() {
-          <p class="alert primary message">
-            <Icon name={icons.message_square}/><bdi>{cover.message}</bdi>
-          </p>
-        }
+        <Message cover={cover}/>
         <div class="card stack sheet">
           <SincePicker sheet={@sheet} release={cover.number}/>
           <MarkedPart marked={@sheet.marked} clef={@sheet.clef} others={@sheet.other_singers}/>
         </div>
-        <PartButtons entry={@entry} number={cover.number}/>
+        <div class="row receipt"><Receipt entry={@entry} number={cover.number}/><PrintButton/></div>
       }
       :left_out(number) => <p class="empty">
         "Release {number} has no part for you, so put away any that you have."
@@ -74,7 +70,7 @@ fn comparison(release: Int?, since: Int?) -> Comparison? {
 }
 
 // Musicians can check by this that they're all on the same release, even on paper.
-view ReleaseStamp(cover: Cover) {
+pub view ReleaseStamp(cover: Cover) {
   <p class="stamp">
     <strong>"Release {cover.number}"</strong> <small>{locale.date_time(cover.released_at)}</small>
   </p>
@@ -111,17 +107,26 @@ view SincePicker(sheet: Sheet, release: Int) {
   </div>
 }
 
-view PartButtons(entry: Entry, number: Int) {
-  <div class="row receipt">
-    match entry.receipt {
-      :unread => <ConfirmButton entry={entry} number={number}/>
-      :read => <span class="status success">
-        "The director can see that you've read release {number}."
-      </span>
-      :not_asked => {}
-    }
-    <button class="end" on.click={window.print()}><Icon name={icons.printer}/>"Print"</button>
-  </div>
+pub view Message(cover: Cover) {
+  if not cover.message.is_blank() {
+    <p class="alert primary message">
+      <Icon name={icons.message_square}/><bdi>{cover.message}</bdi>
+    </p>
+  }
+}
+
+pub view PrintButton() {
+  <button class="end print" on.click={window.print()}><Icon name={icons.printer}/>"Print"</button>
+}
+
+pub view Receipt(entry: Entry, number: Int) {
+  match entry.receipt {
+    :unread => <ConfirmButton entry={entry} number={number}/>
+    :read => <span class="status success">
+      "The director can see that you've read release {number}."
+    </span>
+    :not_asked => {}
+  }
 }
 
 view ConfirmButton(entry: Entry, number: Int) {

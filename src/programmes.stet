@@ -1,0 +1,140 @@
+// Who may see a published concert, and what of it. This goes on from access.stet.
+part of state
+
+// An item as every booklet has it. Its names are from its release, since a song's draft is private.
+pub data Billed {
+  key id: Text,
+  song_id: Text,
+  singer_id: Text,
+  title: Text,
+  singer: Text,
+  is_withdrawn: Bool,
+}
+
+// All that a musician may see of a concert, apart from their own parts.
+pub data Programme { billing: Billing, published_at: Moment, items: List<Billed> }
+
+// The id, name and date of each published concert that has an item on their list.
+pub fn State.concerts_for(self, user: User) -> List<(Text, Billing)> {
+  claim succeeds and every it in result {
+    @saved_publication(it.0) is some(saved)
+      and it.1 == saved.concert.billing
+      and @takes_part(user.id, saved.concert)
+  }
+
+  claim every id: Text {
+    if succeeds and @saved_publication(id) is some(saved) and @takes_part(user.id, saved.concert) {
+      any it in result { it.0 == id }
+    }
+  }
+
+  theirs = @songs_of(user)
+  @published.all()
+    .to_list()
+    .filter(it => has_any(it.1.concert, theirs))
+    .map(((id, publication)) => (copy id, copy publication.concert.billing))
+}
+
+pub fn State.programme(self, user: User, id: Str) -> Programme {
+  claim succeeds == @may_open(user, id)
+  claim if succeeds {
+    @saved_publication(id) is some(saved)
+      and result.billing == saved.concert.billing
+      and result.published_at == saved.at
+      and result.items.size == saved.concert.items.size
+      and every i, it in saved.concert.items { @is_billed_as(it, result.items[i]) }
+  }
+
+  Published { concert, at } = @published.get(id) else fail no_such_concert()
+  if user.role < Role.director.rank() and not has_any(concert, @songs_of(user)) {
+    fail no_such_concert()
+  }
+
+  Programme {
+    billing: concert.billing,
+    published_at: at,
+    items: concert.items.map(it => @billed(it)),
+  }
+}
+
+// This is the same for a draft, or for someone else's concert, as for one that doesn't exist.
+fn no_such_concert() -> calls.CallError {
+  calls.not_found("There's no such concert for you to read.")
+}
+
+// The song id and singer id of each entry on their list.
+fn State.songs_of(self, user: User) -> Set<(Text, Text)> {
+  claim succeeds and every song_id: Text {
+    every singer_id: Text {
+      result.has((song_id, singer_id)) == @is_on_list(user.id, song_id, singer_id)
+    }
+  }
+
+  Set.of(@part_ids(user).flat_map(part_id => @songs_issued_to(@reader(user, part_id))))
+}
+
+fn has_any(concert: Concert, songs: Set<(Text, Text)>) -> Bool {
+  concert.items.any(it => songs.has((copy it.song_id, copy it.singer_id)))
+}
+
+fn State.billed(self, item: Item) -> Billed {
+  claim @is_billed_as(item, result)
+
+  Item { id, song_id, singer_id } = item
+  current = @number_on_stands(song_id, singer_id)
+  number = current
+    else @last_number(song_id, singer_id)
+    else panic("it was on the stands, and its song stays")
+  @releases.read((song_id, number), release => Billed {
+    id,
+    song_id,
+    singer_id,
+    title: release.arrangement.heading.title,
+    singer: release.arrangement.voice.name,
+    is_withdrawn: current is none,
+  }) else never
+}
+
+// The number of a singer's last release of a song.
+fn State.last_number(self, song_id: Str, singer_id: Str) -> Int? {
+  claim if result is some(number) { @singer_of(song_id, number) == singer_id }
+
+  for number in reverse 1..=@latest_number(song_id) {
+    if @singer_of(song_id, number) == singer_id { return number }
+  }
+
+  none
+}
+
+// ## What the claims mean
+
+pub spec fn State.may_open(self, user: User, id: Str) -> Bool {
+  @saved_publication(id) is some(saved) and (user.role >= 5 or @takes_part(user.id, saved.concert))
+}
+
+pub spec fn State.takes_part(self, user_id: Str, concert: Concert) -> Bool {
+  any it in concert.items { @is_on_list(user_id, it.song_id, it.singer_id) }
+}
+
+// Whether any release of this song for this singer has had one of their parts.
+pub spec fn State.is_on_list(self, user_id: Str, song_id: Str, singer_id: Str) -> Bool {
+  any part_id: Text {
+    @is_given(user_id, part_id) and @has_had_part(song_id, singer_id, part_id)
+  }
+}
+
+// Whether it's this item, with the names that are on the stands, or else those in a release for it.
+pub spec fn State.is_billed_as(self, item: Item, shown: Billed) -> Bool {
+  current = @number_on_stands(item.song_id, item.singer_id)
+  shown.id == item.id
+    and shown.song_id == item.song_id
+    and shown.singer_id == item.singer_id
+    and shown.is_withdrawn == (current is none)
+    and any number: Int {
+      (current is none or current == number)
+        and @saved_release(item.song_id, number)?.arrangement is some(made)
+        and made.voice.id == item.singer_id
+        and shown.title == made.heading.title
+        and shown.singer == made.voice.name
+    }
+}
