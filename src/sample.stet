@@ -1,9 +1,11 @@
-// A made-up ensemble and its songs, for a director who wants to try the book first.
+// A made-up ensemble, with its songs and a concert, for a director who wants to try the book first.
 import calls
+import time
 import server/backend { Staff, Tx }
 import ../share/compass { Clef, Compass, Range, every_tone, piano_tones }
 import ../share/note { Letter, Note, Tone }
 import ../share/typing
+import ./music/concert { Billing, Concert, Item }
 import ./music/ensemble { Instrument, Name, Singer }
 import ./music/song { Heading, Melody, Phrase, Remark, Song }
 import ./state { State }
@@ -24,7 +26,13 @@ export mutation load(_director: Staff, edit db: State, edit tx: Tx) {
     db.instruments.insert(id, sample)
   }
 
-  for sample in singers { db.singers.insert(tx.new_id(), sample) }
+  var singer_ids = List<Text>(), song_ids = List<Text>()
+  for sample in singers {
+    id = tx.new_id()
+    singer_ids.push(id)
+    db.singers.insert(id, sample)
+  }
+
   for sample in songs {
     invariant every id: Text {
       if db.songs.row(id) is some(stored) {
@@ -34,8 +42,19 @@ export mutation load(_director: Staff, edit db: State, edit tx: Tx) {
       }
     }
 
-    db.save_draft(tx.new_id(), with_ids(sample, ids, edit tx))
+    id = tx.new_id()
+    song_ids.push(id)
+    db.save_draft(id, with_ids(sample, ids, edit tx))
   }
+
+  items = running_order.map(((song, singer)) => Item {
+    id: tx.new_id(),
+    song_id: song_ids[song],
+    singer_id: singer_ids[singer],
+  })
+
+  billing = Billing { name: "An evening by the Nile", date: time.date(tx.now + 14 * 24h) }
+  db.save_concert(tx.new_id(), Concert { billing, items })
 }
 
 fn is_empty(db: State) -> Bool {
@@ -112,6 +131,9 @@ const songs: List<Song> = [
     ],
   },
 ]
+
+// Each item's place in `songs`, and in `singers`.
+const running_order: [(Int, Int); 4] = [(0, 0), (1, 1), (2, 2), (0, 1)]
 
 fn instrument(name: Name, clef: Clef, ends: Str, tones: List<Tone>, gaps: Str = "") -> Instrument {
   Instrument {

@@ -1,7 +1,12 @@
+import calls { Seen }
 import test_tabs { css }
 import server/scenarios
 import ./account { joined, signed_in }
+import ./concerts
 import ./main { play }
+import ./releases
+import ./shifts
+import ./test_company
 
 test "a director loads the sample, but only into an empty book" with scenarios, test_tabs {
   play(() => {
@@ -12,5 +17,37 @@ test "a director loads the sample, but only into an empty book" with scenarios, 
     expect tab.texts(css(".tiles h2")) == ["Bab al-Hara", "Layali al-Nil", "Sabah al-Ward"]
     expect tab.is_visible("Bayati on D · 5 phrases")
     expect director.send(Server.sample.load()) fails e and e.message.contains("an empty book")
+  })
+}
+
+test "the sample has a draft concert, which can be published once its songs are released"
+    with scenarios, test_tabs {
+  play(() => {
+    director = signed_in("director")
+    director.send(Server.sample.load())
+    tab = director.open_tab("/concerts")
+    expect tab.is_visible("Mar 15, 2027 · 4 items") and tab.texts(css(".tiles .badge")) == ["Draft"]
+    tab.click("An evening by the Nile")
+    expect tab.texts(css(".slot h3")) == [
+      "1. Layali al-Nil for Dalia",
+      "2. Sabah al-Ward for Karim",
+      "3. Bab al-Hara for Nour",
+      "4. Layali al-Nil for Karim",
+    ]
+    for item in director.send(Server.concerts.list())[0].items {
+      options = director.send(Server.shifts.options(item.song_id, item.singer_id, none))
+      _ = director.send(Server.releases.release(Seen.of(options?.chosen?.choice else never), ""))
+    }
+
+    tab.click("Publish")
+    expect tab.texts(css(".publishing .badge")) == ["Published"]
+  })
+}
+
+test "a book that has only a concert isn't empty" with scenarios {
+  play(() => {
+    director = signed_in("director")
+    _ = director.send(Server.concerts.add(test_company.billing("Thursday")))
+    expect not director.send(Server.sample.may_load())
   })
 }

@@ -66,6 +66,7 @@ pub view NewItemForm(
   <FormDialog aria-label="New item" on.close={on.close()}>
     <form
       on.submit={
+        // allow(unchecked-edit): this only adds an item, and its fields start blank.
         _ = await Server.concerts.add_item(concert_id, form)
         form.reset()
         on.close()
