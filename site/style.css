@@ -33,7 +33,7 @@
 .tiles h2 { margin: 0; font-family: var(--font-heading); font-size: 1.25rem; overflow-wrap: anywhere }
 
 .phrase + .phrase { margin-top: 1.25rem }
-.phrases { margin-block: 1rem }
+.phrases, .slots { margin-block: 1rem }
 .phrase { flex: 1; min-width: 0; break-inside: avoid }
 .phrase > header { display: flex; flex-wrap: wrap; align-items: center; gap: .25rem .75rem }
 .phrase :is(h2, h3), .roster h2 { margin: 0 }
@@ -46,9 +46,17 @@
 td.wrapping { white-space: normal }
 .row-buttons { --gap: 0; flex-wrap: nowrap }
 dialog.editor { width: 44rem }
+.song-picker { --gap: .375rem }
+.song-picker input { width: 100% }
 .fields { display: grid; grid-template-columns: repeat(auto-fit, minmax(min(16rem, 100%), 1fr)); gap: 1rem; align-items: start }
 .notes { font-family: var(--font-mono, ui-monospace, monospace) }
 .hint { font-size: .8125rem; line-height: 1.9; color: var(--muted-foreground) }
+
+/* A director's links don't fit beside the rest of the bar on a tablet. */
+@media (48rem <= width < 72rem) {
+  .shell > header:has(nav > :nth-child(5)) { flex-wrap: wrap; row-gap: .25rem; height: auto; padding-block: .5rem }
+  .shell > header:has(nav > :nth-child(5)) nav { order: 1; flex-basis: 100% }
+}
 
 @media print { .shell > header { display: none } }
 

@@ -73,7 +73,7 @@ pub view NewItemForm(
       }
     >
       <h2>"New item"</h2>
-      <div>
+      <div class="stack song-picker">
         <label for="song">"Song"</label>
         <combobox.SearchableSelect
           id="song"

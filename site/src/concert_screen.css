@@ -6,3 +6,4 @@ hgroup { min-width: 0; overflow-wrap: anywhere }
 .slot h3 .muted { font-weight: 400 }
 .slot p { --gap: .25rem .5rem; margin: .25rem 0 0 }
 .awaited { font-size: .875rem }
+.drafted .slot { padding-block: .5rem }
