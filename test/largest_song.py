@@ -1,12 +1,15 @@
 #!/usr/bin/env python3
-"""Ranks, releases and reads the longest song allowed, for a large orchestra, on the built server."""
+"""Ranks, releases and reads the longest song allowed, for a large orchestra, on the built server.
+
+It then publishes the longest concert allowed, with that song for every item, and reads a booklet.
+"""
 import pathlib
 import sys
 
 sys.path.insert(0, str(pathlib.Path(__file__).resolve().parent / "support"))
 from built_server import Client, running
 
-INSTRUMENTS, PHRASES, NOTES, RELEASES = 30, 40, 64, 12
+INSTRUMENTS, PHRASES, NOTES, RELEASES, ITEMS = 30, 40, 64, 12, 30
 SCALE = ["D4", "Ed4", "F4", "G4", "A4", "Bb4", "C5", "D5"]
 PITCHES = [100, 103, 106, 110, 114, 116, 120, 124]
 
@@ -35,8 +38,18 @@ def release_largest_song(director):
     return song, singer, band[-1]
 
 
-def check_part(director, song, singer, instrument):
-    lines = director.timed("parts/sheet", song_id=song, singer_id=singer, part_id=instrument)["marked"]["lines"]
+def publish_longest_concert(director, song, singer):
+    concert = director.call("concerts/add", billing={"name": "Marathon", "date": "2027-03-04"})
+    for _ in range(ITEMS):
+        director.call("concerts/add_item", id=concert, song_id=song, singer_id=singer)
+    plan = director.timed("concerts/plan", id=concert)
+    assert [slot["on_stands"]["summary"]["number"] for slot in plan["drafted"]] == [RELEASES] * ITEMS
+    director.timed("concerts/publish", seen=plan["concert"])
+    return concert
+
+
+def check_part(sheet):
+    lines = sheet["marked"]["lines"]
     expected = [pitch - RELEASES for pitch in PITCHES] * (NOTES // len(SCALE))
     assert [[note["pitch"] for note in line["notes"]] for line in lines] == [expected] * PHRASES
     earlier = list(range(RELEASES - 1, 0, -1))
@@ -44,6 +57,12 @@ def check_part(director, song, singer, instrument):
 
 
 with running():
-    song, singer, instrument = release_largest_song(Client("director"))
+    director = Client("director")
+    song, singer, instrument = release_largest_song(director)
+    concert = publish_longest_concert(director, song, singer)
 with running():
-    check_part(Client("director"), song, singer, instrument)
+    director = Client("director")
+    sheet = director.timed("parts/sheet", song_id=song, singer_id=singer, part_id=instrument)
+    check_part(sheet)
+    booklet = director.timed("booklets/open", id=concert, only_part=instrument)
+    assert [page["sheets"] for page in booklet["pages"]] == [[sheet]] * ITEMS

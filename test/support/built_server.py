@@ -20,7 +20,7 @@ class Client:
         headers = {"Content-Type": "application/json", "Origin": URL}
         request = urllib.request.Request(f"{URL}/_calls/{name}", json.dumps(arguments).encode(), headers)
         try:
-            return json.load(self.browser.open(request, timeout=30))
+            return json.loads(self.browser.open(request, timeout=30).read() or "null")
         except urllib.error.HTTPError as refusal:
             raise SystemExit(f"{name} got {refusal.code}: {refusal.read().decode()}")
 
