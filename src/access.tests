@@ -3,9 +3,12 @@ import server/access_test { Customer }
 import server/scenarios { TestClient, anonymous }
 import server/two_worlds
 import ./account { joined, signed_in }
+import ./booklets
+import ./concerts
 import ./instruments { Details, oud }
 import ./main { play }
 import ./people { invited }
+import ./music/ensemble { Name }
 import ./music/song { Heading }
 import ./phrases { sung }
 import ./singers { dalia }
@@ -15,6 +18,7 @@ import ./shifts
 import ./songs
 import ./test_band { Band, set_up }
 import ./parts
+import ./test_company { billing }
 
 // This fails if a musician can see or change what's another's, or use what's only for directors.
 // It finds each export by itself.
@@ -38,6 +42,8 @@ test "only a director can tell what a musician's email address is" with scenario
     )
     entry = copy bo.send(Server.parts.mine())[0]
     _ = bo.send(Server.parts.sheet(entry.song_id, entry.singer_id, entry.part_id, none))
+    _ = bo.send(Server.parts.latest_singer(entry.song_id, entry.part_id))
+    _ = bo.send(Server.booklets.open(bo.send(Server.booklets.mine())[0].id, entry.part_id))
     _ = bo.post_call(Server.shifts.options(entry.song_id, none, none))
     try_directors_writes(director, [bo, anonymous()])
   })
@@ -81,11 +87,70 @@ test "a musician can't tell what's in another instrument's part" with scenarios 
   })
 }
 
+// Nadia has no part in the song, so she mustn't learn of its concert even once that's published.
+test "a musician can't tell what a concert's draft says, or that another's concert is published"
+    with scenarios {
+  set_time_limit(5m)
+  is_published = each(false, true)
+  two_worlds.run(play, worlds => {
+    band = set_up()
+    director = band.director
+    for label in ["Intro", "Verse"] { band.set_players(label, [band.oud]) }
+    _ = band.release(0)
+    id = if is_published {
+      publish_concert(director, "Thursday", band.song, band.singer)
+    } else {
+      draft_concert(director, "Thursday", band.song, band.singer)
+    }
+
+    seen = Seen.of(director.send(Server.concerts.plan(id)).concert)
+    outsiders: List<TestClient> = if is_published {
+      [band.omar, band.nadia]
+    } else {
+      [band.nadia, anonymous()]
+    }
+
+    _ = worlds.secretly(owner: director, outsiders: outsiders, () => {
+      if is_published {
+        director.post_call(Server.concerts.add_item(id, band.song, band.singer))
+      } else {
+        director.post_call(Server.concerts.publish(seen))
+      }
+    })
+
+    for outsider in outsiders {
+      _ = outsider.post_call(Server.booklets.open(id, none))
+      for part_id in [copy band.oud, copy band.nay] {
+        _ = outsider.post_call(Server.booklets.open(id, part_id))
+        _ = outsider.post_call(Server.parts.latest_singer(band.song, part_id))
+      }
+    }
+
+    try_directors_writes(director, outsiders)
+  })
+}
+
+fn draft_concert(director: TestClient, name: Name, song_id: Text, singer_id: Text) -> Text {
+  id = director.send(Server.concerts.add(billing(name)))
+  item_id = director.send(Server.concerts.add_item(id, song_id, singer_id))
+  director.send(Server.concerts.move_item(id, item_id, item_id))
+  id
+}
+
+fn publish_concert(director: TestClient, name: Name, song_id: Text, singer_id: Text) -> Text {
+  id = draft_concert(director, name, song_id, singer_id)
+  director.send(Server.concerts.publish(Seen.of(director.send(Server.concerts.plan(id)).concert)))
+  id
+}
+
 // Most of these are refused. Either way, the replies have to be the same in both worlds.
 fn read_every_part(band: Band) {
+  concert_id = publish_concert(band.director, "Thursday", band.song, band.singer)
   for outsider in [copy band.omar, copy band.dalia] {
     for part_id in [copy band.oud, copy band.nay, copy band.singer] {
       _ = outsider.post_call(Server.parts.sheet(band.song, band.singer, part_id, none))
+      _ = outsider.post_call(Server.parts.latest_singer(band.song, part_id))
+      _ = outsider.post_call(Server.booklets.open(concert_id, part_id))
       for since in 0..=2 {
         _ = outsider.post_call(
           Server.parts.sheet(band.song, band.singer, part_id, parts.Comparison {
@@ -96,6 +161,7 @@ fn read_every_part(band: Band) {
       }
     }
 
+    _ = outsider.post_call(Server.booklets.open(concert_id, none))
     _ = outsider.post_call(Server.shifts.options(band.song, band.singer, 0))
   }
 }
@@ -120,7 +186,7 @@ fn try_directors_writes(director: TestClient, outsiders: [TestClient]) {
   }
 }
 
-// Each musician has an instrument and a released song of their own, on one server.
+// Each musician has an instrument, a released song and a concert of their own, on one server.
 fn set_up_users(name: Str) -> Customer {
   ((musician, musician_id), director) = (invited(name), signed_in("director"))
   signed_out = joined("old-{name}")
@@ -161,6 +227,8 @@ fn release_song_for(director: TestClient, name: Str, players: List<Text>) {
   played = phrases.Details { ..verse, notes: "D4", is_sung: false }
   phrase_id = director.send(Server.phrases.add(song_id, played))
   _ = director.send(Server.phrases.update(song_id, phrase_id, Edit.of(played, verse)))
+  director.send(Server.phrases.move(song_id, phrase_id, phrase_id))
   choice = director.send(Server.shifts.options(song_id, singer_id, none))?.chosen?.choice else never
   _ = director.send(Server.releases.release(Seen.of(choice), "Message for {name}"))
+  _ = publish_concert(director, "Concert of {name}", song_id, singer_id)
 }
