@@ -65,11 +65,17 @@ pub fn State.concert_draft(self, director: Staff, id: Str) -> Concert {
 
 // The ids of the concerts that list the song or the singer that has this id.
 pub fn State.concerts_listing(self, director: Staff, id: Str) -> List<Text> {
-  claim result.is_empty() == not @is_listed(id)
+  claim every concert_id: Text { result.has(concert_id) == @concert_lists(concert_id, id) }
 
-  drafted = @concerts.all().to_list().filter(it => open_draft(director, it.1).lists(id))
-  published = @published.all().to_list().filter(it => it.1.concert.lists(id))
-  drafted.map(it => copy it.0) + published.map(it => copy it.0)
+  (@concerts.all().keys() + @published.all().keys()).filter(concert_id => {
+    (@concerts.get(concert_id) is some(stored) and open_draft(director, stored).lists(id))
+      or (@published.get(concert_id) is some(publication) and publication.concert.lists(id))
+  })
+}
+
+spec fn State.concert_lists(self, concert_id: Str, id: Str) -> Bool {
+  (@concerts.row(concert_id) is some(stored) and look_inside(stored).lists(id))
+    or (@published.row(concert_id) is some(publication) and publication.concert.lists(id))
 }
 
 pub fn State.save_concert(edit self, id: Str, take concert: Concert) {
@@ -96,6 +102,8 @@ pub fn State.remove_concert(edit self, id: Str) {
 
 // Whether any concert, as drafted or as published, lists the song or the singer that has this id.
 fn State.is_listed(self, id: Str) -> Bool {
+  claim result == any concert_id: Text { @concert_lists(concert_id, id) }
+
   @concerts.all().values().any(stored => look_inside(stored).lists(id))
     or @published.all().values().any(it => it.concert.lists(id))
 }

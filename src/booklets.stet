@@ -34,6 +34,10 @@ export query mine(user: User, db: State) -> List<Notice> {
     }
   }
 
+  claim if succeeds {
+    every i in 1..result.size { result[i - 1].billing.date <= result[i].billing.date }
+  }
+
   db.concerts_for(user)
     .map(((id, billing)) => Notice { id, billing })
     .sorted_by(it => (it.billing.date, unicode.lower(it.billing.name)))
@@ -141,4 +145,11 @@ spec fn is_from_stands(sheet: Sheet, item: Billed, db: State, user: User) -> Boo
     and parts.is_true_entry(sheet.entry, db, user.id)
     and sheet.entry.standing is :current(cover)
     and parts.is_usual_since(sheet.marked.since, db, user.id, item.song_id, part_id, cover.number)
+    and every since in sheet.marked.since {
+      sheet.marked.marks_changes(
+        since,
+        parts.part_since(db, item.song_id, part_id, since, part),
+        part,
+      )
+    }
 }

@@ -154,6 +154,15 @@ export mutation publish(director: Staff, edit db: State, edit tx: Tx, seen: Seen
 }
 
 export mutation remove(director: Staff, edit db: State, seen: Seen<Listed>) {
+  // Only the concert that the director saw is removed, as they saw it.
+  claim db.concerts.differs_only_at((old db).concerts, seen.value.id)
+  claim if succeeds and (old db).concerts.has(seen.value.id) {
+    draft = (old db).concert_draft(director, seen.value.id)
+    draft.billing == seen.value.billing
+      and draft.items == seen.value.items
+      and (old db).saved_publication(seen.value.id)?.at == seen.value.published?.at
+  }
+
   id = seen.value.id
   if not db.concerts.has(id) { return }
   seen.check_unchanged(listed(director, db, id))

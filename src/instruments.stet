@@ -66,7 +66,17 @@ export mutation update(
   saved = db.instruments.get(id) else fail calls.not_found("That instrument has been removed.")
   edited = read(db, id, details.over(details_of(db, saved)))
   db.instruments.put(id, edited)
+  spec edited_db = db
   for (song_id, number) in db.unplayable_releases() {
+    invariant every song: Text {
+      every other: Int {
+        db.is_on_stands(song, other) == edited_db.is_on_stands(song, other)
+          or (not db.is_on_stands(song, other)
+            and edited_db.unplayable_releases().has((song, other))
+            and any it in to_withdraw { it.song_id == song and it.number == other })
+      }
+    }
+
     if to_withdraw.any(it => it.song_id == song_id and it.number == number) {
       db.take_off_stands(song_id, number)
     }

@@ -56,16 +56,19 @@ pub data Comparison { release: Int, since: Int }
 
 export query mine(user: User, db: State) -> List<Entry> {
   claim succeeds and every it in result {
-    db.is_given(user.id, it.part_id) and is_true_entry(it, db, user.id)
+    db.is_given(user.id, it.part_id)
+      and is_true_entry(it, db, user.id)
+      and db.has_had_part(it.song_id, it.singer_id, it.part_id)
   }
 
-  // Nobody is left unaware of a part that's on the stands for them.
+  // Nobody is left unaware of a part that's on the stands for them, or that has been.
   claim every song_id: Text {
     every singer_id: Text {
       every part_id: Text {
         if succeeds
             and db.is_given(user.id, part_id)
-            and part_on_stands(db, song_id, singer_id, part_id) is not none {
+            and (part_on_stands(db, song_id, singer_id, part_id) is not none
+              or db.has_had_part(song_id, singer_id, part_id)) {
           any it in result { it.is_for(song_id, singer_id, part_id) }
         }
       }
@@ -76,13 +79,15 @@ export query mine(user: User, db: State) -> List<Entry> {
   part_ids = db.part_ids(user)
   for done, part_id in part_ids {
     invariant every it in entries {
-      db.is_given(user.id, it.part_id) and is_true_entry(it, db, user.id)
+      db.is_given(user.id, it.part_id)
+        and is_true_entry(it, db, user.id)
+        and db.has_had_part(it.song_id, it.singer_id, it.part_id)
     }
 
     invariant every song_id: Text {
       every singer_id: Text {
         every id in part_ids[..done] {
-          if part_on_stands(db, song_id, singer_id, id) is not none {
+          if db.has_had_part(song_id, singer_id, id) {
             any it in entries { it.is_for(song_id, singer_id, id) }
           }
         }
@@ -99,19 +104,26 @@ export query mine(user: User, db: State) -> List<Entry> {
 
 fn entries_for(db: State, reader: PartReader) -> List<Entry> {
   claim succeeds and every it in result {
-    it.part_id == reader.part_id and is_true_entry(it, db, reader.user_id)
+    it.part_id == reader.part_id
+      and is_true_entry(it, db, reader.user_id)
+      and db.has_had_part(it.song_id, it.singer_id, it.part_id)
   }
 
   claim every song_id: Text {
     every singer_id: Text {
-      if succeeds and part_on_stands(db, song_id, singer_id, reader.part_id) is not none {
+      if succeeds and db.has_had_part(song_id, singer_id, reader.part_id) {
         any it in result { it.is_for(song_id, singer_id, reader.part_id) }
       }
     }
   }
 
   var entries = List<Entry>()
-  for (song_id, singer_id) in Set.of(db.songs_issued_to(reader)) {
+  sung = Set.of(db.songs_issued_to(reader))
+  for (song_id, singer_id) in sung {
+    invariant every key in sung {
+      _rest.has(key) or any it in entries { it.is_for(key.0, key.1, reader.part_id) }
+    }
+
     issue =
       db.current_issue(reader, song_id, singer_id) else latest_issue(db, reader, song_id, singer_id)
     entries.push(entry(db, reader, song_id, issue))
@@ -331,6 +343,11 @@ fn earlier_parts(
 }
 
 fn latest_issue(db: State, reader: PartReader, song_id: Str, singer_id: Str) -> Issue {
+  claim succeeds == db.has_had_part(song_id, singer_id, reader.part_id)
+  claim if succeeds {
+    result.singer_id == singer_id and db.issue(reader, song_id, result.number) == result
+  }
+
   number = issue_numbers(db, reader, song_id)
       .last_where(it => db.singer_of(song_id, it) == singer_id)
     else fail state.no_such_part()
@@ -386,7 +403,7 @@ spec fn Entry.is_for(self, song_id: Str, singer_id: Str, part_id: Str) -> Bool {
   @song_id == song_id and @singer_id == singer_id and @part_id == part_id
 }
 
-spec fn part_since(db: State, song_id: Str, part_id: Str, since: Int, current: Part) -> Part {
+pub spec fn part_since(db: State, song_id: Str, part_id: Str, since: Int, current: Part) -> Part {
   db.saved_part(song_id, since, part_id) else changes.as_written(current)
 }
 

@@ -70,10 +70,25 @@ fn State.songs_of(self, user: User) -> Set<(Text, Text)> {
     }
   }
 
-  Set.of(@part_ids(user).flat_map(part_id => @songs_issued_to(@reader(user, part_id))))
+  var theirs = List<(Text, Text)>()
+  part_ids = @part_ids(user)
+  for done, part_id in part_ids {
+    invariant every song_id: Text {
+      every singer_id: Text {
+        theirs.has((song_id, singer_id))
+          == any id in part_ids[..done] { @has_had_part(song_id, singer_id, id) }
+      }
+    }
+
+    theirs.append(@songs_issued_to(@reader(user, part_id)))
+  }
+
+  Set.of(theirs)
 }
 
 fn has_any(concert: Concert, songs: Set<(Text, Text)>) -> Bool {
+  claim result == any it in concert.items { songs.has((it.song_id, it.singer_id)) }
+
   concert.items.any(it => songs.has((copy it.song_id, copy it.singer_id)))
 }
 

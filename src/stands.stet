@@ -72,6 +72,13 @@ pub fn State.put_on_stands(edit self, song_id: Str, take release: Release) -> In
 
 // A claim in main.stet lists who calls this.
 pub fn State.take_off_stands(edit self, song_id: Str, number: Int) {
+  claim every id: Text {
+    every other: Int {
+      @is_on_stands(id, other)
+        == (old @is_on_stands(id, other) and not (id == song_id and other == number))
+    }
+  }
+
   @on_stands.put(song_id, Stands {
     numbers: @numbers_on_stands(song_id).filter(it => it != number),
   })

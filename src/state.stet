@@ -347,9 +347,12 @@ pub State is saved_state.Stored {
     proved require kept_intervals
 
     // A part could become unplayable from either side: by a release, or by an instrument's edit.
-    is_playable = on_stands.all_changes(before.on_stands, (song_id, _, _) => {
-      after.numbers_on_stands(song_id)
-        .all(number => before.is_on_stands(song_id, number) or after.can_play(song_id, number))
+    is_playable = on_stands.all_changes(before.on_stands, (song_id, old_stands, new_stands) => {
+      stands = new_stands else return true
+      stands.numbers.all(number => {
+        (old_stands is some(earlier) and earlier.numbers.has(number))
+          or after.can_play(song_id, number)
+      })
     })
 
     kept_playable = checks.keeps_rule("only parts that can be played go on the stands", is_playable)
