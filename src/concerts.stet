@@ -175,7 +175,7 @@ pub fn check_unlisted(director: Staff, db: State, id: Str, name: Str) {
   if listing.is_empty() { return }
   names = list(director, db).filter(it => listing.has(it.id)).map(name_concert).join(", ")
   fail calls.invalid(
-    "{name} is listed in {names}. Take those items out first, and publish again if they were published."
+    "{name} is listed in {names}. Take those items out, and publish again if need be, or else remove the concert."
   )
 }
 
