@@ -57,6 +57,8 @@ That the directors' mutations accept every valid request is only tested, and so 
 
 `stet test` opens the page as each kind of person and reads back the notes, figures and drawings. It compares the ranking with a plain search, and the parts with a plain model, over generated runs of edits, stale screens and calls that race. It compares the booklets with another model. It also tries lost replies, crashes and strangers. `stet test --scripts` runs a dozen releases of the longest song, and the longest concert, through the built server. It also opens a book that was saved when a song had one release on the stands.
 
+A booklet comes in one reply, with all of its marks. Thirty of the longest song open with a dozen unconfirmed releases each, but with 90 each, in different keys, the server refuses the booklet as too large. Its parts still open one by one.
+
 ## Finding your way
 - NOTES.md has the open questions and the rules.
 - share/ has notes and ranges, which both sides use. src/music/ shifts, ranks and marks changes, with no server in it.
