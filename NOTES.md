@@ -1,11 +1,11 @@
 # Notes
 
 ## Open questions
-None.
+- **What should "Update all" do when a singer's shift no longer works?** A correction can put a note out of that singer's range, or give an instrument one that it can't play. The ticket doesn't say, and that release can't be made. For now the whole update is refused, so that nobody gets the right note for one singer and the wrong note for the next. The question names each such release, and the director gives it another shift or withdraws it first. The other choice is to update the rest, and leave that one out of date.
 
 ## Rules that must always hold
 Who may see and do what:
-- A **director** keeps the instruments, singers, songs and concerts, ranks shifts, releases and withdraws, publishes, reads every part and booklet, and invites people. Nobody else can do any of that.
+- A **director** keeps the instruments, singers, songs and concerts, ranks shifts, releases, updates and withdraws, publishes, reads every part and booklet, and invites people. Nobody else can do any of that.
 - A **musician** reads the released parts of the instruments that a director has given them, and no others. A singer who has an account reads the sung line of what's released for them.
 - Nobody but a director sees a draft, of a song or of a concert.
 - A musician sees a published concert just when one of its items is on their list. No other musician learns that it exists.
@@ -28,6 +28,13 @@ Releases:
 - Drafting changes nobody's part, and a release is never edited.
 - A release stays on the stands until a director replaces it with another for its singer, withdraws it, or removes its song. It's never put back.
 - What's released is what the director was looking at.
+
+Updates ("Update all"):
+- An update releases the draft for just the singers whose release of that song is on the stands and out of date. It changes no other release, and no confirmation.
+- An update never changes a singer's shift.
+- The releases of one update reach the stands together. No musician is ever sent some without the rest.
+- Pressing it twice, or trying again after a lost reply, releases nothing twice.
+- Its releases are ordinary ones, so every rule here holds for them too.
 
 Concerts:
 - Everyone who opens a published concert gets the same items in the same order. An item's notes come only from the release on the stands for its song and singer.
@@ -73,6 +80,10 @@ Marks:
 - An edit that leaves an instrument unable to play a part on the stands is refused, unless the director agrees to withdraw those releases with it. Each is named by its song and singer.
 - Narrowing a singer's range leaves their release on the stands, and only the director is told.
 - A release is shown to the director as out of date if the same shift would now give other parts, or none.
+- "Update all" is on a song's releases while any on the stands is out of date. It first lists those, lowest number first, with each one's shift and its singer as they're called now. It names, once, each instrument that would lose its whole part in any of them.
+- An update's releases take the song's next numbers in that order, and all have its one message, which may be blank. The director is told their numbers and singers.
+- Nothing is updated while the song has no sung phrase, or any of those shifts no longer suits its singer and every instrument. The question says why.
+- An update is stopped once if its list or any of its parts has just changed, or the song has a newer release.
 - A comfortable note that's left blank follows the end of the singer's range. One that's typed stays where it is.
 - Someone whose account is disabled is still shown as not having read a part, until they're taken off its instrument or singer.
 - No two instruments have the same name.
