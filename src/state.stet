@@ -143,15 +143,17 @@ pub State is saved_state.Stored {
     proved require kept_together
 
     // Numbers aren't used again, so a musician's "I've read release 2" can't come to mean another.
+    // One change may take several, with no gap between them.
     is_next = on_stands.all_changes(before.on_stands, (song_id, _, _) => {
+      next = before.releases.count_under(song_id) + 1
       after.numbers_on_stands(song_id).all(number => {
         before.is_on_stands(song_id, number)
-          or (number == before.releases.count_under(song_id) + 1
+          or ((number == next or (number > next and after.is_on_stands(song_id, number - 1)))
             and not before.releases.has((song_id, number)))
       })
     })
 
-    kept_next = tx.keeps_rule("only a song's next release goes on the stands", is_next)
+    kept_next = tx.keeps_rule("only a song's next releases go on the stands", is_next)
     proved require kept_next
 
     // A withdrawal is a change of its own, so one can't be the side effect of another edit.
@@ -164,10 +166,10 @@ pub State is saved_state.Stored {
       and are_concerts_unchanged
     has_reason = on_stands.all_changes(before.on_stands, (song_id, _, _) => {
       if is_only_withdrawal or not songs.has(song_id) { return true }
-      next = before.latest_number(song_id) + 1
+      added = after.numbers_on_stands(song_id).filter(it => it > before.latest_number(song_id))
       before.numbers_on_stands(song_id).all(number => {
         after.is_on_stands(song_id, number)
-          or after.singer_of(song_id, next) == before.singer_of(song_id, number)
+          or added.any(it => after.singer_of(song_id, it) == before.singer_of(song_id, number))
           or not after.can_play(song_id, number)
       })
     })

@@ -93,11 +93,42 @@ test "a release for one singer leaves another's on the stands" {
   }).contains("stays on the stands")
 }
 
-test "only a song's next release goes on the stands" {
+test "only a song's next releases go on the stands" {
   expect broken_rule(:director, db => {
     db.releases.put(("layali", 3), release_of(2))
     db.on_stands.put("layali", Stands { numbers: [3] })
   }).contains("next release")
+}
+
+fn release_for(singer_id: Str) -> Release {
+  var release = release_of(2)
+  release.arrangement.voice.id = singer_id
+  release
+}
+
+test "one change can replace several singers' releases, but can't skip a number or drop another" {
+  var before = book()
+  for singer_id in ["nour", "karim"] {
+    before.singers.put(singer_id, dalia)
+    _ = before.put_on_stands("layali", release_for(singer_id))
+  }
+
+  expect after_two_releases(before, _ => {}) == ""
+  expect after_two_releases(before, db => db.take_off_stands("layali", 3))
+    .contains("stays on the stands")
+  expect after_two_releases(before, db => { _ = db.put_on_stands("layali", release_for("nour")) })
+    .contains("replaces")
+  expect after_two_releases(before, db => {
+    db.releases.put(("layali", 7), release_for("karim"))
+    db.on_stands.put("layali", Stands { numbers: [4, 5, 7] })
+  }).contains("next release")
+}
+
+fn after_two_releases(before: State, other_edit: fn(edit State)) -> Text {
+  broken_rule_from(before, :director, db => {
+    for singer_id in ["dalia", "nour"] { _ = db.put_on_stands("layali", release_for(singer_id)) }
+    other_edit(edit db)
+  })
 }
 
 test "a release that was replaced or withdrawn is never put back" {
