@@ -16,6 +16,7 @@ import ./releases
 import ./sample
 import ./shifts
 import ./songs
+import ./updates
 import ./test_band { Band, set_up }
 import ./parts
 import ./test_company { billing }
@@ -172,6 +173,7 @@ fn try_directors_writes(director: TestClient, outsiders: [TestClient]) {
   singer = copy director.send(Server.singers.list())[0]
   song_id = copy director.send(Server.songs.list())[0].id
   phrase = director.send(Server.phrases.list(song_id)).last() else never
+  update = Seen.of(director.send(Server.updates.plan(song_id)))
   for outsider in outsiders {
     replies = [
       outsider.post_call(Server.sample.load()),
@@ -181,6 +183,7 @@ fn try_directors_writes(director: TestClient, outsiders: [TestClient]) {
       outsider.post_call(Server.singers.remove(Seen.of(singer))),
       outsider.post_call(Server.phrases.add(song_id, phrase.details)),
       outsider.post_call(Server.phrases.remove(song_id, Seen.of(phrase))),
+      outsider.post_call(Server.updates.release_all(update, "")),
     ]
     expect replies.all(reply => reply.status() is 401 | 403)
   }
@@ -194,14 +197,14 @@ fn set_up_users(name: Str) -> Customer {
   (leaver, leaver_id) = invited("left-{name}", :director)
   release_song_for(director, name, players: [musician_id, leaver_id])
   entry = copy musician.send(Server.parts.mine())[0]
-  musician.send(Server.parts.confirm(entry.song_id, entry.part_id, Seen.of(1)))
+  musician.send(Server.parts.confirm(entry.song_id, entry.part_id, Seen.of(2)))
   Customer {
     people: [copy musician],
     staff: [copy director],
     staff_only: [
       "/_calls/people/*", "/_calls/instruments/*", "/_calls/singers/*", "/_calls/songs/*",
       "/_calls/phrases/*", "/_calls/shifts/*", "/_calls/releases/*", "/_calls/history/*",
-      "/_calls/sample/*", "/_calls/concerts/*",
+      "/_calls/sample/*", "/_calls/concerts/*", "/_calls/updates/*",
     ],
     refused: [
       (signed_out, "/_calls/account/me /_calls/parts/* /_calls/booklets/*"),
@@ -230,5 +233,9 @@ fn release_song_for(director: TestClient, name: Str, players: List<Text>) {
   director.send(Server.phrases.move(song_id, phrase_id, phrase_id))
   choice = director.send(Server.shifts.options(song_id, singer_id, none))?.chosen?.choice else never
   _ = director.send(Server.releases.release(Seen.of(choice), "Message for {name}"))
+  corrected = phrases.Details { ..verse, notes: "C4 D" }
+  _ = director.send(Server.phrases.update(song_id, phrase_id, Edit.of(verse, corrected)))
+  update = Seen.of(director.send(Server.updates.plan(song_id)))
+  _ = director.send(Server.updates.release_all(update, "Correction for {name}"))
   _ = publish_concert(director, "Concert of {name}", song_id, singer_id)
 }

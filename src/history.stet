@@ -59,10 +59,21 @@ pub fn on_stands(director: Staff, db: State, song_id: Str, singer_id: Str) -> On
   number = try db.number_on_stands(song_id, singer_id)
   release = try db.release(director, song_id, number)
   released = release.arrangement
+  now = parts_now(director, db, song_id, singer_id, released.shift)
+  OnStands { summary: Summary(db, number, release), is_out_of_date: now != released }
+}
+
+// What releasing the draft at this shift would give. Returns none if the shift doesn't work.
+pub fn parts_now(
+  director: Staff,
+  db: State,
+  song_id: Str,
+  singer_id: Str,
+  shift: Shift,
+) -> Arrangement? {
   singer = try db.singers.get(singer_id)
   band = db.instruments.all().to_map()
-  now = arrangement.arrange(db.draft(director, song_id), singer_id, singer, band, released.shift)
-  OnStands { summary: Summary(db, number, release), is_out_of_date: now != released }
+  arrangement.arrange(db.draft(director, song_id), singer_id, singer, band, shift)
 }
 
 // The newest comes first.

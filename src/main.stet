@@ -20,12 +20,13 @@ import ./releases
 import ./routes
 import ./songs
 import ./state { database }
+import ./updates
 
 // Only a function that takes a director can look inside a draft, apart from the store's rules.
 claim never uses private_rows.read_as except [state.open_draft, state.State.rules]
 
 // Only these change what's on the stands. Each has claims about when it does.
-claim never uses state.State.put_on_stands except [releases.release]
+claim never uses state.State.put_on_stands except [releases.release, updates.release_all]
 claim never uses state.State.take_off_stands except [releases.withdraw, instruments.update]
 claim never uses state.State.remove_song except [songs.remove]
 

@@ -17,6 +17,7 @@ import ./shifts
 import ./singers
 import ./songs
 import ./state { database }
+import ./updates
 
 // To keep one user from filling the server, add `calls_per_tenant` (`stet doc OVERLOAD`).
 pub fn config() -> http.Config {
@@ -41,6 +42,7 @@ pub fn add(edit router: backend.Router) {
   shifts.add_routes(edit router)
   singers.add_routes(edit router)
   songs.add_routes(edit router)
+  updates.add_routes(edit router)
   backend.add_sign_out(edit router, database)
   router.background(() => account_mail.send_codes(database))
   router.background(() => account_mail.send_links(database))

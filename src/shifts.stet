@@ -128,7 +128,11 @@ fn preview(made: Arrangement, released: Arrangement?, number: Int) -> List<Previ
 }
 
 // An instrument may have been renamed since the release, so this gives its name as it is now.
-fn left_out(made: Arrangement, released: Arrangement?, band: Map<Text, Instrument>) -> List<Text> {
+pub fn left_out(
+  made: Arrangement,
+  released: Arrangement?,
+  band: Map<Text, Instrument>,
+) -> List<Text> {
   claim names_left_out(result, made, released, band)
 
   earlier = released else return []
@@ -138,7 +142,7 @@ fn left_out(made: Arrangement, released: Arrangement?, band: Map<Text, Instrumen
 }
 
 // Whether they're just the instruments that have a part on the stands, and none in the new release.
-spec fn names_left_out(
+pub spec fn names_left_out(
   names: [Text],
   made: Arrangement,
   released: Arrangement?,

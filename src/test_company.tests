@@ -16,6 +16,7 @@ import ./releases
 import ./shifts
 import ./singers
 import ./songs
+import ./updates
 
 // Someone who signs in, and the id of their instrument, or their own as a singer.
 pub data Performer { client: TestClient, id: Text }
@@ -88,6 +89,15 @@ pub fn Company.edit_phrase(self, at: Int, change: fn(edit phrases.Details)) {
   var edited = copy saved.details
   change(edit edited)
   _ = @director.send(Server.phrases.update(@layali, saved.id, Edit.of(saved.details, edited)))
+}
+
+// What the director is asked before they update Layali.
+pub fn Company.update_plan(self) -> updates.Plan { @director.send(Server.updates.plan(@layali)) }
+
+// Returns the releases that it made, such as "3 for Dalia".
+pub fn Company.update_all(self, message: Remark = "") -> List<Text> {
+  @director.send(Server.updates.release_all(Seen.of(@update_plan()), message))
+    .map(it => "{it.number} for {it.singer}")
 }
 
 // Their list, with entries such as "Layali for Dalia: 1 unread".
