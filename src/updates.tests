@@ -1,15 +1,17 @@
 import calls { Edit }
 import tasks
-import server/scenarios { anonymous }
+import test_tabs { BrowserTab, css }
+import server/scenarios { anonymous, becomes_true, wait }
 import ./booklets
 import ./history
 import ./instruments
 import ./main { play }
+import ./marks { highlighted, marks_shown }
 import ./releases
 import ./singers
 import ./test_company { Company, Performer, billing, set_up }
 
-with scenarios
+with scenarios, test_tabs
 
 fn correct_a(company: Company) {
   company.edit_phrase(0, phrase => { phrase.notes = "D4 Ed F A" })
@@ -221,5 +223,156 @@ test "an update is made whole and once, even if the server crashes or its disk f
     expect listed == before_update or listed == after_update
     expect same_call.send(call).map(it => it.number) == [3, 4]
     expect company.qanun.list() == after_update
+  })
+}
+
+// ## The page
+
+fn open_releases(company: Company) -> BrowserTab {
+  company.director.open_tab("/songs/{company.layali}/releases")
+}
+
+fn ask(company: Company) -> BrowserTab {
+  tab = open_releases(company)
+  tab.click("Update all")
+  tab
+}
+
+fn listed(tab: BrowserTab) -> List<Text> { tab.texts(css("dialog li")) }
+
+fn stands_shown(tab: BrowserTab) -> List<Text> { tab.texts(css("section h2")) }
+
+const both_made = "Now on the stands: release 3 for Dalia and release 4 for Karim."
+
+test "the button comes with a correction, asks first, and changes nothing if that's canceled" {
+  play(() => {
+    company = set_up()
+    tab = open_releases(company)
+    expect not tab.is_visible("Update all")
+    correct_a(company)
+    expect becomes_true(15s, () => tab.is_visible("2 releases are out of date."))
+    tab.click("Update all")
+    expect listed(tab) == ["Release 1 for Dalia, as written", "Release 2 for Karim, down 1 tone"]
+    expect tab.count(css("dialog .alert")) == 0
+    tab.type("Message for the musicians", "Never mind")
+    tab.click("Cancel")
+    expect stands_shown(tab) == ["Release 2 is on the stands", "Release 1 is on the stands"]
+    expect release_count(company) == 2
+    tab.click("Update all")
+    expect tab.value("Message for the musicians") == ""
+  })
+}
+
+test "an update gives each singer an ordinary release, with the message and the usual marks" {
+  play(() => {
+    company = set_up()
+    Company { oud, qanun, dalia, karim, layali, .. } = company
+    for number in [1, 2] { oud.confirm(layali, number) }
+    correct_a(company)
+    tab = ask(company)
+    tab.type("Message for the musicians", "Last note fixed")
+    tab.click("Release to everyone")
+    expect tab.is_visible(both_made) and not tab.is_visible("Update all")
+    expect stands_shown(tab) == ["Release 4 is on the stands", "Release 3 is on the stands"]
+    expect oud.list()[..2] == after_update and qanun.list() == after_update
+    expect ouds_a(company, dalia) == "D4 E½♭4 F4 A4" and ouds_a(company, karim) == "C4 D½♭4 E♭4 G4"
+    for (singer, since, last_note) in [(copy dalia, 1, "A4"), (copy karim, 2, "G4")] {
+      part = oud.client.open_tab("/parts/{layali}/{singer.id}/{oud.id}")
+      expect marks_shown(part) == ["A: Notes changed, since release {since}"]
+      expect highlighted(part) == [last_note] and part.has_text(css("main"), "Last note fixed")
+    }
+  })
+}
+
+test "the question lists only what's out of date" {
+  play(() => {
+    company = set_up()
+    correct_a(company)
+    _ = company.release(company.layali, company.dalia, 0)
+    tab = ask(company)
+    expect listed(tab) == ["Release 2 for Karim, down 1 tone"]
+    tab.click("Release to everyone")
+    expect tab.is_visible("Now on the stands: release 4 for Karim.")
+  })
+}
+
+test "the question names an instrument that would lose its part, once" {
+  play(() => {
+    company = set_up()
+    company.edit_phrase(1, phrase => { phrase.instrument_ids = [company.oud.id] })
+    tab = ask(company)
+    expect tab.texts(css(".left-out")) == ["Qanun would lose its whole part."]
+    tab.click("Release to everyone")
+    expect company.qanun.list() == ["Layali for Dalia: not in 3", "Layali for Karim: not in 4"]
+  })
+}
+
+test "the question says which shift no longer works, and can't be answered with a yes" {
+  play(() => {
+    company = set_up()
+    company.edit_phrase(0, phrase => { phrase.notes = "D4 Ed F G3" })
+    tab = ask(company)
+    expect listed(tab).size == 2 and tab.is_disabled("Release to everyone")
+    expect tab.has_text(css("dialog .alert"), "The shift of release 2 no longer suits Karim")
+  })
+}
+
+test "a director is stopped once if the update changes while they're being asked" {
+  play(() => {
+    company = set_up()
+    correct_a(company)
+    tab = ask(company)
+    is_withdrawn = each(false, true)
+    if is_withdrawn {
+      company.director.send(Server.releases.withdraw(company.layali, 1))
+    } else {
+      company.edit_phrase(0, phrase => { phrase.notes = "D4 Ed F F" })
+    }
+
+    wait(15s)
+    tab.click("Release to everyone")
+    expect tab.has_text(css("dialog"), "changed") and release_count(company) == 2
+    tab.click("Release to everyone")
+    expect release_count(company) == if is_withdrawn { 3 } else { 4 }
+  })
+}
+
+test "an update is made once, and the director is told, whatever the network does" {
+  play(() => {
+    company = set_up()
+    correct_a(company)
+    tab = ask(company)
+    tab.type("Message for the musicians", "Last note fixed")
+    tab.set_network(each(:lost_request(1), :lost_reply(1), :lost_reply(3), :repeat(5s)))
+    tab.click("Release to everyone")
+    expect becomes_true(45s, () => tab.is_visible(both_made))
+    wait(45s)
+    expect not tab.screen().contains("may not have been saved")
+    expect release_count(company) == 4
+    expect stands_shown(tab) == ["Release 4 is on the stands", "Release 3 is on the stands"]
+
+    // The next correction doesn't bring back the question, or its message.
+    company.edit_phrase(0, phrase => { phrase.notes = "D4 Ed F F" })
+    wait(15s)
+    tab.click("Update all")
+    expect tab.value("Message for the musicians") == ""
+  })
+}
+
+// Every reply is lost, or else the page would see the update, and have no button to press again.
+test "trying again after the page has given up on the reply releases nothing twice" {
+  play(() => {
+    company = set_up()
+    correct_a(company)
+    tab = ask(company)
+    tab.set_network(:lost_reply(1_000), only: "/_calls/")
+    tab.click("Release to everyone")
+    wait(2m)
+    expect release_count(company) == 4
+    tab.click("Release to everyone")
+    tab.set_network(:ok)
+    wait(45s)
+    expect release_count(company) == 4
+    expect stands_shown(tab) == ["Release 4 is on the stands", "Release 3 is on the stands"]
   })
 }

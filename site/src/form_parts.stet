@@ -51,6 +51,15 @@ pub view ClefField(edit clef: Draft<Clef>) {
   </label>
 }
 
+pub view MessageField() {
+  <div>
+    <label>
+      "Message for the musicians"
+      <textarea name="message" dir="auto" placeholder="Optional"></textarea>
+    </label>
+  </div>
+}
+
 pub view FormButtons(on.close) {
   <footer>
     <button type="button" on.click={on.close()}>"Cancel"</button>

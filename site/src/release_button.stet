@@ -5,7 +5,7 @@ import router
 import ../../share/note
 import ../../src/releases
 import ../../src/shifts { Chosen }
-import ./form_parts { FormDialog }
+import ./form_parts { FormDialog, MessageField }
 import ./preview { LeftOut }
 
 pub view ReleaseButton(chosen: Chosen, singer: Text) {
@@ -32,12 +32,7 @@ pub view ReleaseButton(chosen: Chosen, singer: Text) {
           "Every musician gets their part at once, in place of any that they have for this song with {singer}."
         </p>
         <LeftOut names={chosen.left_out}/>
-        <div>
-          <label>
-            "Message for the musicians"
-            <textarea name="message" dir="auto" placeholder="Optional"></textarea>
-          </label>
-        </div>
+        <MessageField/>
         <footer>
           <button type="button" on.click={@is_asking = false}>"Cancel"</button>
           <button class="primary">"Release to everyone"</button>

@@ -8,16 +8,20 @@ import ../../share/note
 import ../../src/history { Desk, OnStands, Summary }
 import ../../src/releases
 import ../../src/songs
+import ../../src/updates
 import ./layout { Shell }
 import ./song_header { SongHeader, describe_key }
+import ./update_button { UpdateButton }
 
 view ReleasesScreen(id: Text) at "/songs/{id}/releases" in Shell {
   live song = await Server.songs.one(id)
   live all = await Server.history.list(id)
   live desks = await Server.history.desks(id)
+  live plan = await Server.updates.plan(id)
 
   <main class="flow">
     <SongHeader song={@song}/>
+    if not @plan.stale.is_empty() { <UpdateButton plan={@plan}/> }
     for current in @song.on_stands key current.summary.number {
       <CurrentRelease
         song_id={id}
