@@ -28,6 +28,7 @@ type Step =
   | release(Act)
   | withdraw(Act)
   | toggle_qanun
+  | update_layali
 
 // ## The model
 
@@ -78,6 +79,13 @@ fn Model.apply(edit self, step: Step) -> Bool {
     }
     :withdraw(act) => @take_off(act)
     :toggle_qanun => @has_qanun = not @has_qanun
+    :update_layali => {
+      stale = @releases.filter(
+        it => it.is_on_stands and it.act.title == "Layali" and it.has_qanun != @has_qanun
+      )
+      if stale.is_empty() { return false }
+      for it in stale { _ = @apply(:release(it.act)) }
+    }
   }
 
   true
@@ -119,7 +127,7 @@ fn send(company: Company, id: Text, step: Step, model: Model) fails CallError {
     }
     :publish => company.publish(id)
     :release(act) => {
-      // No two releases of a song have the same shift, so none is refused as a repeat.
+      // No earlier release of the song has this shift, so it isn't refused as a repeat.
       singer = performer(company, act.singer)
       _ = company.release(song_id(company, act), singer, model.next_number(act))
     }
@@ -130,6 +138,7 @@ fn send(company: Company, id: Text, step: Step, model: Model) fails CallError {
       phrase.instrument_ids = [company.oud.id]
       if not model.has_qanun { phrase.instrument_ids.push(company.qanun.id) }
     })
+    :update_layali => _ = company.update_all()
   }
 }
 

@@ -11,6 +11,7 @@ import ./phrases
 import ./releases
 import ./singers
 import ./test_band { Band }
+import ./updates
 
 with scenarios
 
@@ -23,6 +24,7 @@ type Step =
   | release_as_written
   | release_lower
   | release_for_karim
+  | update_all
   | withdraw
   | withdraw_karims
   | retype_verse
@@ -118,6 +120,15 @@ fn Model.needs_d4(self, singer: Who) -> Bool {
   @released(singer) is some(parts) and parts.nay.any(it => it.pitches.has(100))
 }
 
+// The parts that would replace each release that's out of date, lowest number first.
+fn Model.corrections(self) -> List<Parts> {
+  @on_stands.values().sorted().filter_map(number => {
+    released = @releases[number - 1]
+    now = @parts(released.singer, released.shift)
+    if now == released { none } else { now }
+  })
+}
+
 // Takes a step that was chosen on a screen which showed `seen`. Returns false if it's refused.
 fn Model.apply(edit self, step: Step, seen: Model) -> Bool {
   singer = step.singer()
@@ -129,6 +140,14 @@ fn Model.apply(edit self, step: Step, seen: Model) -> Bool {
       if not @has(singer) or not is_as_seen or @released(singer) == parts { return false }
       @releases.push(parts)
       @on_stands[singer] = @releases.size
+    }
+    :update_all => {
+      corrections = @corrections()
+      if corrections != seen.corrections() or @releases.size != seen.releases.size { return false }
+      for parts in corrections {
+        @releases.push(parts)
+        @on_stands[parts.singer] = @releases.size
+      }
     }
     :withdraw | :withdraw_karims => {
       number = @on_stands.get(singer) else return true
@@ -267,6 +286,13 @@ fn prepare(bands: Bands, step: Step, seen: Model) -> Call? {
     :release_as_written | :release_lower | :release_for_karim => {
       if not seen.has(step.singer()) { return none }
       director.new_call(Server.releases.release(band.choose(step.shift()), ""))
+    }
+    :update_all => {
+      plan = director.send(Server.updates.plan(band.song))
+      expect plan.stale.map(it => some(it.number))
+        == seen.corrections().map(it => seen.on_stands.get(it.singer))
+      if plan.stale.is_empty() { return none }
+      director.new_call(Server.updates.release_all(Seen.of(plan), ""))
     }
     :withdraw | :withdraw_karims =>
       director.new_call(Server.releases.withdraw(band.song, try on_stands))
@@ -443,6 +469,23 @@ test "any two calls from the same moment agree with the model, in either order" 
     for next in [first, second].filter_map(step => pending(bands, step, model)) {
       send_and_compare(bands, edit model, next)
     }
+  })
+}
+
+// Few generated runs have two releases that are both out of date.
+test "an update for two singers and any other call agree with the model, in either order" {
+  set_time_limit(2m)
+  (other, is_update_first) = (each(Step.all), each(true, false))
+  play(() => {
+    bands = set_up()
+    var model = Model {}
+    take_steps(bands, edit model, [:release_for_karim, :release_as_written, :rest_nay_in_intro])
+    racing: [Step; 2] = if is_update_first { [:update_all, other] } else { [other, :update_all] }
+    for next in racing.filter_map(step => pending(bands, step, model)) {
+      send_and_compare(bands, edit model, next)
+    }
+
+    take_steps(bands, edit model, [:update_all])
   })
 }
 
