@@ -2,6 +2,7 @@
 """Ranks, releases and reads the longest song allowed, for a large orchestra, on the built server.
 
 It then publishes the longest concert allowed, with that song for every item, and reads a booklet.
+Last, it corrects the song for many singers at once.
 """
 import pathlib
 import sys
@@ -9,7 +10,7 @@ import sys
 sys.path.insert(0, str(pathlib.Path(__file__).resolve().parent / "support"))
 from built_server import Client, running
 
-INSTRUMENTS, PHRASES, NOTES, RELEASES, ITEMS = 30, 40, 64, 12, 30
+INSTRUMENTS, PHRASES, NOTES, RELEASES, ITEMS, SINGERS = 30, 40, 64, 12, 30, 8
 SCALE = ["D4", "Ed4", "F4", "G4", "A4", "Bb4", "C5", "D5"]
 PITCHES = [100, 103, 106, 110, 114, 116, 120, 124]
 
@@ -48,6 +49,25 @@ def publish_longest_concert(director, song, singer):
     return concert
 
 
+def update_every_singer(director, song):
+    call, timed = director.call, director.timed
+    others = [f"Singer {i}" for i in range(1, SINGERS)]
+    for shift, name in enumerate(others):
+        singer = call("singers/add", details={"name": name, "lowest": "C0", "highest": "B+8"})
+        options = call("shifts/options", song_id=song, wanted_singer=singer, wanted_shift=shift)
+        call("releases/release", seen=options["chosen"]["choice"], message="")
+    call("phrases/remove", song_id=song, seen=call("phrases/list", song_id=song)[0])
+    released = timed("updates/release_all", seen=timed("updates/plan", song_id=song), message="")
+    expected = enumerate(["Dalia", *others], start=RELEASES + SINGERS)
+    assert [(it["number"], it["singer"]) for it in released] == list(expected)
+
+
+def check_updated(director, song):
+    on_stands = director.call("songs/one", id=song)["on_stands"]
+    assert [it["summary"]["shift"] for it in reversed(on_stands)] == [-RELEASES, *range(SINGERS - 1)]
+    assert not any(it["is_out_of_date"] for it in on_stands)
+
+
 def check_part(sheet):
     lines = sheet["marked"]["lines"]
     expected = [pitch - RELEASES for pitch in PITCHES] * (NOTES // len(SCALE))
@@ -66,3 +86,6 @@ with running():
     check_part(sheet)
     booklet = director.timed("booklets/open", id=concert, only_part=instrument)
     assert [page["sheets"] for page in booklet["pages"]] == [[sheet]] * ITEMS
+    update_every_singer(director, song)
+with running():
+    check_updated(Client("director"), song)
