@@ -13,7 +13,13 @@ pub Stands is store.Row {
 }
 
 // A song's releases are numbered from 1. Returns 0 if it has none.
-pub fn State.latest_number(self, song_id: Str) -> Int { @releases.count_under(song_id) }
+pub fn State.latest_number(self, song_id: Str) -> Int {
+  claim result == @release_count(song_id)
+
+  @releases.count_under(song_id)
+}
+
+pub spec fn State.release_count(self, song_id: Str) -> Int { @releases.count_in(:under(song_id)) }
 
 // The id of the singer whom a release is for.
 pub fn State.singer_of(self, song_id: Str, number: Int) -> Text? {
@@ -62,12 +68,96 @@ pub fn State.all_on_stands(self) -> List<(Text, Int)> {
 
 // Replaces whatever was on the stands for its singer, for everyone in one change.
 pub fn State.put_on_stands(edit self, song_id: Str, take release: Release) -> Int {
+  claim result == old @release_count(song_id) + 1 and @release_count(song_id) == result
+  claim every other: Int {
+    @is_on_stands(song_id, other)
+      == (other == result
+        or (old @is_on_stands(song_id, other)
+          and old @singer_of(song_id, other) != (old release).arrangement.voice.id))
+  }
+
   number = @latest_number(song_id) + 1
   others = @numbers_on_stands(song_id)
     .filter(it => @singer_of(song_id, it) != release.arrangement.voice.id)
   @releases.insert((song_id, number), release)
   @on_stands.put(song_id, Stands { numbers: others + [number] })
   number
+}
+
+// Gives them the song's next numbers, in order. Each is for a different singer.
+pub fn State.put_all_on_stands(edit self, song_id: Str, take releases: List<Release>) {
+  proved require every i in 0..releases.size {
+    every j in 0..i {
+      releases[i].arrangement.voice.id != releases[j].arrangement.voice.id
+    }
+  }
+
+  spec before = old self
+  spec added = old releases
+  spec latest = before.release_count(song_id)
+  claim @has_added(before, song_id, added, added.size)
+
+  // Each is then the only one on the stands for its singer.
+  claim every i, it in added {
+    @singer_of(song_id, latest + 1 + i) == it.arrangement.voice.id
+      and @number_on_stands(song_id, it.arrangement.voice.id) == latest + 1 + i
+      and every number in @numbers_on_stands(song_id) {
+        number == latest + 1 + i or @singer_of(song_id, number) != it.arrangement.voice.id
+      }
+  }
+
+  // The other singers keep theirs, and a release only comes off for a new one of its singer's.
+  claim every id: Text {
+    every singer_id: Text {
+      (id == song_id and any it in added { it.arrangement.voice.id == singer_id })
+        or @number_on_stands(id, singer_id) == before.number_on_stands(id, singer_id)
+    }
+  }
+
+  claim every number in before.numbers_on_stands(song_id) {
+    @is_on_stands(song_id, number) or any other in @numbers_on_stands(song_id) {
+      other > latest and @singer_of(song_id, other) == before.singer_of(song_id, number)
+    }
+  }
+
+  claim every id: Text {
+    every number: Int {
+      if before.can_play(id, number) { @can_play(id, number) }
+    }
+  }
+
+  for done, release in take releases {
+    invariant @has_added(before, song_id, added, done)
+
+    _ = @put_on_stands(song_id, release)
+  }
+}
+
+// Whether the first `count` of them are now the song's newest releases, each on the stands in place
+// of its singer's, and nothing else has changed.
+spec fn State.has_added(self, before: State, song_id: Str, added: [Release], count: Int) -> Bool {
+  latest = before.release_count(song_id)
+  identical(self, State { ..before, releases: @releases, on_stands: @on_stands })
+    and @on_stands.differs_only_at(before.on_stands, song_id)
+    and @release_count(song_id) == latest + count
+    and (every id: Text {
+      every number: Int {
+        if id == song_id and latest < number <= latest + count {
+          before.releases.row((id, number)) is none
+            and @releases.row((id, number)) is some(saved)
+            and identical(saved, added[number - latest - 1])
+        } else {
+          identical(@releases.row((id, number)), before.releases.row((id, number)))
+        }
+      }
+    })
+    and every number: Int {
+      @is_on_stands(song_id, number)
+        == (latest < number <= latest + count
+          or (before.is_on_stands(song_id, number) and every i in 0..count {
+            before.singer_of(song_id, number) != added[i].arrangement.voice.id
+          }))
+    }
 }
 
 // A claim in main.stet lists who calls this.

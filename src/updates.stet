@@ -3,6 +3,7 @@ import calls { Seen }
 import server/backend { Staff, Tx }
 import ./fingerprint
 import ./history { parts_now }
+import ./music/arrangement { Arrangement }
 import ./music/shifting { Shift }
 import ./music/song { Remark, Song }
 import ./shifts
@@ -24,16 +25,70 @@ pub data Stale {
 pub data Plan { song_id: Text, follows: Int, stale: List<Stale>, obstacle: Text? }
 
 export query plan(director: Staff, db: State, song_id: Text) -> Plan {
+  claim succeeds == db.songs.has(song_id)
+  claim if succeeds {
+    result.song_id == song_id and result.follows == db.release_count(song_id)
+  }
+
+  // It lists just the releases that are out of date, each once, and says what's true of each.
+  claim if succeeds {
+    every it in result.stale { is_true_of(it, director, db, song_id) }
+  }
+
+  claim every singer_id: Text {
+    if succeeds and is_out_of_date(director, db, song_id, singer_id) {
+      any it in result.stale { it.singer_id == singer_id }
+    }
+  }
+
+  claim if succeeds {
+    every i in 0..result.stale.size {
+      every j in 0..i { result.stale[j].number < result.stale[i].number }
+    }
+  }
+
+  claim if succeeds {
+    (result.obstacle is none)
+      == (not result.stale.is_empty()
+        and (any phrase in db.draft(director, song_id).phrases { phrase.is_sung })
+        and every it in result.stale { it.fingerprint is not none })
+  }
+
   song = db.draft(director, song_id)
-  stale = db.singers.all()
-    .keys()
-    .filter_map(singer_id => stale_for(director, db, song_id, singer_id))
-    .sorted_by(it => it.number)
+  var found = List<Stale>()
+  singer_ids = db.singers.all().keys()
+  for done, singer_id in singer_ids {
+    invariant every it in found {
+      is_true_of(it, director, db, song_id) and singer_ids[..done].has(it.singer_id)
+    }
+
+    invariant found.all_distinct(it => it.number)
+    invariant every id in singer_ids[..done] {
+      if is_out_of_date(director, db, song_id, id) {
+        any it in found { it.singer_id == id }
+      }
+    }
+
+    if stale_for(director, db, song_id, singer_id) is some(it) { found.push(it) }
+  }
+
+  spec unsorted = found
+  stale = found.sorted_by(it => it.number)
+  proof permutation_distinct(unsorted, stale, it => it.number)
   Plan { song_id, follows: db.latest_number(song_id), stale, obstacle: obstacle(song, stale) }
 }
 
 // Returns none if the singer has no release on the stands, or it's up to date.
 fn stale_for(director: Staff, db: State, song_id: Str, singer_id: Str) -> Stale? {
+  claim if db.songs.has(song_id) { succeeds }
+  claim if succeeds {
+    (result is not none) == is_out_of_date(director, db, song_id, singer_id)
+  }
+
+  claim if succeeds and result is some(it) {
+    it.singer_id == singer_id and is_true_of(it, director, db, song_id)
+  }
+
   number = try db.number_on_stands(song_id, singer_id)
   released = try db.released(director, song_id, singer_id)
   singer = try db.singers.get(singer_id)
@@ -73,6 +128,57 @@ export mutation release_all(
   seen: Seen<Plan>,
   message: Remark,
 ) -> List<Released> {
+  spec asked = seen.value
+
+  // It succeeds just when the director would still be asked the same, and there's no obstacle.
+  claim succeeds
+    == ((old db).songs.has(asked.song_id)
+      and asked == plan(director, old db, asked.song_id)
+      and asked.obstacle is none)
+
+  // The releases that the director was asked about take the next numbers, in that order. Each is on
+  // the stands, with the message, and with the parts whose fingerprint was sent back.
+  claim if succeeds {
+    result.size == asked.stale.size and every i, it in asked.stale {
+      result[i].number == asked.follows + 1 + i
+        and result[i].singer == it.singer
+        and db.number_on_stands(asked.song_id, it.singer_id) == result[i].number
+        and db.saved_release(asked.song_id, result[i].number) is some(saved)
+        and saved.message == message
+        and it.fingerprint == fingerprint.of(saved.arrangement)
+        and saved.arrangement == arranged(director, old db, asked.song_id, it.singer_id, it.shift)
+    }
+  }
+
+  // The song then has a newer release than they saw, so the same call can't succeed again.
+  claim if succeeds {
+    (old db).release_count(asked.song_id) == asked.follows
+      and db.release_count(asked.song_id) == asked.follows + result.size
+      and result.size > 0
+  }
+
+  // No singer's shift changes, and nobody gains or loses a release, in any song.
+  claim every id: Text {
+    every singer_id: Text {
+      db.released(director, id, singer_id)?.shift
+        == (old db).released(director, id, singer_id)?.shift
+    }
+  }
+
+  // No singer is left with the wrong note.
+  claim every singer_id: Text {
+    if succeeds { not is_out_of_date(director, db, asked.song_id, singer_id) }
+  }
+
+  // Every confirmation stays, and so does each release that's up to date or of another song.
+  claim db.receipts.contents() == (old db).receipts.contents()
+  claim every id: Text {
+    every singer_id: Text {
+      (id == asked.song_id and is_out_of_date(director, old db, id, singer_id))
+        or db.number_on_stands(id, singer_id) == (old db).number_on_stands(id, singer_id)
+    }
+  }
+
   song_id = seen.value.song_id
   current = plan(director, db, song_id)
   if current.obstacle is some(reason) { fail calls.invalid(reason) }
@@ -81,19 +187,112 @@ export mutation release_all(
     message: "These releases or their parts have changed since you saw them. Check them and try again.",
   )
 
-  var released = List<Released>()
-  for it in current.stale {
-    made = parts_now(director, db, song_id, it.singer_id, it.shift)
-      else panic("the plan has no obstacle")
-    number = db.put_on_stands(song_id, Release {
-      arrangement: made,
-      message,
-      released_by: director.id,
-      released_at: tx.now,
-    })
+  releases = new_parts(director, db, song_id, current.stale).map(made => Release {
+    arrangement: made,
+    message,
+    released_by: director.id,
+    released_at: tx.now,
+  })
 
-    released.push(Released { number, singer: it.singer })
+  db.put_all_on_stands(song_id, releases)
+
+  // The store's rule that a release has all of the draft needs this.
+  prove every number: Int {
+    if current.follows < number <= current.follows + current.stale.size {
+      db.saved_release(song_id, number) is some(saved)
+        and db.songs.row(song_id) is some(stored)
+        and has_whole_draft(saved.arrangement, state.open_draft(director, stored), db)
+    }
   }
 
-  released
+  List.filled_by(current.stale.size, i => Released {
+    number: current.follows + 1 + i,
+    singer: current.stale[i].singer,
+  })
+}
+
+// The parts that replace each of them, in order. Call this only if there's no obstacle.
+fn new_parts(director: Staff, db: State, song_id: Str, stale: [Stale]) -> List<Arrangement> {
+  claim if db.songs.has(song_id) { succeeds }
+  claim if succeeds {
+    result.size == stale.size
+      and every i, it in stale { is_made_for(result[i], it, director, db, song_id) }
+  }
+
+  var all = List<Arrangement>()
+  for done, it in stale {
+    invariant all.size == done
+      and every i in 0..done { is_made_for(all[i], stale[i], director, db, song_id) }
+
+    all.push(
+      parts_now(director, db, song_id, it.singer_id, it.shift) else panic("there's no obstacle")
+    )
+  }
+
+  all
+}
+
+// ## What an update has to be
+
+spec fn arranged(
+  director: Staff,
+  db: State,
+  song_id: Str,
+  singer_id: Str,
+  shift: Shift,
+) -> Arrangement? {
+  draft = state.open_draft(director, try db.songs.row(song_id))
+  singer = try db.singers.row(singer_id)
+  arrangement.arrange(draft, singer_id, singer, db.instruments.all().to_map(), shift)
+}
+
+// The store's rules keep a singer while a release for them is on the stands.
+spec fn is_out_of_date(director: Staff, db: State, song_id: Str, singer_id: Str) -> Bool {
+  db.songs.has(song_id)
+    and db.singers.has(singer_id)
+    and db.released(director, song_id, singer_id) is some(released)
+    and arranged(director, db, song_id, singer_id, released.shift) != released
+}
+
+spec fn is_true_of(it: Stale, director: Staff, db: State, song_id: Str) -> Bool {
+  released = db.released(director, song_id, it.singer_id) else return false
+  band = db.instruments.all().to_map()
+  is_out_of_date(director, db, song_id, it.singer_id)
+    and db.number_on_stands(song_id, it.singer_id) == it.number
+    and db.singers.row(it.singer_id)?.name == it.singer
+    and it.shift == released.shift
+    and match arranged(director, db, song_id, it.singer_id, it.shift) {
+      none => it.fingerprint is none
+      some(made) => it.fingerprint == fingerprint.of(made)
+        and shifts.names_left_out(it.left_out, made, released, band)
+    }
+}
+
+// Whether they're the draft's parts for this singer and shift, and so pass the store's rules.
+spec fn is_made_for(
+  made: Arrangement,
+  it: Stale,
+  director: Staff,
+  db: State,
+  song_id: Str,
+) -> Bool {
+  stored = db.songs.row(song_id) else return false
+  singer = db.singers.row(it.singer_id) else return false
+  arranged(director, db, song_id, it.singer_id, it.shift) == made
+    and made.voice.id == it.singer_id
+    and made.shift == it.shift
+    and made.keeps_intervals()
+    and has_whole_draft(made, state.open_draft(director, stored), db)
+    and made.voice.is_within(singer.range)
+    and every part in made.parts {
+      db.instruments.row(part.id) is some(instrument)
+        and part.is_playable(instrument.compass)
+        and part.moves_only_as_needed(instrument.compass, made.shift)
+    }
+}
+
+spec fn has_whole_draft(made: Arrangement, draft: Song, db: State) -> Bool {
+  made.is_copied_from(draft) and every id: Text {
+    if db.instruments.has(id) and draft.has_phrase_for(id) { made.has_part(id) }
+  }
 }
