@@ -2,7 +2,7 @@
 
 A part book for a Cairo ensemble that moves each song to suit whoever is singing, quarter tones and all.
 
-The director records what each instrument can play and each singer can reach, and types a song a phrase at a time, as in `D4 Ed F G` or `re4 mid fa sol`. The app ranks the shifts that fit a singer, moves an instrument's phrase by an octave where it has to, and says which note blocks each of the other shifts. The director releases one for each singer who has the song. Each musician then has their own part on a stave, with what has changed marked, and can play it back, print it, and say that they've read it.
+The director records what each instrument can play and each singer can reach, and types a song a phrase at a time, as in `D4 Ed F G` or `re4 mid fa sol`. The app ranks the shifts that fit a singer, moves an instrument's phrase by an octave where it has to, and says which note blocks each of the other shifts. The director releases one for each singer who has the song. Each musician then has their own part on a stave, with what has changed marked, and can play it back, print it, and say that they've read it. After a correction, **Update all**, under a song's **Releases**, releases it again for every singer whose release is out of date, each at the shift that they have.
 
 A concert is a running order of songs and their singers. Once the director publishes it, each musician has one booklet of their parts, which follows the stands and prints in one go. The director sees which releases are missing or out of date, and who hasn't read them.
 
@@ -41,6 +41,9 @@ When a new version starts on old rows, it checks just the intervals, and that wh
 - The preview comes with the names of just those instruments that have a part in this singer's release on the stands, and would have none.
 - A withdrawal, or an instrument's edit, takes off only a release that the director named.
 - Releasing or withdrawing for one singer leaves every confirmation and earlier release as it was, and every other singer's release on the stands.
+- The question before an update has just the song's releases that are out of date, lowest number first, each with its singer and shift, and the instruments that would lose their part in it. It allows the update just when it lists a release, the song has a sung phrase, and each of those shifts still works. How the page words that, and that it names each instrument once, are only tested.
+- An update is made just when it's allowed, and the question is still as the director saw it. It releases the draft for each of those singers, with the song's next numbers in that order and the one message, and returns those numbers and singers. None of the song's releases is then out of date.
+- An update changes no singer's shift, and gives nobody a release who had none on the stands. Every confirmation stays, and so does each release that's up to date or of another song. Once it's made, the song has a newer release than the question had, so the same request can't release again. Its releases are one change to the store. That no musician is sent part of one, even in a race or a crash, is only tested.
 - A part goes only to a director or its own performers, and they're never refused one that's on the stands. It has the notes, names and words that are there, or no notes if it has been withdrawn or left out. A musician's list has an entry for each song, singer and part that a release has given them, and no other.
 - A musician's marks are against just the releases that they may know, as NOTES.md gives them, unless they chose one while reading this release. They come from their own part in those releases, and from nothing else. Naming another singer's release is only tested.
 - A phrase is marked if it's new, or its pitches, spelling, name or words differ from any of those. If two have changed places, at least one is marked. Each phrase that has gone, and each other clef, is named once. The one exception is a release whose phrases all read the same, which gives no marks for them.
@@ -55,16 +58,18 @@ When a new version starts on old rows, it checks just the intervals, and that wh
 
 That the directors' mutations accept every valid request is only tested, and so is all that's about accounts and invitations. On the page, it's only proved that each of a phrase's marks is given a badge's text, and that a part is summed up as "Nothing has changed" just when it has no marks.
 
-`stet test` opens the page as each kind of person and reads back the notes, figures and drawings. It compares the ranking with a plain search, and the parts with a plain model, over generated runs of edits, stale screens and calls that race. It compares the booklets with another model. It also tries lost replies, crashes and strangers. `stet test --scripts` runs a dozen releases of the longest song, and the longest concert, through the built server. It also opens a book that was saved when a song had one release on the stands.
+`stet test` opens the page as each kind of person and reads back the notes, figures and drawings. It compares the ranking with a plain search, and the parts with a plain model, over generated runs of edits, stale screens and calls that race. It compares the booklets with another model. It also tries lost replies, crashes and strangers. `stet test --scripts` runs a dozen releases of the longest song, an update of it for eight singers, and the longest concert, through the built server. It also opens a book that was saved when a song had one release on the stands.
 
 A booklet comes in one reply, with all of its marks. Thirty of the longest song open with a dozen unconfirmed releases each, but with 90 each, in different keys, the server refuses the booklet as too large. Its parts still open one by one.
+
+An update is saved in one change, which the store limits to 64 MiB. The longest song, with 30 instruments playing all of it, is updated for 20 singers in about a second. For 25 it's refused as too large and nothing is saved, so some have to be released by themselves first.
 
 ## Finding your way
 - NOTES.md has the open questions and the rules.
 - share/ has notes and ranges, which both sides use. src/music/ shifts, ranks and marks changes, with no server in it.
 - src/state.stet has what's saved and its rules, and src/access.stet and src/programmes.stet say who may see what. src/privacy.stet is only a proof. The other files in src/ export what the screens in site/src/ call.
 
-The page uses Stet's dialogs, tabs, combobox, sortable list and data table. It leaves out diff_view, which compares text and can't mark notes on a stave, and range_slider, since a note's name is easier to type than to find among 216 steps. The ranked shifts are cards and not a data table, because their order is the answer and each has a drawing. A concert's items are a sortable list and not a data table, because the director sets their order.
+The page uses Stet's dialogs, toasts, tabs, combobox, sortable list and data table. It leaves out diff_view, which compares text and can't mark notes on a stave, and range_slider, since a note's name is easier to type than to find among 216 steps. The ranked shifts are cards and not a data table, because their order is the answer and each has a drawing. A concert's items are a sortable list and not a data table, because the director sets their order.
 
 ## Putting it online
 Stet's pages are experimental, and `stet doc KNOWN.pages` lists their known bugs.
