@@ -43,6 +43,14 @@ pub fn State.draft_using(self, director: Staff, instrument_id: Str) -> Song? {
     .map(stored => open_draft(director, stored))
 }
 
+// Whether these parts have all of the song's draft, and nothing else.
+pub spec fn State.is_whole_draft(self, song_id: Str, made: Arrangement) -> Bool {
+  stored = @songs.row(song_id) else return false
+  made.is_copied_from(look_inside(stored)) and every id: Text {
+    if @instruments.has(id) and look_inside(stored).has_phrase_for(id) { made.has_part(id) }
+  }
+}
+
 pub fn State.save_draft(edit self, id: Str, take song: Song) {
   claim @songs.row(id) is some(stored) and identical(look_inside(stored), song)
 

@@ -98,12 +98,24 @@ pub fn State.put_all_on_stands(edit self, song_id: Str, take releases: List<Rele
   claim @has_added(before, song_id, added, added.size)
 
   // Each is then the only one on the stands for its singer.
+  claim every number: Int {
+    if latest < number <= latest + added.size {
+      every other in @numbers_on_stands(song_id) {
+        other == number or @singer_of(song_id, other) != @singer_of(song_id, number)
+      }
+    }
+  }
+
   claim every i, it in added {
     @singer_of(song_id, latest + 1 + i) == it.arrangement.voice.id
       and @number_on_stands(song_id, it.arrangement.voice.id) == latest + 1 + i
-      and every number in @numbers_on_stands(song_id) {
-        number == latest + 1 + i or @singer_of(song_id, number) != it.arrangement.voice.id
-      }
+  }
+
+  // Their numbers are new, and leave no gap.
+  claim every number in @numbers_on_stands(song_id) {
+    before.is_on_stands(song_id, number)
+      or ((number == latest + 1 or (number > latest + 1 and @is_on_stands(song_id, number - 1)))
+        and before.releases.row((song_id, number)) is none)
   }
 
   // The other singers keep theirs, and a release only comes off for a new one of its singer's.
@@ -130,6 +142,14 @@ pub fn State.put_all_on_stands(edit self, song_id: Str, take releases: List<Rele
     invariant @has_added(before, song_id, added, done)
 
     _ = @put_on_stands(song_id, release)
+  }
+
+  prove every number: Int {
+    if latest < number <= latest + added.size {
+      @singer_of(song_id, number) == added[number - latest - 1].arrangement.voice.id
+    } else {
+      @singer_of(song_id, number) == before.singer_of(song_id, number)
+    }
   }
 }
 

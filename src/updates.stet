@@ -196,12 +196,12 @@ export mutation release_all(
 
   db.put_all_on_stands(song_id, releases)
 
-  // The store's rule that a release has all of the draft needs this.
-  prove every number: Int {
-    if current.follows < number <= current.follows + current.stale.size {
-      db.saved_release(song_id, number) is some(saved)
-        and db.songs.row(song_id) is some(stored)
-        and has_whole_draft(saved.arrangement, state.open_draft(director, stored), db)
+  // The store's rules need this of each row that has changed.
+  prove every id: Text {
+    every number: Int {
+      identical(db.saved_release(id, number), (old db).saved_release(id, number))
+        or (db.saved_release(id, number) is some(saved)
+          and (old db).is_whole_draft(id, saved.arrangement))
     }
   }
 
@@ -276,23 +276,16 @@ spec fn is_made_for(
   db: State,
   song_id: Str,
 ) -> Bool {
-  stored = db.songs.row(song_id) else return false
   singer = db.singers.row(it.singer_id) else return false
   arranged(director, db, song_id, it.singer_id, it.shift) == made
     and made.voice.id == it.singer_id
     and made.shift == it.shift
     and made.keeps_intervals()
-    and has_whole_draft(made, state.open_draft(director, stored), db)
+    and db.is_whole_draft(song_id, made)
     and made.voice.is_within(singer.range)
     and every part in made.parts {
       db.instruments.row(part.id) is some(instrument)
         and part.is_playable(instrument.compass)
         and part.moves_only_as_needed(instrument.compass, made.shift)
     }
-}
-
-spec fn has_whole_draft(made: Arrangement, draft: Song, db: State) -> Bool {
-  made.is_copied_from(draft) and every id: Text {
-    if db.instruments.has(id) and draft.has_phrase_for(id) { made.has_part(id) }
-  }
 }
