@@ -41,7 +41,7 @@ When a new version starts on old rows, it checks just the intervals, and that wh
 - The preview comes with the names of just those instruments that have a part in this singer's release on the stands, and would have none.
 - A withdrawal, or an instrument's edit, takes off only a release that the director named.
 - Releasing or withdrawing for one singer leaves every confirmation and earlier release as it was, and every other singer's release on the stands.
-- The question before an update has just the song's releases that are out of date, lowest number first, each with its singer and shift, and the instruments that would lose their part in it. It allows the update just when it lists a release, the song has a sung phrase, and each of those shifts still works. How the page words that, and that it names each instrument once, are only tested.
+- The question before an update has just the song's releases that are out of date, lowest number first, each with its singer and shift. If that shift still works, it has the instruments that would lose their part too. It allows the update just when it lists a release, the song has a sung phrase, and each of those shifts still works. How the page words that, and that it names each instrument once, are only tested.
 - An update is made just when it's allowed, and the question is still as the director saw it. It releases the draft for each of those singers, with the song's next numbers in that order and the one message, and returns those numbers and singers. None of the song's releases is then out of date.
 - An update changes no singer's shift, and gives nobody a release who had none on the stands. Every confirmation stays, and so does each release that's up to date or of another song. Once it's made, the song has a newer release than the question had, so the same request can't release again. Its releases are one change to the store. That no musician is sent part of one, even in a race or a crash, is only tested.
 - A part goes only to a director or its own performers, and they're never refused one that's on the stands. It has the notes, names and words that are there, or no notes if it has been withdrawn or left out. A musician's list has an entry for each song, singer and part that a release has given them, and no other.
