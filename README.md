@@ -18,49 +18,71 @@ To see a musician's side, invite a second account under **People**. `stet run` p
 Joining is by invitation only, and a musician sees nothing until a director gives them a part. Directors invite people, and can demote or disable each other.
 
 ## What's proved
-`stet prove` shows these for every input, trusting Stet's store and sign-in. They say nothing of a call that panics.
+`stet prove` shows these for every input, trusting Stet's store and sign-in. A release is *on the stands* while it's the one that the musicians play from.
+
+Three gaps apply to all of them:
+- They're about the server. What the page draws, plays, prints and sends back isn't proved. The page has just two proofs: that each mark on a phrase is given a label, and that a part is summed up as "Nothing has changed" just when it has no marks.
+- They say nothing of a call that panics, or that's refused as too large. An update or a booklet can be, at the sizes given at the end of this section.
+- Except for "Update all", it's only tested that a director's valid change is accepted. Accounts and invitations are only tested too.
+
+REVIEWS.md has the bugs that are known.
 
 **The music**
-- Shifting keeps every interval in a phrase exactly. A note's letter, accidental and octave add up to its pitch. Reading typed notes, choosing their spelling, and drawing and sounding them are only tested.
-- Parts are made for any shift that everyone can manage, each with its performer's name and clef. A phrase moves by an octave only if it can't be played without that, and then back toward where it was written, or else down.
+- Shifting keeps every interval in a phrase exactly. A note's letter, accidental and octave add up to its pitch. Reading typed notes, and choosing between spellings such as G♯ and A♭, are only tested.
+- Parts are made for any shift that everyone can manage, each with its performer's name and clef.
+- A phrase moves by an octave only if it can't be played without that. If it could go either way, it goes toward where it was written, or down if both are as near.
 - If a song has a sung phrase, the ranking has every shift that fits the singer, once, and no other, in the order that NOTES.md gives. Each has the right tonic, sung range and counts of strained notes and octave moves, and is blocked just when an instrument can't play it. Which instrument and note it blames is only tested.
 
-**What can be saved.** These hold for every mutation, and are also checked at each save.
-- A new release has the draft's heading, and each performer's phrases in order with every interval kept, and no others. Its sung line moves by the shift alone, and is within the singer's range.
-- Every part on the stands can be played by its instrument, even after that's edited. An instrument stays while a song or the stands use it, and a singer while a release for them is on the stands.
+**What can be saved.** These hold for every change, and are also checked at each save.
+- A new release has the draft's title, maqam and tonic. Each performer has just their own phrases, in order, with every interval kept. The sung line moves by the shift alone, and is within the singer's range.
+- Every part on the stands can be played by its instrument, even after that's edited.
+- An instrument can't be removed while a song or the stands use it, nor a singer while a release for them is on the stands. Nor can a song or a singer while a concert lists it, as drafted or as published.
 - A release is never edited, a new one replaces its singer's on the stands, and an older one is never put back.
-- A change that adds or edits a draft leaves every release, and what's on the stands, as it was. A release only comes off by being replaced for its singer, by a withdrawal that changes nothing else in the book, with its song, or once an instrument can't play it.
-- A published concert is its draft as that then was. It had items, and each had a release on the stands. It changes only by being published again, or by going with its concert.
-- Editing, publishing or removing a concert leaves every release and confirmation, and what's on the stands, as it was. A song or a singer stays while a concert lists it, as drafted or as published. That the refusals name the right items and concerts is only tested.
+- A release only leaves the stands when it's replaced or withdrawn, its song is removed, or an instrument can no longer play it.
+- Drafting a song, or editing, publishing or removing a concert, changes no release or confirmation, and nothing on the stands.
+- A concert is only published if it has items, and each has a release on the stands. What's published is a copy of its draft, which stays until the concert is published again or removed. That a refusal names the right items or concerts is only tested.
 - Only a director can change instruments, singers, songs, releases or concerts. Nobody can say that someone else has read a part.
 
-When a new version starts on old rows, it checks just the intervals, and that what's on the stands can be played.
+When a new version starts on an old book, it checks just the intervals, and that what's on the stands can be played.
 
-**What people are sent**
-- A director's preview is for the singer and the shift that they picked, if that works. It comes with the fingerprint of the parts that it shows, and what's released has the fingerprint that's sent back. A song is only removed if its draft has the fingerprint that the director saw, and it has no newer release. That different parts or drafts have different fingerprints is only tested, and so is what the preview's marks are against.
-- The preview comes with the names of just those instruments that have a part in this singer's release on the stands, and would have none.
+**Releasing and withdrawing**
+- A director's preview is for the singer and the shift that they picked, if that works. It names just those instruments that would lose their whole part. Which release its marks are against is only tested.
+- What's released is what the director previewed. A song is only removed if its draft is as they saw it, and it has no newer release. These two rules and "Update all" compare checksums of the music, and it's only tested that different music gets a different checksum.
 - A withdrawal, or an instrument's edit, takes off only a release that the director named.
 - Releasing or withdrawing for one singer leaves every confirmation and earlier release as it was, and every other singer's release on the stands.
-- The question before an update has just the song's releases that are out of date, lowest number first, each with its singer and shift. If that shift still works, it has the instruments that would lose their part too. It allows the update just when it lists a release, the song has a sung phrase, and each of those shifts still works. How the page words that, and that it names each instrument once, are only tested.
-- An update is made just when it's allowed, and the question is still as the director saw it. It releases the draft for each of those singers, with the song's next numbers in that order and the one message, and returns those numbers and singers. None of the song's releases is then out of date.
-- An update changes no singer's shift, and gives nobody a release who had none on the stands. Every confirmation stays, and so does each release that's up to date or of another song. Once it's made, the song has a newer release than the question had, so the same request can't release again. Its releases are one change to the store. That no musician is sent part of one, even in a race or a crash, is only tested.
-- A part goes only to a director or its own performers, and they're never refused one that's on the stands. It has the notes, names and words that are there, or no notes if it has been withdrawn or left out. A musician's list has an entry for each song, singer and part that a release has given them, and no other.
-- A musician's marks are against just the releases that they may know, as NOTES.md gives them, unless they chose one while reading this release. They come from their own part in those releases, and from nothing else. Naming another singer's release is only tested.
-- A phrase is marked if it's new, or its pitches, spelling, name or words differ from any of those. If two have changed places, at least one is marked. Each phrase that has gone, and each other clef, is named once. The one exception is a release whose phrases all read the same, which gives no marks for them.
-- What a mark says of pitch, spelling, name, words and earlier notes is true of the release that it names. A phrase's marks go newest first, and releases that give the same one share it. In a phrase with new pitches, which notes are highlighted and how far it's said to have moved are only tested. So is that as few phrases as possible are marked as moved in the order.
-- A part has no marks just when its clef, and its phrases' order, names, words, pitches and spelling, are as in each of those releases. That takes it as given that no two phrases have the same id.
-- Nobody is shown as having read a part unless they said so of the release on the stands. That the page stops them if that has just changed, and that the director's list has every player, are only tested.
-- A concert is published with the name, date and items that the director sent back as seen, and is only removed if those are unchanged. What the director is told of each item's release and readers is only tested.
+
+**Update all**
+- The question lists just the song's releases that are out of date, lowest number first, each with its singer and shift. Here "out of date" means that the same shift no longer works, or would now give a release that differs in any way, even one that no musician could see. The out-of-date warnings elsewhere are only tested.
+- For each shift that still works, the question has the instruments that would lose their whole part.
+- An update is made just when the question lists a release and is still as the director saw it, the song has a sung phrase, and each listed shift still works.
+- It releases the draft for each listed singer, with the song's next numbers in that order and the one message, and replies with those numbers and singers. None of the song's releases is then out of date.
+- It changes no singer's shift, and gives nobody a release who had none on the stands. Every confirmation stays, and so does each release that's up to date or of another song.
+- Sending the same update again releases nothing.
+- Its releases are saved in one change. That no musician is sent some without the rest, even in a race or a crash, is only tested.
+
+**A musician's parts**
+- A part goes only to a director or to its own performers, who can always open one that's on the stands. It has that release's clef, notes, names and words, or no notes if it has been withdrawn or left out.
+- A musician's list covers just the instruments that they now play, and their own sung line. It has each song and singer for which one of those has ever been released, and no other.
+- Nobody is shown as having read a part unless they said so of the release on the stands. That the director's list has every player is only tested.
+- Drafting a song or a concert makes no difference to a musician's list, concerts, booklets, parts or account details, or to how one is refused. Only a director's call can open a draft.
+- It's only tested that no reply gives away a piece of someone else's part, or their email address.
+
+**Marks**
+- A part is compared with itself in just the earlier releases that its reader may know, as NOTES.md gives them, or else with the song as written. If the reader picks one to compare with, that lasts only for the release that they're reading.
+- A phrase is marked if it's new, or its pitches, spelling, name or words differ from any of those. If two have changed places, at least one is marked. Each phrase that has gone, and each earlier clef, is named once. But a release whose phrases all read the same gives no marks on them, even if some were removed and retyped.
+- What a mark says of pitch, spelling, name, words and earlier notes is true of the release that it names. A phrase's marks go newest first, and releases that give the same one share it.
+- A part has no marks just when its clef, and its phrases' order, names, words, pitches and spelling, are as in each of those releases. That trusts the store to give each phrase its own id.
+- In a phrase whose notes were changed, which ones are highlighted isn't proved, and can be wrong (see REVIEWS.md). How far such a phrase is said to have moved is only tested. So are naming another singer's release, and marking as few phrases as possible for a new order.
+
+**Concerts**
+- A concert is published with the name, date and items that the director saw, and is only removed if those are unchanged. What the director is told of each item's release and readers is only tested.
 - A musician is told of just the published concerts that have an item on their list, earliest first, and can open those and no others. That the refusal is the same as for a concert that doesn't exist is only tested.
 - Every booklet has the published name, date and items, in order. An item's title and singer are from a release for it, and it's called withdrawn just when none is on the stands.
-- Under an item are just the reader's own parts in the release on the stands for its song and singer, with those notes and their usual marks. Only a director can ask for another's.
-- Adding or editing a song or a concert's draft makes no difference to a musician's list, concerts, booklet, part or account details, or to how one is refused. No export can open a draft without being given a director. That a reply gives away nothing of someone else's part or email address is only tested.
-
-That the directors' mutations accept every valid request is only tested, and so is all that's about accounts and invitations. On the page, it's only proved that each of a phrase's marks is given a badge's text, and that a part is summed up as "Nothing has changed" just when it has no marks.
+- Under an item are just the reader's own parts in the release on the stands for its song and singer, with those notes and their usual marks. Only a director can ask for someone else's.
 
 `stet test` opens the page as each kind of person and reads back the notes, figures and drawings. It compares the ranking with a plain search, and the parts with a plain model, over generated runs of edits, stale screens and calls that race. It compares the booklets with another model. It also tries lost replies, crashes and strangers. `stet test --scripts` runs a dozen releases of the longest song, an update of it for eight singers, and the longest concert, through the built server. It also opens a book that was saved when a song had one release on the stands.
 
-A booklet comes in one reply, with all of its marks. Thirty of the longest song open with a dozen unconfirmed releases each, but with 90 each, in different keys, the server refuses the booklet as too large. Its parts still open one by one.
+A booklet comes in one reply, with all of its marks. Thirty of the longest song open with a dozen unconfirmed releases each, but with 70 each, in different keys, the server refuses the booklet as too large. Its parts still open one by one.
 
 An update is saved in one change, which the store limits to 64 MiB. The longest song, with 30 instruments playing all of it, is updated for 20 singers in about a second. For 25 it's refused as too large and nothing is saved, so some have to be released by themselves first.
 
