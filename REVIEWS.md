@@ -74,3 +74,6 @@ I looked at what the first review doesn't mention, using the built server and Ch
 - **Storage:** a part left open through a restart, and a second server on the same folder. A folder that's missing, damaged or reached through a link. With its log cut short, the server starts with what's left, and says so in its own log.
 
 I didn't try another browser. Nor did I try a backup, since `stet deploy docker` needs a tool that this copy of Stet doesn't have.
+
+### The gate sometimes fails in test/play.sh
+It failed once on this review's commit, with `screenshots.mjs stopped: Error: ENOTEMPTY: directory not empty, rmdir '…/browser-…/Default'`. That's the toolchain's runner removing its temporary browser profile, probably while Chromium is still writing to it. The gate's tests then passed 15 times out of 15. With every core busy, play.sh failed the same way once in 29 runs by itself, so the other scripts aren't needed to cause it. The script is still the starter's, unchanged.
