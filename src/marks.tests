@@ -85,6 +85,23 @@ pub fn marks_shown(tab: BrowserTab) -> List<Text> {
 
 pub fn highlighted(tab: BrowserTab) -> List<Text> { tab.texts(css(".marked .note-name")) }
 
+// The first phrase, with brackets around what's highlighted or struck out, as in "D4 [F4], was D4
+// [E4]". A note's name alone wouldn't tell two of the same pitch apart.
+pub fn first_phrase_shown(tab: BrowserTab) -> Text {
+  now = bracketed(tab, ".phrase:nth-of-type(1) li", ".marked")
+  "{now}, was {bracketed(tab, ".phrase:nth-of-type(1) .was > ", "del")}"
+}
+
+fn bracketed(tab: BrowserTab, notes: Str, chosen: Str) -> Text {
+  names = tab.texts(css("{notes}:nth-child(n)"))
+  List
+    .filled_by(names.size, i => {
+      is_chosen = tab.count(css("{notes}{chosen}:nth-child({i + 1})")) == 1
+      if is_chosen { "[{names[i]}]" } else { copy names[i] }
+    })
+    .join(" ")
+}
+
 test "going back to the key that a player confirmed is marked, since they may have played another" {
   play(() => {
     band = set_up()
@@ -155,6 +172,19 @@ test "a note is highlighted if any of its phrase's marks highlights it" {
     expect marks_shown(tab)
       == ["A: Notes changed, since release 3", "A: Notes changed, since release 2"]
     expect highlighted(tab) == ["D4", "G4"]
+  })
+}
+
+test "a correction that comes with a new shift is marked as both" {
+  play(() => {
+    band = set_up()
+    band.rewrite("A", "F4 G A")
+    confirm(band.omar, band, band.release(0))
+    band.rewrite("A", "F4 G Bb")
+    _ = band.release(4)
+    tab = open_part(band.omar, band)
+    expect marks_shown(tab)[0] == "A: Moved up 1 tone, Notes changed, since release 2"
+    expect first_phrase_shown(tab) == "G4 A4 [C5], was F4 G4 [A4]"
   })
 }
 
