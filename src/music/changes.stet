@@ -282,6 +282,13 @@ fn is_moved_by(before: [Note], after: [Note], by: Int) -> Bool {
 // they may have retyped it in another key or octave, so the notes have to bear out the move.
 fn rewriting(earlier: Line, line: Line) -> Change {
   claim result is :rewritten(_, _, _)
+  claim if earlier.notes.size == line.notes.size and result is :rewritten(by, _, _) {
+    shift = distance_from_written(line) - distance_from_written(earlier)
+    with_shift = count_moved(earlier.notes, line.notes, shift)
+    is_borne_out =
+      with_shift > count_moved(earlier.notes, line.notes, 0) and 2 * with_shift >= line.notes.size
+    by == if is_borne_out { shift } else { 0 }
+  }
 
   moved =
     compare(earlier.notes, line.notes, distance_from_written(line) - distance_from_written(earlier))

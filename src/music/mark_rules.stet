@@ -144,8 +144,18 @@ spec fn Change.is_true_of(self, before: [Note], after: [Note]) -> Bool {
       and before != after
       and every i: Int { at.has(i) == (0 <= i < after.size and before[i] != after[i]) }
     :moved(by) => not has_same_pitches and is_moved_by(before, after, by)
-    :rewritten(_, _, _) => not has_same_pitches
+    :rewritten(by, at, dropped_at) => not has_same_pitches
+      and if before.size == after.size {
+        dropped_at == at and every i: Int {
+          at.has(i) == (0 <= i < after.size and after[i].pitch != before[i].pitch + by)
+        }
+      }
   }
+}
+
+// How many notes are this far from the one that was in their place.
+spec fn count_moved(before: [Note], after: [Note], by: Int) -> Int {
+  range_list(0, after.size).count(i => after[i].pitch == before[i].pitch + by)
 }
 
 spec fn Gone.has_gone(self, before: [Line], after: [Line]) -> Bool {
