@@ -47,6 +47,7 @@ Marks:
 - A part's usual marks are against every release that its reader may know. Among this singer's earlier releases that have the part, or all of the song's if this singer has none, those are the last one that they confirmed and all after it, or all of them if they've confirmed none. A first part is marked against the song as written.
 - A phrase that has changed is never shown as unchanged. In the usual marks, that's a phrase that differs from any of those releases.
 - The usual marks say "Nothing has changed" just when the clef, and the phrases' order, names, words, pitches and spelling, are as in each of those releases.
+- When a phrase has new notes, but as many as before, a mark highlights and strikes out just those whose pitch differs from the one that was in their place, allowing for any move that it names.
 - Marks never show anyone a draft, or a part that isn't theirs.
 
 ## Other rules that a user would notice
@@ -71,7 +72,7 @@ Marks:
 - The shifts open at the singer of the newest release on the stands.
 - The preview, and the dialog that asks whether to release, name each instrument that has a part in this singer's release on the stands and would have none in the new release.
 - If two phrases change places, just one of them is marked.
-- A phrase with new notes is also marked as moved only if at least half of it has moved with the shift, and more of it than has stayed put.
+- A phrase with new notes is also marked as moved only if at least half of it has moved with the shift, and more of it than has stayed put. If it has as many notes as before, those are counted place by place.
 - A musician's list has an entry for each song, singer and part that a release has ever given them. Each is confirmed, withdrawn or left out by itself.
 - A part's address from before there was a release for each singer leads to the newest release of that part on the stands, or else to the last that there was.
 - If a release is replaced while a musician is reading it and hasn't confirmed it, their next "I've read" is stopped once.

@@ -72,7 +72,8 @@ When a new version starts on an old book, it checks just the intervals, and that
 - A phrase is marked if it's new, or its pitches, spelling, name or words differ from any of those. If two have changed places, at least one is marked. Each phrase that has gone, and each earlier clef, is named once. But a release whose phrases all read the same gives no marks on them, even if some were removed and retyped.
 - What a mark says of pitch, spelling, name, words and earlier notes is true of the release that it names. A phrase's marks go newest first, and releases that give the same one share it.
 - A part has no marks just when its clef, and its phrases' order, names, words, pitches and spelling, are as in each of those releases. That trusts the store to give each phrase its own id.
-- In a phrase whose notes were changed, which ones are highlighted isn't proved, and can be wrong (see REVIEWS.md). How far such a phrase is said to have moved is only tested. So are naming another singer's release, and marking as few phrases as possible for a new order.
+- If a phrase has new notes, but as many as before, a mark picks out just those whose pitch differs from the one that was in their place, allowing for any move that it names. Whether some of its notes have moved with the shift is decided place by place too.
+- If the number of notes differs, nothing can say for sure which were added or dropped. The marks then leave as many notes unmarked as they can, so beside a repeated note the highlight may be on its neighbor. Those marks are only tested. So are naming another singer's release, and marking as few phrases as possible for a new order.
 
 **Concerts**
 - A concert is published with the name, date and items that the director saw, and is only removed if those are unchanged. What the director is told of each item's release and readers is only tested.

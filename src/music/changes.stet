@@ -302,6 +302,20 @@ fn rewriting(earlier: Line, line: Line) -> Change {
 data Alignment { by: Int, kept: Int = 0, at: List<Int> = [], dropped_at: List<Int> = [] }
 
 fn compare(before: [Note], after: [Note], by: Int) -> Alignment {
+  claim result.by == by
+  claim if before.size == after.size {
+    result.kept == count_moved(before, after, by)
+      and result.dropped_at == result.at
+      and has_new_pitches(result.at, before, after, by)
+  }
+
+  if before.size != after.size { return line_up(before, after, by) }
+  at = List.filled_by(after.size, i => Int(i)).filter(i => after[i].pitch != before[i].pitch + by)
+  Alignment { by, kept: after.size - at.size, at, dropped_at: at }
+}
+
+// Nothing can say for sure which notes were added or dropped, so this keeps as many as it can.
+fn line_up(before: [Note], after: [Note], by: Int) -> Alignment {
   var found = Alignment { by }
   for step in diff.items(before.map(it => it.pitch + by), after.map(it => Int(it.pitch))) {
     match step {

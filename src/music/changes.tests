@@ -166,8 +166,15 @@ test "the unmarked notes of a rewritten phrase are the earlier ones, moved" (
   expect unmarked(later.notes, at) == unmarked(earlier.notes, dropped_at).map(it => it + by)
 }
 
-// The most notes that the two have in common and in order, once the earlier ones are moved.
+// The most notes that the two have in common and in order, once the earlier ones are moved. If they
+// have as many notes, each has to be in the same place.
 fn most_kept(earlier: Line, later: Line, by: Int) -> Int {
+  if earlier.notes.size == later.notes.size {
+    return List
+      .filled_by(later.notes.size, i => later.notes[i].pitch - earlier.notes[i].pitch)
+      .count(it => it == by)
+  }
+
   var row = List.filled(later.notes.size + 1, 0)
   for was in earlier.notes {
     var next: List<Int> = [0]
@@ -201,9 +208,10 @@ test "one new note is all that's marked, however the phrase was typed and shifte
   at = each(0..7)
   var notes = read_notes(tune(degrees))
   earlier = shifted_to(write_notes(notes), earlier_shift)
-  notes[at] = typing.read_note("A4")
-  expect change(earlier, shifted_to(write_notes(notes), later_shift)) is :rewritten(0, marked, _)
-    and marked == [at]
+  for corrected in read_notes("D4 Ed F G A").filter(it => it.pitch != earlier.notes[at].pitch) {
+    notes[at] = corrected
+    expect change(earlier, shifted_to(write_notes(notes), later_shift)) == :rewritten(0, [at], [at])
+  }
 }
 
 test "a phrase is only said to have moved if at least half of it has" (

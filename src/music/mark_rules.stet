@@ -146,10 +146,15 @@ spec fn Change.is_true_of(self, before: [Note], after: [Note]) -> Bool {
     :moved(by) => not has_same_pitches and is_moved_by(before, after, by)
     :rewritten(by, at, dropped_at) => not has_same_pitches
       and if before.size == after.size {
-        dropped_at == at and every i: Int {
-          at.has(i) == (0 <= i < after.size and after[i].pitch != before[i].pitch + by)
-        }
+        dropped_at == at and has_new_pitches(at, before, after, by)
       }
+  }
+}
+
+// Whether `at` has just the places whose note isn't the earlier one there, moved this far.
+spec fn has_new_pitches(at: [Int], before: [Note], after: [Note], by: Int) -> Bool {
+  every i: Int {
+    at.has(i) == (0 <= i < after.size and after[i].pitch != before[i].pitch + by)
   }
 }
 
