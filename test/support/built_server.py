@@ -1,5 +1,6 @@
 """Starts the built server for a script, and calls it as the page would."""
 import contextlib
+import http.cookiejar
 import json
 import os
 import subprocess
@@ -13,7 +14,8 @@ PASSWORD = "a-long-test-password"
 
 class Client:
     def __init__(self, name):
-        self.browser = urllib.request.build_opener(urllib.request.HTTPCookieProcessor())
+        self.cookies = http.cookiejar.CookieJar()
+        self.browser = urllib.request.build_opener(urllib.request.HTTPCookieProcessor(self.cookies))
         self.call("account/sign_in", email=f"{name}@example.com", password=PASSWORD)
 
     def call(self, name, **arguments):
