@@ -4,6 +4,7 @@
 A scene only has the print styles. It can't show what Chromium does to a background on paper.
 """
 import pathlib
+import random
 import sys
 
 sys.path.insert(0, str(pathlib.Path(__file__).resolve().parent / "support"))
@@ -13,7 +14,7 @@ from built_server import Client, running
 from company import Company
 
 # In points. No note is further than this from its own lines, or as near to another stave's.
-REACH = 48
+REACH = 42
 
 
 def notes_printed(tab, has_backgrounds):
@@ -53,7 +54,38 @@ def check_correction(company, tab):
         assert notes_printed(tab, has_backgrounds=False) == "oooxxxxx"
 
 
+def check_every_stave(company, tab):
+    """Phrases of any length, which wrap and cross pages, on each screen that draws them."""
+    draw = random.Random(1)
+    scale = ["D4", "Ed4", "F4", "G4", "A4", "Bb4", "C5", "D5"]
+    lengths = [4, 64] + [draw.randint(4, 64) for _ in range(4)]
+    before, after = ([draw.choices(scale, k=length) for length in lengths] for _ in range(2))
+    changed = "".join("o" if was == now else "x" for was, now in zip(sum(before, []), sum(after, [])))
+    nay, karim = company.add_instrument("Nay"), company.add_singer("Karim")
+    song = company.add_song("Sabah", {f"Phrase {at}": " ".join(it) for at, it in enumerate(before)}, [nay])
+    for at in range(len(before)):
+        company.edit_phrase(song, at, is_sung=True)
+    company.release(song, karim)
+    for at, notes in enumerate(after):
+        company.edit_phrase(song, at, notes=" ".join(notes))
+
+    def check(path, expected):
+        tab.visit(path, ".stave")
+        tab.click("Play Phrase 1", until=".sounding")
+        for has_backgrounds in [False, True]:
+            assert notes_printed(tab, has_backgrounds) == expected, path
+
+    check(f"/songs/{song}", "o" * len(changed))
+    check(f"/songs/{song}/shifts?singer={karim}&shift=0", changed)
+    company.release(song, karim)
+    concert = company.draft_concert("Friday", [(song, karim), (song, karim)])
+    company.publish(concert)
+    check(f"/parts/{song}/{karim}/{nay}", changed)
+    check(f"/booklets/{concert}?part={nay}", changed * 2)
+
+
 with running(), open_tab() as tab:
     director = Client("director")
     tab.sign_in_as(director)
     check_correction(Company(director), tab)
+    check_every_stave(Company(director), tab)

@@ -43,12 +43,18 @@ class Tab:
         self.send("Page.navigate", url=URL + path)
         self.wait_for(selector)
 
-    def wait_for(self, selector):
-        for _ in range(1200):
+    def wait_for(self, selector, meanwhile=""):
+        for _ in range(300):
             if self.run(f"document.querySelector({json.dumps(selector)})?.checkVisibility()"):
                 return
-            time.sleep(0.05)
+            self.run(meanwhile)
+            time.sleep(0.2)
         exit(f"{selector} didn't appear in: {self.run('document.body.innerText')}")
+
+    def click(self, label, until):
+        """Presses again until that appears, since a page is drawn before its buttons work."""
+        is_it = f"it => (it.ariaLabel ?? it.textContent) == {json.dumps(label)}"
+        self.wait_for(until, meanwhile=f"[...document.querySelectorAll('button')].findLast({is_it})?.click()")
 
     def print_to_pdf(self, has_backgrounds):
         return base64.b64decode(self.send("Page.printToPDF", printBackground=has_backgrounds)["data"])
