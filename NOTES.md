@@ -48,6 +48,7 @@ Marks:
 - A phrase that has changed is never shown as unchanged. In the usual marks, that's a phrase that differs from any of those releases.
 - The usual marks say "Nothing has changed" just when the clef, and the phrases' order, names, words, pitches and spelling, are as in each of those releases.
 - When a phrase has new notes, but as many as before, a mark highlights and strikes out just those whose pitch differs from the one that was in their place, allowing for any move that it names.
+- On paper, every note is on its five lines and the highlighted ones stand out, with background graphics on or off.
 - Marks never show anyone a draft, or a part that isn't theirs.
 
 ## Other rules that a user would notice

@@ -2,7 +2,8 @@
 .playable > button { margin-top: 1.375rem }
 @media print { .playable > button { display: none } }
 
-.stave { position: relative; flex: 1; min-width: 0 }
+/* Without background graphics, Chromium would print a note's tint as solid white, over the lines. */
+.stave { position: relative; flex: 1; min-width: 0; -webkit-print-color-adjust: exact; print-color-adjust: exact }
 
 .backdrop { position: absolute; inset: 0; overflow: hidden }
 .backdrop svg { display: block; width: 100%; fill: currentColor }
