@@ -10,6 +10,33 @@ import time
 
 from built_server import URL
 
+FIND_LETTERS = r"""selector => {
+  const blocks = new Map(), range = document.createRange()
+  const walk = document.createTreeWalker(document.querySelector(selector), NodeFilter.SHOW_TEXT)
+  for (let node; node = walk.nextNode();) {
+    let block = node.parentElement
+    while (["inline", "contents"].includes(getComputedStyle(block).display)) block = block.parentElement
+    if (!block.checkVisibility()) continue
+    if (!blocks.has(block)) blocks.set(block, [])
+    for (const {0: letter, index} of node.data.matchAll(/[^\s\p{Cf}]/gu)) {
+      range.setStart(node, index)
+      range.setEnd(node, index + letter.length)
+      const box = range.getBoundingClientRect()
+      blocks.get(block).push({letter, x: box.x + box.width / 2, y: box.y + box.height / 2, bottom: box.bottom})
+    }
+  }
+  return [...blocks.values()]
+}"""
+
+
+def from_left_to_right(letters):
+    lines = []
+    for it in letters:
+        if not lines or it["y"] > lines[-1][0]["bottom"]:
+            lines.append([])
+        lines[-1].append(it)
+    return "".join(it["letter"] for line in lines for it in sorted(line, key=lambda it: it["x"]))
+
 
 class Tab:
     def __init__(self, commands, replies):
@@ -55,6 +82,11 @@ class Tab:
         """Presses again until that appears, since a page is drawn before its buttons work."""
         is_it = f"it => (it.ariaLabel ?? it.textContent) == {json.dumps(label)}"
         self.wait_for(until, meanwhile=f"[...document.querySelectorAll('button')].findLast({is_it})?.click()")
+
+    def read_drawn(self, selector):
+        """Gives each block of text in there, without its spaces, as written and as drawn from left to right."""
+        blocks = self.run(f"({FIND_LETTERS})({json.dumps(selector)})")
+        return [("".join(it["letter"] for it in letters), from_left_to_right(letters)) for letters in blocks]
 
     def print_to_pdf(self, has_backgrounds):
         return base64.b64decode(self.send("Page.printToPDF", printBackground=has_backgrounds)["data"])
