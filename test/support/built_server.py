@@ -18,7 +18,7 @@ class Client:
         self.browser = urllib.request.build_opener(urllib.request.HTTPCookieProcessor(self.cookies))
         self.call("account/sign_in", email=f"{name}@example.com", password=PASSWORD)
 
-    def call(self, name, **arguments):
+    def call(self, name, /, **arguments):
         headers = {"Content-Type": "application/json", "Origin": URL}
         request = urllib.request.Request(f"{URL}/_calls/{name}", json.dumps(arguments).encode(), headers)
         try:
@@ -34,10 +34,10 @@ class Client:
 
 
 @contextlib.contextmanager
-def running():
+def running(**more_settings):
     """Kills the server at the end, as a crash would."""
     settings = {"ADMIN_EMAIL": "director@example.com", "ADMIN_PASSWORD": PASSWORD}
-    server = subprocess.Popen([os.environ["PROGRAM"]], env=os.environ | settings)
+    server = subprocess.Popen([os.environ["PROGRAM"]], env=os.environ | settings | more_settings)
     try:
         wait_for_start()
         yield
