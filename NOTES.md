@@ -100,5 +100,6 @@ Marks:
 - Concerts come above a musician's list, earliest date first and then by name. A past one stays until it's removed.
 - A director's booklets are of the concert as published, so a concert that has never been published has none. If the draft's items differ, the director sees both lists.
 - A refusal to remove a song or a singer names each concert that lists it.
+- Wherever names share a sentence or a list, an Arabic one is drawn whole, where a Latin one would be.
 - Cancel or Escape closes a form and drops what was typed. A click outside it does nothing.
 - The sample ensemble can only be loaded into an empty book, which has no concerts either. Its concert is a draft, dated two weeks ahead.

@@ -2,6 +2,7 @@
 import calls { Edit, Seen }
 import unicode
 import server/backend { Staff, Tx }
+import ../share/bidi { isolate }
 import ../share/concert_limits { most_items }
 import ./history { OnStands }
 import ./music/concert { Billing, Concert, Item }
@@ -144,7 +145,9 @@ export mutation publish(director: Staff, edit db: State, edit tx: Tx, seen: Seen
   if draft.items.is_empty() { fail calls.invalid("Add an item before you publish.") }
   missing = draft.items.filter(it => db.number_on_stands(it.song_id, it.singer_id) is none)
   if not missing.is_empty() {
-    names = missing.map(it => slot(director, db, it)).map(it => "“{it.title}” for {it.singer}")
+    names = missing
+      .map(it => slot(director, db, it))
+      .map(it => "“{isolate(it.title)}” for {isolate(it.singer)}")
     fail calls.invalid(
       "There's no release on the stands of {Set.of(names).into_list().join(", ")}."
     )
@@ -169,7 +172,8 @@ export mutation remove(director: Staff, edit db: State, seen: Seen<Listed>) {
   db.remove_concert(id)
 }
 
-// Refuses to remove the song or the singer that has this id, if any concert lists it.
+// Refuses to remove the song or the singer that has this id, if any concert lists it. `name` has
+// been isolated.
 pub fn check_unlisted(director: Staff, db: State, id: Str, name: Str) {
   listing = db.concerts_listing(director, id)
   if listing.is_empty() { return }
@@ -182,9 +186,9 @@ pub fn check_unlisted(director: Staff, db: State, id: Str, name: Str) {
 fn name_concert(concert: Listed) -> Text {
   name = concert.billing.name
   if concert.published?.billing.name is some(earlier) and earlier != name {
-    "“{name}” (published as “{earlier}”)"
+    "“{isolate(name)}” (published as “{isolate(earlier)}”)"
   } else {
-    "“{name}”"
+    "“{isolate(name)}”"
   }
 }
 

@@ -2,6 +2,7 @@
 import calls { Edit, Seen }
 import unicode
 import server/backend { Staff, Tx }
+import ../share/bidi { isolate }
 import ../share/compass { Clef, Compass, every_tone }
 import ../share/note { Tone }
 import ../share/typing
@@ -91,7 +92,9 @@ export mutation remove(director: Staff, edit db: State, seen: Seen<Listed>) {
   saved = db.instruments.get(id) else return
   seen.check_unchanged(listed(db, id, saved))
   if db.draft_using(director, id)?.heading.title is some(title) {
-    fail calls.invalid("{saved.name} plays in “{title}”. Take it out of that song's phrases first.")
+    fail calls.invalid(
+      "{isolate(saved.name)} plays in “{isolate(title)}”. Take it out of that song's phrases first."
+    )
   }
 
   db.instruments.remove(id)
@@ -104,7 +107,7 @@ fn check_stands(db: State, director: Staff, name: Str) {
   title = db.draft(director, song_id).heading.title
   release = db.release(director, song_id, number) else panic("it's on the stands")
   fail calls.invalid(
-    "{name} would be unable to play its released part in “{title}” for {release.arrangement.voice.name}. Withdraw or replace that release first."
+    "{isolate(name)} would be unable to play its released part in “{isolate(title)}” for {isolate(release.arrangement.voice.name)}. Withdraw or replace that release first."
   )
 }
 

@@ -1,6 +1,7 @@
 // The people whom songs are shifted for, which only directors keep. A singer needs no account.
 import calls { Edit, Seen }
 import server/backend { Staff, Tx }
+import ../share/bidi { isolate }
 import ../share/compass { Clef, Range }
 import ../share/note { Note }
 import ./concerts
@@ -42,11 +43,11 @@ export mutation remove(director: Staff, edit db: State, seen: Seen<Listed>) {
   id = seen.value.id
   saved = db.singers.get(id) else return
   seen.check_unchanged(listed(db, id, saved))
-  concerts.check_unlisted(director, db, id, saved.name)
+  concerts.check_unlisted(director, db, id, isolate(saved.name))
   if db.songs_released_for(id).first() is some(song_id) {
     released = db.released(director, song_id, id) else never
     fail calls.invalid(
-      "“{released.heading.title}” is released for {saved.name}. Withdraw or replace that release first."
+      "“{isolate(released.heading.title)}” is released for {isolate(saved.name)}. Withdraw or replace that release first."
     )
   }
 

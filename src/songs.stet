@@ -2,6 +2,7 @@
 import calls { Edit, Seen }
 import unicode
 import server/backend { Staff, Tx }
+import ../share/bidi { isolate }
 import ./concerts
 import ./fingerprint
 import ./history { OnStands }
@@ -61,7 +62,7 @@ export mutation remove(director: Staff, edit db: State, seen: Seen<Listed>) {
   if not db.songs.has(id) { return }
   draft = db.draft(director, id)
   seen.check_unchanged(listed(director, db, id, draft))
-  concerts.check_unlisted(director, db, id, "“{draft.heading.title}”")
+  concerts.check_unlisted(director, db, id, "“{isolate(draft.heading.title)}”")
   db.remove_song(id)
 }
 

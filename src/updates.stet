@@ -1,6 +1,7 @@
 // "Update all", which releases a song's draft again for every singer whose release is out of date.
 import calls { Seen }
 import server/backend { Staff, Tx }
+import ../share/bidi { isolate }
 import ./fingerprint
 import ./history { parts_now }
 import ./music/arrangement { Arrangement }
@@ -113,7 +114,7 @@ fn obstacle(song: Song, stale: [Stale]) -> Text? {
   stuck = stale.filter(it => it.fingerprint is none)
   if stuck.is_empty() { return none }
   reasons = stuck.map(
-    it => "The shift of release {it.number} no longer suits {it.singer} and every instrument."
+    it => "The shift of release {it.number} no longer suits {isolate(it.singer)} and every instrument."
   )
   "{reasons.join(" ")} Release another shift in its place, or withdraw it, and then update."
 }

@@ -1,5 +1,6 @@
 // A published concert, with the reader's parts under each of its items.
 import locale
+import ../../share/bidi { isolate }
 import ../../share/note
 import ../../src/booklets { Page }
 import ../../src/parts { Sheet }
@@ -12,15 +13,15 @@ import ./song_header { describe_key }
 view BookletScreen(id: Text, part: Text? = none) at "/booklets/{id}" in Shell {
   live booklet = await Server.booklets.open(id, part)
   live billing = @booklet.billing
-  live owner = marked_part.in_a_list(@booklet.part_names)
+  live owners = @booklet.part_names.map(it => isolate(it))
 
-  <title>{([@billing.name] + @booklet.part_names).join(", ")}</title>
+  <title>{([isolate(@billing.name)] + @owners).join(", ")}</title>
   <main class="flow booklet">
     <header>
       <hgroup>
         <h1><bdi>{@billing.name}</bdi></h1>
         <p class="date">{locale.date(@billing.date, style: :full)}</p>
-        if not @owner.is_empty() { <p class="owner">"For " <bdi>{@owner}</bdi></p> }
+        if not @owners.is_empty() { <p class="owner">"For {marked_part.in_a_list(@owners)}"</p> }
         <p class="published">"Published {locale.date_time(@booklet.published_at)}"</p>
       </hgroup>
       <PrintButton/>

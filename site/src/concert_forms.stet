@@ -91,7 +91,9 @@ pub view NewItemForm(
           "Singer"
           <select name="singer_id" required>
             <option value="">"Choose a singer"</option>
-            for singer in all_singers { <option value={singer.id}>{singer.details.name}</option> }
+            for singer in all_singers {
+              <option value={singer.id} dir="auto">{singer.details.name}</option>
+            }
           </select>
         </label>
       </div>

@@ -5,6 +5,7 @@ import locale
 import router
 import extra/sortable { Sortable }
 import widgets/dialog
+import ../../share/bidi { isolate }
 import ../../share/concert_limits { most_items }
 import ../../share/note
 import ../../src/concerts { Listed, Slot }
@@ -111,7 +112,7 @@ view ConcertHeader(concert: Listed) {
   var is_editing = false
 
   fn remove() {
-    question = "Remove “{@billing.name}”?"
+    question = "Remove “{isolate(@billing.name)}”?"
     detail = "Its booklets go too. Every release stays as it is."
     if await dialog.confirm(question, detail: detail, accept: "Remove", is_destructive: true) {
       await Server.concerts.remove(@decision.seen)
@@ -131,7 +132,7 @@ view ConcertHeader(concert: Listed) {
     <PublishedBadge concert={concert}/>
     <span class="muted">
       if concert.published is some(published) {
-        "The musicians have “{published.billing.name}” as it was published on {locale.date_time(published.at)}."
+        "The musicians have “{isolate(published.billing.name)}” as it was published on {locale.date_time(published.at)}."
       } else {
         "The musicians see nothing of it until you publish it."
       }
@@ -177,7 +178,8 @@ view SlotRow(number: Int, slot: Slot) {
         if slot.awaited.is_empty() {
           "Everyone who signs in for a part has read it."
         } else {
-          "Waiting for {marked_part.in_a_list(slot.awaited.map(it => "{it.name} ({it.part_name})"))}"
+          awaited = slot.awaited.map(it => "{isolate(it.name)} ({isolate(it.part_name)})")
+          "Waiting for {marked_part.in_a_list(awaited)}"
         }
       </p>
     } else {

@@ -2,6 +2,7 @@
 // songs.
 import locale
 import router
+import ../../share/bidi { isolate }
 import ../../src/account
 import ../../src/booklets { Notice }
 import ../../src/parts { Entry }
@@ -62,12 +63,12 @@ view PartTile(entry: Entry) {
     >
       <h2><bdi>{entry.title}</bdi></h2>
       if entry.standing is :current(cover) {
-        <p class="muted">"{describe_key(cover.maqam, cover.tonic)} for {entry.singer}"</p>
+        <p class="muted">"{describe_key(cover.maqam, cover.tonic)} for {isolate(entry.singer)}"</p>
       } else {
-        <p class="muted">"For {entry.singer}"</p>
+        <p class="muted">"For {isolate(entry.singer)}"</p>
       }
       <p class="row tile-status">
-        <span class="badge">{entry.part_name}</span>
+        <span class="badge"><bdi>{entry.part_name}</bdi></span>
         match entry.standing {
           :current(cover) => <span class="badge success">"Release {cover.number}"</span>
           :left_out(number) => <span class="badge warning">"Not in release {number}"</span>

@@ -3,6 +3,7 @@ import editing { Draft }
 import text_search
 import widgets/combobox
 import widgets/dialog
+import ../../share/bidi { isolate }
 import ../../share/compass { Clef, every_tone, piano_tones }
 import ../../share/note { Tone }
 import ../../src/instruments { Clash, Details, Listed }
@@ -54,7 +55,7 @@ pub view InstrumentEditor(instrument: Listed, people: List<Person>, on.close) {
 }
 
 fn agrees_to_withdraw(clashes: [Clash]) -> Bool {
-  titles = clashes.map(it => "“{it.title}” for {it.singer}").join(", ")
+  titles = clashes.map(it => "“{isolate(it.title)}” for {isolate(it.singer)}").join(", ")
   await dialog.confirm(
     "Withdraw {clashes.size.with_noun("release", "releases")}?",
     detail: "This takes away a note that's needed in {titles}. Nobody will have a part there until you release again.",
@@ -109,7 +110,8 @@ view PlayerPicker(edit details: Draft<Details>, people: List<Person>) {
   live chosen_ids = @details.player_ids.value() else []
 
   // The address is shown because anyone can change their name to another's.
-  live options = people.map(it => combobox.Option { value: it.id, label: "{it.name} ({it.email})" })
+  live options =
+    people.map(it => combobox.Option { value: it.id, label: "{isolate(it.name)} ({it.email})" })
 
   <div class="stack players">
     <label for="players">"Played by"</label>

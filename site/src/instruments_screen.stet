@@ -2,6 +2,7 @@
 import calls
 import icons { Icon }
 import widgets/dialog
+import ../../share/bidi { isolate }
 import ../../share/compass { Compass }
 import ../../src/instruments { Listed }
 import ./form_parts { RowButtons }
@@ -55,7 +56,7 @@ view InstrumentRow(instrument: Listed, scale: Scale, on.change) {
   live name = instrument.details.name
 
   fn remove() {
-    if await dialog.confirm("Remove {@name}?", accept: "Remove", is_destructive: true) {
+    if await dialog.confirm("Remove {isolate(@name)}?", accept: "Remove", is_destructive: true) {
       await Server.instruments.remove(@decision.seen)
     }
   }
@@ -67,7 +68,7 @@ view InstrumentRow(instrument: Listed, scale: Scale, on.change) {
         if instrument.players.is_empty() {
           "No player yet"
         } else {
-          {instrument.players.join(", ")}
+          {instrument.players.map(it => isolate(it)).join(", ")}
         }
       </small>
     </div>

@@ -38,7 +38,7 @@ pub view Shell(children: view()) in Layout {
         <div class="wide-only"><NamingSwitch/></div>
         <a class="me" href="/account" aria-label="Your account">
           <Avatar name={@me.name}/>
-          <span class="wide-only">{@me.name}</span>
+          <bdi class="wide-only">{@me.name}</bdi>
         </a>
         <button
           class="ghost icon"

@@ -1,4 +1,5 @@
 // A part's phrases, with what has changed marked on each.
+import ../../share/bidi { isolate }
 import ../../share/compass { Clef }
 import ../../share/note
 import ../../src/music/changes { Difference, Mark, Marked, MarkedLine }
@@ -26,8 +27,9 @@ pub view MarkedPart(
       <Line line={line} clef={clef} others={others} heading_level={heading_level}/>
     }
     if not marked.removed.is_empty() {
-      gone =
-        marked.removed.map(it => "{it.what.label} (was in {name_releases([it.since], others)})")
+      gone = marked.removed.map(
+        it => "{isolate(it.what.label)} (was in {name_releases([it.since], others)})"
+      )
       <p class="alert warning removed">"No longer in this part: {gone.join(", ")}"</p>
     }
   </div>
@@ -69,7 +71,7 @@ pub fn name_releases(numbers: [Int], others: [OtherSinger]) -> Text {
   var by_owner = Map<Text, List<Int>>()
   for number in numbers.sorted() {
     owner = if others.first_where(it => it.number == number) is some(other) {
-      "{other.name}'s "
+      "{isolate(other.name)}'s "
     } else {
       ""
     }

@@ -4,6 +4,7 @@ import calls
 import icons { Icon }
 import locale
 import router
+import ../../share/bidi { isolate }
 import ../../share/note
 import ../../src/parts { Comparison, Cover, Entry, Sheet }
 import ./layout { Shell }
@@ -20,7 +21,7 @@ view PartScreen(
   live sheet = await Server.parts.sheet(song_id, singer_id, part_id, comparison(release, since))
   live entry = @sheet.entry
 
-  <title>"{@entry.title} for {@entry.singer}, {@entry.part_name}"</title>
+  <title>"{isolate(@entry.title)} for {isolate(@entry.singer)}, {isolate(@entry.part_name)}"</title>
   <main class="flow">
     <header>
       <hgroup>
@@ -29,10 +30,10 @@ view PartScreen(
         </h1>
         if @entry.standing is :current(cover) {
           <p class="key">
-            "{describe_key(cover.maqam, cover.tonic)} for {@entry.singer}, {note.describe_move(cover.shift)}"
+            "{describe_key(cover.maqam, cover.tonic)} for {isolate(@entry.singer)}, {note.describe_move(cover.shift)}"
           </p>
         } else {
-          <p class="key">"For {@entry.singer}"</p>
+          <p class="key">"For {isolate(@entry.singer)}"</p>
         }
       </hgroup>
       if @entry.standing is :current(cover) { <ReleaseStamp cover={cover}/> }
@@ -50,7 +51,7 @@ view PartScreen(
         "Release {number} has no part for you, so put away any that you have."
       </p>
       :withdrawn => <p class="empty">
-        "The director has withdrawn this song for {@entry.singer}. Your part will be here when it's released again."
+        "The director has withdrawn this song for {isolate(@entry.singer)}. Your part will be here when it's released again."
       </p>
     }
   </main>

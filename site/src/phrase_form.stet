@@ -84,7 +84,7 @@ view PhraseFields(edit details: Draft<Details>, band: List<instruments.Listed>) 
       for instrument in band {
         <label>
           <input type="checkbox" value={instrument.id} checked={edit @details.instrument_ids}/>
-          {instrument.details.name}
+          <bdi>{instrument.details.name}</bdi>
         </label>
       }
     </div>

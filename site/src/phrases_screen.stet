@@ -3,6 +3,7 @@ import calls
 import icons { Icon }
 import extra/sortable { Sortable }
 import widgets/dialog
+import ../../share/bidi { isolate }
 import ../../src/instruments
 import ../../src/phrases { Listed }
 import ../../src/songs
@@ -68,7 +69,11 @@ view PhraseRow(song_id: Text, phrase: Listed, band: List<instruments.Listed>, on
   live details = phrase.details
 
   fn remove() {
-    if await dialog.confirm("Remove {@details.label}?", accept: "Remove", is_destructive: true) {
+    if await dialog.confirm(
+      "Remove {isolate(@details.label)}?",
+      accept: "Remove",
+      is_destructive: true,
+    ) {
       await Server.phrases.remove(song_id, @decision.seen)
     }
   }
@@ -79,7 +84,7 @@ view PhraseRow(song_id: Text, phrase: Listed, band: List<instruments.Listed>, on
       <div class="row performers">
         if @details.is_sung { <span class="badge primary">"Sung"</span> }
         for instrument in band if @details.instrument_ids.has(instrument.id) {
-          <span class="badge">{instrument.details.name}</span>
+          <span class="badge"><bdi>{instrument.details.name}</bdi></span>
         }
       </div>
       <RowButtons name={@details.label} on.change={on.change()} on.remove={await remove()}/>

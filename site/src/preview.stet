@@ -1,5 +1,6 @@
 // Everyone's part for the shift that the director has chosen.
 import widgets/tabs
+import ../../share/bidi { isolate }
 import ../../share/note
 import ../../src/shifts { Chosen }
 import ./marked_part { MarkedPart }
@@ -12,7 +13,7 @@ pub view Preview(chosen: Chosen, children: view()) {
 
   <section class="card stack sheet" aria-label="Parts">
     <header class="row">
-      <h2>"Parts for {voice.name}, {note.describe_move(chosen.choice.shift)}"</h2>
+      <h2>"Parts for {isolate(voice.name)}, {note.describe_move(chosen.choice.shift)}"</h2>
       <div class="end">children()</div>
     </header>
     <LeftOut names={chosen.left_out}/>
@@ -23,7 +24,7 @@ pub view Preview(chosen: Chosen, children: view()) {
       selected={part}
       on.select={@wanted_id = value.id}
     >
-      view label(it) { {it.name} }
+      view label(it) { <bdi>{it.name}</bdi> }
     </tabs.Tabs>
     <tabs.Panel id="parts" class="stack">
       <p class="muted">{marked_part.headline(part.marked, [])}</p>
@@ -38,5 +39,7 @@ pub view LeftOut(names: List<Text>) {
 
   parts = if names.size == 1 { "its whole part" } else { "their whole parts" }
 
-  <p class="alert warning left-out">"{marked_part.in_a_list(names)} would lose {parts}."</p>
+  <p class="alert warning left-out">
+    "{marked_part.in_a_list(names.map(it => isolate(it)))} would lose {parts}."
+  </p>
 }

@@ -1,4 +1,5 @@
 // The shifts that fit a singer, best first. Those that someone can't play are folded away.
+import ../../share/bidi { isolate }
 import ../../share/note
 import ../../src/music/ranking { Obstacle, Ranked }
 import ../../src/shifts { Options }
@@ -81,9 +82,9 @@ view Playable(place: Int, ranked: Ranked, maqam: Text, options: Options) {
 }
 
 fn explain(obstacle: Obstacle) -> Text {
+  (instrument, phrase) = (isolate(obstacle.instrument), isolate(obstacle.phrase))
   match obstacle.lacks {
-    some(lacking) =>
-      "{obstacle.instrument} has no {lacking.name(naming.chosen)}, for {obstacle.phrase}."
-    none => "{obstacle.instrument} can't reach {obstacle.phrase}, even an octave away."
+    some(lacking) => "{instrument} has no {lacking.name(naming.chosen)}, for {phrase}."
+    none => "{instrument} can't reach {phrase}, even an octave away."
   }
 }

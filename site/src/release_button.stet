@@ -2,6 +2,7 @@
 import calls
 import icons { Icon }
 import router
+import ../../share/bidi { isolate }
 import ../../share/note
 import ../../src/releases
 import ../../src/shifts { Chosen }
@@ -27,9 +28,9 @@ pub view ReleaseButton(chosen: Chosen, singer: Text) {
           router.push("/songs/{@choice.song_id}/releases")
         }
       >
-        <h2>"Release for {singer}, {note.describe_move(@choice.shift)}?"</h2>
+        <h2>"Release for {isolate(singer)}, {note.describe_move(@choice.shift)}?"</h2>
         <p>
-          "Every musician gets their part at once, in place of any that they have for this song with {singer}."
+          "Every musician gets their part at once, in place of any that they have for this song with {isolate(singer)}."
         </p>
         <LeftOut names={chosen.left_out}/>
         <MessageField/>

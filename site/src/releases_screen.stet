@@ -4,6 +4,7 @@ import icons { Icon }
 import locale
 import extra/data_table
 import widgets/dialog
+import ../../share/bidi { isolate }
 import ../../share/note
 import ../../src/history { Desk, OnStands, Summary }
 import ../../src/releases
@@ -50,7 +51,7 @@ view CurrentRelease(song_id: Text, current: OnStands, desks: List<Desk>) {
   live summary = current.summary
 
   fn withdraw(number: Int) {
-    detail = "The musicians will have no parts for this song with {@summary.singer} until you release it for them again."
+    detail = "The musicians will have no parts for this song with {isolate(@summary.singer)} until you release it for them again."
     if await dialog.confirm(
       "Withdraw release {number}?",
       detail: detail,
@@ -66,7 +67,7 @@ view CurrentRelease(song_id: Text, current: OnStands, desks: List<Desk>) {
       <hgroup>
         <h2>"Release {@summary.number} is on the stands"</h2>
         <p>
-          "{describe_key(@summary.maqam, @summary.tonic)} for {@summary.singer}, {note.describe_move(@summary.shift)}"
+          "{describe_key(@summary.maqam, @summary.tonic)} for {isolate(@summary.singer)}, {note.describe_move(@summary.shift)}"
         </p>
       </hgroup>
       <button
@@ -99,9 +100,13 @@ view DeskRow(song_id: Text, singer_id: Text, desk: Desk) {
     if desk.readers.is_empty() { <small class="muted">"Nobody signs in for this part"</small> }
     for reader in desk.readers {
       if reader.has_read {
-        <small class="success"><Icon name={icons.check}/>"{reader.name} has read it"</small>
+        <small class="success">
+          <Icon name={icons.check}/>"{isolate(reader.name)} has read it"
+        </small>
       } else {
-        <small class="warning"><Icon name={icons.clock}/>"Waiting for {reader.name}"</small>
+        <small class="warning">
+          <Icon name={icons.clock}/>"Waiting for {isolate(reader.name)}"
+        </small>
       }
     }
   </li>

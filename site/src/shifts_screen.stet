@@ -1,4 +1,5 @@
 // Where a director picks a singer, compares the shifts that fit them, and reads the parts for one.
+import ../../share/bidi { isolate }
 import ../../share/compass { Range }
 import ../../share/note
 import ../../src/shifts { Options }
@@ -64,7 +65,7 @@ view ShiftsScreen(
 
 fn explain_no_shift(options: Options) -> Text {
   written = options.written else return "Mark a phrase as sung, to see which shifts fit."
-  name = options.singer.details.name
+  name = isolate(options.singer.details.name)
   "The sung line spans {span(written)}, and {name}'s range only {span(options.singer.range)}. No shift can fit."
 }
 

@@ -1,5 +1,6 @@
 // The dialogs that add a singer and edit one.
 import editing { Draft }
+import ../../share/bidi { isolate }
 import ../../src/people { Person }
 import ../../src/singers { Details, Listed }
 import ./form_parts { ClefField, FormButtons, FormDialog, NoteField, TypingHint }
@@ -67,7 +68,7 @@ view SingerFields(edit details: Draft<Details>, people: List<Person>) {
     <select value={edit @details.account_id}>
       <option value="">"None"</option>
       for person in people {
-        <option value={person.id}>"{person.name} ({person.email})"</option>
+        <option value={person.id}>"{isolate(person.name)} ({person.email})"</option>
       }
     </select>
   </label>

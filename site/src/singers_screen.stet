@@ -2,6 +2,7 @@
 import calls
 import icons { Icon }
 import widgets/dialog
+import ../../share/bidi { isolate }
 import ../../src/singers { Listed }
 import ./form_parts { RowButtons }
 import ./layout { Shell }
@@ -50,7 +51,7 @@ view SingerRow(singer: Listed, scale: Scale, on.change) {
   live name = singer.details.name
 
   fn remove() {
-    if await dialog.confirm("Remove {@name}?", accept: "Remove", is_destructive: true) {
+    if await dialog.confirm("Remove {isolate(@name)}?", accept: "Remove", is_destructive: true) {
       await Server.singers.remove(@decision.seen)
     }
   }

@@ -3,6 +3,7 @@ import calls
 import editing { Draft }
 import router
 import widgets/dialog
+import ../../share/bidi { isolate }
 import ../../share/compass { every_tone }
 import ../../share/note { Tone }
 import ../../src/music/song { Heading }
@@ -14,7 +15,7 @@ import ./naming
 // Says what a song is in, as in "Bayati on D".
 pub fn describe_key(maqam: Str, tonic: Tone) -> Text {
   name = note.plain(tonic).tone_name(naming.chosen)
-  if maqam.is_blank() { "On {name}" } else { "{maqam.trim()} on {name}" }
+  if maqam.is_blank() { "On {name}" } else { "{isolate(maqam.trim())} on {name}" }
 }
 
 pub view SongHeader(song: Listed) {
@@ -23,7 +24,7 @@ pub view SongHeader(song: Listed) {
   var is_editing = false
 
   fn remove() {
-    question = "Remove “{@title}”?"
+    question = "Remove “{isolate(@title)}”?"
     detail = "Its phrases and releases go too, and so do the musicians' parts."
     if await dialog.confirm(question, detail: detail, accept: "Remove", is_destructive: true) {
       await Server.songs.remove(@decision.seen)

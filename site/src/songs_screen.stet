@@ -1,6 +1,7 @@
 // The director's list of songs.
 import icons { Icon }
 import text_search
+import ../../share/bidi { isolate }
 import ../../src/sample
 import ../../src/songs { Listed }
 import ./layout { Shell }
@@ -57,7 +58,7 @@ view SongTile(song: Listed) {
         for current in song.on_stands key current.summary.number {
           <span class="row tile-release">
             <span class="badge success">
-              "Release {current.summary.number} for {current.summary.singer}"
+              "Release {current.summary.number} for {isolate(current.summary.singer)}"
             </span>
             if current.is_out_of_date { <span class="badge warning">"Edited since"</span> }
           </span>

@@ -2,6 +2,7 @@
 import calls
 import icons { Icon }
 import widgets/toasts
+import ../../share/bidi { isolate }
 import ../../share/note
 import ../../src/updates { Plan, Released }
 import ./form_parts { FormDialog, MessageField }
@@ -59,6 +60,6 @@ pub view UpdateButton(plan: Plan) {
 fn left_out(plan: Plan) -> List<Text> { Set.of(plan.stale.flat_map(it => copy it.left_out)).keys() }
 
 fn describe(released: [Released]) -> Text {
-  each_one = released.map(it => "release {it.number} for {it.singer}")
+  each_one = released.map(it => "release {it.number} for {isolate(it.singer)}")
   "Now on the stands: {in_a_list(each_one)}."
 }
