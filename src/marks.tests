@@ -6,6 +6,7 @@ import ../share/compass { Clef, every_tone }
 import ./account { signed_in }
 import ./instruments
 import ./main { play }
+import ./music/ensemble { Name }
 import ./music/song { Heading }
 import ./note_fields { NotesText }
 import ./parts
@@ -201,6 +202,46 @@ test "a phrase that came and went since a player last confirmed is named" {
     expect marks_shown(tab).is_empty()
       and tab.is_visible("No longer in this part: C (was in release 2)")
     expect tab.is_visible("1 of 3 phrases has changed since releases 1 and 2.")
+  })
+}
+
+// Omar confirms A, B, C and D, and is then given them in this order. N is a new phrase.
+fn marks_for_order(order: Str) -> List<Text> {
+  band = set_up()
+  for (label, notes) in [("C", "F4 Ed D"), ("D", "G4 F Ed")] { add_for_oud(band, label, notes) }
+  confirm(band.omar, band, band.release(0))
+  if order.has('N') { add_for_oud(band, "N", "D4 C D") }
+  for label in order.words() {
+    band.director.send(Server.phrases.move(band.song, band.phrase(label).id, none))
+  }
+
+  _ = band.release(0)
+  marks_shown(open_part(band.omar, band))
+}
+
+fn add_for_oud(band: Band, label: Str, notes: Str) {
+  details = phrases.Details {
+    label: Name(label),
+    notes: NotesText(notes),
+    instrument_ids: [band.oud],
+  }
+
+  _ = band.director.send(Server.phrases.add(band.song, details))
+}
+
+fn new_places(labels: [Str]) -> List<Text> {
+  labels.map(label => "{label}: New place in the order, since release 2")
+}
+
+test "a new order marks the phrases that have moved, and never one that has kept its place" {
+  play(() => {
+    match each(1..=5) {
+      1 => expect marks_for_order("C B A D") == new_places(["C", "A"])
+      2 => expect marks_for_order("A D C B") == new_places(["D", "B"])
+      3 => expect marks_for_order("B C D A") == new_places(["A"])
+      4 => expect [new_places(["A"]), new_places(["B"])].has(marks_for_order("B A C D"))
+      else => expect marks_for_order("N A B C D") == ["N: New phrase, since release 2"]
+    }
   })
 }
 
