@@ -148,7 +148,9 @@ fn mark_lines(earlier: [Earlier], after: [Line]) -> List<MarkedLine> {
   claim every i, line in result {
     every found in line.marks {
       any it in earlier {
-        found.since == it.number and found.what.is_true_of(it.part.lines, after[i])
+        found.since == it.number
+          and found.what.is_true_of(it.part.lines, after[i])
+          and if found.what.is_reordered { has_new_place(it.part.lines, after, i) }
       }
     }
   }
@@ -236,6 +238,9 @@ fn gone_since(earlier: Earlier, after: [Line]) -> List<Mark<Gone>> {
 fn differences(before: [Line], after: [Line]) -> List<Difference> {
   claim result.size == after.size and every i, it in result { it.is_true_of(before, after[i]) }
   claim keeps_order(before, after, result.map(it => it.is_reordered))
+  claim every i, it in result {
+    if it.is_reordered { has_new_place(before, after, i) }
+  }
 
   is_reordered = find_reordered(before, after)
   List.filled_by(after.size, i => difference(before, after[i], is_reordered[i]))
@@ -338,6 +343,9 @@ fn first_pitch(notes: [Note]) -> Int { notes.first()?.pitch else 0 }
 // phrase that it has left out of order.
 fn find_reordered(before: [Line], after: [Line]) -> List<Bool> {
   claim result.size == after.size and keeps_order(before, after, result)
+  claim every i, is_reordered in result {
+    if is_reordered { has_new_place(before, after, i) }
+  }
 
   proposed = reordered_ids(before, after)
   var flags = List<Bool>(), last_kept = -1

@@ -60,20 +60,25 @@ test "phrases that are added, removed, reordered or reworded are each marked" {
   expect found.map(it => it?.is_reworded == true) == [false, false, false, true]
 }
 
-// The claims allow marking too many, which would hide the one that has really moved.
-test "as few phrases as possible are marked as reordered" (places: [u8; 6]) {
-  order = [0, 1, 2, 3, 4, 5].sorted_by(i => places[i])
-  before = List.filled_by(6, i => line("{i}", "C4"))
-  marked = mark_since(before, order.map(i => copy before[i]))
+// The claims allow marking too many, which would hide the one that has really moved. Phrase 6 is
+// new, and one phrase may have gone.
+test "a phrase that keeps its place isn't marked, and as few of the rest as possible are" (
+  places: [u8; 7],
+) {
+  gone = each(0..=7)
+  order = [0, 1, 2, 3, 4, 5, 6].sorted_by(i => places[i]).filter(it => it != gone)
+  lines = List.filled_by(7, i => line("{i}", "C4"))
+  marked = mark_since(lines[..6], order.map(i => copy lines[i]))
+  unmarked_ones =
+    marked.lines.filter(it => it.marks.is_empty()).map(it => it.label.to_int() else never)
 
-  // The longest run of phrases that are still in order, for each phrase that it could end at.
-  var longest = List<Int>()
-  for i, it in order {
-    kept_before = List.filled_by(i, j => if order[j] < it { longest[j] } else { 0 }).max() else 0
-    longest.push(kept_before + 1)
-  }
-
-  expect marked.lines.count(it => it.marks.is_empty()) == longest.max()
+  // Every choice of phrases to leave unmarked is tried.
+  shared = order.filter(it => it != 6)
+  in_place = shared.filter(it => shared.find(it) == shared.sorted().find(it))
+  allowed = List
+    .filled_by(64, choice => shared.filter(it => (choice >> it) & 1 == 1))
+    .filter(left => left == left.sorted() and in_place.all(it => left.has(it)))
+  expect allowed.has(unmarked_ones) and allowed.all(it => it.size <= unmarked_ones.size)
 }
 
 test "a first part is compared with the song as written" {

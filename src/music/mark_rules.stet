@@ -112,7 +112,10 @@ spec fn Marked.is_true_of(self, since: Int, before: Part, after: Part) -> Bool {
   })
     and (every i, line in after.lines {
       every it in @lines[i].marks {
-        if it.since == since { it.what.is_true_of(before.lines, line) }
+        if it.since == since {
+          it.what.is_true_of(before.lines, line)
+            and if it.what.is_reordered { has_new_place(before.lines, after.lines, i) }
+        }
       }
     })
     and every it in @removed {
@@ -178,6 +181,15 @@ spec fn keeps_order(before: [Line], after: [Line], is_reordered: [Bool]) -> Bool
       }
     }
   }
+}
+
+// Places are counted among just the phrases that both parts have. So a phrase has a new one if the
+// number of those that come before it has changed.
+spec fn has_new_place(before: [Line], after: [Line], i: Int) -> Bool {
+  was_at = after.map(line => position(before, line))
+  was_at[i] is some(at)
+    and was_at[..i].count(it => it is not none)
+      != was_at.count(it => it is some(other) and other < at)
 }
 
 spec fn position(lines: [Line], line: Line) -> Int? {
