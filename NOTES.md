@@ -48,6 +48,7 @@ Marks:
 - A phrase that has changed is never shown as unchanged. In the usual marks, that's a phrase that differs from any of those releases.
 - The usual marks say "Nothing has changed" just when the clef, and the phrases' order, names, words, pitches and spelling, are as in each of those releases.
 - When a phrase has new notes, but as many as before, a mark highlights and strikes out just those whose pitch differs from the one that was in their place, allowing for any move that it names.
+- A phrase that has kept its place is never said to have a new one, and those that aren't said to are in their old order. Places are counted among just the phrases that both parts have.
 - On paper, every note is on its five lines and the highlighted ones stand out, with background graphics on or off.
 - Marks never show anyone a draft, or a part that isn't theirs.
 
@@ -72,7 +73,7 @@ Marks:
 - The preview's marks are against this singer's release on the stands, or else the song as written.
 - The shifts open at the singer of the newest release on the stands.
 - The preview, and the dialog that asks whether to release, name each instrument that has a part in this singer's release on the stands and would have none in the new release.
-- If two phrases change places, just one of them is marked.
+- Of the phrases whose place has changed, as few are marked as will leave the unmarked ones in their old order. So if two neighbors change places, just one is marked, and if two change places around a third, both are.
 - A phrase with new notes is also marked as moved only if at least half of it has moved with the shift, and more of it than has stayed put. If it has as many notes as before, those are counted place by place.
 - A musician's list has an entry for each song, singer and part that a release has ever given them. Each is confirmed, withdrawn or left out by itself.
 - A part's address from before there was a release for each singer leads to the newest release of that part on the stands, or else to the last that there was.

@@ -69,7 +69,7 @@ When a new version starts on an old book, it checks just the intervals, and that
 
 **Marks**
 - A part is compared with itself in just the earlier releases that its reader may know, as NOTES.md gives them, or else with the song as written. If the reader picks one to compare with, that lasts only for the release that they're reading.
-- A phrase is marked if it's new, or its pitches, spelling, name or words differ from any of those. If two have changed places, at least one is marked. Each phrase that has gone, and each earlier clef, is named once. But a release whose phrases all read the same gives no marks on them, even if some were removed and retyped.
+- A phrase is marked if it's new, or its pitches, spelling, name or words differ from any of those. If two have changed places, at least one is marked, and a phrase that has kept its place is never said to have a new one. Each phrase that has gone, and each earlier clef, is named once. But a release whose phrases all read the same gives no marks on them, even if some were removed and retyped.
 - What a mark says of pitch, spelling, name, words and earlier notes is true of the release that it names. A phrase's marks go newest first, and releases that give the same one share it.
 - A part has no marks just when its clef, and its phrases' order, names, words, pitches and spelling, are as in each of those releases. That trusts the store to give each phrase its own id.
 - If a phrase has new notes, but as many as before, a mark picks out just those whose pitch differs from the one that was in their place, allowing for any move that it names. Whether some of its notes have moved with the shift is decided place by place too.

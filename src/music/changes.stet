@@ -156,9 +156,25 @@ fn mark_lines(earlier: [Earlier], after: [Line]) -> List<MarkedLine> {
   }
 
   compared = earlier.map(it => Mark { since: it.number, what: differences(it.part.lines, after) })
-  List.filled_by(after.size, i => {
+  lines = List.filled_by(after.size, i => {
     mark_line(after[i], compared.map(it => Mark { since: it.since, what: copy it.what[i] }))
   })
+
+  // Each difference is kept, and nothing else is.
+  prove every it in compared {
+    every i, line in lines {
+      it.what[i].is_blank()
+        or any kept in line.marks { kept.since >= it.since and kept.what == it.what[i] }
+    }
+  }
+
+  prove every i, line in lines {
+    every kept in line.marks {
+      any it in compared { kept.since == it.since and kept.what == it.what[i] }
+    }
+  }
+
+  lines
 }
 
 fn mark_line(line: Line, found: [Mark<Difference>]) -> MarkedLine {
@@ -339,41 +355,50 @@ fn distance_from_written(line: Line) -> Int {
 
 fn first_pitch(notes: [Note]) -> Int { notes.first()?.pitch else 0 }
 
-// Says of each line whether it has a new place. `diff.items` is only tested, so this also marks any
-// phrase that it has left out of order.
+// ## A new order
+// In these, `was_at` has each line's position in the earlier part, or none if it's new.
+
+// Says of each line whether it's marked as having a new place. `diff.items` is only tested, so this
+// also marks any phrase that it has left out of order.
 fn find_reordered(before: [Line], after: [Line]) -> List<Bool> {
   claim result.size == after.size and keeps_order(before, after, result)
   claim every i, is_reordered in result {
     if is_reordered { has_new_place(before, after, i) }
   }
 
-  proposed = reordered_ids(before, after)
-  var flags = List<Bool>(), last_kept = -1
-  for done, line in after {
-    invariant flags.size == done and keeps_order(before, after, flags)
-    invariant every i in 0..done {
-      if position(before, after[i]) is some(at) { flags[i] or at <= last_kept }
-    }
-
-    at = before.find_where(it => it.phrase.id == line.phrase.id) else {
-      flags.push(false)
-      continue
-    }
-
-    is_moved = proposed.has(line.phrase.id) or at <= last_kept
-    if not is_moved { last_kept = at }
-    flags.push(is_moved)
-  }
-
-  flags
+  was_at = after.map(line => before.find_where(it => it.phrase.id == line.phrase.id))
+  prove identical(was_at, after.map(line => position(before, line)))
+  in_place = List.filled_by(after.size, i => has_kept_place(was_at, i))
+  staying = most_that_can_stay(before.size, was_at, in_place)
+  List.filled_by(after.size, i => {
+    was_at[i] is not none and not in_place[i] and (not staying[i] or has_passed(was_at, i, staying))
+  })
 }
 
-// The fewest phrases that would have to be moved to give the new order.
-fn reordered_ids(before: [Line], after: [Line]) -> List<Text> {
-  (old_ids, new_ids) =
-    (before.map(line => copy line.phrase.id), after.map(line => copy line.phrase.id))
-  diff.items(old_ids, new_ids).filter_map(step => {
-    :added(position) = step else return none
-    if old_ids.has(new_ids[position]) { some(copy new_ids[position]) } else { none }
-  })
+fn has_kept_place(was_at: [Int?], i: Int) -> Bool {
+  at = was_at[i] else return false
+  was_at[..i].count(it => it is not none) == was_at.count(it => it is some(other) and other < at)
+}
+
+// Whether a line is now on the other side of any of the chosen ones.
+fn has_passed(was_at: [Int?], i: Int, chosen: [Bool]) -> Bool {
+  at = was_at[i] else return false
+  for j, other_at in was_at {
+    if chosen[j]
+        and j != i
+        and other_at is some(other)
+        and (if j < i { other >= at } else { other <= at }) {
+      return true
+    }
+  }
+
+  false
+}
+
+// Chooses the lines that are in place, and as many others as are still in order with them.
+fn most_that_can_stay(size_before: Int, was_at: [Int?], in_place: [Bool]) -> List<Bool> {
+  free =
+    List.filled_by(was_at.size, i => if has_passed(was_at, i, in_place) { none } else { was_at[i] })
+  steps = diff.items(List.filled_by(size_before, at => some(Int(at))), free)
+  List.filled_by(was_at.size, i => in_place[i] or steps.any(it => it is :same(_, now) and now == i))
 }
