@@ -8,6 +8,7 @@ import ./instruments
 import ./main { play }
 import ./marks { first_phrase_shown, highlighted, marks_shown }
 import ./note_fields { NotesText }
+import ./phrases
 import ./releases
 import ./singers
 import ./test_company { Company, Performer, billing, set_up }
@@ -310,6 +311,33 @@ test "a note that's corrected to the same as the next is the one that's highligh
 test "a note that's put into a phrase is highlighted, and nothing is struck out" {
   play(() => {
     expect a_after_update(set_up(), "D4 Ed F A G")[0] == "D4 E½♭4 F4 [A4] G4, was D4 E½♭4 F4 G4"
+  })
+}
+
+test "a phrase that's removed and typed back puts nothing out of date, until it's changed" {
+  play(() => {
+    company = set_up()
+    Company { director, oud, dalia, layali, .. } = company
+    oud.confirm(layali, 1)
+    concert = company.publish_thursday()
+    b = copy director.send(Server.phrases.list(layali))[1]
+    director.send(Server.phrases.remove(layali, Seen.of(b)))
+    _ = director.send(Server.phrases.add(layali, b.details))
+
+    tab = open_releases(company)
+    expect not tab.is_visible("Update all") and tab.count(css(".alert")) == 0
+    tab.visit("/songs")
+    expect not tab.is_visible("Edited since")
+    tab.visit("/concerts/{concert}")
+    expect not tab.is_visible("Out of date")
+    tab.visit("/songs/{layali}/shifts?singer={dalia.id}&shift=0")
+    expect tab.is_visible("On the stands")
+    expect company.release(layali, dalia, 0) fails e
+      and e.message == "Those parts are on the stands already."
+    expect oud.list()[0] == "Layali for Dalia: 1 read"
+
+    company.edit_phrase(1, phrase => { phrase.label = "Lazma" })
+    expect open_releases(company).is_visible("2 releases are out of date.")
   })
 }
 
