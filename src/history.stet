@@ -5,6 +5,7 @@ import ./account
 import ./music/arrangement { Arrangement }
 import ./music/shifting { Shift }
 import ./state { Release, State }
+import ./updates
 
 // A release without its parts. `tonic` is the shifted one.
 pub data Summary {
@@ -54,6 +55,11 @@ pub fn on_stands(director: Staff, db: State, song_id: Str, singer_id: Str) -> On
       and db.released(director, song_id, singer_id) is some(made)
       and db.singers.has(singer_id) {
     result?.summary.singer_id == singer_id and result?.summary.shift == made.shift
+  }
+
+  // Every screen calls it out of date just when "Update all" would.
+  claim if succeeds and result is some(shown) and db.singers.has(singer_id) {
+    shown.is_out_of_date == updates.is_out_of_date(director, db, song_id, singer_id)
   }
 
   number = try db.number_on_stands(song_id, singer_id)

@@ -10,6 +10,7 @@ import ./parts
 import ./phrases
 import ./releases
 import ./singers
+import ./songs
 import ./test_band { Band }
 import ./updates
 
@@ -453,6 +454,33 @@ test "when the singers take turns, every musician's marks are what the model say
       :release_as_written, first, :release_lower, :confirm, :release_for_karim, second,
       :retype_verse, :release_as_written, :release_for_karim, :narrow_nay_and_withdraw,
     ])
+  })
+}
+
+// The model has no ids, so nothing has happened to it.
+test "whatever came before, typing a phrase back changes nothing that's out of date or a repeat" (
+  lead_up: [Step; 4],
+) {
+  set_time_limit(2m)
+  at = each(0, 1)
+  play(() => {
+    bands = set_up()
+    var model = Model {}
+    take_steps(bands, edit model, [:release_for_karim, :release_as_written] + lead_up)
+    Band { director, song, .. } = bands[0]
+    saved = director.send(Server.phrases.list(song))
+    director.send(Server.phrases.remove(song, Seen.of(saved[at])))
+    id = director.send(Server.phrases.add(song, saved[at].details))
+    director.send(Server.phrases.move(song, id, saved.get(at + 1)?.id))
+
+    stale = model.corrections().map(it => model.on_stands.get(it.singer) else never)
+    flagged = director.send(Server.songs.one(song)).on_stands.filter(it => it.is_out_of_date)
+    expect flagged.map(it => it.summary.number).sorted() == stale
+    expect director.send(Server.updates.plan(song)).stale.map(it => it.number) == stale
+    for step in [Step.release_as_written, :release_for_karim] {
+      next = pending(bands, step, model) else continue
+      expect is_accepted(next.call) == model.apply(step, next.seen)
+    }
   })
 }
 

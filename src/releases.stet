@@ -44,6 +44,14 @@ export mutation release(
       and fingerprint.of(saved) == chosen.fingerprint
   }
 
+  // Nobody is asked to confirm a release that only repeats the one that they have.
+  claim if succeeds {
+    not arrangement.is_repeat(
+      db.released(director, chosen.song_id, chosen.singer_id),
+      (old db).released(director, chosen.song_id, chosen.singer_id),
+    )
+  }
+
   Choice { song_id, singer_id, shift, .. } = seen.value
   song = db.draft(director, song_id)
   singer = db.singers.get(singer_id) else fail calls.invalid("That singer has been removed.")

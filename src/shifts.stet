@@ -53,6 +53,8 @@ export query options(
       ) is some(made)
       and offered.choice == Choice(db, song_id, made)
       and is_preview_of(offered.parts, made)
+      and offered.is_on_stands
+        == arrangement.is_repeat(made, db.released(director, song_id, shown.singer.id))
       and names_left_out(
         offered.left_out,
         made,

@@ -248,11 +248,14 @@ spec fn arranged(
 }
 
 // The store's rules keep a singer while a release for them is on the stands.
-spec fn is_out_of_date(director: Staff, db: State, song_id: Str, singer_id: Str) -> Bool {
+pub spec fn is_out_of_date(director: Staff, db: State, song_id: Str, singer_id: Str) -> Bool {
   db.songs.has(song_id)
     and db.singers.has(singer_id)
     and db.released(director, song_id, singer_id) is some(released)
-    and arranged(director, db, song_id, singer_id, released.shift) != released
+    and not arrangement.is_repeat(
+      arranged(director, db, song_id, singer_id, released.shift),
+      released,
+    )
 }
 
 spec fn is_true_of(it: Stale, director: Staff, db: State, song_id: Str) -> Bool {

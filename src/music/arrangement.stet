@@ -60,6 +60,27 @@ pub fn Part.moves_only_as_needed(self, compass: Compass, shift: Shift) -> Bool {
   })
 }
 
+// ## Comparing two
+
+// Whether releasing one in place of the other would change nothing but the ids of its phrases.
+pub spec fn is_repeat(made: Arrangement?, released: Arrangement?) -> Bool {
+  now = made else return false
+  earlier = released else return false
+  Arrangement { ..now, voice: earlier.voice, parts: earlier.parts } == earlier
+    and is_repeated_part(now.voice, earlier.voice)
+    and now.parts.size == earlier.parts.size
+    and every i, part in now.parts { is_repeated_part(part, earlier.parts[i]) }
+}
+
+spec fn is_repeated_part(now: Part, earlier: Part) -> Bool {
+  Part { ..now, lines: earlier.lines } == earlier
+    and now.lines.size == earlier.lines.size
+    and every i, line in now.lines {
+      Line { ..line, phrase: Phrase { ..line.phrase, id: earlier.lines[i].phrase.id } }
+        == earlier.lines[i]
+    }
+}
+
 // ## Making one
 
 pub fn fits_voice(song: Song, range: Range, shift: Shift) -> Bool {
