@@ -28,6 +28,7 @@ Releases:
 - Drafting changes nobody's part, and a release is never edited.
 - A release stays on the stands until a director replaces it with another for its singer, withdraws it, or removes its song. It's never put back.
 - What's released is what the director was looking at.
+- Removing a phrase and typing it back as it was puts no release out of date.
 
 Updates ("Update all"):
 - An update releases the draft for just the singers whose release of that song is on the stands and out of date. It changes no other release, and no confirmation.
@@ -82,7 +83,7 @@ Marks:
 - An instrument can't be removed while a song or a release on the stands uses it, nor a singer while a release for them is on the stands.
 - An edit that leaves an instrument unable to play a part on the stands is refused, unless the director agrees to withdraw those releases with it. Each is named by its song and singer.
 - Narrowing a singer's range leaves their release on the stands, and only the director is told.
-- A release is shown to the director as out of date if the same shift would now give other parts, or none.
+- A release is shown to the director as out of date if the same shift would now give other parts, or none. A phrase that's typed back has to be put back in its place too. Swapping two phrases that are alike in every way gives the same parts.
 - "Update all" is on a song's releases while any on the stands is out of date. It first lists those, lowest number first, with each one's shift and its singer as they're called now. It names, once, each instrument that would lose its whole part in any of them.
 - An update's releases take the song's next numbers in that order, and all have its one message, which may be blank. The director is told their numbers and singers.
 - Nothing is updated while the song has no sung phrase, or any of those shifts no longer suits its singer and every instrument. The question says why.

@@ -48,11 +48,12 @@ When a new version starts on an old book, it checks just the intervals, and that
 **Releasing and withdrawing**
 - A director's preview is for the singer and the shift that they picked, if that works. It names just those instruments that would lose their whole part. Which release its marks are against is only tested.
 - What's released is what the director previewed. A song is only removed if its draft is as they saw it, and it has no newer release. These two rules and "Update all" compare checksums of the music, and it's only tested that different music gets a different checksum.
+- A release never just repeats the one on the stands, whatever ids its phrases have, and the preview says "On the stands" just when it would.
 - A withdrawal, or an instrument's edit, takes off only a release that the director named.
 - Releasing or withdrawing for one singer leaves every confirmation and earlier release as it was, and every other singer's release on the stands.
 
 **Update all**
-- The question lists just the song's releases that are out of date, lowest number first, each with its singer and shift. Here "out of date" means that the same shift no longer works, or would now give a release that differs in any way, even one that no musician could see. The out-of-date warnings elsewhere are only tested.
+- The question lists just the song's releases that are out of date, lowest number first, each with its singer and shift. Here "out of date" means that the same shift no longer works, or would now give a release that differs in anything but its phrases' hidden ids. The warnings on songs, releases and concerts come from one function, which is proved to agree. That removing a phrase and typing it back changes only its id is only tested.
 - For each shift that still works, the question has the instruments that would lose their whole part.
 - An update is made just when the question lists a release and is still as the director saw it, the song has a sung phrase, and each listed shift still works.
 - It releases the draft for each listed singer, with the song's next numbers in that order and the one message, and replies with those numbers and singers. None of the song's releases is then out of date.

@@ -66,7 +66,10 @@ pub fn on_stands(director: Staff, db: State, song_id: Str, singer_id: Str) -> On
   release = try db.release(director, song_id, number)
   released = release.arrangement
   now = parts_now(director, db, song_id, singer_id, released.shift)
-  OnStands { summary: Summary(db, number, release), is_out_of_date: now != released }
+  OnStands {
+    summary: Summary(db, number, release),
+    is_out_of_date: not arrangement.repeats(now, released),
+  }
 }
 
 // What releasing the draft at this shift would give. Returns none if the shift doesn't work.

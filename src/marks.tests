@@ -306,6 +306,9 @@ test "nothing has changed for a player if a phrase is removed and typed again ju
     saved = band.phrase("B")
     band.director.send(Server.phrases.remove(band.song, Seen.of(saved)))
     _ = band.director.send(Server.phrases.add(band.song, saved.details))
+
+    // The release needs a change for someone else, or it would be refused as a repeat.
+    band.set_players("A", [band.oud, band.nay])
     _ = band.release(0)
     tab = open_part(band.omar, band)
     expect tab.is_visible("Nothing has changed since release 1.")

@@ -65,7 +65,7 @@ export mutation release(
     Choice(db, song_id, made),
     message: "These parts have changed since you saw them, or there's a newer release. Check them and try again.",
   )
-  if db.released(director, song_id, singer_id) == made {
+  if arrangement.repeats(made, db.released(director, song_id, singer_id)) {
     fail calls.invalid("Those parts are on the stands already.")
   }
 

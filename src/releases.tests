@@ -53,7 +53,7 @@ test "parts that have changed since the director saw them aren't released" {
 }
 
 // The claims say that the fingerprints match, so it has to cover all that a musician would read.
-test "any difference in the parts changes their fingerprint" {
+test "any difference in the parts changes their fingerprint, and isn't a repeat" {
   song = song_of([phrase("Verse", "D4 Eb F", "voice oud")])
   made = arrange(
     song,
@@ -75,7 +75,7 @@ test "any difference in the parts changes their fingerprint" {
     else => edited.heading.title = "Sabah"
   }
 
-  expect fingerprint.of(edited) != fingerprint.of(made)
+  expect fingerprint.of(edited) != fingerprint.of(made) and not arrangement.repeats(edited, made)
 }
 
 test "of three releases at the same moment, exactly one is made" {

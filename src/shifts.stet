@@ -88,7 +88,7 @@ export query options(
       parts: preview(made, released, db.number_on_stands(song_id, singer_id) else 0),
       left_out: left_out(made, released, band),
       choice: Choice(db, song_id, made),
-      is_on_stands: released == made,
+      is_on_stands: arrangement.repeats(made, released),
     }
   })
 

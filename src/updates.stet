@@ -94,7 +94,7 @@ fn stale_for(director: Staff, db: State, song_id: Str, singer_id: Str) -> Stale?
   released = try db.released(director, song_id, singer_id)
   singer = try db.singers.get(singer_id)
   now = parts_now(director, db, song_id, singer_id, released.shift)
-  if now == released { return none }
+  if arrangement.repeats(now, released) { return none }
   band = db.instruments.all().to_map()
   Stale {
     number,

@@ -62,6 +62,45 @@ pub fn Part.moves_only_as_needed(self, compass: Compass, shift: Shift) -> Bool {
 
 // ## Comparing two
 
+// A phrase that's removed and typed back has a new id, which nobody can see. So use this, and not
+// `==`, to ask whether a release is up to date.
+pub fn repeats(made: Arrangement?, released: Arrangement?) -> Bool {
+  claim result == is_repeat(made, released)
+
+  now = made else return false
+  earlier = released else return false
+  if now.heading != earlier.heading or now.shift != earlier.shift { return false }
+  if now.parts.size != earlier.parts.size { return false }
+  for i, part in now.parts {
+    if not part.repeats(earlier.parts[i]) { return false }
+  }
+
+  now.voice.repeats(earlier.voice)
+}
+
+fn Part.repeats(self, earlier: Part) -> Bool {
+  claim result == is_repeated_part(self, earlier)
+
+  if @id != earlier.id or @name != earlier.name or @clef != earlier.clef { return false }
+  if @lines.size != earlier.lines.size { return false }
+  for i, line in @lines {
+    if not line.repeats(earlier.lines[i]) { return false }
+  }
+
+  true
+}
+
+fn Line.repeats(self, earlier: Line) -> Bool {
+  was = earlier.phrase
+  @octaves == earlier.octaves
+    and @notes == earlier.notes
+    and @phrase.label == was.label
+    and @phrase.words == was.words
+    and @phrase.notes == was.notes
+    and @phrase.is_sung == was.is_sung
+    and @phrase.instrument_ids == was.instrument_ids
+}
+
 // Whether releasing one in place of the other would change nothing but the ids of its phrases.
 pub spec fn is_repeat(made: Arrangement?, released: Arrangement?) -> Bool {
   now = made else return false
