@@ -2,6 +2,8 @@ import test_tabs { css }
 import server/scenarios
 import ./account { joined, signed_in }
 import ./main { play }
+import ./releases
+import ./test_company
 
 with scenarios
 
@@ -54,6 +56,16 @@ test "a screen that's out of date can't overwrite or remove a singer" {
     expect director.send(Server.singers.remove(Seen.of(seen))) fails e
       and e.code == "changed_elsewhere"
     expect director.send(Server.singers.list())[0].details.highest == "D5"
+  })
+}
+
+test "a singer's removal is refused with advice to withdraw their release, and not to replace it" {
+  play(() => {
+    company = test_company.set_up()
+    expect company.remove_singer(company.dalia) fails e
+      and e.message == "“Layali” is released for Dalia. Withdraw that release first."
+    company.director.send(Server.releases.withdraw(company.layali, 1))
+    company.remove_singer(company.dalia)
   })
 }
 
