@@ -1,4 +1,4 @@
-import calls { Edit }
+import calls { CallError, Edit }
 import tasks
 import test_tabs { css }
 import server/scenarios { anonymous }
@@ -200,6 +200,42 @@ test "an instrument or a singer can't be removed until their release is withdraw
     director.send(Server.releases.withdraw(band.song, 1))
     director.send(no_nay)
     director.send(no_singer)
+  })
+}
+
+// The changes that a release on the stands can get in the way of.
+type Blocked = remove_singer | remove_nay | narrow_nay
+
+fn attempt(band: Band, change: Blocked) fails CallError {
+  director = band.director
+  match change {
+    :remove_singer =>
+      director.send(Server.singers.remove(Seen.of(director.send(Server.singers.list())[0])))
+    :remove_nay => director.send(Server.instruments.remove(Seen.of(instrument(director, band.nay))))
+    :narrow_nay =>
+      _ = director.send(Server.instruments.update(band.nay, [], band.nay_without("Ed4")))
+  }
+}
+
+fn refusal_of(band: Band, change: Blocked) -> Text? {
+  attempt(band, change) catch refusal { return refusal.message.lower_ascii() }
+  none
+}
+
+test "a refusal advises withdrawing or replacing a release just when that would get past it" {
+  (change, remedy) = (each(Blocked.all), each("withdraw", "replace"))
+  play(() => {
+    band = set_up()
+    _ = band.release(0)
+    for label in ["Intro", "Verse"] { band.set_players(label, [band.oud]) }
+    advice = refusal_of(band, change) else panic("it wasn't refused")
+    if remedy == "withdraw" {
+      band.director.send(Server.releases.withdraw(band.song, 1))
+    } else {
+      _ = band.release(-10)
+    }
+
+    expect advice.contains(remedy) == (refusal_of(band, change) is none)
   })
 }
 
