@@ -47,7 +47,7 @@ export mutation remove(director: Staff, edit db: State, seen: Seen<Listed>) {
   if db.songs_released_for(id).first() is some(song_id) {
     released = db.released(director, song_id, id) else never
     fail calls.invalid(
-      "“{isolate(released.heading.title)}” is released for {isolate(saved.name)}. Withdraw or replace that release first."
+      "“{isolate(released.heading.title)}” is released for {isolate(saved.name)}. Withdraw that release first."
     )
   }
 
