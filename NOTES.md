@@ -1,7 +1,7 @@
 # Notes
 
 ## Open questions
-- **What should "Update all" do when a singer's shift no longer works?** A correction can put a note out of that singer's range, or give an instrument one that it can't play. The ticket doesn't say, and that release can't be made. For now the whole update is refused, so that nobody gets the right note for one singer and the wrong note for the next. The question names each such release, and the director gives it another shift or withdraws it first. The other choice is to update the rest, and leave that one out of date.
+None.
 
 ## Rules that must always hold
 Who may see and do what:
@@ -86,7 +86,7 @@ Marks:
 - A release is shown to the director as out of date if the same shift would now give other parts, or none. A phrase that's typed back has to be put back in its place too. Swapping two phrases that are alike in every way gives the same parts.
 - "Update all" is on a song's releases while any on the stands is out of date. It first lists those, lowest number first, with each one's shift and its singer as they're called now. It names, once, each instrument that would lose its whole part in any of them.
 - An update's releases take the song's next numbers in that order, and all have its one message, which may be blank. The director is told their numbers and singers.
-- Nothing is updated while the song has no sung phrase, or any of those shifts no longer suits its singer and every instrument. The question says why.
+- Nothing is updated while the song has no sung phrase, or any of those shifts no longer suits its singer and every instrument. The question says why, and names each release whose shift no longer works.
 - An update is stopped once if its list or any of its parts has just changed, or the song has a newer release.
 - A comfortable note that's left blank follows the end of the singer's range. One that's typed stays where it is.
 - Someone whose account is disabled is still shown as not having read a part, until they're taken off its instrument or singer.

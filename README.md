@@ -25,7 +25,7 @@ Three gaps apply to all of them:
 - They say nothing of a call that panics, or that's refused as too large. An update or a booklet can be, at the sizes given at the end of this section.
 - Except for "Update all", it's only tested that a director's valid change is accepted. Accounts and invitations are only tested too.
 
-REVIEWS.md has the bugs that are known.
+REVIEWS.md has the gaps that are known.
 
 **The music**
 - Shifting keeps every interval in a phrase exactly. A note's letter, accidental and octave add up to its pitch. Reading typed notes, and choosing between spellings such as G♯ and A♭, are only tested.
@@ -82,7 +82,7 @@ When a new version starts on an old book, it checks just the intervals, and that
 - Every booklet has the published name, date and items, in order. An item's title and singer are from a release for it, and it's called withdrawn just when none is on the stands.
 - Under an item are just the reader's own parts in the release on the stands for its song and singer, with those notes and their usual marks. Only a director can ask for someone else's.
 
-`stet test` opens the page as each kind of person and reads back the notes, figures and drawings. It compares the ranking with a plain search, and the parts with a plain model, over generated runs of edits, stale screens and calls that race. It compares the booklets with another model. It also tries lost replies, crashes and strangers. `stet test --scripts` runs a dozen releases of the longest song, an update of it for eight singers, and the longest concert, through the built server. It also opens a book that was saved when a song had one release on the stands.
+`stet test` opens the page as each kind of person and reads back the notes, figures and drawings. It compares the ranking with a plain search, and the parts with a plain model, over generated runs of edits, stale screens and calls that race. It compares the booklets with another model. It also tries lost replies, crashes and strangers. `stet test --scripts` runs a dozen releases of the longest song, an update of it for eight singers, and the longest concert, through the built server. It also opens a book that was saved when a song had one release on the stands. If Chromium is installed, it prints to PDF and reads back the staves, and checks where Arabic names are drawn on each screen.
 
 A booklet comes in one reply, with all of its marks. Thirty of the longest song open with a dozen unconfirmed releases each, but with 70 each, in different keys, the server refuses the booklet as too large. Its parts still open one by one.
 
@@ -90,7 +90,7 @@ An update is saved in one change, which the store limits to 64 MiB. The longest 
 
 ## Finding your way
 - NOTES.md has the open questions and the rules.
-- share/ has notes and ranges, which both sides use. src/music/ shifts, ranks and marks changes, with no server in it.
+- share/ has notes and ranges, which both sides use, and `bidi.isolate` for a name in a sentence. src/music/ shifts, ranks and marks changes, with no server in it.
 - src/state.stet has what's saved and its rules, and src/access.stet and src/programmes.stet say who may see what. src/privacy.stet is only a proof. The other files in src/ export what the screens in site/src/ call.
 
 The page uses Stet's dialogs, toasts, tabs, combobox, sortable list and data table. It leaves out diff_view, which compares text and can't mark notes on a stave, and range_slider, since a note's name is easier to type than to find among 216 steps. The ranked shifts are cards and not a data table, because their order is the answer and each has a drawing. A concert's items are a sortable list and not a data table, because the director sets their order.

@@ -1,5 +1,7 @@
 # Reviews
 
+Bugs 1 to 5 below have been fixed, and so has the hidden move in the second review's gaps. The owner has chosen to leave the other gaps as they are.
+
 ## 2027-01-09, at c7a4e85
 Three bugs. None loses data, shows anyone what isn't theirs, or releases a wrong note.
 
