@@ -53,7 +53,7 @@ When a new version starts on an old book, it checks just the intervals, and that
 - Releasing or withdrawing for one singer leaves every confirmation and earlier release as it was, and every other singer's release on the stands.
 
 **Update all**
-- The question lists just the song's releases that are out of date, lowest number first, each with its singer and shift. Here "out of date" means that the same shift no longer works, or would now give a release that differs in anything but its phrases' hidden ids. The warnings on songs, releases and concerts come from one function, which is proved to agree. That removing a phrase and typing it back changes only its id is only tested.
+- The question lists just the song's releases that are out of date, lowest number first, each with its singer and shift. Here "out of date" means that the same shift no longer works, or would now give a release that differs in anything but its phrases' hidden ids. The function behind the out-of-date warnings is proved to agree. That each screen uses it, and that typing a phrase back changes nothing but its id, are only tested.
 - For each shift that still works, the question has the instruments that would lose their whole part.
 - An update is made just when the question lists a release and is still as the director saw it, the song has a sung phrase, and each listed shift still works.
 - It releases the draft for each listed singer, with the song's next numbers in that order and the one message, and replies with those numbers and singers. None of the song's releases is then out of date.
@@ -73,7 +73,7 @@ When a new version starts on an old book, it checks just the intervals, and that
 - A phrase is marked if it's new, or its pitches, spelling, name or words differ from any of those. If two have changed places, at least one is marked, and a phrase that has kept its place is never said to have a new one. Each phrase that has gone, and each earlier clef, is named once. But a release whose phrases all read the same gives no marks on them, even if some were removed and retyped.
 - What a mark says of pitch, spelling, name, words and earlier notes is true of the release that it names. A phrase's marks go newest first, and releases that give the same one share it.
 - A part has no marks just when its clef, and its phrases' order, names, words, pitches and spelling, are as in each of those releases. That trusts the store to give each phrase its own id.
-- If a phrase has new notes, but as many as before, a mark picks out just those whose pitch differs from the one that was in their place, allowing for any move that it names. Whether some of its notes have moved with the shift is decided place by place too.
+- If a phrase has new notes, but as many as before, a mark picks out just those whose pitch differs from the one that was in their place, allowing for any move that it names. Its notes are also counted place by place to decide whether it has moved with the shift, but working out how far the shift took it is only tested.
 - If the number of notes differs, nothing can say for sure which were added or dropped. The marks then leave as many notes unmarked as they can, so beside a repeated note the highlight may be on its neighbor. Those marks are only tested. So are naming another singer's release, and marking as few phrases as possible for a new order.
 
 **Concerts**
