@@ -12,14 +12,13 @@ import ./music/ensemble { Name }
 import ./music/song { Heading }
 import ./phrases { sung }
 import ./singers { dalia }
-import ./releases
 import ./sample
 import ./shifts
 import ./songs
 import ./updates
 import ./test_band { Band, set_up }
 import ./parts
-import ./test_company { billing }
+import ./test_calls { TestConcert, TestSong, add_song, draft_concert }
 
 // This fails if a musician can see or change what's another's, or use what's only for directors.
 // It finds each export by itself.
@@ -98,13 +97,9 @@ test "a musician can't tell what a concert's draft says, or that another's conce
     director = band.director
     for label in ["Intro", "Verse"] { band.set_players(label, [band.oud]) }
     _ = band.release(0)
-    id = if is_published {
-      publish_concert(director, "Thursday", band.song, band.singer)
-    } else {
-      draft_concert(director, "Thursday", band.song, band.singer)
-    }
-
-    seen = Seen.of(director.send(Server.concerts.plan(id)).concert)
+    concert = concert_of(director, "Thursday", band.song, band.singer)
+    if is_published { concert.publish() }
+    seen = Seen.of(concert.saved())
     outsiders: List<TestClient> = if is_published {
       [band.omar, band.nadia]
     } else {
@@ -113,16 +108,16 @@ test "a musician can't tell what a concert's draft says, or that another's conce
 
     _ = worlds.secretly(owner: director, outsiders: outsiders, () => {
       if is_published {
-        director.post_call(Server.concerts.add_item(id, band.song, band.singer))
+        director.post_call(Server.concerts.add_item(concert.id, band.song, band.singer))
       } else {
         director.post_call(Server.concerts.publish(seen))
       }
     })
 
     for outsider in outsiders {
-      _ = outsider.post_call(Server.booklets.open(id, none))
+      _ = outsider.post_call(Server.booklets.open(concert.id, none))
       for part_id in [copy band.oud, copy band.nay] {
-        _ = outsider.post_call(Server.booklets.open(id, part_id))
+        _ = outsider.post_call(Server.booklets.open(concert.id, part_id))
         _ = outsider.post_call(Server.parts.latest_singer(band.song, part_id))
       }
     }
@@ -131,27 +126,22 @@ test "a musician can't tell what a concert's draft says, or that another's conce
   })
 }
 
-fn draft_concert(director: TestClient, name: Name, song_id: Text, singer_id: Text) -> Text {
-  id = director.send(Server.concerts.add(billing(name)))
-  item_id = director.send(Server.concerts.add_item(id, song_id, singer_id))
-  director.send(Server.concerts.move_item(id, item_id, item_id))
-  id
-}
-
-fn publish_concert(director: TestClient, name: Name, song_id: Text, singer_id: Text) -> Text {
-  id = draft_concert(director, name, song_id, singer_id)
-  director.send(Server.concerts.publish(Seen.of(director.send(Server.concerts.plan(id)).concert)))
-  id
+// The move changes nothing. It's here to give the searches above a call to move_item that works.
+fn concert_of(director: TestClient, name: Name, song_id: Text, singer_id: Text) -> TestConcert {
+  concert = draft_concert(director, name, [(song_id, singer_id)])
+  concert.move_to_top(0)
+  concert
 }
 
 // Most of these are refused. Either way, the replies have to be the same in both worlds.
 fn read_every_part(band: Band) {
-  concert_id = publish_concert(band.director, "Thursday", band.song, band.singer)
+  concert = concert_of(band.director, "Thursday", band.song, band.singer)
+  concert.publish()
   for outsider in [copy band.omar, copy band.dalia] {
     for part_id in [copy band.oud, copy band.nay, copy band.singer] {
       _ = outsider.post_call(Server.parts.sheet(band.song, band.singer, part_id, none))
       _ = outsider.post_call(Server.parts.latest_singer(band.song, part_id))
-      _ = outsider.post_call(Server.booklets.open(concert_id, part_id))
+      _ = outsider.post_call(Server.booklets.open(concert.id, part_id))
       for since in 0..=2 {
         _ = outsider.post_call(
           Server.parts.sheet(band.song, band.singer, part_id, parts.Comparison {
@@ -162,7 +152,7 @@ fn read_every_part(band: Band) {
       }
     }
 
-    _ = outsider.post_call(Server.booklets.open(concert_id, none))
+    _ = outsider.post_call(Server.booklets.open(concert.id, none))
     _ = outsider.post_call(Server.shifts.options(band.song, band.singer, 0))
   }
 }
@@ -225,17 +215,17 @@ fn release_song_for(director: TestClient, name: Str, players: List<Text>) {
   oud_id = director.send(Server.instruments.add(details))
   singer_id =
     director.send(Server.singers.add(singers.Details { ..dalia(), name: "Singer of {name}" }))
-  song_id = director.send(Server.songs.add(Heading { title: "Song of {name}" }))
-  verse = phrases.Details { ..sung("Verse of {name}", "C4"), instrument_ids: [oud_id] }
-  played = phrases.Details { ..verse, notes: "D4", is_sung: false }
-  phrase_id = director.send(Server.phrases.add(song_id, played))
-  _ = director.send(Server.phrases.update(song_id, phrase_id, Edit.of(played, verse)))
-  director.send(Server.phrases.move(song_id, phrase_id, phrase_id))
-  choice = director.send(Server.shifts.options(song_id, singer_id, none))?.chosen?.choice else never
-  _ = director.send(Server.releases.release(Seen.of(choice), "Message for {name}"))
-  corrected = phrases.Details { ..verse, notes: "C4 D" }
-  _ = director.send(Server.phrases.update(song_id, phrase_id, Edit.of(verse, corrected)))
-  update = Seen.of(director.send(Server.updates.plan(song_id)))
-  _ = director.send(Server.updates.release_all(update, "Correction for {name}"))
-  _ = publish_concert(director, "Concert of {name}", song_id, singer_id)
+  label: Name = "Verse of {name}"
+  played = phrases.Details { label, notes: "D4", instrument_ids: [oud_id] }
+  song = add_song(director, Heading { title: "Song of {name}" }, [played])
+  song.edit_phrase(label, phrase => {
+    phrase.notes = "C4"
+    phrase.is_sung = true
+  })
+
+  song.move_phrase(label, before: label)
+  _ = song.release(singer_id, 0, message: "Message for {name}")
+  song.retype(label, "C4 D")
+  _ = song.update_all(message: "Correction for {name}")
+  concert_of(director, "Concert of {name}", song.id, singer_id).publish()
 }

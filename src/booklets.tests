@@ -3,13 +3,12 @@ import test_tabs { BrowserTab, css }
 import server/scenarios { TestClient, becomes_true, wait }
 import ./account { joined }
 import ./concerts
-import ./instruments
 import ./main { play }
 import ./music/song { Heading }
 import ./people { id_of, invited }
-import ./releases
 import ./songs
-import ./test_company { Company, Performer, billing, set_up }
+import ./test_calls { Performer, TestConcert, draft_concert, edit_instrument }
+import ./test_company { Company, set_up }
 
 with scenarios, test_tabs
 
@@ -22,20 +21,20 @@ fn items_shown(tab: BrowserTab) -> List<Text> {
   })
 }
 
-fn open_booklet(reader: Performer, id: Str) -> BrowserTab {
-  reader.client.open_tab("/booklets/{id}")
+fn open_booklet(reader: Performer, concert: TestConcert) -> BrowserTab {
+  reader.client.open_tab("/booklets/{concert.id}")
 }
 
-fn every_booklet(company: Company, id: Text) -> List<Booklet> {
+fn every_booklet(company: Company, concert: TestConcert) -> List<Booklet> {
   [copy company.oud, copy company.qanun, copy company.dalia, copy company.karim].map(
-    it => it.client.send(Server.booklets.open(id, none))
+    it => it.client.send(Server.booklets.open(concert.id, none))
   )
 }
 
 // Whether they're refused just as for a concert that doesn't exist, and aren't told of any.
-fn is_hidden_from(musician: TestClient, id: Text) -> Bool {
+fn is_hidden_from(musician: TestClient, concert: TestConcert) -> Bool {
   (real, made_up) = (
-    musician.post_call(Server.booklets.open(id, none)),
+    musician.post_call(Server.booklets.open(concert.id, none)),
     musician.post_call(Server.booklets.open("none", none)),
   )
   real.status() == 404
@@ -47,9 +46,9 @@ test "a published concert is one booklet, with each reader's own parts and rests
   play(() => {
     company = set_up()
     Company { oud, qanun, dalia, .. } = company
-    id = company.draft_thursday()
-    expect is_hidden_from(oud.client, id)
-    company.publish(id)
+    concert = company.draft_thursday()
+    expect is_hidden_from(oud.client, concert)
+    concert.publish()
     tab = oud.client.open_tab("/")
     tab.click("Thursday")
     expect tab.texts(css("main > header :is(h1, .date, .owner)"))
@@ -62,17 +61,17 @@ test "a published concert is one booklet, with each reader's own parts and rests
     ]
     expect tab.texts(css(".key")) == ["On D, as written", "On C, as written", "On C, down 1 tone"]
     expect tab.texts(css(".headline"))[2] == "2 of 2 phrases have changed since Dalia's release 1."
-    expect items_shown(open_booklet(qanun, id)) == [
+    expect items_shown(open_booklet(qanun, concert)) == [
       "1. Layali for Dalia: G4 A4 B♭4 A4",
       "2. Sabah for Karim: You rest",
       "3. Layali for Karim: F4 G4 A♭4 G4",
     ]
-    expect items_shown(open_booklet(dalia, id)) == [
+    expect items_shown(open_booklet(dalia, concert)) == [
       "1. Layali for Dalia: D4 E½♭4 F4 G4",
       "2. Sabah for Karim: You rest",
       "3. Layali for Karim: You rest",
     ]
-    expect is_hidden_from(joined("mal"), id)
+    expect is_hidden_from(joined("mal"), concert)
   })
 }
 
@@ -80,21 +79,21 @@ test "a musician sees only the concerts that have an item on their list, earlies
   play(() => {
     company = set_up()
     Company { director, oud, qanun, dalia, karim, layali, sabah, .. } = company
-    matinee = company.draft(billing("Matinee", 9), [(sabah, karim)])
-    company.publish(matinee)
+    matinee = draft_concert(director, "Matinee", [(sabah.id, karim.id)], day: 9)
+    matinee.publish()
     expect is_hidden_from(qanun.client, matinee) and is_hidden_from(dalia.client, matinee)
-    expect qanun.client.send(Server.booklets.open(matinee, qanun.id)) fails e
+    expect qanun.client.send(Server.booklets.open(matinee.id, qanun.id)) fails e
       and e.message.contains("no such concert")
 
-    company.publish(company.draft(billing("Wedding", 2), [(layali, dalia)]))
+    draft_concert(director, "Wedding", [(layali.id, dalia.id)], day: 2).publish()
     _ = company.publish_thursday()
     expect oud.client.open_tab("/").texts(css(".tiles h2"))
       == ["Wedding", "Thursday", "Matinee", "Layali", "Layali", "Sabah"]
 
     // A withdrawn song is still on her list.
-    director.send(Server.releases.withdraw(layali, 1))
+    layali.withdraw(1)
     expect dalia.client.open_tab("/").texts(css(".concerts h2")) == ["Wedding", "Thursday"]
-    director.send(Server.concerts.remove(Seen.of(company.concert(matinee))))
+    matinee.remove()
     expect karim.client.open_tab("/").texts(css(".concerts h2")) == ["Thursday"]
   })
 }
@@ -103,27 +102,30 @@ test "no edit shows in a booklet until it's published, and a song's title not un
   play(() => {
     company = set_up()
     Company { director, sabah, .. } = company
-    id = company.publish_thursday()
-    (before, seen) = (every_booklet(company, id), Seen.of(company.concert(id)))
-    company.move_to_top(id, 1)
-    company.rename(id, "Gala")
+    concert = company.publish_thursday()
+    (before, seen) = (every_booklet(company, concert), Seen.of(concert.saved()))
+    concert.move_to_top(1)
+    concert.rename("Gala")
     _ = director.send(
-      Server.songs.update(sabah, Edit.of(Heading { title: "Sabah" }, Heading { title: "Secret" }))
+      Server.songs.update(
+        sabah.id,
+        Edit.of(Heading { title: "Sabah" }, Heading { title: "Secret" }),
+      )
     )
-    expect every_booklet(company, id) == before
+    expect every_booklet(company, concert) == before
     expect invited("bo", :director).0.send(Server.concerts.publish(seen)) fails e
       and e.code == "changed_elsewhere"
 
     wait(1m)
-    company.publish(id)
-    for booklet in every_booklet(company, id) {
+    concert.publish()
+    for booklet in every_booklet(company, concert) {
       expect booklet.billing.name == "Gala" and booklet.published_at > before[0].published_at
       expect booklet.pages.map(it => "{it.item.title} for {it.item.singer}")
         == ["Sabah for Karim", "Layali for Dalia", "Layali for Karim"]
     }
 
-    director.send(Server.releases.withdraw(sabah, 1))
-    expect every_booklet(company, id).all(it => it.pages[0].item.title == "Sabah")
+    sabah.withdraw(1)
+    expect every_booklet(company, concert).all(it => it.pages[0].item.title == "Sabah")
   })
 }
 
@@ -131,10 +133,10 @@ test "an open booklet follows a new release, which a musician confirms there" {
   play(() => {
     company = set_up()
     Company { director, oud, karim, layali, .. } = company
-    id = company.publish_thursday()
-    (tab, before) = (open_booklet(oud, id), every_booklet(company, id))
-    _ = company.release(layali, karim, 4, message: "Slower")
-    for i, booklet in every_booklet(company, id) {
+    concert = company.publish_thursday()
+    (tab, before) = (open_booklet(oud, concert), every_booklet(company, concert))
+    _ = layali.release(karim.id, 4, message: "Slower")
+    for i, booklet in every_booklet(company, concert) {
       expect booklet.pages[0] == before[i].pages[0]
       expect booklet.pages[2].sheets.size == [1, 1, 0, 1][i]
         and booklet.pages[2].sheets.all(
@@ -156,7 +158,7 @@ test "an open booklet follows a new release, which a musician confirms there" {
     tab.click("I've read release 3")
     expect oud.list()
       == ["Layali for Dalia: 1 unread", "Layali for Karim: 3 read", "Sabah for Karim: 1 unread"]
-    expect director.open_tab("/concerts/{id}").texts(css(".awaited"))[2]
+    expect director.open_tab("/concerts/{concert.id}").texts(css(".awaited"))[2]
       == "Waiting for karim (Karim) and nadia (Qanun)"
   })
 }
@@ -164,11 +166,11 @@ test "an open booklet follows a new release, which a musician confirms there" {
 test "a withdrawn item keeps its place in every booklet, with no notes" {
   play(() => {
     company = set_up()
-    id = company.publish_thursday()
-    company.director.send(Server.releases.withdraw(company.sabah, 1))
-    expect every_booklet(company, id).all(it => it.pages[1].sheets.is_empty())
+    concert = company.publish_thursday()
+    company.sabah.withdraw(1)
+    expect every_booklet(company, concert).all(it => it.pages[1].sheets.is_empty())
     for reader in [copy company.oud, copy company.qanun, copy company.dalia, copy company.karim] {
-      expect items_shown(open_booklet(reader, id))[1]
+      expect items_shown(open_booklet(reader, concert))[1]
         == "2. Sabah for Karim: Withdrawn. The director has taken it off the stands."
     }
   })
@@ -176,23 +178,19 @@ test "a withdrawn item keeps its place in every booklet, with no notes" {
 
 test "a booklet has each of its reader's parts, and an item that comes twice is confirmed once" {
   play(() => {
-    company = set_up()
-    Company { director, oud, qanun, dalia, layali, .. } = company
-    saved = instruments.instrument(director, qanun.id).details
-    doubling =
-      Edit.of(saved, instruments.Details { ..saved, player_ids: [id_of(director, "dalia")] })
-    _ = director.send(Server.instruments.update(qanun.id, [], doubling))
-    id = company.draft(billing("Encore"), [(layali, dalia), (layali, dalia)])
-    company.publish(id)
-    tab = open_booklet(dalia, id)
+    Company { director, oud, qanun, dalia, layali, .. } = set_up()
+    edit_instrument(director, qanun.id, it => { it.player_ids = [id_of(director, "dalia")] })
+    concert = draft_concert(director, "Encore", [(layali.id, dalia.id), (layali.id, dalia.id)])
+    concert.publish()
+    tab = open_booklet(dalia, concert)
     expect tab.texts(css(".sheet h3")) == ["Qanun", "Dalia", "Qanun", "Dalia"]
     tab.click(css(".item:last-child .sheet:last-child .receipt button"))
     read = "The director can see that you've read release 1."
     expect tab.texts(css(".receipt")) == ["I've read release 1", read, "I've read release 1", read]
-    expect is_hidden_from(qanun.client, id)
+    expect is_hidden_from(qanun.client, concert)
 
-    company.edit_phrase(1, phrase => { phrase.instrument_ids = [oud.id] })
-    _ = company.release(layali, dalia, 0)
+    layali.set_players("B", [oud.id])
+    _ = layali.release(dalia.id, 0)
     tab.reload()
     expect tab.texts(css(".sheet h3")) == ["Dalia", "Dalia"]
   })
@@ -202,14 +200,15 @@ test "a director opens and prints anyone's booklet, and a musician only their ow
   play(() => {
     company = set_up()
     Company { director, oud, qanun, karim, .. } = company
-    id = company.publish_thursday()
+    concert = company.publish_thursday()
     (name, performer) = each(("Qanun", qanun), ("Karim", karim))
-    tab = director.open_tab("/concerts/{id}")
+    tab = director.open_tab("/concerts/{concert.id}")
     tab.click("Booklet for {name}")
     expect tab.is_visible("For {name}") and tab.count(css(".receipt")) == 0
-    expect items_shown(tab) == items_shown(open_booklet(performer, id))
-    expect oud.client.send(Server.booklets.open(id, performer.id)) fails e and e.kind is :not_found
-    expect director.send(Server.booklets.open(id, "gone")) fails e and e.kind is :not_found
+    expect items_shown(tab) == items_shown(open_booklet(performer, concert))
+    expect oud.client.send(Server.booklets.open(concert.id, performer.id)) fails e
+      and e.kind is :not_found
+    expect director.send(Server.booklets.open(concert.id, "gone")) fails e and e.kind is :not_found
   })
 }
 

@@ -3,11 +3,10 @@
 import calls { CallError, Seen }
 import server/scenarios { kill, start }
 import ./booklets
-import ./concerts
 import ./main { play }
 import ./parts
-import ./releases
-import ./test_company { Company, Performer, set_up }
+import ./test_calls { Performer, TestConcert, TestSong }
+import ./test_company { Company, set_up }
 
 with scenarios
 
@@ -110,41 +109,35 @@ fn performer(company: Company, who: Who) -> Performer {
   [copy company.oud, copy company.qanun, copy company.dalia, copy company.karim][Int(who)]
 }
 
-fn song_id(company: Company, act: Act) -> Text {
+fn song_of(company: Company, act: Act) -> TestSong {
   if act.title == "Layali" { company.layali } else { company.sabah }
 }
 
-fn send(company: Company, id: Text, step: Step, model: Model) fails CallError {
-  director = company.director
+fn send(company: Company, concert: TestConcert, step: Step, model: Model) fails CallError {
   match step {
-    :add(act) => {
-      singer = performer(company, act.singer)
-      _ = director.send(Server.concerts.add_item(id, song_id(company, act), singer.id))
-    }
-    :take_out_first => if not model.draft.is_empty() { company.take_out(id, 0) }
-    :move_last_to_top => if not model.draft.is_empty() {
-      company.move_to_top(id, model.draft.size - 1)
-    }
-    :publish => company.publish(id)
+    :add(act) => concert.add_item(song_of(company, act).id, performer(company, act.singer).id)
+    :take_out_first => if not model.draft.is_empty() { concert.take_out(0) }
+    :move_last_to_top => if not model.draft.is_empty() { concert.move_to_top(model.draft.size - 1) }
+    :publish => concert.publish()
     :release(act) => {
       // No earlier release of the song has this shift, so it isn't refused as a repeat.
       singer = performer(company, act.singer)
-      _ = company.release(song_id(company, act), singer, model.next_number(act))
+      _ = song_of(company, act).release(singer.id, model.next_number(act))
     }
     :withdraw(act) => if model.on_stands(act) is some(release) {
-      director.send(Server.releases.withdraw(song_id(company, act), release.number))
+      song_of(company, act).withdraw(release.number)
     }
-    :toggle_qanun => company.edit_phrase(1, phrase => {
+    :toggle_qanun => company.layali.edit_phrase("B", phrase => {
       phrase.instrument_ids = [company.oud.id]
       if not model.has_qanun { phrase.instrument_ids.push(company.qanun.id) }
     })
-    :update_layali => _ = company.update_all()
+    :update_layali => _ = company.layali.update_all()
   }
 }
 
-fn booklet_of(reader: Performer, id: Text) -> List<Text> {
+fn booklet_of(reader: Performer, concert: TestConcert) -> List<Text> {
   is_listed = reader.client.send(Server.booklets.mine()).size == 1
-  booklet = reader.client.send(Server.booklets.open(id, none)) catch refusal {
+  booklet = reader.client.send(Server.booklets.open(concert.id, none)) catch refusal {
     expect refusal.kind is :not_found and not is_listed
     return []
   }
@@ -163,8 +156,8 @@ fn booklet_of(reader: Performer, id: Text) -> List<Text> {
   })
 }
 
-fn is_accepted(company: Company, id: Text, step: Step, model: Model) -> Bool {
-  send(company, id, step, model) catch refusal {
+fn is_accepted(company: Company, concert: TestConcert, step: Step, model: Model) -> Bool {
+  send(company, concert, step, model) catch refusal {
     expect refusal.kind is :invalid
     return false
   }
@@ -177,13 +170,13 @@ test "every booklet is what the model says, whatever the director does" (rounds:
   set_time_limit(2m)
   play(() => {
     company = set_up()
-    id = company.draft_thursday()
+    concert = company.draft_thursday()
     var model = Model {}
     for round in rounds {
       for step in [round[0], round[1], :publish, round[2]] {
-        expect is_accepted(company, id, step, model) == model.apply(step)
+        expect is_accepted(company, concert, step, model) == model.apply(step)
         for who in Who.all {
-          expect booklet_of(performer(company, who), id) == model.booklet(who)
+          expect booklet_of(performer(company, who), concert) == model.booklet(who)
         }
       }
     }
@@ -191,7 +184,7 @@ test "every booklet is what the model says, whatever the director does" (rounds:
     kill()
     start([])
     for who in Who.all {
-      expect booklet_of(performer(company, who), id) == model.booklet(who)
+      expect booklet_of(performer(company, who), concert) == model.booklet(who)
     }
   })
 }

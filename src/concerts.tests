@@ -2,8 +2,8 @@ import tasks
 import test_tabs { BrowserTab, css }
 import server/scenarios { kill, start, wait }
 import ./main { play }
-import ./releases
-import ./test_company { Company, billing, set_up }
+import ./test_calls { draft_concert, remove_singer }
+import ./test_company { Company, set_up }
 import ./songs
 
 with scenarios, test_tabs
@@ -55,28 +55,25 @@ test "a director drafts a concert, reorders it, renames it and removes it" {
 test "an item can be moved before any other, or to the end" {
   play(() => {
     company = set_up()
-    id = company.draft_thursday()
-    ids = company.concert(id).items.map(it => copy it.id)
+    concert = company.draft_thursday()
+    ids = concert.saved().items.map(it => copy it.id)
     (from, before, order) =
       each((0, 2, [1, 0, 2]), (0, 3, [1, 2, 0]), (2, 0, [2, 0, 1]), (1, 1, [0, 1, 2]))
-    company.director.send(Server.concerts.move_item(id, ids[from], ids.get(before)))
-    expect company.concert(id).items.map(it => copy it.id) == order.map(at => copy ids[at])
+    company.director.send(Server.concerts.move_item(concert.id, ids[from], ids.get(before)))
+    expect concert.saved().items.map(it => copy it.id) == order.map(at => copy ids[at])
   })
 }
 
 test "a concert has up to 30 items, whose songs and singers exist" {
   play(() => {
-    company = set_up()
-    Company { director, dalia, layali, .. } = company
-    id = company.draft(billing("Thursday"), List.filled(29, (layali, dalia)))
-    expect director.send(Server.concerts.add_item(id, "gone", dalia.id)) fails e
-      and e.kind is :invalid
-    expect director.send(Server.concerts.add_item(id, layali, "gone")) fails e
-      and e.kind is :invalid
-    _ = director.send(Server.concerts.add_item(id, layali, dalia.id))
-    expect director.send(Server.concerts.add_item(id, layali, dalia.id)) fails e
+    Company { director, dalia, layali, .. } = set_up()
+    concert = draft_concert(director, "Thursday", List.filled(29, (layali.id, dalia.id)))
+    expect concert.add_item("gone", dalia.id) fails e and e.kind is :invalid
+    expect concert.add_item(layali.id, "gone") fails e and e.kind is :invalid
+    concert.add_item(layali.id, dalia.id)
+    expect concert.add_item(layali.id, dalia.id) fails e
       and e.message == "A concert can have up to 30 items."
-    expect director.open_tab("/concerts/{id}").is_disabled("Add item")
+    expect director.open_tab("/concerts/{concert.id}").is_disabled("Add item")
   })
 }
 
@@ -84,30 +81,30 @@ test "a song or a singer can't be removed while a draft lists it, and each conce
   play(() => {
     company = set_up()
     Company { director, dalia, karim, sabah, .. } = company
-    ids = [company.draft(billing("Friday", 5), [(sabah, dalia)]), company.draft_thursday()]
-    expect company.remove_song(sabah) fails e
+    drafts = [
+      draft_concert(director, "Friday", [(sabah.id, dalia.id)], day: 5),
+      company.draft_thursday(),
+    ]
+    expect sabah.remove() fails e
       and e.message.contains("“Sabah” is listed in “Thursday”, “Friday”.")
-    expect company.remove_singer(karim) fails e
+    expect remove_singer(director, karim.id) fails e
       and e.message.contains("Karim is listed in “Thursday”.")
-    director.send(Server.releases.withdraw(company.layali, 1))
-    expect company.remove_singer(dalia) fails e and e.message.contains("“Friday”")
+    company.layali.withdraw(1)
+    expect remove_singer(director, dalia.id) fails e and e.message.contains("“Friday”")
 
-    for id in ids {
-      director.send(Server.concerts.remove(Seen.of(company.concert(id))))
-    }
-
-    company.remove_song(sabah)
-    company.remove_singer(dalia)
+    for concert in drafts { concert.remove() }
+    sabah.remove()
+    remove_singer(director, dalia.id)
   })
 }
 
 test "a director is stopped once if a concert is edited while they're removing it" {
   play(() => {
     company = set_up()
-    id = company.draft_thursday()
-    (tab, seen) = (company.director.open_tab("/concerts/{id}"), Seen.of(company.concert(id)))
+    concert = company.draft_thursday()
+    (tab, seen) = (company.director.open_tab("/concerts/{concert.id}"), Seen.of(concert.saved()))
     tab.click("Remove this concert")
-    _ = company.director.send(Server.concerts.add_item(id, company.sabah, company.dalia.id))
+    concert.add_item(company.sabah.id, company.dalia.id)
     expect company.director.send(Server.concerts.remove(seen)) fails e
       and e.code == "changed_elsewhere"
     wait(15s)
@@ -120,28 +117,27 @@ test "a director is stopped once if a concert is edited while they're removing i
 
 test "publishing is refused with no items, and names each one that has no release" {
   play(() => {
-    company = set_up()
-    Company { director, dalia, karim, layali, sabah, .. } = company
-    expect company.publish(company.draft(billing("Empty"), [])) fails e
+    Company { director, dalia, karim, layali, sabah, .. } = set_up()
+    expect draft_concert(director, "Empty", []).publish() fails e
       and e.message == "Add an item before you publish."
 
-    id = company.draft(billing("Thursday"), [
-      (layali, dalia),
-      (sabah, karim),
-      (layali, karim),
-      (sabah, dalia),
+    concert = draft_concert(director, "Thursday", [
+      (layali.id, dalia.id),
+      (sabah.id, karim.id),
+      (layali.id, karim.id),
+      (sabah.id, dalia.id),
     ])
-    tab = director.open_tab("/concerts/{id}")
+    tab = director.open_tab("/concerts/{concert.id}")
     tab.click("Publish")
     expect tab.screen().contains("There's no release on the stands of “Sabah” for Dalia.")
-    expect company.concert(id).published is none
+    expect concert.saved().published is none
     tab.click("Take out item 4")
     tab.click("Publish")
     expect tab.texts(css(".publishing .badge")) == ["Published"] and not tab.is_visible("Publish")
 
-    director.send(Server.releases.withdraw(layali, 1))
-    director.send(Server.releases.withdraw(sabah, 1))
-    expect company.publish(id) fails e
+    layali.withdraw(1)
+    sabah.withdraw(1)
+    expect concert.publish() fails e
       and e.message == "There's no release on the stands of “Layali” for Dalia, “Sabah” for Karim."
   })
 }
@@ -149,23 +145,23 @@ test "publishing is refused with no items, and names each one that has no releas
 test "a director can't publish edits that they haven't seen" {
   play(() => {
     company = set_up()
-    id = company.draft_thursday()
-    (tab, seen) = (company.director.open_tab("/concerts/{id}"), Seen.of(company.concert(id)))
+    concert = company.draft_thursday()
+    (tab, seen) = (company.director.open_tab("/concerts/{concert.id}"), Seen.of(concert.saved()))
     match each("order", "name", "item") {
-      "order" => company.move_to_top(id, 1)
-      "name" => company.rename(id, "Friday")
-      else => company.take_out(id, 0)
+      "order" => concert.move_to_top(1)
+      "name" => concert.rename("Friday")
+      else => concert.take_out(0)
     }
 
     expect company.director.send(Server.concerts.publish(seen)) fails e
       and e.code == "changed_elsewhere"
     wait(15s)
     tab.click("Publish")
-    expect company.concert(id).published is none
+    expect concert.saved().published is none
     tab.click("Publish")
     kill()
     start([])
-    saved = company.concert(id)
+    saved = concert.saved()
     expect saved.published?.items == saved.items and saved.published?.billing == saved.billing
   })
 }
@@ -174,12 +170,12 @@ test "the director sees each item's release and key, what's amiss, and who hasn'
   play(() => {
     company = set_up()
     Company { director, oud, karim, layali, sabah, .. } = company
-    id = company.publish_thursday()
-    company.edit_phrase(0, phrase => { phrase.notes = "D4 Ed F A" })
-    oud.confirm(layali, company.release(layali, karim, 4))
+    concert = company.publish_thursday()
+    layali.retype("A", "D4 Ed F A")
+    oud.confirm(layali, layali.release(karim.id, 4))
     oud.confirm(sabah, 1)
     karim.confirm(sabah, 1)
-    tab = director.open_tab("/concerts/{id}")
+    tab = director.open_tab("/concerts/{concert.id}")
     expect tab.texts(css(".slot .badge")) == ["Release 1", "Out of date", "Release 1", "Release 3"]
     expect tab.texts(css(".slot .key"))
       == ["On D, as written", "On C, as written", "On E, up 1 tone"]
@@ -195,24 +191,23 @@ test "a song stays until a concert is published without it, and a concert goes b
   play(() => {
     company = set_up()
     Company { director, oud, sabah, .. } = company
-    id = company.publish_thursday()
-    director.send(Server.releases.withdraw(sabah, 1))
-    tab = director.open_tab("/concerts/{id}")
+    concert = company.publish_thursday()
+    sabah.withdraw(1)
+    tab = director.open_tab("/concerts/{concert.id}")
     expect tab.texts(css(".slot .badge")) == ["Release 1", "No release on the stands", "Release 2"]
-    expect company.remove_song(sabah) fails e and e.message.contains("listed in “Thursday”.")
+    expect sabah.remove() fails e and e.message.contains("listed in “Thursday”.")
 
     tab.click("Take out item 2")
     expect tab.texts(css(".publishing .badge")) == ["Published", "Edited since"]
     expect tab.texts(css(".published h3"))
       == ["1. Layali for Dalia", "2. Sabah for Karim", "3. Layali for Karim"]
-    expect company.remove_song(sabah) fails e and e.message.contains("listed in “Thursday”.")
-    company.rename(id, "Gala")
-    expect company.remove_song(sabah) fails e
-      and e.message.contains("“Gala” (published as “Thursday”).")
+    expect sabah.remove() fails e and e.message.contains("listed in “Thursday”.")
+    concert.rename("Gala")
+    expect sabah.remove() fails e and e.message.contains("“Gala” (published as “Thursday”).")
 
-    company.publish(id)
-    company.remove_song(sabah)
-    director.send(Server.concerts.remove(Seen.of(company.concert(id))))
+    concert.publish()
+    sabah.remove()
+    concert.remove()
     expect oud.list() == ["Layali for Dalia: 1 unread", "Layali for Karim: 2 unread"]
   })
 }
@@ -220,18 +215,17 @@ test "a song stays until a concert is published without it, and a concert goes b
 test "a publication that races an edit has the order that its director saw, or is refused" {
   play(() => {
     company = set_up()
-    (director, id) = (company.director, company.draft_thursday())
-    seen = company.concert(id)
+    (director, concert) = (company.director, company.draft_thursday())
+    seen = concert.saved()
     simulate(only: [], () => {
       (publishing, _, _) = tasks.all(
         () => director.post_call(Server.concerts.publish(Seen.of(seen))),
-        () => director.send(Server.concerts.move_item(id, seen.items[0].id, none)),
-        () => director.send(Server.concerts.remove_item(id, seen.items[1].id)),
+        () => director.send(Server.concerts.move_item(concert.id, seen.items[0].id, none)),
+        () => director.send(Server.concerts.remove_item(concert.id, seen.items[1].id)),
       )
 
-      published = company.concert(id).published
-      expect publishing.status() < 500
-        and company.concert(id).items == [seen.items[2], seen.items[0]]
+      published = concert.saved().published
+      expect publishing.status() < 500 and concert.saved().items == [seen.items[2], seen.items[0]]
       expect if publishing.status() < 300 {
         published?.items == seen.items
       } else {
@@ -243,13 +237,12 @@ test "a publication that races an edit has the order that its director saw, or i
 
 test "a song can't be both removed and added to a concert" {
   play(() => {
-    company = set_up()
-    Company { director, karim, sabah, .. } = company
-    id = company.draft(billing("Thursday"), [])
-    seen = Seen.of(director.send(Server.songs.one(sabah)))
+    Company { director, karim, sabah, .. } = set_up()
+    concert = draft_concert(director, "Thursday", [])
+    seen = Seen.of(sabah.saved())
     simulate(only: [], () => {
       (adding, removing) = tasks.all(
-        () => director.post_call(Server.concerts.add_item(id, sabah, karim.id)).status(),
+        () => director.post_call(Server.concerts.add_item(concert.id, sabah.id, karim.id)).status(),
         () => director.post_call(Server.songs.remove(seen)).status(),
       )
 

@@ -6,7 +6,7 @@ import ./concerts
 import ./main { play }
 import ./releases
 import ./shifts
-import ./test_company
+import ./test_calls { draft_concert }
 
 test "a director loads the sample, but only into an empty book" with scenarios, test_tabs {
   play(() => {
@@ -47,7 +47,7 @@ test "the sample has a draft concert, which can be published once its songs are 
 test "a book that has only a concert isn't empty" with scenarios {
   play(() => {
     director = signed_in("director")
-    _ = director.send(Server.concerts.add(test_company.billing("Thursday")))
+    _ = draft_concert(director, "Thursday", [])
     expect not director.send(Server.sample.may_load())
   })
 }

@@ -2,7 +2,7 @@ import test_tabs { css }
 import server/scenarios
 import ./account { joined, signed_in }
 import ./main { play }
-import ./releases
+import ./test_calls { remove_singer }
 import ./test_company
 
 with scenarios
@@ -62,10 +62,10 @@ test "a screen that's out of date can't overwrite or remove a singer" {
 test "a singer's removal is refused with advice to withdraw their release, and not to replace it" {
   play(() => {
     company = test_company.set_up()
-    expect company.remove_singer(company.dalia) fails e
+    expect remove_singer(company.director, company.dalia.id) fails e
       and e.message == "“Layali” is released for Dalia. Withdraw that release first."
-    company.director.send(Server.releases.withdraw(company.layali, 1))
-    company.remove_singer(company.dalia)
+    company.layali.withdraw(1)
+    remove_singer(company.director, company.dalia.id)
   })
 }
 

@@ -2,13 +2,12 @@
 import calls { Edit, Seen }
 import test_tabs { css }
 import server/scenarios { TestClient }
-import ./instruments
 import ./main { play }
 import ./marks { highlighted, marks_shown }
 import ./parts
 import ./phrases
-import ./releases
 import ./shifts { notes_shown }
+import ./test_calls { edit_instrument }
 import ./test_company { Company, set_up }
 
 with scenarios, test_tabs
@@ -27,7 +26,7 @@ test "a musician has an entry for each singer, and confirms each by itself" {
     expect company.oud.list()
       == ["Layali for Dalia: 1 unread", "Layali for Karim: 2 read", "Sabah for Karim: 1 unread"]
 
-    office = company.director.open_tab("/songs/{company.layali}/releases")
+    office = company.director.open_tab("/songs/{company.layali.id}/releases")
     expect office.texts(css("[aria-label$=Karim] .desks small"))
       == ["Waiting for karim", "omar has read it", "Waiting for nadia"]
     expect office.texts(css("[aria-label$=Dalia] .desks small"))
@@ -40,7 +39,7 @@ test "a singer reads only their own sung line" {
     Company { dalia, karim, layali, .. } = set_up()
     expect dalia.list() == ["Layali for Dalia: 1 unread"]
     for part_id in [copy karim.id, copy dalia.id] {
-      expect dalia.client.send(Server.parts.sheet(layali, karim.id, part_id, none)) fails e
+      expect dalia.client.send(Server.parts.sheet(layali.id, karim.id, part_id, none)) fails e
         and e.kind is :not_found
     }
 
@@ -50,22 +49,20 @@ test "a singer reads only their own sung line" {
 
 test "releasing or withdrawing for one singer leaves the other's release as it was" {
   play(() => {
-    company = set_up()
-    Company { director, oud, dalia, karim, layali, .. } = company
+    Company { director, oud, dalia, karim, layali, .. } = set_up()
     oud.confirm(layali, 2)
-    before = oud.sheet(layali, karim)
-    company.edit_phrase(0, phrase => { phrase.notes = "D4 Ed F A" })
-    expect company.release(layali, dalia, 0) == 3 and oud.sheet(layali, karim) == before
+    before = oud.sheet(layali, karim.id)
+    layali.retype("A", "D4 Ed F A")
+    expect layali.release(dalia.id, 0) == 3 and oud.sheet(layali, karim.id) == before
     expect director.open_tab("/songs").texts(css(".tiles li:first-child .badge"))
       == ["Release 3 for Dalia", "Release 2 for Karim", "Edited since"]
-    expect director.send(Server.releases.withdraw(layali, 1)) fails e
-      and e.message == "Release 3 has replaced that one."
+    expect layali.withdraw(1) fails e and e.message == "Release 3 has replaced that one."
 
-    tab = director.open_tab("/songs/{layali}/releases")
+    tab = director.open_tab("/songs/{layali.id}/releases")
     tab.click("Withdraw release 3")
     tab.click("Withdraw it")
     expect tab.texts(css("section h2")) == ["Release 2 is on the stands"]
-    expect oud.sheet(layali, karim) == before
+    expect oud.sheet(layali, karim.id) == before
       and oud.list()
         == ["Layali for Karim: 2 read", "Sabah for Karim: 1 unread", "Layali for Dalia: withdrawn"]
   })
@@ -74,8 +71,8 @@ test "releasing or withdrawing for one singer leaves the other's release as it w
 test "an instrument that's left out for one singer keeps its part for the other" {
   play(() => {
     company = set_up()
-    company.edit_phrase(1, phrase => { phrase.instrument_ids = [company.oud.id] })
-    _ = company.release(company.layali, company.karim, -4)
+    company.layali.set_players("B", [company.oud.id])
+    _ = company.layali.release(company.karim.id, -4)
     expect company.qanun.list() == ["Layali for Dalia: 1 unread", "Layali for Karim: not in 3"]
   })
 }
@@ -83,9 +80,7 @@ test "an instrument that's left out for one singer keeps its part for the other"
 test "an instrument's edit withdraws only the singer's release that needs the note" {
   play(() => {
     Company { director, oud, qanun, .. } = set_up()
-    saved = instruments.instrument(director, qanun.id).details
-    narrowing = Edit.of(saved, instruments.Details { ..saved, gaps: "Ab4" })
-    expect director.send(Server.instruments.update(qanun.id, [], narrowing)) fails e
+    expect edit_instrument(director, qanun.id, it => { it.gaps = "Ab4" }) fails e
       and e.message.contains("“Layali” for Karim.")
       and not e.message.contains("Dalia")
 
@@ -102,20 +97,19 @@ test "an instrument's edit withdraws only the singer's release that needs the no
 
 test "the preview, and the refusal of the same parts, go by this singer's release" {
   play(() => {
-    company = set_up()
-    Company { director, oud, dalia, layali, sabah, .. } = company
-    expect company.release(layali, dalia, 0) fails e and e.message.contains("already")
-    tab = director.open_tab("/songs/{sabah}/shifts?singer={dalia.id}&shift=0")
+    Company { director, oud, dalia, karim, layali, sabah, .. } = set_up()
+    expect layali.release(dalia.id, 0) fails e and e.message.contains("already")
+    tab = director.open_tab("/songs/{sabah.id}/shifts?singer={dalia.id}&shift=0")
     expect tab.is_visible("Nothing has changed since the song as written.")
 
-    company.edit_phrase(1, phrase => { phrase.instrument_ids = [oud.id] })
-    _ = company.release(layali, company.karim, -4)
-    tab.visit("/songs/{layali}/shifts?singer={dalia.id}&shift=0")
+    layali.set_players("B", [oud.id])
+    _ = layali.release(karim.id, -4)
+    tab.visit("/songs/{layali.id}/shifts?singer={dalia.id}&shift=0")
     tab.click("Oud")
     expect tab.is_visible("Nothing has changed since release 1.")
     expect tab.texts(css(".left-out")) == ["Qanun would lose its whole part."]
 
-    director.send(Server.releases.withdraw(layali, 1))
+    layali.withdraw(1)
     tab.reload()
     expect tab.is_visible("Nothing has changed since the song as written.")
       and tab.count(css(".left-out")) == 0
@@ -125,11 +119,11 @@ test "the preview, and the refusal of the same parts, go by this singer's releas
 test "a part's old address leads to its newest release on the stands, or else its last" {
   play(() => {
     Company { director, oud, qanun, dalia, karim, layali, .. } = set_up()
-    old_address = "/parts/{layali}/{oud.id}"
-    expect oud.client.open_tab(old_address).address() == "/parts/{layali}/{karim.id}/{oud.id}"
-    director.send(Server.releases.withdraw(layali, 2))
-    expect oud.client.open_tab(old_address).address() == "/parts/{layali}/{dalia.id}/{oud.id}"
-    director.send(Server.releases.withdraw(layali, 1))
+    old_address = "/parts/{layali.id}/{oud.id}"
+    expect oud.client.open_tab(old_address).address() == "/parts/{layali.id}/{karim.id}/{oud.id}"
+    layali.withdraw(2)
+    expect oud.client.open_tab(old_address).address() == "/parts/{layali.id}/{dalia.id}/{oud.id}"
+    layali.withdraw(1)
     expect oud.client.open_tab(old_address).has_text(css("main"), "withdrawn this song for Karim")
     expect qanun.client.open_tab(old_address).is_visible("There's no such part for you to read.")
   })
@@ -140,7 +134,7 @@ test "a part's old address leads to its newest release on the stands, or else it
 test "a singer's first release is marked against the others', which are named with their singer" {
   play(() => {
     Company { oud, karim, layali, .. } = set_up()
-    tab = oud.client.open_tab("/parts/{layali}/{karim.id}/{oud.id}")
+    tab = oud.open_part(layali, karim.id)
     expect tab.is_visible("2 of 2 phrases have changed since Dalia's release 1.")
     expect marks_shown(tab) == [
       "A: Moved down 1 tone, since Dalia's release 1",
@@ -151,12 +145,11 @@ test "a singer's first release is marked against the others', which are named wi
 
 test "a later release is marked against its own singer's, and can be compared with any" {
   play(() => {
-    company = set_up()
-    Company { oud, dalia, layali, .. } = company
+    Company { oud, dalia, layali, .. } = set_up()
     if each(false, true) { oud.confirm(layali, 2) }
-    company.edit_phrase(0, phrase => { phrase.notes = "D4 Ed F A" })
-    _ = company.release(layali, dalia, 0)
-    tab = oud.client.open_tab("/parts/{layali}/{dalia.id}/{oud.id}")
+    layali.retype("A", "D4 Ed F A")
+    _ = layali.release(dalia.id, 0)
+    tab = oud.open_part(layali, dalia.id)
     expect tab.is_visible("1 of 2 phrases has changed since release 1.")
     expect marks_shown(tab) == ["A: Notes changed, since release 1"] and highlighted(tab) == ["A4"]
 
@@ -170,12 +163,10 @@ test "a later release is marked against its own singer's, and can be compared wi
 
 test "a part that this singer's earlier releases lacked is marked against the others'" {
   play(() => {
-    company = set_up()
-    Company { oud, qanun, dalia, karim, sabah, .. } = company
-    coda = phrases.Details { label: "Coda", notes: "C4", instrument_ids: [qanun.id] }
-    _ = company.director.send(Server.phrases.add(sabah, coda))
-    _ = (company.release(sabah, dalia, 0), company.release(sabah, karim, 4))
-    expect qanun.sheet(sabah, karim).marked.since == [2]
-    expect oud.sheet(sabah, karim).marked.since == [1]
+    Company { oud, qanun, dalia, karim, sabah, .. } = set_up()
+    sabah.add_phrase(phrases.Details { label: "Coda", notes: "C4", instrument_ids: [qanun.id] })
+    _ = (sabah.release(dalia.id, 0), sabah.release(karim.id, 4))
+    expect qanun.sheet(sabah, karim.id).marked.since == [2]
+    expect oud.sheet(sabah, karim.id).marked.since == [1]
   })
 }

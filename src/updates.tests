@@ -4,46 +4,36 @@ import test_tabs { BrowserTab, css }
 import server/scenarios { anonymous, becomes_true, wait }
 import ./booklets
 import ./history
-import ./instruments
 import ./main { play }
 import ./marks { first_phrase_shown, highlighted, marks_shown }
 import ./note_fields { NotesText }
-import ./phrases
-import ./releases
 import ./singers
-import ./test_company { Company, Performer, billing, set_up }
+import ./test_calls { Performer, draft_concert, edit_instrument, edit_singer }
+import ./test_company { Company, set_up, singer_called }
 
 with scenarios, test_tabs
 
-fn correct_a(company: Company) {
-  company.edit_phrase(0, phrase => { phrase.notes = "D4 Ed F A" })
+fn correct_a(company: Company) { company.layali.retype("A", "D4 Ed F A") }
+
+fn stale_numbers(company: Company) -> List<Int> {
+  company.layali.update_plan().stale.map(it => it.number)
 }
 
-fn stale_numbers(company: Company) -> List<Int> { company.update_plan().stale.map(it => it.number) }
-
 fn release_count(company: Company) -> Int {
-  company.director.send(Server.history.list(company.layali)).size
+  company.director.send(Server.history.list(company.layali.id)).size
 }
 
 fn ouds_a(company: Company, singer: Performer) -> Text {
-  company.oud.sheet(company.layali, singer).marked.lines[0].notes.map(it => it.name()).join(" ")
-}
-
-fn edit_singer(company: Company, singer: Performer, change: fn(edit singers.Details)) {
-  saved =
-    company.director.send(Server.singers.list()).first_where(it => it.id == singer.id) else never
-  var edited = copy saved.details
-  change(edit edited)
-  _ = company.director.send(Server.singers.update(singer.id, Edit.of(saved.details, edited)))
+  company.oud.sheet(company.layali, singer.id).marked.lines[0].notes.map(it => it.name()).join(" ")
 }
 
 test "an update goes in the order of the old numbers, and keeps each singer's shift" {
   play(() => {
     company = set_up()
-    expect company.release(company.layali, company.dalia, 4) == 3
+    expect company.layali.release(company.dalia.id, 4) == 3
     correct_a(company)
     expect stale_numbers(company) == [2, 3]
-    expect company.update_all() == ["4 for Karim", "5 for Dalia"]
+    expect company.layali.update_all() == ["4 for Karim", "5 for Dalia"]
     expect ouds_a(company, company.karim) == "C4 D½♭4 E♭4 G4"
     expect ouds_a(company, company.dalia) == "E4 F½♯4 G4 B4"
   })
@@ -54,30 +44,25 @@ test "a release that's up to date stays, with its confirmations, and so do other
     company = set_up()
     Company { oud, dalia, karim, layali, sabah, .. } = company
     correct_a(company)
-    oud.confirm(layali, company.release(layali, dalia, 0))
+    oud.confirm(layali, layali.release(dalia.id, 0))
 
     // This puts Sabah out of date too.
-    edit_singer(company, karim, singer => { singer.clef = :tenor })
-    expect stale_numbers(company) == [2] and company.update_all() == ["4 for Karim"]
+    edit_singer(company.director, karim.id, singer => { singer.clef = :tenor })
+    expect stale_numbers(company) == [2] and layali.update_all() == ["4 for Karim"]
     expect oud.list()
       == ["Layali for Dalia: 3 read", "Layali for Karim: 4 unread", "Sabah for Karim: 1 unread"]
-    expect karim.sheet(sabah, karim).clef is :treble and karim.sheet(layali, karim).clef is :tenor
+    expect karim.sheet(sabah, karim.id).clef is :treble
+      and karim.sheet(layali, karim.id).clef is :tenor
   })
 }
 
 test "a singer whose release was withdrawn, or who never had one, gets none" {
   play(() => {
     company = set_up()
-    director = company.director
-    _ = director.send(Server.singers.add(singers.Details {
-      name: "Nour",
-      lowest: "G3",
-      highest: "D5",
-    }))
-
-    director.send(Server.releases.withdraw(company.layali, 1))
+    _ = company.director.send(Server.singers.add(singer_called("Nour")))
+    company.layali.withdraw(1)
     correct_a(company)
-    expect company.update_all() == ["3 for Karim"]
+    expect company.layali.update_all() == ["3 for Karim"]
     expect company.dalia.list() == ["Layali for Dalia: withdrawn"]
   })
 }
@@ -86,11 +71,12 @@ test "a published concert has the update without being published again" {
   play(() => {
     company = set_up()
     Company { oud, dalia, karim, layali, .. } = company
-    id = company.draft(billing("Thursday"), [(layali, karim), (layali, dalia)])
-    company.publish(id)
+    concert =
+      draft_concert(company.director, "Thursday", [(layali.id, karim.id), (layali.id, dalia.id)])
+    concert.publish()
     correct_a(company)
-    _ = company.update_all()
-    pages = oud.client.send(Server.booklets.open(id, none)).pages
+    _ = layali.update_all()
+    pages = oud.client.send(Server.booklets.open(concert.id, none)).pages
     expect pages.map(page => page.sheets.map(it => it.entry.standing))
         is [[:current(first)], [:current(second)]]
       and (first.number, second.number) == (4, 3)
@@ -104,25 +90,23 @@ test "one shift that no longer works stops the whole update, until that release 
     company = set_up()
     Company { director, qanun, karim, layali, .. } = company
     if each(true, false) {
-      company.edit_phrase(0, phrase => { phrase.notes = "D4 Ed F G3" })
+      layali.retype("A", "D4 Ed F G3")
     } else {
-      saved = instruments.instrument(director, qanun.id).details
-      gaps = instruments.Details { ..saved, gaps: "D3 D4 D5" }
-      _ = director.send(Server.instruments.update(qanun.id, [], Edit.of(saved, gaps)))
-      company.edit_phrase(1, phrase => { phrase.notes = "G4 A Bb E4" })
+      edit_instrument(director, qanun.id, it => { it.gaps = "D3 D4 D5" })
+      layali.retype("B", "G4 A Bb E4")
     }
 
-    expect company.update_all() fails e
+    expect layali.update_all() fails e
       and e.message.starts_with(
         "The shift of release 2 no longer suits Karim and every instrument."
       )
     expect release_count(company) == 2
     if each(true, false) {
-      director.send(Server.releases.withdraw(layali, 2))
-      expect company.update_all() == ["3 for Dalia"]
+      layali.withdraw(2)
+      expect layali.update_all() == ["3 for Dalia"]
     } else {
-      _ = company.release(layali, karim, 2)
-      expect company.update_all() == ["4 for Dalia"]
+      _ = layali.release(karim.id, 2)
+      expect layali.update_all() == ["4 for Dalia"]
     }
   })
 }
@@ -130,8 +114,8 @@ test "one shift that no longer works stops the whole update, until that release 
 test "a song that has no sung phrase isn't updated" {
   play(() => {
     company = set_up()
-    company.edit_phrase(0, phrase => { phrase.is_sung = false })
-    expect company.update_all() fails e and e.message == "Mark a phrase as sung first."
+    company.layali.edit_phrase("A", phrase => { phrase.is_sung = false })
+    expect company.layali.update_all() fails e and e.message == "Mark a phrase as sung first."
   })
 }
 
@@ -140,13 +124,13 @@ test "an update is refused if anything in it has changed since the director was 
     company = set_up()
     Company { director, dalia, karim, layali, .. } = company
     correct_a(company)
-    _ = company.release(layali, dalia, 0)
-    seen = Seen.of(company.update_plan())
+    _ = layali.release(dalia.id, 0)
+    seen = Seen.of(layali.update_plan())
     match each("phrase", "singer", "another singer", "release") {
-      "phrase" => company.edit_phrase(0, phrase => { phrase.notes = "D4 Ed F F" })
-      "singer" => edit_singer(company, karim, singer => { singer.clef = :tenor })
-      "another singer" => edit_singer(company, dalia, singer => { singer.clef = :tenor })
-      else => _ = company.release(layali, dalia, 4)
+      "phrase" => layali.retype("A", "D4 Ed F F")
+      "singer" => edit_singer(director, karim.id, singer => { singer.clef = :tenor })
+      "another singer" => edit_singer(director, dalia.id, singer => { singer.clef = :tenor })
+      else => _ = layali.release(dalia.id, 4)
     }
 
     expect director.send(Server.updates.release_all(seen, "")) fails e
@@ -158,7 +142,7 @@ test "a caller can't choose the shifts, or leave a singer out" {
   play(() => {
     company = set_up()
     correct_a(company)
-    var forged = company.update_plan()
+    var forged = company.layali.update_plan()
     if each(true, false) { forged.stale[0].shift = 4 } else { _ = forged.stale.pop() }
     expect company.director.send(Server.updates.release_all(Seen.of(forged), "")) fails e
       and e.code == "changed_elsewhere"
@@ -169,10 +153,10 @@ test "only a director can update, or see what an update would do" {
   play(() => {
     company = set_up()
     correct_a(company)
-    call = Server.updates.release_all(Seen.of(company.update_plan()), "")
+    call = Server.updates.release_all(Seen.of(company.layali.update_plan()), "")
     expect company.oud.client.send(call) fails e and e.kind is :forbidden
     expect anonymous().send(call) fails e and e.kind is :signed_out
-    expect company.oud.client.send(Server.updates.plan(company.layali)) fails e
+    expect company.oud.client.send(Server.updates.plan(company.layali.id)) fails e
       and e.kind is :forbidden
   })
 }
@@ -183,10 +167,10 @@ test "the same update sent again releases nothing, even once there's more to cor
   play(() => {
     company = set_up()
     correct_a(company)
-    call = Server.updates.release_all(Seen.of(company.update_plan()), "")
+    call = Server.updates.release_all(Seen.of(company.layali.update_plan()), "")
     _ = company.director.send(call)
     expect company.director.send(call) fails e and e.message.contains("up to date already")
-    company.edit_phrase(0, phrase => { phrase.notes = "D4 Ed F F" })
+    company.layali.retype("A", "D4 Ed F F")
     expect company.director.send(call) fails e and e.code == "changed_elsewhere"
     expect release_count(company) == 4
   })
@@ -199,7 +183,7 @@ test "of two updates at the same moment one is made, and a musician gets all of 
   play(() => {
     company = set_up()
     correct_a(company)
-    call = Server.updates.release_all(Seen.of(company.update_plan()), "")
+    call = Server.updates.release_all(Seen.of(company.layali.update_plan()), "")
     (replies, seen_meanwhile) = simulate(
       only: [],
       () => tasks.all(
@@ -218,7 +202,7 @@ test "an update is made whole and once, even if the server crashes or its disk f
   play(() => {
     company = set_up()
     correct_a(company)
-    call = Server.updates.release_all(Seen.of(company.update_plan()), "")
+    call = Server.updates.release_all(Seen.of(company.layali.update_plan()), "")
     same_call = company.director.with_header("idempotency-key", "first-update")
     _ = simulate(() => same_call.post_call(call))
     listed = company.qanun.list()
@@ -231,7 +215,7 @@ test "an update is made whole and once, even if the server crashes or its disk f
 // ## The page
 
 fn open_releases(company: Company) -> BrowserTab {
-  company.director.open_tab("/songs/{company.layali}/releases")
+  company.director.open_tab("/songs/{company.layali.id}/releases")
 }
 
 fn ask(company: Company) -> BrowserTab {
@@ -279,7 +263,7 @@ test "an update gives each singer an ordinary release, with the message and the 
     expect oud.list()[..2] == after_update and qanun.list() == after_update
     expect ouds_a(company, dalia) == "D4 E½♭4 F4 A4" and ouds_a(company, karim) == "C4 D½♭4 E♭4 G4"
     for (singer, since, last_note) in [(copy dalia, 1, "A4"), (copy karim, 2, "G4")] {
-      part = oud.client.open_tab("/parts/{layali}/{singer.id}/{oud.id}")
+      part = oud.open_part(layali, singer.id)
       expect marks_shown(part) == ["A: Notes changed, since release {since}"]
       expect highlighted(part) == [last_note] and part.has_text(css("main"), "Last note fixed")
     }
@@ -289,11 +273,9 @@ test "an update gives each singer an ordinary release, with the message and the 
 // The Oud's A for Dalia and then for Karim, once it has been retyped and updated.
 fn a_after_update(company: Company, notes: NotesText) -> List<Text> {
   Company { oud, dalia, karim, layali, .. } = company
-  company.edit_phrase(0, phrase => { phrase.notes = notes })
-  _ = company.update_all()
-  [dalia.id[..], karim.id[..]].map(id => {
-    first_phrase_shown(oud.client.open_tab("/parts/{layali}/{id}/{oud.id}"))
-  })
+  layali.retype("A", notes)
+  _ = layali.update_all()
+  [dalia.id[..], karim.id[..]].map(id => { first_phrase_shown(oud.open_part(layali, id)) })
 }
 
 test "a note that's corrected to the same as the next is the one that's highlighted" {
@@ -317,26 +299,24 @@ test "a note that's put into a phrase is highlighted, and nothing is struck out"
 test "a phrase that's removed and typed back puts nothing out of date, until it's changed" {
   play(() => {
     company = set_up()
-    Company { director, oud, dalia, layali, .. } = company
+    Company { oud, dalia, layali, .. } = company
     oud.confirm(layali, 1)
     concert = company.publish_thursday()
-    b = copy director.send(Server.phrases.list(layali))[1]
-    director.send(Server.phrases.remove(layali, Seen.of(b)))
-    _ = director.send(Server.phrases.add(layali, b.details))
+    layali.type_back("B")
 
     tab = open_releases(company)
     expect not tab.is_visible("Update all") and tab.count(css(".alert")) == 0
     tab.visit("/songs")
     expect not tab.is_visible("Edited since")
-    tab.visit("/concerts/{concert}")
+    tab.visit("/concerts/{concert.id}")
     expect not tab.is_visible("Out of date")
-    tab.visit("/songs/{layali}/shifts?singer={dalia.id}&shift=0")
+    tab.visit("/songs/{layali.id}/shifts?singer={dalia.id}&shift=0")
     expect tab.is_visible("On the stands")
-    expect company.release(layali, dalia, 0) fails e
+    expect layali.release(dalia.id, 0) fails e
       and e.message == "Those parts are on the stands already."
     expect oud.list()[0] == "Layali for Dalia: 1 read"
 
-    company.edit_phrase(1, phrase => { phrase.label = "Lazma" })
+    layali.edit_phrase("B", phrase => { phrase.label = "Lazma" })
     expect open_releases(company).is_visible("2 releases are out of date.")
   })
 }
@@ -345,7 +325,7 @@ test "the question lists only what's out of date" {
   play(() => {
     company = set_up()
     correct_a(company)
-    _ = company.release(company.layali, company.dalia, 0)
+    _ = company.layali.release(company.dalia.id, 0)
     tab = ask(company)
     expect listed(tab) == ["Release 2 for Karim, down 1 tone"]
     tab.click("Release to everyone")
@@ -356,7 +336,7 @@ test "the question lists only what's out of date" {
 test "the question names an instrument that would lose its part, once" {
   play(() => {
     company = set_up()
-    company.edit_phrase(1, phrase => { phrase.instrument_ids = [company.oud.id] })
+    company.layali.set_players("B", [company.oud.id])
     tab = ask(company)
     expect tab.texts(css(".left-out")) == ["Qanun would lose its whole part."]
     tab.click("Release to everyone")
@@ -367,7 +347,7 @@ test "the question names an instrument that would lose its part, once" {
 test "the question says which shift no longer works, and can't be answered with a yes" {
   play(() => {
     company = set_up()
-    company.edit_phrase(0, phrase => { phrase.notes = "D4 Ed F G3" })
+    company.layali.retype("A", "D4 Ed F G3")
     tab = ask(company)
     expect listed(tab).size == 2 and tab.is_disabled("Release to everyone")
     expect tab.has_text(css("dialog .alert"), "The shift of release 2 no longer suits Karim")
@@ -380,11 +360,7 @@ test "a director is stopped once if the update changes while they're being asked
     correct_a(company)
     tab = ask(company)
     is_withdrawn = each(false, true)
-    if is_withdrawn {
-      company.director.send(Server.releases.withdraw(company.layali, 1))
-    } else {
-      company.edit_phrase(0, phrase => { phrase.notes = "D4 Ed F F" })
-    }
+    if is_withdrawn { company.layali.withdraw(1) } else { company.layali.retype("A", "D4 Ed F F") }
 
     wait(15s)
     tab.click("Release to everyone")
@@ -409,7 +385,7 @@ test "an update is made once, and the director is told, whatever the network doe
     expect stands_shown(tab) == ["Release 4 is on the stands", "Release 3 is on the stands"]
 
     // The next correction doesn't bring back the question, or its message.
-    company.edit_phrase(0, phrase => { phrase.notes = "D4 Ed F F" })
+    company.layali.retype("A", "D4 Ed F F")
     wait(15s)
     tab.click("Update all")
     expect tab.value("Message for the musicians") == ""
