@@ -1,114 +1,52 @@
 // What a musician's page marks, over several releases of one short song.
-import calls { Seen }
 import test_tabs { BrowserTab, css }
-import server/scenarios { TestClient }
-import ../share/compass { Clef, every_tone }
-import ./account { signed_in }
-import ./instruments
+import server/scenarios
+import ../share/compass { Clef }
 import ./main { play }
 import ./music/ensemble { Name }
-import ./music/song { Heading }
 import ./note_fields { NotesText }
-import ./parts
-import ./people { invited }
+import ./people { id_of }
 import ./phrases
-import ./shifts { notes_shown }
-import ./singers
-import ./songs
-import ./test_band { Band }
+import ./test_calls { Performer, edit_instrument }
+import ./test_company { Company }
+import ./test_pages { first_phrase_shown, highlighted, marks_shown, notes_shown }
 
 with scenarios, test_tabs
 
-// Any shift suits these instruments. Omar and Nadia both play the oud, and a qanun has the nay's
-// place in the band. Release 1 is on the stands, as written.
-fn set_up() -> Band {
-  director = signed_in("director")
-  ((omar, omar_id), (nadia, nadia_id), (dalia, dalia_id)) =
-    (invited("omar"), invited("nadia"), invited("dalia"))
-  details = instruments.Details { name: "Qanun", lowest: "C2", highest: "C7", tones: every_tone }
-  oud = director.send(Server.instruments.add(instruments.Details {
-    ..details,
-    name: "Oud",
-    player_ids: [omar_id, nadia_id],
-  }))
-
-  qanun = director.send(Server.instruments.add(details))
-  singer = director.send(Server.singers.add(singers.Details {
-    name: "Dalia",
-    lowest: "G3",
-    highest: "D5",
-    account_id: dalia_id,
-  }))
-
-  song = director.send(Server.songs.add(Heading { title: "Layali", tonic: 4 }))
-  for phrase in [
-    phrases.Details { label: "A", notes: "D4 Ed F G", is_sung: true, instrument_ids: [oud] },
-    phrases.Details { label: "B", notes: "G4 A Bb A", instrument_ids: [oud, qanun] },
-  ] {
-    _ = director.send(Server.phrases.add(song, phrase))
-  }
-
-  band = Band { director, omar, nadia, dalia, oud, nay: qanun, singer, song }
-  _ = band.release(0)
-  band
+// Unless a scene says otherwise, its releases are Layali's for Dalia, and its part is the Oud's.
+// Release 1 is on the stands, as written.
+fn set_up() -> Company {
+  company = test_company.with_no_releases()
+  _ = release(company, 0)
+  company
 }
 
-fn confirm(player: TestClient, band: Band, number: Int) {
-  player.send(Server.parts.confirm(band.song, band.oud, Seen.of(number)))
+fn release(company: Company, shift: Int) -> Int { company.layali.release(company.dalia.id, shift) }
+
+fn open_part(company: Company) -> BrowserTab {
+  company.oud.open_part(company.layali, company.dalia.id)
 }
 
-fn set_clef(band: Band, clef: Clef) {
-  _ = band.director.send(Server.instruments.update(band.oud, [], band.oud_in(clef)))
-}
-
-fn open_part(player: TestClient, band: Band) -> BrowserTab {
-  player.open_tab("/parts/{band.song}/{band.singer}/{band.oud}")
-}
-
-fn open_preview(band: Band, part_name: Str) -> BrowserTab {
-  tab = band.director.open_tab("/songs/{band.song}/shifts?shift=0")
-  tab.click(part_name)
+fn open_preview(company: Company) -> BrowserTab {
+  tab = company.director.open_tab("/songs/{company.layali.id}/shifts?shift=0")
+  tab.click("Oud")
   tab
 }
 
-// Each phrase's marks, as in "A: Moved up 1 tone, since release 2".
-pub fn marks_shown(tab: BrowserTab) -> List<Text> {
-  var shown = List<Text>()
-  for i, label in tab.texts(css(".phrase h2")) {
-    for place in 1..=tab.count(css(".phrase:nth-of-type({i + 1}) .mark")) {
-      words = tab.texts(css(".phrase:nth-of-type({i + 1}) .mark:nth-child({place}) > *"))
-      shown.push("{label}: {words.join(", ")}")
-    }
-  }
-
-  shown
+fn set_clef(company: Company, clef: Clef) {
+  edit_instrument(company.director, company.oud.id, oud => { oud.clef = clef })
 }
 
-pub fn highlighted(tab: BrowserTab) -> List<Text> { tab.texts(css(".marked .note-name")) }
-
-// The first phrase, with brackets around what's highlighted or struck out, as in "D4 [F4], was D4
-// [E4]". A note's name alone wouldn't tell two of the same pitch apart.
-pub fn first_phrase_shown(tab: BrowserTab) -> Text {
-  now = bracketed(tab, ".phrase:nth-of-type(1) li", ".marked")
-  "{now}, was {bracketed(tab, ".phrase:nth-of-type(1) .was > ", "del")}"
-}
-
-fn bracketed(tab: BrowserTab, notes: Str, chosen: Str) -> Text {
-  names = tab.texts(css("{notes}:nth-child(n)"))
-  List
-    .filled_by(names.size, i => {
-      is_chosen = tab.count(css("{notes}{chosen}:nth-child({i + 1})")) == 1
-      if is_chosen { "[{names[i]}]" } else { copy names[i] }
-    })
-    .join(" ")
+fn add_for_oud(company: Company, label: Name, notes: NotesText) {
+  company.layali.add_phrase(phrases.Details { label, notes, instrument_ids: [company.oud.id] })
 }
 
 test "going back to the key that a player confirmed is marked, since they may have played another" {
   play(() => {
-    band = set_up()
-    confirm(band.omar, band, 1)
-    _ = (band.release(4), band.release(0))
-    tab = open_part(band.omar, band)
+    company = set_up()
+    company.oud.confirm(company.layali, 1)
+    _ = (release(company, 4), release(company, 0))
+    tab = open_part(company)
     usual: List<Text> = [
       "A: Moved down 1 tone, since release 2",
       "B: Moved down 1 tone, since release 2",
@@ -125,12 +63,15 @@ test "going back to the key that a player confirmed is marked, since they may ha
 
 test "a player who never confirms is shown what a release that they missed has changed" {
   play(() => {
-    band = set_up()
-    band.rewrite("A", "D4 Ed F A")
-    confirm(band.nadia, band, band.release(0))
-    band.rewrite("B", "G4 A Bb G")
-    _ = band.release(0)
-    (omar, nadia) = (open_part(band.omar, band), open_part(band.nadia, band))
+    company = set_up()
+    Company { director, oud, qanun, dalia, layali, .. } = company
+    edit_instrument(director, oud.id, it => it.player_ids.push(id_of(director, "nadia")))
+    second_oud = Performer { client: qanun.client, id: oud.id }
+    layali.retype("A", "D4 Ed F A")
+    second_oud.confirm(layali, release(company, 0))
+    layali.retype("B", "G4 A Bb G")
+    _ = release(company, 0)
+    (omar, nadia) = (open_part(company), second_oud.open_part(layali, dalia.id))
     expect marks_shown(omar)
       == ["A: Notes changed, since release 1", "B: Notes changed, since release 2"]
     expect omar.texts(css(".marked:last-child .note-name")) == ["A4", "G4"]
@@ -142,11 +83,11 @@ test "a player who never confirms is shown what a release that they missed has c
 
 test "a phrase that differs from two releases in two ways shows both, on paper too" {
   play(() => {
-    band = set_up()
-    confirm(band.omar, band, 1)
-    band.rewrite("A", "D4 Ed F A")
-    _ = (band.release(0), band.release(4))
-    tab = open_part(band.omar, band)
+    company = set_up()
+    company.oud.confirm(company.layali, 1)
+    company.layali.retype("A", "D4 Ed F A")
+    _ = (release(company, 0), release(company, 4))
+    tab = open_part(company)
     if each(false, true) { tab.set_printing(true) }
     expect tab.is_visible("2 of 2 phrases have changed since releases 1 and 2.")
     expect notes_shown(tab) == "E4 F½♯4 G4 B4 A4 B4 C5 B4"
@@ -163,27 +104,53 @@ test "a phrase that differs from two releases in two ways shows both, on paper t
 
 test "a note is highlighted if any of its phrase's marks highlights it" {
   play(() => {
-    band = set_up()
+    company = set_up()
     for notes in ["C4 Ed F A", "D4 Ed F A", "D4 Ed F G"].map(it => NotesText(it)) {
-      band.rewrite("A", notes)
-      _ = band.release(0)
+      company.layali.retype("A", notes)
+      _ = release(company, 0)
     }
 
-    tab = open_part(band.omar, band)
+    tab = open_part(company)
     expect marks_shown(tab)
       == ["A: Notes changed, since release 3", "A: Notes changed, since release 2"]
     expect highlighted(tab) == ["D4", "G4"]
   })
 }
 
+// The Oud's A for Dalia and then for Karim, once it has been retyped and updated.
+fn a_after_update(notes: NotesText) -> List<Text> {
+  Company { oud, dalia, karim, layali, .. } = test_company.set_up()
+  layali.retype("A", notes)
+  _ = layali.update_all()
+  [dalia.id[..], karim.id[..]].map(id => first_phrase_shown(oud.open_part(layali, id)))
+}
+
+test "a note that's corrected to the same as the next is the one that's highlighted" {
+  play(() => {
+    if each(true, false) {
+      expect a_after_update("D4 Ed G G")
+        == ["D4 E½♭4 [G4] G4, was D4 E½♭4 [F4] G4", "C4 D½♭4 [F4] F4, was C4 D½♭4 [E♭4] F4"]
+    } else {
+      expect a_after_update("Ed4 Ed F G")
+        == ["[E½♭4] E½♭4 F4 G4, was [D4] E½♭4 F4 G4", "[D½♭4] D½♭4 E♭4 F4, was [C4] D½♭4 E♭4 F4"]
+    }
+  })
+}
+
+test "a note that's put into a phrase is highlighted, and nothing is struck out" {
+  play(() => {
+    expect a_after_update("D4 Ed F A G")[0] == "D4 E½♭4 F4 [A4] G4, was D4 E½♭4 F4 G4"
+  })
+}
+
 test "a correction that comes with a new shift is marked as both" {
   play(() => {
-    band = set_up()
-    band.rewrite("A", "F4 G A")
-    confirm(band.omar, band, band.release(0))
-    band.rewrite("A", "F4 G Bb")
-    _ = band.release(4)
-    tab = open_part(band.omar, band)
+    company = set_up()
+    company.layali.retype("A", "F4 G A")
+    company.oud.confirm(company.layali, release(company, 0))
+    company.layali.retype("A", "F4 G Bb")
+    _ = release(company, 4)
+    tab = open_part(company)
     expect marks_shown(tab)[0] == "A: Moved up 1 tone, Notes changed, since release 2"
     expect first_phrase_shown(tab) == "G4 A4 [C5], was F4 G4 [A4]"
   })
@@ -191,14 +158,13 @@ test "a correction that comes with a new shift is marked as both" {
 
 test "a phrase that came and went since a player last confirmed is named" {
   play(() => {
-    band = set_up()
-    confirm(band.omar, band, 1)
-    coda = phrases.Details { label: "C", notes: "D4 C D", instrument_ids: [band.oud] }
-    _ = band.director.send(Server.phrases.add(band.song, coda))
-    _ = band.release(0)
-    band.director.send(Server.phrases.remove(band.song, Seen.of(band.phrase("C"))))
-    _ = band.release(0)
-    tab = open_part(band.omar, band)
+    company = set_up()
+    company.oud.confirm(company.layali, 1)
+    add_for_oud(company, "C", "D4 C D")
+    _ = release(company, 0)
+    company.layali.remove_phrase("C")
+    _ = release(company, 0)
+    tab = open_part(company)
     expect marks_shown(tab).is_empty()
       and tab.is_visible("No longer in this part: C (was in release 2)")
     expect tab.is_visible("1 of 3 phrases has changed since releases 1 and 2.")
@@ -207,26 +173,14 @@ test "a phrase that came and went since a player last confirmed is named" {
 
 // Omar confirms A, B, C and D, and is then given them in this order. N is a new phrase.
 fn marks_for_order(order: Str) -> List<Text> {
-  band = set_up()
-  for (label, notes) in [("C", "F4 Ed D"), ("D", "G4 F Ed")] { add_for_oud(band, label, notes) }
-  confirm(band.omar, band, band.release(0))
-  if order.has('N') { add_for_oud(band, "N", "D4 C D") }
-  for label in order.words() {
-    band.director.send(Server.phrases.move(band.song, band.phrase(label).id, none))
-  }
-
-  _ = band.release(0)
-  marks_shown(open_part(band.omar, band))
-}
-
-fn add_for_oud(band: Band, label: Str, notes: Str) {
-  details = phrases.Details {
-    label: Name(label),
-    notes: NotesText(notes),
-    instrument_ids: [band.oud],
-  }
-
-  _ = band.director.send(Server.phrases.add(band.song, details))
+  company = set_up()
+  add_for_oud(company, "C", "F4 Ed D")
+  add_for_oud(company, "D", "G4 F Ed")
+  company.oud.confirm(company.layali, release(company, 0))
+  if order.has('N') { add_for_oud(company, "N", "D4 C D") }
+  for label in order.words() { company.layali.move_phrase(label) }
+  _ = release(company, 0)
+  marks_shown(open_part(company))
 }
 
 fn new_places(labels: [Str]) -> List<Text> {
@@ -247,14 +201,14 @@ test "a new order marks the phrases that have moved, and never one that has kept
 
 test "a phrase that's spelled another way is marked, in the preview and on the stand" {
   play(() => {
-    band = set_up()
-    confirm(band.omar, band, 1)
-    band.rewrite("B", "G4 A A# A")
+    company = set_up()
+    company.oud.confirm(company.layali, 1)
+    company.layali.retype("B", "G4 A A# A")
     tab = if each(false, true) {
-      open_preview(band, "Oud")
+      open_preview(company)
     } else {
-      _ = band.release(0)
-      open_part(band.omar, band)
+      _ = release(company, 0)
+      open_part(company)
     }
 
     expect tab.is_visible("1 of 2 phrases has changed since release 1.")
@@ -265,16 +219,16 @@ test "a phrase that's spelled another way is marked, in the preview and on the s
 
 test "a new clef is announced once, in the preview and on the stand, and marks no notes" {
   play(() => {
-    band = set_up()
-    confirm(band.omar, band, 1)
-    band.rewrite("B", "G4 A A# A")
-    confirm(band.omar, band, band.release(0))
-    set_clef(band, :bass)
+    company = set_up()
+    company.oud.confirm(company.layali, 1)
+    company.layali.retype("B", "G4 A A# A")
+    company.oud.confirm(company.layali, release(company, 0))
+    set_clef(company, :bass)
     tab = if each(false, true) {
-      open_preview(band, "Oud")
+      open_preview(company)
     } else {
-      _ = band.release(0)
-      open_part(band.omar, band)
+      _ = release(company, 0)
+      open_part(company)
     }
 
     expect tab.is_visible("Only the clef has changed since release 2.")
@@ -285,14 +239,14 @@ test "a new clef is announced once, in the preview and on the stand, and marks n
 
 test "each other clef that a player may know is named, with the last release that had it" {
   play(() => {
-    band = set_up()
+    company = set_up()
     for clef in [Clef.tenor, :treble, :bass] {
-      set_clef(band, clef)
-      _ = band.release(0)
+      set_clef(company, clef)
+      _ = release(company, 0)
     }
 
-    _ = band.release(4)
-    tab = open_part(band.omar, band)
+    _ = release(company, 4)
+    tab = open_part(company)
     expect tab.is_visible("2 of 2 phrases have changed since releases 1 to 4.")
     expect tab.texts(css(".new-clef")) == [
       "The clef is now bass. It was treble in release 3 and treble (sounding an octave lower) in release 2.",
@@ -302,15 +256,13 @@ test "each other clef that a player may know is named, with the last release tha
 
 test "nothing has changed for a player if a phrase is removed and typed again just as it was" {
   play(() => {
-    band = set_up()
-    saved = band.phrase("B")
-    band.director.send(Server.phrases.remove(band.song, Seen.of(saved)))
-    _ = band.director.send(Server.phrases.add(band.song, saved.details))
+    company = set_up()
+    company.layali.type_back("B")
 
     // The release needs a change for someone else, or it would be refused as a repeat.
-    band.set_players("A", [band.oud, band.nay])
-    _ = band.release(0)
-    tab = open_part(band.omar, band)
+    company.layali.set_players("A", [company.oud.id, company.qanun.id])
+    _ = release(company, 0)
+    tab = open_part(company)
     expect tab.is_visible("Nothing has changed since release 1.")
     expect marks_shown(tab).is_empty() and tab.count(css(".removed")) == 0
   })
@@ -318,14 +270,14 @@ test "nothing has changed for a player if a phrase is removed and typed again ju
 
 test "the preview and the release dialog name an instrument that would lose its whole part" {
   play(() => {
-    band = set_up()
-    band.set_players("B", [band.oud])
-    tab = open_preview(band, "Oud")
+    company = set_up()
+    company.layali.set_players("B", [company.oud.id])
+    tab = open_preview(company)
     expect tab.texts(css(".left-out")) == ["Qanun would lose its whole part."]
     tab.click("Release")
     expect tab.texts(css("dialog .left-out")) == ["Qanun would lose its whole part."]
     tab.click("Release to everyone")
-    tab.visit("/songs/{band.song}/shifts?shift=4")
+    tab.visit("/songs/{company.layali.id}/shifts?shift=4")
     expect tab.is_visible("Parts for Dalia, up 1 tone") and tab.count(css(".left-out")) == 0
   })
 }

@@ -8,10 +8,10 @@ import ./instruments { instrument }
 import ./main { play }
 import ./music/song { Heading }
 import ./phrases
-import ./shifts { notes_shown }
 import ./songs
 import ./test_band { Band, set_up }
 import ./releases
+import ./test_pages { notes_shown }
 
 with scenarios
 

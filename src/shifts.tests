@@ -10,10 +10,9 @@ import ./test_band { set_up }
 import ./parts
 import ./singers
 import ./songs
+import ./test_pages { notes_shown }
 
 with scenarios, test_tabs
-
-pub fn notes_shown(tab: BrowserTab) -> Text { tab.texts(css(".note-name")).join(" ") }
 
 test "a director compares the shifts that fit a singer, and reads the parts for each" {
   play(() => {

@@ -3,12 +3,11 @@ import calls { Edit, Seen }
 import test_tabs { css }
 import server/scenarios { TestClient }
 import ./main { play }
-import ./marks { highlighted, marks_shown }
 import ./parts
 import ./phrases
-import ./shifts { notes_shown }
 import ./test_calls { edit_instrument }
 import ./test_company { Company, set_up }
+import ./test_pages { highlighted, marks_shown, notes_shown }
 
 with scenarios, test_tabs
 

@@ -5,11 +5,11 @@ import server/scenarios { anonymous, becomes_true, wait }
 import ./booklets
 import ./history
 import ./main { play }
-import ./marks { first_phrase_shown, highlighted, marks_shown }
 import ./note_fields { NotesText }
 import ./singers
 import ./test_calls { Performer, draft_concert, edit_instrument, edit_singer }
 import ./test_company { Company, set_up, singer_called }
+import ./test_pages { highlighted, marks_shown }
 
 with scenarios, test_tabs
 
@@ -267,32 +267,6 @@ test "an update gives each singer an ordinary release, with the message and the 
       expect marks_shown(part) == ["A: Notes changed, since release {since}"]
       expect highlighted(part) == [last_note] and part.has_text(css("main"), "Last note fixed")
     }
-  })
-}
-
-// The Oud's A for Dalia and then for Karim, once it has been retyped and updated.
-fn a_after_update(company: Company, notes: NotesText) -> List<Text> {
-  Company { oud, dalia, karim, layali, .. } = company
-  layali.retype("A", notes)
-  _ = layali.update_all()
-  [dalia.id[..], karim.id[..]].map(id => { first_phrase_shown(oud.open_part(layali, id)) })
-}
-
-test "a note that's corrected to the same as the next is the one that's highlighted" {
-  play(() => {
-    if each(true, false) {
-      expect a_after_update(set_up(), "D4 Ed G G")
-        == ["D4 E½♭4 [G4] G4, was D4 E½♭4 [F4] G4", "C4 D½♭4 [F4] F4, was C4 D½♭4 [E♭4] F4"]
-    } else {
-      expect a_after_update(set_up(), "Ed4 Ed F G")
-        == ["[E½♭4] E½♭4 F4 G4, was [D4] E½♭4 F4 G4", "[D½♭4] D½♭4 E♭4 F4, was [C4] D½♭4 E♭4 F4"]
-    }
-  })
-}
-
-test "a note that's put into a phrase is highlighted, and nothing is struck out" {
-  play(() => {
-    expect a_after_update(set_up(), "D4 Ed F A G")[0] == "D4 E½♭4 F4 [A4] G4, was D4 E½♭4 F4 G4"
   })
 }
 
