@@ -5,20 +5,20 @@ import server/two_worlds
 import ./account { joined, signed_in }
 import ./booklets
 import ./concerts
-import ./instruments { Details, oud }
+import ./instruments
 import ./main { play }
 import ./people { invited }
 import ./music/ensemble { Name }
 import ./music/song { Heading }
-import ./phrases { sung }
-import ./singers { dalia }
+import ./phrases
+import ./singers
 import ./sample
 import ./shifts
 import ./songs
 import ./updates
 import ./test_band { Band, set_up }
 import ./parts
-import ./test_calls { TestConcert, TestSong, add_song, draft_concert }
+import ./test_calls { TestConcert, add_song, dalia, draft_concert, oud, sung }
 
 // This fails if a musician can see or change what's another's, or use what's only for directors.
 // It finds each export by itself.
@@ -54,14 +54,14 @@ test "a musician can't tell what's being drafted" with scenarios {
   two_worlds.run(play, worlds => {
     band = set_up()
     _ = (band.release(0), band.release(-10))
-    coda = phrases.Details { ..sung("Coda", "G4"), instrument_ids: [band.oud] }
+    coda = phrases.Details { ..sung("Coda", "G4"), instrument_ids: [band.oud.id] }
     _ = worlds.secretly(
       owner: band.director,
-      outsiders: [band.omar, band.dalia, anonymous()],
-      () => band.director.post_call(Server.phrases.add(band.song, coda)),
+      outsiders: [band.oud.client, band.dalia.client, anonymous()],
+      () => band.director.post_call(Server.phrases.add(band.layali.id, coda)),
     )
     read_every_part(band)
-    try_directors_writes(band.director, [band.omar, band.dalia, anonymous()])
+    try_directors_writes(band.director, [band.oud.client, band.dalia.client, anonymous()])
   })
 }
 
@@ -69,12 +69,12 @@ test "a musician can't tell what's in another instrument's part" with scenarios 
   set_time_limit(5m)
   two_worlds.run(play, worlds => {
     band = set_up()
-    solo = phrases.Details { label: "Solo", notes: "G4", instrument_ids: [band.nay] }
+    solo = phrases.Details { label: "Solo", notes: "G4", instrument_ids: [band.nay.id] }
     _ = worlds.secretly_either(
       owner: band.director,
-      outsiders: [band.omar, band.dalia],
-      () => band.director.post_call(Server.phrases.add(band.song, solo)),
-      () => band.director.post_call(Server.phrases.add(band.song, phrases.Details {
+      outsiders: [band.oud.client, band.dalia.client],
+      () => band.director.post_call(Server.phrases.add(band.layali.id, solo)),
+      () => band.director.post_call(Server.phrases.add(band.layali.id, phrases.Details {
         ..solo,
         notes: "A4",
       })),
@@ -83,7 +83,7 @@ test "a musician can't tell what's in another instrument's part" with scenarios 
     // The second release has marks since the first.
     _ = (band.release(0), band.release(-10))
     read_every_part(band)
-    try_directors_writes(band.director, [band.omar, band.dalia])
+    try_directors_writes(band.director, [band.oud.client, band.dalia.client])
   })
 }
 
@@ -95,20 +95,20 @@ test "a musician can't tell what a concert's draft says, or that another's conce
   two_worlds.run(play, worlds => {
     band = set_up()
     director = band.director
-    for label in ["Intro", "Verse"] { band.set_players(label, [band.oud]) }
+    for label in ["Intro", "Verse"] { band.layali.set_players(label, [band.oud.id]) }
     _ = band.release(0)
-    concert = concert_of(director, "Thursday", band.song, band.singer)
+    concert = concert_of(director, "Thursday", band.layali.id, band.dalia.id)
     if is_published { concert.publish() }
     seen = Seen.of(concert.saved())
     outsiders: List<TestClient> = if is_published {
-      [band.omar, band.nadia]
+      [band.oud.client, band.nay.client]
     } else {
-      [band.nadia, anonymous()]
+      [band.nay.client, anonymous()]
     }
 
     _ = worlds.secretly(owner: director, outsiders: outsiders, () => {
       if is_published {
-        director.post_call(Server.concerts.add_item(concert.id, band.song, band.singer))
+        director.post_call(Server.concerts.add_item(concert.id, band.layali.id, band.dalia.id))
       } else {
         director.post_call(Server.concerts.publish(seen))
       }
@@ -116,9 +116,9 @@ test "a musician can't tell what a concert's draft says, or that another's conce
 
     for outsider in outsiders {
       _ = outsider.post_call(Server.booklets.open(concert.id, none))
-      for part_id in [copy band.oud, copy band.nay] {
+      for part_id in [copy band.oud.id, copy band.nay.id] {
         _ = outsider.post_call(Server.booklets.open(concert.id, part_id))
-        _ = outsider.post_call(Server.parts.latest_singer(band.song, part_id))
+        _ = outsider.post_call(Server.parts.latest_singer(band.layali.id, part_id))
       }
     }
 
@@ -135,16 +135,16 @@ fn concert_of(director: TestClient, name: Name, song_id: Text, singer_id: Text) 
 
 // Most of these are refused. Either way, the replies have to be the same in both worlds.
 fn read_every_part(band: Band) {
-  concert = concert_of(band.director, "Thursday", band.song, band.singer)
+  concert = concert_of(band.director, "Thursday", band.layali.id, band.dalia.id)
   concert.publish()
-  for outsider in [copy band.omar, copy band.dalia] {
-    for part_id in [copy band.oud, copy band.nay, copy band.singer] {
-      _ = outsider.post_call(Server.parts.sheet(band.song, band.singer, part_id, none))
-      _ = outsider.post_call(Server.parts.latest_singer(band.song, part_id))
+  for outsider in [copy band.oud.client, copy band.dalia.client] {
+    for part_id in [copy band.oud.id, copy band.nay.id, copy band.dalia.id] {
+      _ = outsider.post_call(Server.parts.sheet(band.layali.id, band.dalia.id, part_id, none))
+      _ = outsider.post_call(Server.parts.latest_singer(band.layali.id, part_id))
       _ = outsider.post_call(Server.booklets.open(concert.id, part_id))
       for since in 0..=2 {
         _ = outsider.post_call(
-          Server.parts.sheet(band.song, band.singer, part_id, parts.Comparison {
+          Server.parts.sheet(band.layali.id, band.dalia.id, part_id, parts.Comparison {
             release: 2,
             since,
           })
@@ -153,7 +153,7 @@ fn read_every_part(band: Band) {
     }
 
     _ = outsider.post_call(Server.booklets.open(concert.id, none))
-    _ = outsider.post_call(Server.shifts.options(band.song, band.singer, 0))
+    _ = outsider.post_call(Server.shifts.options(band.layali.id, band.dalia.id, 0))
   }
 }
 
@@ -211,7 +211,7 @@ const not_for_musicians = """
   """
 
 fn release_song_for(director: TestClient, name: Str, players: List<Text>) {
-  details = Details { ..oud(), name: "Oud of {name}", player_ids: players }
+  details = instruments.Details { ..oud(), name: "Oud of {name}", player_ids: players }
   oud_id = director.send(Server.instruments.add(details))
   singer_id =
     director.send(Server.singers.add(singers.Details { ..dalia(), name: "Singer of {name}" }))

@@ -3,6 +3,7 @@ import server/scenarios { wait }
 import ./main { play }
 import ./test_band { set_up }
 import ./parts
+import ./test_calls { edit_singer }
 
 with scenarios, test_tabs
 
@@ -10,7 +11,7 @@ test "a director releases a shift, sees it go out of date, and withdraws it" {
   play(() => {
     band = set_up()
     _ = band.release(0)
-    tab = band.director.open_tab("/songs/{band.song}/shifts?shift=0")
+    tab = band.director.open_tab("/songs/{band.layali.id}/shifts?shift=0")
     expect tab.is_visible("On the stands")
     tab.click("Shift down 3½ tones")
     tab.click("Release")
@@ -24,7 +25,7 @@ test "a director releases a shift, sees it go out of date, and withdraws it" {
     ]
     expect tab.count(css(".alert")) == 0
 
-    band.rewrite("Intro", "A4 G G")
+    band.layali.retype("Intro", "A4 G G")
     wait(15s)
     expect tab.has_text(css(".alert"), "has been edited since")
     tab.visit("/songs")
@@ -40,13 +41,13 @@ test "a director releases a shift, sees it go out of date, and withdraws it" {
 test "a director is stopped once if the parts change while they're deciding" {
   play(() => {
     band = set_up()
-    tab = band.director.open_tab("/songs/{band.song}/shifts")
+    tab = band.director.open_tab("/songs/{band.layali.id}/shifts")
     tab.click("Release")
-    band.rewrite("Intro", "A4 G G")
+    band.layali.retype("Intro", "A4 G G")
     wait(15s)
     tab.click("Release to everyone")
     expect tab.has_text(css("dialog"), "changed")
-      and band.director.send(Server.history.list(band.song)).is_empty()
+      and band.director.send(Server.history.list(band.layali.id)).is_empty()
     tab.click("Release to everyone")
     expect tab.is_visible("Release 1 is on the stands")
   })
@@ -55,12 +56,12 @@ test "a director is stopped once if the parts change while they're deciding" {
 test "a release is made once, whatever the network does" {
   play(() => {
     band = set_up()
-    tab = band.director.open_tab("/songs/{band.song}/shifts")
+    tab = band.director.open_tab("/songs/{band.layali.id}/shifts")
     tab.click("Release")
     tab.set_network(each(:lost_request(1), :lost_reply(1), :repeat(5s)))
     tab.click("Release to everyone")
     wait(45s)
-    expect band.director.send(Server.history.list(band.song)).size == 1
+    expect band.director.send(Server.history.list(band.layali.id)).size == 1
     expect tab.is_visible("Release 1 is on the stands")
   })
 }
@@ -69,9 +70,9 @@ test "a release that a singer can no longer reach stays on the stands, and is fl
   play(() => {
     band = set_up()
     _ = band.release(0)
-    band.set_highest_sung("Gd4")
+    edit_singer(band.director, band.dalia.id, dalia => { dalia.highest = "Gd4" })
     expect band.director.open_tab("/songs").texts(css(".tiles .badge"))
       == ["Release 1 for Dalia", "Edited since"]
-    expect band.dalia.send(Server.parts.mine())[0].standing is :current(_)
+    expect band.dalia.client.send(Server.parts.mine())[0].standing is :current(_)
   })
 }

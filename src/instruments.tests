@@ -3,16 +3,9 @@ import server/scenarios { TestClient }
 import ./account { joined, signed_in }
 import ./main { play }
 import ./people { invited }
+import ./test_calls { oud, saved_instrument }
 
 with scenarios
-
-pub fn oud() -> Details {
-  Details { name: "Oud", clef: :tenor, lowest: "C2", highest: "C5", tones: every_tone }
-}
-
-pub fn instrument(director: TestClient, id: Str) -> Listed {
-  copy (director.send(Server.instruments.list()).first_where(it => it.id == id) else never)
-}
 
 test "an instrument is saved with its notes in order, and each player once" {
   play(() => {
@@ -25,7 +18,7 @@ test "an instrument is saved with its notes in order, and each player once" {
       player_ids: [ann, "nobody", ann],
     }
 
-    saved = instrument(director, director.send(Server.instruments.add(typed)))
+    saved = saved_instrument(director, director.send(Server.instruments.add(typed)))
     expect saved.details == Details { ..oud(), tones: [0, 7], gaps: "Ed3", player_ids: [ann] }
     expect saved.players == ["ann"]
   })
@@ -60,7 +53,7 @@ test "whatever notes are sent are either read or refused as invalid" (details: D
 test "a screen that's out of date can't overwrite or remove an instrument" {
   play(() => {
     director = signed_in("director")
-    seen = instrument(director, director.send(Server.instruments.add(oud())))
+    seen = saved_instrument(director, director.send(Server.instruments.add(oud())))
     _ = director.send(Server.instruments.update(seen.id, [], Edit.of(oud(), Details {
       ..oud(),
       highest: "F5",
@@ -70,7 +63,7 @@ test "a screen that's out of date can't overwrite or remove an instrument" {
     expect director.send(Server.instruments.update(seen.id, [], stale)) fails _
     expect director.send(Server.instruments.remove(Seen.of(seen))) fails e
       and e.code == "changed_elsewhere"
-    expect instrument(director, seen.id).details.highest == "F5"
+    expect saved_instrument(director, seen.id).details.highest == "F5"
   })
 }
 

@@ -10,8 +10,8 @@ import ./parts
 import ./phrases
 import ./releases
 import ./singers
-import ./songs
 import ./test_band { Band }
+import ./test_calls { Performer, instrument_edit, saved_instrument }
 import ./updates
 
 with scenarios
@@ -270,35 +270,39 @@ fn Model.stands(self) -> List<Stand> {
 
 // ## The server
 
-// The same band with each singer, in Who's order.
-type Bands = [Band; 2]
+// The band, with Karim as its second singer.
+data Book { band: Band, karim_id: Text }
 
-fn set_up() -> Bands {
+fn set_up() -> Book {
   band = test_band.set_up()
   karim = singers.Details { name: "Karim", lowest: "G3", highest: "G4" }
-  [copy band, Band { ..band, singer: band.director.send(Server.singers.add(karim)) }]
+  Book { karim_id: band.director.send(Server.singers.add(karim)), band }
+}
+
+fn Book.id_of(self, singer: Who) -> Text {
+  if singer is :dalia { @band.dalia.id } else { @karim_id }
 }
 
 // The call that the page would make now. Returns none if it would have no button for this step.
-fn prepare(bands: Bands, step: Step, seen: Model) -> Call? {
-  band = bands[Int(step.singer())]
-  (director, on_stands) = (band.director, seen.on_stands.get(step.singer()))
+fn prepare(book: Book, step: Step, seen: Model) -> Call? {
+  Band { director, oud, nay, layali, .. } = book.band
+  (singer_id, on_stands) = (book.id_of(step.singer()), seen.on_stands.get(step.singer()))
   match step {
     :release_as_written | :release_lower | :release_for_karim => {
       if not seen.has(step.singer()) { return none }
-      director.new_call(Server.releases.release(band.choose(step.shift()), ""))
+      director.new_call(Server.releases.release(layali.choose(singer_id, step.shift()), ""))
     }
     :update_all => {
-      plan = director.send(Server.updates.plan(band.song))
+      plan = layali.update_plan()
       expect plan.stale.map(it => some(it.number))
         == seen.corrections().map(it => seen.on_stands.get(it.singer))
       if plan.stale.is_empty() { return none }
       director.new_call(Server.updates.release_all(Seen.of(plan), ""))
     }
     :withdraw | :withdraw_karims =>
-      director.new_call(Server.releases.withdraw(band.song, try on_stands))
+      director.new_call(Server.releases.withdraw(layali.id, try on_stands))
     :retype_verse | :respell_intro | :rest_nay_in_intro | :rest_nay_in_verse => {
-      saved = band.phrase(step.label())
+      saved = layali.phrase(step.label())
       var edited = copy saved.details
       if step is :retype_verse {
         edited.notes = if edited.notes.contains("Ed") { "re4 mib fa sol" } else { "D4 Ed F G" }
@@ -306,38 +310,41 @@ fn prepare(bands: Bands, step: Step, seen: Model) -> Call? {
         edited.notes = if edited.notes.contains("#") { "A4 G F" } else { "A4 G E#" }
       } else {
         edited.instrument_ids = if edited.instrument_ids.size == 2 {
-          [band.oud]
+          [oud.id]
         } else {
-          [band.oud, band.nay]
+          [oud.id, nay.id]
         }
       }
 
-      director.new_call(Server.phrases.update(band.song, saved.id, Edit.of(saved.details, edited)))
+      director.new_call(Server.phrases.update(layali.id, saved.id, Edit.of(saved.details, edited)))
     }
     :swap_phrases =>
-      director.new_call(Server.phrases.move(band.song, band.phrase(seen.draft[0].label).id, none))
+      director.new_call(Server.phrases.move(layali.id, layali.phrase(seen.draft[0].label).id, none))
     :change_oud_clef => {
-      change = band.oud_in(if seen.is_oud_in_bass { :tenor } else { :bass })
-      director.new_call(Server.instruments.update(band.oud, [], change))
+      change = instrument_edit(director, oud.id, it => {
+        it.clef = if seen.is_oud_in_bass { :tenor } else { :bass }
+      })
+
+      director.new_call(Server.instruments.update(oud.id, [], change))
     }
     :narrow_nay | :narrow_nay_and_withdraw => {
-      saved = instruments.instrument(director, band.nay).details
+      saved = saved_instrument(director, nay.id).details
       edited = instruments.Details { ..saved, gaps: if seen.nay_has_d4 { "D4" } else { "" } }
       agreed = if step is :narrow_nay {
         []
       } else {
-        director.send(Server.instruments.clashes(band.nay, edited))
+        director.send(Server.instruments.clashes(nay.id, edited))
       }
 
-      director.new_call(Server.instruments.update(band.nay, agreed, Edit.of(saved, edited)))
+      director.new_call(Server.instruments.update(nay.id, agreed, Edit.of(saved, edited)))
     }
     :remove_singer => director.new_call(
       Server.singers.remove(
-        Seen.of(try director.send(Server.singers.list()).first_where(it => it.id == band.singer))
+        Seen.of(try director.send(Server.singers.list()).first_where(it => it.id == singer_id))
       )
     )
     :confirm | :confirm_karims =>
-      band.nadia.new_call(Server.parts.confirm(band.song, band.nay, Seen.of(try on_stands)))
+      nay.client.new_call(Server.parts.confirm(layali.id, nay.id, Seen.of(try on_stands)))
   }
 }
 
@@ -348,8 +355,8 @@ fn is_accepted(call: Call) -> Bool {
   status < 300
 }
 
-fn stand_of(reader: TestClient, band: Band, part_id: Str) -> Stand {
-  sheet = reader.send(Server.parts.sheet(band.song, band.singer, part_id, none)) catch refusal {
+fn stand_of(reader: Performer, book: Book, singer: Who) -> Stand {
+  sheet = reader.sheet(book.band.layali, book.id_of(singer)) catch refusal {
     expect refusal.kind is :not_found
     return :no_part
   }
@@ -377,11 +384,11 @@ fn stand_of(reader: TestClient, band: Band, part_id: Str) -> Stand {
   }
 }
 
-fn stands_of(bands: Bands) -> List<Stand> {
-  bands.flat_map(band => [
-    stand_of(band.omar, band, band.oud),
-    stand_of(band.nadia, band, band.nay),
-    stand_of(band.dalia, band, bands[0].singer),
+fn stands_of(book: Book) -> List<Stand> {
+  Who.all.flat_map(singer => [
+    stand_of(book.band.oud, book, singer),
+    stand_of(book.band.nay, book, singer),
+    stand_of(book.band.dalia, book, singer),
   ])
 }
 
@@ -389,18 +396,18 @@ fn stands_of(bands: Bands) -> List<Stand> {
 
 data Pending { step: Step, seen: Model, call: Call }
 
-fn pending(bands: Bands, step: Step, model: Model) -> Pending? {
-  Pending { step, seen: model, call: try prepare(bands, step, model) }
+fn pending(book: Book, step: Step, model: Model) -> Pending? {
+  Pending { step, seen: model, call: try prepare(book, step, model) }
 }
 
-fn send_and_compare(bands: Bands, edit model: Model, sent: Pending) {
+fn send_and_compare(book: Book, edit model: Model, sent: Pending) {
   expect is_accepted(sent.call) == model.apply(sent.step, sent.seen)
-  expect stands_of(bands) == model.stands()
+  expect stands_of(book) == model.stands()
 }
 
-fn take_steps(bands: Bands, edit model: Model, steps: [Step]) {
+fn take_steps(book: Book, edit model: Model, steps: [Step]) {
   for step in steps {
-    if pending(bands, step, model) is some(next) { send_and_compare(bands, edit model, next) }
+    if pending(book, step, model) is some(next) { send_and_compare(book, edit model, next) }
   }
 }
 
@@ -410,17 +417,17 @@ data Round { late: Step, meanwhile: [Step; 2] }
 test "every musician reads what the model says, whatever the directors do" (rounds: [Round; 6]) {
   set_time_limit(2m)
   play(() => {
-    bands = set_up()
+    book = set_up()
     var model = Model {}
     for round in rounds {
-      late = pending(bands, round.late, model)
-      take_steps(bands, edit model, round.meanwhile)
-      if late is some(next) { send_and_compare(bands, edit model, next) }
+      late = pending(book, round.late, model)
+      take_steps(book, edit model, round.meanwhile)
+      if late is some(next) { send_and_compare(book, edit model, next) }
     }
 
     kill()
     start([])
-    expect stands_of(bands) == model.stands()
+    expect stands_of(book) == model.stands()
   })
 }
 
@@ -438,9 +445,9 @@ test "over three releases, every musician's marks are what the model says" {
   (first, middle, second) =
     (each(edits), each(Step.release_as_written, :release_lower, :release_for_karim), each(edits))
   play(() => {
-    bands = set_up()
+    book = set_up()
     var model = Model {}
-    take_steps(bands, edit model, [:release_as_written, first, middle, second, :release_as_written])
+    take_steps(book, edit model, [:release_as_written, first, middle, second, :release_as_written])
   })
 }
 
@@ -448,9 +455,9 @@ test "when the singers take turns, every musician's marks are what the model say
   set_time_limit(2m)
   (first, second) = (each(Step.confirm, :rest_nay_in_verse), each(Step.confirm_karims, :withdraw))
   play(() => {
-    bands = set_up()
+    book = set_up()
     var model = Model {}
-    take_steps(bands, edit model, [
+    take_steps(book, edit model, [
       :release_as_written, first, :release_lower, :confirm, :release_for_karim, second,
       :retype_verse, :release_as_written, :release_for_karim, :narrow_nay_and_withdraw,
     ])
@@ -464,21 +471,19 @@ test "whatever came before, typing a phrase back changes nothing that's out of d
   set_time_limit(2m)
   at = each(0, 1)
   play(() => {
-    bands = set_up()
+    book = set_up()
     var model = Model {}
-    take_steps(bands, edit model, [:release_for_karim, :release_as_written] + lead_up)
-    Band { director, song, .. } = bands[0]
-    saved = director.send(Server.phrases.list(song))
-    director.send(Server.phrases.remove(song, Seen.of(saved[at])))
-    id = director.send(Server.phrases.add(song, saved[at].details))
-    director.send(Server.phrases.move(song, id, saved.get(at + 1)?.id))
+    take_steps(book, edit model, [:release_for_karim, :release_as_written] + lead_up)
+    layali = book.band.layali
+    layali.type_back(model.draft[at].label)
+    layali.move_phrase(model.draft[at].label, before: model.draft.get(at + 1)?.label)
 
     stale = model.corrections().map(it => model.on_stands.get(it.singer) else never)
-    flagged = director.send(Server.songs.one(song)).on_stands.filter(it => it.is_out_of_date)
+    flagged = layali.saved().on_stands.filter(it => it.is_out_of_date)
     expect flagged.map(it => it.summary.number).sorted() == stale
-    expect director.send(Server.updates.plan(song)).stale.map(it => it.number) == stale
+    expect layali.update_plan().stale.map(it => it.number) == stale
     for step in [Step.release_as_written, :release_for_karim] {
-      next = pending(bands, step, model) else continue
+      next = pending(book, step, model) else continue
       expect is_accepted(next.call) == model.apply(step, next.seen)
     }
   })
@@ -491,11 +496,11 @@ test "any two calls from the same moment agree with the model, in either order" 
   set_time_limit(2m)
   (is_released, first, second) = (each(false, true), each(Step.all), each(Step.all))
   play(() => {
-    bands = set_up()
+    book = set_up()
     var model = Model {}
-    if is_released { take_steps(bands, edit model, [:release_as_written]) }
-    for next in [first, second].filter_map(step => pending(bands, step, model)) {
-      send_and_compare(bands, edit model, next)
+    if is_released { take_steps(book, edit model, [:release_as_written]) }
+    for next in [first, second].filter_map(step => pending(book, step, model)) {
+      send_and_compare(book, edit model, next)
     }
   })
 }
@@ -505,15 +510,15 @@ test "an update for two singers and any other call agree with the model, in eith
   set_time_limit(2m)
   (other, is_update_first) = (each(Step.all), each(true, false))
   play(() => {
-    bands = set_up()
+    book = set_up()
     var model = Model {}
-    take_steps(bands, edit model, [:release_for_karim, :release_as_written, :rest_nay_in_intro])
+    take_steps(book, edit model, [:release_for_karim, :release_as_written, :rest_nay_in_intro])
     racing: [Step; 2] = if is_update_first { [:update_all, other] } else { [other, :update_all] }
-    for next in racing.filter_map(step => pending(bands, step, model)) {
-      send_and_compare(bands, edit model, next)
+    for next in racing.filter_map(step => pending(book, step, model)) {
+      send_and_compare(book, edit model, next)
     }
 
-    take_steps(bands, edit model, [:update_all])
+    take_steps(book, edit model, [:update_all])
   })
 }
 
@@ -524,21 +529,21 @@ test "calls that arrive together take effect one at a time" (
 ) {
   set_time_limit(2m)
   play(() => {
-    bands = set_up()
+    book = set_up()
     var model = Model {}
-    take_steps(bands, edit model, lead_up)
-    sent = racing.filter_map(step => pending(bands, step, model))
+    take_steps(book, edit model, lead_up)
+    sent = racing.filter_map(step => pending(book, step, model))
     (accepted, seen_meanwhile) = simulate(
       only: [],
       () => tasks.all(
         () => tasks.map_index(sent.size, i => is_accepted(sent[i].call)),
-        () => stand_of(bands[0].nadia, bands[0], bands[0].nay),
+        () => stand_of(book.band.nay, book, :dalia),
       ),
     )
 
     outcomes =
       List.filled_by(sent.size, i => Outcome { step: sent[i].step, is_accepted: accepted[i] })
-    expect has_order(model, model, outcomes, some(seen_meanwhile), stands_of(bands))
+    expect has_order(model, model, outcomes, some(seen_meanwhile), stands_of(book))
   })
 }
 

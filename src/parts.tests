@@ -4,20 +4,20 @@ import test_tabs { css }
 import server/scenarios { TestClient, anonymous, becomes_true, kill, start, wait }
 import ../share/typing { write_notes }
 import ./account { joined }
-import ./instruments { instrument }
 import ./main { play }
 import ./music/song { Heading }
 import ./phrases
 import ./songs
 import ./test_band { Band, set_up }
 import ./releases
+import ./test_calls { edit_instrument }
 import ./test_pages { notes_shown }
 
 with scenarios
 
 // Such as "2: A4 G4 | D4", which is the release's number and then each phrase.
 fn read(reader: TestClient, band: Band, part_id: Str) -> Text {
-  found = reader.send(Server.parts.sheet(band.song, band.singer, part_id, none))
+  found = reader.send(Server.parts.sheet(band.layali.id, band.dalia.id, part_id, none))
   :current(it) = found.entry.standing else return "none"
   "{it.number}: {found.marked.lines.map(line => write_notes(line.notes)).join(" | ")}"
 }
@@ -28,10 +28,10 @@ test "everyone reads their own part of the same release, which outlasts a restar
     _ = (band.release(0), band.release(-10))
     kill()
     start([])
-    expect read(band.omar, band, band.oud) == "2: E4 D4 C4 | A3 Bd3 C4 D4"
-    expect read(band.nadia, band, band.nay) == "2: E4 D4 C4 | A4 Bd4 C5 D5"
-    expect read(band.dalia, band, band.singer) == "2: A3 Bd3 C4 D4"
-    expect read(band.director, band, band.nay) == read(band.nadia, band, band.nay)
+    expect read(band.oud.client, band, band.oud.id) == "2: E4 D4 C4 | A3 Bd3 C4 D4"
+    expect read(band.nay.client, band, band.nay.id) == "2: E4 D4 C4 | A4 Bd4 C5 D5"
+    expect read(band.dalia.client, band, band.dalia.id) == "2: A3 Bd3 C4 D4"
+    expect read(band.director, band, band.nay.id) == read(band.nay.client, band, band.nay.id)
   })
 }
 
@@ -39,17 +39,17 @@ test "drafting changes nothing that a musician reads" {
   play(() => {
     band = set_up()
     _ = band.release(0)
-    before = band.omar.send(Server.parts.sheet(band.song, band.singer, band.oud, none))
-    band.rewrite("Verse", "D4 Eb F# G")
-    band.director.send(Server.phrases.remove(band.song, Seen.of(band.phrase("Intro"))))
-    heading = band.director.send(Server.songs.one(band.song)).heading
-    _ = band.director.send(Server.songs.update(band.song, Edit.of(heading, Heading {
+    before = band.oud.sheet(band.layali, band.dalia.id)
+    band.layali.retype("Verse", "D4 Eb F# G")
+    band.layali.remove_phrase("Intro")
+    heading = band.layali.saved().heading
+    _ = band.director.send(Server.songs.update(band.layali.id, Edit.of(heading, Heading {
       title: "Secret",
     })))
 
     _ = band.choose(-10)
-    expect band.omar.send(Server.parts.sheet(band.song, band.singer, band.oud, none)) == before
-    expect band.omar.send(Server.parts.mine()) == [before.entry]
+    expect band.oud.sheet(band.layali, band.dalia.id) == before
+    expect band.oud.client.send(Server.parts.mine()) == [before.entry]
   })
 }
 
@@ -61,7 +61,7 @@ test "a musician who reads during a release gets the whole of one or the other" 
     simulate(only: [], () => {
       _ = tasks.map_index(4, i => {
         if i == 0 { return band.director.send(releasing) }
-        expect read(band.nadia, band, band.nay) is "1: A4 G4 F4 | D4 Ed4 F4 G4"
+        expect read(band.nay.client, band, band.nay.id) is "1: A4 G4 F4 | D4 Ed4 F4 G4"
           | "2: E4 D4 C4 | A4 Bd4 C5 D5"
         0
       })
@@ -76,36 +76,27 @@ test "nobody reads a part that isn't theirs, or that's no longer theirs" {
     stranger = joined("mal")
     expect stranger.send(Server.parts.mine()).is_empty()
     for (reader, part_id) in [
-      (stranger, band.oud),
-      (band.omar, band.nay),
-      (band.omar, band.singer),
-      (band.dalia, band.oud),
+      (stranger, band.oud.id),
+      (band.oud.client, band.nay.id),
+      (band.oud.client, band.dalia.id),
+      (band.dalia.client, band.oud.id),
     ] {
       expect read(reader, band, part_id) fails e and e.kind is :not_found
     }
 
-    expect read(anonymous(), band, band.oud) fails e and e.kind is :signed_out
-    saved = instrument(band.director, band.oud).details
-    _ = band.director.send(
-      Server.instruments.update(band.oud, [], Edit.of(saved, instruments.Details {
-        ..saved,
-        player_ids: [],
-      }))
-    )
-
-    expect read(band.omar, band, band.oud) fails e and e.kind is :not_found
+    expect read(anonymous(), band, band.oud.id) fails e and e.kind is :signed_out
+    edit_instrument(band.director, band.oud.id, oud => oud.player_ids.clear())
+    expect read(band.oud.client, band, band.oud.id) fails e and e.kind is :not_found
   })
 }
 
 test "a song's parts go when it's removed" {
   play(() => {
     band = set_up()
-    band.omar.send(Server.parts.confirm(band.song, band.oud, Seen.of(band.release(0))))
-    band.director.send(
-      Server.songs.remove(Seen.of(band.director.send(Server.songs.one(band.song))))
-    )
-    expect band.omar.send(Server.parts.mine()).is_empty()
-    expect read(band.omar, band, band.oud) fails e and e.kind is :not_found
+    band.oud.confirm(band.layali, band.release(0))
+    band.layali.remove()
+    expect band.oud.client.send(Server.parts.mine()).is_empty()
+    expect read(band.oud.client, band, band.oud.id) fails e and e.kind is :not_found
   })
 }
 
@@ -113,18 +104,17 @@ test "only a part's own player can say that they've read it, and only while it's
   play(() => {
     band = set_up()
     _ = (band.release(0), band.release(-10))
-    expect band.nadia.send(Server.parts.confirm(band.song, band.oud, Seen.of(2))) fails e
-      and e.kind is :not_found
-    expect band.director.send(Server.parts.confirm(band.song, band.oud, Seen.of(2))) fails e
+    expect band.nay.client.send(
+      Server.parts.confirm(band.layali.id, band.oud.id, Seen.of(2))
+    ) fails e and e.kind is :not_found
+    expect band.director.send(Server.parts.confirm(band.layali.id, band.oud.id, Seen.of(2))) fails e
       and e.kind is :forbidden
-    expect band.omar.send(Server.parts.confirm(band.song, band.oud, Seen.of(each(1, 3)))) fails e
+    expect band.oud.confirm(band.layali, each(1, 3)) fails e
       and e.message.contains("no longer on the stands")
-    for _ in 0..2 {
-      band.omar.send(Server.parts.confirm(band.song, band.oud, Seen.of(2)))
-    }
+    for _ in 0..2 { band.oud.confirm(band.layali, 2) }
 
-    expect band.omar.send(Server.parts.mine())[0].receipt is :read
-    expect band.nadia.send(Server.parts.mine())[0].receipt is :unread
+    expect band.oud.client.send(Server.parts.mine())[0].receipt is :read
+    expect band.nay.client.send(Server.parts.mine())[0].receipt is :unread
   })
 }
 
@@ -132,15 +122,13 @@ test "changes are marked since the last release that each musician read, and all
   play(() => {
     band = set_up()
     _ = band.release(0)
-    band.omar.send(Server.parts.confirm(band.song, band.oud, Seen.of(band.release(-10))))
+    band.oud.confirm(band.layali, band.release(-10))
     _ = band.release(-14)
-    expect band.nadia.send(Server.parts.sheet(band.song, band.singer, band.nay, none)).marked.since
-      == [2, 1]
+    expect band.nay.sheet(band.layali, band.dalia.id).marked.since == [2, 1]
 
     // The marks stay once he has read the new one, since he still has to learn it.
-    band.omar.send(Server.parts.confirm(band.song, band.oud, Seen.of(3)))
-    expect band.omar.send(Server.parts.sheet(band.song, band.singer, band.oud, none)).marked.since
-      == [2]
+    band.oud.confirm(band.layali, 3)
+    expect band.oud.sheet(band.layali, band.dalia.id).marked.since == [2]
   })
 }
 
@@ -150,7 +138,8 @@ test "the director sees who has read the release on the stands" with test_tabs {
   play(() => {
     band = set_up()
     _ = band.release(0)
-    (office, tab) = (band.director.open_tab("/songs/{band.song}/releases"), band.omar.open_tab("/"))
+    (office, tab) =
+      (band.director.open_tab("/songs/{band.layali.id}/releases"), band.oud.client.open_tab("/"))
     expect tab.texts(css(".tiles .badge")) == ["Oud", "Release 1", "New"]
     tab.click("Layali for Dalia, Oud")
     tab.click("I've read release 1")
@@ -172,28 +161,28 @@ test "a musician is stopped once if a new release comes while they're reading" w
   play(() => {
     band = set_up()
     _ = band.release(0)
-    tab = band.omar.open_tab("/parts/{band.song}/{band.singer}/{band.oud}")
-    band.rewrite("Intro", "A4 G G")
+    tab = band.oud.open_part(band.layali, band.dalia.id)
+    band.layali.retype("Intro", "A4 G G")
     _ = band.release(0)
     expect becomes_true(15s, () => tab.texts(css(".stamp strong")) == ["Release 2"])
     tab.click(css(".receipt .primary"))
-    expect band.omar.send(Server.parts.mine())[0].receipt is :unread
+    expect band.oud.client.send(Server.parts.mine())[0].receipt is :unread
     expect tab.screen().contains("this has changed since you opened it")
     tab.click(css(".receipt .primary"))
-    expect band.omar.send(Server.parts.mine())[0].receipt is :read
+    expect band.oud.client.send(Server.parts.mine())[0].receipt is :read
 
     // This one brings the button back, so he can't press it for the release before.
     _ = band.release(-10)
     expect becomes_true(15s, () => tab.texts(css(".stamp strong")) == ["Release 3"])
     tab.click(css(".receipt .primary"))
-    expect band.omar.send(Server.parts.mine())[0].receipt is :read
+    expect band.oud.client.send(Server.parts.mine())[0].receipt is :read
   })
 }
 
 test "an open part follows a new release, and says when it's withdrawn" with test_tabs {
   play(() => {
     band = set_up()
-    tab = band.nadia.open_tab("/")
+    tab = band.nay.client.open_tab("/")
     expect tab.is_visible("Nothing has been released for you yet.")
     _ = band.release(0)
     expect becomes_true(15s, () => tab.is_visible("Bayati on D for Dalia"))
@@ -207,7 +196,7 @@ test "an open part follows a new release, and says when it's withdrawn" with tes
       and tab.is_visible("Slower, please")
     expect tab.count(css(".phrase:last-child .badge", text: "An octave above the shift")) == 1
 
-    band.director.send(Server.releases.withdraw(band.song, 2))
+    band.layali.withdraw(2)
     expect becomes_true(15s, () => notes_shown(tab) == "")
     expect tab.has_text(css("main"), "The director has withdrawn this song for Dalia.")
   })
@@ -217,12 +206,12 @@ test "a musician sees each change marked, against the release that they choose" 
   play(() => {
     band = set_up()
     _ = band.release(0)
-    tab = band.omar.open_tab("/parts/{band.song}/{band.singer}/{band.oud}")
+    tab = band.oud.open_part(band.layali, band.dalia.id)
     expect tab.is_visible("Nothing has changed since the song as written.")
       and tab.count(css(".changed")) == 0
 
     _ = band.release(-10)
-    band.rewrite("Verse", "D4 Eb F G")
+    band.layali.retype("Verse", "D4 Eb F G")
     _ = band.release(-10)
     tab.reload()
     tab.type("Compare with", "release 2")
@@ -249,10 +238,10 @@ test "a comparison that was chosen for one release doesn't hide the next one's c
   play(() => {
     band = set_up()
     _ = (band.release(-10), band.release(-14))
-    tab = band.omar.open_tab("/parts/{band.song}/{band.singer}/{band.oud}")
+    tab = band.oud.open_part(band.layali, band.dalia.id)
     tab.type("Compare with", "the song as written")
 
-    band.rewrite("Verse", "D4 Eb F G")
+    band.layali.retype("Verse", "D4 Eb F G")
     _ = band.release(0)
     expect becomes_true(15s, () => tab.texts(css(".stamp strong")) == ["Release 3"])
     expect tab.texts(css(".since p")) == ["2 of 2 phrases have changed since releases 1 and 2."]
@@ -264,11 +253,13 @@ test "a musician is told of a phrase that's new, and of one that has gone" with 
   play(() => {
     band = set_up()
     _ = band.release(0)
-    band.director.send(Server.phrases.remove(band.song, Seen.of(band.phrase("Intro"))))
-    coda = phrases.Details { label: "Coda", notes: "D4", instrument_ids: [band.oud] }
-    _ = band.director.send(Server.phrases.add(band.song, coda))
+    band.layali.remove_phrase("Intro")
+    coda = phrases.Details { label: "Coda", notes: "D4", instrument_ids: [band.oud.id] }
+    band.layali.add_phrase(coda)
     _ = band.release(0)
-    tab = band.omar.open_tab("/parts/{band.song}/{band.singer}/{band.oud}?release=2&since=7")
+    tab = band.oud.client.open_tab(
+      "/parts/{band.layali.id}/{band.dalia.id}/{band.oud.id}?release=2&since=7"
+    )
     expect tab.is_visible("2 of 3 phrases have changed since release 1.")
       and tab.value("Compare with") == "usual"
     expect tab.texts(css(".change")) == ["New phrase"]
@@ -280,17 +271,13 @@ test "a phrase whose name or words alone have changed is marked" with test_tabs 
   play(() => {
     band = set_up()
     _ = band.release(0)
-    saved = band.phrase("Verse")
-    edited = each(
-      phrases.Details { ..saved.details, label: "Refrain" },
-      phrases.Details { ..saved.details, words: "يا ليل" },
-    )
+    is_renamed = each(true, false)
+    band.layali.edit_phrase("Verse", verse => {
+      if is_renamed { verse.label = "Refrain" } else { verse.words = "يا ليل" }
+    })
 
-    _ = band.director.send(
-      Server.phrases.update(band.song, saved.id, Edit.of(saved.details, edited))
-    )
     _ = band.release(0)
-    tab = band.dalia.open_tab("/parts/{band.song}/{band.singer}/{band.singer}")
+    tab = band.dalia.open_part(band.layali, band.dalia.id)
     expect tab.is_visible("1 of 1 phrase has changed since release 1.")
     expect tab.texts(css(".changed .badge")) == ["New name or words"]
   })
@@ -300,13 +287,12 @@ test "a part is drawn in its own clef, with its words, its order and its octaves
     with test_tabs {
   play(() => {
     band = set_up()
-    director = band.director
-    high = phrases.Details { label: "Cry", words: "آه", notes: "D5", instrument_ids: [band.oud] }
-    cry = director.send(Server.phrases.add(band.song, high))
+    high = phrases.Details { label: "Cry", words: "آه", notes: "D5", instrument_ids: [band.oud.id] }
+    band.layali.add_phrase(high)
     _ = band.release(0)
-    director.send(Server.phrases.move(band.song, cry, band.phrase("Intro").id))
+    band.layali.move_phrase("Cry", before: "Intro")
     _ = band.release(0)
-    tab = band.omar.open_tab("/parts/{band.song}/{band.singer}/{band.oud}")
+    tab = band.oud.open_part(band.layali, band.dalia.id)
     expect tab.texts(css(".phrase h2")) == ["Cry", "Intro", "Verse"] and tab.is_visible("آه")
     expect tab.texts(css(".changed .badge"))
       == ["New place in the order", "An octave below the shift"]
@@ -321,9 +307,9 @@ test "a musician who's left out of a release is told, and isn't shown their old 
   play(() => {
     band = set_up()
     _ = band.release(0)
-    for label in ["Intro", "Verse"] { band.set_players(label, [band.oud]) }
+    for label in ["Intro", "Verse"] { band.layali.set_players(label, [band.oud.id]) }
     _ = band.release(-4)
-    tab = band.nadia.open_tab("/")
+    tab = band.nay.client.open_tab("/")
     expect tab.texts(css(".tiles .badge")) == ["Nay", "Not in release 2"]
     tab.click("Layali for Dalia, Nay")
     expect notes_shown(tab) == "" and tab.has_text(css("main"), "Release 2 has no part for you")
@@ -342,7 +328,7 @@ test "a phrase is played a note at a time, and can be stopped" with test_tabs {
   play(() => {
     band = set_up()
     _ = band.release(0)
-    tab = band.omar.open_tab("/parts/{band.song}/{band.singer}/{band.oud}")
+    tab = band.oud.open_part(band.layali, band.dalia.id)
     tab.click("Play Verse")
     wait(600ms)
     expect tab.texts(css(".sounding .note-name")) == ["E½♭4"]
@@ -358,7 +344,7 @@ test "a musician can read in solfège, which their device remembers" with test_t
   play(() => {
     band = set_up()
     _ = band.release(-10)
-    tab = band.dalia.open_tab("/parts/{band.song}/{band.singer}/{band.singer}")
+    tab = band.dalia.open_part(band.layali, band.dalia.id)
     tab.click("Do Re Mi")
     expect notes_shown(tab) == "La3 Si½♭3 Do4 Re4" and tab.has_text(css(".key"), "Bayati on La")
     tab.reload()

@@ -2,15 +2,14 @@ import tasks
 import test_tabs { css }
 import server/scenarios { TestClient, wait }
 import ./account { joined, signed_in }
-import ./instruments { instrument, oud }
+import ./instruments
 import ./main { play }
 import ./music/song { Heading }
 import ./songs
 import ./test_band
+import ./test_calls { oud, remove_instrument, saved_instrument, sung }
 
 with scenarios
-
-pub fn sung(label: Name, notes: NotesText) -> Details { Details { label, notes, is_sung: true } }
 
 fn new_song(director: TestClient) -> Text {
   director.send(Server.songs.add(Heading { title: "Layali" }))
@@ -101,7 +100,7 @@ test "an instrument can't be removed while a song uses it" {
       instrument_ids: [oud_id],
     }))
 
-    removal = Server.instruments.remove(Seen.of(instrument(director, oud_id)))
+    removal = Server.instruments.remove(Seen.of(saved_instrument(director, oud_id)))
     expect director.send(removal) fails e
       and e.message == "Oud plays in “Layali”. Take it out of that song's phrases first."
     director.send(Server.songs.remove(Seen.of(director.send(Server.songs.one(song_id)))))
@@ -183,7 +182,7 @@ test "a phrase can still be saved if an instrument is removed while it's being t
     tab.type("Name", "Verse")
     tab.type("Notes", "D4")
     tab.click("The singer")
-    director.send(Server.instruments.remove(Seen.of(instrument(director, oud_id))))
+    remove_instrument(director, oud_id)
     wait(15s)
     tab.click("Save")
     expect tab.texts(css(".performers .badge")) == ["Sung"]
@@ -206,7 +205,7 @@ test "a click beside a form's dialog doesn't throw away what's been typed" with 
       ("/instruments", "Add instrument", "Name"),
       ("/instruments", "Edit Nay", "Name"),
     ] {
-      tab.visit(screen.replace("ID", band.song))
+      tab.visit(screen.replace("ID", band.layali.id))
       tab.click(button)
       tab.type(field, "D4 Ed F")
       tab.point_at(css("dialog"), -20.0, 20.0)

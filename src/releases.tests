@@ -3,19 +3,30 @@ import tasks
 import test_tabs { css }
 import server/scenarios { anonymous }
 import ../share/typing { read_note }
-import ./instruments { instrument }
+import ./instruments
 import ./main { play }
 import ./music/arrangement { arrange, band_of, phrase, song_of, voice }
-import ./phrases
+import ./note_fields { NotesText }
 import ./shifts
 import ./singers
 import ./test_band { Band, set_up }
 import ./parts
+import ./test_calls { instrument_edit, remove_instrument, remove_singer, saved_instrument }
 
 with scenarios
 
 fn is_on_stands(band: Band, shift: Int) -> Bool {
-  band.director.send(Server.shifts.options(band.song, none, shift))?.chosen?.is_on_stands == true
+  band.director.send(Server.shifts.options(band.layali.id, none, shift))?.chosen?.is_on_stands
+    == true
+}
+
+// The edit that gives the nay these gaps.
+fn nay_without(band: Band, gaps: NotesText) -> Edit<instruments.Details> {
+  instrument_edit(band.director, band.nay.id, nay => { nay.gaps = gaps })
+}
+
+fn set_nays_gaps(band: Band, gaps: NotesText) {
+  _ = band.director.send(Server.instruments.update(band.nay.id, [], nay_without(band, gaps)))
 }
 
 test "each release replaces the last, and the same parts aren't released twice" {
@@ -41,9 +52,8 @@ test "parts that have changed since the director saw them aren't released" {
     band = set_up()
     seen = band.choose(0)
     match each("phrase", "instrument", "release") {
-      "phrase" => band.rewrite("Intro", "A4 G G")
-      "instrument" =>
-        _ = band.director.send(Server.instruments.update(band.nay, [], band.nay_without("Ed4")))
+      "phrase" => band.layali.retype("Intro", "A4 G G")
+      "instrument" => set_nays_gaps(band, "Ed4")
       else => _ = band.release(-10)
     }
 
@@ -93,13 +103,13 @@ test "of three releases at the same moment, exactly one is made" {
 test "a release and an edit that takes away one of its notes can't both succeed" {
   play(() => {
     band = set_up()
-    (seen, narrowing) = (band.choose(0), band.nay_without("Ed4 Ed5"))
+    (seen, narrowing) = (band.choose(0), nay_without(band, "Ed4 Ed5"))
     simulate(only: [], () => {
       replies = tasks.map_index(2, i => {
         if i == 0 {
           band.director.post_call(Server.releases.release(seen, ""))
         } else {
-          band.director.post_call(Server.instruments.update(band.nay, [], narrowing))
+          band.director.post_call(Server.instruments.update(band.nay.id, [], narrowing))
         }
       })
 
@@ -122,9 +132,8 @@ test "a late withdrawal doesn't take away a newer release" {
   play(() => {
     band = set_up()
     _ = (band.release(0), band.release(-10))
-    expect band.director.send(Server.releases.withdraw(band.song, 1)) fails e
-      and e.message == "Release 2 has replaced that one."
-    band.director.send(Server.releases.withdraw(band.song, 2))
+    expect band.layali.withdraw(1) fails e and e.message == "Release 2 has replaced that one."
+    band.layali.withdraw(2)
     expect not is_on_stands(band, -10) and band.release(-10) == 3
   })
 }
@@ -133,12 +142,10 @@ test "an instrument can lose a note that the stands don't need, but not one that
   play(() => {
     band = set_up()
     _ = band.release(0)
-    _ = band.director.send(Server.instruments.update(band.nay, [], band.nay_without("Ed5")))
-    expect band.director.send(
-      Server.instruments.update(band.nay, [], band.nay_without("Ed4"))
-    ) fails e
+    set_nays_gaps(band, "Ed5")
+    expect set_nays_gaps(band, "Ed4") fails e
       and e.message.contains("Nay would be unable to play its released part in “Layali” for Dalia.")
-    expect instrument(band.director, band.nay).details.gaps == "Ed5"
+    expect saved_instrument(band.director, band.nay.id).details.gaps == "Ed5"
   })
 }
 
@@ -146,13 +153,18 @@ test "agreeing to withdraw one release doesn't withdraw a newer one" {
   play(() => {
     band = set_up()
     _ = band.release(0)
-    narrowed = instruments.Details { ..instrument(band.director, band.nay).details, gaps: "D4" }
-    clashes = band.director.send(Server.instruments.clashes(band.nay, narrowed))
-    expect clashes
-      == [instruments.Clash { song_id: band.song, number: 1, title: "Layali", singer: "Dalia" }]
+    narrowed = instruments.Details {
+      ..saved_instrument(band.director, band.nay.id).details,
+      gaps: "D4",
+    }
+
+    clashes = band.director.send(Server.instruments.clashes(band.nay.id, narrowed))
+    expect clashes == [
+      instruments.Clash { song_id: band.layali.id, number: 1, title: "Layali", singer: "Dalia" },
+    ]
     _ = band.release(-10)
     expect band.director.send(
-      Server.instruments.update(band.nay, clashes, band.nay_without("D4"))
+      Server.instruments.update(band.nay.id, clashes, nay_without(band, "D4"))
     ) fails e and e.message.contains("would be unable to play")
     expect is_on_stands(band, -10)
   })
@@ -172,12 +184,12 @@ test "an instrument loses a needed note only if the director agrees to withdraw 
       "This takes away a note that's needed in “Layali” for Dalia.",
     )
     tab.click(css("dialog.confirm button", text: "Cancel"))
-    expect is_on_stands(band, 0) and instrument(band.director, band.nay).details.gaps == ""
+    expect is_on_stands(band, 0) and saved_instrument(band.director, band.nay.id).details.gaps == ""
 
     tab.click("Save")
     tab.click("Withdraw and save")
-    expect instrument(band.director, band.nay).details.gaps == "Ed4"
-    for musician in [copy band.omar, copy band.nadia] {
+    expect saved_instrument(band.director, band.nay.id).details.gaps == "Ed4"
+    for musician in [copy band.oud.client, copy band.nay.client] {
       expect musician.send(Server.parts.mine())[0].standing is :withdrawn
     }
   })
@@ -188,16 +200,14 @@ test "an instrument or a singer can't be removed until their release is withdraw
     band = set_up()
     director = band.director
     _ = band.release(0)
-    for label in ["Intro", "Verse"] {
-      director.send(Server.phrases.remove(band.song, Seen.of(band.phrase(label))))
-    }
+    for label in ["Intro", "Verse"] { band.layali.remove_phrase(label) }
 
-    no_nay = Server.instruments.remove(Seen.of(instrument(director, band.nay)))
+    no_nay = Server.instruments.remove(Seen.of(saved_instrument(director, band.nay.id)))
     no_singer = Server.singers.remove(Seen.of(director.send(Server.singers.list())[0]))
     expect director.send(no_nay) fails e and e.message.contains("Withdraw or replace")
     expect director.send(no_singer) fails e
       and e.message.contains("“Layali” is released for Dalia.")
-    director.send(Server.releases.withdraw(band.song, 1))
+    band.layali.withdraw(1)
     director.send(no_nay)
     director.send(no_singer)
   })
@@ -207,13 +217,10 @@ test "an instrument or a singer can't be removed until their release is withdraw
 type Blocked = remove_singer | remove_nay | narrow_nay
 
 fn attempt(band: Band, change: Blocked) fails CallError {
-  director = band.director
   match change {
-    :remove_singer =>
-      director.send(Server.singers.remove(Seen.of(director.send(Server.singers.list())[0])))
-    :remove_nay => director.send(Server.instruments.remove(Seen.of(instrument(director, band.nay))))
-    :narrow_nay =>
-      _ = director.send(Server.instruments.update(band.nay, [], band.nay_without("Ed4")))
+    :remove_singer => remove_singer(band.director, band.dalia.id)
+    :remove_nay => remove_instrument(band.director, band.nay.id)
+    :narrow_nay => set_nays_gaps(band, "Ed4")
   }
 }
 
@@ -227,13 +234,9 @@ test "a refusal advises withdrawing or replacing a release just when that would 
   play(() => {
     band = set_up()
     _ = band.release(0)
-    for label in ["Intro", "Verse"] { band.set_players(label, [band.oud]) }
+    for label in ["Intro", "Verse"] { band.layali.set_players(label, [band.oud.id]) }
     advice = refusal_of(band, change) else panic("it wasn't refused")
-    if remedy == "withdraw" {
-      band.director.send(Server.releases.withdraw(band.song, 1))
-    } else {
-      _ = band.release(-10)
-    }
+    if remedy == "withdraw" { band.layali.withdraw(1) } else { _ = band.release(-10) }
 
     expect advice.contains(remedy) == (refusal_of(band, change) is none)
   })
@@ -244,8 +247,9 @@ test "only a director can release or withdraw" {
     band = set_up()
     _ = band.release(0)
     call = Server.releases.release(band.choose(-10), "")
-    expect band.omar.send(call) fails e and e.kind is :forbidden
+    expect band.oud.client.send(call) fails e and e.kind is :forbidden
     expect anonymous().send(call) fails e and e.kind is :signed_out
-    expect band.omar.send(Server.releases.withdraw(band.song, 1)) fails e and e.kind is :forbidden
+    expect band.oud.client.send(Server.releases.withdraw(band.layali.id, 1)) fails e
+      and e.kind is :forbidden
   })
 }

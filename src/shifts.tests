@@ -2,14 +2,14 @@ import calls { Edit, Seen }
 import test_tabs { BrowserTab, css }
 import server/scenarios
 import ./account { joined }
-import ./instruments
 import ./main { play }
 import ./music/song { Heading }
-import ./phrases { sung }
+import ./phrases
 import ./test_band { set_up }
 import ./parts
 import ./singers
 import ./songs
+import ./test_calls { edit_instrument, sung }
 import ./test_pages { notes_shown }
 
 with scenarios, test_tabs
@@ -17,7 +17,7 @@ with scenarios, test_tabs
 test "a director compares the shifts that fit a singer, and reads the parts for each" {
   play(() => {
     band = set_up()
-    tab = band.director.open_tab("/songs/{band.song}")
+    tab = band.director.open_tab("/songs/{band.layali.id}")
     tab.click("Shifts")
     expect tab.texts(css(".ranked .title"))
       == ["Bayati on A down 2½ tones", "Bayati on D as written", "Bayati on G down 3½ tones"]
@@ -52,7 +52,7 @@ fn bar_ends(tab: BrowserTab, bar: Str) -> List<Int> {
 test "the sung line is drawn where it lies in the singer's range" {
   play(() => {
     band = set_up()
-    tab = band.director.open_tab("/songs/{band.song}/shifts?shift=0")
+    tab = band.director.open_tab("/songs/{band.layali.id}/shifts?shift=0")
 
     // G3 is 86, A3 is 90, D4 is 100, F4 is 106 and G4 is 110.
     expect bar_ends(tab, ".reach") == [86, 110]
@@ -65,8 +65,8 @@ test "a director sees what a shift would change for each musician" {
   play(() => {
     band = set_up()
     _ = band.release(-10)
-    band.rewrite("Intro", "A4 G G")
-    tab = band.director.open_tab("/songs/{band.song}/shifts?shift=-10")
+    band.layali.retype("Intro", "A4 G G")
+    tab = band.director.open_tab("/songs/{band.layali.id}/shifts?shift=-10")
     expect tab.is_visible("Nothing has changed since release 1.")
     tab.click("Oud")
     expect tab.is_visible("1 of 2 phrases has changed since release 1.")
@@ -78,19 +78,17 @@ test "an instrument is named, as it's now called, only if it would lose all of a
   play(() => {
     band = set_up()
     _ = band.release(0)
-    band.set_players("Intro", [band.oud])
-    tab = band.director.open_tab("/songs/{band.song}/shifts")
+    band.layali.set_players("Intro", [band.oud.id])
+    tab = band.director.open_tab("/songs/{band.layali.id}/shifts")
     expect tab.count(css(".left-out")) == 0
 
-    band.director.send(Server.phrases.remove(band.song, Seen.of(band.phrase("Intro"))))
-    band.set_players("Verse", [])
-    saved = instruments.instrument(band.director, band.nay).details
-    renaming = Edit.of(saved, instruments.Details { ..saved, name: "Kawala" })
-    _ = band.director.send(Server.instruments.update(band.nay, [], renaming))
+    band.layali.remove_phrase("Intro")
+    band.layali.set_players("Verse", [])
+    edit_instrument(band.director, band.nay.id, nay => { nay.name = "Kawala" })
     tab.reload()
     expect tab.texts(css(".left-out")) == ["Oud and Kawala would lose their whole parts."]
 
-    band.director.send(Server.releases.withdraw(band.song, 1))
+    band.layali.withdraw(1)
     tab.reload()
     expect tab.is_visible("Release") and tab.count(css(".left-out")) == 0
   })
@@ -105,14 +103,14 @@ test "the shifts open at the singer who's on the stands, and follow the one that
       highest: "G3",
     }))
 
-    tab = band.director.open_tab("/songs/{band.song}/shifts")
+    tab = band.director.open_tab("/songs/{band.layali.id}/shifts")
     tab.click("Karim")
     expect tab.texts(css(".ranked .title")) == ["Bayati on D down an octave"]
     tab.click("Release")
     tab.click("Release to everyone")
     tab.click("Shifts")
     expect tab.is_visible("Parts for Karim, down an octave") and tab.is_visible("On the stands")
-    expect band.dalia.send(Server.parts.mine()).is_empty()
+    expect band.dalia.client.send(Server.parts.mine()).is_empty()
   })
 }
 
@@ -134,7 +132,7 @@ test "the screen says why there's nothing to choose" {
 test "a musician can't rank a draft" {
   play(() => {
     band = set_up()
-    expect joined("mal").send(Server.shifts.options(band.song, none, none)) fails e
+    expect joined("mal").send(Server.shifts.options(band.layali.id, none, none)) fails e
       and e.kind is :forbidden
   })
 }

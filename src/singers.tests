@@ -2,12 +2,10 @@ import test_tabs { css }
 import server/scenarios
 import ./account { joined, signed_in }
 import ./main { play }
-import ./test_calls { remove_singer }
+import ./test_calls { dalia, remove_singer }
 import ./test_company
 
 with scenarios
-
-pub fn dalia() -> Details { Details { name: "Dalia", lowest: "G3", highest: "C5" } }
 
 test "a singer's comfortable notes have to be in order, and within their range" {
   play(() => {

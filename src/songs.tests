@@ -3,8 +3,6 @@ import test_tabs { css }
 import server/scenarios { wait }
 import ./account { signed_in }
 import ./main { play }
-import ./phrases
-import ./releases
 import ./test_band { set_up }
 
 with scenarios, test_tabs
@@ -33,9 +31,9 @@ test "a director adds a song, renames it and removes it" {
 test "a director is stopped once if a song is rewritten while they're removing it" {
   play(() => {
     band = set_up()
-    tab = band.director.open_tab("/songs/{band.song}")
+    tab = band.director.open_tab("/songs/{band.layali.id}")
     tab.click("Remove this song")
-    band.rewrite("Verse", "D4 Eb F# G")
+    band.layali.retype("Verse", "D4 Eb F# G")
     wait(15s)
     tab.click("Remove")
     expect band.director.send(Server.songs.list()).size == 1
@@ -66,37 +64,31 @@ test "a song isn't removed if anything that would go with it has changed" {
   (is_out_of_date, meanwhile) = (each(false, true), each(Meanwhile.all))
   play(() => {
     band = set_up()
-    director = band.director
+    (director, layali) = (band.director, band.layali)
     if is_out_of_date {
       _ = band.release(0)
-      band.rewrite("Intro", "A4 G G")
+      layali.retype("Intro", "A4 G G")
     }
 
-    (seen, verse) = (director.send(Server.songs.one(band.song)), band.phrase("Verse"))
-    var edited = copy verse.details
+    seen = layali.saved()
     match meanwhile {
-      :heading => _ = director.send(Server.songs.update(band.song, Edit.of(seen.heading, Heading {
+      :heading => _ = director.send(Server.songs.update(layali.id, Edit.of(seen.heading, Heading {
         title: "Sabah",
       })))
-      :notes => edited.notes = "D4 Eb F G"
-      :label => edited.label = "Refrain"
-      :words => edited.words = "يا ليل"
-      :performers => edited.instrument_ids = [band.oud]
-      :order => director.send(Server.phrases.move(band.song, band.phrase("Intro").id, none))
-      :new_phrase => _ = director.send(Server.phrases.add(band.song, edited))
-      :lost_phrase => director.send(Server.phrases.remove(band.song, Seen.of(verse)))
+      :notes => layali.retype("Verse", "D4 Eb F G")
+      :label => layali.edit_phrase("Verse", verse => { verse.label = "Refrain" })
+      :words => layali.edit_phrase("Verse", verse => { verse.words = "يا ليل" })
+      :performers => layali.set_players("Verse", [band.oud.id])
+      :order => layali.move_phrase("Intro")
+      :new_phrase => layali.add_phrase(layali.phrase("Verse").details)
+      :lost_phrase => layali.remove_phrase("Verse")
       :release => _ = band.release(-10)
-      :release_and_withdrawal =>
-        director.send(Server.releases.withdraw(band.song, band.release(-10)))
-    }
-
-    if edited != verse.details {
-      _ = director.send(Server.phrases.update(band.song, verse.id, Edit.of(verse.details, edited)))
+      :release_and_withdrawal => layali.withdraw(band.release(-10))
     }
 
     expect director.send(Server.songs.remove(Seen.of(seen))) fails e
       and e.code == "changed_elsewhere"
-    director.send(Server.songs.remove(Seen.of(director.send(Server.songs.one(band.song)))))
+    layali.remove()
   })
 }
 

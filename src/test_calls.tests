@@ -3,6 +3,7 @@ import calls { Edit, Seen }
 import test_tabs { BrowserTab }
 import time
 import server/scenarios { TestClient }
+import ../share/compass { every_tone }
 import ./concerts
 import ./instruments
 import ./music/concert { Billing }
@@ -17,6 +18,20 @@ import ./shifts
 import ./singers
 import ./songs
 import ./updates
+
+// ## Forms that are filled in correctly
+
+pub fn oud() -> instruments.Details {
+  instruments.Details { name: "Oud", clef: :tenor, lowest: "C2", highest: "C5", tones: every_tone }
+}
+
+pub fn dalia() -> singers.Details {
+  singers.Details { name: "Dalia", lowest: "G3", highest: "C5" }
+}
+
+pub fn sung(label: Name, notes: NotesText) -> phrases.Details {
+  phrases.Details { label, notes, is_sung: true }
+}
 
 // ## Performers
 

@@ -5,7 +5,6 @@ import server/scenarios { anonymous, becomes_true, wait }
 import ./booklets
 import ./history
 import ./main { play }
-import ./note_fields { NotesText }
 import ./singers
 import ./test_calls { Performer, draft_concert, edit_instrument, edit_singer }
 import ./test_company { Company, set_up, singer_called }
