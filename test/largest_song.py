@@ -9,53 +9,44 @@ import sys
 
 sys.path.insert(0, str(pathlib.Path(__file__).resolve().parent / "support"))
 from built_server import Client, running
+from company import Company
 
 INSTRUMENTS, PHRASES, NOTES, RELEASES, ITEMS, SINGERS = 30, 40, 64, 12, 30, 8
 SCALE = ["D4", "Ed4", "F4", "G4", "A4", "Bb4", "C5", "D5"]
 PITCHES = [100, 103, 106, 110, 114, 116, 120, 124]
 
+# With the whole keyboard for a range, the most shifts fit, and each has to be tried on everyone.
+EVERY_NOTE = {"lowest": "C0", "highest": "B+8"}
+
 
 def release_largest_song(director):
-    call, timed = director.call, director.timed
-
-    # With the whole keyboard for a range, the most shifts fit, and each has to be tried on everyone.
-    everything = {"lowest": "C0", "highest": "B+8"}
-    singer = call("singers/add", details={"name": "Dalia", **everything})
-    band = [
-        call("instruments/add", details={"name": f"Violin {i}", "tones": list(range(24)), **everything})
-        for i in range(INSTRUMENTS)
-    ]
-    song = call("songs/add", heading={"title": "Wasla"})
-    notes = " ".join(SCALE * (NOTES // len(SCALE)))
-    for i in range(PHRASES):
-        phrase = {"label": f"Phrase {i}", "words": "ل" * 300, "notes": notes, "is_sung": True}
-        call("phrases/add", song_id=song, details={**phrase, "instrument_ids": band})
+    company, timed = Company(director), Company(director, is_timed=True)
+    singer = company.add_singer("Dalia", **EVERY_NOTE)
+    band = [company.add_instrument(f"Violin {i}", **EVERY_NOTE) for i in range(INSTRUMENTS)]
+    phrases = {f"Phrase {i}": " ".join(SCALE * (NOTES // len(SCALE))) for i in range(PHRASES)}
+    song = company.add_song("Wasla", phrases, band, words="ل" * 300, is_sung=True)
 
     # Each release is a quarter tone below the last, so each gives every phrase another mark.
     for number in range(1, RELEASES + 1):
-        options = timed("shifts/options", song_id=song, wanted_singer=singer, wanted_shift=-number)
+        options = timed.preview(song, singer, -number)
         assert len(options["ranked"]) == 216 - 24
-        assert timed("releases/release", seen=options["chosen"]["choice"], message="") == number
+        assert timed.release_previewed(options) == number
     return song, singer, band[-1]
 
 
 def publish_longest_concert(director, song, singer):
-    concert = director.call("concerts/add", billing={"name": "Marathon", "date": "2027-03-04"})
-    for _ in range(ITEMS):
-        director.call("concerts/add_item", id=concert, song_id=song, singer_id=singer)
-    plan = director.timed("concerts/plan", id=concert)
-    assert [slot["on_stands"]["summary"]["number"] for slot in plan["drafted"]] == [RELEASES] * ITEMS
-    director.timed("concerts/publish", seen=plan["concert"])
+    concert = Company(director).draft_concert("Marathon", [(song, singer)] * ITEMS)
+    Company(director, is_timed=True).publish(concert)
+    drafted = director.call("concerts/plan", id=concert)["drafted"]
+    assert [slot["on_stands"]["summary"]["number"] for slot in drafted] == [RELEASES] * ITEMS
     return concert
 
 
 def update_every_singer(director, song):
-    call, timed = director.call, director.timed
+    company, call, timed = Company(director), director.call, director.timed
     others = [f"Singer {i}" for i in range(1, SINGERS)]
     for shift, name in enumerate(others):
-        singer = call("singers/add", details={"name": name, "lowest": "C0", "highest": "B+8"})
-        options = call("shifts/options", song_id=song, wanted_singer=singer, wanted_shift=shift)
-        call("releases/release", seen=options["chosen"]["choice"], message="")
+        company.release(song, company.add_singer(name, **EVERY_NOTE), shift)
     call("phrases/remove", song_id=song, seen=call("phrases/list", song_id=song)[0])
     released = timed("updates/release_all", seen=timed("updates/plan", song_id=song), message="")
     expected = enumerate(["Dalia", *others], start=RELEASES + SINGERS)

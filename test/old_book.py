@@ -11,6 +11,7 @@ import sys
 HERE = pathlib.Path(__file__).resolve().parent
 sys.path.insert(0, str(HERE / "support"))
 from built_server import Client, running
+from company import Company
 
 
 def list_of(musician):
@@ -30,8 +31,7 @@ with running():
     ]
 
     entry = omar.call("parts/mine")[1]
-    options = director.call("shifts/options", song_id=entry["song_id"], wanted_singer=entry["singer_id"], wanted_shift=0)
-    assert director.call("releases/release", seen=options["chosen"]["choice"], message="") == 3
+    assert Company(director).release(entry["song_id"], entry["singer_id"]) == 3
 
 with running():
     assert list_of(Client("omar"))[:2] == [("Layali", "Dalia", 3, "unread"), ("Layali", "Karim", 2, "read")]

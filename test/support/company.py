@@ -2,8 +2,8 @@
 
 
 class Company:
-    def __init__(self, director):
-        self.call = director.call
+    def __init__(self, director, is_timed=False):
+        self.call = director.timed if is_timed else director.call
 
     def add_instrument(self, name, **details):
         everything = {"lowest": "C2", "highest": "C7", "tones": list(range(24))}
@@ -12,12 +12,12 @@ class Company:
     def add_singer(self, name, **details):
         return self.call("singers/add", details={"name": name, "lowest": "G3", "highest": "D5", **details})
 
-    def add_song(self, title, phrases, instruments, maqam=""):
-        """`phrases` has each one's notes, by its name. Everyone plays them, and the first is sung."""
+    def add_song(self, title, phrases, instruments, maqam="", **of_every_phrase):
+        """`phrases` has each one's notes, by its name. By default, everyone plays them and the first is sung."""
         song = self.call("songs/add", heading={"title": title, "maqam": maqam, "tonic": 4})
         for at, (label, notes) in enumerate(phrases.items()):
             details = {"label": label, "notes": notes, "is_sung": at == 0, "instrument_ids": instruments}
-            self.call("phrases/add", song_id=song, details=details)
+            self.call("phrases/add", song_id=song, details={**details, **of_every_phrase})
         return song
 
     def edit_phrase(self, song, at, **changes):
@@ -25,10 +25,17 @@ class Company:
         edit = {"was": saved["details"], "now": {**saved["details"], **changes}}
         self.call("phrases/update", song_id=song, id=saved["id"], details=edit)
 
-    def release(self, song, singer, shift=0):
+    def preview(self, song, singer, shift):
         options = self.call("shifts/options", song_id=song, wanted_singer=singer, wanted_shift=shift)
         assert options["chosen"]["choice"]["shift"] == shift
-        self.call("releases/release", seen=options["chosen"]["choice"], message="")
+        return options
+
+    def release_previewed(self, options):
+        """Returns the release's number."""
+        return self.call("releases/release", seen=options["chosen"]["choice"], message="")
+
+    def release(self, song, singer, shift=0):
+        return self.release_previewed(self.preview(song, singer, shift))
 
     def draft_concert(self, name, items):
         concert = self.call("concerts/add", billing={"name": name, "date": "2027-03-04"})
