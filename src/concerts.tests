@@ -64,6 +64,19 @@ test "an item can be moved before any other, or to the end" {
   })
 }
 
+test "a move that names an item which has been taken out is refused, and changes nothing" {
+  play(() => {
+    concert = set_up().draft_thursday()
+    items = concert.saved().items
+    concert.take_out(2)
+    (moved, before) = each((items[0].id, items[2].id), (items[2].id, items[0].id))
+    expect concert.director.send(Server.concerts.move_item(concert.id, moved, before)) fails e
+      and e.kind is :not_found
+      and e.message == "That item has been removed."
+    expect concert.saved().items == items[..2]
+  })
+}
+
 test "a concert has up to 30 items, whose songs and singers exist" {
   play(() => {
     Company { director, dalia, layali, .. } = set_up()

@@ -143,6 +143,23 @@ test "a note that's put into a phrase is highlighted, and nothing is struck out"
   })
 }
 
+test "notes that have each come one place sooner are all highlighted, and no move is named" {
+  play(() => {
+    Company { oud, dalia, layali, .. } = test_company.set_up()
+    layali.retype("A", "Ed4 F G A")
+    _ = layali.update_all()
+    tab = oud.open_part(layali, dalia.id)
+    expect first_phrase_shown(tab) == "[E½♭4] [F4] [G4] [A4], was [D4] [E½♭4] [F4] [G4]"
+    expect marks_shown(tab) == ["A: Notes changed, since release 1"]
+  })
+}
+
+test "a note that's taken out of a phrase is struck out, and nothing is highlighted" {
+  play(() => {
+    expect a_after_update("D4 F G")[0] == "D4 F4 G4, was D4 [E½♭4] F4 G4"
+  })
+}
+
 test "a correction that comes with a new shift is marked as both" {
   play(() => {
     company = set_up()
@@ -196,6 +213,25 @@ test "a new order marks the phrases that have moved, and never one that has kept
       4 => expect [new_places(["A"]), new_places(["B"])].has(marks_for_order("B A C D"))
       else => expect marks_for_order("N A B C D") == ["N: New phrase, since release 2"]
     }
+  })
+}
+
+test "a phrase's place is counted without the phrases that have gone" {
+  play(() => {
+    company = test_company.set_up()
+    Company { oud, layali, .. } = company
+    add_for_oud(company, "C", "F4 Ed D")
+    add_for_oud(company, "D", "G4 F Ed")
+    oud.confirm(layali, release(company, 0))
+    layali.remove_phrase("B")
+    for label in ["D", "C", "A"] { layali.move_phrase(label) }
+    _ = release(company, 0)
+    tab = open_part(company)
+    expect marks_shown(tab) == [
+      "D: New place in the order, since release 3",
+      "A: New place in the order, since release 3",
+    ]
+    expect tab.is_visible("No longer in this part: B (was in release 3)")
   })
 }
 

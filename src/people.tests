@@ -1,11 +1,14 @@
 import tasks
-import test_tabs { open_tab }
+import test_tabs { css, open_tab }
 import server/scenarios { TestClient, anonymous, checkpoint }
 import ./account { mailed_code, signed_in }
 import ./main { play }
 import ./people
 import ./reset
 import ./roles { Role }
+import ./singers
+import ./test_calls { edit_instrument, edit_singer, saved_instrument, saved_singer }
+import ./test_company { Company }
 
 // Returns someone whom the director has invited, and their account's id.
 pub fn invited(name: Str, role: Role = :musician) -> (TestClient, Text) {
@@ -36,6 +39,31 @@ test "a director invites another, demotes them, and disables them" with scenario
     expect ann.send(Server.people.list()) fails e and e.kind is :forbidden
     office.click("Disable ann@example.com")
     expect ann.send(Server.people.list()) fails e and e.kind is :signed_out
+  })
+}
+
+test "deleting an invitation takes that person off their parts, and leaves them no way to join"
+    with scenarios, test_tabs {
+  play(() => {
+    Company { director, qanun, karim, layali, .. } = test_company.set_up()
+    director.send(Server.people.invite("ann", "ann@example.com", :musician))
+    ann = id_of(director, "ann")
+    edit_instrument(director, qanun.id, it => it.player_ids.push(ann))
+    edit_singer(director, karim.id, it => { it.account_id = ann })
+    tab = director.open_tab("/songs/{layali.id}/releases")
+    waiting = css("[aria-label$=Karim] .desks .warning")
+    expect tab.texts(waiting)
+      == ["Waiting for ann", "Waiting for omar", "Waiting for nadia", "Waiting for ann"]
+
+    director.send(Server.people.withdraw(ann))
+    tab.reload()
+    expect tab.texts(waiting) == ["Waiting for omar", "Waiting for nadia"]
+    expect saved_instrument(director, qanun.id).players == ["nadia"]
+    expect saved_singer(director, karim.id).details.account_id is none
+    joining = Server.account.join("ann", "ann@example.com", "a-password", none)
+    expect anonymous().send(joining) fails e
+      and e.kind is :forbidden
+      and e.message == "You need an invitation to join."
   })
 }
 

@@ -8,6 +8,7 @@ import ./music/song { Heading }
 import ./songs
 import ./test_band
 import ./test_calls { oud, remove_instrument, saved_instrument, sung }
+import ./test_company { Company }
 
 with scenarios
 
@@ -30,6 +31,23 @@ test "phrases are added at the end, and can be moved anywhere" {
       director.send(Server.phrases.move(song_id, ids[moved], before.map(at => copy ids[at])))
       expect labels(director, song_id) == order
     }
+  })
+}
+
+test "a phrase stays put if it's moved before itself, and a move that names a removed one is refused" {
+  play(() => {
+    Company { director, layali, .. } = test_company.set_up()
+    layali.move_phrase("A", before: "A")
+    expect labels(director, layali.id) == "A B"
+
+    layali.add_phrase(sung("C", "C4"))
+    (a, gone) = (layali.phrase("A").id, layali.phrase("C").id)
+    layali.remove_phrase("C")
+    (moved, before) = each((a, gone), (gone, a))
+    expect director.send(Server.phrases.move(layali.id, moved, before)) fails e
+      and e.kind is :not_found
+      and e.message == "That phrase has been removed."
+    expect labels(director, layali.id) == "A B"
   })
 }
 

@@ -10,8 +10,11 @@ import ./note_fields { NotesText }
 import ./shifts
 import ./singers
 import ./test_band { Band, set_up }
+import ./test_company { Company, singer_called }
 import ./parts
-import ./test_calls { instrument_edit, remove_instrument, remove_singer, saved_instrument }
+import ./test_calls {
+  edit_singer, instrument_edit, remove_instrument, remove_singer, saved_instrument,
+}
 
 with scenarios
 
@@ -44,6 +47,25 @@ test "a shift that can't be sung or played is refused, whatever the caller says 
     forged = Choice { ..band.choose(0).value, shift: each(-4, 1, -24, 215) }
     expect band.director.send(Server.releases.release(Seen.of(forged), "")) fails e
       and e.message.contains("no longer suits")
+  })
+}
+
+test "a choice is refused first for a singer who has gone, then for no sung phrase, then for its shift" {
+  play(() => {
+    Company { director, layali, .. } = test_company.set_up()
+    nour = director.send(Server.singers.add(singer_called("Nour")))
+    call = Server.releases.release(layali.choose(nour, 0), "")
+    edit_singer(director, nour, it => { it.lowest = "E4" })
+    expect director.send(call) fails e
+      and e.message == "That shift no longer suits the singer and every instrument. Choose another."
+    layali.edit_phrase("A", it => { it.is_sung = false })
+    expect director.send(call) fails e and e.message == "Mark a phrase as sung first."
+    remove_singer(director, nour)
+    expect director.send(call) fails e and e.message == "That singer has been removed."
+
+    // A song that has gone comes before all of those.
+    layali.remove()
+    expect director.send(call) fails e and e.message == "That song has been removed."
   })
 }
 

@@ -1,7 +1,7 @@
 import calls { Edit, Seen }
 import test_tabs { BrowserTab, css }
 import server/scenarios
-import ./account { joined }
+import ./account { joined, signed_in }
 import ./main { play }
 import ./music/song { Heading }
 import ./phrases
@@ -9,7 +9,7 @@ import ./test_band { set_up }
 import ./parts
 import ./singers
 import ./songs
-import ./test_calls { edit_instrument, sung }
+import ./test_calls { add_song, edit_instrument, sung }
 import ./test_pages { notes_shown }
 
 with scenarios, test_tabs
@@ -126,6 +126,17 @@ test "the screen says why there's nothing to choose" {
     expect tab.is_visible(
       "The sung line spans 6¼ tones, and Dalia's range only an octave. No shift can fit."
     )
+  })
+}
+
+test "with no singers there's nothing to rank, but a song that has gone is still refused" {
+  play(() => {
+    director = signed_in("director")
+    song = add_song(director, Heading { title: "Layali" }, [sung("Verse", "D4")])
+    call = Server.shifts.options(song.id, none, none)
+    expect director.send(call) is none
+    song.remove()
+    expect director.send(call) fails e and e.message == "That song has been removed."
   })
 }
 

@@ -101,7 +101,7 @@ pub fn remove_instrument(director: TestClient, id: Str) {
   director.send(Server.instruments.remove(Seen.of(saved_instrument(director, id))))
 }
 
-fn saved_singer(director: TestClient, id: Str) -> singers.Listed {
+pub fn saved_singer(director: TestClient, id: Str) -> singers.Listed {
   copy (director.send(Server.singers.list()).first_where(it => it.id == id) else never)
 }
 
