@@ -2,10 +2,10 @@
 import server/backend { Staff }
 import ../share/note { Tone }
 import ./account
+import ./draft_parts
 import ./music/arrangement { Arrangement }
 import ./music/shifting { Shift }
 import ./state { Release, State }
-import ./updates
 
 // A release without its parts. `tonic` is the shifted one.
 pub data Summary {
@@ -35,7 +35,6 @@ pub fn Summary.new(db: State, number: Int, release: Release) -> Summary {
   }
 }
 
-// `is_out_of_date` says that releasing the same shift again would give different parts, or none.
 pub data OnStands { summary: Summary, is_out_of_date: Bool }
 
 // One for each singer who has a release on the stands. The newest comes first.
@@ -59,30 +58,13 @@ pub fn on_stands(director: Staff, db: State, song_id: Str, singer_id: Str) -> On
 
   // Every screen calls it out of date just when "Update all" would.
   claim if succeeds and result is some(shown) and db.singers.has(singer_id) {
-    shown.is_out_of_date == updates.is_out_of_date(director, db, song_id, singer_id)
+    shown.is_out_of_date == draft_parts.is_out_of_date(director, db, song_id, singer_id)
   }
 
   number = try db.number_on_stands(song_id, singer_id)
   release = try db.release(director, song_id, number)
-  released = release.arrangement
-  now = parts_now(director, db, song_id, singer_id, released.shift)
-  OnStands {
-    summary: Summary(db, number, release),
-    is_out_of_date: not arrangement.repeats(now, released),
-  }
-}
-
-// What releasing the draft at this shift would give. Returns none if the shift doesn't work.
-pub fn parts_now(
-  director: Staff,
-  db: State,
-  song_id: Str,
-  singer_id: Str,
-  shift: Shift,
-) -> Arrangement? {
-  singer = try db.singers.get(singer_id)
-  band = db.instruments.all().to_map()
-  arrangement.arrange(db.draft(director, song_id), singer_id, singer, band, shift)
+  freshness = draft_parts.freshness(director, db, song_id, release.arrangement)
+  OnStands { summary: Summary(db, number, release), is_out_of_date: freshness is :out_of_date(_) }
 }
 
 // The newest comes first.

@@ -1,6 +1,7 @@
 // Releasing a shift to the musicians, and withdrawing it.
 import calls { Seen }
 import server/backend { Staff, Tx }
+import ./draft_parts
 import ./fingerprint
 import ./music/arrangement { Arrangement }
 import ./music/shifting { Shift }
@@ -53,13 +54,12 @@ export mutation release(
   }
 
   Choice { song_id, singer_id, shift, .. } = seen.value
-  song = db.draft(director, song_id)
-  singer = db.singers.get(singer_id) else fail calls.invalid("That singer has been removed.")
-  if song.sung_phrases().is_empty() { fail calls.invalid("Mark a phrase as sung first.") }
-  made = arrangement.arrange(song, singer_id, singer, db.instruments.all().to_map(), shift)
-    else fail calls.invalid(
-      "That shift no longer suits the singer and every instrument. Choose another."
-    )
+  sources = draft_parts.gather(director, db, song_id, singer_id)
+    else fail calls.invalid("That singer has been removed.")
+  if sources.song.sung_phrases().is_empty() { fail calls.invalid("Mark a phrase as sung first.") }
+  made = sources.arrange(shift) else fail calls.invalid(
+    "That shift no longer suits the singer and every instrument. Choose another."
+  )
 
   seen.check_unchanged(
     Choice(db, song_id, made),

@@ -1,9 +1,9 @@
 // The shifts that a director chooses among, worked out afresh from the draft.
 import server/backend { Staff }
 import ../share/compass { Clef, Range }
+import ./draft_parts
 import ./music/arrangement { Arrangement, Part }
 import ./music/changes { Earlier, Marked }
-import ./music/ensemble { Instrument }
 import ./music/ranking { Ranked }
 import ./releases { Choice }
 import ./singers
@@ -55,11 +55,11 @@ export query options(
       and is_preview_of(offered.parts, made)
       and offered.is_on_stands
         == arrangement.is_repeat(made, db.released(director, song_id, shown.singer.id))
-      and names_left_out(
+      and draft_parts.names_left_out(
         offered.left_out,
+        db,
         made,
         db.released(director, song_id, shown.singer.id),
-        db.instruments.all().to_map(),
       )
   }
 
@@ -73,28 +73,26 @@ export query options(
     }
   }
 
-  song = db.draft(director, song_id)
-  singer_id = try pick_singer(db, wanted_singer else newest_singer(db, song_id))
-  singer = try db.singers.get(singer_id)
+  picked_singer = pick_singer(db, wanted_singer else newest_singer(db, song_id))
+  sources = try draft_parts.gather(director, db, song_id, picked_singer)
+  singer_id = sources.singer_id
   released = db.released(director, song_id, singer_id)
-  band = db.instruments.all().to_map()
-  ranked = ranking.rank(song, singer, band)
+  ranked = sources.rank()
   playable = ranked.filter(it => it.obstacles.is_empty())
   picked = playable.first_where(it => it.shift == wanted_shift) else playable.first()
   chosen = picked.map(it => {
-    made =
-      arrangement.arrange(song, singer_id, singer, band, it.shift) else panic("it has no obstacle")
+    made = sources.arrange(it.shift) else panic("it has no obstacle")
     Chosen {
       parts: preview(made, released, db.number_on_stands(song_id, singer_id) else 0),
-      left_out: left_out(made, released, band),
+      left_out: draft_parts.left_out(db, made, released),
       choice: Choice(db, song_id, made),
       is_on_stands: arrangement.repeats(made, released),
     }
   })
 
   Options {
-    singer: singers.listed(db, singer_id, singer),
-    written: ranking.sung_range(song),
+    singer: singers.listed(db, singer_id, sources.singer),
+    written: ranking.sung_range(sources.song),
     ranked,
     chosen,
   }
@@ -127,38 +125,6 @@ fn preview(made: Arrangement, released: Arrangement?, number: Int) -> List<Previ
       marked: changes.mark([Earlier { number, part: before }], part),
     }
   })
-}
-
-// An instrument may have been renamed since the release, so this gives its name as it is now.
-pub fn left_out(
-  made: Arrangement,
-  released: Arrangement?,
-  band: Map<Text, Instrument>,
-) -> List<Text> {
-  claim names_left_out(result, made, released, band)
-
-  earlier = released else return []
-  earlier.parts.filter(part => not made.has_part(part.id)).map(part => {
-    Text(band.get(part.id)?.name else panic("an instrument stays while the stands use it"))
-  })
-}
-
-// Whether they're just the instruments that have a part on the stands, and none in the new release.
-pub spec fn names_left_out(
-  names: [Text],
-  made: Arrangement,
-  released: Arrangement?,
-  band: Map<Text, Instrument>,
-) -> Bool {
-  earlier = released else return names.is_empty()
-  (every part in earlier.parts {
-    made.has_part(part.id) or any name in names { band.get(part.id)?.name == name }
-  })
-    and every name in names {
-      any part in earlier.parts {
-        not made.has_part(part.id) and band.get(part.id)?.name == name
-      }
-    }
 }
 
 spec fn is_preview_of(shown: [PreviewedPart], made: Arrangement) -> Bool {

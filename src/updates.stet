@@ -2,12 +2,11 @@
 import calls { Seen }
 import server/backend { Staff, Tx }
 import ../share/bidi { isolate }
+import ./draft_parts { arranged, is_out_of_date }
 import ./fingerprint
-import ./history { parts_now }
 import ./music/arrangement { Arrangement }
 import ./music/shifting { Shift }
 import ./music/song { Remark, Song }
-import ./shifts
 import ./state { Release, State }
 
 // A release that's out of date. `fingerprint` is of the parts that would replace it, and is none if
@@ -93,16 +92,15 @@ fn stale_for(director: Staff, db: State, song_id: Str, singer_id: Str) -> Stale?
   number = try db.number_on_stands(song_id, singer_id)
   released = try db.released(director, song_id, singer_id)
   singer = try db.singers.get(singer_id)
-  now = parts_now(director, db, song_id, singer_id, released.shift)
-  if arrangement.repeats(now, released) { return none }
-  band = db.instruments.all().to_map()
+  :out_of_date(replacement) =
+    draft_parts.freshness(director, db, song_id, released) else return none
   Stale {
     number,
     singer_id,
     singer: singer.name,
     shift: released.shift,
-    fingerprint: now.map(made => fingerprint.of(made)),
-    left_out: now.map(made => shifts.left_out(made, released, band)) else [],
+    fingerprint: replacement.map(made => fingerprint.of(made)),
+    left_out: replacement.map(made => draft_parts.left_out(db, made, released)) else [],
   }
 }
 
@@ -225,9 +223,8 @@ fn new_parts(director: Staff, db: State, song_id: Str, stale: [Stale]) -> List<A
     invariant all.size == done
       and every i in 0..done { is_made_for(all[i], stale[i], director, db, song_id) }
 
-    all.push(
-      parts_now(director, db, song_id, it.singer_id, it.shift) else panic("there's no obstacle")
-    )
+    made = draft_parts.at_shift(director, db, song_id, it.singer_id, it.shift)
+    all.push(made else panic("there's no obstacle"))
   }
 
   all
@@ -235,32 +232,8 @@ fn new_parts(director: Staff, db: State, song_id: Str, stale: [Stale]) -> List<A
 
 // ## What an update has to be
 
-spec fn arranged(
-  director: Staff,
-  db: State,
-  song_id: Str,
-  singer_id: Str,
-  shift: Shift,
-) -> Arrangement? {
-  draft = state.open_draft(director, try db.songs.row(song_id))
-  singer = try db.singers.row(singer_id)
-  arrangement.arrange(draft, singer_id, singer, db.instruments.all().to_map(), shift)
-}
-
-// The store's rules keep a singer while a release for them is on the stands.
-pub spec fn is_out_of_date(director: Staff, db: State, song_id: Str, singer_id: Str) -> Bool {
-  db.songs.has(song_id)
-    and db.singers.has(singer_id)
-    and db.released(director, song_id, singer_id) is some(released)
-    and not arrangement.is_repeat(
-      arranged(director, db, song_id, singer_id, released.shift),
-      released,
-    )
-}
-
 spec fn is_true_of(it: Stale, director: Staff, db: State, song_id: Str) -> Bool {
   released = db.released(director, song_id, it.singer_id) else return false
-  band = db.instruments.all().to_map()
   is_out_of_date(director, db, song_id, it.singer_id)
     and db.number_on_stands(song_id, it.singer_id) == it.number
     and db.singers.row(it.singer_id)?.name == it.singer
@@ -268,7 +241,7 @@ spec fn is_true_of(it: Stale, director: Staff, db: State, song_id: Str) -> Bool 
     and match arranged(director, db, song_id, it.singer_id, it.shift) {
       none => it.fingerprint is none
       some(made) => it.fingerprint == fingerprint.of(made)
-        and shifts.names_left_out(it.left_out, made, released, band)
+        and draft_parts.names_left_out(it.left_out, db, made, released)
     }
 }
 
