@@ -79,11 +79,11 @@ fn Model.apply(edit self, step: Step) -> Bool {
     :withdraw(act) => @take_off(act)
     :toggle_qanun => @has_qanun = not @has_qanun
     :update_layali => {
-      stale = @releases.filter(
+      out_of_date = @releases.filter(
         it => it.is_on_stands and it.act.title == "Layali" and it.has_qanun != @has_qanun
       )
-      if stale.is_empty() { return false }
-      for it in stale { _ = @apply(:release(it.act)) }
+      if out_of_date.is_empty() { return false }
+      for it in out_of_date { _ = @apply(:release(it.act)) }
     }
   }
 

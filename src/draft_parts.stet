@@ -54,7 +54,8 @@ pub fn left_out(db: State, made: Arrangement, released: Arrangement?) -> List<Te
 
   earlier = released else return []
   earlier.parts.filter(part => not made.has_part(part.id)).map(part => {
-    Text(db.instruments.get(part.id)?.name else panic("an instrument stays while the stands use it"))
+    instrument = db.instruments.get(part.id) else panic("it stays while the stands use it")
+    Text(instrument.name)
   })
 }
 

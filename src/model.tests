@@ -294,9 +294,9 @@ fn prepare(book: Book, step: Step, seen: Model) -> Call? {
     }
     :update_all => {
       plan = layali.update_plan()
-      expect plan.stale.map(it => some(it.number))
+      expect plan.out_of_date.map(it => some(it.number))
         == seen.corrections().map(it => seen.on_stands.get(it.singer))
-      if plan.stale.is_empty() { return none }
+      if plan.out_of_date.is_empty() { return none }
       director.new_call(Server.updates.release_all(Seen.of(plan), ""))
     }
     :withdraw | :withdraw_karims =>
@@ -478,10 +478,10 @@ test "whatever came before, typing a phrase back changes nothing that's out of d
     layali.type_back(model.draft[at].label)
     layali.move_phrase(model.draft[at].label, before: model.draft.get(at + 1)?.label)
 
-    stale = model.corrections().map(it => model.on_stands.get(it.singer) else never)
+    out_of_date = model.corrections().map(it => model.on_stands.get(it.singer) else never)
     flagged = layali.saved().on_stands.filter(it => it.is_out_of_date)
-    expect flagged.map(it => it.summary.number).sorted() == stale
-    expect layali.update_plan().stale.map(it => it.number) == stale
+    expect flagged.map(it => it.summary.number).sorted() == out_of_date
+    expect layali.update_plan().out_of_date.map(it => it.number) == out_of_date
     for step in [Step.release_as_written, :release_for_karim] {
       next = pending(book, step, model) else continue
       expect is_accepted(next.call) == model.apply(step, next.seen)

@@ -13,7 +13,7 @@ with scenarios, test_tabs
 fn out_of_date(song: TestSong) -> List<Int> {
   listed = song.director.send(Server.songs.list()).first_where(it => it.id == song.id) else never
   flagged = listed.on_stands.filter(it => it.is_out_of_date).map(it => it.summary.number).sorted()
-  expect flagged == song.update_plan().stale.map(it => it.number)
+  expect flagged == song.update_plan().out_of_date.map(it => it.number)
   flagged
 }
 

@@ -6,7 +6,6 @@ import ./main { play }
 import ./people
 import ./reset
 import ./roles { Role }
-import ./singers
 import ./test_calls { edit_instrument, edit_singer, saved_instrument, saved_singer }
 import ./test_company { Company }
 

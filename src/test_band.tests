@@ -6,7 +6,6 @@ import ../share/compass { piano_tones }
 import ./account { signed_in }
 import ./instruments
 import ./music/song { Heading, Remark }
-import ./note_fields { NotesText }
 import ./phrases
 import ./releases { Choice }
 import ./singers

@@ -1,5 +1,6 @@
 // "Update all", which releases a song's draft again for every singer whose release is out of date.
 import calls { Seen }
+import json { Json }
 import server/backend { Staff, Tx }
 import ../share/bidi { isolate }
 import ./draft_parts { arranged, is_out_of_date }
@@ -11,7 +12,7 @@ import ./state { Release, State }
 
 // A release that's out of date. `fingerprint` is of the parts that would replace it, and is none if
 // its shift no longer works. `left_out` names the instruments that would lose their whole part.
-pub data Stale {
+pub data OutOfDate {
   key number: Int,
   singer_id: Text,
   singer: Text,
@@ -20,9 +21,12 @@ pub data Stale {
   left_out: List<Text>,
 }
 
-// What a director is asked, and sends back as seen. `stale` has the lowest number first, and
+// What a director is asked, and sends back as seen. `out_of_date` has the lowest number first, and
 // `follows` is the song's latest release. `obstacle` says why there can't be an update.
-pub data Plan { song_id: Text, follows: Int, stale: List<Stale>, obstacle: Text? }
+pub data Plan { song_id: Text, follows: Int, out_of_date: List<OutOfDate>, obstacle: Text? }
+
+// A page that was opened before this field was renamed still works.
+pub Plan is Json { out_of_date as "stale" }
 
 export query plan(director: Staff, db: State, song_id: Text) -> Plan {
   claim succeeds == db.songs.has(song_id)
@@ -32,30 +36,30 @@ export query plan(director: Staff, db: State, song_id: Text) -> Plan {
 
   // It lists just the releases that are out of date, each once, and says what's true of each.
   claim if succeeds {
-    every it in result.stale { is_true_of(it, director, db, song_id) }
+    every it in result.out_of_date { is_true_of(it, director, db, song_id) }
   }
 
   claim every singer_id: Text {
     if succeeds and is_out_of_date(director, db, song_id, singer_id) {
-      any it in result.stale { it.singer_id == singer_id }
+      any it in result.out_of_date { it.singer_id == singer_id }
     }
   }
 
   claim if succeeds {
-    every i in 0..result.stale.size {
-      every j in 0..i { result.stale[j].number < result.stale[i].number }
+    every i in 0..result.out_of_date.size {
+      every j in 0..i { result.out_of_date[j].number < result.out_of_date[i].number }
     }
   }
 
   claim if succeeds {
     (result.obstacle is none)
-      == (not result.stale.is_empty()
+      == (not result.out_of_date.is_empty()
         and (any phrase in db.draft(director, song_id).phrases { phrase.is_sung })
-        and every it in result.stale { it.fingerprint is not none })
+        and every it in result.out_of_date { it.fingerprint is not none })
   }
 
   song = db.draft(director, song_id)
-  var found = List<Stale>()
+  var found = List<OutOfDate>()
   singer_ids = db.singers.all().keys()
   for done, singer_id in singer_ids {
     invariant every it in found {
@@ -69,17 +73,22 @@ export query plan(director: Staff, db: State, song_id: Text) -> Plan {
       }
     }
 
-    if stale_for(director, db, song_id, singer_id) is some(it) { found.push(it) }
+    if out_of_date_for(director, db, song_id, singer_id) is some(it) { found.push(it) }
   }
 
   spec unsorted = found
-  stale = found.sorted_by(it => it.number)
-  proof permutation_distinct(unsorted, stale, it => it.number)
-  Plan { song_id, follows: db.latest_number(song_id), stale, obstacle: obstacle(song, stale) }
+  out_of_date = found.sorted_by(it => it.number)
+  proof permutation_distinct(unsorted, out_of_date, it => it.number)
+  Plan {
+    song_id,
+    follows: db.latest_number(song_id),
+    out_of_date,
+    obstacle: obstacle(song, out_of_date),
+  }
 }
 
 // Returns none if the singer has no release on the stands, or it's up to date.
-fn stale_for(director: Staff, db: State, song_id: Str, singer_id: Str) -> Stale? {
+fn out_of_date_for(director: Staff, db: State, song_id: Str, singer_id: Str) -> OutOfDate? {
   claim if db.songs.has(song_id) { succeeds }
   claim if succeeds {
     (result is not none) == is_out_of_date(director, db, song_id, singer_id)
@@ -94,7 +103,7 @@ fn stale_for(director: Staff, db: State, song_id: Str, singer_id: Str) -> Stale?
   singer = try db.singers.get(singer_id)
   :out_of_date(replacement) =
     draft_parts.freshness(director, db, song_id, released) else return none
-  Stale {
+  OutOfDate {
     number,
     singer_id,
     singer: singer.name,
@@ -106,10 +115,10 @@ fn stale_for(director: Staff, db: State, song_id: Str, singer_id: Str) -> Stale?
 
 // One release that can't be made stops them all. Otherwise the players would have the right note
 // for one singer, and the wrong note for the next.
-fn obstacle(song: Song, stale: [Stale]) -> Text? {
-  if stale.is_empty() { return "Every release on the stands is up to date already." }
+fn obstacle(song: Song, out_of_date: [OutOfDate]) -> Text? {
+  if out_of_date.is_empty() { return "Every release on the stands is up to date already." }
   if song.sung_phrases().is_empty() { return "Mark a phrase as sung first." }
-  stuck = stale.filter(it => it.fingerprint is none)
+  stuck = out_of_date.filter(it => it.fingerprint is none)
   if stuck.is_empty() { return none }
   reasons = stuck.map(
     it => "The shift of release {it.number} no longer suits {isolate(it.singer)} and every instrument."
@@ -138,7 +147,7 @@ export mutation release_all(
   // The releases that the director was asked about take the next numbers, in that order. Each is on
   // the stands, with the message, and with the parts whose fingerprint was sent back.
   claim if succeeds {
-    result.size == asked.stale.size and every i, it in asked.stale {
+    result.size == asked.out_of_date.size and every i, it in asked.out_of_date {
       result[i].number == asked.follows + 1 + i
         and result[i].singer == it.singer
         and db.number_on_stands(asked.song_id, it.singer_id) == result[i].number
@@ -186,7 +195,7 @@ export mutation release_all(
     message: "These releases or their parts have changed since you saw them. Check them and try again.",
   )
 
-  releases = new_parts(director, db, song_id, current.stale).map(made => Release {
+  releases = new_parts(director, db, song_id, current.out_of_date).map(made => Release {
     arrangement: made,
     message,
     released_by: director.id,
@@ -204,24 +213,29 @@ export mutation release_all(
     }
   }
 
-  List.filled_by(current.stale.size, i => Released {
+  List.filled_by(current.out_of_date.size, i => Released {
     number: current.follows + 1 + i,
-    singer: current.stale[i].singer,
+    singer: current.out_of_date[i].singer,
   })
 }
 
 // The parts that replace each of them, in order. Call this only if there's no obstacle.
-fn new_parts(director: Staff, db: State, song_id: Str, stale: [Stale]) -> List<Arrangement> {
+fn new_parts(
+  director: Staff,
+  db: State,
+  song_id: Str,
+  out_of_date: [OutOfDate],
+) -> List<Arrangement> {
   claim if db.songs.has(song_id) { succeeds }
   claim if succeeds {
-    result.size == stale.size
-      and every i, it in stale { is_made_for(result[i], it, director, db, song_id) }
+    result.size == out_of_date.size
+      and every i, it in out_of_date { is_made_for(result[i], it, director, db, song_id) }
   }
 
   var all = List<Arrangement>()
-  for done, it in stale {
+  for done, it in out_of_date {
     invariant all.size == done
-      and every i in 0..done { is_made_for(all[i], stale[i], director, db, song_id) }
+      and every i in 0..done { is_made_for(all[i], out_of_date[i], director, db, song_id) }
 
     made = draft_parts.at_shift(director, db, song_id, it.singer_id, it.shift)
     all.push(made else panic("there's no obstacle"))
@@ -232,7 +246,7 @@ fn new_parts(director: Staff, db: State, song_id: Str, stale: [Stale]) -> List<A
 
 // ## What an update has to be
 
-spec fn is_true_of(it: Stale, director: Staff, db: State, song_id: Str) -> Bool {
+spec fn is_true_of(it: OutOfDate, director: Staff, db: State, song_id: Str) -> Bool {
   released = db.released(director, song_id, it.singer_id) else return false
   is_out_of_date(director, db, song_id, it.singer_id)
     and db.number_on_stands(song_id, it.singer_id) == it.number
@@ -248,7 +262,7 @@ spec fn is_true_of(it: Stale, director: Staff, db: State, song_id: Str) -> Bool 
 // Whether they're the draft's parts for this singer and shift, and so pass the store's rules.
 spec fn is_made_for(
   made: Arrangement,
-  it: Stale,
+  it: OutOfDate,
   director: Staff,
   db: State,
   song_id: Str,

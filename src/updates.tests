@@ -14,8 +14,8 @@ with scenarios, test_tabs
 
 fn correct_a(company: Company) { company.layali.retype("A", "D4 Ed F A") }
 
-fn stale_numbers(company: Company) -> List<Int> {
-  company.layali.update_plan().stale.map(it => it.number)
+fn numbers_to_update(company: Company) -> List<Int> {
+  company.layali.update_plan().out_of_date.map(it => it.number)
 }
 
 fn release_count(company: Company) -> Int {
@@ -31,7 +31,7 @@ test "an update goes in the order of the old numbers, and keeps each singer's sh
     company = set_up()
     expect company.layali.release(company.dalia.id, 4) == 3
     correct_a(company)
-    expect stale_numbers(company) == [2, 3]
+    expect numbers_to_update(company) == [2, 3]
     expect company.layali.update_all() == ["4 for Karim", "5 for Dalia"]
     expect ouds_a(company, company.karim) == "C4 D½♭4 E♭4 G4"
     expect ouds_a(company, company.dalia) == "E4 F½♯4 G4 B4"
@@ -47,7 +47,7 @@ test "a release that's up to date stays, with its confirmations, and so do other
 
     // This puts Sabah out of date too.
     edit_singer(company.director, karim.id, singer => { singer.clef = :tenor })
-    expect stale_numbers(company) == [2] and layali.update_all() == ["4 for Karim"]
+    expect numbers_to_update(company) == [2] and layali.update_all() == ["4 for Karim"]
     expect oud.list()
       == ["Layali for Dalia: 3 read", "Layali for Karim: 4 unread", "Sabah for Karim: 1 unread"]
     expect karim.sheet(sabah, karim.id).clef is :treble
@@ -142,7 +142,7 @@ test "a caller can't choose the shifts, or leave a singer out" {
     company = set_up()
     correct_a(company)
     var forged = company.layali.update_plan()
-    if each(true, false) { forged.stale[0].shift = 4 } else { _ = forged.stale.pop() }
+    if each(true, false) { forged.out_of_date[0].shift = 4 } else { _ = forged.out_of_date.pop() }
     expect company.director.send(Server.updates.release_all(Seen.of(forged), "")) fails e
       and e.code == "changed_elsewhere"
   })

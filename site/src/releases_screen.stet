@@ -22,7 +22,7 @@ view ReleasesScreen(id: Text) at "/songs/{id}/releases" in Shell {
 
   <main class="flow">
     <SongHeader song={@song}/>
-    if not @plan.stale.is_empty() { <UpdateButton plan={@plan}/> }
+    if not @plan.out_of_date.is_empty() { <UpdateButton plan={@plan}/> }
     for current in @song.on_stands key current.summary.number {
       <CurrentRelease
         song_id={id}

@@ -14,7 +14,7 @@ pub view UpdateButton(plan: Plan) {
   var is_asking = false
 
   <div class="row">
-    <p>"{plan.stale.size.with_noun("release is", "releases are")} out of date."</p>
+    <p>"{plan.out_of_date.size.with_noun("release is", "releases are")} out of date."</p>
     <button class="primary end" on.click={@is_asking = true}>
       <Icon name={icons.refresh_cw}/>"Update all"
     </button>
@@ -31,7 +31,7 @@ pub view UpdateButton(plan: Plan) {
       >
         <h2>"Update these releases?"</h2>
         <ul>
-          for it in plan.stale {
+          for it in plan.out_of_date {
             <li>
               "Release {it.number} for " <bdi>{it.singer}</bdi> ", {note.describe_move(it.shift)}"
             </li>
@@ -57,7 +57,9 @@ pub view UpdateButton(plan: Plan) {
   }
 }
 
-fn left_out(plan: Plan) -> List<Text> { Set.of(plan.stale.flat_map(it => copy it.left_out)).keys() }
+fn left_out(plan: Plan) -> List<Text> {
+  Set.of(plan.out_of_date.flat_map(it => copy it.left_out)).keys()
+}
 
 fn describe(released: [Released]) -> Text {
   each_one = released.map(it => "release {it.number} for {isolate(it.singer)}")
