@@ -69,6 +69,12 @@ export mutation release(
     fail calls.invalid("Those parts are on the stands already.")
   }
 
+  // The store's rules need these of a new release.
+  prove db.is_whole_draft(song_id, made)
+  prove every part in made.parts {
+    db.instruments.row(part.id) is some(instrument) and part.is_playable(instrument.compass)
+  }
+
   db.put_on_stands(song_id, Release {
     arrangement: made,
     message,

@@ -1,4 +1,4 @@
-// These tests break each rule in state.stet on purpose. The mutations never do, so nothing else
+// These tests break each of the store's rules on purpose. The mutations never do, so nothing else
 // would notice if a rule were weakened or removed.
 import time
 import ../share/note
