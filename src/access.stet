@@ -1,9 +1,10 @@
-// Who may see what. Exports get their drafts from these functions, and don't test the caller
-// themselves. Only a director's call is given a `Staff`.
+// Who may see a draft, a release or a part. Exports get those from these functions, and don't test
+// the caller themselves. Only a director's call is given a `Staff`. Nothing here saves anything.
 part of state
 
 // ## Drafts
 
+// Every draft, of a song or of a concert, is saved as a `Private` row with this owner.
 const directors = "directors"
 
 // This is an export's only way to look inside a draft, as a claim in main.stet shows.
@@ -15,105 +16,6 @@ fn look_inside<T>(stored: Private<T>) -> read T {
   from stored
 
   stored.read(private_rows.read_as(stored.owner)) else never
-}
-
-pub fn State.draft(self, director: Staff, id: Str) -> Song {
-  claim succeeds == @songs.has(id)
-  claim if succeeds {
-    @songs.row(id) is some(stored) and result == look_inside(stored)
-  }
-
-  open_draft(director, @songs.get(id) else fail calls.not_found("That song has been removed."))
-}
-
-// Every song's id and draft.
-pub fn State.drafts(self, director: Staff) -> List<(Text, Song)> {
-  @songs.all().map(row => (row.key(), open_draft(director, row.value())))
-}
-
-// The first draft that has a phrase for this instrument.
-pub fn State.draft_using(self, director: Staff, instrument_id: Str) -> Song? {
-  claim (result is none) == every id: Text {
-    if @songs.row(id) is some(stored) { not look_inside(stored).has_phrase_for(instrument_id) }
-  }
-
-  @songs.all()
-    .values()
-    .first_where(stored => open_draft(director, stored).has_phrase_for(instrument_id))
-    .map(stored => open_draft(director, stored))
-}
-
-// Whether these parts have all of the song's draft, and nothing else.
-pub spec fn State.is_whole_draft(self, song_id: Str, made: Arrangement) -> Bool {
-  stored = @songs.row(song_id) else return false
-  made.is_copied_from(look_inside(stored)) and every id: Text {
-    if @instruments.has(id) and look_inside(stored).has_phrase_for(id) { made.has_part(id) }
-  }
-}
-
-pub fn State.save_draft(edit self, id: Str, take song: Song) {
-  claim @songs.row(id) is some(stored) and identical(look_inside(stored), song)
-
-  @songs.put(id, Private(directors, song))
-}
-
-// ## Concerts
-
-pub fn State.concert_draft(self, director: Staff, id: Str) -> Concert {
-  claim succeeds == @concerts.has(id)
-  claim if succeeds {
-    @concerts.row(id) is some(stored) and result == look_inside(stored)
-  }
-
-  open_draft(
-    director,
-    @concerts.get(id) else fail calls.not_found("That concert has been removed."),
-  )
-}
-
-// The ids of the concerts that list the song or the singer that has this id.
-pub fn State.concerts_listing(self, director: Staff, id: Str) -> List<Text> {
-  claim every concert_id: Text { result.has(concert_id) == @concert_lists(concert_id, id) }
-
-  (@concerts.all().keys() + @published.all().keys()).filter(concert_id => {
-    (@concerts.get(concert_id) is some(stored) and open_draft(director, stored).lists(id))
-      or (@published.get(concert_id) is some(publication) and publication.concert.lists(id))
-  })
-}
-
-spec fn State.concert_lists(self, concert_id: Str, id: Str) -> Bool {
-  (@concerts.row(concert_id) is some(stored) and look_inside(stored).lists(id))
-    or (@published.row(concert_id) is some(publication) and publication.concert.lists(id))
-}
-
-pub fn State.save_concert(edit self, id: Str, take concert: Concert) {
-  claim @concerts.row(id) is some(stored) and identical(look_inside(stored), concert)
-
-  @concerts.put(id, Private(directors, concert))
-}
-
-// State's `published` is private, so this is how a director's call reads it.
-pub fn State.publication(self, _director: Staff, id: Str) -> Published? { @published.get(id) }
-
-// This is for claims, which never run, so it needs no permission.
-pub spec fn State.saved_publication(self, id: Str) -> Published? { @published.row(id) }
-
-// A claim in main.stet lists who calls this.
-pub fn State.publish(edit self, id: Str, take publication: Published) {
-  @published.put(id, publication)
-}
-
-pub fn State.remove_concert(edit self, id: Str) {
-  @concerts.remove(id)
-  @published.remove(id)
-}
-
-// Whether any concert, as drafted or as published, lists the song or the singer that has this id.
-fn State.is_listed(self, id: Str) -> Bool {
-  claim result == any concert_id: Text { @concert_lists(concert_id, id) }
-
-  @concerts.all().values().any(stored => look_inside(stored).lists(id))
-    or @published.all().values().any(it => it.concert.lists(id))
 }
 
 // ## Releases

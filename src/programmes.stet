@@ -1,5 +1,64 @@
-// Who may see a published concert, and what of it. This goes on from access.stet.
+// The concerts in the store: how they're saved, and who may see what of them.
 part of state
+
+// A concert's draft as it was then, so later edits don't show in a booklet.
+pub data Published { concert: Concert, at: Moment }
+
+// ## Saving, publishing and removing
+
+pub fn State.save_concert(edit self, id: Str, take concert: Concert) {
+  claim @concerts.row(id) is some(stored) and identical(look_inside(stored), concert)
+
+  @concerts.put(id, Private(directors, concert))
+}
+
+// A claim in main.stet lists who calls these two.
+pub fn State.publish(edit self, id: Str, take publication: Published) {
+  @published.put(id, publication)
+}
+
+pub fn State.remove_concert(edit self, id: Str) {
+  @concerts.remove(id)
+  @published.remove(id)
+}
+
+// Whether any concert, as drafted or as published, lists the song or the singer that has this id.
+// The rule against removing one asks this.
+fn State.is_listed(self, id: Str) -> Bool {
+  claim result == any concert_id: Text { @concert_lists(concert_id, id) }
+
+  @concerts.all().values().any(stored => look_inside(stored).lists(id))
+    or @published.all().values().any(it => it.concert.lists(id))
+}
+
+// ## What a director may see
+
+pub fn State.concert_draft(self, director: Staff, id: Str) -> Concert {
+  claim succeeds == @concerts.has(id)
+  claim if succeeds {
+    @concerts.row(id) is some(stored) and result == look_inside(stored)
+  }
+
+  open_draft(
+    director,
+    @concerts.get(id) else fail calls.not_found("That concert has been removed."),
+  )
+}
+
+// The ids of the concerts that list the song or the singer that has this id.
+pub fn State.concerts_listing(self, director: Staff, id: Str) -> List<Text> {
+  claim every concert_id: Text { result.has(concert_id) == @concert_lists(concert_id, id) }
+
+  (@concerts.all().keys() + @published.all().keys()).filter(concert_id => {
+    (@concerts.get(concert_id) is some(stored) and open_draft(director, stored).lists(id))
+      or (@published.get(concert_id) is some(publication) and publication.concert.lists(id))
+  })
+}
+
+// State's `published` is private, so this is how a director's call reads it.
+pub fn State.publication(self, _director: Staff, id: Str) -> Published? { @published.get(id) }
+
+// ## What a musician may see
 
 // An item as every booklet has it. Its names are from its release, since a song's draft is private.
 pub data Billed {
@@ -122,6 +181,14 @@ fn State.last_number(self, song_id: Str, singer_id: Str) -> Int? {
 }
 
 // ## What the claims mean
+
+// This is for claims, which never run, so it needs no permission.
+pub spec fn State.saved_publication(self, id: Str) -> Published? { @published.row(id) }
+
+spec fn State.concert_lists(self, concert_id: Str, id: Str) -> Bool {
+  (@concerts.row(concert_id) is some(stored) and look_inside(stored).lists(id))
+    or (@published.row(concert_id) is some(publication) and publication.concert.lists(id))
+}
 
 pub spec fn State.may_open(self, user: User, id: Str) -> Bool {
   @saved_publication(id) is some(saved) and (user.role >= 5 or @takes_part(user.id, saved.concert))

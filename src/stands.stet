@@ -194,13 +194,6 @@ pub fn State.take_off_stands(edit self, song_id: Str, number: Int) {
   })
 }
 
-pub fn State.remove_song(edit self, song_id: Str) {
-  @songs.remove(song_id)
-  @on_stands.remove(song_id)
-  _ = @releases.remove_range(:under(song_id))
-  _ = @receipts.remove_range(:under(song_id))
-}
-
 // Whether the instruments, as they're recorded now, can play every note of a release.
 fn State.can_play(self, song_id: Str, number: Int) -> Bool {
   claim result

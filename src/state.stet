@@ -1,6 +1,7 @@
 // What the server saves, and the rules that it follows. Rows are held in memory, and each change is
 // synced to a log on disk before the reply is sent.
 part access
+part drafts
 part programmes
 part rules
 part stands
@@ -45,9 +46,6 @@ pub ReleaseIndexes is store.Indexes<(Text, Int), Release> {
     for it in release.arrangement.parts { @part.add(it.id) }
   }
 }
-
-// A concert's draft as it was then, so later edits don't show in a booklet.
-pub data Published { concert: Concert, at: Moment }
 
 pub type State {
   // By user id. Show these to others, and not email addresses.
