@@ -2,7 +2,7 @@ import calls { Edit, Seen }
 import server/access_test { Customer }
 import server/scenarios { TestClient, anonymous }
 import server/two_worlds
-import ./account { joined, signed_in }
+import ./account { signed_in }
 import ./booklets
 import ./concerts
 import ./instruments
@@ -182,7 +182,7 @@ fn try_directors_writes(director: TestClient, outsiders: [TestClient]) {
 // Each musician has an instrument, a released song and a concert of their own, on one server.
 fn set_up_users(name: Str) -> Customer {
   ((musician, musician_id), director) = (invited(name), signed_in("director"))
-  signed_out = joined("old-{name}")
+  signed_out = invited("old-{name}").0
   expect signed_out.post("/_calls/sign_out", "").status() == 204
   (leaver, leaver_id) = invited("left-{name}", :director)
   release_song_for(director, name, players: [musician_id, leaver_id])

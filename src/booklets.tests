@@ -1,7 +1,6 @@
 import calls { Edit, Seen }
 import test_tabs { BrowserTab, css }
 import server/scenarios { TestClient, becomes_true, wait }
-import ./account { joined }
 import ./concerts
 import ./main { play }
 import ./music/song { Heading }
@@ -71,7 +70,7 @@ test "a published concert is one booklet, with each reader's own parts and rests
       "2. Sabah for Karim: You rest",
       "3. Layali for Karim: You rest",
     ]
-    expect is_hidden_from(joined("mal"), concert)
+    expect is_hidden_from(invited("mal").0, concert)
   })
 }
 

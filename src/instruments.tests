@@ -1,6 +1,6 @@
 import test_tabs { css }
 import server/scenarios { TestClient }
-import ./account { joined, signed_in }
+import ./account { signed_in }
 import ./main { play }
 import ./people { invited }
 import ./test_calls { oud, saved_instrument }
@@ -69,7 +69,7 @@ test "a screen that's out of date can't overwrite or remove an instrument" {
 
 test "a musician can't see or add instruments" {
   play(() => {
-    ann = joined("ann")
+    ann = invited("ann").0
     expect ann.send(Server.instruments.list()) fails e and e.kind is :forbidden
     expect ann.send(Server.instruments.add(oud())) fails e and e.kind is :forbidden
   })

@@ -3,9 +3,9 @@ import tasks
 import test_tabs { css }
 import server/scenarios { TestClient, anonymous, becomes_true, kill, start, wait }
 import ../share/typing { write_notes }
-import ./account { joined }
 import ./main { play }
 import ./music/song { Heading }
+import ./people { invited }
 import ./phrases
 import ./songs
 import ./test_band { Band, set_up }
@@ -73,7 +73,7 @@ test "nobody reads a part that isn't theirs, or that's no longer theirs" {
   play(() => {
     band = set_up()
     _ = band.release(0)
-    stranger = joined("mal")
+    stranger = invited("mal").0
     expect stranger.send(Server.parts.mine()).is_empty()
     for (reader, part_id) in [
       (stranger, band.oud.id),
@@ -319,7 +319,7 @@ test "a musician who's left out of a release is told, and isn't shown their old 
 test "a newcomer is told what to do, and a director starts at the songs" with test_tabs {
   play(() => {
     band = set_up()
-    expect joined("mal").open_tab("/").has_text(css("main"), "Ask the director")
+    expect invited("mal").0.open_tab("/").has_text(css("main"), "Ask the director")
     expect band.director.open_tab("/").address() == "/songs"
   })
 }

@@ -1,10 +1,11 @@
 import tasks
 import test_tabs { css }
 import server/scenarios { TestClient, wait }
-import ./account { joined, signed_in }
+import ./account { signed_in }
 import ./instruments
 import ./main { play }
 import ./music/song { Heading }
+import ./people { invited }
 import ./songs
 import ./test_band
 import ./test_calls { oud, remove_instrument, saved_instrument, sung }
@@ -128,7 +129,7 @@ test "an instrument can't be removed while a song uses it" {
 
 test "a musician can't see or change a draft" {
   play(() => {
-    (song_id, ann) = (new_song(signed_in("director")), joined("ann"))
+    (song_id, ann) = (new_song(signed_in("director")), invited("ann").0)
     expect ann.send(Server.songs.list()) fails e and e.kind is :forbidden
     expect ann.send(Server.phrases.list(song_id)) fails e and e.kind is :forbidden
     expect ann.send(Server.phrases.add(song_id, sung("a", "C4"))) fails e and e.kind is :forbidden

@@ -1,16 +1,17 @@
 import calls { Seen }
 import test_tabs { css }
 import server/scenarios
-import ./account { joined, signed_in }
+import ./account { signed_in }
 import ./concerts
 import ./main { play }
+import ./people { invited }
 import ./releases
 import ./shifts
 import ./test_calls { draft_concert }
 
 test "a director loads the sample, but only into an empty book" with scenarios, test_tabs {
   play(() => {
-    expect joined("ann").send(Server.sample.load()) fails e and e.kind is :forbidden
+    expect invited("ann").0.send(Server.sample.load()) fails e and e.kind is :forbidden
     director = signed_in("director")
     tab = director.open_tab("/songs")
     tab.click("Load a sample ensemble")

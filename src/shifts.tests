@@ -1,12 +1,13 @@
 import calls { Edit, Seen }
 import test_tabs { BrowserTab, css }
 import server/scenarios
-import ./account { joined, signed_in }
+import ./account { signed_in }
 import ./main { play }
 import ./music/song { Heading }
 import ./phrases
 import ./test_band { set_up }
 import ./parts
+import ./people { invited }
 import ./singers
 import ./songs
 import ./test_calls { add_song, edit_instrument, sung }
@@ -143,7 +144,7 @@ test "with no singers there's nothing to rank, but a song that has gone is still
 test "a musician can't rank a draft" {
   play(() => {
     band = set_up()
-    expect joined("mal").send(Server.shifts.options(band.layali.id, none, none)) fails e
+    expect invited("mal").0.send(Server.shifts.options(band.layali.id, none, none)) fails e
       and e.kind is :forbidden
   })
 }

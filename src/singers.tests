@@ -1,7 +1,8 @@
 import test_tabs { css }
 import server/scenarios
-import ./account { joined, signed_in }
+import ./account { signed_in }
 import ./main { play }
+import ./people { invited }
 import ./test_calls { dalia, remove_singer }
 import ./test_company
 
@@ -69,7 +70,7 @@ test "a singer's removal is refused with advice to withdraw their release, and n
 
 test "a musician can't see or add singers" {
   play(() => {
-    ann = joined("ann")
+    ann = invited("ann").0
     expect ann.send(Server.singers.list()) fails e and e.kind is :forbidden
     expect ann.send(Server.singers.add(dalia())) fails e and e.kind is :forbidden
   })
