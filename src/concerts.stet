@@ -4,6 +4,7 @@ import unicode
 import server/backend { Staff, Tx }
 import ../share/bidi { isolate }
 import ../share/concert_limits { most_items }
+import ../share/wording { quoted, song_for_singer }
 import ./history { OnStands }
 import ./music/concert { Billing, Concert, Item }
 import ./state { Published, State }
@@ -145,9 +146,8 @@ export mutation publish(director: Staff, edit db: State, edit tx: Tx, seen: Seen
   if draft.items.is_empty() { fail calls.invalid("Add an item before you publish.") }
   missing = draft.items.filter(it => db.number_on_stands(it.song_id, it.singer_id) is none)
   if not missing.is_empty() {
-    names = missing
-      .map(it => slot(director, db, it))
-      .map(it => "“{isolate(it.title)}” for {isolate(it.singer)}")
+    names =
+      missing.map(it => slot(director, db, it)).map(it => song_for_singer(it.title, it.singer))
     fail calls.invalid(
       "There's no release on the stands of {Set.of(names).into_list().join(", ")}."
     )
@@ -172,23 +172,28 @@ export mutation remove(director: Staff, edit db: State, seen: Seen<Listed>) {
   db.remove_concert(id)
 }
 
-// Refuses to remove the song or the singer that has this id, if any concert lists it. `name` has
-// been isolated.
-pub fn check_unlisted(director: Staff, db: State, id: Str, name: Str) {
+// Refuses to remove the song or the singer that has this id, if any concert lists it.
+pub fn check_unlisted(director: Staff, db: State, id: Str) {
   listing = db.concerts_listing(director, id)
   if listing.is_empty() { return }
-  names = list(director, db).filter(it => listing.has(it.id)).map(name_concert).join(", ")
+  name = if db.singers.get(id) is some(singer) {
+    isolate(singer.name)
+  } else {
+    quoted(db.draft(director, id).heading.title)
+  }
+
+  concerts = list(director, db).filter(it => listing.has(it.id)).map(name_concert).join(", ")
   fail calls.invalid(
-    "{name} is listed in {names}. Take those items out, and publish again if need be, or else remove the concert."
+    "{name} is listed in {concerts}. Take those items out, and publish again if need be, or else remove the concert."
   )
 }
 
 fn name_concert(concert: Listed) -> Text {
   name = concert.billing.name
   if concert.published?.billing.name is some(earlier) and earlier != name {
-    "“{isolate(name)}” (published as “{isolate(earlier)}”)"
+    "{quoted(name)} (published as {quoted(earlier)})"
   } else {
-    "“{isolate(name)}”"
+    quoted(name)
   }
 }
 

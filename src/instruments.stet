@@ -6,6 +6,7 @@ import ../share/bidi { isolate }
 import ../share/compass { Clef, Compass, every_tone }
 import ../share/note { Tone }
 import ../share/typing
+import ../share/wording { quoted, song_for_singer }
 import ./account
 import ./music/ensemble { Instrument, Name }
 import ./note_fields { NotesText }
@@ -93,7 +94,7 @@ export mutation remove(director: Staff, edit db: State, seen: Seen<Listed>) {
   seen.check_unchanged(listed(db, id, saved))
   if db.draft_using(director, id)?.heading.title is some(title) {
     fail calls.invalid(
-      "{isolate(saved.name)} plays in “{isolate(title)}”. Take it out of that song's phrases first."
+      "{isolate(saved.name)} plays in {quoted(title)}. Take it out of that song's phrases first."
     )
   }
 
@@ -106,8 +107,9 @@ fn check_stands(db: State, director: Staff, name: Str) {
   (song_id, number) = db.unplayable_releases().first() else return
   title = db.draft(director, song_id).heading.title
   release = db.release(director, song_id, number) else panic("it's on the stands")
+  needed_in = song_for_singer(title, release.arrangement.voice.name)
   fail calls.invalid(
-    "{isolate(name)} would be unable to play its released part in “{isolate(title)}” for {isolate(release.arrangement.voice.name)}. Withdraw or replace that release first."
+    "{isolate(name)} would be unable to play its released part in {needed_in}. Withdraw or replace that release first."
   )
 }
 

@@ -4,6 +4,7 @@ import server/backend { Staff, Tx }
 import ../share/bidi { isolate }
 import ../share/compass { Clef, Range }
 import ../share/note { Note }
+import ../share/wording { quoted }
 import ./concerts
 import ./music/ensemble { Name, Singer }
 import ./note_fields { NotesText }
@@ -43,11 +44,11 @@ export mutation remove(director: Staff, edit db: State, seen: Seen<Listed>) {
   id = seen.value.id
   saved = db.singers.get(id) else return
   seen.check_unchanged(listed(db, id, saved))
-  concerts.check_unlisted(director, db, id, isolate(saved.name))
+  concerts.check_unlisted(director, db, id)
   if db.songs_released_for(id).first() is some(song_id) {
     released = db.released(director, song_id, id) else never
     fail calls.invalid(
-      "“{isolate(released.heading.title)}” is released for {isolate(saved.name)}. Withdraw that release first."
+      "{quoted(released.heading.title)} is released for {isolate(saved.name)}. Withdraw that release first."
     )
   }
 

@@ -2,7 +2,6 @@
 import calls { Edit, Seen }
 import unicode
 import server/backend { Staff, Tx }
-import ../share/bidi { isolate }
 import ./concerts
 import ./fingerprint
 import ./history { OnStands }
@@ -60,9 +59,8 @@ export mutation remove(director: Staff, edit db: State, seen: Seen<Listed>) {
 
   id = seen.value.id
   if not db.songs.has(id) { return }
-  draft = db.draft(director, id)
-  seen.check_unchanged(listed(director, db, id, draft))
-  concerts.check_unlisted(director, db, id, "“{isolate(draft.heading.title)}”")
+  seen.check_unchanged(listed(director, db, id, db.draft(director, id)))
+  concerts.check_unlisted(director, db, id)
   db.remove_song(id)
 }
 

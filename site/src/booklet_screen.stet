@@ -2,12 +2,13 @@
 import locale
 import ../../share/bidi { isolate }
 import ../../share/note
+import ../../share/wording { in_a_list }
 import ../../src/booklets { Page }
 import ../../src/parts { Sheet }
 import ./layout { Shell }
 import ./marked_part { MarkedPart }
-import ./part_screen { Message, PrintButton, Receipt, ReleaseStamp }
-import ./song_header { describe_key }
+import ./naming { describe_key }
+import ./part_views { Message, PrintButton, Receipt, ReleaseStamp }
 
 // A director gives the `part` whose booklet they want.
 view BookletScreen(id: Text, part: Text? = none) at "/booklets/{id}" in Shell {
@@ -21,7 +22,7 @@ view BookletScreen(id: Text, part: Text? = none) at "/booklets/{id}" in Shell {
       <hgroup>
         <h1><bdi>{@billing.name}</bdi></h1>
         <p class="date">{locale.date(@billing.date, style: :full)}</p>
-        if not @owners.is_empty() { <p class="owner">"For {marked_part.in_a_list(@owners)}"</p> }
+        if not @owners.is_empty() { <p class="owner">"For {in_a_list(@owners)}"</p> }
         <p class="published">"Published {locale.date_time(@booklet.published_at)}"</p>
       </hgroup>
       <PrintButton/>

@@ -8,16 +8,16 @@ import widgets/dialog
 import ../../share/bidi { isolate }
 import ../../share/concert_limits { most_items }
 import ../../share/note
+import ../../share/wording { in_a_list, quoted }
 import ../../src/concerts { Listed, Slot }
 import ../../src/instruments
 import ../../src/singers
 import ../../src/songs
-import ./concerts_screen { PublishedBadge, has_edits }
 import ./concert_forms { ConcertEditor, NewItemForm }
 import ./form_parts { RowButtons }
 import ./layout { Shell }
-import ./marked_part
-import ./song_header { describe_key }
+import ./naming { describe_key }
+import ./published_badge { PublishedBadge, has_edits }
 
 view ConcertScreen(id: Text) at "/concerts/{id}" in Shell {
   live plan = await Server.concerts.plan(id)
@@ -112,7 +112,7 @@ view ConcertHeader(concert: Listed) {
   var is_editing = false
 
   fn remove() {
-    question = "Remove “{isolate(@billing.name)}”?"
+    question = "Remove {quoted(@billing.name)}?"
     detail = "Its booklets go too. Every release stays as it is."
     if await dialog.confirm(question, detail: detail, accept: "Remove", is_destructive: true) {
       await Server.concerts.remove(@decision.seen)
@@ -132,7 +132,7 @@ view ConcertHeader(concert: Listed) {
     <PublishedBadge concert={concert}/>
     <span class="muted">
       if concert.published is some(published) {
-        "The musicians have “{isolate(published.billing.name)}” as it was published on {locale.date_time(published.at)}."
+        "The musicians have {quoted(published.billing.name)} as it was published on {locale.date_time(published.at)}."
       } else {
         "The musicians see nothing of it until you publish it."
       }
@@ -179,7 +179,7 @@ view SlotRow(number: Int, slot: Slot) {
           "Everyone who signs in for a part has read it."
         } else {
           awaited = slot.awaited.map(it => "{isolate(it.name)} ({isolate(it.part_name)})")
-          "Waiting for {marked_part.in_a_list(awaited)}"
+          "Waiting for {in_a_list(awaited)}"
         }
       </p>
     } else {

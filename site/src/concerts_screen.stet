@@ -4,6 +4,7 @@ import locale
 import ../../src/concerts { Listed }
 import ./concert_forms { NewConcertForm }
 import ./layout { Shell }
+import ./published_badge { PublishedBadge }
 
 view ConcertsScreen() at "/concerts" in Shell {
   live all = await Server.concerts.list()
@@ -39,17 +40,4 @@ view ConcertTile(concert: Listed) {
       <p class="row tile-status"><PublishedBadge concert={concert}/></p>
     </a>
   </li>
-}
-
-pub view PublishedBadge(concert: Listed) {
-  if concert.published is none {
-    <span class="badge">"Draft"</span>
-  } else {
-    <span class="badge success">"Published"</span>
-    if has_edits(concert) { <span class="badge warning">"Edited since"</span> }
-  }
-}
-
-pub fn has_edits(concert: Listed) -> Bool {
-  concert.published is some(it) and (it.billing != concert.billing or it.items != concert.items)
 }

@@ -7,7 +7,7 @@ import ../../src/account
 import ../../src/booklets { Notice }
 import ../../src/parts { Entry }
 import ./layout { Shell }
-import ./song_header { describe_key }
+import ./naming { describe_key }
 
 view HomeScreen() at "/" in Shell {
   live me = await Server.account.me()

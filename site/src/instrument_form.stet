@@ -6,6 +6,7 @@ import widgets/dialog
 import ../../share/bidi { isolate }
 import ../../share/compass { Clef, every_tone, piano_tones }
 import ../../share/note { Tone }
+import ../../share/wording { song_for_singer }
 import ../../src/instruments { Clash, Details, Listed }
 import ../../src/people { Person }
 import ./form_parts { ClefField, FormButtons, FormDialog, NoteField, TypingHint }
@@ -55,7 +56,7 @@ pub view InstrumentEditor(instrument: Listed, people: List<Person>, on.close) {
 }
 
 fn agrees_to_withdraw(clashes: [Clash]) -> Bool {
-  titles = clashes.map(it => "“{isolate(it.title)}” for {isolate(it.singer)}").join(", ")
+  titles = clashes.map(it => song_for_singer(it.title, it.singer)).join(", ")
   await dialog.confirm(
     "Withdraw {clashes.size.with_noun("release", "releases")}?",
     detail: "This takes away a note that's needed in {titles}. Nobody will have a part there until you release again.",

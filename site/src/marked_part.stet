@@ -2,6 +2,7 @@
 import ../../share/bidi { isolate }
 import ../../share/compass { Clef }
 import ../../share/note
+import ../../share/wording { in_a_list }
 import ../../src/music/changes { Difference, Mark, Marked, MarkedLine }
 import ../../src/parts { OtherSinger }
 import ./naming
@@ -93,11 +94,6 @@ fn name_numbers(sorted: [Int]) -> Text {
   }
 
   "{if sorted.size == 1 { "release" } else { "releases" }} {in_a_list(names)}"
-}
-
-pub fn in_a_list(names: [Text]) -> Text {
-  if names.size <= 1 { return names.join("") }
-  "{names[..names.size - 1].join(", ")} and {names[names.size - 1]}"
 }
 
 view Line(line: MarkedLine, clef: Clef, others: List<OtherSinger>, heading_level: Int) {

@@ -1,15 +1,12 @@
 // One musician's part of a song, from the release that's on the stands for one singer.
-import browser
-import calls
-import icons { Icon }
-import locale
 import router
 import ../../share/bidi { isolate }
 import ../../share/note
-import ../../src/parts { Comparison, Cover, Entry, Sheet }
+import ../../src/parts { Comparison, Sheet }
 import ./layout { Shell }
 import ./marked_part { MarkedPart }
-import ./song_header { describe_key }
+import ./naming { describe_key }
+import ./part_views { Message, PrintButton, Receipt, ReleaseStamp }
 
 view PartScreen(
   song_id: Text,
@@ -70,13 +67,6 @@ fn comparison(release: Int?, since: Int?) -> Comparison? {
   Comparison { release: try release, since: try since }
 }
 
-// Musicians can check by this that they're all on the same release, even on paper.
-pub view ReleaseStamp(cover: Cover) {
-  <p class="stamp">
-    <strong>"Release {cover.number}"</strong> <small>{locale.date_time(cover.released_at)}</small>
-  </p>
-}
-
 view SincePicker(sheet: Sheet, release: Int) {
   fn choose(option: Text) {
     entry = sheet.entry
@@ -106,37 +96,4 @@ view SincePicker(sheet: Sheet, release: Int) {
       </select>
     </label>
   </div>
-}
-
-pub view Message(cover: Cover) {
-  if not cover.message.is_blank() {
-    <p class="alert primary message">
-      <Icon name={icons.message_square}/><bdi>{cover.message}</bdi>
-    </p>
-  }
-}
-
-pub view PrintButton() {
-  <button class="end print" on.click={window.print()}><Icon name={icons.printer}/>"Print"</button>
-}
-
-pub view Receipt(entry: Entry, number: Int) {
-  match entry.receipt {
-    :unread => <ConfirmButton entry={entry} number={number}/>
-    :read => <span class="status success">
-      "The director can see that you've read release {number}."
-    </span>
-    :not_asked => {}
-  }
-}
-
-view ConfirmButton(entry: Entry, number: Int) {
-  live decision = calls.deciding_on(number)
-
-  <button
-    class="primary"
-    on.click={await Server.parts.confirm(entry.song_id, entry.part_id, @decision.seen)}
-  >
-    "I've read release {number}"
-  </button>
 }

@@ -2,6 +2,7 @@
 import widgets/tabs
 import ../../share/bidi { isolate }
 import ../../share/note
+import ../../share/wording { in_a_list }
 import ../../src/shifts { Chosen }
 import ./marked_part { MarkedPart }
 
@@ -40,6 +41,6 @@ pub view LeftOut(names: List<Text>) {
   parts = if names.size == 1 { "its whole part" } else { "their whole parts" }
 
   <p class="alert warning left-out">
-    "{marked_part.in_a_list(names.map(it => isolate(it)))} would lose {parts}."
+    "{in_a_list(names.map(it => isolate(it)))} would lose {parts}."
   </p>
 }

@@ -4,9 +4,8 @@ import ../../share/note
 import ../../src/music/ranking { Obstacle, Ranked }
 import ../../src/shifts { Options }
 import ../../src/songs
-import ./naming
+import ./naming { describe_key }
 import ./ruler { Bar, Ruler, VoiceBars }
-import ./song_header { describe_key }
 
 pub view RankedList(song: songs.Listed, options: Options) {
   live playable = options.ranked.filter(it => it.obstacles.is_empty())

@@ -11,7 +11,8 @@ import ../../src/releases
 import ../../src/songs
 import ../../src/updates
 import ./layout { Shell }
-import ./song_header { SongHeader, describe_key }
+import ./naming { describe_key }
+import ./song_header { SongHeader }
 import ./update_button { UpdateButton }
 
 view ReleasesScreen(id: Text) at "/songs/{id}/releases" in Shell {

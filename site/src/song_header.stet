@@ -3,20 +3,14 @@ import calls
 import editing { Draft }
 import router
 import widgets/dialog
-import ../../share/bidi { isolate }
 import ../../share/compass { every_tone }
-import ../../share/note { Tone }
+import ../../share/note
+import ../../share/wording { quoted }
 import ../../src/music/song { Heading }
 import ../../src/songs { Listed }
 import ./form_parts { FormButtons, FormDialog, RowButtons }
 import ./layout { Field }
-import ./naming
-
-// Says what a song is in, as in "Bayati on D".
-pub fn describe_key(maqam: Str, tonic: Tone) -> Text {
-  name = note.plain(tonic).tone_name(naming.chosen)
-  if maqam.is_blank() { "On {name}" } else { "{isolate(maqam.trim())} on {name}" }
-}
+import ./naming { describe_key }
 
 pub view SongHeader(song: Listed) {
   live decision = calls.deciding_on(song)
@@ -24,7 +18,7 @@ pub view SongHeader(song: Listed) {
   var is_editing = false
 
   fn remove() {
-    question = "Remove “{isolate(@title)}”?"
+    question = "Remove {quoted(@title)}?"
     detail = "Its phrases and releases go too, and so do the musicians' parts."
     if await dialog.confirm(question, detail: detail, accept: "Remove", is_destructive: true) {
       await Server.songs.remove(@decision.seen)

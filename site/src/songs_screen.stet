@@ -5,7 +5,8 @@ import ../../share/bidi { isolate }
 import ../../src/sample
 import ../../src/songs { Listed }
 import ./layout { Shell }
-import ./song_header { NewSongForm, describe_key }
+import ./naming { describe_key }
+import ./song_header { NewSongForm }
 
 view SongsScreen(edit search: Text = "") at "/songs" in Shell {
   live all = await Server.songs.list()

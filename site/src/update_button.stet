@@ -4,9 +4,9 @@ import icons { Icon }
 import widgets/toasts
 import ../../share/bidi { isolate }
 import ../../share/note
+import ../../share/wording { in_a_list }
 import ../../src/updates { Plan, Released }
 import ./form_parts { FormDialog, MessageField }
-import ./marked_part { in_a_list }
 import ./preview { LeftOut }
 
 pub view UpdateButton(plan: Plan) {
