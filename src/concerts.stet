@@ -4,6 +4,7 @@ import unicode
 import server/backend { Staff, Tx }
 import ../share/bidi { isolate }
 import ../share/concert_limits { most_items }
+import ../share/ordering { move_before }
 import ../share/wording { quoted, song_for_singer }
 import ./history { OnStands }
 import ./music/concert { Billing, Concert, Item }
@@ -110,11 +111,11 @@ export mutation add_item(
 // Puts an item just before another, or else at the end.
 export mutation move_item(director: Staff, edit db: State, id: Text, item_id: Text, before: Text?) {
   draft = db.concert_draft(director, id)
-  from = position(draft, item_id)
-  to = if before is some(next_id) { position(draft, next_id) } else { draft.items.size }
   var items: List<Item> = copy draft.items
-  moved = items.remove(from)
-  items.insert(if to > from { to - 1 } else { to }, moved)
+  if not move_before(edit items, it => it.id, item_id, before) {
+    fail calls.not_found("That item has been removed.")
+  }
+
   db.save_concert(id, Concert { ..draft, items })
 }
 
@@ -206,11 +207,6 @@ fn listed(director: Staff, db: State, id: Str) -> Listed {
     published: db.publication(director, id)
       .map(it => Publication { billing: it.concert.billing, items: it.concert.items, at: it.at }),
   }
-}
-
-fn position(draft: Concert, item_id: Str) -> Size {
-  draft.items.find_where(it => it.id == item_id)
-    else fail calls.not_found("That item has been removed.")
 }
 
 fn slot(director: Staff, db: State, item: Item) -> Slot {

@@ -2,6 +2,7 @@
 import calls { Edit, Seen }
 import server/backend { Staff, Tx }
 import ../share/note { Note }
+import ../share/ordering { move_before }
 import ../share/song_limits { most_notes, most_phrases }
 import ../share/typing
 import ./music/ensemble { Name }
@@ -49,7 +50,7 @@ export mutation update(
   details: Edit<Details>,
 ) -> Details {
   var draft = db.draft(director, song_id)
-  at = position(draft, id)
+  at = draft.phrases.find_where(it => it.id == id) else fail phrase_has_gone()
   edited = read(db, id, details.over(details_of(draft.phrases[at])))
   draft.phrases[at] = edited
   db.save_draft(song_id, draft)
@@ -59,11 +60,8 @@ export mutation update(
 // Puts a phrase just before another, or else at the end.
 export mutation move(director: Staff, edit db: State, song_id: Text, id: Text, before: Text?) {
   draft = db.draft(director, song_id)
-  from = position(draft, id)
-  to = if before is some(next_id) { position(draft, next_id) } else { draft.phrases.size }
   var phrases: List<Phrase> = copy draft.phrases
-  moved = phrases.remove(from)
-  phrases.insert(if to > from { to - 1 } else { to }, moved)
+  if not move_before(edit phrases, it => it.id, id, before) { fail phrase_has_gone() }
   db.save_draft(song_id, Song { ..draft, phrases })
 }
 
@@ -74,10 +72,7 @@ export mutation remove(director: Staff, edit db: State, song_id: Text, seen: See
   db.save_draft(song_id, Song { ..draft, phrases: draft.phrases.filter(it => it.id != saved.id) })
 }
 
-fn position(draft: Song, id: Str) -> Size {
-  draft.phrases.find_where(it => it.id == id)
-    else fail calls.not_found("That phrase has been removed.")
-}
+fn phrase_has_gone() -> calls.CallError { calls.not_found("That phrase has been removed.") }
 
 fn listed(saved: Phrase) -> Listed {
   Listed { id: saved.id, details: details_of(saved), notes: saved.notes }

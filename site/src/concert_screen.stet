@@ -8,6 +8,7 @@ import widgets/dialog
 import ../../share/bidi { isolate }
 import ../../share/concert_limits { most_items }
 import ../../share/note
+import ../../share/ordering { move_before }
 import ../../share/wording { in_a_list, quoted }
 import ../../src/concerts { Listed, Slot }
 import ../../src/instruments
@@ -30,7 +31,7 @@ view ConcertScreen(id: Text) at "/concerts/{id}" in Shell {
   live shown = {
     var order = copy @plan.drafted
     for call in Server.concerts.move_item.pending {
-      move(edit order, call.args.item_id, call.args.before)
+      _ = move_before(edit order, it => it.id, call.args.item_id, call.args.before)
     }
 
     order
@@ -99,11 +100,6 @@ view ConcertScreen(id: Text) at "/concerts/{id}" in Shell {
       on.close={@is_adding = false}
     />
   }
-}
-
-fn move(edit order: List<Slot>, id: Str, before: Text?) {
-  moved = order.remove(order.find_where(it => it.id == id) else return)
-  order.insert(order.find_where(it => it.id == before) else order.size, moved)
 }
 
 view ConcertHeader(concert: Listed) {

@@ -4,6 +4,7 @@ import icons { Icon }
 import extra/sortable { Sortable }
 import widgets/dialog
 import ../../share/bidi { isolate }
+import ../../share/ordering { move_before }
 import ../../src/instruments
 import ../../src/phrases { Listed }
 import ../../src/songs
@@ -24,7 +25,7 @@ view PhrasesScreen(id: Text) at "/songs/{id}" in Shell {
   // A phrase that has been dropped stays in its new place while the move is being saved.
   live shown = {
     var order = copy @saved
-    for call in Server.phrases.move.pending { move(edit order, call.args.id, call.args.before) }
+    for call in Server.phrases.move.pending { _ = move_before(edit order, it => it.id, call.args.id, call.args.before) }
     order
   }
 
@@ -57,11 +58,6 @@ view PhrasesScreen(id: Text) at "/songs/{id}" in Shell {
   if @saved.first_where(it => it.id == @editing_id) is some(phrase) {
     <PhraseEditor song_id={id} phrase={phrase} band={@band} on.close={@editing_id = none}/>
   }
-}
-
-fn move(edit order: List<Listed>, id: Str, before: Text?) {
-  moved = order.remove(order.find_where(it => it.id == id) else return)
-  order.insert(order.find_where(it => it.id == before) else order.size, moved)
 }
 
 view PhraseRow(song_id: Text, phrase: Listed, band: List<instruments.Listed>, on.change) {
