@@ -1,5 +1,9 @@
-// Marks what has changed in a part since any of several earlier ones.
+// Marks what has changed in a part since any of several earlier ones. This file compares it with
+// each, and merges their marks. It leaves one phrase's notes to note_changes.stet, and the phrases'
+// order to new_order.stet.
 part mark_rules
+part new_order
+part note_changes
 
 import diff
 import /share/compass { Clef }
@@ -9,16 +13,6 @@ import ./shifting { Octaves }
 
 // A part to compare with. `number` is its release's, or 0 for the song as written.
 pub data Earlier { number: Int, part: Part }
-
-// A respelled phrase has the same pitches. A rewritten one may have moved as well. `at` has the
-// positions of the notes that differ once that's allowed for, and `dropped_at` those of the earlier
-// notes that have gone.
-pub type Change =
-  | unchanged
-  | added
-  | respelled(at: List<Int>)
-  | moved(by: Int)
-  | rewritten(by: Int, at: List<Int>, dropped_at: List<Int>)
 
 // How a phrase differs from one earlier part. `was` has the earlier notes, if there were any.
 pub data Difference { change: Change, was: List<Note>, is_reworded: Bool, is_reordered: Bool }
@@ -81,7 +75,7 @@ pub fn mark(earlier: [Earlier], part: Part) -> Marked {
   }
 
   // A phrase that's removed and typed again has a new id, which no musician can see.
-  differing = earlier.filter(it => not read_alike(it.part.lines, part.lines))
+  differing = earlier.filter(it => not parts_read_alike(it.part.lines, part.lines))
   marked = Marked {
     since: earlier.map(it => it.number),
     old_clefs: old_clefs(earlier, part.clef),
@@ -155,7 +149,7 @@ fn mark_lines(earlier: [Earlier], after: [Line]) -> List<MarkedLine> {
     }
   }
 
-  compared = earlier.map(it => Mark { since: it.number, what: differences(it.part.lines, after) })
+  compared = earlier.map(it => Mark { since: it.number, what: compare_parts(it.part.lines, after) })
   lines = List.filled_by(after.size, i => {
     mark_line(after[i], compared.map(it => Mark { since: it.since, what: copy it.what[i] }))
   })
@@ -230,8 +224,9 @@ fn newest_of_each<T: Copy + Equal>(
 }
 
 // ## Comparing with one part
+// In these, `before` and `after` are the two parts' phrases.
 
-fn read_alike(before: [Line], after: [Line]) -> Bool {
+fn parts_read_alike(before: [Line], after: [Line]) -> Bool {
   claim result == have_same_phrases(before, after)
 
   if before.size != after.size { return false }
@@ -251,7 +246,8 @@ fn gone_since(earlier: Earlier, after: [Line]) -> List<Mark<Gone>> {
   })
 }
 
-fn differences(before: [Line], after: [Line]) -> List<Difference> {
+// Says how each of the later part's phrases differs.
+fn compare_parts(before: [Line], after: [Line]) -> List<Difference> {
   claim result.size == after.size and every i, it in result { it.is_true_of(before, after[i]) }
   claim keeps_order(before, after, result.map(it => it.is_reordered))
   claim every i, it in result {
@@ -259,146 +255,19 @@ fn differences(before: [Line], after: [Line]) -> List<Difference> {
   }
 
   is_reordered = find_reordered(before, after)
-  List.filled_by(after.size, i => difference(before, after[i], is_reordered[i]))
+  List.filled_by(after.size, i => compare_phrase_with_part(before, after[i], is_reordered[i]))
 }
 
-fn difference(before: [Line], line: Line, is_reordered: Bool) -> Difference {
+fn compare_phrase_with_part(before: [Line], line: Line, is_reordered: Bool) -> Difference {
   claim result.is_true_of(before, line) and result.is_reordered == is_reordered
 
   phrase = line.phrase
   found = before.first_where(it => it.phrase.id == phrase.id)
   Difference {
-    change: if found is some(earlier) { change_between(earlier, line) } else { :added },
+    change: if found is some(earlier) { compare_phrases(earlier, line) } else { :added },
     was: found?.notes else [],
     is_reworded: found is some(earlier)
       and (earlier.phrase.label != phrase.label or earlier.phrase.words != phrase.words),
     is_reordered,
   }
-}
-
-fn change_between(earlier: Line, line: Line) -> Change {
-  claim result.is_true_of(earlier.notes, line.notes)
-
-  by = first_pitch(line.notes) - first_pitch(earlier.notes)
-  if not is_moved_by(earlier.notes, line.notes, by) { return rewriting(earlier, line) }
-  if by != 0 { return :moved(by) }
-  at = List.filled_by(line.notes.size, i => Int(i)).filter(i => earlier.notes[i] != line.notes[i])
-  if at.is_empty() { :unchanged } else { :respelled(at) }
-}
-
-fn is_moved_by(before: [Note], after: [Note], by: Int) -> Bool {
-  claim result
-    == (before.size == after.size
-      and every i in 0..after.size { after[i].pitch == before[i].pitch + by })
-
-  if before.size != after.size { return false }
-  for i in 0..after.size {
-    if after[i].pitch != before[i].pitch + by { return false }
-  }
-
-  true
-}
-
-// A new shift changes every note, so this looks past it to the notes that the director retyped. But
-// they may have retyped it in another key or octave, so the notes have to bear out the move.
-fn rewriting(earlier: Line, line: Line) -> Change {
-  claim result is :rewritten(_, _, _)
-  claim if earlier.notes.size == line.notes.size and result is :rewritten(by, _, _) {
-    shift = distance_from_written(line) - distance_from_written(earlier)
-    with_shift = count_moved(earlier.notes, line.notes, shift)
-    is_borne_out =
-      with_shift > count_moved(earlier.notes, line.notes, 0) and 2 * with_shift >= line.notes.size
-    by == if is_borne_out { shift } else { 0 }
-  }
-
-  moved =
-    compare(earlier.notes, line.notes, distance_from_written(line) - distance_from_written(earlier))
-  in_place = compare(earlier.notes, line.notes, 0)
-  has_moved =
-    moved.kept > in_place.kept and 2 * moved.kept >= min(earlier.notes.size, line.notes.size)
-  best = if has_moved { moved } else { in_place }
-  :rewritten(best.by, best.at, best.dropped_at)
-}
-
-data Alignment { by: Int, kept: Int = 0, at: List<Int> = [], dropped_at: List<Int> = [] }
-
-fn compare(before: [Note], after: [Note], by: Int) -> Alignment {
-  claim result.by == by
-  claim if before.size == after.size {
-    result.kept == count_moved(before, after, by)
-      and result.dropped_at == result.at
-      and has_new_pitches(result.at, before, after, by)
-  }
-
-  if before.size != after.size { return line_up(before, after, by) }
-  at = List.filled_by(after.size, i => Int(i)).filter(i => after[i].pitch != before[i].pitch + by)
-  Alignment { by, kept: after.size - at.size, at, dropped_at: at }
-}
-
-// Nothing can say for sure which notes were added or dropped, so this keeps as many as it can.
-fn line_up(before: [Note], after: [Note], by: Int) -> Alignment {
-  var found = Alignment { by }
-  for step in diff.items(before.map(it => it.pitch + by), after.map(it => Int(it.pitch))) {
-    match step {
-      :added(position) => found.at.push(position)
-      :removed(position) => found.dropped_at.push(position)
-      :same(_, _) => found.kept += 1
-    }
-  }
-
-  found
-}
-
-fn distance_from_written(line: Line) -> Int {
-  first_pitch(line.notes) - first_pitch(line.phrase.notes)
-}
-
-fn first_pitch(notes: [Note]) -> Int { notes.first()?.pitch else 0 }
-
-// ## A new order
-// In these, `was_at` has each line's position in the earlier part, or none if it's new.
-
-// Says of each line whether it's marked as having a new place. `diff.items` is only tested, so this
-// also marks any phrase that it has left out of order.
-fn find_reordered(before: [Line], after: [Line]) -> List<Bool> {
-  claim result.size == after.size and keeps_order(before, after, result)
-  claim every i, is_reordered in result {
-    if is_reordered { has_new_place(before, after, i) }
-  }
-
-  was_at = after.map(line => before.find_where(it => it.phrase.id == line.phrase.id))
-  prove identical(was_at, after.map(line => position(before, line)))
-  in_place = List.filled_by(after.size, i => has_kept_place(was_at, i))
-  staying = most_that_can_stay(before.size, was_at, in_place)
-  List.filled_by(after.size, i => {
-    was_at[i] is not none and not in_place[i] and (not staying[i] or has_passed(was_at, i, staying))
-  })
-}
-
-fn has_kept_place(was_at: [Int?], i: Int) -> Bool {
-  at = was_at[i] else return false
-  was_at[..i].count(it => it is not none) == was_at.count(it => it is some(other) and other < at)
-}
-
-// Whether a line is now on the other side of any of the chosen ones.
-fn has_passed(was_at: [Int?], i: Int, chosen: [Bool]) -> Bool {
-  at = was_at[i] else return false
-  for j, other_at in was_at {
-    if chosen[j]
-        and j != i
-        and other_at is some(other)
-        and (if j < i { other >= at } else { other <= at }) {
-      return true
-    }
-  }
-
-  false
-}
-
-// Chooses the lines that are in place, and as many others as are still in order with them.
-fn most_that_can_stay(size_before: Int, was_at: [Int?], in_place: [Bool]) -> List<Bool> {
-  free =
-    List.filled_by(was_at.size, i => if has_passed(was_at, i, in_place) { none } else { was_at[i] })
-  steps = diff.items(List.filled_by(size_before, at => some(Int(at))), free)
-  List.filled_by(was_at.size, i => in_place[i] or steps.any(it => it is :same(_, now) and now == i))
 }
