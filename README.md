@@ -1,97 +1,66 @@
 # Ensemble Parts
 
-A part book for a Cairo ensemble that moves each song to suit whoever is singing, quarter tones and all.
+This is a part book for a Cairo ensemble. It moves each song higher or lower to suit whoever is singing, quarter tones and all, and gives every musician a part that their instrument can play.
 
-The director records what each instrument can play and each singer can reach, and types a song a phrase at a time, as in `D4 Ed F G` or `re4 mid fa sol`. The app ranks the shifts that fit a singer, moves an instrument's phrase by an octave where it has to, and says which note blocks each of the other shifts. The director releases one for each singer who has the song. Each musician then has their own part on a stave, with what has changed marked, and can play it back, print it, and say that they've read it. After a correction, **Update all**, under a song's **Releases**, releases it again for every singer whose release is out of date, each at the shift that they have.
+A director records what each instrument can play and each singer can reach, and types a song a phrase at a time, as in `D4 Ed F G` or `re4 mid fa sol`. The app ranks the shifts that fit a singer, and the director releases one. That release is then *on the stands*, which means that it's the one that everyone plays from for that singer. Each musician reads their own part on a stave, with what has changed marked, and can play it back, print it, and say that they've read it.
 
-A concert is a running order of songs and their singers. Once the director publishes it, each musician has one booklet of their parts, which follows the stands and prints in one go. The director sees which releases are missing or out of date, and who hasn't read them.
+After a correction, **Update all** releases the song again for every singer whose release is out of date. A director can also publish a concert, which gives each musician one booklet of their parts in running order.
 
-## Starting it
+## Releasing your first song
+You need Stet, and Node 22.15 or later. Start the server from this folder:
 
     ADMIN_EMAIL=you@example.com ADMIN_PASSWORD=a-long-password \
       SMTP=log SITE_URL=http://127.0.0.1:8081 stet run --watch
 
-Open http://127.0.0.1:8081, sign in with those, and press **Load a sample ensemble**. It needs Node 22.15 or later.
+1. Open http://127.0.0.1:8081, and sign in as `you@example.com` with the password `a-long-password`.
+2. Press **Load a sample ensemble**, open **Layali al-Nil**, and press **Shifts**. The song is written in Bayati on D. The best shift for Dalia is listed first and is already chosen: **Bayati on A, down 2½ tones**.
+3. Press **Release**, and then **Release to everyone**. The page says "Release 1 is on the stands".
+4. Press **Oud** to read its part. Each phrase is marked "Moved down 2½ tones", and the Verse now has these notes:
 
-To see a musician's side, invite a second account under **People**. `stet run` prints its link, which you open in a private window, to choose a password and sign in. Then, as the director, add it to an instrument under **Played by**, and release a song from its **Shifts**. For a booklet, open the sample's draft under **Concerts**, release each of its items, and publish it.
+       A3 B½♭3 C4 D4 D4 E4 D4 C4 B½♭3 C4 D4
+       Was D4 E½♭4 F4 G4 G4 A4 G4 F4 E½♭4 F4 G4
 
-Joining is by invitation only, and a musician sees nothing until a director gives them a part. Directors invite people, and can demote or disable each other.
+To see the same part as a musician, invite someone under **People**. The server prints their link, which you open in a private window to choose a password and sign in. Then, as the director, edit the Oud under **Instruments** and add them to **Played by**. The song appears under their **My parts**.
+
+People join only by invitation. Directors can demote or disable each other.
+
+## Limits
+- **The largest updates are refused.** The longest song, played by 30 instruments, can be updated for 20 singers but not for 25. Nothing is saved then, so release some of them by themselves first.
+- **The largest booklets are refused, and very large ones are slow.** A booklet of 30 of the longest song has taken up to half a minute to open in Chromium, and three minutes to print. If each has 70 unconfirmed releases in different keys, it's refused, though its parts still open one by one.
+- **A part shows only its own release's message.** A musician who missed a release doesn't see the message that came with it.
+- **A few keys are spelled with one letter twice.** Hijaz shifted to A♭ begins A♭ A C D♭, since there are no double flats. The pitches are right.
+- **If a phrase gains or loses notes, the highlight may be on a repeated note's neighbor.** Nothing can say for sure which of the two was added.
 
 ## What's proved
-`stet prove` shows these for every input, trusting Stet's store and sign-in. A release is *on the stands* while it's the one that the musicians play from.
+`stet prove` shows these of the server, for every input. The proofs trust Stet's store and sign-in, and say nothing of a call that panics or is refused as too large.
 
-Three gaps apply to all of them:
-- They're about the server. What the page draws, plays, prints and sends back isn't proved. The page has just two proofs: that each mark on a phrase is given a label, and that a part is summed up as "Nothing has changed" just when it has no marks.
-- They say nothing of a call that panics, or that's refused as too large. An update or a booklet can be, at the sizes given at the end of this section.
-- Except for "Update all", it's only tested that a director's valid change is accepted. Accounts and invitations are only tested too.
+- **Notes.** A release keeps every interval in each phrase. Its sung line moves by the shift alone, and is in the singer's range when it's released. An instrument's phrase moves by an octave only if it has to, and every part on the stands can be played, even after its instrument is edited.
+- **Ranking.** A song that has a sung phrase is ranked with just the shifts that fit the singer, in the order that NOTES.md gives. A shift is blocked just when an instrument can't play it.
+- **Releases.** A release gives each performer just their phrases of the draft, and has the checksum of the parts that the director previewed. It replaces its singer's release on the stands and no other, and is never edited or put back. Drafting changes nobody's part.
+- **Updates.** "Update all" replaces just the song's releases that are out of date, and keeps each singer's shift. Sending it again releases nothing.
+- **Access.** Only a director can open a draft, or change the instruments, singers, songs, releases or concerts. A part goes only to a director or its own performers, and its notes are those on the stands. Nobody can say that someone else has read a part.
+- **Marks.** A part's usual marks leave a phrase unmarked only if every release that its reader may know has a phrase with the same name, words and notes. If a phrase has new pitches but as many notes as before, just those that differ are picked out, allowing for any move that the mark names. A phrase that has kept its place is never said to have a new one.
+- **Concerts.** A concert is published as the director saw it, and only if each item has a release on the stands. A musician can open just the published concerts that have an item on their list. Their booklet has its items in order, with their own parts from the stands.
 
-REVIEWS.md has the gaps that are known.
+## What's only tested
+`stet test` checks the following, mostly by opening the page as each kind of person, and by comparing the server with plain models over generated edits.
 
-**The music**
-- Shifting keeps every interval in a phrase exactly. A note's letter, accidental and octave add up to its pitch. Reading typed notes, and choosing between spellings such as G♯ and A♭, are only tested.
-- Parts are made for any shift that everyone can manage, each with its performer's name and clef.
-- A phrase moves by an octave only if it can't be played without that. If it could go either way, it goes toward where it was written, or down if both are as near.
-- If a song has a sung phrase, the ranking has every shift that fits the singer, once, and no other, in the order that NOTES.md gives. Each has the right tonic, sung range and counts of strained notes and octave moves, and is blocked just when an instrument can't play it. Which instrument and note it blames is only tested.
+- The page draws, plays and prints what the server gives it, and sends back what the person saw.
+- Typed notes are read correctly, and shifted ones are spelled from the new tonic. A blocked shift blames the right instrument and note.
+- A director's valid changes are accepted, and each refusal names the right things.
+- Different music gets a different checksum, and typing a phrase back as it was puts nothing out of date.
+- The marks are right for a phrase that gains or loses notes, and a new order marks as few phrases as it can.
+- The director is shown everyone who has yet to read a part.
+- Accounts and invitations work, and no reply gives away a piece of someone else's part or their email address.
+- Races, lost replies and crashes never release anything twice, or send a musician part of an update.
 
-**What can be saved.** These hold for every change, and are also checked at each save.
-- A new release has the draft's title, maqam and tonic. Each performer has just their own phrases, in order, with every interval kept. The sung line moves by the shift alone, and is within the singer's range.
-- Every part on the stands can be played by its instrument, even after that's edited.
-- An instrument can't be removed while a song or the stands use it, nor a singer while a release for them is on the stands. Nor can a song or a singer while a concert lists it, as drafted or as published.
-- A release is never edited, a new one replaces its singer's on the stands, and an older one is never put back.
-- A release only leaves the stands when it's replaced or withdrawn, its song is removed, or an instrument can no longer play it.
-- Drafting a song, or editing, publishing or removing a concert, changes no release or confirmation, and nothing on the stands.
-- A concert is only published if it has items, and each has a release on the stands. What's published is a copy of its draft, which stays until the concert is published again or removed. That a refusal names the right items or concerts is only tested.
-- Only a director can change instruments, singers, songs, releases or concerts. Nobody can say that someone else has read a part.
-
-When a new version starts on an old book, it checks just the intervals, and that what's on the stands can be played.
-
-**Releasing and withdrawing**
-- A director's preview is for the singer and the shift that they picked, if that works. It names just those instruments that would lose their whole part. Which release its marks are against is only tested.
-- What's released is what the director previewed. A song is only removed if its draft is as they saw it, and it has no newer release. These two rules and "Update all" compare checksums of the music, and it's only tested that different music gets a different checksum.
-- A release never just repeats the one on the stands, whatever ids its phrases have, and the preview says "On the stands" just when it would.
-- A withdrawal, or an instrument's edit, takes off only a release that the director named.
-- Releasing or withdrawing for one singer leaves every confirmation and earlier release as it was, and every other singer's release on the stands.
-
-**Update all**
-- The question lists just the song's releases that are out of date, lowest number first, each with its singer and shift. Here "out of date" means that the same shift no longer works, or would now give a release that differs in anything but its phrases' hidden ids. The function behind the out-of-date warnings is proved to agree. That each screen uses it, and that typing a phrase back changes nothing but its id, are only tested.
-- For each shift that still works, the question has the instruments that would lose their whole part.
-- An update is made just when the question lists a release and is still as the director saw it, the song has a sung phrase, and each listed shift still works.
-- It releases the draft for each listed singer, with the song's next numbers in that order and the one message, and replies with those numbers and singers. None of the song's releases is then out of date.
-- It changes no singer's shift, and gives nobody a release who had none on the stands. Every confirmation stays, and so does each release that's up to date or of another song.
-- Sending the same update again releases nothing.
-- Its releases are saved in one change. That no musician is sent some without the rest, even in a race or a crash, is only tested.
-
-**A musician's parts**
-- A part goes only to a director or to its own performers, who can always open one that's on the stands. It has that release's clef, notes, names and words, or no notes if it has been withdrawn or left out.
-- A musician's list covers just the instruments that they now play, and their own sung line. It has each song and singer for which one of those has ever been released, and no other.
-- Nobody is shown as having read a part unless they said so of the release on the stands. That the director's list has every player is only tested.
-- Drafting a song or a concert makes no difference to a musician's list, concerts, booklets, parts or account details, or to how one is refused. Only a director's call can open a draft.
-- It's only tested that no reply gives away a piece of someone else's part, or their email address.
-
-**Marks**
-- A part is compared with itself in just the earlier releases that its reader may know, as NOTES.md gives them, or else with the song as written. If the reader picks one to compare with, that lasts only for the release that they're reading.
-- A phrase is marked if it's new, or its pitches, spelling, name or words differ from any of those. If two have changed places, at least one is marked, and a phrase that has kept its place is never said to have a new one. Each phrase that has gone, and each earlier clef, is named once. But a release whose phrases all read the same gives no marks on them, even if some were removed and retyped.
-- What a mark says of pitch, spelling, name, words and earlier notes is true of the release that it names. A phrase's marks go newest first, and releases that give the same one share it.
-- A part has no marks just when its clef, and its phrases' order, names, words, pitches and spelling, are as in each of those releases. That trusts the store to give each phrase its own id.
-- If a phrase has new notes, but as many as before, a mark picks out just those whose pitch differs from the one that was in their place, allowing for any move that it names. Its notes are also counted place by place to decide whether it has moved with the shift, but working out how far the shift took it is only tested.
-- If the number of notes differs, nothing can say for sure which were added or dropped. The marks then leave as many notes unmarked as they can, so beside a repeated note the highlight may be on its neighbor. Those marks are only tested. So are naming another singer's release, and marking as few phrases as possible for a new order.
-
-**Concerts**
-- A concert is published with the name, date and items that the director saw, and is only removed if those are unchanged. What the director is told of each item's release and readers is only tested.
-- A musician is told of just the published concerts that have an item on their list, earliest first, and can open those and no others. That the refusal is the same as for a concert that doesn't exist is only tested.
-- Every booklet has the published name, date and items, in order. An item's title and singer are from a release for it, and it's called withdrawn just when none is on the stands.
-- Under an item are just the reader's own parts in the release on the stands for its song and singer, with those notes and their usual marks. Only a director can ask for someone else's.
-
-`stet test` opens the page as each kind of person and reads back the notes, figures and drawings. It compares the ranking with a plain search, and the parts with a plain model, over generated runs of edits, stale screens and calls that race. It compares the booklets with another model. It also tries lost replies, crashes and strangers. `stet test --scripts` runs a dozen releases of the longest song, an update of it for eight singers, and the longest concert, through the built server. It also opens a book that was saved when a song had one release on the stands. If Chromium is installed, it prints to PDF and reads back the staves, and checks where Arabic names are drawn on each screen.
-
-A booklet comes in one reply, with all of its marks. Thirty of the longest song open with a dozen unconfirmed releases each, but with 70 each, in different keys, the server refuses the booklet as too large. Its parts still open one by one.
-
-An update is saved in one change, which the store limits to 64 MiB. The longest song, with 30 instruments playing all of it, is updated for 20 singers in about a second. For 25 it's refused as too large and nothing is saved, so some have to be released by themselves first.
+`stet test --scripts` also runs the longest song and concert through the built server, and opens a book that an older version saved. If Chromium is installed, it reads the staves back from a printed PDF, and checks where Arabic names are drawn. No other browser is tried.
 
 ## Finding your way
-- NOTES.md has the open questions and the rules.
-- share/ has notes and ranges, which both sides use, and `bidi.isolate` for a name in a sentence. src/music/ shifts, ranks and marks changes, with no server in it.
-- src/state.stet has what's saved and its rules, and src/access.stet and src/programmes.stet say who may see what. src/privacy.stet is only a proof. The other files in src/ export what the screens in site/src/ call.
+- NOTES.md has the rules, and AGENTS.md says how to work on the code.
+- share/ has what both sides use, such as notes, ranges and wording. src/music/ shifts, ranks and marks changes, with no server in it.
+- src/state.stet has what's saved, and src/rules.stet the rules that every change has to pass. src/access.stet and src/programmes.stet say who may see what.
+- src/draft_parts.stet works out what a draft would release now, and so which releases are out of date. The files that src/routes.stet lists export what the screens in site/src/ call.
 
 The page uses Stet's dialogs, toasts, tabs, combobox, sortable list and data table. It leaves out diff_view, which compares text and can't mark notes on a stave, and range_slider, since a note's name is easier to type than to find among 216 steps. The ranked shifts are cards and not a data table, because their order is the answer and each has a drawing. A concert's items are a sortable list and not a data table, because the director sets their order.
 

@@ -45,6 +45,25 @@ test "the sample has a draft concert, which can be published once its songs are 
   })
 }
 
+test "the example in README.md runs as it's shown there" with scenarios, test_tabs {
+  play(() => {
+    tab = signed_in("director").open_tab("/")
+    for label in ["Load a sample ensemble", "Layali al-Nil", "Shifts"] { tab.click(label) }
+    expect tab.texts(css(".ranked .title"))[0] == "Bayati on A down 2½ tones"
+    expect tab.is_visible("Parts for Dalia, down 2½ tones")
+    tab.click("Release")
+    tab.click("Release to everyone")
+    expect tab.is_visible("Release 1 is on the stands")
+
+    tab.click("Oud")
+    expect tab.texts(css(".phrase h2")) == ["Dulab", "Verse", "Refrain", "Qafla"]
+    expect tab.count(css(".change", text: "Moved down 2½ tones")) == 4
+    expect tab.texts(css(".phrase:nth-of-type(2) .note-name")).join(" ")
+      == "A3 B½♭3 C4 D4 D4 E4 D4 C4 B½♭3 C4 D4"
+    expect tab.texts(css(".was"))[1] == "Was D4 E½♭4 F4 G4 G4 A4 G4 F4 E½♭4 F4 G4"
+  })
+}
+
 test "a book that has only a concert isn't empty" with scenarios {
   play(() => {
     director = signed_in("director")
