@@ -74,8 +74,7 @@ fn guard_new_releases(before: State, after: State, edit tx: saved_state.Tx) {
     made = new_release?.arrangement else return true
     stored = before.songs.get(song_id) else return false
     draft = look_inside(stored)
-    made.is_copied_from(draft)
-      and instruments.all().keys().all(id => made.has_part(id) or not draft.has_phrase_for(id))
+    made.is_copied_from(draft) and after.has_every_part(made, draft)
   })
 
   kept_draft = tx.keeps_rule("a release has all of the draft, and nothing else", matches_draft)
@@ -94,6 +93,15 @@ fn guard_new_releases(before: State, after: State, edit tx: saved_state.Tx) {
   kept_octaves =
     tx.keeps_rule("a phrase only moves by an octave if it has to", has_no_needless_move)
   proved require kept_octaves
+}
+
+// Whether each instrument that plays in the draft has a part.
+fn State.has_every_part(self, made: Arrangement, draft: Song) -> Bool {
+  claim result == every id: Text {
+    if @instruments.has(id) and draft.has_phrase_for(id) { made.has_part(id) }
+  }
+
+  @instruments.all().keys().all(id => made.has_part(id) or not draft.has_phrase_for(id))
 }
 
 fn guard_drafts(before: State, after: State, edit tx: saved_state.Tx) {

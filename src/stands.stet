@@ -248,7 +248,7 @@ pub spec fn State.keeps_other_singers(self, before: State, song_id: Str, singer_
   }
 }
 
-spec fn State.stands_are_playable(self) -> Bool {
+pub spec fn State.stands_are_playable(self) -> Bool {
   every song_id: Text {
     every number: Int {
       if @is_on_stands(song_id, number) { @can_play(song_id, number) }

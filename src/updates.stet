@@ -204,7 +204,7 @@ export mutation release_all(
 
   db.put_all_on_stands(song_id, releases)
 
-  // The store's rules need this of each row that has changed.
+  // The store's rules need this of each row that has changed, and then of the stands.
   prove every id: Text {
     every number: Int {
       identical(db.saved_release(id, number), (old db).saved_release(id, number))
@@ -212,6 +212,8 @@ export mutation release_all(
           and (old db).is_whole_draft(id, saved.arrangement))
     }
   }
+
+  prove if (old db).stands_are_playable() { db.stands_are_playable() }
 
   List.filled_by(current.out_of_date.size, i => Released {
     number: current.follows + 1 + i,

@@ -25,7 +25,10 @@ view PhrasesScreen(id: Text) at "/songs/{id}" in Shell {
   // A phrase that has been dropped stays in its new place while the move is being saved.
   live shown = {
     var order = copy @saved
-    for call in Server.phrases.move.pending { _ = move_before(edit order, it => it.id, call.args.id, call.args.before) }
+    for call in Server.phrases.move.pending {
+      _ = move_before(edit order, it => it.id, call.args.id, call.args.before)
+    }
+
     order
   }
 
